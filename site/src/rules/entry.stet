@@ -1,0 +1,32 @@
+// One line of a crew's log, just as the camera met it.
+import ./clock { ClockPosition }
+import ./distance { Distance }
+
+// A long defect is logged twice. The number tells apart two that overlap, and is 0 if there's none.
+pub type Mark = single | start(number: Int) | finish(number: Int)
+
+pub data Entry {
+  line: Size = 1,
+  cable: Distance,
+  code: Text,
+  clock: ClockPosition? = none,
+  mark: Mark = :single,
+  remark: Text = "",
+}
+
+// Reads "S", "S1", "F01", "start" or "end".
+pub fn parse_mark(text: Str) -> Mark? {
+  word = text.lower_ascii()
+  if word is "s" | "start" | "starts" | "begins" { return Mark.start(0) }
+  if word is "f" | "finish" | "finishes" | "end" | "ends" { return Mark.finish(0) }
+  if word.strip_prefix("s") is some(number) { return Mark.start(try number.parse_digits(10)) }
+  Mark.finish(try (try word.strip_prefix("f")).parse_digits(10))
+}
+
+pub table Mark.text(self) -> Text {
+  :single         => ""
+  :start(0)       => "start"
+  :start(number)  => "start {number}"
+  :finish(0)      => "finish"
+  :finish(number) => "finish {number}"
+}

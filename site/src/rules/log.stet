@@ -1,0 +1,53 @@
+// Reads a log that someone has pasted.
+import csv
+import ./entry { Entry }
+import ./log_line { Column, Mistake }
+
+pub data BadLine { line: Size, mistake: Mistake }
+
+pub type CableLog {
+  pub readonly entries: List<Entry> = [],
+  pub readonly bad_lines: List<BadLine> = [],
+}
+  claim every i in 1..@entries.size { @entries[i - 1].cable <= @entries[i].cable }
+
+pub fn read(text: Str) -> CableLog {
+  var log = CableLog {}
+  var header: (List<Column>, csv.Separator)? = none
+  for i, line in text.lines() {
+    if says_nothing(line) { continue }
+    if log_line.read_header(line) is some(columns) {
+      header = (columns, csv.guess_separator(line))
+      continue
+    }
+
+    entry = read_line(line, header) catch mistake {
+      log.bad_lines.push(BadLine { line: i + 1, mistake })
+      continue
+    }
+
+    log.add(Entry { ..entry, line: i + 1 })
+  }
+
+  log
+}
+
+// A spreadsheet's empty row comes as just its separators.
+fn says_nothing(line: Str) -> Bool {
+  line.trim().starts_with("#") or line.bytes.all(byte => byte.is_space() or byte is ',' | ';')
+}
+
+fn read_line(line: Str, header: (List<Column>, csv.Separator)?) -> Entry {
+  (columns, separator) = header else return log_line.read_plain(line.trim())
+  log_line.read_under_header(line, columns, separator)
+}
+
+// A reading that goes back is refused and not sorted into place. If 41.2 was typed as 412, sorting
+// would have the camera see 370 m of tunnel that it never reached.
+fn CableLog.add(edit self, take entry: Entry) {
+  if @entries.last() is some(last) and entry.cable < last.cable {
+    @bad_lines.push(BadLine { line: entry.line, mistake: :goes_back })
+  } else {
+    @entries.push(entry)
+  }
+}

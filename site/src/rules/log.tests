@@ -1,0 +1,61 @@
+import ./distance { Distance, metres }
+
+fn only_entry(text: Str) -> Entry {
+  log = read(text)
+  expect log.bad_lines == [] and log.entries.size == 1
+  Entry { ..log.entries[0], line: 1 }
+}
+
+test "the same entry is read from every layout" {
+  text = each(
+    "12.4 CL 10-2 S1 open, wet",
+    "12,4 m cl s01 10 to 2 o'clock, open, wet",
+    "12.4\tCL\t\tS1\t1002\topen, wet",
+    "12.4,CL,10-2,S1,\"open, wet\"",
+    "12,4;CL;S1;10-2;open, wet\r\n;;;;\r\n",
+    "# Tuesday\n\nCode,Distance (m),Clock to,Clock from,CD,Remarks\nCL,12.4,2,10,S01,open, wet",
+    "Notes\tDist\tCode\tClock\tRun on\nopen, wet\t12.4\tCL\t10-2\tS1",
+  )
+  expect only_entry(text)
+    == Entry { cable: 1240, code: "CL", clock: :arc(10, 2), mark: :start(1), remark: "open, wet" }
+}
+
+test "a size isn't taken for a clock position" {
+  remark = each("3 mm wide", "3 to 5 mm wide", "150 clay", "6\" pipe")
+  expect only_entry("5 CL {remark}") == Entry { cable: 500, code: "CL", remark }
+}
+
+test "a column that isn't known goes in the remark, even if it looks like an hour" {
+  expect only_entry("m,code,Grade\n5,CL,3") == Entry { cable: 500, code: "CL", remark: "Grade: 3" }
+}
+
+test "a start or a finish may be given in words" {
+  expect only_entry("5 DE start") == Entry { cable: 500, code: "DE", mark: :start(0) }
+  expect only_entry(each("5 DE end of silt", "5,DE,end of silt"))
+    == Entry { cable: 500, code: "DE", mark: :finish(0), remark: "end of silt" }
+}
+
+test "each bad line is reported by its number" {
+  log = read(
+    "0 ST\nrain\n\n4\n412 CL\n43 JN\n12,4,CL\n500,CL,\"open\nm,code,clock,cd\n600,CL,13\n601,CL,3,X"
+  )
+  expect log.bad_lines.map(bad => (bad.line, bad.mistake)) == [
+    (2, :no_reading), (4, :no_code), (6, :goes_back), (7, :no_code), (8, :bad_quotes),
+    (10, :bad_clock), (11, :bad_mark),
+  ]
+  expect log.entries.map(entry => entry.line) == [1, 5]
+}
+
+test "an entry whose words are column titles isn't taken for a header" {
+  expect only_entry("5,OBS,cable") == Entry { cable: 500, code: "OBS", remark: "cable" }
+}
+
+test "a log in feet isn't read as metres" {
+  expect read("Distance (ft),Code\n10,CL").bad_lines == [BadLine { line: 1, mistake: :no_reading }]
+}
+
+test "no line that says something is dropped" (lines: List<(Distance, Text)>, noise: Text) {
+  text = lines.map(((cable, rest)) => "{metres(cable)}{rest}\n").join("") + noise
+  log = read(text)
+  expect log.entries.size + log.bad_lines.size == text.lines().count(line => not says_nothing(line))
+}

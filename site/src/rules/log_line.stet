@@ -1,0 +1,160 @@
+// Reads one line of a log. It may be typed with spaces, or be a row from a spreadsheet.
+import csv
+import ./clock { ClockPosition }
+import ./distance
+import ./entry { Entry, parse_mark }
+
+pub table Mistake | advice: Str {
+  no_reading      | "Begin with a cable reading in metres, such as 12.4, or with # for a comment."
+  no_code         | "Put a code, such as CL, after the reading."
+  bad_clock       | "A clock position is an hour from 1 to 12, or two of them, such as 10-2."
+  bad_mark        | "Mark the start of a long defect as S1, and its finish as F1."
+  bad_quotes      | "A quotation mark opens here and isn't closed."
+  goes_back       | "This reading is less than the one before it. Check both for a slip."
+}
+
+pub type Column = cable | code | clock | clock_end | mark | remark | other(title: Text)
+
+table column_titled(title: Str) -> Column? {
+  "distance" or "dist" or "cable" or "reading" or "counter" or "metres" or "m" => :cable
+  "code" or "defect" or "defect code" or "obs" => :code
+  "clock" or "clock at" or "clock from" or "o'clock" => :clock
+  "clock to"                                   => :clock_end
+  "cd" or "cont" or "continuous" or "s/f" or "mark" => :mark
+  "remark" or "remarks" or "note" or "notes" or "comment" or "comments" => :remark
+  else                                         => none
+}
+
+// The columns that a line names, if it's a header.
+pub fn read_header(line: Str) -> List<Column>? {
+  titles = split_row(line, csv.guess_separator(line)) catch _ { return none }
+  if titles.any(title => distance.parse(title) is not none) { return none }
+  columns = titles.map(title => {
+    column_titled(title.lower_ascii().replace("(m)", "").trim()) else Column.other(title)
+  })
+
+  if columns.has(:cable) and columns.has(:code) { columns } else { none }
+}
+
+pub fn read_under_header(line: Str, columns: [Column], separator: csv.Separator) -> Entry {
+  var reading = "", code = "", mark = "", hours = List<Text>(), remarks = List<Text>()
+  for i, cell in split_row(line, separator) {
+    if cell.is_empty() { continue }
+    match columns.get(i) else Column.remark {
+      :cable => if reading.is_empty() { reading = cell }
+      :code => if code.is_empty() { code = cell } else { remarks.push(cell) }
+      :clock => hours.insert(0, cell)
+      :clock_end => hours.push(cell)
+      :mark => mark = cell
+      :remark => remarks.push(cell)
+      :other(_) if not columns.has(:mark) and parse_mark(cell) is not none => mark = cell
+      :other(title) => remarks.push("{title}: {cell}")
+    }
+  }
+
+  var entry = begin_entry(reading, code)
+  if not mark.is_empty() { entry.mark = parse_mark(mark) else fail Mistake.bad_mark }
+  if not hours.is_empty() {
+    entry.clock = clock.parse(hours.join("-")) else fail Mistake.bad_clock
+  }
+
+  with_remark(entry, remarks.join(", "))
+}
+
+// With no header, a line has its reading and its code, and then any of the rest.
+pub fn read_plain(line: Str) -> Entry {
+  separator = separator_after_reading(line) else return read_words(line)
+  cells = split_row(line, separator)
+  var entry = begin_plain_entry(cells), remarks = List<Text>()
+  for cell in cells[2..] {
+    if entry.mark == :single and parse_mark(cell) is some(mark) {
+      entry.mark = mark
+    } else if entry.clock is none and clock.parse(cell) is some(position) {
+      entry.clock = position
+    } else if not cell.is_empty() {
+      remarks.push(cell)
+    }
+  }
+
+  with_remark(entry, remarks.join(", "))
+}
+
+fn read_words(line: Str) -> Entry {
+  var words: List<Text> = line.words().list().map(word => "{word}")
+  if words.size > 2 and words[1] == "m" { _ = words.remove(1) }
+  var entry = begin_plain_entry(words), next = 2
+  while next < words.size {
+    is_phrase = words.get(next + 1) == "of"
+    if entry.mark == :single and not is_phrase and parse_mark(bare(words[next])) is some(mark) {
+      entry.mark = mark
+      next += 1
+    } else if entry.clock is none and leading_clock(words[next..]) is some((position, count)) {
+      entry.clock = position
+      next += count
+    } else {
+      break
+    }
+  }
+
+  with_remark(entry, words[next..].join(" "))
+}
+
+// The clock position that these words begin with, and how many words it takes. The longest is
+// "10 to 2 o'clock". A number that's followed by a unit is a size, as in "3 mm wide".
+fn leading_clock(words: [Text]) -> (ClockPosition, Size)? {
+  for count in reverse 1..=min(4, words.size) {
+    position = clock.parse(bare(words[..count].join(" "))) else continue
+    is_size = bare(words.get(count) else "") is "mm" | "cm" | "m" | "inch" | "inches" | "%"
+    return if is_size { none } else { (position, count) }
+  }
+
+  none
+}
+
+fn bare(word: Str) -> Str { word.strip_suffix(",") else word }
+
+fn begin_plain_entry(cells: [Text]) -> Entry {
+  entry = begin_entry(cells.get(0) else "", bare(cells.get(1) else ""))
+
+  // A number here is most likely the rest of a reading that was split at its decimal comma.
+  if entry.code[0].is_digit() { fail Mistake.no_code }
+  entry
+}
+
+fn begin_entry(reading: Str, code: Str) -> Entry {
+  cable = distance.parse(reading) else fail Mistake.no_reading
+  if code.is_empty() { fail Mistake.no_code }
+  Entry { cable, code: code.upper_ascii() }
+}
+
+// A remark such as "start of silt" counts as a mark, or the pipe after it would pass as sound.
+fn with_remark(take entry: Entry, remark: Str) -> Entry {
+  (first_word, _) = remark.cut(' ')
+  mark = if entry.mark == :single { parse_mark(first_word) else :single } else { entry.mark }
+  Entry { ..entry, mark, remark }
+}
+
+const digits = ascii_set("0123456789")
+const reading_bytes = ascii_set("0123456789. m\"")
+
+// What follows the reading says how a line is split, so a comma in a remark doesn't matter.
+fn separator_after_reading(line: Str) -> csv.Separator? {
+  var end = line.bytes.skip(0, digits)
+  if line.bytes.get(end) == ',' and line.bytes.skip(end + 1, digits) > end + 1 { end += 1 }
+  match try line.bytes.get(line.bytes.skip(end, reading_bytes)) {
+    '\t' => '\t'
+    ',' => ','
+    ';' => ';'
+    else => none
+  }
+}
+
+fn split_row(line: Str, separator: csv.Separator) -> List<Text> {
+  // Crews write inches with a bare quotation mark.
+  leniency = csv.Leniency { quotes: :allow_bare, trim_around_quotes: true }
+  rows = csv.rows(csv.repair(line, separator, leniency), separator) catch _ {
+    fail Mistake.bad_quotes
+  }
+
+  rows.flat_map(cells => cells.map(cell => "{cell.trim()}"))
+}
