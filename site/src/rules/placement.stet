@@ -1,0 +1,63 @@
+// Puts one run's cable readings onto its tunnel's scale, which counts from the first shaft.
+import ./distance { Distance, Span }
+import ./observation { Observation, reverse_run, reverse_span }
+import ./scale { Scale, stretching_keeps_order }
+
+pub data Placement { scale: Scale, tunnel_length: Distance, is_reversed: Bool }
+
+// A reading that would fall outside the tunnel is put at the shaft. The page raises a query for it.
+fn Placement.offset_at(self, cable: Distance) -> Distance {
+  @scale.offset_at(cable).clamp(0, @tunnel_length)
+}
+
+pub fn Placement.locate(self, cable: Distance) -> Distance {
+  claim result <= @tunnel_length
+
+  if @is_reversed { @tunnel_length - @offset_at(cable) } else { @offset_at(cable) }
+}
+
+pub proof fn placing_keeps_order(placement: Placement, earlier: Distance, later: Distance) {
+  require earlier <= later
+  claim if placement.is_reversed {
+    placement.locate(earlier) >= placement.locate(later)
+  } else {
+    placement.locate(earlier) <= placement.locate(later)
+  }
+
+  stretching_keeps_order(placement.scale, earlier, later)
+}
+
+fn Placement.stretch(self, cable: Span) -> Span {
+  Span.between(@offset_at(cable.from), @offset_at(cable.to))
+}
+
+pub fn Placement.locate_span(self, cable: Span) -> Span {
+  claim result == Span.between(@locate(cable.from), @locate(cable.to))
+
+  if @is_reversed { reverse_span(@stretch(cable), @tunnel_length) } else { @stretch(cable) }
+}
+
+// Stretches a run, and then reverses it if it came from the far shaft.
+pub fn Placement.place(self, run: [Observation]) -> List<Observation> {
+  claim result.size == run.size
+  claim every i, placed in result {
+    @is_placing_of(placed, run[if @is_reversed { run.size - 1 - i } else { i }])
+  }
+
+  stretched = run.map(logged => Observation { ..logged, span: @stretch(logged.span) })
+  if @is_reversed { reverse_run(stretched, @tunnel_length) } else { stretched }
+}
+
+spec fn Placement.is_placing_of(self, placed: Observation, logged: Observation) -> Bool {
+  placed.kind == logged.kind
+    and placed.source == logged.source
+    and placed.span == @locate_span(logged.span)
+    and placed.clocks.size == logged.clocks.size
+    and every i, position in logged.clocks {
+      if @is_reversed {
+        placed.clocks[logged.clocks.size - 1 - i] == position.mirrored()
+      } else {
+        placed.clocks[i] == position
+      }
+    }
+}
