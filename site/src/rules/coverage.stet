@@ -1,0 +1,127 @@
+// Decides what may be said of each length of a tunnel. A log only lists what's wrong, so silence
+// means "sound" only where a camera is known to have looked.
+import ./distance { Distance, Span }
+
+pub table Condition | label: Str {
+  sound             | "Sound"
+  defective         | "Defective"
+  unconfirmed       | "Unconfirmed"
+  unsurveyed        | "Not surveyed"
+}
+
+// How far one camera went, and the lengths on the way that it can't vouch for.
+pub data Sweep { reach: Span, blind: List<Span> }
+
+pub fn Sweep.saw(self, at: Int) -> Bool { @reach.has(at) and not @blind.any(span => span.has(at)) }
+
+// `doubts` are the lengths round codes whose meaning isn't known yet.
+pub data Evidence { sweeps: List<Sweep>, defects: List<Span> = [], doubts: List<Span> = [] }
+
+pub data Length { span: Span, condition: Condition }
+
+pub fn Evidence.condition_at(self, at: Int) -> Condition {
+  if not @sweeps.any(sweep => sweep.saw(at)) { return :unsurveyed }
+  if @defects.any(span => span.has(at)) { return :defective }
+  if @doubts.any(span => span.has(at)) { :unconfirmed } else { :sound }
+}
+
+// Divides a tunnel into lengths that each have one condition.
+pub fn Evidence.divide(self, tunnel_length: Distance) -> List<Length> {
+  claim are_end_to_end(result, tunnel_length)
+  claim every length in result { @describes(length) }
+
+  var lengths = List<Length>()
+  var from: Distance = 0
+  while from < tunnel_length {
+    invariant from <= tunnel_length and are_end_to_end(lengths, from)
+    invariant every length in lengths { @describes(length) }
+
+    length = @length_from(from, tunnel_length)
+    lengths.push(length)
+    from = length.span.to
+  }
+
+  lengths
+}
+
+// The lengths run from 0 to `end`, with no gap and no overlap.
+pub spec fn are_end_to_end(lengths: [Length], end: Int) -> Bool {
+  if lengths.is_empty() { return end == 0 }
+  lengths[0].span.from == 0
+    and lengths[lengths.size - 1].span.to == end
+    and every i in 1..lengths.size { lengths[i - 1].span.to == lengths[i].span.from }
+}
+
+// Every centimetre has the length's condition, and a sound one has no defect at a spot inside it.
+pub spec fn Evidence.describes(self, length: Length) -> Bool {
+  Span { from, to } = length.span
+  (every at in from..to { @condition_at(at) == length.condition })
+    and (length.condition != :sound or every defect in @defects { not (from < defect.from < to) })
+}
+
+fn Evidence.length_from(self, from: Distance, limit: Distance) -> Length {
+  require from < limit
+  claim result.span.from == from and from < result.span.to <= limit and @describes(result)
+
+  condition = @condition_at(from)
+  var to = @next_edge(from, limit)
+  while to < limit and @condition_at(to) == condition {
+    invariant from < to <= limit and @describes(Length { span: Span { from, to }, condition })
+
+    if condition == :sound and @defects.any(defect => defect.from == to) { break }
+    to = @next_edge(to, limit)
+  }
+
+  Length { span: Span { from, to }, condition }
+}
+
+// The next place at which any span begins or ends. The condition can't change before that.
+fn Evidence.next_edge(self, from: Distance, limit: Distance) -> Distance {
+  require from < limit
+  claim from < result <= limit
+  claim every at in from..result { @condition_at(at) == @condition_at(from) }
+  claim has_no_edge(@defects, from, result)
+
+  var edge = next_edge_among(@doubts, from, next_edge_among(@defects, from, limit))
+  for i, sweep in @sweeps {
+    invariant from < edge <= limit
+    invariant has_no_edge(@defects, from, edge) and has_no_edge(@doubts, from, edge)
+    invariant every done in @sweeps[..i] {
+      every at in from..edge { done.saw(at) == done.saw(from) }
+    }
+
+    edge = sweep.next_edge(from, edge)
+  }
+
+  edge
+}
+
+fn Sweep.next_edge(self, from: Distance, limit: Distance) -> Distance {
+  require from < limit
+  claim from < result <= limit and every at in from..result { @saw(at) == @saw(from) }
+
+  next_edge_among(@blind, from, next_edge_among([@reach], from, limit))
+}
+
+fn next_edge_among(spans: [Span], from: Distance, limit: Distance) -> Distance {
+  require from < limit
+  claim from < result <= limit and has_no_edge(spans, from, result)
+
+  var edge = limit
+  for i, span in spans {
+    invariant from < edge <= limit and has_no_edge(spans[..i], from, edge)
+
+    if from < span.to < edge { edge = span.to }
+    if from < span.from < edge { edge = span.from }
+  }
+
+  edge
+}
+
+spec fn has_no_edge(spans: [Span], from: Int, to: Int) -> Bool {
+  every span in spans { not (from < span.from < to) and not (from < span.to < to) }
+}
+
+pub fn total(lengths: [Length], condition: Condition) -> Int {
+  lengths.filter(length => length.condition == condition).sum(length => length.span.length())
+}
