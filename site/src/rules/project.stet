@@ -1,0 +1,83 @@
+// All that an engineer enters. This is what's saved, and everything else is worked out from it.
+import json { Json }
+import time
+import ./codes { CodeBook }
+import ./distance { Distance }
+
+pub data Project { tunnels: List<Tunnel>, codes: CodeBook = CodeBook() }
+pub Project is Json
+
+pub type TunnelLength = Distance where it > 0
+
+// A tunnel's distances count from its first shaft.
+pub data Tunnel {
+  key id: Text,
+  name: Text,
+  first_shaft: Text,
+  last_shaft: Text,
+  length: TunnelLength,
+  landmarks: List<Landmark> = [],
+  runs: List<Run> = [],
+} where landmarks.all(landmark => 0 < landmark.at < length)
+
+pub table End | opposite: End {
+  first       | :last
+  last        | :first
+}
+
+// Something whose distance is known from the record drawings, such as a connection.
+pub data Landmark { key id: Text, name: Text, at: Distance }
+
+pub type Percent = Int where 0 <= it <= 100, "Give a whole number from 0 to 100."
+
+pub const usual_slip_limit = 10
+
+// One trip of a camera. The log is kept as it was pasted.
+pub data Run {
+  key id: Text,
+  crew: Text,
+  date: time.Date? = none,
+  from: End,
+  log: Text,
+  pins: List<Pin> = [],
+  slip_limit: Percent = usual_slip_limit,
+}
+
+// A pin names its place and not a distance, so that it follows a landmark that's corrected.
+pub data Pin { cable: Distance, anchor: Anchor }
+pub type Anchor = shaft(End) | landmark(id: Text)
+
+// A shaft or a landmark.
+pub data Place { anchor: Anchor, name: Text, at: Distance }
+
+pub fn Tunnel.shaft(self, end: End) -> Place {
+  match end {
+    :first => Place { anchor: :shaft(end), name: @first_shaft, at: 0 }
+    :last => Place { anchor: :shaft(end), name: @last_shaft, at: @length }
+  }
+}
+
+// Everywhere that a reading can be pinned to, in order along the tunnel.
+pub fn Tunnel.places(self) -> List<Place> {
+  var places = @landmarks.map(it => Place { anchor: :landmark(it.id), name: it.name, at: it.at })
+  places.extend([@shaft(:first), @shaft(:last)])
+  places.sorted_by(place => place.at)
+}
+
+pub fn Tunnel.place_of(self, anchor: Anchor) -> Place? {
+  @places().first_where(place => place.anchor == anchor)
+}
+
+pub fn Tunnel.save_landmark(edit self, take landmark: Landmark) {
+  require 0 < landmark.at < @length
+
+  match @landmarks.find_where(it => it.id == landmark.id) {
+    some(i) => @landmarks[i] = landmark
+    none => @landmarks.push(landmark)
+  }
+}
+
+pub fn Tunnel.remove_landmark(edit self, id: Str) {
+  @landmarks = @landmarks.filter(landmark => landmark.id != id)
+  for edit run in @runs { run.pins.retain(pin => pin.anchor != :landmark(id)) }
+}
