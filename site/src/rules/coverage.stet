@@ -52,11 +52,12 @@ pub spec fn are_end_to_end(lengths: [Length], end: Int) -> Bool {
     and every i in 1..lengths.size { lengths[i - 1].span.to == lengths[i].span.from }
 }
 
-// Every centimetre has the length's condition, and a sound one has no defect at a spot inside it.
+// Every centimetre has the length's condition, and a sound length has no defect inside it.
 pub spec fn Evidence.describes(self, length: Length) -> Bool {
   Span { from, to } = length.span
   (every at in from..to { @condition_at(at) == length.condition })
-    and (length.condition != :sound or every defect in @defects { not (from < defect.from < to) })
+    and (length.condition != :sound
+      or every defect in @defects { defect.to <= from or to <= defect.from })
 }
 
 fn Evidence.length_from(self, from: Distance, limit: Distance) -> Length {

@@ -1,0 +1,107 @@
+import ./coverage { Condition }
+import ./fixtures { run_from, tunnel_with }
+import ./project { End, Pin, Run }
+
+fn lengths_of(runs: [Run]) -> List<(Int, Int, Condition)> {
+  align(tunnel_with(runs), CodeBook()).lengths.map(it => (it.span.from, it.span.to, it.condition))
+}
+
+test "runs from opposite ends leave a gap where neither got to" {
+  runs = [
+    run_from(:first, ["0 ST", "40 SA"]),
+    run_from(:last, ["0 ST", "10 CL S", "15 CL F", "30 SA"]),
+  ]
+  expect lengths_of(runs) == [
+    (0, 4000, :sound), (4000, 7000, :unsurveyed), (7000, 8500, :sound), (8500, 9000, :defective),
+    (9000, 10_000, :sound),
+  ]
+}
+
+test "every way of saying that the camera saw only from 20 m to 40 m" {
+  text = each(
+    "20 WL; 40 WL",
+    "0 MH; 5 WL; 20 ST; 40 SA; 70 JN; 100 MH",
+    "0 ST; 0 CU; 0 WL; 20 WL; 40 CU S; 70 WL; 100 FH",
+    "0 ST; 20 CU F; 40 FH; 100 MH",
+    "0 ST; 0 SA; 20 ST; 40 WL; 100 ST",
+  )
+  expect lengths_of([run_from(:first, text.split(';').list())])
+    == [(0, 2000, :unsurveyed), (2000, 4000, :sound), (4000, 10_000, :unsurveyed)]
+}
+
+test "the pipe on each side of an unmapped code is unconfirmed" {
+  run = run_from(:first, [
+    "0 ST", "10 WL", "20 ZZ S", "30 WL", "35 WL", "40 ZZ F", "50 WL", "100 FH",
+  ])
+  expect lengths_of([run])
+    == [(0, 1000, :sound), (1000, 5000, :unconfirmed), (5000, 10_000, :sound)]
+}
+
+test "a run that can't be trusted vouches for nothing" {
+  (gully, bend) = (
+    Pin { cable: 3000, anchor: :landmark("gully") },
+    Pin { cable: 1000, anchor: :landmark("bend") },
+  )
+  run = each(
+    run_from(:first, ["0 ST", "10 JN", "30 JN"], [bend]),
+    run_from(:first, ["0 ST", "10 JN", "30 JN"], [bend, gully]),
+    run_from(:first, ["0 ST", "fog from 10 to 20", "30 JN"]),
+    run_from(:last, []),
+  )
+  expect lengths_of([run]) == [(0, 10_000, :unsurveyed)]
+}
+
+table Event | line: Str {
+  note      | "WL"
+  start     | "ST"
+  abandon   | "SA"
+  splash    | "CU"
+  go_under  | "CU S"
+  come_up   | "CU F"
+}
+
+type Step = Int where 1 <= it <= 9
+
+// Follows a camera along its log, and returns the metres in which it was looking.
+fn metres_watched(events: [(Step, Event)]) -> List<Int> {
+  var watched = List<Int>(), at = 0, depth = 0
+  var is_stopped = false, has_started = false, is_splashed = true
+  for (step, event) in events {
+    if not is_stopped and not is_splashed and depth == 0 and event != :start {
+      for metre in at..at + step { watched.push(metre) }
+    }
+
+    at += step
+    is_splashed = event == :splash
+    match event {
+      :start => {
+        if not has_started { watched.clear() }
+        (has_started, is_stopped) = (true, false)
+      }
+      :abandon => is_stopped = true
+      :go_under => depth += 1
+      :come_up => if depth == 0 { watched.clear() } else { depth -= 1 }
+      :note | :splash => {}
+    }
+  }
+
+  watched
+}
+
+test "a metre is sound just when a plain model has the camera looking" (
+  events: List<(Step, Event)>,
+  from: End,
+) {
+  var text = "", at = 0
+  for (step, event) in events {
+    at += step
+    text.add("{at} {event.line}\n")
+  }
+
+  (lengths, watched) = (lengths_of([run_from(from, [text])]), metres_watched(events))
+  for metre in 0..100 {
+    is_sound =
+      lengths.any(((low, high, condition)) => low <= metre * 100 < high and condition == :sound)
+    expect is_sound == watched.has(if from == :first { metre } else { 99 - metre })
+  }
+}

@@ -1,0 +1,42 @@
+// What single lines of a log imply about the cable round them. The spans here are cable readings.
+import ./codes { Kind }
+import ./distance { Distance, Span }
+import ./entry { Entry }
+
+// Where the camera wasn't looking. A lost view that has a start and a finish isn't among these,
+// since it's an observation with its own length.
+pub fn unseen(entries: [Entry], kind_of: fn(Str) -> Kind) -> List<Span> {
+  kinds = entries.map(entry => kind_of(entry.code))
+  var spans = List<Span>()
+  for i, entry in entries {
+    other_end = match kinds[i] {
+      :view_lost if entry.mark == :single => reading_after(entries, entry.cable)
+      :survey_end | :abandoned => entries[restart_after(kinds, i)].cable
+      :survey_start => entries[if kinds[..i].has(:survey_start) { i - 1 } else { 0 }].cable
+      else => continue
+    }
+
+    if other_end != entry.cable { spans.push(Span.between(entry.cable, other_end)) }
+  }
+
+  spans
+}
+
+// An unmapped code might mean that the survey started or stopped, so both its sides are in doubt.
+pub fn doubts(entries: [Entry], kind_of: fn(Str) -> Kind) -> List<Span> {
+  entries.filter(entry => kind_of(entry.code) == :unmapped).map(entry => {
+    Span.between(reading_before(entries, entry.cable), reading_after(entries, entry.cable))
+  })
+}
+
+fn restart_after(kinds: [Kind], stop: Size) -> Int {
+  stop + (kinds[stop..].find(:survey_start) else return kinds.size - 1)
+}
+
+fn reading_after(entries: [Entry], cable: Distance) -> Distance {
+  entries.first_where(entry => entry.cable > cable)?.cable else cable
+}
+
+fn reading_before(entries: [Entry], cable: Distance) -> Distance {
+  entries.last_where(entry => entry.cable < cable)?.cable else cable
+}
