@@ -36,6 +36,7 @@ fn latest_open_start(entries: [Entry], found: [Size?], finish: Size) -> Size? {
     }
   }
 
+  if entries[finish].mark is not :finish(_) { return none }
   for start in reverse 0..finish {
     if found[start] is none and can_close(entries[start], entries[finish]) { return start }
   }

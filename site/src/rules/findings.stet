@@ -1,0 +1,67 @@
+// Every run's observations in one order, with a reference for each defect.
+import ./alignment { Alignment }
+import ./clock { Hour }
+import ./observation { Observation }
+
+// Two runs that put a defect within this many centimetres of each other saw the same one.
+const same_spot = 50
+
+// Only a defect has a number. Both sightings are kept when two runs saw it, and they share one.
+pub data Finding { run_number: Size, seen: Observation, number: Int? = none }
+
+pub fn Finding.reference(self) -> Text { "D{@number else return ""}" }
+
+data Defect { first_seen: Observation, run_numbers: List<Size> = [] }
+
+pub fn list_findings(alignment: Alignment) -> List<Finding> {
+  var findings = in_order(alignment), defects = List<Defect>()
+  for edit finding in findings {
+    if not finding.seen.kind.is_defect() { continue }
+    i = find_defect(defects, finding) else defects.size
+    if i == defects.size { defects.push(Defect { first_seen: finding.seen }) }
+    defects[i].run_numbers.push(finding.run_number)
+    finding.number = i + 1
+  }
+
+  findings
+}
+
+pub fn count_defects(findings: [Finding]) -> Int {
+  findings.filter_map(finding => finding.number).max() else 0
+}
+
+// The sort is stable, so readings that stretch to the same centimetre keep their order.
+fn in_order(alignment: Alignment) -> List<Finding> {
+  findings = alignment.runs.flat_map(run => {
+    run.observations.map(seen => Finding { run_number: run.number, seen })
+  })
+
+  findings.sorted_by(finding => finding.seen.span.from)
+}
+
+// One run can't see a defect twice, so two cracks that it logged side by side stay as two.
+fn find_defect(defects: [Defect], finding: Finding) -> Size? {
+  too_far = finding.seen.span.from - same_spot
+  for i in defects.partition_point(it => it.first_seen.span.from < too_far)..defects.size {
+    is_taken = defects[i].run_numbers.has(finding.run_number)
+    if not is_taken and look_alike(defects[i].first_seen, finding.seen) { return i }
+  }
+
+  none
+}
+
+fn look_alike(a: Observation, b: Observation) -> Bool {
+  a.kind == b.kind and (a.span.to - b.span.to).abs() <= same_spot and share_wall(a, b)
+}
+
+fn share_wall(a: Observation, b: Observation) -> Bool {
+  for hour in 1..=12 {
+    if may_cover(a, hour) and may_cover(b, hour) { return true }
+  }
+
+  false
+}
+
+fn may_cover(seen: Observation, hour: Hour) -> Bool {
+  seen.clocks.is_empty() or seen.clocks.any(position => position.covers(hour))
+}

@@ -1,0 +1,114 @@
+// A tunnel's schedule, which has a row for each finding and for each length between them. The page
+// and every export are drawn from these rows.
+import fields
+import ./alignment { Alignment }
+import ./clock { ClockPosition }
+import ./codes { Kind }
+import ./coverage { Condition, Length }
+import ./distance { Distance, metres }
+import ./findings { Finding }
+import ./observation { Source }
+
+// What a row is filtered and coloured by.
+pub table Category | label: Str          | color: Literal {
+  structural       | "Structural"        | "#c8372d"
+  water            | "Leak"              | "#1f6fd0"
+  service          | "Blockage or other" | "#9a6410"
+  feature          | "Feature or note"   | "#66757f"
+  sound            | "Sound"             | "#7fbf9b"
+  unconfirmed      | "Unconfirmed"       | "#b7a3e0"
+  unsurveyed       | "Not surveyed"      | "#f5c531"
+}
+
+pub data Row {
+  position: Size = 0,
+  from: Distance,
+  to: Distance,
+  length: Distance,
+  category: Category,
+  finding: Text,
+  number: Int? = none,
+  reference: Text = "",
+  clocks: List<ClockPosition> = [],
+  source: Text = "",
+  notes: Text = "",
+}
+
+pub Row is fields.Fields
+
+pub fn rows(alignment: Alignment, findings: [Finding]) -> List<Row> {
+  // A defective length needs no row, since its defects have theirs.
+  lengths = alignment.lengths.filter(length => length.condition != :defective)
+  var all = findings.filter(is_worth_a_row).map(finding_row) + lengths.map(length_row)
+  all.sort_by(row => row.from)
+  for i in 0..all.size { all[i].position = i }
+  all
+}
+
+pub fn category_of(kind: Kind) -> Category {
+  match kind.role {
+    :structural => :structural
+    :water => :water
+    :service => :service
+    :feature | :progress => :feature
+    :unknown => :unconfirmed
+  }
+}
+
+pub fn clocks_text(clocks: [ClockPosition]) -> Text {
+  if clocks is [near, far] and near == far { return near.text() }
+  clocks.map(position => position.text()).join(", then ")
+}
+
+pub fn readings_text(source: Source) -> Text {
+  "{source.entries().map(entry => metres(entry.cable)).join(" to ")} m"
+}
+
+pub fn notes_on(source: Source) -> Text {
+  remarks = source.entries().map(entry => entry.remark) + ["{caveat(source)}"]
+  remarks.filter(remark => not remark.is_empty()).join("; ")
+}
+
+table caveat(source: Source) -> Str {
+  :unfinished(_) => "no finish logged, so taken to the end of its run"
+  :unstarted(_)  => "no start logged, so taken from the beginning of its run"
+  else           => ""
+}
+
+fn is_worth_a_row(finding: Finding) -> Bool {
+  is_routine = finding.seen.kind is :survey_start | :survey_end
+  not is_routine or not notes_on(finding.seen.source).is_empty()
+}
+
+fn finding_row(finding: Finding) -> Row {
+  seen = finding.seen
+  Row {
+    from: seen.span.from,
+    to: seen.span.to,
+    length: seen.span.length(),
+    category: category_of(seen.kind),
+    finding: seen.kind.label,
+    number: finding.number,
+    reference: finding.reference(),
+    clocks: seen.clocks,
+    source: "Run {finding.run_number}: {seen.source.entries()[0].code} at {readings_text(seen.source)}",
+    notes: notes_on(seen.source),
+  }
+}
+
+fn length_row(length: Length) -> Row {
+  Row {
+    from: length.span.from,
+    to: length.span.to,
+    length: length.span.length(),
+    category: category_of_length(length.condition),
+    finding: length.condition.label,
+  }
+}
+
+table category_of_length(condition: Condition) -> Category {
+  :sound       => :sound
+  :defective   => :structural
+  :unconfirmed => :unconfirmed
+  :unsurveyed  => :unsurveyed
+}

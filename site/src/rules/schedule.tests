@@ -1,0 +1,59 @@
+import ./alignment { align }
+import ./codes { CodeBook }
+import ./findings { list_findings }
+import ./fixtures { run_from, tunnel_with }
+import ./project { End, Pin, Run }
+
+fn schedule_of(runs: [Run]) -> List<Row> {
+  aligned = align(tunnel_with(runs), CodeBook())
+  rows(aligned, list_findings(aligned))
+}
+
+fn references(runs: [Run]) -> List<Int> { schedule_of(runs).filter_map(row => row.number) }
+
+test "a reversed, stretched run is scheduled from the first shaft" {
+  // The bend is 40 m from B, and was met at 38 m of cable.
+  pin = Pin { cable: 3800, anchor: :landmark("bend") }
+  run = run_from(:last, ["0 ST", "9.5 CL 3 S1 fine", "19 CL 4 F1 wide", "38 LC", "41 SA"], [pin])
+  all = schedule_of([run])
+  expect all.map(row => (row.from, row.to, row.finding)) == [
+    (0, 5700, "Not surveyed"), (5700, 5700, "Survey abandoned"), (5700, 8000, "Sound"),
+    (6000, 6000, "Other landmark"), (8000, 9000, "Crack"), (9000, 10_000, "Sound"),
+  ]
+  expect clocks_text(all[4].clocks) == "8, then 9"
+  expect all[4].source == "Run 1: CL at 9.50 to 19.00 m" and all[4].notes == "fine; wide"
+}
+
+test "a defect that's seen from both ends gets one reference" {
+  ahead = run_from(:first, ["40 CL 3"])
+  expect references([ahead, run_from(:last, [each("59.5 CL 9", "60.5 CC 8-10", "60 CL")])])
+    == [1, 1]
+  expect references([ahead, run_from(:last, [each("59.49 CL 9", "60 CL 3", "60 IR 9")])]) == [1, 2]
+  expect references([ahead, run_from(:last, ["50 CL S", "60 CL F"])]) == [1, 2]
+}
+
+test "two defects in one run are never counted as one" {
+  expect references([run_from(:first, ["40 CL", "40.2 CL"]), run_from(:last, ["59.9 CL"])])
+    == [1, 1, 2]
+}
+
+test "the schedule keeps a run's order, whatever its pins" (
+  steps: List<u8>,
+  first: u16,
+  second: u16,
+  from: End,
+) {
+  var text = "", cable = 0
+  for i, step in steps {
+    cable += step
+    text.add("{metres(cable)} CL #{i}\n")
+  }
+
+  pins = [
+    Pin { cable: first, anchor: :landmark("gully") },
+    Pin { cable: second, anchor: :shaft(from.opposite) },
+  ]
+  cracks = schedule_of([run_from(from, [text], pins)]).filter(row => row.finding == "Crack")
+  logged = List.filled_by(steps.size, i => "#{i}")
+  expect cracks.map(row => row.notes) == if from == :first { logged } else { logged.reversed() }
+}
