@@ -2,11 +2,11 @@
 // means "sound" only where a camera is known to have looked.
 import ./distance { Distance, Span }
 
-pub table Condition | label: Str {
-  sound             | "Sound"
-  defective         | "Defective"
-  unconfirmed       | "Unconfirmed"
-  unsurveyed        | "Not surveyed"
+pub table Condition | label: Str     | color: Literal {
+  sound             | "Sound"        | "#7fbf9b"
+  defective         | "Defective"    | "#e8836f"
+  unconfirmed       | "Unconfirmed"  | "#b7a3e0"
+  unsurveyed        | "Not surveyed" | "#f5c531"
 }
 
 // How far one camera went, and the lengths on the way that it can't vouch for.

@@ -2,7 +2,7 @@
 import json { Json }
 import time
 import ./codes { CodeBook }
-import ./distance { Distance }
+import ./distance { Distance, metres }
 
 pub data Project { tunnels: List<Tunnel>, codes: CodeBook = CodeBook() }
 pub Project is Json
@@ -49,6 +49,8 @@ pub type Anchor = shaft(End) | landmark(id: Text)
 
 // A shaft or a landmark.
 pub data Place { anchor: Anchor, name: Text, at: Distance }
+
+pub fn Tunnel.summary(self) -> Text { "{@first_shaft} to {@last_shaft}, {metres(@length)} m" }
 
 pub fn Tunnel.shaft(self, end: End) -> Place {
   match end {

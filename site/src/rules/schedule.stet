@@ -15,9 +15,9 @@ pub table Category | label: Str          | color: Literal {
   water            | "Leak"              | "#1f6fd0"
   service          | "Blockage or other" | "#9a6410"
   feature          | "Feature or note"   | "#66757f"
-  sound            | "Sound"             | "#7fbf9b"
-  unconfirmed      | "Unconfirmed"       | "#b7a3e0"
-  unsurveyed       | "Not surveyed"      | "#f5c531"
+  sound            | "Sound"             | Condition.sound.color
+  unconfirmed      | "Unconfirmed"       | Condition.unconfirmed.color
+  unsurveyed       | "Not surveyed"      | Condition.unsurveyed.color
 }
 
 pub data Row {

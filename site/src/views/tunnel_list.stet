@@ -1,0 +1,34 @@
+import ../rules/alignment { Alignment }
+import ../rules/coverage
+import ../rules/distance { metres }
+import ../workspace
+
+pub view TunnelList() {
+  <nav aria-label="Tunnels">
+    for aligned in workspace.alignments key aligned.tunnel.id { <TunnelButton aligned={aligned}/> }
+  </nav>
+}
+
+view TunnelButton(aligned: Alignment) {
+  live gap = coverage.total(aligned.lengths, :unsurveyed)
+
+  <button
+    class="plain"
+    aria-label="Open {aligned.tunnel.name}"
+    aria-current={workspace.current?.tunnel.id == aligned.tunnel.id}
+    on.click={workspace.open_tunnel(aligned.tunnel.id)}
+  >
+    <strong>{aligned.tunnel.name}</strong>
+    <span class="bar">
+      for length in aligned.lengths key length.span.from {
+        <span
+          style.flex-grow="{length.span.length()}"
+          style.background-color={length.condition.color}
+        ></span>
+      }
+    </span>
+    <small class="muted">
+      if @gap == 0 { "All surveyed" } else { "{metres(@gap)} m not surveyed" }
+    </small>
+  </button>
+}
