@@ -39,6 +39,18 @@ h1, h2, h3 { overflow-wrap: anywhere }
 .totals dt { color: var(--muted-foreground); font-size: 0.8rem }
 .totals dd { margin: 0; font-size: 1.25rem; font-weight: 650; font-variant-numeric: tabular-nums }
 
+.figure { margin: 0; border: 1px solid var(--border); border-radius: var(--radius); overflow: hidden }
+.figure figcaption {
+  margin: 0;
+  padding: 0.4rem 0.8rem;
+  border-top: 1px solid var(--border);
+  color: var(--muted-foreground);
+  font-size: 0.8rem;
+}
+.sheet { display: block; width: 100% }
+.zoom { flex: 0 1 24rem; flex-wrap: nowrap; white-space: nowrap }
+.zoom > div { flex: 1 }
+
 .with-icon { display: inline-flex; align-items: center; gap: 0.45rem; vertical-align: middle }
 .swatch { flex: none; width: 0.65rem; height: 0.65rem; border-radius: 0.2rem }
 

@@ -1,4 +1,5 @@
 import icons { Icon }
+import widgets/tooltips
 import ./views/tunnel_list { TunnelList }
 import ./views/tunnel_page { TunnelPage }
 import ./workspace
@@ -16,5 +17,6 @@ view Page() {
         <TunnelPage key={aligned.tunnel.id} aligned={aligned}/>
       }
     </main>
+    <tooltips.Tooltips/>
   </div>
 }

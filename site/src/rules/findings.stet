@@ -11,6 +11,13 @@ pub data Finding { run_number: Size, seen: Observation, number: Int? = none }
 
 pub fn Finding.reference(self) -> Text { "D{@number else return ""}" }
 
+pub fn Finding.needs_attention(self) -> Bool { @seen.kind.is_defect() or @seen.kind == :unmapped }
+
+pub fn Finding.name(self) -> Text {
+  if @seen.kind == :unmapped { return "{@seen.source.entries()[0].code}?" }
+  "{@reference()} {@seen.kind.label}".trim()
+}
+
 data Defect { first_seen: Observation, run_numbers: List<Size> = [] }
 
 pub fn list_findings(alignment: Alignment) -> List<Finding> {

@@ -4,6 +4,7 @@ import ../rules/schedule { Category, Row }
 import ./clock_face { ClockFace }
 
 pub view ScheduleTable(rows: List<Row>) {
+  var query = data_table.Query { page_size: 50 }
   live categories =
     Category.all.map(it => data_table.FilterOption { value: it.name, label: it.label })
   live columns = [
@@ -16,9 +17,10 @@ pub view ScheduleTable(rows: List<Row>) {
     column("source", "As logged"),
     column("notes", "Notes", cell_class: "wrap"),
   ]
-  live table = data_table.table(rows, row => "{row.position}", @columns, is_paged: false)
+  live table =
+    data_table.table(rows, row => "{row.position}", @columns, @query, on.query: @query = value)
 
-  <DataTable table={@table} label="Schedule" class="schedule" style.max-height="70vh">
+  <DataTable table={@table} label="Schedule" class="schedule">
     view cell(row, field) {
       match field {
         "finding" => <FindingName row={row}/>

@@ -4,6 +4,7 @@ import ../rules/distance { metres }
 import ../rules/findings { count_defects, list_findings }
 import ../rules/schedule
 import ./schedule_table { ScheduleTable }
+import ./strip_figure { StripFigure }
 
 pub view TunnelPage(aligned: Alignment) {
   live found = list_findings(aligned)
@@ -16,6 +17,7 @@ pub view TunnelPage(aligned: Alignment) {
     </hgroup>
   </header>
   <Totals aligned={aligned} defect_count={count_defects(@found)}/>
+  <StripFigure key={aligned.tunnel.length} aligned={aligned} found={@found}/>
   <ScheduleTable rows={@rows}/>
 }
 

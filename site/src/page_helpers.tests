@@ -1,0 +1,16 @@
+import json
+import test_tabs { BrowserTab, css, open_tab }
+import ./rules/fixtures { tunnel_with }
+import ./rules/project { Project, Run }
+
+// Opens the page on the fixtures' tunnel, which is 100 m long.
+pub fn open_with(runs: [Run]) -> BrowserTab {
+  tab = open_tab("/")
+  tab.store(:unsent, "project", json.encode(Project { tunnels: [tunnel_with(runs)] }))
+  tab.reload()
+  tab
+}
+
+// These are the count of defects, and then the sound, defective, unconfirmed and unsurveyed
+// lengths.
+pub fn totals(tab: BrowserTab) -> List<Text> { tab.texts(css(".totals dd")) }
