@@ -6,8 +6,9 @@ test "the example's totals add up to its tunnel" {
   tab = open_tab("/")
   expect tab.is_visible("Shaft 14 to Shaft 15, 142.00 m")
 
-  // The long defects are 11.55 m, 12.74 m and 8.40 m, and the camera was under water for 12 m.
-  expect tab.texts(css(".totals dd")) == ["8", "81.81 m", "32.69 m", "15.50 m", "12.00 m"]
+  // The long defects are 11.55 m, 12.74 m and 8.40 m, and the fracture's two sightings are 0.20 m
+  // apart. The camera was under water for 12 m.
+  expect tab.texts(css(".totals dd")) == ["8", "81.61 m", "32.89 m", "15.50 m", "12.00 m"]
 }
 
 test "each tunnel has its own schedule, and the open one outlasts a reload" {

@@ -17,15 +17,15 @@ const tier_height = 17.0
 const lane_height = 36.0
 const shaft_width = 12.0
 
-pub fn draw_strip(aligned: Alignment, findings: [Finding], axis: Axis) -> Drawing {
-  (callouts, wall_top) = draw_callouts(axis, findings)
+pub fn draw_strip(aligned: Alignment, axis: Axis) -> Drawing {
+  (callouts, wall_top) = draw_callouts(axis, aligned.findings)
   lanes_top = wall_top + wall_height + 30.0
   lanes_bottom = lanes_top + lane_height * F64(aligned.runs.size)
   (places, places_bottom) = draw_places(axis, aligned.tunnel, lanes_top - 4.0, lanes_bottom)
   (key, height) = draw_legend(axis.width, places_bottom + 22.0)
   var drawn = callouts + places + key
   drawn.append(draw_shafts(axis, aligned.tunnel, wall_top))
-  drawn.append(draw_wall(axis, wall_top, aligned.lengths, findings))
+  drawn.append(draw_wall(axis, wall_top, aligned.lengths, aligned.findings))
   drawn.append(axis.ticks(wall_top + wall_height))
   for i, run in aligned.runs {
     drawn.append(draw_lane(axis, run, lanes_top + lane_height * F64(i)))

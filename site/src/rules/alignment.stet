@@ -3,9 +3,15 @@ import ./aligned_run { AlignedRun, align_run }
 import ./codes { CodeBook }
 import ./coverage { Evidence, Length, are_end_to_end }
 import ./distance { Span }
+import ./findings { Finding, list_findings, whereabouts }
 import ./project { Tunnel }
 
-pub data Alignment { tunnel: Tunnel, runs: List<AlignedRun>, lengths: List<Length> }
+pub data Alignment {
+  tunnel: Tunnel,
+  runs: List<AlignedRun>,
+  findings: List<Finding>,
+  lengths: List<Length>,
+}
 
 pub fn align(tunnel: Tunnel, codes: CodeBook) -> Alignment {
   claim are_end_to_end(result.lengths, tunnel.length)
@@ -21,9 +27,10 @@ pub fn align(tunnel: Tunnel, codes: CodeBook) -> Alignment {
   }
 
   runs = List.filled_by(tunnel.runs.size, i => align_run(tunnel, tunnel.runs[i], i + 1, codes))
+  found = list_findings(runs)
   evidence = Evidence {
     sweeps: runs.map(run => run.sweep),
-    defects: runs.flat_map(defect_spans),
+    defects: runs.flat_map(defect_spans) + whereabouts(found),
     doubts: runs.flat_map(run => run.doubts),
   }
 
@@ -33,7 +40,7 @@ pub fn align(tunnel: Tunnel, codes: CodeBook) -> Alignment {
     }
   }
 
-  Alignment { tunnel, runs, lengths: evidence.divide(tunnel.length) }
+  Alignment { tunnel, runs, findings: found, lengths: evidence.divide(tunnel.length) }
 }
 
 fn defect_spans(run: AlignedRun) -> List<Span> {

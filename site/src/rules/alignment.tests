@@ -51,6 +51,11 @@ test "a run that can't be trusted vouches for nothing" {
   expect lengths_of([run]) == [(0, 10_000, :unsurveyed)]
 }
 
+test "the pipe between two sightings of one defect isn't sound" {
+  runs = [run_from(:first, ["0 ST", "40 CL"]), run_from(:last, ["0 ST", "60.3 CL"])]
+  expect lengths_of(runs) == [(0, 3970, :sound), (3970, 4000, :defective), (4000, 10_000, :sound)]
+}
+
 table Event | line: Str {
   note      | "WL"
   start     | "ST"

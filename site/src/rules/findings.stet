@@ -1,6 +1,7 @@
 // Every run's observations in one order, with a reference for each defect.
-import ./alignment { Alignment }
+import ./aligned_run { AlignedRun }
 import ./clock { Hour }
+import ./distance { Span }
 import ./observation { Observation }
 
 // Two runs that put a defect within this many centimetres of each other saw the same one.
@@ -20,8 +21,8 @@ pub fn Finding.name(self) -> Text {
 
 data Defect { first_seen: Observation, run_numbers: List<Size> = [] }
 
-pub fn list_findings(alignment: Alignment) -> List<Finding> {
-  var findings = in_order(alignment), defects = List<Defect>()
+pub fn list_findings(runs: [AlignedRun]) -> List<Finding> {
+  var findings = in_order(runs), defects = List<Defect>()
   for edit finding in findings {
     if not finding.seen.kind.is_defect() { continue }
     i = find_defect(defects, finding) else defects.size
@@ -37,9 +38,21 @@ pub fn count_defects(findings: [Finding]) -> Int {
   findings.filter_map(finding => finding.number).max() else 0
 }
 
+// For each defect, the length that takes in all its sightings. It could be anywhere in there.
+pub fn whereabouts(findings: [Finding]) -> List<Span> {
+  var spans = Map<Int, Span>()
+  for finding in findings {
+    (number, span) = (finding.number else continue, finding.seen.span)
+    so_far = spans.get(number) else span
+    spans[number] = Span { from: min(so_far.from, span.from), to: max(so_far.to, span.to) }
+  }
+
+  spans.values()
+}
+
 // The sort is stable, so readings that stretch to the same centimetre keep their order.
-fn in_order(alignment: Alignment) -> List<Finding> {
-  findings = alignment.runs.flat_map(run => {
+fn in_order(runs: [AlignedRun]) -> List<Finding> {
+  findings = runs.flat_map(run => {
     run.observations.map(seen => Finding { run_number: run.number, seen })
   })
 

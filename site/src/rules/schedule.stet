@@ -36,10 +36,10 @@ pub data Row {
 
 pub Row is fields.Fields
 
-pub fn rows(alignment: Alignment, findings: [Finding]) -> List<Row> {
+pub fn rows(alignment: Alignment) -> List<Row> {
   // A defective length needs no row, since its defects have theirs.
   lengths = alignment.lengths.filter(length => length.condition != :defective)
-  var all = findings.filter(is_worth_a_row).map(finding_row) + lengths.map(length_row)
+  var all = alignment.findings.filter(is_worth_a_row).map(finding_row) + lengths.map(length_row)
   all.sort_by(row => row.from)
   for i in 0..all.size { all[i].position = i }
   all

@@ -1,13 +1,9 @@
 import ./alignment { align }
 import ./codes { CodeBook }
-import ./findings { list_findings }
 import ./fixtures { run_from, tunnel_with }
 import ./project { End, Pin, Run }
 
-fn schedule_of(runs: [Run]) -> List<Row> {
-  aligned = align(tunnel_with(runs), CodeBook())
-  rows(aligned, list_findings(aligned))
-}
+fn schedule_of(runs: [Run]) -> List<Row> { rows(align(tunnel_with(runs), CodeBook())) }
 
 fn references(runs: [Run]) -> List<Int> { schedule_of(runs).filter_map(row => row.number) }
 

@@ -3,11 +3,10 @@ import ../drawing/axis { Axis }
 import ../drawing/strip { draw_strip }
 import ../rules/alignment { Alignment }
 import ../rules/distance { Span }
-import ../rules/findings { Finding }
 import ../rules/project { TunnelLength }
 import ./sheet { Sheet }
 
-pub view StripFigure(aligned: Alignment, found: List<Finding>) {
+pub view StripFigure(aligned: Alignment) {
   live whole = Range { low: 0, high: aligned.tunnel.length.ceil_div(100) }
   var zoom = @whole
   var width = 1000.0
@@ -16,7 +15,7 @@ pub view StripFigure(aligned: Alignment, found: List<Finding>) {
   <figure class="figure">
     <Sheet
       id="strip"
-      drawing={draw_strip(aligned, found, Axis { shown: @shown, width: @width })}
+      drawing={draw_strip(aligned, Axis { shown: @shown, width: @width })}
       width={edit @width}
     />
     <figcaption class="row">

@@ -1,14 +1,13 @@
 import ../rules/alignment { Alignment }
 import ../rules/coverage { Condition }
 import ../rules/distance { metres }
-import ../rules/findings { count_defects, list_findings }
+import ../rules/findings { count_defects }
 import ../rules/schedule
 import ./schedule_table { ScheduleTable }
 import ./strip_figure { StripFigure }
 
 pub view TunnelPage(aligned: Alignment) {
-  live found = list_findings(aligned)
-  live rows = schedule.rows(aligned, @found)
+  live rows = schedule.rows(aligned)
 
   <header class="row">
     <hgroup>
@@ -16,8 +15,8 @@ pub view TunnelPage(aligned: Alignment) {
       <p>{aligned.tunnel.summary()}</p>
     </hgroup>
   </header>
-  <Totals aligned={aligned} defect_count={count_defects(@found)}/>
-  <StripFigure key={aligned.tunnel.length} aligned={aligned} found={@found}/>
+  <Totals aligned={aligned} defect_count={count_defects(aligned.findings)}/>
+  <StripFigure key={aligned.tunnel.length} aligned={aligned}/>
   <ScheduleTable rows={@rows}/>
 }
 
