@@ -11,7 +11,7 @@
 }
 
 .top-bar { grid-column: 1 / -1; padding: 0.5rem 1.5rem; background: #13292d; color: #f2efe6; --gap: 0.25rem }
-.wordmark { display: flex; align-items: center; gap: 0.6rem; font-weight: 650; font-size: 1.05rem }
+.wordmark { flex: 1; display: flex; align-items: center; gap: 0.6rem; font-weight: 650; font-size: 1.05rem }
 .wordmark svg { color: #f5c531 }
 
 .sidebar {
@@ -33,6 +33,11 @@ main {
 }
 
 h1, h2, h3 { overflow-wrap: anywhere }
+
+.toolbar { display: flex; flex-wrap: wrap; align-items: center; gap: 0.4rem }
+.toolbar > :first-child { flex: 1 1 14rem }
+
+.fields { display: grid; grid-template-columns: repeat(auto-fit, minmax(8rem, 1fr)); gap: 0.75rem; align-items: end }
 
 .totals { display: grid; grid-template-columns: repeat(auto-fit, minmax(6.5rem, 1fr)); gap: 0.75rem; margin: 0 }
 .totals > div { display: block; grid-column: auto; padding-inline-start: 0.7rem; border-inline-start: 4px solid var(--foreground) }

@@ -1,22 +1,45 @@
-import icons { Icon }
+import widgets/shortcuts { Command }
+import widgets/toasts
 import widgets/tooltips
+import ./views/top_bar { TopBar }
 import ./views/tunnel_list { TunnelList }
 import ./views/tunnel_page { TunnelPage }
 import ./workspace
 
+type Shortcut = undo | redo
+
+const commands = [
+  Command { id: Shortcut.undo, label: "Undo", keys: "mod+z" },
+  Command { id: Shortcut.redo, label: "Redo", keys: "mod+shift+z" },
+]
+
 view Page() {
-  <div class="app">
-    <header class="top-bar row dark">
-      <span class="wordmark"><Icon name={icons.arrow_right_left}/>"Sewer Survey Aligner"</span>
-    </header>
+  var listener = shortcuts.Listener()
+
+  <div
+    class="app"
+    on.keydown={match @listener.press(event, commands) else return {
+      :undo => workspace.undo()
+      :redo => workspace.redo()
+    }}
+  >
+    <TopBar/>
     <aside class="sidebar stack">
       <TunnelList/>
     </aside>
     <main>
       if workspace.current is some(aligned) {
         <TunnelPage key={aligned.tunnel.id} aligned={aligned}/>
+      } else {
+        <div class="empty">
+          <h1>"No tunnels yet"</h1>
+          <p>
+            "Add a tunnel with its two shafts and its length, and then paste in the crews' logs."
+          </p>
+        </div>
       }
     </main>
+    <toasts.ToastList/>
     <tooltips.Tooltips/>
   </div>
 }

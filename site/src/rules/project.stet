@@ -50,6 +50,18 @@ pub type Anchor = shaft(End) | landmark(id: Text)
 // A shaft or a landmark.
 pub data Place { anchor: Anchor, name: Text, at: Distance }
 
+// Adds a tunnel, or gives new names and a new length to the one that has its id.
+pub fn Project.save_details(edit self, details: Tunnel) {
+  match @tunnels.find_where(it => it.id == details.id) {
+    some(i) => @tunnels[i] = Tunnel {
+      ..details,
+      landmarks: @tunnels[i].landmarks,
+      runs: @tunnels[i].runs,
+    }
+    none => @tunnels.push(details)
+  }
+}
+
 pub fn Tunnel.summary(self) -> Text { "{@first_shaft} to {@last_shaft}, {metres(@length)} m" }
 
 pub fn Tunnel.shaft(self, end: End) -> Place {

@@ -1,12 +1,22 @@
+import icons { Icon }
 import ../rules/alignment { Alignment }
 import ../rules/coverage
 import ../rules/distance { metres }
 import ../workspace
+import ./tunnel_form { TunnelForm }
 
 pub view TunnelList() {
+  var is_adding = false
+
   <nav aria-label="Tunnels">
     for aligned in workspace.alignments key aligned.tunnel.id { <TunnelButton aligned={aligned}/> }
   </nav>
+  <button class="ghost" on.click={@is_adding = true}>
+    <Icon name={icons.plus}/>"Add a tunnel"
+  </button>
+  if @is_adding {
+    <TunnelForm key="new" existing={none} on.close={@is_adding = false}/>
+  }
 }
 
 view TunnelButton(aligned: Alignment) {
