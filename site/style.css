@@ -39,6 +39,15 @@ h1, h2, h3 { overflow-wrap: anywhere }
 
 .fields { display: grid; grid-template-columns: repeat(auto-fit, minmax(8rem, 1fr)); gap: 0.75rem; align-items: end }
 
+.panel { display: grid; grid-template-columns: minmax(0, 1fr); gap: 0.9rem; padding: 0 }
+.halves { display: grid; grid-template-columns: repeat(auto-fit, minmax(min(22rem, 100%), 1fr)); gap: 1.25rem; align-items: start }
+.halves h3 { line-height: 1.9rem }
+
+dialog.roomy { width: 70rem; max-width: calc(100vw - 1.5rem) }
+.log-field { --code-min-height: 17rem; --code-max-height: 17rem }
+.mistakes { display: grid; gap: 0.5rem; margin: 0; padding: 0; list-style: none }
+.run-choice { justify-self: start; flex-wrap: wrap }
+
 .totals { display: grid; grid-template-columns: repeat(auto-fit, minmax(6.5rem, 1fr)); gap: 0.75rem; margin: 0 }
 .totals > div { display: block; grid-column: auto; padding-inline-start: 0.7rem; border-inline-start: 4px solid var(--foreground) }
 .totals dt { color: var(--muted-foreground); font-size: 0.8rem }

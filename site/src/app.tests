@@ -1,4 +1,5 @@
 import test_tabs { css, open_tab }
+import ./page_helpers { column, totals }
 
 with test_tabs
 
@@ -8,7 +9,7 @@ test "the example's totals add up to its tunnel" {
 
   // The long defects are 11.55 m, 12.74 m and 8.40 m, and the fracture's two sightings are 0.20 m
   // apart. The camera was under water for 12 m.
-  expect tab.texts(css(".totals dd")) == ["8", "81.61 m", "32.89 m", "15.50 m", "12.00 m"]
+  expect totals(tab) == ["8", "81.61 m", "32.89 m", "15.50 m", "12.00 m"]
 }
 
 test "each tunnel has its own schedule, and the open one outlasts a reload" {
@@ -17,7 +18,7 @@ test "each tunnel has its own schedule, and the open one outlasts a reload" {
   tab.click("Open Mill Race Culvert")
   tab.reload()
   expect tab.texts(css("h1")) == ["Mill Race Culvert"]
-  expect tab.texts(css(".schedule tbody tr > :nth-child(2)")) == [
+  expect column(tab, ".schedule", 2) == [
     "0.00", "5.20", "12.70", "21.00", "26.40", "26.40", "44.00", "44.00", "44.00", "50.70", "50.70",
     "59.20", "59.20",
   ]

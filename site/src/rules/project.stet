@@ -62,7 +62,22 @@ pub fn Project.save_details(edit self, details: Tunnel) {
   }
 }
 
+pub fn Project.crews(self) -> Set<Text> {
+  Set.of(@tunnels.flat_map(tunnel => tunnel.runs.map(run => run.crew)))
+}
+
 pub fn Tunnel.summary(self) -> Text { "{@first_shaft} to {@last_shaft}, {metres(@length)} m" }
+
+pub fn Tunnel.describe_run(self, run: Run) -> Text {
+  when = run.date.map(date => " on {date}") else ""
+  treatment = if run.from == :last {
+    ", so the run is reversed and its clock positions are mirrored"
+  } else {
+    ""
+  }
+
+  "{run.crew} went in by {@shaft(run.from).name}{when}{treatment}."
+}
 
 pub fn Tunnel.shaft(self, end: End) -> Place {
   match end {

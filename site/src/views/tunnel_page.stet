@@ -1,4 +1,5 @@
-import icons
+import icons { Icon }
+import widgets/tabs
 import widgets/toasts
 import ../rules/alignment { Alignment }
 import ../rules/coverage { Condition }
@@ -8,20 +9,58 @@ import ../rules/project { Tunnel }
 import ../rules/schedule
 import ../workspace
 import ./parts { IconButton }
+import ./run_form { RunForm }
+import ./runs_panel { RunsPanel }
 import ./schedule_table { ScheduleTable }
 import ./strip_figure { StripFigure }
 import ./tunnel_form { TunnelForm }
 
-pub view TunnelPage(aligned: Alignment) {
-  live rows = schedule.rows(aligned)
-
-  <Heading tunnel={aligned.tunnel}/>
-  <Totals aligned={aligned} defect_count={count_defects(aligned.findings)}/>
-  <StripFigure key={aligned.tunnel.length} aligned={aligned}/>
-  <ScheduleTable rows={@rows}/>
+table Section | label: Str {
+  schedule    | "Schedule"
+  runs        | "Runs and pins"
 }
 
-view Heading(tunnel: Tunnel) {
+pub view TunnelPage(aligned: Alignment) {
+  var section = Section.schedule
+  var run_id = ""
+  var is_pasting = false
+
+  fn show_run(id: Str) { (@section, @run_id, @is_pasting) = (:runs, id, false) }
+
+  <Heading tunnel={aligned.tunnel}>
+    <button class="primary" on.click={@is_pasting = true}>
+      <Icon name={icons.clipboard_paste}/>"Paste a log"
+    </button>
+  </Heading>
+  <Totals aligned={aligned}/>
+  <StripFigure key={aligned.tunnel.length} aligned={aligned}/>
+  <tabs.Tabs
+    id="sections"
+    aria-label="Sections"
+    items={Section.all}
+    selected={@section}
+    on.select={@section = value}
+  >
+    view label(item) { {item.label} }
+  </tabs.Tabs>
+  <tabs.Panel id="sections" class="panel">
+    match @section {
+      :schedule => <ScheduleTable rows={schedule.rows(aligned)}/>
+      :runs => <RunsPanel aligned={aligned} run_id={edit @run_id}/>
+    }
+  </tabs.Panel>
+  if @is_pasting {
+    <RunForm
+      key="new"
+      tunnel={aligned.tunnel}
+      existing={none}
+      on.save={show_run(value)}
+      on.cancel={@is_pasting = false}
+    />
+  }
+}
+
+view Heading(tunnel: Tunnel, children: view()) {
   var is_editing = false
 
   fn delete() {
@@ -36,15 +75,16 @@ view Heading(tunnel: Tunnel) {
     </hgroup>
     <IconButton icon={icons.pencil} label="Edit tunnel" on.click={@is_editing = true}/>
     <IconButton icon={icons.trash_2} label="Delete tunnel" on.click={delete()}/>
+    children()
   </header>
   if @is_editing {
     <TunnelForm key={tunnel.id} existing={tunnel} on.close={@is_editing = false}/>
   }
 }
 
-view Totals(aligned: Alignment, defect_count: Int) {
+view Totals(aligned: Alignment) {
   <dl class="totals">
-    <div><dt>"Defects"</dt><dd>"{defect_count}"</dd></div>
+    <div><dt>"Defects"</dt><dd>"{count_defects(aligned.findings)}"</dd></div>
     for condition in Condition.all {
       <div style.border-color={condition.color}>
         <dt>{condition.label}</dt>

@@ -1,0 +1,112 @@
+import page
+import widgets/dialog
+import ../rules/log
+import ../rules/pinning { save_run }
+import ../rules/project { End, Percent, Run, Tunnel, usual_slip_limit }
+import ../workspace
+import ./entry_rows { entry_rows }
+import ./log_field { LogField, Mistakes, Preview }
+import ./parts { FormFooter }
+
+// Edits a run, or adds one if `existing` is none. `on.save` gets its id.
+pub view RunForm(tunnel: Tunnel, existing: Run?, on.save: Text, on.cancel) {
+  var crew: Text = existing?.crew else ""
+  var date = existing?.date
+
+  // This has no default, since a wrong one would put every defect at the wrong end.
+  var from: End? = existing?.from
+  var slip_limit: Percent = existing?.slip_limit else usual_slip_limit
+  var text: Text = existing?.log else ""
+  var has_tried = false
+  live reading = log.read(@text)
+
+  fn objection() -> Text? {
+    if @crew.is_blank() {
+      return "Name the crew, so that their codes can be told from others'."
+    }
+
+    if @from is none { return "Choose the shaft that the camera went in by." }
+    if not @reading.bad_lines.is_empty() {
+      return "Mend the marked lines first. One may be a defect."
+    }
+
+    if @reading.entries.is_empty() { "Paste the crew's log." } else { none }
+  }
+
+  fn save() {
+    @has_tried = true
+    if objection() is not none { return }
+    id: Text = existing?.id else "{page.uuid()}"
+    pins = existing?.pins else []
+    run = Run {
+      id,
+      crew: @crew.trim(),
+      date: @date,
+      from: @from else return,
+      log: @text,
+      pins,
+      slip_limit: @slip_limit,
+    }
+
+    workspace.change_tunnel(tunnel.id, it => save_run(edit it, run))
+    on.save(run.id)
+  }
+
+  // Escape is also how the keyboard leaves the log's field, so it may be pressed in passing.
+  action ask_to_cancel() {
+    skip if running
+
+    is_unchanged = @text == (existing?.log else "")
+    if is_unchanged
+        or await dialog.confirm(
+          "Discard your changes to this log?",
+          accept: "Discard",
+          decline: "Keep editing",
+        ) {
+      await on.cancel()
+    }
+  }
+
+  <dialog.AlertDialog class="roomy" aria-label="Run" on.close={ask_to_cancel()}>
+    <form on.submit={save()}>
+      <h2>
+        if existing is none { "New run" } else { "Edit this run" }
+      </h2>
+      <div class="fields">
+        <label>"Crew" <input list="crews" value={edit @crew}/></label>
+        <label>
+          "Camera went in by"
+          <select value={edit @from}>
+            <option value="">"Choose a shaft"</option>
+            for end in End.all {
+              <option value={end.name}>{tunnel.shaft(end).name}</option>
+            }
+          </select>
+        </label>
+        <label>"Date, if known" <input type="date" value={edit @date}/></label>
+        <label>
+          "Most slip to accept (%)" <input inputmode="numeric" value={edit @slip_limit}/>
+        </label>
+      </div>
+      <datalist id="crews">
+        for name in workspace.project.crews() { <option value={name}></option> }
+      </datalist>
+      <div class="halves">
+        <LogField text={edit @text} bad_lines={@reading.bad_lines}/>
+        <div class="stack">
+          <h3>"How it reads"</h3>
+          if @reading.bad_lines.is_empty() {
+            <Preview rows={entry_rows(@reading.entries, @crew, workspace.project.codes)}/>
+          } else {
+            <Mistakes bad_lines={@reading.bad_lines}/>
+          }
+        </div>
+      </div>
+      <FormFooter
+        problem={if @has_tried { objection() } else { none }}
+        accept="Save run"
+        on.cancel={on.cancel()}
+      />
+    </form>
+  </dialog.AlertDialog>
+}

@@ -1,0 +1,62 @@
+import icons { Icon }
+import widgets/toasts
+import ../rules/aligned_run { AlignedRun }
+import ../rules/alignment { Alignment }
+import ../rules/pinning { save_run }
+import ../rules/project { Run, Tunnel }
+import ../workspace
+import ./parts { IconButton }
+import ./run_form { RunForm }
+import ./run_table { RunTable }
+
+pub view RunsPanel(aligned: Alignment, edit run_id: Text) {
+  live chosen = aligned.runs.first_where(it => it.run.id == @run_id) else aligned.runs.first()
+
+  if @chosen is some(shown) {
+    <div class="segmented run-choice" role="group" aria-label="Run to show">
+      for other in aligned.runs {
+        <button aria-pressed={other.number == shown.number} on.click={@run_id = other.run.id}>
+          "{other.title()} · {other.run.crew}"
+        </button>
+      }
+    </div>
+    <RunDetail key={shown.run.id} tunnel={aligned.tunnel} aligned={shown}/>
+  } else {
+    <p class="empty">"Nobody has surveyed this tunnel yet. Paste a crew's log to begin."</p>
+  }
+}
+
+view RunDetail(tunnel: Tunnel, aligned: AlignedRun) {
+  var is_editing = false
+
+  fn reverse() {
+    reversed = Run { ..aligned.run, from: aligned.run.from.opposite }
+    workspace.change_tunnel(tunnel.id, it => save_run(edit it, reversed))
+  }
+
+  fn delete() {
+    workspace.change_tunnel(tunnel.id, it => it.runs.retain(run => run.id != aligned.run.id))
+    toasts.show("Deleted the run by {aligned.run.crew}. Undo brings it back.")
+  }
+
+  <div class="toolbar">
+    <p>{tunnel.describe_run(aligned.run)}</p>
+    <button class="ghost" on.click={reverse()}>
+      <Icon name={icons.arrow_right_left}/>"Reverse"
+    </button>
+    <button class="ghost" on.click={@is_editing = true}>
+      <Icon name={icons.pencil}/>"Edit run"
+    </button>
+    <IconButton icon={icons.trash_2} label="Delete run" on.click={delete()}/>
+  </div>
+  <RunTable aligned={aligned}/>
+  if @is_editing {
+    <RunForm
+      key={aligned.run.id}
+      tunnel={tunnel}
+      existing={aligned.run}
+      on.save={@is_editing = false}
+      on.cancel={@is_editing = false}
+    />
+  }
+}

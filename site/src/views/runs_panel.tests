@@ -1,0 +1,76 @@
+import test_tabs { css }
+import ../page_helpers { column, open_with, totals }
+import ../rules/fixtures { run_from }
+
+with test_tabs
+
+test "a log from the far shaft is previewed as it's written, and then placed in reverse" {
+  tab = open_with([])
+  tab.click("Paste a log")
+  tab.type("Crew", "Night crew")
+  tab.type("Log", "0\tST\n10\tCL\t3\tS1\n25\tCL\t12\tF1\n40\tSA")
+  expect column(tab, ".preview", 2)
+    == ["Survey starts", "Crack, start 1", "Crack, finish 1", "Survey abandoned"]
+  expect column(tab, ".preview", 3) == ["", "3", "12", ""]
+  tab.click("Save run")
+  expect tab.is_visible("Choose the shaft that the camera went in by.")
+  tab.type("Camera went in by", "B")
+  tab.click("Save run")
+  expect column(tab, ".lines", 3) == ["0.00", "10.00", "25.00", "40.00"]
+  expect column(tab, ".lines", 4) == ["100.00", "90.00", "75.00", "60.00"]
+  expect column(tab, ".lines", 5) == ["", "9 (logged 3)", "12", ""]
+  expect totals(tab) == ["1", "25.00 m", "15.00 m", "0.00 m", "60.00 m"]
+}
+
+test "reversing mirrors the schedule, and reversing again restores it" {
+  tab = open_with([run_from(:first, ["0 ST", "10 IR 3", "40 SA"])])
+  before = tab.texts(css(".schedule tbody tr"))
+  tab.click("Runs and pins")
+  tab.click("Reverse")
+  tab.click("Schedule")
+  expect column(tab, ".schedule", 1)
+    == ["Not surveyed", "Survey abandoned", "Sound", "D1 Leak", "Sound"]
+  expect column(tab, ".schedule", 3) == ["60.00", "", "90.00", "", "100.00"]
+  expect column(tab, ".schedule", 4) == ["60.00", "", "30.00", "", "10.00"]
+  expect column(tab, ".schedule", 5) == ["", "", "", "9", ""]
+  expect tab.attribute(css(".clock-face path"), "transform") == "rotate(270)"
+  tab.click("Runs and pins")
+  tab.click("Reverse")
+  tab.click("Schedule")
+  expect tab.texts(css(".schedule tbody tr")) == before
+}
+
+test "a log with a bad line isn't saved, and Escape asks before it's thrown away" {
+  tab = open_with([run_from(:first, ["0 ST", "40 SA"])])
+  tab.click("Runs and pins")
+  tab.click("Edit run")
+  tab.type("Log", "0 ST\n92 CL\n50 SA")
+  tab.click("Save run")
+  expect tab.has_text(css(".mistakes"), "Line 3: This reading is less than the one before it.")
+  tab.press("escape")
+  tab.click("Keep editing")
+  expect tab.value("Log") == "0 ST\n92 CL\n50 SA"
+  tab.press("escape")
+  tab.click("Discard")
+  expect tab.count(css("dialog")) == 0 and totals(tab)[1] == "40.00 m"
+}
+
+test "a log can come from a file, and replaces the one that's being edited" {
+  tab = open_with([run_from(:first, ["0 ST", "40 SA"])])
+  tab.click("Runs and pins")
+  tab.click("Edit run")
+  tab.add_file("run.csv", "text/csv", "Distance;Code\r\n0;ST\r\n55,5;SA\r\n".bytes)
+  tab.drop_files(css(".log-field"), ["run.csv"])
+  tab.click("Save run")
+  expect tab.count(css(".run-choice button")) == 1 and totals(tab)[1] == "55.50 m"
+}
+
+test "what a deleted run saw is no longer sound" {
+  tab = open_with([run_from(:first, ["0 ST", "40 SA"]), run_from(:last, ["0 ST", "25 SA"])])
+  tab.click("Runs and pins")
+  tab.click(css(".run-choice button", text: "Run 2 · Day crew"))
+  tab.click("Delete run")
+  expect totals(tab) == ["0", "40.00 m", "0.00 m", "0.00 m", "60.00 m"]
+  tab.click("Delete run")
+  expect tab.has_text(css("main"), "Nobody has surveyed this tunnel yet.")
+}
