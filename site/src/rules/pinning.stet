@@ -1,7 +1,7 @@
 // Turns a run's pins into its scale, and judges whether they can be believed.
 import ./distance { Distance, Span }
 import ./log
-import ./project { Percent, Pin, Run, Tunnel }
+import ./project { Percent, Pin, Place, Run, Tunnel }
 import ./scale { Fix, Scale }
 
 // A camera is about this long, so an error up to this size says nothing against a pin.
@@ -25,6 +25,10 @@ pub fn scale_of(tunnel: Tunnel, run: Run) -> Scale? {
 pub fn with_pin(run: Run, pin: Pin) -> Run {
   others = run.pins.filter(other => other.cable != pin.cable and other.anchor != pin.anchor)
   Run { ..run, pins: others + [pin] }
+}
+
+pub fn pinned_place(tunnel: Tunnel, run: Run, cable: Distance) -> Place? {
+  tunnel.place_of((try run.pins.first_where(pin => pin.cable == cable)).anchor)
 }
 
 pub fn can_pin(tunnel: Tunnel, run: Run, pin: Pin) -> Bool {

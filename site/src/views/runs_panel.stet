@@ -49,7 +49,7 @@ view RunDetail(tunnel: Tunnel, aligned: AlignedRun) {
     </button>
     <IconButton icon={icons.trash_2} label="Delete run" on.click={delete()}/>
   </div>
-  <RunTable aligned={aligned}/>
+  <RunTable tunnel={tunnel} aligned={aligned}/>
   if @is_editing {
     <RunForm
       key={aligned.run.id}

@@ -8,6 +8,7 @@ import ../rules/findings { count_defects }
 import ../rules/project { Tunnel }
 import ../rules/schedule
 import ../workspace
+import ./landmarks_panel { LandmarksPanel }
 import ./parts { IconButton }
 import ./run_form { RunForm }
 import ./runs_panel { RunsPanel }
@@ -18,6 +19,7 @@ import ./tunnel_form { TunnelForm }
 table Section | label: Str {
   schedule    | "Schedule"
   runs        | "Runs and pins"
+  landmarks   | "Landmarks"
 }
 
 pub view TunnelPage(aligned: Alignment) {
@@ -47,6 +49,7 @@ pub view TunnelPage(aligned: Alignment) {
     match @section {
       :schedule => <ScheduleTable rows={schedule.rows(aligned)}/>
       :runs => <RunsPanel aligned={aligned} run_id={edit @run_id}/>
+      :landmarks => <LandmarksPanel tunnel={aligned.tunnel}/>
     }
   </tabs.Panel>
   if @is_pasting {
