@@ -6,7 +6,7 @@ import ./scale { Scale, stretching_keeps_order }
 pub data Placement { scale: Scale, tunnel_length: Distance, is_reversed: Bool }
 
 // A reading that would fall outside the tunnel is put at the shaft. The page raises a query for it.
-fn Placement.offset_at(self, cable: Distance) -> Distance {
+pub fn Placement.offset_at(self, cable: Distance) -> Distance {
   @scale.offset_at(cable).clamp(0, @tunnel_length)
 }
 

@@ -1,5 +1,6 @@
 import icons { Icon }
 import widgets/toasts
+import ../drawing/stretch { draw_stretch }
 import ../rules/aligned_run { AlignedRun }
 import ../rules/alignment { Alignment }
 import ../rules/pinning { save_run }
@@ -8,6 +9,7 @@ import ../workspace
 import ./parts { IconButton }
 import ./run_form { RunForm }
 import ./run_table { RunTable }
+import ./sheet { Sheet }
 
 pub view RunsPanel(aligned: Alignment, edit run_id: Text) {
   live chosen = aligned.runs.first_where(it => it.run.id == @run_id) else aligned.runs.first()
@@ -28,6 +30,7 @@ pub view RunsPanel(aligned: Alignment, edit run_id: Text) {
 
 view RunDetail(tunnel: Tunnel, aligned: AlignedRun) {
   var is_editing = false
+  var width = 1000.0
 
   fn reverse() {
     reversed = Run { ..aligned.run, from: aligned.run.from.opposite }
@@ -49,6 +52,12 @@ view RunDetail(tunnel: Tunnel, aligned: AlignedRun) {
     </button>
     <IconButton icon={icons.trash_2} label="Delete run" on.click={delete()}/>
   </div>
+  <figure class="figure">
+    <Sheet id="stretch" drawing={draw_stretch(tunnel, aligned, @width)} width={edit @width}/>
+    <figcaption>
+      "Each thread is a line of the log. Cable is stretched evenly between pins, and not at all beyond the last."
+    </figcaption>
+  </figure>
   <RunTable tunnel={tunnel} aligned={aligned}/>
   if @is_editing {
     <RunForm
