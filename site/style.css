@@ -46,6 +46,8 @@ h1, h2, h3 { overflow-wrap: anywhere }
 dialog.roomy { width: 70rem; max-width: calc(100vw - 1.5rem) }
 .log-field { --code-min-height: 17rem; --code-max-height: 17rem }
 .mistakes { display: grid; gap: 0.5rem; margin: 0; padding: 0; list-style: none }
+.meaning { max-width: 15rem }
+.meaning.unmapped { border-color: #7a5cc0; box-shadow: 0 0 0 3px #b7a3e0 }
 .run-choice { justify-self: start; flex-wrap: wrap }
 
 .totals { display: grid; grid-template-columns: repeat(auto-fit, minmax(6.5rem, 1fr)); gap: 0.75rem; margin: 0 }

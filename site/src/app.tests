@@ -1,5 +1,5 @@
 import test_tabs { css, open_tab }
-import ./page_helpers { column, totals }
+import ./page_helpers { cells, totals }
 
 with test_tabs
 
@@ -18,7 +18,7 @@ test "each tunnel has its own schedule, and the open one outlasts a reload" {
   tab.click("Open Mill Race Culvert")
   tab.reload()
   expect tab.texts(css("h1")) == ["Mill Race Culvert"]
-  expect column(tab, ".schedule", 2) == [
+  expect cells(tab, ".schedule", 2) == [
     "0.00", "5.20", "12.70", "21.00", "26.40", "26.40", "44.00", "44.00", "44.00", "50.70", "50.70",
     "59.20", "59.20",
   ]

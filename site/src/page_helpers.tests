@@ -16,6 +16,6 @@ pub fn open_with(runs: [Run]) -> BrowserTab {
 pub fn totals(tab: BrowserTab) -> List<Text> { tab.texts(css(".totals dd")) }
 
 // The cells in one column of a table, counting from 1.
-pub fn column(tab: BrowserTab, table: Str, number: Int) -> List<Text> {
+pub fn cells(tab: BrowserTab, table: Str, number: Int) -> List<Text> {
   tab.texts(css("{table} tbody tr > :nth-child({number})"))
 }

@@ -2,7 +2,14 @@
 import json { Json }
 import unicode
 
-pub type Role = structural | water | service | feature | progress | unknown
+pub table Role | label: Str {
+  structural   | "Structural defects"
+  water        | "Water"
+  service      | "Blockages and others"
+  feature      | "Features and notes"
+  progress     | "The survey itself"
+  unknown      | "Not known"
+}
 
 // A kind that isn't `can_be_long` is at one spot, whatever its line says, so that a shaft named S4
 // isn't the start of anything.
@@ -33,7 +40,7 @@ pub table Kind    | label: Str            | role: Role  | can_be_long: Bool {
 pub fn Kind.is_defect(self) -> Bool { @role is :structural | :water | :service }
 
 // These follow the codes that are common in British sewer surveys.
-table usual_kind(code: Str) -> Kind {
+pub table usual_kind(code: Str) -> Kind {
   "CL" or "CC" or "CM" or "CS" or "CRACK"    => :crack
   "FL" or "FC" or "FM" or "FS" or "FRACTURE" => :fracture
   "B" or "H" or "MB" or "HOLE"               => :hole
@@ -65,8 +72,6 @@ pub fn CodeBook.new() -> CodeBook { CodeBook {} }
 pub fn CodeBook.kind_of(self, crew: Str, code: Str) -> Kind {
   @chosen.get(key_for(crew, code)) else usual_kind(code)
 }
-
-pub fn CodeBook.is_chosen(self, crew: Str, code: Str) -> Bool { @chosen.has(key_for(crew, code)) }
 
 pub fn CodeBook.choose(edit self, crew: Str, code: Str, kind: Kind) {
   @chosen[key_for(crew, code)] = kind

@@ -1,5 +1,5 @@
 import test_tabs { BrowserTab, css }
-import ../page_helpers { column, open_with, totals }
+import ../page_helpers { cells, open_with, totals }
 import ../rules/fixtures { run_from }
 
 with test_tabs
@@ -13,7 +13,7 @@ fn open_pinned_run() -> BrowserTab {
   tab
 }
 
-fn placed(tab: BrowserTab) -> List<Text> { column(tab, ".lines", 4) }
+fn placed(tab: BrowserTab) -> List<Text> { cells(tab, ".lines", 4) }
 
 test "a pin stretches what's before it and shifts what's after, until it's taken out" {
   tab = open_pinned_run()
@@ -36,8 +36,8 @@ test "a pin that would change the order is refused, and leaves no landmark behin
   tab.click("Add and pin")
   expect placed(tab) == ["100.00", "80.50", "60.00", "48.00"]
   tab.click("Landmarks")
-  expect column(tab, ".landmarks", 2) == ["30.00", "60.00", "80.50"]
-  expect column(tab, ".landmarks", 3) == ["No run", "Run 1 at 38.00 m", "Run 1 at 19.00 m"]
+  expect cells(tab, ".landmarks", 2) == ["30.00", "60.00", "80.50"]
+  expect cells(tab, ".landmarks", 3) == ["No run", "Run 1 at 38.00 m", "Run 1 at 19.00 m"]
 }
 
 test "a pin follows its landmark, and goes with it" {

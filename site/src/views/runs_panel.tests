@@ -1,5 +1,5 @@
 import test_tabs { css }
-import ../page_helpers { column, open_with, totals }
+import ../page_helpers { cells, open_with, totals }
 import ../rules/fixtures { run_from }
 
 with test_tabs
@@ -9,16 +9,16 @@ test "a log from the far shaft is previewed as it's written, and then placed in 
   tab.click("Paste a log")
   tab.type("Crew", "Night crew")
   tab.type("Log", "0\tST\n10\tCL\t3\tS1\n25\tCL\t12\tF1\n40\tSA")
-  expect column(tab, ".preview", 2)
+  expect cells(tab, ".preview", 2)
     == ["Survey starts", "Crack, start 1", "Crack, finish 1", "Survey abandoned"]
-  expect column(tab, ".preview", 3) == ["", "3", "12", ""]
+  expect cells(tab, ".preview", 3) == ["", "3", "12", ""]
   tab.click("Save run")
   expect tab.is_visible("Choose the shaft that the camera went in by.")
   tab.type("Camera went in by", "B")
   tab.click("Save run")
-  expect column(tab, ".lines", 3) == ["0.00", "10.00", "25.00", "40.00"]
-  expect column(tab, ".lines", 4) == ["100.00", "90.00", "75.00", "60.00"]
-  expect column(tab, ".lines", 5) == ["", "9 (logged 3)", "12", ""]
+  expect cells(tab, ".lines", 3) == ["0.00", "10.00", "25.00", "40.00"]
+  expect cells(tab, ".lines", 4) == ["100.00", "90.00", "75.00", "60.00"]
+  expect cells(tab, ".lines", 5) == ["", "9 (logged 3)", "12", ""]
   expect totals(tab) == ["1", "25.00 m", "15.00 m", "0.00 m", "60.00 m"]
 }
 
@@ -28,11 +28,11 @@ test "reversing mirrors the schedule, and reversing again restores it" {
   tab.click("Runs and pins")
   tab.click("Reverse")
   tab.click("Schedule")
-  expect column(tab, ".schedule", 1)
+  expect cells(tab, ".schedule", 1)
     == ["Not surveyed", "Survey abandoned", "Sound", "D1 Leak", "Sound"]
-  expect column(tab, ".schedule", 3) == ["60.00", "", "90.00", "", "100.00"]
-  expect column(tab, ".schedule", 4) == ["60.00", "", "30.00", "", "10.00"]
-  expect column(tab, ".schedule", 5) == ["", "", "", "9", ""]
+  expect cells(tab, ".schedule", 3) == ["60.00", "", "90.00", "", "100.00"]
+  expect cells(tab, ".schedule", 4) == ["60.00", "", "30.00", "", "10.00"]
+  expect cells(tab, ".schedule", 5) == ["", "", "", "9", ""]
   expect tab.attribute(css(".clock-face path"), "transform") == "rotate(270)"
   tab.click("Runs and pins")
   tab.click("Reverse")

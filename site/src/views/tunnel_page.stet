@@ -8,6 +8,7 @@ import ../rules/findings { count_defects }
 import ../rules/project { Tunnel }
 import ../rules/schedule
 import ../workspace
+import ./codes_panel { CodesPanel }
 import ./landmarks_panel { LandmarksPanel }
 import ./parts { IconButton }
 import ./run_form { RunForm }
@@ -20,6 +21,7 @@ table Section | label: Str {
   schedule    | "Schedule"
   runs        | "Runs and pins"
   landmarks   | "Landmarks"
+  codes       | "Codes"
 }
 
 pub view TunnelPage(aligned: Alignment) {
@@ -50,6 +52,7 @@ pub view TunnelPage(aligned: Alignment) {
       :schedule => <ScheduleTable rows={schedule.rows(aligned)}/>
       :runs => <RunsPanel aligned={aligned} run_id={edit @run_id}/>
       :landmarks => <LandmarksPanel tunnel={aligned.tunnel}/>
+      :codes => <CodesPanel aligned={aligned}/>
     }
   </tabs.Panel>
   if @is_pasting {
