@@ -55,6 +55,16 @@ dialog.roomy { width: 70rem; max-width: calc(100vw - 1.5rem) }
 .totals dt { color: var(--muted-foreground); font-size: 0.8rem }
 .totals dd { margin: 0; font-size: 1.25rem; font-weight: 650; font-variant-numeric: tabular-nums }
 
+.queries {
+  max-height: 11rem;
+  margin: 0;
+  padding: 0.25rem 0.8rem;
+  overflow-y: auto;
+  border-radius: var(--radius);
+  background: color-mix(in srgb, #f5c531 18%, var(--background));
+}
+.queries li { display: grid; grid-template-columns: auto 1fr auto; align-items: center; gap: 0.6rem; margin: 0.25rem 0 }
+
 .figure { margin: 0; border: 1px solid var(--border); border-radius: var(--radius); overflow: hidden }
 .figure figcaption {
   margin: 0;

@@ -23,3 +23,12 @@ test "each tunnel has its own schedule, and the open one outlasts a reload" {
     "59.20", "59.20",
   ]
 }
+
+test "the example's query leads to where it's settled" {
+  tab = open_tab("/")
+  expect tab.count(css(".queries li")) == 1
+  tab.click("Map codes")
+  tab.type("Meaning of WEEP for Northway Surveys", "Leak")
+  expect tab.count(css(".queries li")) == 0
+  expect totals(tab) == ["9", "97.11 m", "32.89 m", "0.00 m", "12.00 m"]
+}

@@ -15,7 +15,7 @@ pub fn Finding.reference(self) -> Text { "D{@number else return ""}" }
 pub fn Finding.needs_attention(self) -> Bool { @seen.kind.is_defect() or @seen.kind == :unmapped }
 
 pub fn Finding.name(self) -> Text {
-  if @seen.kind == :unmapped { return "{@seen.source.entries()[0].code}?" }
+  if @seen.kind == :unmapped { return "{@seen.source.first_entry().code}?" }
   "{@reference()} {@seen.kind.label}".trim()
 }
 

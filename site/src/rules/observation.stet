@@ -25,6 +25,8 @@ pub fn Source.entries(self) -> List<Entry> {
   }
 }
 
+pub fn Source.first_entry(self) -> Entry { @entries()[0] }
+
 // Turns a log's entries into observations, whose spans are still cable readings. One that lacks an
 // end is taken to run to that end of the log, since nobody said that it stopped sooner.
 pub fn join(logged: [Entry], kind_of: fn(Str) -> Kind) -> List<Observation> {

@@ -66,6 +66,8 @@ pub fn Project.crews(self) -> Set<Text> {
   Set.of(@tunnels.flat_map(tunnel => tunnel.runs.map(run => run.crew)))
 }
 
+pub fn Run.is_pinned_at(self, cable: Distance) -> Bool { @pins.any(pin => pin.cable == cable) }
+
 pub fn Tunnel.summary(self) -> Text { "{@first_shaft} to {@last_shaft}, {metres(@length)} m" }
 
 pub fn Tunnel.describe_run(self, run: Run) -> Text {

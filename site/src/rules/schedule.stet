@@ -91,7 +91,7 @@ fn finding_row(finding: Finding) -> Row {
     number: finding.number,
     reference: finding.reference(),
     clocks: seen.clocks,
-    source: "Run {finding.run_number}: {seen.source.entries()[0].code} at {readings_text(seen.source)}",
+    source: "Run {finding.run_number}: {seen.source.first_entry().code} at {readings_text(seen.source)}",
     notes: notes_on(seen.source),
   }
 }

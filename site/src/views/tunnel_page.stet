@@ -6,11 +6,13 @@ import ../rules/coverage { Condition }
 import ../rules/distance { metres }
 import ../rules/findings { count_defects }
 import ../rules/project { Tunnel }
+import ../rules/queries { Remedy, list_queries }
 import ../rules/schedule
 import ../workspace
 import ./codes_panel { CodesPanel }
 import ./landmarks_panel { LandmarksPanel }
 import ./parts { IconButton }
+import ./query_list { QueryList }
 import ./run_form { RunForm }
 import ./runs_panel { RunsPanel }
 import ./schedule_table { ScheduleTable }
@@ -31,6 +33,15 @@ pub view TunnelPage(aligned: Alignment) {
 
   fn show_run(id: Str) { (@section, @run_id, @is_pasting) = (:runs, id, false) }
 
+  fn go_to(remedy: Remedy) {
+    match remedy {
+      :codes => @section = :codes
+      :run(id) => show_run(id)
+    }
+
+    Window.scroll_to("sections")
+  }
+
   <Heading tunnel={aligned.tunnel}>
     <button class="primary" on.click={@is_pasting = true}>
       <Icon name={icons.clipboard_paste}/>"Paste a log"
@@ -38,6 +49,7 @@ pub view TunnelPage(aligned: Alignment) {
   </Heading>
   <Totals aligned={aligned}/>
   <StripFigure key={aligned.tunnel.length} aligned={aligned}/>
+  <QueryList open={list_queries(aligned)} on.settle={go_to(value)}/>
   <tabs.Tabs
     id="sections"
     aria-label="Sections"

@@ -1,0 +1,108 @@
+// What the engineer should look into. Wherever the page has had to assume something, it says so
+// here.
+import ./aligned_run { AlignedRun }
+import ./alignment { Alignment }
+import ./distance { metres }
+import ./observation { Observation }
+import ./project { Tunnel }
+
+// Where a query can be settled.
+pub type Remedy = codes | run(id: Text)
+
+pub data Query { text: Text, remedy: Remedy }
+
+pub fn list_queries(alignment: Alignment) -> List<Query> {
+  var all = List<Query>()
+  for aligned in alignment.runs {
+    if about_codes(aligned) is some(text) {
+      all.push(Query { text: "{aligned.title()}: {text}", remedy: :codes })
+    }
+
+    for text in about_run(alignment.tunnel, aligned) {
+      all.push(Query { text: "{aligned.title()}: {text}", remedy: :run(aligned.run.id) })
+    }
+  }
+
+  all
+}
+
+fn about_codes(aligned: AlignedRun) -> Text? {
+  unmapped = aligned.observations.filter(seen => seen.kind == :unmapped)
+  var codes = List<Text>()
+  for code in Set.of(unmapped.map(seen => seen.source.first_entry().code)) { codes.push(code) }
+  if codes.is_empty() { return none }
+  "no meaning is known for {codes.sorted().join(", ")}, so the pipe nearby is unconfirmed."
+}
+
+fn about_run(tunnel: Tunnel, aligned: AlignedRun) -> List<Text> {
+  general = [
+    about_standing(aligned),
+    about_start(tunnel, aligned),
+    about_end(tunnel, aligned),
+    about_remarks(aligned),
+  ]
+  general.filter_map(text => text) + aligned.observations.filter_map(about_observation)
+}
+
+fn about_standing(aligned: AlignedRun) -> Text? {
+  reason: Text = match aligned.standing {
+    :trusted => return none
+    :unreadable => "line {aligned.log.bad_lines[0].line} can't be read"
+    :pins_cross => "its pins are out of order, and are being ignored"
+    :overstretched(leg) => "its pins stretch {leg.cable.text()} of cable by {leg.stretch_text()}, and its limit is {aligned.run.slip_limit}%"
+  }
+
+  "{reason}. None of this run counts as surveyed until that's settled."
+}
+
+fn about_start(tunnel: Tunnel, aligned: AlignedRun) -> Text? {
+  first = try aligned.log.entries.first()
+  offset = aligned.placement.scale.offset_at(first.cable)
+  shaft = tunnel.shaft(aligned.run.from).name
+  if offset < 0 {
+    return "it begins {metres(-offset)} m outside {shaft}. Those lines are put at the shaft."
+  }
+
+  if offset == 0 or aligned.run.is_pinned_at(first.cable) { return none }
+  "it begins {metres(offset)} m from {shaft}. If the counter wasn't zeroed, pin its first line to the shaft."
+}
+
+fn about_end(tunnel: Tunnel, aligned: AlignedRun) -> Text? {
+  last = try aligned.log.entries.last()
+  overrun = aligned.placement.scale.offset_at(last.cable) - tunnel.length
+  shaft = tunnel.shaft(aligned.run.from.opposite).name
+  if overrun > 0 {
+    return "it ends {metres(overrun)} m beyond {shaft}. Those lines are put at the shaft."
+  }
+
+  ends_at_shaft = aligned.observations.any(
+    seen => seen.kind == :shaft and seen.source.first_entry().cable == last.cable
+  )
+  if overrun == 0 or not ends_at_shaft or aligned.run.is_pinned_at(last.cable) { return none }
+  "it ends at a shaft, {metres(-overrun)} m short of {shaft}. If that's the same one, pin it."
+}
+
+fn about_remarks(aligned: AlignedRun) -> Text? {
+  if not aligned.placement.is_reversed { return none }
+  lines =
+    aligned.log.entries.filter(entry => names_a_side(entry.remark)).map(entry => "{entry.line}")
+  if lines.is_empty() { return none }
+  "remarks aren't mirrored, so the side named in line {lines.join(", ")} is as the camera saw it."
+}
+
+fn names_a_side(remark: Str) -> Bool {
+  remark.lower_ascii().words().list().any(word => {
+    word.starts_with("left") or word.starts_with("right") or word.contains("clock")
+  })
+}
+
+fn about_observation(seen: Observation) -> Text? {
+  match seen.source {
+    :unfinished(start) =>
+      "{start.code} on line {start.line} has no finish, so it's taken to the end of the run."
+    :unstarted(finish) => "{finish.code} on line {finish.line} has no start, so it's taken from the beginning of the run."
+    :single(entry) if seen.kind == :view_lost =>
+      "the view is lost on line {entry.line}, and is taken to be back by the next reading."
+    else => none
+  }
+}

@@ -1,0 +1,46 @@
+import ./alignment { align }
+import ./codes { CodeBook }
+import ./fixtures { run_from, tunnel_with }
+import ./project { Pin }
+
+// The queries about a run from B.
+fn queries_for(lines: [Str], pins: [Pin] = []) -> List<Text> {
+  aligned = align(tunnel_with([run_from(:last, lines, pins)]), CodeBook())
+  list_queries(aligned).map(query => query.text.replace("Run 1: ", ""))
+}
+
+test "a run that misses the far shaft is queried until it's pinned" {
+  expect queries_for(["0 MH", "102 MH"])
+    == ["it ends 2.00 m beyond A. Those lines are put at the shaft."]
+  expect queries_for(["0 MH", "97 MH"])
+    == ["it ends at a shaft, 3.00 m short of A. If that's the same one, pin it."]
+  expect queries_for(["0 MH", "97 MH"], [Pin { cable: 9700, anchor: :shaft(:first) }]) == []
+  expect queries_for(["0 MH", "97 SA"]) == []
+}
+
+test "a run that doesn't begin at its shaft is queried" {
+  at_shaft = Pin { cable: 500, anchor: :shaft(:last) }
+  expect queries_for(["5 ST"])[0].starts_with("it begins 5.00 m from B.")
+  expect queries_for(["5 ST"], [at_shaft]) == []
+  expect queries_for(["3 WL", "5 ST"], [at_shaft])[0].starts_with("it begins 2.00 m outside B.")
+}
+
+test "each assumption about a line is owned up to" {
+  expect queries_for(["0 ZZ", "1 DE F", "2 CL S on the left", "3 CU bright lamp", "4 ZZ", "5 AA"])
+    == [
+      "no meaning is known for AA, ZZ, so the pipe nearby is unconfirmed.",
+      "remarks aren't mirrored, so the side named in line 3 is as the camera saw it.",
+      "the view is lost on line 4, and is taken to be back by the next reading.",
+      "CL on line 3 has no finish, so it's taken to the end of the run.",
+      "DE on line 2 has no start, so it's taken from the beginning of the run.",
+    ]
+}
+
+test "a run that isn't trusted says why" {
+  (bend, gully) =
+    (Pin { cable: 2000, anchor: :landmark("bend") }, Pin { cable: 0, anchor: :landmark("gully") })
+  expect queries_for(["0 ST", "20 LC"], [bend])[0]
+    .starts_with("its pins stretch 0.00 to 20.00 m of cable by +100.0%, and its limit is 10%.")
+  expect queries_for(["0 ST", "20 LC"], [bend, gully])[0].starts_with("its pins are out of order")
+  expect queries_for(["0 ST", "fog"])[0].starts_with("line 2 can't be read.")
+}
