@@ -10,6 +10,7 @@ import ../rules/queries { Remedy, list_queries }
 import ../rules/schedule
 import ../workspace
 import ./codes_panel { CodesPanel }
+import ./export_menu { ExportMenu }
 import ./landmarks_panel { LandmarksPanel }
 import ./parts { IconButton }
 import ./query_list { QueryList }
@@ -43,6 +44,7 @@ pub view TunnelPage(aligned: Alignment) {
   }
 
   <Heading tunnel={aligned.tunnel}>
+    <ExportMenu aligned={aligned}/>
     <button class="primary" on.click={@is_pasting = true}>
       <Icon name={icons.clipboard_paste}/>"Paste a log"
     </button>

@@ -1,0 +1,62 @@
+// A tunnel's schedule and strip drawing as one HTML file, to send or to print.
+import markup
+import ../drawing/axis { Axis }
+import ../drawing/strip { draw_strip }
+import ../rules/alignment { Alignment }
+import ../rules/coverage { Condition }
+import ../rules/distance { Span, metres }
+import ../rules/findings { count_defects }
+import ../rules/queries { list_queries }
+import ../rules/schedule { Row, clocks_text }
+import ./picture { svg_of }
+
+const style: Html = embed "report_style.html"
+
+// This is always the whole tunnel, however the page is zoomed, so that no gap is left off.
+pub fn strip_svg(aligned: Alignment) -> Html {
+  svg_of(draw_strip(aligned, Axis { shown: Span { from: 0, to: aligned.tunnel.length }, width: 1080.0 }))
+}
+
+pub fn report_html(aligned: Alignment) -> Html {
+  tunnel = aligned.tunnel
+  """
+    <!doctype html>
+    <html lang="en">
+    <head><meta charset="utf-8"><title>{tunnel.name}</title>{style}</head>
+    <body>
+    <h1>{tunnel.name}</h1>
+    <p>{tunnel.summary()}. Distances are from {tunnel.first_shaft}, and clock positions face
+    {tunnel.last_shaft}.</p>
+    <p><b>{totals_text(aligned)}</b></p>
+    {strip_svg(aligned)}
+    {list_under("Open queries", list_queries(aligned).map(query => query.text))}
+    {list_under("Runs", aligned.runs.map(it => "{it.title()}: {tunnel.describe_run(it.run)}"))}
+    <h2>Schedule</h2>
+    <table>
+    <thead><tr><th>Ref</th><th>Finding</th><th>From (m)</th><th>To (m)</th><th>Length (m)</th>
+    <th>Clock</th><th>As logged</th><th>Notes</th></tr></thead>
+    <tbody>{schedule.rows(aligned).map(row_html)}</tbody>
+    </table>
+    </body>
+    </html>
+    """
+}
+
+fn totals_text(aligned: Alignment) -> Text {
+  lengths = Condition.all.map(it => "{it.label}: {metres(coverage.total(aligned.lengths, it))} m")
+  "Defects: {count_defects(aligned.findings)} · {lengths.join(" · ")}"
+}
+
+fn list_under(heading: Str, lines: [Text]) -> Html {
+  if lines.is_empty() { "" } else { "<h2>{heading}</h2><ul>{lines.map(item_html)}</ul>" }
+}
+
+fn item_html(line: Text) -> Html { "<li>{line}</li>" }
+
+fn row_html(row: Row) -> Html {
+  (to, length) = if row.length > 0 { (metres(row.to), metres(row.length)) } else { ("", "") }
+  cells = [row.reference, row.finding, metres(row.from), to, length, clocks_text(row.clocks), row.source, row.notes]
+  "<tr class='{row.category.name}'>{cells.map(cell_html)}</tr>\n"
+}
+
+fn cell_html(text: Text) -> Html { "<td>{text}</td>" }

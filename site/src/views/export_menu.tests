@@ -1,0 +1,51 @@
+import csv
+import test_tabs { TestFile }
+import ../page_helpers { open_with }
+import ../rules/fixtures { run_from }
+
+with test_tabs
+
+// The page is zoomed and searched first, neither of which may hide the gap from an export.
+fn exported(format: Format) -> TestFile {
+  tab = open_with([run_from(:last, ["0 ST", "10 CL 1-3 S =<b>wide", "30 SA"])])
+  tab.type("Show from", "80")
+  tab.type("Search", "crack")
+  tab.click("Export")
+  tab.click(format.label)
+  tab.downloads()[0]
+}
+
+test "the spreadsheet has every row, and its queries" {
+  file = exported(:csv)
+  expect file.name == "Test Lane.csv"
+  expect csv.rows(file.text(), ',').map(row => row[1..].join("|")) == [
+    "Ref|Finding|From (m from A)|To (m)|Length (m)|Clock (facing B)|As logged|Notes",
+    "|Not surveyed|0.00|70.00|70.00|||",
+    "|Survey abandoned|70.00|70.00|0.00||Run 1: SA at 30.00 m|",
+    "D1|Crack|70.00|90.00|20.00|9 to 11|Run 1: CL at 10.00 m|'=<b>wide; no finish logged, so taken to the end of its run",
+    "|Sound|90.00|100.00|10.00|||",
+    "|Run 1||||||Day crew went in by B, so the run is reversed and its clock positions are mirrored.",
+    "|Query||||||Run 1: CL on line 2 has no finish, so it's taken to the end of the run.",
+  ]
+}
+
+test "the report has the totals, the drawing and the rows, and a remark can't add markup" {
+  html = exported(:html).text()
+  expect html.contains(
+    "Defects: 1 · Sound: 10.00 m · Defective: 20.00 m · Unconfirmed: 0.00 m · Not surveyed: 70.00 m"
+  )
+  expect html.contains(">70.00 m not surveyed</text>") and html.contains("<h2>Open queries</h2>")
+  expect html.contains(
+    "<td>D1</td><td>Crack</td><td>70.00</td><td>90.00</td><td>20.00</td><td>9 to 11</td>"
+  )
+  expect html.contains("=&lt;b&gt;wide")
+}
+
+test "the drawing hatches the whole gap" {
+  svg = exported(:svg).text()
+  [gap] = svg.split_text("<rect")
+      .list()
+      .filter(rect => rect.contains("url(#hatching)") and rect.contains("70.00 m</title>"))
+    else panic("there should be one gap")
+  expect gap.contains(` x="40"`) and gap.contains(`width="700"`)
+}
