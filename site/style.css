@@ -21,6 +21,8 @@
   border-inline-end: 1px solid var(--border);
 }
 
+.pitch { padding: 0.9rem 0.75rem; border-top: 1px solid var(--border); font-size: 0.8rem }
+
 main {
   display: grid;
   grid-template-columns: minmax(0, 1fr);
@@ -83,5 +85,6 @@ dialog.roomy { width: 70rem; max-width: calc(100vw - 1.5rem) }
 @media (max-width: 60rem) {
   .app { grid-template: auto auto 1fr / minmax(0, 1fr) }
   .top-bar, main { padding-inline: 0.9rem }
+  .pitch { display: none }
   .sidebar { padding-block: 0.6rem; border-inline-end: 0 }
 }

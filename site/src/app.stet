@@ -27,6 +27,10 @@ view Page() {
     <TopBar/>
     <aside class="sidebar stack">
       <TunnelList/>
+      <p class="pitch muted">
+        "Puts camera logs from opposite ends of a tunnel onto one scale. Paste the logs, map "
+        "their codes, pin landmarks and export the schedule."
+      </p>
     </aside>
     <main>
       if workspace.current is some(aligned) {

@@ -14,7 +14,10 @@ const style: Html = embed "report_style.html"
 
 // This is always the whole tunnel, however the page is zoomed, so that no gap is left off.
 pub fn strip_svg(aligned: Alignment) -> Html {
-  svg_of(draw_strip(aligned, Axis { shown: Span { from: 0, to: aligned.tunnel.length }, width: 1080.0 }))
+  svg_of(draw_strip(aligned, Axis {
+    shown: Span { from: 0, to: aligned.tunnel.length },
+    width: 1080.0,
+  }))
 }
 
 pub fn report_html(aligned: Alignment) -> Html {
@@ -55,7 +58,16 @@ fn item_html(line: Text) -> Html { "<li>{line}</li>" }
 
 fn row_html(row: Row) -> Html {
   (to, length) = if row.length > 0 { (metres(row.to), metres(row.length)) } else { ("", "") }
-  cells = [row.reference, row.finding, metres(row.from), to, length, clocks_text(row.clocks), row.source, row.notes]
+  cells = [
+    row.reference,
+    row.finding,
+    metres(row.from),
+    to,
+    length,
+    clocks_text(row.clocks),
+    row.source,
+    row.notes,
+  ]
   "<tr class='{row.category.name}'>{cells.map(cell_html)}</tr>\n"
 }
 

@@ -5,6 +5,8 @@ import ./codes { CodeBook }
 import ./distance { Distance, metres }
 
 pub data Project { tunnels: List<Tunnel>, codes: CodeBook = CodeBook() }
+  where are_distinct(tunnels.map(tunnel => tunnel.id))
+
 pub Project is Json
 
 pub type TunnelLength = Distance where it > 0
@@ -18,7 +20,12 @@ pub data Tunnel {
   length: TunnelLength,
   landmarks: List<Landmark> = [],
   runs: List<Run> = [],
-} where landmarks.all(landmark => 0 < landmark.at < length)
+}
+  where landmarks.all(landmark => 0 < landmark.at < length)
+    and are_distinct(landmarks.map(landmark => landmark.id))
+    and are_distinct(runs.map(run => run.id))
+
+fn are_distinct(ids: [Text]) -> Bool { Set.of(ids).size == ids.size }
 
 pub table End | opposite: End {
   first       | :last

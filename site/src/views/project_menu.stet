@@ -1,0 +1,57 @@
+import icons { Icon }
+import json
+import uploads
+import widgets/menus
+import widgets/toasts
+import ../example { example_project }
+import ../rules/project { Project }
+import ../workspace
+
+pub view ProjectMenu() {
+  <menus.Popover class="ghost" aria-label="Project" popup_label="Project's file">
+    view label() {
+      <Icon name={icons.folder}/><span class="wide-only">"Project"</span>
+    }
+    <div class="stack">
+      <p class="muted">
+        "Your work is kept in this browser. Save it as a file to back it up or pass it on."
+      </p>
+      <button on.click={save_file()}>"Save as a file"</button>
+      <uploads.FileButton
+        accept=".json"
+        multiple={false}
+        on.files={for file in value { open_file(file) }}
+      >
+        "Open a saved file"
+      </uploads.FileButton>
+      <button on.click={replace_with(Project { tunnels: [] }, "Cleared the project.")}>
+        "Start empty"
+      </button>
+      <button on.click={replace_with(example_project(), "Loaded the example.")}>
+        "Load the example"
+      </button>
+    </div>
+  </menus.Popover>
+}
+
+fn save_file() {
+  Files.download(
+    Files.from_bytes("sewer-surveys.json", "application/json", json.encode(workspace.project))
+  )
+  menus.close_popover()
+}
+
+action open_file(file: File) {
+  restart if running
+
+  match json.try_decode<Project>((await Files.read_text(file)) else "") {
+    some(opened) => replace_with(opened, "Opened {Files.name(file)}.")
+    none => toasts.show("That isn't a saved project, so nothing has changed.", kind: :error)
+  }
+}
+
+fn replace_with(replacement: Project, news: Str) {
+  workspace.change(job => job = copy replacement)
+  menus.close_popover()
+  toasts.show("{news} Undo brings back what was here.")
+}
