@@ -12,7 +12,7 @@ import ./scale { Scale }
 
 // A run that isn't trusted still reports its defects, but can't vouch for any length. Otherwise one
 // wrong pin could stretch ten metres of survey over fifty metres of tunnel.
-pub type Standing = trusted | unreadable | pins_cross | overstretched(Leg)
+pub type Standing = trusted | unreadable | pins_cross | overstretched(Leg) | too_long
 
 pub data AlignedRun {
   key number: Size,
@@ -34,7 +34,7 @@ pub fn align_run(tunnel: Tunnel, run: Run, number: Size, codes: CodeBook) -> Ali
   cable_log = log.read(run.log)
   entries = cable_log.entries
   pinned = pinning.scale_of(tunnel, run)
-  standing = judge(run, cable_log, pinned)
+  standing = judge(tunnel, run, cable_log, pinned)
   placement = Placement {
     scale: pinned else Scale.unstretched(),
     tunnel_length: tunnel.length,
@@ -72,12 +72,17 @@ pub fn extent(cable_log: CableLog, placement: Placement) -> Span {
 
 pub fn AlignedRun.title(self) -> Text { "Run {@number}" }
 
-fn judge(run: Run, cable_log: CableLog, pinned: Scale?) -> Standing {
+fn judge(tunnel: Tunnel, run: Run, cable_log: CableLog, pinned: Scale?) -> Standing {
   if not cable_log.bad_lines.is_empty() { return :unreadable }
-  legs = pinning.legs(pinned else return :pins_cross)
-  :overstretched(
-    legs.first_where(leg => not leg.is_believable(run.slip_limit)) else return :trusted
-  )
+  fitted = pinned else return :pins_cross
+  for leg in pinning.legs(fitted) {
+    if not leg.is_believable(run.slip_limit) { return :overstretched(leg) }
+  }
+
+  // A camera can go on past the far shaft, but without a pin there a mistyped reading is likelier.
+  if fitted.fixes.any(fix => fix.offset == tunnel.length) { return :trusted }
+  overrun = fitted.offset_at(cable_log.entries.last()?.cable else 0) - tunnel.length
+  if pinning.could_be_slip(overrun, tunnel.length, run.slip_limit) { :trusted } else { :too_long }
 }
 
 fn spans_of(observations: [Observation], kind: Kind) -> List<Span> {

@@ -46,9 +46,19 @@ test "a run that can't be trusted vouches for nothing" {
     run_from(:first, ["0 ST", "10 JN", "30 JN"], [bend]),
     run_from(:first, ["0 ST", "10 JN", "30 JN"], [bend, gully]),
     run_from(:first, ["0 ST", "fog from 10 to 20", "30 JN"]),
+    run_from(:first, ["0 ST", "412 SA"]),
     run_from(:last, []),
   )
   expect lengths_of([run]) == [(0, 10_000, :unsurveyed)]
+}
+
+test "a run may overshoot by its slip, or by any amount once the far shaft is pinned" {
+  at_shaft = Pin { cable: 10_200, anchor: :shaft(:last) }
+  run = each(
+    run_from(:first, ["0 ST", "110 MH"]),
+    run_from(:first, ["0 ST", "102 MH", "150 FH"], [at_shaft]),
+  )
+  expect lengths_of([run]) == [(0, 10_000, :sound)]
 }
 
 test "the pipe between two sightings of one defect isn't sound" {
@@ -90,7 +100,8 @@ fn metres_watched(events: [(Step, Event)]) -> List<Int> {
     }
   }
 
-  watched
+  // The tunnel is 100 m long, and a tenth more could be slip.
+  if at > 110 { [] } else { watched }
 }
 
 test "a metre is sound just when a plain model has the camera looking" (

@@ -55,7 +55,11 @@ pub fn legs(scale: Scale) -> List<Leg> {
 }
 
 pub fn Leg.is_believable(self, limit: Percent) -> Bool {
-  @slip.abs() <= forgiven_slip or @slip.abs() * 100 <= @cable.length() * limit
+  could_be_slip(@slip.abs(), @cable.length(), limit)
+}
+
+pub fn could_be_slip(error: Int, over: Distance, limit: Percent) -> Bool {
+  error <= forgiven_slip or error * 100 <= over * limit
 }
 
 pub fn Leg.stretch_text(self) -> Text {

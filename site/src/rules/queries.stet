@@ -49,6 +49,7 @@ fn about_standing(aligned: AlignedRun) -> Text? {
     :trusted => return none
     :unreadable => "line {aligned.log.bad_lines[0].line} can't be read"
     :pins_cross => "its pins are out of order, and are being ignored"
+    :too_long => "its log is longer than slip can explain, and no line is pinned to the far shaft"
     :overstretched(leg) => "its pins stretch {leg.cable.text()} of cable by {leg.stretch_text()}, and its limit is {aligned.run.slip_limit}%"
   }
 

@@ -42,5 +42,7 @@ test "a run that isn't trusted says why" {
   expect queries_for(["0 ST", "20 LC"], [bend])[0]
     .starts_with("its pins stretch 0.00 to 20.00 m of cable by +100.0%, and its limit is 10%.")
   expect queries_for(["0 ST", "20 LC"], [bend, gully])[0].starts_with("its pins are out of order")
+  expect queries_for(["0 ST", "110.01 SA"])[0]
+    .starts_with("its log is longer than slip can explain")
   expect queries_for(["0 ST", "fog"])[0].starts_with("line 2 can't be read.")
 }
