@@ -37,19 +37,25 @@ main {
 h1, h2, h3 { overflow-wrap: anywhere }
 
 .toolbar { display: flex; flex-wrap: wrap; align-items: center; gap: 0.4rem }
-.toolbar > :first-child { flex: 1 1 14rem }
+.toolbar > :first-child { flex: 1 1 20rem; margin: 0 }
 
 .fields { display: grid; grid-template-columns: repeat(auto-fit, minmax(8rem, 1fr)); gap: 0.75rem; align-items: end }
 
+.panel > p { margin: 0 }
 .panel { display: grid; grid-template-columns: minmax(0, 1fr); gap: 0.9rem; padding: 0 }
 .halves { display: grid; grid-template-columns: repeat(auto-fit, minmax(min(22rem, 100%), 1fr)); gap: 1.25rem; align-items: start }
-.halves h3 { line-height: 1.9rem }
+.halves h3 { margin: 0; line-height: 1.9rem }
 
 dialog.roomy { width: 70rem; max-width: calc(100vw - 1.5rem) }
 .log-field { --code-min-height: 17rem; --code-max-height: 17rem }
 .mistakes { display: grid; gap: 0.5rem; margin: 0; padding: 0; list-style: none }
 .meaning { max-width: 15rem }
 .meaning.unmapped { border-color: #7a5cc0; box-shadow: 0 0 0 3px #b7a3e0 }
+dialog.help { width: 30rem }
+.help .toolbar, .log-field .toolbar { flex-wrap: nowrap }
+.project-actions { display: grid; grid-template-columns: 1fr 1fr; gap: 0.4rem }
+.project-actions p { grid-column: 1 / -1 }
+.project-actions button { padding-inline: 0.4rem }
 .run-choice { justify-self: start; flex-wrap: wrap }
 
 .totals { display: grid; grid-template-columns: repeat(auto-fit, minmax(6.5rem, 1fr)); gap: 0.75rem; margin: 0 }
@@ -86,5 +92,5 @@ dialog.roomy { width: 70rem; max-width: calc(100vw - 1.5rem) }
   .app { grid-template: auto auto 1fr / minmax(0, 1fr) }
   .top-bar, main { padding-inline: 0.9rem }
   .pitch { display: none }
-  .sidebar { padding-block: 0.6rem; border-inline-end: 0 }
+  .sidebar { padding-block: 0.6rem; --gap: 0.3rem; border-inline-end: 0 }
 }

@@ -32,3 +32,12 @@ test "the example's query leads to where it's settled" {
   expect tab.count(css(".queries li")) == 0
   expect totals(tab) == ["9", "97.11 m", "32.89 m", "0.00 m", "12.00 m"]
 }
+
+test "every section fits a phone" {
+  tab = open_tab("/")
+  tab.resize(390, 800)
+  for section in ["Schedule", "Runs and pins", "Landmarks", "Codes"] {
+    tab.click(section)
+    expect not tab.overflows_horizontally(css("html"))
+  }
+}

@@ -16,6 +16,10 @@ pub fn example_project() -> Project {
   Project { tunnels: [tanners_lane(), mill_race()], codes: book }
 }
 
+pub fn is_example(tunnel: Tunnel) -> Bool {
+  example_project().tunnels.any(it => it.id == tunnel.id and it.name == tunnel.name)
+}
+
 fn pin(cable: Distance, landmark: Str) -> Pin { Pin { cable, anchor: :landmark(landmark) } }
 
 fn tanners_lane() -> Tunnel {

@@ -69,8 +69,8 @@ pub fn Project.save_details(edit self, details: Tunnel) {
   }
 }
 
-pub fn Project.crews(self) -> Set<Text> {
-  Set.of(@tunnels.flat_map(tunnel => tunnel.runs.map(run => run.crew)))
+pub fn Project.crews(self) -> List<Text> {
+  Set.of(@tunnels.flat_map(tunnel => tunnel.runs.map(run => run.crew))).keys()
 }
 
 pub fn Run.is_pinned_at(self, cable: Distance) -> Bool { @pins.any(pin => pin.cable == cable) }

@@ -28,8 +28,7 @@ pub fn list_queries(alignment: Alignment) -> List<Query> {
 
 fn about_codes(aligned: AlignedRun) -> Text? {
   unmapped = aligned.observations.filter(seen => seen.kind == :unmapped)
-  var codes = List<Text>()
-  for code in Set.of(unmapped.map(seen => seen.source.first_entry().code)) { codes.push(code) }
+  codes = Set.of(unmapped.map(seen => seen.source.first_entry().code)).keys()
   if codes.is_empty() { return none }
   "no meaning is known for {codes.sorted().join(", ")}, so the pipe nearby is unconfirmed."
 }

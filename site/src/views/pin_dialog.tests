@@ -13,7 +13,7 @@ fn open_pinned_run() -> BrowserTab {
   tab
 }
 
-fn placed(tab: BrowserTab) -> List<Text> { cells(tab, ".lines", 4) }
+fn placed(tab: BrowserTab) -> List<Text> { cells(tab, ".lines", 5) }
 
 test "a pin stretches what's before it and shifts what's after, until it's taken out" {
   tab = open_pinned_run()

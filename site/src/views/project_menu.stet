@@ -12,7 +12,7 @@ pub view ProjectMenu() {
     view label() {
       <Icon name={icons.folder}/><span class="wide-only">"Project"</span>
     }
-    <div class="stack">
+    <div class="project-actions">
       <p class="muted">
         "Your work is kept in this browser. Save it as a file to back it up or pass it on."
       </p>

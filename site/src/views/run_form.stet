@@ -1,4 +1,6 @@
 import page
+import text_search
+import widgets/combobox
 import widgets/dialog
 import ../rules/log
 import ../rules/pinning { save_run }
@@ -73,7 +75,7 @@ pub view RunForm(tunnel: Tunnel, existing: Run?, on.save: Text, on.cancel) {
         if existing is none { "New run" } else { "Edit this run" }
       </h2>
       <div class="fields">
-        <label>"Crew" <input list="crews" value={edit @crew}/></label>
+        <CrewField crew={edit @crew}/>
         <label>
           "Camera went in by"
           <select value={edit @from}>
@@ -88,9 +90,6 @@ pub view RunForm(tunnel: Tunnel, existing: Run?, on.save: Text, on.cancel) {
           "Most slip to accept (%)" <input inputmode="numeric" value={edit @slip_limit}/>
         </label>
       </div>
-      <datalist id="crews">
-        for name in workspace.project.crews() { <option value={name}></option> }
-      </datalist>
       <div class="halves">
         <LogField text={edit @text} bad_lines={@reading.bad_lines}/>
         <div class="stack">
@@ -109,4 +108,23 @@ pub view RunForm(tunnel: Tunnel, existing: Run?, on.save: Text, on.cancel) {
       />
     </form>
   </dialog.AlertDialog>
+}
+
+// Offers the known crews, since a new spelling wouldn't get their codes.
+view CrewField(edit crew: Text) {
+  live known = workspace.project.crews().filter(name => text_search.contains(name, @crew))
+
+  <label>
+    "Crew"
+    <combobox.Combobox
+      aria-label="Crew"
+      text={@crew}
+      options={@known}
+      no_options=""
+      on.input={@crew = value}
+      on.pick={@crew = value}
+    >
+      view row(name) { {name} }
+    </combobox.Combobox>
+  </label>
 }

@@ -17,6 +17,7 @@ pub view RunTable(tunnel: Tunnel, aligned: AlignedRun) {
   live rows = entry_rows(aligned.log.entries, aligned.run.crew, workspace.project.codes)
   live columns = [
     column("meaning", "Meaning"),
+    column("line", "Line"),
     column("code", "Code"),
     column("cable", "Cable (m)"),
     column("at", "Tunnel (m)", numeric: true, has_data: false),

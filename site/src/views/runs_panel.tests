@@ -16,9 +16,9 @@ test "a log from the far shaft is previewed as it's written, and then placed in 
   expect tab.is_visible("Choose the shaft that the camera went in by.")
   tab.type("Camera went in by", "B")
   tab.click("Save run")
-  expect cells(tab, ".lines", 3) == ["0.00", "10.00", "25.00", "40.00"]
-  expect cells(tab, ".lines", 4) == ["100.00", "90.00", "75.00", "60.00"]
-  expect cells(tab, ".lines", 5) == ["", "9 (logged 3)", "12", ""]
+  expect cells(tab, ".lines", 4) == ["0.00", "10.00", "25.00", "40.00"]
+  expect cells(tab, ".lines", 5) == ["100.00", "90.00", "75.00", "60.00"]
+  expect cells(tab, ".lines", 6) == ["", "9 (logged 3)", "12", ""]
   expect totals(tab) == ["1", "25.00 m", "15.00 m", "0.00 m", "60.00 m"]
 }
 

@@ -28,7 +28,7 @@ pub view ScheduleTable(rows: List<Row>) {
         "to" => if row.length > 0 { {metres(row.to)} }
         "length" => if row.length > 0 { {metres(row.length)} }
         "clock" => <ClockFace clocks={row.clocks} color={row.category.color}/>
-        else => <span class="muted">{@table.cell_text(row, field)}</span>
+        else => "{@table.cell_text(row, field)}"
       }
     }
   </DataTable>

@@ -1,6 +1,7 @@
 nav { display: grid; gap: 0.25rem; grid-template-columns: repeat(auto-fill, minmax(10rem, 1fr)) }
 
-button {
+nav button {
+  align-content: space-between;
   display: grid;
   grid-template-columns: 1fr;
   gap: 0.35rem;
@@ -11,7 +12,7 @@ button {
   overflow-wrap: anywhere;
 }
 
-button:hover { border-color: var(--border) }
-button[aria-current="true"] { background: var(--card); border-color: var(--primary) }
+nav button:hover { border-color: var(--border) }
+nav button[aria-current="true"] { background: var(--card); border-color: var(--primary) }
 
 .bar { display: flex; height: 0.45rem; border-radius: 1rem; overflow: hidden }

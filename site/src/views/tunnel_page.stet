@@ -1,6 +1,7 @@
 import icons { Icon }
 import widgets/tabs
 import widgets/toasts
+import ../example { is_example }
 import ../rules/alignment { Alignment }
 import ../rules/coverage { Condition }
 import ../rules/distance { metres }
@@ -91,7 +92,10 @@ view Heading(tunnel: Tunnel, children: view()) {
   <header class="toolbar">
     <hgroup>
       <h1>{tunnel.name}</h1>
-      <p>{tunnel.summary()}</p>
+      <p>
+        <span>{tunnel.summary()}</span>
+        if is_example(tunnel) { " " <span class="badge">"Made-up example"</span> }
+      </p>
     </hgroup>
     <IconButton icon={icons.pencil} label="Edit tunnel" on.click={@is_editing = true}/>
     <IconButton icon={icons.trash_2} label="Delete tunnel" on.click={delete()}/>
