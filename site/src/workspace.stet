@@ -52,7 +52,7 @@ pub fn redo() {
 
 // Opens the tunnel that differs, so that nothing is undone out of sight.
 fn go_to(version: Project) {
-  differing = version.tunnels.first_where(tunnel => not @project.tunnels.has(tunnel))
-  if differing is some(tunnel) { open_tunnel(tunnel.id) }
+  differing = version.tunnels.find_where(tunnel => not @project.tunnels.has(tunnel))
+  if differing is some(i) { open_tunnel(version.tunnels[i].id) }
   @store.set(version)
 }

@@ -14,22 +14,22 @@ import ./scale { Scale }
 // wrong pin could stretch ten metres of survey over fifty metres of tunnel.
 pub type Standing = trusted | unreadable | pins_cross | overstretched(Leg) | too_long
 
-pub data AlignedRun {
-  key number: Size,
-  run: Run,
-  log: CableLog,
-  placement: Placement,
-  standing: Standing,
-  observations: List<Observation>,
-  sweep: Sweep,
-  doubts: List<Span>,
+pub type AlignedRun {
+  pub readonly number: Size,
+  pub readonly run: Run,
+  pub readonly log: CableLog,
+  pub readonly placement: Placement,
+  pub readonly standing: Standing,
+  pub readonly observations: List<Observation>,
+  pub readonly sweep: Sweep,
+  pub readonly doubts: List<Span>,
 }
+  claim every at: Int {
+    if @sweep.saw(at) { @looked_at(at) }
+  }
 
 pub fn align_run(tunnel: Tunnel, run: Run, number: Size, codes: CodeBook) -> AlignedRun {
   claim result.run == run
-  claim every at: Int {
-    if result.sweep.saw(at) { result.looked_at(at) }
-  }
 
   cable_log = log.read(run.log)
   entries = cable_log.entries

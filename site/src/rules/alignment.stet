@@ -2,49 +2,63 @@
 import ./aligned_run { AlignedRun, align_run }
 import ./codes { CodeBook }
 import ./coverage { Evidence, Length, are_end_to_end }
-import ./distance { Span }
+import ./distance { Distance, Span }
 import ./findings { Finding, list_findings, whereabouts }
 import ./project { Tunnel }
 
-pub data Alignment {
-  tunnel: Tunnel,
-  runs: List<AlignedRun>,
-  findings: List<Finding>,
-  lengths: List<Length>,
+pub type Alignment {
+  pub readonly tunnel: Tunnel,
+  pub readonly runs: List<AlignedRun>,
+  pub readonly findings: List<Finding>,
+  pub readonly lengths: List<Length>,
+}
+  claim are_end_to_end(@lengths, @tunnel.length)
+  claim every length in @lengths { is_borne_out(length, @runs) }
+
+// A length that nobody surveyed is never reported as sound, or as anything but unsurveyed. Nor is a
+// length sound if any crew saw a defect in it, even if another saw nothing there.
+pub spec fn is_borne_out(length: Length, runs: [AlignedRun]) -> Bool {
+  (length.condition == :unsurveyed or was_surveyed(runs, length.span))
+    and (length.condition != :sound or has_no_defect(runs, length.span))
 }
 
 pub fn align(tunnel: Tunnel, codes: CodeBook) -> Alignment {
-  claim are_end_to_end(result.lengths, tunnel.length)
-
-  // A length that nobody surveyed is never reported as sound, or as anything but unsurveyed.
-  claim every length in result.lengths {
-    length.condition == :unsurveyed or was_surveyed(result.runs, length.span)
-  }
-
-  // Nor is a length in which any crew saw a defect, even if another saw nothing there.
-  claim every length in result.lengths {
-    if length.condition == :sound { has_no_defect(result.runs, length.span) }
-  }
+  claim result.runs.size == tunnel.runs.size
+  claim every i, aligned in result.runs { aligned.run == tunnel.runs[i] }
 
   runs = List.filled_by(tunnel.runs.size, i => align_run(tunnel, tunnel.runs[i], i + 1, codes))
   found = list_findings(runs)
+  lengths = divide(tunnel.length, runs, whereabouts(found))
+  Alignment { tunnel, runs, findings: found, lengths }
+}
+
+fn divide(tunnel_length: Distance, runs: [AlignedRun], suspected: [Span]) -> List<Length> {
+  claim are_end_to_end(result, tunnel_length)
+  claim every length in result { is_borne_out(length, runs) }
+
   evidence = Evidence {
     sweeps: runs.map(run => run.sweep),
-    defects: runs.flat_map(defect_spans) + whereabouts(found),
+    defects: with_defects_seen(suspected, runs),
     doubts: runs.flat_map(run => run.doubts),
   }
 
-  prove every run in runs {
+  evidence.divide(tunnel_length)
+}
+
+fn with_defects_seen(take spans: List<Span>, runs: [AlignedRun]) -> List<Span> {
+  claim every run in runs {
     every seen in run.observations {
-      if seen.kind.is_defect() { evidence.defects.has(seen.span) }
+      if seen.kind.is_defect() { result.has(seen.span) }
     }
   }
 
-  Alignment { tunnel, runs, findings: found, lengths: evidence.divide(tunnel.length) }
-}
+  for run in runs {
+    for seen in run.observations {
+      if seen.kind.is_defect() { spans.push(seen.span) }
+    }
+  }
 
-fn defect_spans(run: AlignedRun) -> List<Span> {
-  run.observations.filter(seen => seen.kind.is_defect()).map(seen => seen.span)
+  spans
 }
 
 spec fn was_surveyed(runs: [AlignedRun], span: Span) -> Bool {

@@ -5,7 +5,6 @@ import ./codes { CodeBook }
 import ./distance { Distance, metres }
 
 pub data Project { tunnels: List<Tunnel>, codes: CodeBook = CodeBook() }
-  where are_distinct(tunnels.map(tunnel => tunnel.id))
 
 pub Project is Json
 
@@ -20,12 +19,7 @@ pub data Tunnel {
   length: TunnelLength,
   landmarks: List<Landmark> = [],
   runs: List<Run> = [],
-}
-  where landmarks.all(landmark => 0 < landmark.at < length)
-    and are_distinct(landmarks.map(landmark => landmark.id))
-    and are_distinct(runs.map(run => run.id))
-
-fn are_distinct(ids: [Text]) -> Bool { Set.of(ids).size == ids.size }
+} where landmarks.all(landmark => 0 < landmark.at < length)
 
 pub table End | opposite: End {
   first       | :last
@@ -59,15 +53,24 @@ pub data Place { anchor: Anchor, name: Text, at: Distance }
 
 // Adds a tunnel, or gives new names and a new length to the one that has its id.
 pub fn Project.save_details(edit self, details: Tunnel) {
-  match @tunnels.find_where(it => it.id == details.id) {
-    some(i) => @tunnels[i] = Tunnel {
-      ..details,
-      landmarks: @tunnels[i].landmarks,
-      runs: @tunnels[i].runs,
-    }
-    none => @tunnels.push(details)
-  }
+  i = @tunnels.find_where(it => it.id == details.id) else return @tunnels.push(details)
+  edit tunnel = @tunnels[i]
+  tunnel.name = details.name
+  tunnel.first_shaft = details.first_shaft
+  tunnel.last_shaft = details.last_shaft
+
+  // allow(slow-guard): A tunnel has few landmarks, and this runs once for each saved form.
+  tunnel.length = details.length
 }
+
+// The page's own ids never repeat, but a file may have been edited by hand.
+pub fn Project.has_distinct_ids(self) -> Bool {
+  are_distinct(@tunnels.map(tunnel => tunnel.id))
+    and @tunnels.all(tunnel => are_distinct(tunnel.runs.map(run => run.id)))
+    and @tunnels.all(tunnel => are_distinct(tunnel.landmarks.map(landmark => landmark.id)))
+}
+
+fn are_distinct(ids: [Text]) -> Bool { Set.of(ids).size == ids.size }
 
 pub fn Project.crews(self) -> List<Text> {
   Set.of(@tunnels.flat_map(tunnel => tunnel.runs.map(run => run.crew))).keys()

@@ -37,12 +37,26 @@ pub data Row {
 pub Row is fields.Fields
 
 pub fn rows(alignment: Alignment) -> List<Row> {
-  // A defective length needs no row, since its defects have theirs.
-  lengths = alignment.lengths.filter(length => length.condition != :defective)
-  var all = alignment.findings.filter(is_worth_a_row).map(finding_row) + lengths.map(length_row)
-  all.sort_by(row => row.from)
+  claim every row in result { is_from_length(row, alignment.lengths) }
+
+  var all = unordered_rows(alignment).sorted_by(row => row.from)
   for i in 0..all.size { all[i].position = i }
   all
+}
+
+// A row that's marked sound is one of the alignment's sound lengths, so their claims cover it.
+spec fn is_from_length(row: Row, lengths: [Length]) -> Bool {
+  row.category != :sound or any length in lengths {
+    length.condition == :sound and length.span.from == row.from and length.span.to == row.to
+  }
+}
+
+fn unordered_rows(alignment: Alignment) -> List<Row> {
+  claim every row in result { is_from_length(row, alignment.lengths) }
+
+  // A defective length needs no row, since its defects have theirs.
+  lengths = alignment.lengths.filter(length => length.condition != :defective)
+  alignment.findings.filter(is_worth_a_row).map(finding_row) + lengths.map(length_row)
 }
 
 pub fn category_of(kind: Kind) -> Category {

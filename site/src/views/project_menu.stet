@@ -45,8 +45,8 @@ action open_file(file: File) {
   restart if running
 
   match json.try_decode<Project>((await Files.read_text(file)) else "") {
-    some(opened) => replace_with(opened, "Opened {Files.name(file)}.")
-    none => toasts.show("That isn't a saved project, so nothing has changed.", kind: :error)
+    some(opened) if opened.has_distinct_ids() => replace_with(opened, "Opened {Files.name(file)}.")
+    else => toasts.show("That isn't a saved project, so nothing has changed.", kind: :error)
   }
 }
 

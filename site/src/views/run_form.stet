@@ -11,7 +11,7 @@ import ./log_field { LogField, Mistakes, Preview }
 import ./parts { FormFooter }
 
 // Edits a run, or adds one if `existing` is none. `on.save` gets its id.
-pub view RunForm(tunnel: Tunnel, existing: Run?, on.save: Text, on.cancel) {
+pub view RunForm(tunnel: Tunnel, existing: read Run?, on.save: Text, on.cancel) {
   var crew: Text = existing?.crew else ""
   var date = existing?.date
 

@@ -16,7 +16,7 @@ pub view RunsPanel(aligned: Alignment, edit run_id: Text) {
 
   if @chosen is some(shown) {
     <div class="segmented run-choice" role="group" aria-label="Run to show">
-      for other in aligned.runs {
+      for other in aligned.runs key other.run.id {
         <button aria-pressed={other.number == shown.number} on.click={@run_id = other.run.id}>
           "{other.title()} · {other.run.crew}"
         </button>

@@ -6,7 +6,7 @@ import ../workspace
 import ./parts { FormFooter }
 
 // Edits a tunnel, or adds one if `existing` is none.
-pub view TunnelForm(existing: Tunnel?, on.close) {
+pub view TunnelForm(existing: read Tunnel?, on.close) {
   var name: Text = existing?.name else ""
   var first_shaft: Text = existing?.first_shaft else ""
   var last_shaft: Text = existing?.last_shaft else ""
@@ -53,7 +53,7 @@ pub view TunnelForm(existing: Tunnel?, on.close) {
   </dialog.AlertDialog>
 }
 
-fn objection(details: Tunnel, existing: Tunnel?) -> Text? {
+fn objection(details: Tunnel, existing: read Tunnel?) -> Text? {
   if details.name.is_empty() or details.first_shaft.is_empty() or details.last_shaft.is_empty() {
     return "Name the tunnel and both its shafts."
   }
