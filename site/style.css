@@ -39,7 +39,7 @@ h1, h2, h3 { overflow-wrap: anywhere }
 .toolbar { display: flex; flex-wrap: wrap; align-items: center; gap: 0.4rem }
 .toolbar > :first-child { flex: 1 1 20rem; margin: 0 }
 
-.fields { display: grid; grid-template-columns: repeat(auto-fit, minmax(8rem, 1fr)); gap: 0.75rem; align-items: end }
+.fields { display: grid; grid-template-columns: repeat(auto-fit, minmax(8rem, 1fr)); gap: 0.75rem; align-items: start }
 
 .panel > p { margin: 0 }
 .panel { display: grid; grid-template-columns: minmax(0, 1fr); gap: 0.9rem; padding: 0 }

@@ -33,6 +33,11 @@ view Page() {
       </p>
     </aside>
     <main>
+      if workspace.is_unreadable {
+        <p class="alert danger" role="alert">
+          "The project in this browser couldn't be read, so this is the example."
+        </p>
+      }
       if workspace.current is some(aligned) {
         <TunnelPage key={aligned.tunnel.id} aligned={aligned}/>
       } else {

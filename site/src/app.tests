@@ -41,3 +41,17 @@ test "every section fits a phone" {
     expect not tab.overflows_horizontally(css("html"))
   }
 }
+
+test "the example doesn't quietly stand in for a damaged project" {
+  tab = open_tab("/")
+  tab.store(:unsent, "project", "damaged")
+  tab.reload()
+  expect tab.is_visible("The project in this browser couldn't be read, so this is the example.")
+}
+
+test "random use doesn't break the page" {
+  set_time_limit(3m)
+  tab = open_tab("/")
+  tab.click(each("Runs and pins", "Landmarks", "Codes"))
+  tab.run_random_steps(40)
+}

@@ -19,6 +19,7 @@ pub live alignments = @project.tunnels.map(tunnel => align(tunnel, @project.code
 pub live current =
   @alignments.first_where(it => it.tunnel.id == @open_id.value) else @alignments.first()
 
+pub live is_unreadable = @store.is_unreadable
 pub live can_undo = @history.can_undo()
 pub live can_redo = @history.can_redo()
 

@@ -55,6 +55,9 @@ pub view PinDialog(tunnel: Tunnel, aligned: AlignedRun, cable: Distance, on.clos
             <span><b>{place.name}</b>" at {metres(place.at)} m"</span>
             <small class="muted">
               if fits { "moves it {signed_metres(place.at - @at)} m" } else { "out of order" }
+              if fits and aligned.run.pins.any(pin => pin.anchor == place.anchor) {
+                ", taking its pin"
+              }
             </small>
           </button>
         }

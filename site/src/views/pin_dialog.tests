@@ -26,7 +26,7 @@ test "a pin that would change the order is refused, and leaves no landmark behin
   tab = open_pinned_run()
   tab.click("Pin line 2")
   expect tab.texts(css(".places small"))
-    == ["moves it −20.00 m", "moves it +20.00 m", "out of order", "out of order"]
+    == ["moves it −20.00 m, taking its pin", "moves it +20.00 m", "out of order", "out of order"]
   expect tab.is_disabled("Pin to Gully")
   tab.type("Landmark's name", "Vent")
   tab.type("Metres from A", "59")
@@ -60,4 +60,23 @@ test "a pinned run that's turned the wrong way vouches for nothing, and keeps it
   expect totals(tab) == ["1", "0.00 m", "0.00 m", "0.00 m", "100.00 m"]
   tab.click("Reverse")
   expect placed(tab) == ["100.00", "80.00", "60.00", "48.00"]
+}
+
+test "editing a log keeps its pins, and warns before it drops one" {
+  tab = open_pinned_run()
+  tab.click("Edit run")
+  tab.type("Log", "0 ST\n39 LC")
+  expect tab.is_visible("Saving takes out 1 pin whose reading is no longer in the log.")
+  tab.type("Log", "0 ST\n38 LC")
+  tab.click("Save run")
+  expect placed(tab) == ["100.00", "60.00"]
+}
+
+test "a stretch that's over the run's own limit is queried" {
+  tab = open_pinned_run()
+  tab.click("Edit run")
+  tab.type("Most slip to accept (%)", "5")
+  tab.click("Save run")
+  expect tab.has_text(css(".queries"), "by +5.3%, and its limit is 5%")
+  expect totals(tab)[1] == "0.00 m"
 }

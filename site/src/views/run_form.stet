@@ -22,6 +22,9 @@ pub view RunForm(tunnel: Tunnel, existing: read Run?, on.save: Text, on.cancel) 
   var has_tried = false
   live reading = log.read(@text)
 
+  live lost_pins =
+    (existing?.pins else []).count(pin => @reading.entries.all(entry => entry.cable != pin.cable))
+
   fn objection() -> Text? {
     if @crew.is_blank() {
       return "Name the crew, so that their codes can be told from others'."
@@ -101,6 +104,11 @@ pub view RunForm(tunnel: Tunnel, existing: read Run?, on.save: Text, on.cancel) 
           }
         </div>
       </div>
+      if @lost_pins > 0 {
+        <p class="alert warning">
+          "Saving takes out {@lost_pins.with_noun("pin", "pins")} whose reading is no longer in the log."
+        </p>
+      }
       <FormFooter
         problem={if @has_tried { objection() } else { none }}
         accept="Save run"
