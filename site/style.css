@@ -37,7 +37,7 @@ main {
 h1, h2, h3 { overflow-wrap: anywhere }
 
 .toolbar { display: flex; flex-wrap: wrap; align-items: center; gap: 0.4rem }
-.toolbar > :first-child { flex: 1 1 20rem; margin: 0 }
+.toolbar > :first-child { flex: 1 1 26rem; margin: 0 }
 
 .fields { display: grid; grid-template-columns: repeat(auto-fit, minmax(8rem, 1fr)); gap: 0.75rem; align-items: start }
 

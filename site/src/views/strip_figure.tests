@@ -48,3 +48,12 @@ test "thumbs that meet still show a metre" {
   expect span_shown(Range { low: 69, high: 69 }, 6850) == Span { from: 6750, to: 6850 }
   expect span_shown(Range { low: 1, high: 1 }, 40) == Span { from: 0, to: 40 }
 }
+
+test "the scale and the landmarks line up with the wall" {
+  tab = open_two_runs()
+  wall = tab.bounding_box(css("#strip > rect[fill=none]"))
+  for (text, percent) in [("A", 0.0), ("20 m", 20.0), ("Gully", 30.0), ("B", 100.0)] {
+    label = tab.bounding_box(css("#strip text", text: text))
+    expect ((label.x + label.width / 2.0 - wall.x) / wall.width * 100.0).round() == percent
+  }
+}
