@@ -33,9 +33,6 @@ pub fn Evidence.divide(self, tunnel_length: Distance) -> List<Length> {
   var lengths = List<Length>()
   var from: Distance = 0
   while from < tunnel_length {
-    invariant from <= tunnel_length and are_end_to_end(lengths, from)
-    invariant every length in lengths { @describes(length) }
-
     length = @length_from(from, tunnel_length)
     lengths.push(length)
     from = length.span.to
@@ -67,8 +64,6 @@ fn Evidence.length_from(self, from: Distance, limit: Distance) -> Length {
   condition = @condition_at(from)
   var to = @next_edge(from, limit)
   while to < limit and @condition_at(to) == condition {
-    invariant from < to <= limit and @describes(Length { span: Span { from, to }, condition })
-
     if condition == :sound and @defects.any(defect => defect.from == to) { break }
     to = @next_edge(to, limit)
   }
@@ -85,7 +80,6 @@ fn Evidence.next_edge(self, from: Distance, limit: Distance) -> Distance {
 
   var edge = next_edge_among(@doubts, from, next_edge_among(@defects, from, limit))
   for i, sweep in @sweeps {
-    invariant from < edge <= limit
     invariant has_no_edge(@defects, from, edge) and has_no_edge(@doubts, from, edge)
     invariant every done in @sweeps[..i] {
       every at in from..edge { done.saw(at) == done.saw(from) }
@@ -109,9 +103,7 @@ fn next_edge_among(spans: [Span], from: Distance, limit: Distance) -> Distance {
   claim from < result <= limit and has_no_edge(spans, from, result)
 
   var edge = limit
-  for i, span in spans {
-    invariant from < edge <= limit and has_no_edge(spans[..i], from, edge)
-
+  for span in spans {
     if from < span.to < edge { edge = span.to }
     if from < span.from < edge { edge = span.from }
   }

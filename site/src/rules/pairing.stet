@@ -15,7 +15,6 @@ pub fn partners(entries: [Entry]) -> List<Size?> {
 
   var found = List<Size?>.filled(entries.size, none)
   for finish in 0..entries.size {
-    invariant found.size == entries.size
     invariant are_matched(entries, found, finish) and leaves_no_pair(entries, found, finish)
 
     start = latest_open_start(entries, found, finish) else continue

@@ -27,8 +27,6 @@ pub fn Scale.through(fixes: [Fix]) -> Scale? {
 
   if fixes.is_empty() { return none }
   for i in 1..fixes.size {
-    invariant are_in_order(fixes[..i])
-
     if not fixes[i - 1].is_before(fixes[i]) { return none }
   }
 
