@@ -1,5 +1,6 @@
 import test_tabs { css, open_tab }
-import ./page_helpers { cells, totals }
+import ./page_helpers { cells, open_with, totals }
+import ./rules/fixtures { run_from }
 
 with test_tabs
 
@@ -54,4 +55,17 @@ test "random use doesn't break the page" {
   tab = open_tab("/")
   tab.click(each("Runs and pins", "Landmarks", "Codes"))
   tab.run_random_steps(40)
+}
+
+test "a query opens the run that it's about" {
+  tab = open_with([run_from(:first, ["0 ST", "40 SA"]), run_from(:last, ["0 CL S", "25 SA"])])
+  tab.click("Open run")
+  expect cells(tab, ".lines", 3) == ["CL", "SA"]
+}
+
+test "a tunnel's bar in the list is divided as the tunnel is" {
+  tab = open_with([run_from(:first, ["0 ST", "40 SA"]), run_from(:last, ["0 ST", "25 SA"])])
+  whole = tab.bounding_box(css("nav .bar")).width
+  widths = [1, 2, 3].map(n => tab.bounding_box(css("nav .bar > :nth-child({n})")).width)
+  expect widths.map(width => (width / whole * 100.0).round()) == [40.0, 35.0, 25.0]
 }
