@@ -29,6 +29,21 @@ test "every way of saying that the camera saw only from 20 m to 40 m" {
     == [(0, 2000, :unsurveyed), (2000, 4000, :sound), (4000, 10_000, :unsurveyed)]
 }
 
+test "a note of the water level doesn't bring a lost view back" {
+  run = run_from(:first, ["0 ST", "20 CUW", "20.5 WL 90%", "80 JN 3", "100 FH"])
+  expect lengths_of([run]) == [(0, 2000, :sound), (2000, 8000, :unsurveyed), (8000, 10_000, :sound)]
+}
+
+test "a lost view lasts past an unmapped code and a remark, as far as a crack" {
+  run = run_from(:last, ["0 ST", "10 CU", "12 ZZ", "30 REM still dark", "45 CL 3", "100 FH"])
+  expect lengths_of([run]) == [(0, 5500, :sound), (5500, 9000, :unsurveyed), (9000, 10_000, :sound)]
+}
+
+test "a lost view with only notes after it lasts to the end of the log" {
+  run = run_from(:first, ["0 ST", "20 CU", "30 WL", "60 REM"])
+  expect lengths_of([run]) == [(0, 2000, :sound), (2000, 10_000, :unsurveyed)]
+}
+
 test "the pipe on each side of an unmapped code is unconfirmed" {
   run = run_from(:first, [
     "0 ST", "10 WL", "20 ZZ S", "30 WL", "35 WL", "40 ZZ F", "50 WL", "100 FH",
