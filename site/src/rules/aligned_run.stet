@@ -14,25 +14,32 @@ import ./scale { Scale }
 // wrong pin could stretch ten metres of survey over fifty metres of tunnel.
 pub type Standing = trusted | unreadable | pins_cross | overstretched(Leg) | too_long
 
+// `kinds` has the meaning of each of the log's entries.
 pub type AlignedRun {
   pub readonly number: Size,
   pub readonly run: Run,
   pub readonly log: CableLog,
+  pub readonly kinds: List<Kind>,
   pub readonly placement: Placement,
   pub readonly standing: Standing,
   pub readonly observations: List<Observation>,
   pub readonly sweep: Sweep,
   pub readonly doubts: List<Span>,
 }
+  claim @kinds.size == @log.entries.size
   claim every at: Int {
     if @sweep.saw(at) { @looked_at(at) }
   }
 
 pub fn align_run(tunnel: Tunnel, run: Run, number: Size, codes: CodeBook) -> AlignedRun {
   claim result.run == run
+  claim every i, entry in result.log.entries {
+    result.kinds[i] == codes.kind_of(run.crew, entry.code)
+  }
 
   cable_log = log.read(run.log)
   entries = cable_log.entries
+  kinds = entries.map(entry => codes.kind_of(run.crew, entry.code))
   pinned = pinning.scale_of(tunnel, run)
   standing = judge(tunnel, run, cable_log, pinned)
   placement = Placement {
@@ -50,18 +57,33 @@ pub fn align_run(tunnel: Tunnel, run: Run, number: Size, codes: CodeBook) -> Ali
   }
 
   doubts = spans_of(observations, :unmapped) + unsure.map(span => placement.locate_span(span))
-  AlignedRun { number, run, log: cable_log, placement, standing, observations, sweep, doubts }
+  AlignedRun {
+    number,
+    run,
+    log: cable_log,
+    kinds,
+    placement,
+    standing,
+    observations,
+    sweep,
+    doubts,
+  }
 }
 
 // The run is trusted, this centimetre is between its first and last readings, and it isn't in a
-// length for which the crew logged a lost view.
+// length for which the crew logged a lost view, whether or not they marked its ends.
 pub spec fn AlignedRun.looked_at(self, at: Int) -> Bool {
   entries = @log.entries
   if @standing != :trusted or entries.is_empty() { return false }
-  set_out = @placement.locate(entries[0].cable)
-  stopped = @placement.locate(entries[entries.size - 1].cable)
-  (set_out <= at < stopped or stopped <= at < set_out)
+  @placement.is_between(at, entries[0].cable, entries[entries.size - 1].cable)
     and every seen in @observations { seen.kind != :view_lost or not seen.span.has(at) }
+    and every lost in 0..entries.size {
+      every later in lost..entries.size {
+        if blind_spots.is_still_lost(entries, @kinds, lost, later) {
+          not @placement.is_between(at, entries[lost].cable, entries[later].cable)
+        }
+      }
+    }
 }
 
 // The length of tunnel between a log's first and last readings.

@@ -1,3 +1,4 @@
+import ./codes { Kind }
 import ./coverage { Condition }
 import ./fixtures { run_from, tunnel_with }
 import ./project { End, Pin, Run }
@@ -83,6 +84,8 @@ test "the pipe between two sightings of one defect isn't sound" {
 
 table Event | line: Str {
   note      | "WL"
+  unmapped  | "ZZ"
+  junction  | "JN"
   start     | "ST"
   abandon   | "SA"
   splash    | "CU"
@@ -95,14 +98,14 @@ type Step = Int where 1 <= it <= 9
 // Follows a camera along its log, and returns the metres in which it was looking.
 fn metres_watched(events: [(Step, Event)]) -> List<Int> {
   var watched = List<Int>(), at = 0, depth = 0
-  var is_stopped = false, has_started = false, is_splashed = true
+  var is_stopped = false, has_started = false, is_splashed = false
   for (step, event) in events {
-    if not is_stopped and not is_splashed and depth == 0 and event != :start {
+    if at > 0 and not is_stopped and not is_splashed and depth == 0 and event != :start {
       for metre in at..at + step { watched.push(metre) }
     }
 
     at += step
-    is_splashed = event == :splash
+    if event is not :note | :unmapped { is_splashed = event == :splash }
     match event {
       :start => {
         if not has_started { watched.clear() }
@@ -111,7 +114,7 @@ fn metres_watched(events: [(Step, Event)]) -> List<Int> {
       :abandon => is_stopped = true
       :go_under => depth += 1
       :come_up => if depth == 0 { watched.clear() } else { depth -= 1 }
-      :note | :splash => {}
+      :note | :unmapped | :junction | :splash => {}
     }
   }
 
@@ -119,7 +122,25 @@ fn metres_watched(events: [(Step, Event)]) -> List<Int> {
   if at > 110 { [] } else { watched }
 }
 
-test "a metre is sound just when a plain model has the camera looking" (
+// Whether the line before this metre of cable, or the line after it, has an unmapped code.
+fn is_beside_unmapped(events: [(Step, Event)], metre: Int) -> Bool {
+  var at = 0, was_unmapped = false
+  for (step, event) in events {
+    at += step
+    if at > metre { return was_unmapped or event == :unmapped }
+    was_unmapped = event == :unmapped
+  }
+
+  was_unmapped
+}
+
+fn condition_of(lengths: [(Int, Int, Condition)], metre: Int) -> Condition {
+  (_, _, condition) = lengths.first_where(((low, high, _)) => low <= metre * 100 < high)
+    else panic("the lengths cover the tunnel")
+  condition
+}
+
+test "a metre is surveyed just when a plain model has the camera looking" (
   events: List<(Step, Event)>,
   from: End,
 ) {
@@ -131,8 +152,23 @@ test "a metre is sound just when a plain model has the camera looking" (
 
   (lengths, watched) = (lengths_of([run_from(from, [text])]), metres_watched(events))
   for metre in 0..100 {
-    is_sound =
-      lengths.any(((low, high, condition)) => low <= metre * 100 < high and condition == :sound)
-    expect is_sound == watched.has(if from == :first { metre } else { 99 - metre })
+    cable = if from == :first { metre } else { 99 - metre }
+    if_watched: Condition = if is_beside_unmapped(events, cable) { :unconfirmed } else { :sound }
+    expect condition_of(lengths, metre) == if watched.has(cable) { if_watched } else { :unsurveyed }
   }
+}
+
+test "a line of any kind ends a lost view only at a greater reading, and a note never does" {
+  (kind, reading) = (Kind.all[each(0..Kind.all.size)], each(20, 30))
+  var book = CodeBook()
+  book.choose("Day crew", "WL", kind)
+  run = run_from(:first, ["0 ST", "20 CU", "{reading} REM", "{reading} WL", "80 JN", "100 FH"])
+  gaps = align(tunnel_with([run]), book).lengths.filter(it => it.condition == :unsurveyed)
+  back = match kind {
+    :survey_end | :abandoned => 10_000
+    :note | :unmapped | :view_lost => 8000
+    else => if reading == 20 { 8000 } else { 3000 }
+  }
+
+  expect gaps.map(gap => (gap.span.from, gap.span.to)) == [(2000, back)]
 }

@@ -22,6 +22,14 @@ pub fn unseen(entries: [Entry], kind_of: fn(Str) -> Kind) -> List<Span> {
   spans
 }
 
+// The entry at `lost` is a lost view with no mark, and the readings between it and the entry at
+// `later` have only notes and unmapped codes.
+pub spec fn is_still_lost(entries: [Entry], kinds: [Kind], lost: Int, later: Int) -> Bool {
+  kinds[lost] == :view_lost and entries[lost].mark == :single and every i, entry in entries {
+    if entries[lost].cable < entry.cable < entries[later].cable { kinds[i] is :note | :unmapped }
+  }
+}
+
 // An unmapped code might mean that the survey started or stopped, so both its sides are in doubt.
 pub fn doubts(entries: [Entry], kind_of: fn(Str) -> Kind) -> List<Span> {
   entries.filter(entry => kind_of(entry.code) == :unmapped).map(entry => {

@@ -16,6 +16,11 @@ pub fn Placement.locate(self, cable: Distance) -> Distance {
   if @is_reversed { @tunnel_length - @offset_at(cable) } else { @offset_at(cable) }
 }
 
+// Whether the centimetre of tunnel that begins at `at` lies between two cable readings.
+pub spec fn Placement.is_between(self, at: Int, one: Distance, other: Distance) -> Bool {
+  @locate(one) <= at < @locate(other) or @locate(other) <= at < @locate(one)
+}
+
 pub proof fn placing_keeps_order(placement: Placement, earlier: Distance, later: Distance) {
   require earlier <= later
   claim if placement.is_reversed {
