@@ -3,6 +3,7 @@ import ./blind_spots
 import ./codes { CodeBook, Kind }
 import ./coverage { Sweep }
 import ./distance { Span }
+import ./entry { Entry }
 import ./log { CableLog }
 import ./observation { Observation }
 import ./pinning { Leg }
@@ -49,11 +50,10 @@ pub fn align_run(tunnel: Tunnel, run: Run, number: Size, codes: CodeBook) -> Ali
   }
 
   observations = placement.place(observation.join(entries, code => codes.kind_of(run.crew, code)))
-  unseen = blind_spots.unseen(entries, code => codes.kind_of(run.crew, code))
   unsure = blind_spots.doubts(entries, code => codes.kind_of(run.crew, code))
   sweep = Sweep {
     reach: if standing == :trusted { extent(cable_log, placement) } else { Span.point(0) },
-    blind: spans_of(observations, :view_lost) + unseen.map(span => placement.locate_span(span)),
+    blind: spans_of(observations, :view_lost) + locate_unseen(cable_log, kinds, placement),
   }
 
   doubts = spans_of(observations, :unmapped) + unsure.map(span => placement.locate_span(span))
@@ -77,13 +77,32 @@ pub spec fn AlignedRun.looked_at(self, at: Int) -> Bool {
   if @standing != :trusted or entries.is_empty() { return false }
   @placement.is_between(at, entries[0].cable, entries[entries.size - 1].cable)
     and every seen in @observations { seen.kind != :view_lost or not seen.span.has(at) }
-    and every lost in 0..entries.size {
-      every later in lost..entries.size {
-        if blind_spots.is_still_lost(entries, @kinds, lost, later) {
-          not @placement.is_between(at, entries[lost].cable, entries[later].cable)
-        }
-      }
+    and not is_in_unmarked_loss(at, entries, @kinds, @placement)
+}
+
+spec fn is_in_unmarked_loss(
+  at: Int,
+  entries: [Entry],
+  kinds: [Kind],
+  placement: Placement,
+) -> Bool {
+  any lost in 0..entries.size {
+    any later in lost..entries.size {
+      blind_spots.is_still_lost(entries, kinds, lost, later)
+        and placement.is_between(at, entries[lost].cable, entries[later].cable)
     }
+  }
+}
+
+fn locate_unseen(cable_log: CableLog, kinds: [Kind], placement: Placement) -> List<Span> {
+  require kinds.size == cable_log.entries.size
+  claim every at: Int {
+    if is_in_unmarked_loss(at, cable_log.entries, kinds, placement) {
+      result.any(span => span.has(at))
+    }
+  }
+
+  blind_spots.unseen(cable_log.entries, kinds).map(span => placement.locate_span(span))
 }
 
 // The length of tunnel between a log's first and last readings.

@@ -22,7 +22,7 @@ test "every way of saying that the camera saw only from 20 m to 40 m" {
   text = each(
     "20 WL; 40 WL",
     "0 MH; 5 WL; 20 ST; 40 SA; 70 JN; 100 MH",
-    "0 ST; 0 CU; 0 WL; 20 WL; 40 CU S; 70 WL; 100 FH",
+    "0 ST; 0 CU; 0 WL; 10 WL; 20 JN; 40 CU S; 70 WL; 100 FH",
     "0 ST; 20 CU F; 40 FH; 100 MH",
     "0 ST; 0 SA; 20 ST; 40 WL; 100 ST",
   )

@@ -39,6 +39,20 @@ fn Placement.stretch(self, cable: Span) -> Span {
 
 pub fn Placement.locate_span(self, cable: Span) -> Span {
   claim result == Span.between(@locate(cable.from), @locate(cable.to))
+  claim every reading: Distance {
+    if cable.from <= reading <= cable.to { result.from <= @locate(reading) <= result.to }
+  }
+
+  prove every reading: Distance {
+    if cable.from <= reading <= cable.to {
+      @offset_at(cable.from) <= @offset_at(reading) <= @offset_at(cable.to)
+    }
+  } by {
+    if cable.from <= reading <= cable.to {
+      placing_keeps_order(self, cable.from, reading)
+      placing_keeps_order(self, reading, cable.to)
+    }
+  }
 
   if @is_reversed { reverse_span(@stretch(cable), @tunnel_length) } else { @stretch(cable) }
 }

@@ -2,7 +2,9 @@
 // here.
 import ./aligned_run { AlignedRun }
 import ./alignment { Alignment }
-import ./distance { metres }
+import ./blind_spots { view_lost_until }
+import ./distance { Span, metres }
+import ./entry { Entry }
 import ./observation { Observation }
 import ./project { Tunnel }
 
@@ -40,7 +42,8 @@ fn about_run(tunnel: Tunnel, aligned: AlignedRun) -> List<Text> {
     about_end(tunnel, aligned),
     about_remarks(aligned),
   ]
-  general.filter_map(text => text) + aligned.observations.filter_map(about_observation)
+  general.filter_map(text => text)
+    + aligned.observations.filter_map(seen => about_observation(aligned, seen))
 }
 
 fn about_standing(aligned: AlignedRun) -> Text? {
@@ -96,13 +99,21 @@ fn names_a_side(remark: Str) -> Bool {
   })
 }
 
-fn about_observation(seen: Observation) -> Text? {
+fn about_observation(aligned: AlignedRun, seen: Observation) -> Text? {
   match seen.source {
     :unfinished(start) =>
       "{start.code} on line {start.line} has no finish, so it's taken to the end of the run."
     :unstarted(finish) => "{finish.code} on line {finish.line} has no start, so it's taken from the beginning of the run."
-    :single(entry) if seen.kind == :view_lost =>
-      "the view is lost on line {entry.line}, and is taken to be back by the next reading."
+    :single(entry) if seen.kind == :view_lost => about_lost_view(aligned, entry)
     else => none
   }
+}
+
+fn about_lost_view(aligned: AlignedRun, lost: Entry) -> Text {
+  entries = aligned.log.entries
+  until = view_lost_until(entries, aligned.kinds, lost.cable)
+  end: Text = if entries.last() == until { "the end of the log" } else { "line {until.line}" }
+  span = aligned.placement.locate_span(Span.between(lost.cable, until.cable))
+  "the view is lost on line {lost.line}, and is taken to stay lost until {end}, "
+    + "at {metres(until.cable)} m of cable. In the tunnel, that's {span.text()}."
 }

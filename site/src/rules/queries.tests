@@ -30,9 +30,17 @@ test "each assumption about a line is owned up to" {
     == [
       "no meaning is known for AA, ZZ, so the pipe nearby is unconfirmed.",
       "remarks aren't mirrored, so the side named in line 3 is as the camera saw it.",
-      "the view is lost on line 4, and is taken to be back by the next reading.",
+      "the view is lost on line 4, and is taken to stay lost until the end of the log, at 5.00 m of cable. In the tunnel, that's 95.00 to 97.00 m.",
       "CL on line 3 has no finish, so it's taken to the end of the run.",
       "DE on line 2 has no start, so it's taken from the beginning of the run.",
+    ]
+}
+
+test "a lost view's query says how far it was taken, in the log and in the tunnel" {
+  at_shaft = Pin { cable: 200, anchor: :shaft(:last) }
+  expect queries_for(["2 ST", "10 CU", "# lamp out", "30 REM", "45 CL 3", "100 FH"], [at_shaft])
+    == [
+      "the view is lost on line 2, and is taken to stay lost until line 5, at 45.00 m of cable. In the tunnel, that's 57.00 to 92.00 m.",
     ]
 }
 
