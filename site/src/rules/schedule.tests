@@ -7,6 +7,12 @@ fn schedule_of(runs: [Run]) -> List<Row> { rows(align(tunnel_with(runs), CodeBoo
 
 fn references(runs: [Run]) -> List<Int> { schedule_of(runs).filter_map(row => row.number) }
 
+// Each defect's row, as its ends, its clock position and its notes.
+fn defects_in(runs: [Run]) -> List<(Int, Int, Text, Text)> {
+  defects = schedule_of(runs).filter(row => row.number is not none)
+  defects.map(row => (row.from, row.to, clocks_text(row.clocks), row.notes))
+}
+
 test "a reversed, stretched run is scheduled from the first shaft" {
   // The bend is 40 m from B, and was met at 38 m of cable.
   pin = Pin { cable: 3800, anchor: :landmark("bend") }
@@ -31,6 +37,31 @@ test "a defect that's seen from both ends gets one reference" {
 test "two defects in one run are never counted as one" {
   expect references([run_from(:first, ["40 CL", "40.2 CL"]), run_from(:last, ["59.9 CL"])])
     == [1, 1, 2]
+}
+
+test "an arc that's given as two hours is mirrored whole" {
+  text = "0 ST\n40 CC 01 04\n100 FH".replace(" ", each("\t", ",", ";", " "))
+  expect defects_in([run_from(:last, [text])]) == [(6000, 6000, "8 to 11", "")]
+}
+
+test "an arc of two hours that's logged from both ends is one defect" {
+  runs = [
+    run_from(:first, ["0 ST", "40 CC 10 02", "100 FH"]),
+    run_from(:last, ["0 ST", "60 CC 10 02", "100 FH"]),
+  ]
+  expect references(runs) == [1, 1]
+  expect defects_in(runs) == [(4000, 4000, "10 to 2", ""), (4000, 4000, "10 to 2", "")]
+}
+
+test "two typed hours keep their marks, and a size or a count isn't an hour" {
+  run = run_from(:first, [
+    "0 ST", "10 CL 3 2 mm wide", "20 CL 3 2 cracks", "30 DES 5 7 S1", "40 DES 5 7 F1",
+    "50 CL 03 10 mm wide", "60 CC 12 12", "100 FH",
+  ])
+  expect defects_in([run]) == [
+    (1000, 1000, "3", "2 mm wide"), (2000, 2000, "3", "2 cracks"), (3000, 4000, "5 to 7", ""),
+    (5000, 5000, "3", "10 mm wide"), (6000, 6000, "all round", ""),
+  ]
 }
 
 test "the schedule keeps a run's order, whatever its pins" (
