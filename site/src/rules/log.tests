@@ -25,6 +25,33 @@ test "a size isn't taken for a clock position" {
   expect only_entry("5 CL {remark}") == Entry { cable: 500, code: "CL", remark }
 }
 
+fn clock_and_remark(text: Str) -> (Text, Text) {
+  entry = only_entry(text)
+  (entry.clock.map(position => position.text()) else "", entry.remark)
+}
+
+test "a size after an hour isn't taken for the end of an arc" {
+  unit = each("mm", "MM", "mm.", "cm,", "m", "%", "inches", "percent", "degrees")
+  expect clock_and_remark("5 CL 03 10 {unit} open") == ("3", "10 {unit} open")
+  expect clock_and_remark("5;CL;03;10 {unit}") == ("3", "10 {unit}")
+  expect clock_and_remark("5;CL;03;10;{unit}") == ("3", "10, {unit}")
+  expect clock_and_remark("5 CL 03 10 to 12 mm") == ("3", "10 to 12 mm")
+}
+
+test "two typed hours before a remark are an arc only if both have two digits" {
+  expect clock_and_remark("5 CL 10 02 cracks") == ("10 to 2", "cracks")
+  expect clock_and_remark("5 CL 10 2 cracks") == ("10", "2 cracks")
+  expect clock_and_remark("5 CL 3 10 cracks") == ("3", "10 cracks")
+  expect clock_and_remark("5 CL 3 2 S1 cracks") == ("3", "2 S1 cracks")
+}
+
+test "only the first two hours are an arc, and only if they're side by side" {
+  expect clock_and_remark("5,CL,1,4,7") == ("1 to 4", "7")
+  expect clock_and_remark(each("5,CL,1-4,7", "5 CL 1-4 7", "5 CL 01 04 7")) == ("1 to 4", "7")
+  expect clock_and_remark(each("5,CL,1,,4", "5,CL,1,S1,4", "5 CL 1, 4")) == ("1", "4")
+  expect clock_and_remark(each("5,CL,01,13", "5 CL 01 13")) == ("1", "13")
+}
+
 test "a column that isn't known goes in the remark, even if it looks like an hour" {
   expect only_entry("m,code,Grade\n5,CL,3") == Entry { cable: 500, code: "CL", remark: "Grade: 3" }
 }

@@ -37,14 +37,15 @@ pub fn read_header(line: Str) -> List<Column>? {
 }
 
 pub fn read_under_header(line: Str, columns: [Column], separator: csv.Separator) -> Entry {
-  var reading = "", code = "", mark = "", hours = List<Text>(), remarks = List<Text>()
+  var reading = "", code = "", mark = "", remarks = List<Text>()
+  var from = List<Text>(), to = List<Text>()
   for i, cell in split_row(line, separator) {
     if cell.is_empty() { continue }
     match columns.get(i) else Column.remark {
       :cable => if reading.is_empty() { reading = cell }
       :code => if code.is_empty() { code = cell } else { remarks.push(cell) }
-      :clock => hours.insert(0, cell)
-      :clock_end => hours.push(cell)
+      :clock => from.push(cell)
+      :clock_end => to.push(cell)
       :mark => mark = cell
       :remark => remarks.push(cell)
       :other(_) if not columns.has(:mark) and parse_mark(cell) is not none => mark = cell
@@ -54,6 +55,7 @@ pub fn read_under_header(line: Str, columns: [Column], separator: csv.Separator)
 
   var entry = begin_entry(reading, code)
   if not mark.is_empty() { entry.mark = parse_mark(mark) else fail Mistake.bad_mark }
+  hours = from + to
   if not hours.is_empty() {
     entry.clock = clock.parse(hours.join("-")) else fail Mistake.bad_clock
   }
@@ -65,18 +67,30 @@ pub fn read_under_header(line: Str, columns: [Column], separator: csv.Separator)
 pub fn read_plain(line: Str) -> Entry {
   separator = separator_after_reading(line) else return read_words(line)
   cells = split_row(line, separator)
-  var entry = begin_plain_entry(cells), remarks = List<Text>()
-  for cell in cells[2..] {
+  var entry = begin_plain_entry(cells), remarks = List<Text>(), next = 2
+  while next < cells.size {
+    cell = cells[next]
     if entry.mark == :single and parse_mark(cell) is some(mark) {
       entry.mark = mark
+    } else if entry.clock is none and arc_in_two_cells(cells[next..]) is some(arc) {
+      entry.clock = arc
+      next += 1
     } else if entry.clock is none and clock.parse(cell) is some(position) {
       entry.clock = position
     } else if not cell.is_empty() {
       remarks.push(cell)
     }
+
+    next += 1
   }
 
   with_remark(entry, remarks.join(", "))
+}
+
+// The arc that these cells begin with, since a coding sheet has a box for each of its hours.
+fn arc_in_two_cells(cells: [Text]) -> ClockPosition? {
+  [from, to, ..] = cells else return none
+  if could_be_unit(cells.get(2) else "") { none } else { clock.parse("{from}-{to}") }
 }
 
 fn read_words(line: Str) -> Entry {
@@ -99,16 +113,41 @@ fn read_words(line: Str) -> Entry {
   with_remark(entry, words[next..].join(" "))
 }
 
-// The clock position that these words begin with, and how many words it takes. The longest is
-// "10 to 2 o'clock". A number that's followed by a unit is a size, as in "3 mm wide".
+// The clock position that these words begin with, and how many words it takes.
 fn leading_clock(words: [Text]) -> (ClockPosition, Size)? {
+  (position, first_end) = try leading_position(words)
+  (_, count) = leading_position(words[first_end..]) else return (position, first_end)
+  end = first_end + count
+  (from, to, rest) = (words[..first_end], words[first_end..end], words[end..])
+  arc = clock.parse("{from.join(" ")}-{bare(to.join(" "))}") else return (position, first_end)
+
+  // The second of two hours may really begin the remark, as in "3 2 cracks" or "03 10 MM wide".
+  have_two_digits = from is [hour] and hour.size == 2 and bare(to[0]).size == 2
+  end_the_line = rest.is_empty() or (rest is [last] and parse_mark(bare(last)) is not none)
+  is_arc = end_the_line or (have_two_digits and not could_be_unit(rest[0]))
+  if is_arc { (arc, end) } else { (position, first_end) }
+}
+
+// The same, for a position that could go in one cell. The longest is "10 to 2 o'clock". A number
+// that's followed by a unit is a size, as in "3 mm wide".
+fn leading_position(words: [Text]) -> (ClockPosition, Size)? {
   for count in reverse 1..=min(4, words.size) {
     position = clock.parse(bare(words[..count].join(" "))) else continue
-    is_size = bare(words.get(count) else "") is "mm" | "cm" | "m" | "inch" | "inches" | "%"
+    is_size = is_unit(bare(words.get(count) else ""))
     return if is_size { none } else { (position, count) }
   }
 
   none
+}
+
+fn is_unit(word: Str) -> Bool { word is "mm" | "cm" | "m" | "inch" | "inches" | "%" }
+
+// This only decides about an arc's second hour, so it can take in words that have other meanings
+// too.
+fn could_be_unit(word: Str) -> Bool {
+  plain = bare(word.strip_suffix(".") else word).lower_ascii()
+  is_unit(plain)
+    or plain is "millimetres" | "centimetres" | "metres" | "ft" | "percent" | "deg" | "degrees"
 }
 
 fn bare(word: Str) -> Str { word.strip_suffix(",") else word }
