@@ -64,6 +64,25 @@ test "two typed hours keep their marks, and a size or a count isn't an hour" {
   ]
 }
 
+test "hours under At and To are mirrored, and other cells are remarks" {
+  run = run_from(:last, [
+    "Distance,Code,At,To,Grade", "0,ST,,,", "10,CL,3,,2", "40,CC,1,4,", "70,RF,joint,,",
+    "100,FH,,,",
+  ])
+  expect defects_in([run])
+    == [(3000, 3000, "", "At: joint"), (6000, 6000, "8 to 11", ""), (9000, 9000, "9", "Grade: 2")]
+}
+
+test "To is a remark unless it comes directly after a clock column" {
+  run = run_from(:last, [
+    "Distance,Code,Clock position,Remarks,To",
+    "0,ST,,,",
+    "10,CL,3,wet,4",
+    "100,FH,,,",
+  ])
+  expect defects_in([run]) == [(9000, 9000, "9", "wet, To: 4")]
+}
+
 test "the schedule keeps a run's order, whatever its pins" (
   steps: List<u8>,
   first: u16,
