@@ -27,6 +27,14 @@ const arc_layouts: List<(Text, Text)> = [
   ("Distance|Code|Clock|Clock|CD", "|P|Q|MARK"),
   ("Distance|Code|Clock from|Clock to|CD|Remarks", "|PP|QQ|MARK|wet"),
   ("Distance|Code|Clock to|CD|Clock at", "|Q|MARK|P"),
+  ("Distance|Code|At|To|CD", "|P|Q|MARK"),
+  ("Distance|Code|at|to|CD", "|P-Q||MARK"),
+  ("Distance|Code|CD|AT/FROM|TO|Remarks", "|MARK|PP|QQ|wet"),
+  ("Distance|Code|Clock position|CD", "|PPQQ|MARK"),
+  ("Distance|Code|Clock Position|To|Run on", "|P|Q|MARK"),
+  ("Distance|Code|Clock from|To|CD", "|P|Q|MARK"),
+  ("Distance|Code|Clock to|CD|At", "|Q|MARK|P"),
+  ("Distance|Code|Clock|At|To|CD", "||P|Q|MARK"),
 ]
 
 const hour_layouts: List<(Text, Text)> = [
@@ -37,6 +45,10 @@ const hour_layouts: List<(Text, Text)> = [
   ("", "|MARK||PP"),
   ("Distance|Code|Clock from|Clock to|CD", "|P||MARK"),
   ("Distance|Code|Clock from|Clock to|CD", "||P|MARK"),
+  ("Distance|Code|At|To|CD", "|P||MARK"),
+  ("Distance|Code|At|To|CD", "||P|MARK"),
+  ("Distance|Code|At/From|To", "|PP|MARK"),
+  ("Distance|Code|CD|Remarks|CLOCK POSITION", "|MARK|wet|P o'clock"),
 ]
 
 // Logs a crack from 40 to 60 m, and gives the clock position in its row of the schedule.
