@@ -13,7 +13,17 @@ pub table Mistake | advice: Str {
   goes_back       | "This reading is less than the one before it. Check both for a slip."
 }
 
-pub type Column = cable | code | clock | clock_end | mark | remark | other(title: Text)
+// Crews put other things under a title such as At, so a `maybe` column's cell can be a remark.
+pub type Column =
+  | cable
+  | code
+  | clock
+  | clock_end
+  | maybe_clock(title: Text)
+  | maybe_clock_end(title: Text)
+  | mark
+  | remark
+  | other(title: Text)
 
 table column_titled(title: Str) -> Column? {
   "distance" or "dist" or "cable" or "reading" or "counter" or "metres" or "m" => :cable
@@ -29,39 +39,70 @@ table column_titled(title: Str) -> Column? {
 pub fn read_header(line: Str) -> List<Column>? {
   titles = split_row(line, csv.guess_separator(line)) catch _ { return none }
   if titles.any(title => distance.parse(title) is not none) { return none }
-  columns = titles.map(title => {
-    column_titled(title.lower_ascii().replace("(m)", "").trim()) else Column.other(title)
-  })
+  var columns = List<Column>()
+  for title in titles {
+    name = title.lower_ascii()
+    follows_clock = columns.last() is some(:clock | :maybe_clock(_))
+
+    // "At (m)" and "To (m)" hold distances, so these titles are matched with their unit left on.
+    columns.push(match name {
+      "at" | "at/from" | "clock position" => :maybe_clock(title)
+      "to" if follows_clock => :maybe_clock_end(title)
+      else => column_titled(name.replace("(m)", "").trim()) else Column.other(title)
+    })
+  }
 
   if columns.has(:cable) and columns.has(:code) { columns } else { none }
 }
 
 pub fn read_under_header(line: Str, columns: [Column], separator: csv.Separator) -> Entry {
   var reading = "", code = "", mark = "", remarks = List<Text>()
-  var from = List<Text>(), to = List<Text>()
-  for i, cell in split_row(line, separator) {
+  cells = split_row(line, separator)
+
+  // These cells have to be a clock position, so a `maybe` column only fills in what they leave out.
+  var from = cells_under(:clock, cells, columns), to = cells_under(:clock_end, cells, columns)
+  for i, cell in cells {
     if cell.is_empty() { continue }
     match columns.get(i) else Column.remark {
       :cable => if reading.is_empty() { reading = cell }
       :code => if code.is_empty() { code = cell } else { remarks.push(cell) }
-      :clock => from.push(cell)
-      :clock_end => to.push(cell)
+      :clock | :clock_end => {}
+      :maybe_clock(_) if from.is_empty() and can_start_arc(cell, to) => from.push(cell)
+      :maybe_clock_end(_) if to.is_empty() and can_end_arc(from, cells[i - 1], cell) =>
+        to.push(cell)
       :mark => mark = cell
       :remark => remarks.push(cell)
-      :other(_) if not columns.has(:mark) and parse_mark(cell) is not none => mark = cell
-      :other(title) => remarks.push("{title}: {cell}")
+      :other(title) | :maybe_clock(title) | :maybe_clock_end(title) => {
+        is_mark = not columns.has(:mark) and parse_mark(cell) is not none
+        if is_mark { mark = cell } else { remarks.push("{title}: {cell}") }
+      }
     }
   }
 
   var entry = begin_entry(reading, code)
   if not mark.is_empty() { entry.mark = parse_mark(mark) else fail Mistake.bad_mark }
   hours = from + to
-  if not hours.is_empty() {
-    entry.clock = clock.parse(hours.join("-")) else fail Mistake.bad_clock
-  }
-
+  if not hours.is_empty() { entry.clock = join_hours(hours) else fail Mistake.bad_clock }
   with_remark(entry, remarks.join(", "))
 }
+
+fn cells_under(column: Column, cells: [Text], columns: [Column]) -> List<Text> {
+  var found = List<Text>()
+  for i, cell in cells {
+    if columns.get(i) == column and not cell.is_empty() { found.push(cell) }
+  }
+
+  found
+}
+
+fn can_start_arc(cell: Text, to: [Text]) -> Bool { join_hours([cell] + to) is not none }
+
+// A cell under To belongs with its neighbour, so it can't end an arc that another column began.
+fn can_end_arc(from: [Text], neighbour: Str, cell: Text) -> Bool {
+  from.all(hour => hour == neighbour) and join_hours(from + [cell]) is not none
+}
+
+fn join_hours(hours: [Text]) -> ClockPosition? { clock.parse(hours.join("-")) }
 
 // With no header, a line has its reading and its code, and then any of the rest.
 pub fn read_plain(line: Str) -> Entry {
@@ -90,7 +131,7 @@ pub fn read_plain(line: Str) -> Entry {
 // The arc that these cells begin with, since a coding sheet has a box for each of its hours.
 fn arc_in_two_cells(cells: [Text]) -> ClockPosition? {
   [from, to, ..] = cells else return none
-  if could_be_unit(cells.get(2) else "") { none } else { clock.parse("{from}-{to}") }
+  if could_be_unit(cells.get(2) else "") { none } else { join_hours([from, to]) }
 }
 
 fn read_words(line: Str) -> Entry {
@@ -119,7 +160,7 @@ fn leading_clock(words: [Text]) -> (ClockPosition, Size)? {
   (_, count) = leading_position(words[first_end..]) else return (position, first_end)
   end = first_end + count
   (from, to, rest) = (words[..first_end], words[first_end..end], words[end..])
-  arc = clock.parse("{from.join(" ")}-{bare(to.join(" "))}") else return (position, first_end)
+  arc = join_hours([from.join(" "), bare(to.join(" "))]) else return (position, first_end)
 
   // The second of two hours may really begin the remark, as in "3 2 cracks" or "03 10 MM wide".
   have_two_digits = from is [hour] and hour.size == 2 and bare(to[0]).size == 2
