@@ -19,3 +19,8 @@ pub fn tunnel_with(runs: [Run]) -> Tunnel {
 pub fn run_from(from: End, lines: [Str], pins: [Pin] = []) -> Run {
   Run { id: "run-1", crew: "Day crew", from, log: lines.join("\n"), pins }
 }
+
+// An hour, an arc in two boxes, and a view that's lost from 20 to 40 m of cable.
+pub const coding_sheet = [
+  "Distance,Code,At,To", "0,ST,,", "10,CL,3,", "20,CUW,,", "20.5,WL,,", "40,CC,01,04", "100,FH,,",
+]

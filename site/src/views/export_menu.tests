@@ -1,7 +1,7 @@
 import csv
 import test_tabs { TestFile }
 import ../page_helpers { open_with }
-import ../rules/fixtures { run_from }
+import ../rules/fixtures { coding_sheet, run_from }
 
 with test_tabs
 
@@ -48,4 +48,15 @@ test "the drawing hatches the whole gap" {
       .filter(rect => rect.contains("url(#hatching)") and rect.contains("70.00 m</title>"))
     else panic("there should be one gap")
   expect gap.contains(` x="40"`) and gap.contains(`width="700"`)
+}
+
+test "a coding sheet's arc, its gap and its query are exported" {
+  (format, between_cells) = each((Format.csv, ","), (Format.html, "</td><td>"))
+  tab = open_with([run_from(:last, coding_sheet)])
+  tab.click("Export")
+  tab.click(format.label)
+  text = tab.downloads()[0].text().replace(between_cells, "|")
+  expect text.contains("D1|Crack|60.00|") and text.contains("|8 to 11|Run 1: CC at 40.00 m|")
+  expect text.contains("Not surveyed|60.00|80.00|20.00|")
+    and text.contains("stay lost until line 6")
 }

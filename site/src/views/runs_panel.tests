@@ -1,6 +1,6 @@
 import test_tabs { css }
 import ../page_helpers { cells, open_with, totals }
-import ../rules/fixtures { run_from }
+import ../rules/fixtures { coding_sheet, run_from }
 
 with test_tabs
 
@@ -20,6 +20,17 @@ test "a log from the far shaft is previewed as it's written, and then placed in 
   expect cells(tab, ".lines", 5) == ["100.00", "90.00", "75.00", "60.00"]
   expect cells(tab, ".lines", 6) == ["", "9 (logged 3)", "12", ""]
   expect totals(tab) == ["1", "25.00 m", "15.00 m", "0.00 m", "60.00 m"]
+}
+
+test "a saved coding sheet reads the same in the schedule, the run's table and the preview" {
+  tab = open_with([run_from(:last, coding_sheet)])
+  expect cells(tab, ".schedule", 5).filter(clock => clock != "") == ["8 to 11", "9"]
+  expect totals(tab) == ["2", "80.00 m", "0.00 m", "0.00 m", "20.00 m"]
+  expect tab.has_text(css(".queries"), "In the tunnel, that's 60.00 to 80.00 m.")
+  tab.click("Runs and pins")
+  expect cells(tab, ".lines", 6) == ["", "9 (logged 3)", "", "", "8 to 11 (logged 1 to 4)", ""]
+  tab.click("Edit run")
+  expect cells(tab, ".preview", 3) == ["", "3", "", "", "1 to 4", ""]
 }
 
 test "reversing mirrors the schedule, and reversing again restores it" {

@@ -1,6 +1,6 @@
 import test_tabs { BrowserTab, css }
 import ../page_helpers { open_with }
-import ../rules/fixtures { run_from }
+import ../rules/fixtures { coding_sheet, run_from }
 
 with test_tabs
 
@@ -32,6 +32,13 @@ test "the gap and the defects are drawn at their distances and clock positions" 
   expect tab.is_visible("30.00 m not surveyed")
   expect tab.count(shape("Run 1 saw 0.00 to 40.00 m")) == 1
   expect tab.count(shape("Run 2 saw 70.00 to 100.00 m")) == 1
+}
+
+test "a coding sheet's cracks are drawn on the mirrored wall, and its lost view as a gap" {
+  tab = open_with([run_from(:last, coding_sheet)])
+  expect place_of(tab, "Not surveyed, 60.00 to 80.00 m") == (60.0, 80.0, 50.0)
+  expect place_of(tab, "D1 Crack, 60.00 m") == (60.0, 60.0, 31.0)
+  expect place_of(tab, "D2 Crack, 90.00 m") == (90.0, 90.0, 27.0)
 }
 
 test "zooming spreads a part of the tunnel across the drawing" {
