@@ -70,26 +70,21 @@ pub fn align_run(tunnel: Tunnel, run: Run, number: Size, codes: CodeBook) -> Ali
   }
 }
 
-// The run is trusted, this centimetre is between its first and last readings, and it isn't in a
-// length for which the crew logged a lost view, whether or not they marked its ends.
+// The run is trusted, and this centimetre is between its first and last readings. The survey had
+// started there, it hadn't ended or been abandoned, and the view wasn't lost.
 pub spec fn AlignedRun.looked_at(self, at: Int) -> Bool {
   entries = @log.entries
   if @standing != :trusted or entries.is_empty() { return false }
   @placement.is_between(at, entries[0].cable, entries[entries.size - 1].cable)
     and every seen in @observations { seen.kind != :view_lost or not seen.span.has(at) }
-    and not is_in_unmarked_loss(at, entries, @kinds, @placement)
+    and not is_in_blind_spot(at, entries, @kinds, @placement)
 }
 
-spec fn is_in_unmarked_loss(
-  at: Int,
-  entries: [Entry],
-  kinds: [Kind],
-  placement: Placement,
-) -> Bool {
-  any lost in 0..entries.size {
-    any later in lost..entries.size {
-      blind_spots.is_still_lost(entries, kinds, lost, later)
-        and placement.is_between(at, entries[lost].cable, entries[later].cable)
+spec fn is_in_blind_spot(at: Int, entries: [Entry], kinds: [Kind], placement: Placement) -> Bool {
+  any i, entry in entries {
+    any j, other in entries {
+      blind_spots.is_unwatched(entries, kinds, i, j)
+        and placement.is_between(at, entry.cable, other.cable)
     }
   }
 }
@@ -97,12 +92,12 @@ spec fn is_in_unmarked_loss(
 fn locate_unseen(cable_log: CableLog, kinds: [Kind], placement: Placement) -> List<Span> {
   require kinds.size == cable_log.entries.size
   claim every at: Int {
-    if is_in_unmarked_loss(at, cable_log.entries, kinds, placement) {
+    if is_in_blind_spot(at, cable_log.entries, kinds, placement) {
       result.any(span => span.has(at))
     }
   }
 
-  blind_spots.unseen(cable_log.entries, kinds).map(span => placement.locate_span(span))
+  blind_spots.unseen(cable_log, kinds).map(span => placement.locate_span(span))
 }
 
 // The length of tunnel between a log's first and last readings.

@@ -30,6 +30,16 @@ test "every way of saying that the camera saw only from 20 m to 40 m" {
     == [(0, 2000, :unsurveyed), (2000, 4000, :sound), (4000, 10_000, :unsurveyed)]
 }
 
+test "a stop and a start at one reading count in the order that they were logged" {
+  (stop, from) = (each("40 SA", "40 FH"), each(End.first, End.last))
+  expect lengths_of([run_from(from, ["0 ST", stop, "40 ST", "100 MH"])]) == [(0, 10_000, :sound)]
+
+  stopped = lengths_of([run_from(from, ["0 ST", "40 JN", "40 ST", stop, "100 MH"])])
+  expect stopped.has(
+    if from == :first { (4000, 10_000, :unsurveyed) } else { (0, 6000, :unsurveyed) }
+  )
+}
+
 test "a note of the water level doesn't bring a lost view back" {
   run = run_from(:first, ["0 ST", "20 CUW", "20.5 WL 90%", "80 JN 3", "100 FH"])
   expect lengths_of([run]) == [(0, 2000, :sound), (2000, 8000, :unsurveyed), (8000, 10_000, :sound)]

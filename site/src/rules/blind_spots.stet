@@ -2,51 +2,86 @@
 import ./codes { Kind }
 import ./distance { Distance, Span }
 import ./entry { Entry }
+import ./log { CableLog }
 
 // Where the camera wasn't looking. A lost view that has a start and a finish isn't among these,
 // since it's an observation with its own length.
-pub fn unseen(entries: [Entry], kinds: [Kind]) -> List<Span> {
-  require kinds.size == entries.size
-  proved require every i in 1..entries.size { entries[i - 1].cable <= entries[i].cable }
-  claim every lost in 0..entries.size {
-    every later in lost..entries.size {
-      (from, to) = (entries[lost].cable, entries[later].cable)
-      if is_still_lost(entries, kinds, lost, later) and from != to {
-        any span in result { span.from <= from < to <= span.to }
+pub fn unseen(cable_log: CableLog, kinds: [Kind]) -> List<Span> {
+  spec entries = cable_log.entries
+  require kinds.size == cable_log.entries.size
+  claim every i, entry in entries {
+    every j, other in entries {
+      if is_unwatched(entries, kinds, i, j) and entry.cable != other.cable {
+        any span in result { span.reaches(entry.cable) and span.reaches(other.cable) }
       }
     }
   }
 
   var spans = List<Span>()
-  for i, entry in entries {
-    other_end = match kinds[i] {
-      :view_lost if entry.mark == :single => view_lost_until(entries, kinds, entry.cable).cable
-      :survey_end | :abandoned => entries[restart_after(kinds, i)].cable
-      :survey_start => entries[if kinds[..i].has(:survey_start) { i - 1 } else { 0 }].cable
-      else => continue
-    }
-
+  for i, entry in cable_log.entries {
+    other_end = cable_log.entries[unwatched_until(cable_log, kinds, i)].cable
     if other_end != entry.cable { spans.push(Span.between(entry.cable, other_end)) }
   }
 
   spans
 }
 
+// The entry at the other end of the gap that entry `i` implies, or `i` if it implies none.
+fn unwatched_until(cable_log: CableLog, kinds: [Kind], i: Size) -> Size {
+  spec entries = cable_log.entries
+  require kinds.size == cable_log.entries.size and i < kinds.size
+  claim result < entries.size and (result == i or is_unwatched(entries, kinds, i, result))
+  claim every j, other in entries {
+    if is_unwatched(entries, kinds, i, j) {
+      Span.between(entries[i].cable, entries[result].cable).reaches(other.cable)
+    }
+  }
+
+  entry = cable_log.entries[i]
+  match kinds[i] {
+    :view_lost if entry.mark == :single => view_lost_until(cable_log.entries, kinds, entry.cable)
+    :survey_end | :abandoned => restart_after(kinds, i)
+    :survey_start => if kinds[..i].has(:survey_start) { i - 1 } else { 0 }
+    else => i
+  }
+}
+
 // The entry to which a lost view with no mark lasts. A crew can write a note without seeing
 // anything, and an unmapped code may be a note, so neither shows that the view is back.
-pub fn view_lost_until(entries: [Entry], kinds: [Kind], lost_at: Distance) -> read Entry {
+pub fn view_lost_until(entries: [Entry], kinds: [Kind], lost_at: Distance) -> Size {
   require kinds.size == entries.size and entries.size > 0
 
   for i, entry in entries {
-    if entry.cable > lost_at and kinds[i] is not :note | :unmapped { return entry }
+    if entry.cable > lost_at and kinds[i] is not :note | :unmapped { return i }
   }
 
-  entries[entries.size - 1]
+  entries.size - 1
+}
+
+// Entry `i` says that the camera wasn't looking between it and entry `j`.
+pub spec fn is_unwatched(entries: [Entry], kinds: [Kind], i: Int, j: Int) -> Bool {
+  if j < i {
+    is_yet_to_start(kinds, j, i)
+  } else {
+    is_still_stopped(kinds, i, j) or is_still_lost(entries, kinds, i, j)
+  }
+}
+
+// Nothing is seen before the first start. A later one shows that the survey had stopped, so the
+// pipe since the entry before it wasn't seen, whether or not the crew logged the stop.
+spec fn is_yet_to_start(kinds: [Kind], earlier: Int, start: Int) -> Bool {
+  kinds[start] == :survey_start
+    and (earlier == start - 1 or every i in 0..start { kinds[i] != :survey_start })
+}
+
+// The survey ended or was abandoned at `stop`, and didn't start again before `later`.
+spec fn is_still_stopped(kinds: [Kind], stop: Int, later: Int) -> Bool {
+  kinds[stop] is :survey_end | :abandoned and every i in stop..later { kinds[i] != :survey_start }
 }
 
 // The entry at `lost` is a lost view with no mark, and the readings between it and the entry at
 // `later` have only notes and unmapped codes.
-pub spec fn is_still_lost(entries: [Entry], kinds: [Kind], lost: Int, later: Int) -> Bool {
+spec fn is_still_lost(entries: [Entry], kinds: [Kind], lost: Int, later: Int) -> Bool {
   kinds[lost] == :view_lost and entries[lost].mark == :single and every i, entry in entries {
     if entries[lost].cable < entry.cable < entries[later].cable { kinds[i] is :note | :unmapped }
   }

@@ -17,6 +17,9 @@ pub fn Span.length(self) -> Distance { @to - @from }
 // Whether it includes the centimetre that begins at `at`. A point includes none.
 pub fn Span.has(self, at: Int) -> Bool { @from <= at < @to }
 
+// Whether a point is in it, or at one of its ends.
+pub spec fn Span.reaches(self, point: Int) -> Bool { @from <= point <= @to }
+
 pub fn Span.text(self) -> Text {
   if @from == @to { "{metres(@from)} m" } else { "{metres(@from)} to {metres(@to)} m" }
 }

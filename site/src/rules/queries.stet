@@ -111,7 +111,7 @@ fn about_observation(aligned: AlignedRun, seen: Observation) -> Text? {
 
 fn about_lost_view(aligned: AlignedRun, lost: Entry) -> Text {
   entries = aligned.log.entries
-  until = view_lost_until(entries, aligned.kinds, lost.cable)
+  until = entries[view_lost_until(entries, aligned.kinds, lost.cable)]
   end: Text = if entries.last() == until { "the end of the log" } else { "line {until.line}" }
   span = aligned.placement.locate_span(Span.between(lost.cable, until.cable))
   "the view is lost on line {lost.line}, and is taken to stay lost until {end}, "
