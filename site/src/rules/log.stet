@@ -14,7 +14,7 @@ pub type CableLog {
 pub fn read(text: Str) -> CableLog {
   var log = CableLog {}
   var header: (List<Column>, csv.Separator)? = none
-  for i, line in text.lines() {
+  for i, line in lines_of(text) {
     if says_nothing(line) { continue }
     if log_line.read_header(line) is some(columns) {
       header = (columns, csv.guess_separator(line))
@@ -30,6 +30,11 @@ pub fn read(text: Str) -> CableLog {
   }
 
   log
+}
+
+// Some spreadsheets end a line with a carriage return alone, which `lines` takes for part of it.
+pub fn lines_of(text: Str) -> List<Text> {
+  text.replace("\r\n", "\n").replace("\r", "\n").lines().map(line => "{line}")
 }
 
 // A spreadsheet's empty row comes as just its separators.

@@ -135,5 +135,13 @@ test "a log in feet isn't read as metres" {
 test "no line that says something is dropped" (lines: List<(Distance, Text)>, noise: Text) {
   text = lines.map(((cable, rest)) => "{metres(cable)}{rest}\n").join("") + noise
   log = read(text)
-  expect log.entries.size + log.bad_lines.size == text.lines().count(line => not says_nothing(line))
+  expect log.entries.size + log.bad_lines.size
+    == text.replace("\r", "\n").lines().count(line => not says_nothing(line))
+}
+
+test "a line is never swallowed by the one before it, however that one ends" {
+  ending = each("\n", "\r\n", "\r")
+  entries = read("0 ST\n20 JN{ending}30 CU S{ending}60 CU F\n100 FH").entries
+  expect entries.map(entry => (entry.line, entry.cable, entry.remark))
+    == [(1, 0, ""), (2, 2000, ""), (3, 3000, ""), (4, 6000, ""), (5, 10_000, "")]
 }

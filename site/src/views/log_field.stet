@@ -51,7 +51,7 @@ pub view LogField(edit text: Text, bad_lines: List<BadLine>) {
 }
 
 fn marks_in(text: Str, bad_lines: [BadLine]) -> List<code_view.Mark> {
-  lines = text.lines()
+  lines = log.lines_of(text)
   bad_lines.filter_map(bad => code_view.Mark {
     line: bad.line,
     start: 0,

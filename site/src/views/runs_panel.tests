@@ -76,6 +76,14 @@ test "a log can come from a file, and replaces the one that's being edited" {
   expect tab.count(css(".run-choice button")) == 1 and totals(tab)[1] == "55.50 m"
 }
 
+test "a file whose lines end in carriage returns is read, and marked, line by line" {
+  tab = open_with([])
+  tab.click("Paste a log")
+  tab.add_file("run.txt", "text/plain", "0 ST\r20 JN\rfog\r100 FH".bytes)
+  tab.drop_files(css(".log-field"), ["run.txt"])
+  expect tab.has_text(css(".mistakes"), "Line 3: Begin with a cable reading")
+}
+
 test "what a deleted run saw is no longer sound" {
   tab = open_with([run_from(:first, ["0 ST", "40 SA"]), run_from(:last, ["0 ST", "25 SA"])])
   tab.click("Runs and pins")
