@@ -27,6 +27,7 @@ pub type AlignedRun {
   pub readonly sweep: Sweep,
   pub readonly doubts: List<Span>,
 }
+  claim @log.accounts_for(@run.log)
   claim @kinds.size == @log.entries.size
   claim every at: Int {
     if @sweep.saw(at) { @looked_at(at) }

@@ -10,8 +10,25 @@ pub type CableLog {
   pub readonly bad_lines: List<BadLine> = [],
 }
   claim every i in 1..@entries.size { @entries[i - 1].cable <= @entries[i].cable }
+  claim every later, entry in @entries {
+    every earlier in 0..later { @entries[earlier].line < entry.line }
+  }
+
+// Every line that says something is a header, an entry or a bad line.
+pub spec fn CableLog.accounts_for(self, text: Str) -> Bool {
+  opaque
+  every i, line in lines_of(text) {
+    says_nothing(line) or log_line.read_header(line) is not none or @has_line(i + 1)
+  }
+}
+
+spec fn CableLog.has_line(self, number: Int) -> Bool {
+  (any entry in @entries { entry.line == number }) or any bad in @bad_lines { bad.line == number }
+}
 
 pub fn read(text: Str) -> CableLog {
+  claim result.accounts_for(text)
+
   var log = CableLog {}
   var header: (List<Column>, csv.Separator)? = none
   for i, line in lines_of(text) {
@@ -50,6 +67,8 @@ fn read_line(line: Str, header: (List<Column>, csv.Separator)?) -> Entry {
 // A reading that goes back is refused and not sorted into place. If 41.2 was typed as 412, sorting
 // would have the camera see 370 m of tunnel that it never reached.
 fn CableLog.add(edit self, take entry: Entry) {
+  proved require every earlier in @entries { earlier.line < entry.line }
+
   if @entries.last() is some(last) and entry.cable < last.cable {
     @bad_lines.push(BadLine { line: entry.line, mistake: :goes_back })
   } else {
