@@ -6,6 +6,7 @@ import ./distance { Span }
 import ./entry { Entry }
 import ./log { CableLog }
 import ./observation { Observation }
+import ./pairing
 import ./pinning { Leg }
 import ./placement { Placement }
 import ./project { Run, Tunnel }
@@ -15,12 +16,15 @@ import ./scale { Scale }
 // wrong pin could stretch ten metres of survey over fifty metres of tunnel.
 pub type Standing = trusted | unreadable | pins_cross | overstretched(Leg) | too_long
 
-// `kinds` has the meaning of each of the log's entries.
+// `kinds` and `partners` have the meaning and the other end of each of the log's entries. `logged`
+// has the observations as they were before they were placed.
 pub type AlignedRun {
   pub readonly number: Size,
   pub readonly run: Run,
   pub readonly log: CableLog,
   pub readonly kinds: List<Kind>,
+  pub readonly partners: List<Size?>,
+  pub readonly logged: ProofOnly<List<Observation>>,
   pub readonly placement: Placement,
   pub readonly standing: Standing,
   pub readonly observations: List<Observation>,
@@ -29,6 +33,10 @@ pub type AlignedRun {
 }
   claim @log.accounts_for(@run.log)
   claim @kinds.size == @log.entries.size
+  claim pairing.are_paired(@log.entries, @partners)
+  claim observation.are_read_from(@logged, @log.entries, @kinds, @partners)
+  claim @placement.are_placings_of(@observations, @logged)
+  claim every seen in @observations { seen.span == @placement.locate_span(seen.cable) }
   claim every at: Int {
     if @sweep.saw(at) { @looked_at(at) }
   }
@@ -50,7 +58,9 @@ pub fn align_run(tunnel: Tunnel, run: Run, number: Size, codes: CodeBook) -> Ali
     is_reversed: run.from == :last,
   }
 
-  observations = placement.place(observation.join(entries, code => codes.kind_of(run.crew, code)))
+  partners = pairing.partners(entries)
+  logged = observation.join(entries, kinds, partners)
+  observations = placement.place(logged)
   unsure = blind_spots.doubts(entries, code => codes.kind_of(run.crew, code))
   sweep = Sweep {
     reach: if standing == :trusted { extent(cable_log, placement) } else { Span.point(0) },
@@ -63,6 +73,8 @@ pub fn align_run(tunnel: Tunnel, run: Run, number: Size, codes: CodeBook) -> Ali
     run,
     log: cable_log,
     kinds,
+    partners,
+    logged: proof_only(logged),
     placement,
     standing,
     observations,
@@ -123,5 +135,9 @@ fn judge(tunnel: Tunnel, run: Run, cable_log: CableLog, pinned: Scale?) -> Stand
 }
 
 fn spans_of(observations: [Observation], kind: Kind) -> List<Span> {
+  claim every seen in observations {
+    if seen.kind == kind { result.has(seen.span) }
+  }
+
   observations.filter(seen => seen.kind == kind).map(seen => seen.span)
 }

@@ -2,7 +2,7 @@
 import ./clock { ClockPosition }
 import ./codes { Kind }
 import ./distance { Distance, Span }
-import ./entry { Entry }
+import ./entry { Entry, Mark }
 import ./pairing
 
 // The lines that an observation came from. They stay as the crew wrote them.
@@ -13,8 +13,14 @@ pub type Source =
   | unstarted(finish: Entry)
 
 // A long defect may wander round the wall, so `clocks` has the position at each end that gave one,
-// in their order along `span`.
-pub data Observation { kind: Kind, span: Span, clocks: List<ClockPosition>, source: Source }
+// in their order along `span`. That begins equal to `cable`, and moves when the run is placed.
+pub data Observation {
+  kind: Kind,
+  cable: Span,
+  span: Span,
+  clocks: List<ClockPosition>,
+  source: Source,
+}
 
 pub fn Source.entries(self) -> List<Entry> {
   claim result.size > 0
@@ -27,33 +33,103 @@ pub fn Source.entries(self) -> List<Entry> {
 
 pub fn Source.first_entry(self) -> Entry { @entries()[0] }
 
-// Turns a log's entries into observations, whose spans are still cable readings. One that lacks an
-// end is taken to run to that end of the log, since nobody said that it stopped sooner.
-pub fn join(logged: [Entry], kind_of: fn(Str) -> Kind) -> List<Observation> {
-  entries = logged.map(entry => {
-    if kind_of(entry.code).can_be_long { entry } else { Entry { ..entry, mark: :single } }
-  })
+// Turns a log's entries into observations, whose spans are still cable readings.
+pub fn join(entries: [Entry], kinds: [Kind], partners: [Size?]) -> List<Observation> {
+  proved require kinds.size == entries.size and pairing.are_paired(entries, partners)
+  claim are_read_from(result, entries, kinds, partners)
+  claim every seen in result { seen.span == seen.cable }
 
   var observations = List<Observation>()
-  for i, partner in pairing.partners(entries) {
-    entry = entries[i]
-    (source, other_end) = match (entry.mark, partner) {
-      (:single, _) => (Source.single(entry), i)
-      (:start(_), some(finish)) => (Source.joined(entry, entries[finish]), finish)
-      (:start(_), none) => (Source.unfinished(entry), entries.size - 1)
-      (:finish(_), none) => (Source.unstarted(entry), 0)
-      (:finish(_), some(_)) => continue
-    }
-
-    observations.push(Observation {
-      kind: kind_of(entry.code),
-      span: Span.between(entry.cable, entries[other_end].cable),
-      clocks: source.entries().filter_map(end => end.clock),
-      source,
-    })
+  for i in 0..entries.size {
+    observations.push(observation_at(entries, kinds[i], i, partners[i]) else continue)
   }
 
   observations
+}
+
+fn observation_at(entries: [Entry], kind: Kind, i: Size, partner: Size?) -> Observation? {
+  proved require i < entries.size and (partner else i) < entries.size
+  claim (result is none) == closes_a_start(entries[i], kind, partner)
+  claim if result is some(seen) {
+    seen.is_read_from(entries, kind, i, partner) and seen.span == seen.cable
+  }
+
+  entry = entries[i]
+  (source, other_end) = match (if kind.can_be_long { entry.mark } else { Mark.single }, partner) {
+    (:single, _) => (Source.single(entry), i)
+    (:start(_), some(finish)) => (Source.joined(entry, entries[finish]), finish)
+    (:start(_), none) => (Source.unfinished(entry), entries.size - 1)
+    (:finish(_), none) => (Source.unstarted(entry), 0)
+    (:finish(_), some(_)) => return none
+  }
+
+  cable = Span.between(entry.cable, entries[other_end].cable)
+  clocks = source.entries().filter_map(end => end.clock)
+  Observation { kind, cable, span: cable, clocks, source }
+}
+
+// No entry is dropped, and no observation is made up. A finish shares its start's observation.
+pub spec fn are_read_from(
+  observations: [Observation],
+  entries: [Entry],
+  kinds: [Kind],
+  partners: [Size?],
+) -> Bool {
+  opaque
+  (every i, entry in entries {
+    closes_a_start(entry, kinds[i], partners[i])
+      or any seen in observations { seen.is_read_from(entries, kinds[i], i, partners[i]) }
+  })
+    and every seen in observations {
+      any i in 0..entries.size {
+        seen.is_read_from(entries, kinds[i], i, partners[i])
+          and not closes_a_start(entries[i], kinds[i], partners[i])
+      }
+    }
+}
+
+spec fn closes_a_start(entry: Entry, kind: Kind, partner: Size?) -> Bool {
+  kind.can_be_long and entry.mark is :finish(_) and partner is not none
+}
+
+// The observation has the meaning, the readings and the clock positions of entry `i` and its
+// partner. One that lacks an end runs to that end of the log, since nobody said that it stopped.
+spec fn Observation.is_read_from(
+  self,
+  entries: [Entry],
+  kind: Kind,
+  i: Int,
+  partner: Size?,
+) -> Bool {
+  entry = entries[i]
+  if @kind != kind { return false }
+  if not kind.can_be_long or entry.mark == :single {
+    @source == :single(entry) and @is_between(entry, entry) and @has_clocks(entry.clock, none)
+  } else if partner is some(j) {
+    @source == :joined(entry, entries[j])
+      and @is_between(entry, entries[j])
+      and @has_clocks(entry.clock, entries[j].clock)
+  } else if entry.mark is :start(_) {
+    @source == :unfinished(entry)
+      and @is_between(entry, entries[entries.size - 1])
+      and @has_clocks(entry.clock, none)
+  } else {
+    @source == :unstarted(entry)
+      and @is_between(entries[0], entry)
+      and @has_clocks(none, entry.clock)
+  }
+}
+
+spec fn Observation.is_between(self, one: Entry, other: Entry) -> Bool {
+  @cable.from == min(one.cable, other.cable) and @cable.to == max(one.cable, other.cable)
+}
+
+spec fn Observation.has_clocks(self, start: ClockPosition?, finish: ClockPosition?) -> Bool {
+  match (start, finish) {
+    (some(first), some(second)) => @clocks == [first, second]
+    (some(only), none) | (none, some(only)) => @clocks == [only]
+    (none, none) => @clocks.is_empty()
+  }
 }
 
 // The same length of tunnel, measured from its other end.
@@ -66,7 +142,8 @@ pub fn reverse_span(span: Span, length: Distance) -> Span {
 pub fn Observation.reversed(self, length: Distance) -> Observation {
   require @span.to <= length
   claim result.span.from + @span.to == length and result.span.to + @span.from == length
-  claim result.kind == @kind and result.source == @source and result.clocks.size == @clocks.size
+  claim result.kind == @kind and result.cable == @cable and result.source == @source
+  claim result.clocks.size == @clocks.size
   claim every i, position in @clocks { result.clocks[@clocks.size - 1 - i] == position.mirrored() }
 
   clocks = @clocks.reversed().map(position => position.mirrored())

@@ -2,7 +2,8 @@ import ./codes { CodeBook }
 import ./log
 
 fn observe(lines: [Str]) -> List<Observation> {
-  join(log.read(lines.join("\n")).entries, code => CodeBook().kind_of("", code))
+  entries = log.read(lines.join("\n")).entries
+  join(entries, entries.map(entry => CodeBook().kind_of("", entry.code)), pairing.partners(entries))
 }
 
 fn spans(run: [Observation]) -> List<(Int, Int)> { run.map(it => (it.span.from, it.span.to)) }

@@ -9,9 +9,7 @@ pub fn can_close(start: Entry, finish: Entry) -> Bool {
 // Gives each entry the position of its other end, if it has one. A finish closes the latest start
 // that it can, as a bracket does.
 pub fn partners(entries: [Entry]) -> List<Size?> {
-  claim result.size == entries.size
-  claim are_matched(entries, result, entries.size)
-  claim leaves_no_pair(entries, result, entries.size)
+  claim are_paired(entries, result)
 
   var found = List<Size?>.filled(entries.size, none)
   for finish in 0..entries.size {
@@ -41,6 +39,12 @@ fn latest_open_start(entries: [Entry], found: [Size?], finish: Size) -> Size? {
   }
 
   none
+}
+
+pub spec fn are_paired(entries: [Entry], found: [Size?]) -> Bool {
+  found.size == entries.size
+    and are_matched(entries, found, entries.size)
+    and leaves_no_pair(entries, found, entries.size)
 }
 
 // Each pair is a start and a later finish among the first `count` entries, and no entry is in two.

@@ -59,17 +59,21 @@ pub fn Placement.locate_span(self, cable: Span) -> Span {
 
 // Stretches a run, and then reverses it if it came from the far shaft.
 pub fn Placement.place(self, run: [Observation]) -> List<Observation> {
-  claim result.size == run.size
-  claim every i, placed in result {
-    @is_placing_of(placed, run[if @is_reversed { run.size - 1 - i } else { i }])
-  }
+  claim @are_placings_of(result, run)
 
   stretched = run.map(logged => Observation { ..logged, span: @stretch(logged.span) })
   if @is_reversed { reverse_run(stretched, @tunnel_length) } else { stretched }
 }
 
+pub spec fn Placement.are_placings_of(self, placed: [Observation], logged: [Observation]) -> Bool {
+  placed.size == logged.size and every i, seen in placed {
+    @is_placing_of(seen, logged[if @is_reversed { logged.size - 1 - i } else { i }])
+  }
+}
+
 spec fn Placement.is_placing_of(self, placed: Observation, logged: Observation) -> Bool {
   placed.kind == logged.kind
+    and placed.cable == logged.cable
     and placed.source == logged.source
     and placed.span == @locate_span(logged.span)
     and placed.clocks.size == logged.clocks.size
