@@ -33,6 +33,9 @@ pub type AlignedRun {
 }
   claim @log.accounts_for(@run.log)
   claim @kinds.size == @log.entries.size
+  claim every i, entry in @log.entries {
+    every j, other in @log.entries { entry.code != other.code or @kinds[i] == @kinds[j] }
+  }
   claim pairing.are_paired(@log.entries, @partners)
   claim observation.are_read_from(@logged, @log.entries, @kinds, @partners)
   claim @placement.are_placings_of(@observations, @logged)

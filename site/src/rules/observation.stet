@@ -88,13 +88,13 @@ pub spec fn are_read_from(
     }
 }
 
-spec fn closes_a_start(entry: Entry, kind: Kind, partner: Size?) -> Bool {
+pub spec fn closes_a_start(entry: Entry, kind: Kind, partner: Size?) -> Bool {
   kind.can_be_long and entry.mark is :finish(_) and partner is not none
 }
 
 // The observation has the meaning, the readings and the clock positions of entry `i` and its
 // partner. One that lacks an end runs to that end of the log, since nobody said that it stopped.
-spec fn Observation.is_read_from(
+pub spec fn Observation.is_read_from(
   self,
   entries: [Entry],
   kind: Kind,
