@@ -10,7 +10,7 @@ import ./pairing
 import ./pinning { Leg }
 import ./placement { Placement }
 import ./project { Run, Tunnel }
-import ./scale { Scale }
+import ./scale { Fix, Scale }
 
 // A run that isn't trusted still reports its defects, but can't vouch for any length. Otherwise one
 // wrong pin could stretch ten metres of survey over fifty metres of tunnel.
@@ -38,6 +38,7 @@ pub type AlignedRun {
   }
   claim pairing.are_paired(@log.entries, @partners)
   claim observation.are_read_from(@logged, @log.entries, @kinds, @partners)
+  claim @placement.is_reversed == (@run.from == :last)
   claim @placement.are_placings_of(@observations, @logged)
   claim every seen in @observations { seen.span == @placement.locate_span(seen.cable) }
   claim every at: Int {
@@ -45,10 +46,8 @@ pub type AlignedRun {
   }
 
 pub fn align_run(tunnel: Tunnel, run: Run, number: Size, codes: CodeBook) -> AlignedRun {
-  claim result.run == run
-  claim every i, entry in result.log.entries {
-    result.kinds[i] == codes.kind_of(run.crew, entry.code)
-  }
+  claim result.run == run and result.number == number and result.is_placed_in(tunnel)
+  claim result.is_coded_by(codes)
 
   cable_log = log.read(run.log)
   entries = cable_log.entries
@@ -84,6 +83,21 @@ pub fn align_run(tunnel: Tunnel, run: Run, number: Size, codes: CodeBook) -> Ali
     sweep,
     doubts,
   }
+}
+
+pub spec fn AlignedRun.is_coded_by(self, codes: CodeBook) -> Bool {
+  every i, entry in @log.entries { @kinds[i] == codes.kind_of(@run.crew, entry.code) }
+}
+
+// The run's scale goes through its pins. If they cross, it takes the counter at its word.
+pub spec fn AlignedRun.is_placed_in(self, tunnel: Tunnel) -> Bool {
+  fixes = @placement.scale.fixes
+  @placement.tunnel_length == tunnel.length
+    and if pinning.pins_cross(tunnel, @run) {
+      fixes == [Fix { cable: 0, offset: 0 }]
+    } else {
+      pinning.are_fixes_of(fixes, tunnel, @run)
+    }
 }
 
 // The run is trusted, and this centimetre is between its first and last readings. The survey had

@@ -12,6 +12,9 @@ pub type Alignment {
   pub readonly findings: List<Finding>,
   pub readonly lengths: List<Length>,
 }
+  claim @runs.size == @tunnel.runs.size
+  claim every i, aligned in @runs { aligned.run == @tunnel.runs[i] and aligned.number == i + 1 }
+  claim every aligned in @runs { aligned.is_placed_in(@tunnel) }
   claim are_end_to_end(@lengths, @tunnel.length)
   claim every length in @lengths { is_borne_out(length, @runs) }
 
@@ -23,8 +26,8 @@ pub spec fn is_borne_out(length: Length, runs: [AlignedRun]) -> Bool {
 }
 
 pub fn align(tunnel: Tunnel, codes: CodeBook) -> Alignment {
-  claim result.runs.size == tunnel.runs.size
-  claim every i, aligned in result.runs { aligned.run == tunnel.runs[i] }
+  claim result.tunnel == tunnel
+  claim every aligned in result.runs { aligned.is_coded_by(codes) }
 
   runs = List.filled_by(tunnel.runs.size, i => align_run(tunnel, tunnel.runs[i], i + 1, codes))
   found = list_findings(runs)

@@ -5,6 +5,8 @@ import ./aligned_run { AlignedRun }
 import ./alignment { Alignment }
 import ./entry { Entry }
 import ./observation
+import ./project { Pin }
+import ./pinning
 
 // Where an entry of the log is in the tunnel.
 spec fn spot(run: AlignedRun, i: Int) -> Int { run.placement.locate(run.log.entries[i].cable) }
@@ -81,4 +83,13 @@ pub proof fn a_marked_lost_view_is_never_seen(run: AlignedRun, i: Size, j: Size,
   claim not run.looked_at(at)
 
   nothing_logged_is_lost(run, i, j)
+}
+
+// A pinned reading is never put anywhere but at its shaft or landmark, from either end.
+pub proof fn a_pin_is_never_missed(aligned: Alignment, run: AlignedRun, pin: Pin) {
+  require any other in aligned.runs { identical(other, run) }
+  require run.run.pins.has(pin) and not pinning.pins_cross(aligned.tunnel, run.run)
+  claim if aligned.tunnel.distance_to(pin.anchor) is some(at) {
+    run.placement.locate(pin.cable) == at
+  }
 }

@@ -100,14 +100,29 @@ pub fn Tunnel.shaft(self, end: End) -> Place {
 
 // Everywhere that a reading can be pinned to, in order along the tunnel.
 pub fn Tunnel.places(self) -> List<Place> {
-  var places = @landmarks.map(it => Place { anchor: :landmark(it.id), name: it.name, at: it.at })
+  var places = @landmarks.map(it => it.place())
   places.extend([@shaft(:first), @shaft(:last)])
   places.sorted_by(place => place.at)
 }
 
 pub fn Tunnel.place_of(self, anchor: Anchor) -> Place? {
-  @places().first_where(place => place.anchor == anchor)
+  claim result?.at == @distance_to(anchor)
+
+  match anchor {
+    :shaft(end) => @shaft(end)
+    :landmark(id) => (try @landmarks.first_where(it => it.id == id)).place()
+  }
 }
+
+pub spec fn Tunnel.distance_to(self, anchor: Anchor) -> Distance? {
+  match anchor {
+    :shaft(:first) => 0
+    :shaft(:last) => @length
+    :landmark(id) => @landmarks.first_where(it => it.id == id)?.at
+  }
+}
+
+fn Landmark.place(self) -> Place { Place { anchor: :landmark(@id), name: @name, at: @at } }
 
 pub fn Tunnel.save_landmark(edit self, take landmark: Landmark) {
   require 0 < landmark.at < @length
