@@ -89,15 +89,17 @@ pub spec fn AlignedRun.is_coded_by(self, codes: CodeBook) -> Bool {
   every i, entry in @log.entries { @kinds[i] == codes.kind_of(@run.crew, entry.code) }
 }
 
-// The run's scale goes through its pins. If they cross, it takes the counter at its word.
+// The run's scale goes through its pins, and it's trusted just when it should be. If its pins
+// cross, it takes the counter at its word.
 pub spec fn AlignedRun.is_placed_in(self, tunnel: Tunnel) -> Bool {
-  fixes = @placement.scale.fixes
-  @placement.tunnel_length == tunnel.length
-    and if pinning.pins_cross(tunnel, @run) {
-      fixes == [Fix { cable: 0, offset: 0 }]
-    } else {
-      pinning.are_fixes_of(fixes, tunnel, @run)
-    }
+  scale = @placement.scale
+  if @placement.tunnel_length != tunnel.length { return false }
+  if pinning.pins_cross(tunnel, @run) {
+    scale.fixes == [Fix { cable: 0, offset: 0 }] and @standing != :trusted
+  } else {
+    pinning.are_fixes_of(scale.fixes, tunnel, @run)
+      and (@standing == :trusted) == is_trustworthy(tunnel, @run, @log, scale)
+  }
 }
 
 // The run is trusted, and this centimetre is between its first and last readings. The survey had
@@ -139,6 +141,9 @@ pub fn extent(cable_log: CableLog, placement: Placement) -> Span {
 pub fn AlignedRun.title(self) -> Text { "Run {@number}" }
 
 fn judge(tunnel: Tunnel, run: Run, cable_log: CableLog, pinned: Scale?) -> Standing {
+  claim (result == :trusted)
+    == (pinned is some(scale) and is_trustworthy(tunnel, run, cable_log, scale))
+
   if not cable_log.bad_lines.is_empty() { return :unreadable }
   fitted = pinned else return :pins_cross
   for leg in pinning.legs(fitted) {
@@ -150,6 +155,25 @@ fn judge(tunnel: Tunnel, run: Run, cable_log: CableLog, pinned: Scale?) -> Stand
   overrun = fitted.offset_at(cable_log.entries.last()?.cable else 0) - tunnel.length
   if pinning.could_be_slip(overrun, tunnel.length, run.slip_limit) { :trusted } else { :too_long }
 }
+
+// Every line was read, and slip can explain both the stretch between each two neighbouring fixes
+// and any overshoot of a far shaft that isn't pinned.
+spec fn is_trustworthy(tunnel: Tunnel, run: Run, cable_log: CableLog, scale: Scale) -> Bool {
+  opaque
+  fixes = scale.fixes
+  overshoot = scale.offset_at(cable_log.entries.last()?.cable else 0) - tunnel.length
+  is_far_shaft_pinned = any fix in fixes { fix.offset == tunnel.length }
+  cable_log.bad_lines.is_empty()
+    and (is_far_shaft_pinned or overshoot <= most_slip(tunnel.length, run.slip_limit))
+    and every i in 1..fixes.size {
+      paid_out = fixes[i].cable - fixes[i - 1].cable
+      travelled = fixes[i].offset - fixes[i - 1].offset
+      (travelled - paid_out).abs() <= most_slip(paid_out, run.slip_limit)
+    }
+}
+
+// A metre is always forgiven.
+spec fn most_slip(over: Int, percent: Int) -> Int { max(100, over * percent / 100) }
 
 fn spans_of(observations: [Observation], kind: Kind) -> List<Span> {
   claim every seen in observations {
