@@ -3,6 +3,7 @@
 // that was wrong in both its code and its claim.
 import ./aligned_run { AlignedRun }
 import ./alignment { Alignment }
+import ./distance { Distance }
 import ./entry { Entry }
 import ./observation
 import ./project { Pin }
@@ -91,5 +92,19 @@ pub proof fn a_pin_is_never_missed(aligned: Alignment, run: AlignedRun, pin: Pin
   require run.run.pins.has(pin) and not pinning.pins_cross(aligned.tunnel, run.run)
   claim if aligned.tunnel.distance_to(pin.anchor) is some(at) {
     run.placement.locate(pin.cable) == at
+  }
+}
+
+// With no pins, nothing is stretched. A reading is that far from the shaft that its run went in by.
+pub proof fn an_unpinned_run_is_never_stretched(
+  aligned: Alignment,
+  run: AlignedRun,
+  cable: Distance,
+) {
+  require any other in aligned.runs { identical(other, run) }
+  require run.run.pins.is_empty() and cable <= aligned.tunnel.length
+  claim run.placement.locate(cable) == match run.run.from {
+    :first => cable
+    :last => aligned.tunnel.length - cable
   }
 }

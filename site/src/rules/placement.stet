@@ -11,7 +11,10 @@ pub fn Placement.offset_at(self, cable: Distance) -> Distance {
 }
 
 pub fn Placement.locate(self, cable: Distance) -> Distance {
+  spec stretched = @scale.offset_at(cable)
   claim result <= @tunnel_length
+  claim (result - if @is_reversed { @tunnel_length } else { 0 }).abs()
+    == max(0, min(stretched, @tunnel_length))
 
   if @is_reversed { @tunnel_length - @offset_at(cable) } else { @offset_at(cable) }
 }

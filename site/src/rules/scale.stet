@@ -67,3 +67,21 @@ pub proof fn fixes_land_exactly(scale: Scale, i: Size) {
   require i < scale.fixes.size
   claim scale.offset_at(scale.fixes[i].cable) == scale.fixes[i].offset
 }
+
+// Between two neighbouring fixes, a reading is within half a centimetre of the straight line.
+pub proof fn stretching_is_even(scale: Scale, i: Size, cable: Distance) {
+  require i + 1 < scale.fixes.size and scale.fixes[i].cable <= cable <= scale.fixes[i + 1].cable
+  claim is_on_line(scale.fixes[i], scale.fixes[i + 1], cable, scale.offset_at(cable))
+}
+
+spec fn is_on_line(behind: Fix, ahead: Fix, cable: Int, offset: Int) -> Bool {
+  (width, height) = (ahead.cable - behind.cable, ahead.offset - behind.offset)
+  2 * ((offset - behind.offset) * width - (cable - behind.cable) * height).abs() <= width
+}
+
+pub proof fn outer_readings_are_only_shifted(scale: Scale, cable: Distance) {
+  spec first = scale.fixes[0]
+  spec last = scale.fixes[scale.fixes.size - 1]
+  claim if cable <= first.cable { first.offset - scale.offset_at(cable) == first.cable - cable }
+  claim if cable >= last.cable { scale.offset_at(cable) - last.offset == cable - last.cable }
+}
