@@ -3,12 +3,16 @@ import ./aligned_run { AlignedRun }
 import ./clock { Hour }
 import ./distance { Span }
 import ./observation { Observation }
+import ./project { End }
 
 // Two runs that put a defect within this many centimetres of each other saw the same one.
 const same_spot = 50
 
+// Where an observation comes among its run's. This goes by the log alone, so no pin can change it.
+pub type Rank = (Int, Int)
+
 // Only a defect has a number. Both sightings are kept when two runs saw it, and they share one.
-pub data Finding { run_number: Size, seen: Observation, number: Int? = none }
+pub data Finding { run_number: Size, rank: Rank, seen: Observation, number: Int? = none }
 
 pub fn Finding.reference(self) -> Text { "D{@number else return ""}" }
 
@@ -50,13 +54,23 @@ pub fn whereabouts(findings: [Finding]) -> List<Span> {
   spans.values()
 }
 
-// The sort is stable, so readings that stretch to the same centimetre keep their order.
 fn in_order(runs: [AlignedRun]) -> List<Finding> {
   findings = runs.flat_map(run => {
-    run.observations.map(seen => Finding { run_number: run.number, seen })
+    run.observations.map(seen => Finding {
+      run_number: run.number,
+      rank: rank_of(seen, run.run.from),
+      seen,
+    })
   })
 
-  findings.sorted_by(finding => finding.seen.span.from)
+  // Stretching can put two readings on the same centimetre, and their ranks then keep their order.
+  findings.sorted_by(finding => (finding.seen.span.from, finding.run_number, finding.rank))
+}
+
+// Observations are ranked by the reading that's nearer the first shaft, and then by their lines.
+pub fn rank_of(seen: Observation, from: End) -> Rank {
+  line = seen.source.first_entry().line
+  if from == :first { (seen.cable.from, line) } else { (-seen.cable.to, -line) }
 }
 
 // One run can't see a defect twice, so two cracks that it logged side by side stay as two.

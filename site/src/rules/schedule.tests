@@ -103,3 +103,43 @@ test "the schedule keeps a run's order, whatever its pins" (
   logged = List.filled_by(steps.size, i => "#{i}")
   expect cracks.map(row => row.notes) == if from == :first { logged } else { logged.reversed() }
 }
+
+test "a long defect keeps its place among readings that land on the far shaft" {
+  pins: List<Pin> = each([], [Pin { cable: 10_200, anchor: :shaft(:first) }])
+  run = run_from(:last, ["0 ST", "90 DES S", "101 CL", "102 DES F"], pins)
+  expect schedule_of([run])[..2].map(row => "{row.reference} {row.finding}")
+    == ["D1 Deposits", "D2 Crack"]
+}
+
+test "a finish with no start keeps its place among readings that land on the near shaft" {
+  pins: List<Pin> = each([], [Pin { cable: 100, anchor: :shaft(:first) }])
+  all = schedule_of([run_from(:first, ["0 MH", "1 CL", "5 DES F"], pins)])
+  expect all.map(row => row.finding) == ["Shaft", "Deposits", "Crack", "Not surveyed"]
+  expect all[1].notes == "no start logged, so taken from the beginning of its run"
+}
+
+table Marking | text: Str {
+  single      | ""
+  start       | "S"
+  finish      | "F"
+}
+
+test "no pin changes the order of a run's rows, whether they're long or not" (
+  lines: List<(u8, Marking)>,
+  near: u8,
+  far: u16,
+  from: End,
+) {
+  var text = "", cable = 0
+  for i, (step, marking) in lines {
+    cable += step
+    text.add("{metres(cable)} CL {marking.text} #{i}\n")
+  }
+
+  pins = [
+    Pin { cable: near, anchor: :shaft(from) },
+    Pin { cable: far, anchor: :shaft(from.opposite) },
+  ]
+  expect defects_in([run_from(from, [text], pins)]).map(defect => defect.3)
+    == defects_in([run_from(from, [text])]).map(defect => defect.3)
+}
