@@ -3,7 +3,7 @@ import ./aligned_run { AlignedRun, align_run }
 import ./codes { CodeBook }
 import ./coverage { Evidence, Length, are_end_to_end }
 import ./distance { Distance, Span }
-import ./findings { Finding, list_findings, whereabouts }
+import ./findings { Finding, are_findings_of, are_in_order, list_findings, whereabouts }
 import ./project { Tunnel }
 
 pub type Alignment {
@@ -15,6 +15,7 @@ pub type Alignment {
   claim @runs.size == @tunnel.runs.size
   claim every i, aligned in @runs { aligned.run == @tunnel.runs[i] and aligned.number == i + 1 }
   claim every aligned in @runs { aligned.is_placed_in(@tunnel) }
+  claim are_findings_of(@findings, @runs) and are_in_order(@findings)
   claim are_end_to_end(@lengths, @tunnel.length)
   claim every length in @lengths { is_borne_out(length, @runs) }
 

@@ -25,7 +25,46 @@ pub fn Finding.name(self) -> Text {
 
 data Defect { first_seen: Observation, run_numbers: List<Size> = [] }
 
+// There's one finding for each observation of each run.
+pub spec fn are_findings_of(findings: [Finding], runs: [AlignedRun]) -> Bool {
+  opaque
+  findings.size == runs.sum(run => run.observations.size)
+    and (every run in runs {
+      every seen in run.observations {
+        any finding in findings { finding.is_of(run, seen) }
+      }
+    })
+    and every finding in findings {
+      any run in runs {
+        any seen in run.observations { finding.is_of(run, seen) }
+      }
+    }
+}
+
+pub spec fn Finding.is_of(self, run: AlignedRun, seen: Observation) -> Bool {
+  @run_number == run.number
+    and @seen == seen
+    and @rank == match run.run.from {
+      :first => (seen.cable.from, seen.source.line())
+      :last => (-seen.cable.to, -seen.source.line())
+    }
+}
+
+pub spec fn are_in_order(findings: [Finding]) -> Bool {
+  every later, finding in findings {
+    every earlier in 0..later { findings[earlier].may_precede(finding) }
+  }
+}
+
+pub spec fn Finding.may_precede(self, other: Finding) -> Bool {
+  @seen.span.from < other.seen.span.from
+    or (@seen.span.from == other.seen.span.from
+      and (@run_number != other.run_number or @rank <= other.rank))
+}
+
 pub fn list_findings(runs: [AlignedRun]) -> List<Finding> {
+  claim are_findings_of(result, runs) and are_in_order(result)
+
   var findings = in_order(runs), defects = List<Defect>()
   for edit finding in findings {
     if not finding.seen.kind.is_defect() { continue }
@@ -55,20 +94,32 @@ pub fn whereabouts(findings: [Finding]) -> List<Span> {
 }
 
 fn in_order(runs: [AlignedRun]) -> List<Finding> {
-  findings = runs.flat_map(run => {
-    run.observations.map(seen => Finding {
-      run_number: run.number,
-      rank: rank_of(seen, run.run.from),
-      seen,
-    })
-  })
+  claim are_findings_of(result, runs)
+  claim are_in_order(result)
 
   // Stretching can put two readings on the same centimetre, and their ranks then keep their order.
-  findings.sorted_by(finding => (finding.seen.span.from, finding.run_number, finding.rank))
+  gather(runs).sorted_by(finding => (finding.seen.span.from, finding.run_number, finding.rank))
+}
+
+fn gather(runs: [AlignedRun]) -> List<Finding> {
+  claim are_findings_of(result, runs)
+
+  var findings = List<Finding>()
+  for run in runs { findings.append(findings_in(run)) }
+  findings
+}
+
+fn findings_in(run: AlignedRun) -> List<Finding> {
+  claim result.size == run.observations.size
+  claim every i, seen in run.observations { result[i].is_of(run, seen) }
+
+  run.observations.map(seen => {
+    Finding { run_number: run.number, rank: rank_of(seen, run.run.from), seen }
+  })
 }
 
 // Observations are ranked by the reading that's nearer the first shaft, and then by their lines.
-pub fn rank_of(seen: Observation, from: End) -> Rank {
+fn rank_of(seen: Observation, from: End) -> Rank {
   line = seen.source.first_entry().line
   if from == :first { (seen.cable.from, line) } else { (-seen.cable.to, -line) }
 }

@@ -33,6 +33,12 @@ pub fn Source.entries(self) -> List<Entry> {
 
 pub fn Source.first_entry(self) -> Entry { @entries()[0] }
 
+pub spec fn Source.line(self) -> Int {
+  match self {
+    :single(entry) | :joined(entry, _) | :unfinished(entry) | :unstarted(entry) => entry.line
+  }
+}
+
 // Turns a log's entries into observations, whose spans are still cable readings.
 pub fn join(entries: [Entry], kinds: [Kind], partners: [Size?]) -> List<Observation> {
   proved require kinds.size == entries.size and pairing.are_paired(entries, partners)

@@ -5,8 +5,8 @@ import ./alignment { Alignment }
 import ./clock { ClockPosition }
 import ./codes { Kind }
 import ./coverage { Condition, Length }
-import ./distance { Distance, metres }
-import ./findings { Finding }
+import ./distance { Distance, Span, metres }
+import ./findings { Finding, Rank }
 import ./observation { Source }
 
 // What a row is filtered and coloured by.
@@ -20,6 +20,7 @@ pub table Category | label: Str          | color: Literal {
   unsurveyed       | "Not surveyed"      | Condition.unsurveyed.color
 }
 
+// Only a finding's row has a run and a rank.
 pub data Row {
   position: Size = 0,
   from: Distance,
@@ -32,12 +33,16 @@ pub data Row {
   clocks: List<ClockPosition> = [],
   source: Text = "",
   notes: Text = "",
+  run_number: Size? = none,
+  rank: Rank = (0, 0),
 }
 
 pub Row is fields.Fields
 
 pub fn rows(alignment: Alignment) -> List<Row> {
   claim every row in result { is_from_length(row, alignment.lengths) }
+  claim are_rows_of(result, alignment)
+  claim are_in_order(result)
 
   var all = unordered_rows(alignment).sorted_by(row => row.from)
   for i in 0..all.size { all[i].position = i }
@@ -51,8 +56,59 @@ spec fn is_from_length(row: Row, lengths: [Length]) -> Bool {
   }
 }
 
+// Each row shows a finding or a length. All of those have one, apart from defective lengths and,
+// unless they have a remark, a survey's starts and ends.
+pub spec fn are_rows_of(all: [Row], alignment: Alignment) -> Bool {
+  (every row in all {
+    (any finding in alignment.findings { row.shows(finding) })
+      or any length in alignment.lengths { row.shows_length(length) }
+  })
+    and (every finding in alignment.findings {
+      finding.seen.kind is :survey_start | :survey_end or any row in all { row.shows(finding) }
+    })
+    and every length in alignment.lengths {
+      length.condition == :defective or any row in all { row.shows_length(length) }
+    }
+}
+
+pub spec fn Row.shows(self, finding: Finding) -> Bool {
+  @spans(finding.seen.span)
+    and @finding == finding.seen.kind.label
+    and @clocks == finding.seen.clocks
+    and @run_number == some(finding.run_number)
+    and @rank == finding.rank
+}
+
+pub spec fn Row.shows_length(self, length: Length) -> Bool {
+  @spans(length.span)
+    and @finding == length.condition.label
+    and @category.label == length.condition.label
+    and @run_number is none
+}
+
+spec fn Row.spans(self, span: Span) -> Bool {
+  @from == span.from and @to == span.to and @length == @to - @from
+}
+
+// The rows go along the tunnel, and those of one run that begin at the same place go by rank.
+pub spec fn are_in_order(all: [Row]) -> Bool {
+  every later, row in all {
+    every earlier in 0..later {
+      all[earlier].from <= row.from and all[earlier].wins_any_tie(row)
+    }
+  }
+}
+
+spec fn Row.wins_any_tie(self, other: Row) -> Bool {
+  @from != other.from or @run_number != other.run_number or @rank <= other.rank
+}
+
 fn unordered_rows(alignment: Alignment) -> List<Row> {
   claim every row in result { is_from_length(row, alignment.lengths) }
+  claim are_rows_of(result, alignment)
+  claim every later, row in result {
+    every earlier in 0..later { result[earlier].wins_any_tie(row) }
+  }
 
   // A defective length needs no row, since its defects have theirs.
   lengths = alignment.lengths.filter(length => length.condition != :defective)
@@ -107,6 +163,8 @@ fn finding_row(finding: Finding) -> Row {
     clocks: seen.clocks,
     source: "Run {finding.run_number}: {seen.source.first_entry().code} at {readings_text(seen.source)}",
     notes: notes_on(seen.source),
+    run_number: finding.run_number,
+    rank: finding.rank,
   }
 }
 
