@@ -49,6 +49,14 @@ pub spec fn are_end_to_end(lengths: [Length], end: Int) -> Bool {
     and every i in 1..lengths.size { lengths[i - 1].span.to == lengths[i].span.from }
 }
 
+pub proof fn lengths_cover_the_tunnel(lengths: [Length], end: Int, at: Int) {
+  require are_end_to_end(lengths, end) and 0 <= at < end
+  claim any length in lengths { length.span.has(at) }
+
+  // It's in the first length that ends beyond it.
+  if lengths.find_where(length => at < length.span.to) is some(i) { prove lengths[i].span.has(at) }
+}
+
 // Every centimetre has the length's condition, and a sound length has no defect inside it.
 pub spec fn Evidence.describes(self, length: Length) -> Bool {
   Span { from, to } = length.span

@@ -3,11 +3,17 @@
 // that was wrong in both its code and its claim.
 import ./aligned_run { AlignedRun }
 import ./alignment { Alignment }
+import ./clock { ClockPosition }
+import ./codes { Kind }
+import ./coverage
 import ./distance { Distance }
 import ./entry { Entry }
 import ./observation
 import ./project { Pin }
+import ./schedule { Row, are_in_order, are_rows_of }
 import ./pinning
+import ./placement { placing_keeps_spans_in_order }
+import ./findings
 
 // Where an entry of the log is in the tunnel.
 spec fn spot(run: AlignedRun, i: Int) -> Int { run.placement.locate(run.log.entries[i].cable) }
@@ -106,5 +112,76 @@ pub proof fn an_unpinned_run_is_never_stretched(
   claim run.placement.locate(cable) == match run.run.from {
     :first => cable
     :last => aligned.tunnel.length - cable
+  }
+}
+
+// No pin changes the order of a run's rows, since their ranks come from its log alone.
+pub proof fn rows_are_never_reordered(aligned: Alignment, all: [Row], earlier: Size, later: Size) {
+  require are_rows_of(all, aligned) and are_in_order(all) and earlier < later < all.size
+  require all[earlier].run_number is not none and all[earlier].run_number == all[later].run_number
+  claim all[earlier].rank <= all[later].rank
+
+  if aligned.findings.first_where(it => all[earlier].shows(it)) is some(one)
+      and aligned.findings.first_where(it => all[later].shows(it)) is some(other) {
+    unfold findings.are_findings_of(aligned.findings, aligned.runs)
+    prove 1 <= one.run_number <= aligned.runs.size
+    run = aligned.runs[one.run_number - 1]
+    prove one.is_of(run, one.seen) and one.seen.span == run.placement.locate_span(one.seen.cable)
+    prove other.is_of(run, other.seen)
+      and other.seen.span == run.placement.locate_span(other.seen.cable)
+    placing_keeps_spans_in_order(run.placement, one.seen.cable, other.seen.cable)
+    prove all[earlier].from <= all[later].from and all[earlier].wins_any_tie(all[later])
+  }
+}
+
+// A centimetre that nobody looked at is in a row that reads "Not surveyed", and in none that reads
+// "Sound".
+pub proof fn a_gap_is_never_hidden(aligned: Alignment, all: [Row], at: Int) {
+  require are_rows_of(all, aligned) and 0 <= at < aligned.tunnel.length
+  require every run in aligned.runs { not run.looked_at(at) }
+  claim any row in all { row.finding == "Not surveyed" and row.from <= at < row.to }
+  claim every row in all { row.finding != "Sound" or not (row.from <= at < row.to) }
+
+  coverage.lengths_cover_the_tunnel(aligned.lengths, aligned.tunnel.length, at)
+  if aligned.lengths.first_where(length => length.span.has(at)) is some(length) {
+    prove length.condition == :unsurveyed
+  }
+
+  prove every kind: Kind { kind.label != "Sound" }
+  prove every length in aligned.lengths {
+    length.condition == :unsurveyed or not length.span.has(at)
+  }
+}
+
+// A defect at one spot has a row there. It's on the wall that the crew gave if they went in by the
+// first shaft, and on the opposite wall if they went in by the last.
+pub proof fn a_defect_is_never_on_the_wrong_wall(
+  aligned: Alignment,
+  all: [Row],
+  run: AlignedRun,
+  i: Size,
+  position: ClockPosition,
+) {
+  require are_rows_of(all, aligned) and any other in aligned.runs { identical(other, run) }
+  require i < run.kinds.size and run.kinds[i].is_defect()
+  require run.log.entries[i].mark == :single and run.log.entries[i].clock == some(position)
+  claim any row in all {
+    row.finding == run.kinds[i].label
+      and row.from == spot(run, i)
+      and row.to == row.from
+      and row.clocks == [if run.run.from == :last { position.mirrored() } else { position }]
+  }
+
+  entries = run.log.entries
+  unfold observation.are_read_from(run.logged, entries, run.kinds, run.partners)
+  unfold findings.are_findings_of(aligned.findings, aligned.runs)
+  if run.logged.find_where(seen => seen.is_read_from(entries, run.kinds[i], i, run.partners[i]))
+      is some(k) {
+    placed = run.observations[if run.placement.is_reversed { run.logged.size - 1 - k } else { k }]
+    prove placed.kind == run.kinds[i]
+      and placed.span.from == spot(run, i)
+      and placed.span.to == spot(run, i)
+    prove placed.clocks == [if run.run.from == :last { position.mirrored() } else { position }]
+    prove any finding in aligned.findings { finding.is_of(run, placed) }
   }
 }

@@ -60,6 +60,19 @@ pub fn Placement.locate_span(self, cable: Span) -> Span {
   if @is_reversed { reverse_span(@stretch(cable), @tunnel_length) } else { @stretch(cable) }
 }
 
+// Two lengths of cable begin in the tunnel in the order of their ends that are nearer the first
+// shaft.
+pub proof fn placing_keeps_spans_in_order(placement: Placement, one: Span, other: Span) {
+  claim if placement.locate_span(one).from < placement.locate_span(other).from {
+    if placement.is_reversed { one.to > other.to } else { one.from < other.from }
+  }
+
+  placing_keeps_order(placement, one.from, one.to)
+  placing_keeps_order(placement, other.from, other.to)
+  if other.from <= one.from { placing_keeps_order(placement, other.from, one.from) }
+  if one.to <= other.to { placing_keeps_order(placement, one.to, other.to) }
+}
+
 // Stretches a run, and then reverses it if it came from the far shaft.
 pub fn Placement.place(self, run: [Observation]) -> List<Observation> {
   claim @are_placings_of(result, run)

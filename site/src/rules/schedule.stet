@@ -99,7 +99,7 @@ pub spec fn are_in_order(all: [Row]) -> Bool {
   }
 }
 
-spec fn Row.wins_any_tie(self, other: Row) -> Bool {
+pub spec fn Row.wins_any_tie(self, other: Row) -> Bool {
   @from != other.from or @run_number != other.run_number or @rank <= other.rank
 }
 
