@@ -41,9 +41,7 @@ pub type AlignedRun {
   claim @placement.is_reversed == (@run.from == :last)
   claim @placement.are_placings_of(@observations, @logged)
   claim every seen in @observations { seen.span == @placement.locate_span(seen.cable) }
-  claim every at: Int {
-    if @sweep.saw(at) { @looked_at(at) }
-  }
+  claim every at: Int { @sweep.saw(at) == @looked_at(at) }
 
 pub fn align_run(tunnel: Tunnel, run: Run, number: Size, codes: CodeBook) -> AlignedRun {
   claim result.run == run and result.number == number and result.is_placed_in(tunnel)
@@ -124,9 +122,7 @@ spec fn is_in_blind_spot(at: Int, entries: [Entry], kinds: [Kind], placement: Pl
 fn locate_unseen(cable_log: CableLog, kinds: [Kind], placement: Placement) -> List<Span> {
   require kinds.size == cable_log.entries.size
   claim every at: Int {
-    if is_in_blind_spot(at, cable_log.entries, kinds, placement) {
-      result.any(span => span.has(at))
-    }
+    result.any(span => span.has(at)) == is_in_blind_spot(at, cable_log.entries, kinds, placement)
   }
 
   blind_spots.unseen(cable_log, kinds).map(span => placement.locate_span(span))
@@ -178,6 +174,10 @@ spec fn most_slip(over: Int, percent: Int) -> Int { max(100, over * percent / 10
 fn spans_of(observations: [Observation], kind: Kind) -> List<Span> {
   claim every seen in observations {
     if seen.kind == kind { result.has(seen.span) }
+  }
+
+  claim every span in result {
+    any seen in observations { seen.kind == kind and seen.span == span }
   }
 
   observations.filter(seen => seen.kind == kind).map(seen => seen.span)

@@ -19,11 +19,12 @@ pub type Alignment {
   claim are_end_to_end(@lengths, @tunnel.length)
   claim every length in @lengths { is_borne_out(length, @runs) }
 
-// A length that nobody surveyed is never reported as sound, or as anything but unsurveyed. Nor is a
-// length sound if any crew saw a defect in it, even if another saw nothing there.
+// A length is unsurveyed just when nobody looked at it. It isn't sound if any crew saw a defect in
+// it, even if another saw nothing there.
 pub spec fn is_borne_out(length: Length, runs: [AlignedRun]) -> Bool {
-  (length.condition == :unsurveyed or was_surveyed(runs, length.span))
-    and (length.condition != :sound or has_no_defect(runs, length.span))
+  (every at in length.span.from..length.span.to {
+    was_surveyed(runs, at) == (length.condition != :unsurveyed)
+  }) and (length.condition != :sound or has_no_defect(runs, length.span))
 }
 
 pub fn align(tunnel: Tunnel, codes: CodeBook) -> Alignment {
@@ -65,10 +66,8 @@ fn with_defects_seen(take spans: List<Span>, runs: [AlignedRun]) -> List<Span> {
   spans
 }
 
-spec fn was_surveyed(runs: [AlignedRun], span: Span) -> Bool {
-  every at in span.from..span.to {
-    any run in runs { run.looked_at(at) }
-  }
+spec fn was_surveyed(runs: [AlignedRun], at: Int) -> Bool {
+  any run in runs { run.looked_at(at) }
 }
 
 spec fn has_no_defect(runs: [AlignedRun], span: Span) -> Bool {

@@ -17,6 +17,14 @@ pub fn unseen(cable_log: CableLog, kinds: [Kind]) -> List<Span> {
     }
   }
 
+  claim every span in result {
+    any i, entry in entries {
+      any j, other in entries {
+        is_unwatched(entries, kinds, i, j) and span == Span.between(entry.cable, other.cable)
+      }
+    }
+  }
+
   var spans = List<Span>()
   for i, entry in cable_log.entries {
     other_end = cable_log.entries[unwatched_until(cable_log, kinds, i)].cable
