@@ -42,6 +42,9 @@ pub type AlignedRun {
   claim @placement.are_placings_of(@observations, @logged)
   claim every seen in @observations { seen.span == @placement.locate_span(seen.cable) }
   claim every at: Int { @sweep.saw(at) == @looked_at(at) }
+  claim every at: Int {
+    if @is_unsure_of(at) { @doubts.any(span => span.has(at)) }
+  }
 
 pub fn align_run(tunnel: Tunnel, run: Run, number: Size, codes: CodeBook) -> AlignedRun {
   claim result.run == run and result.number == number and result.is_placed_in(tunnel)
@@ -61,13 +64,12 @@ pub fn align_run(tunnel: Tunnel, run: Run, number: Size, codes: CodeBook) -> Ali
   partners = pairing.partners(entries)
   logged = observation.join(entries, kinds, partners)
   observations = placement.place(logged)
-  unsure = blind_spots.doubts(entries, code => codes.kind_of(run.crew, code))
   sweep = Sweep {
     reach: if standing == :trusted { extent(cable_log, placement) } else { Span.point(0) },
     blind: spans_of(observations, :view_lost) + locate_unseen(cable_log, kinds, placement),
   }
 
-  doubts = spans_of(observations, :unmapped) + unsure.map(span => placement.locate_span(span))
+  doubts = spans_of(observations, :unmapped) + locate_doubts(cable_log, kinds, placement)
   AlignedRun {
     number,
     run,
@@ -126,6 +128,34 @@ fn locate_unseen(cable_log: CableLog, kinds: [Kind], placement: Placement) -> Li
   }
 
   blind_spots.unseen(cable_log, kinds).map(span => placement.locate_span(span))
+}
+
+// The centimetre is beside an unmapped code, or between such a code's start and its finish.
+pub spec fn AlignedRun.is_unsure_of(self, at: Int) -> Bool {
+  opaque
+  is_beside_unmapped(at, @log.entries, @kinds, @placement)
+    or any seen in @observations { seen.kind == :unmapped and seen.span.has(at) }
+}
+
+spec fn is_beside_unmapped(at: Int, entries: [Entry], kinds: [Kind], placement: Placement) -> Bool {
+  any i, entry in entries {
+    any other in entries {
+      kinds[i] == :unmapped
+        and blind_spots.are_neighbours(entries, entry.cable, other.cable)
+        and placement.is_between(at, entry.cable, other.cable)
+    }
+  }
+}
+
+fn locate_doubts(cable_log: CableLog, kinds: [Kind], placement: Placement) -> List<Span> {
+  require kinds.size == cable_log.entries.size
+  claim every at: Int {
+    if is_beside_unmapped(at, cable_log.entries, kinds, placement) {
+      result.any(span => span.has(at))
+    }
+  }
+
+  blind_spots.doubts(cable_log, kinds).map(span => placement.locate_span(span))
 }
 
 // The length of tunnel between a log's first and last readings.

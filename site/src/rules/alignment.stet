@@ -20,11 +20,13 @@ pub type Alignment {
   claim every length in @lengths { is_borne_out(length, @runs) }
 
 // A length is unsurveyed just when nobody looked at it. It isn't sound if any crew saw a defect in
-// it, even if another saw nothing there.
+// it or left an unmapped code beside it, even if another saw nothing there.
 pub spec fn is_borne_out(length: Length, runs: [AlignedRun]) -> Bool {
   (every at in length.span.from..length.span.to {
     was_surveyed(runs, at) == (length.condition != :unsurveyed)
-  }) and (length.condition != :sound or has_no_defect(runs, length.span))
+  })
+    and (length.condition != :sound
+      or (has_no_defect(runs, length.span) and has_no_doubt(runs, length.span)))
 }
 
 pub fn align(tunnel: Tunnel, codes: CodeBook) -> Alignment {
@@ -44,10 +46,18 @@ fn divide(tunnel_length: Distance, runs: [AlignedRun], suspected: [Span]) -> Lis
   evidence = Evidence {
     sweeps: runs.map(run => run.sweep),
     defects: with_defects_seen(suspected, runs),
-    doubts: runs.flat_map(run => run.doubts),
+    doubts: all_doubts(runs),
   }
 
   evidence.divide(tunnel_length)
+}
+
+fn all_doubts(runs: [AlignedRun]) -> List<Span> {
+  claim every run in runs {
+    every span in run.doubts { result.has(span) }
+  }
+
+  runs.flat_map(run => run.doubts)
 }
 
 fn with_defects_seen(take spans: List<Span>, runs: [AlignedRun]) -> List<Span> {
@@ -75,5 +85,11 @@ spec fn has_no_defect(runs: [AlignedRun], span: Span) -> Bool {
     every seen in run.observations {
       if seen.kind.is_defect() { seen.span.to <= span.from or span.to <= seen.span.from }
     }
+  }
+}
+
+spec fn has_no_doubt(runs: [AlignedRun], span: Span) -> Bool {
+  every run in runs {
+    every at in span.from..span.to { not run.is_unsure_of(at) }
   }
 }

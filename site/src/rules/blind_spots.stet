@@ -96,10 +96,30 @@ spec fn is_still_lost(entries: [Entry], kinds: [Kind], lost: Int, later: Int) ->
 }
 
 // An unmapped code might mean that the survey started or stopped, so both its sides are in doubt.
-pub fn doubts(entries: [Entry], kind_of: fn(Str) -> Kind) -> List<Span> {
-  entries.filter(entry => kind_of(entry.code) == :unmapped).map(entry => {
-    Span.between(reading_before(entries, entry.cable), reading_after(entries, entry.cable))
-  })
+pub fn doubts(cable_log: CableLog, kinds: [Kind]) -> List<Span> {
+  require kinds.size == cable_log.entries.size
+  claim every i, entry in cable_log.entries {
+    every other in cable_log.entries {
+      if kinds[i] == :unmapped and are_neighbours(cable_log.entries, entry.cable, other.cable) {
+        any span in result { span.reaches(entry.cable) and span.reaches(other.cable) }
+      }
+    }
+  }
+
+  entries = cable_log.entries
+  var spans = List<Span>()
+  for i, entry in entries {
+    if kinds[i] != :unmapped { continue }
+    (before, after) = (reading_before(entries, entry.cable), reading_after(entries, entry.cable))
+    spans.push(Span.between(before, after))
+  }
+
+  spans
+}
+
+// The log has no reading between these two.
+pub spec fn are_neighbours(entries: [Entry], one: Distance, other: Distance) -> Bool {
+  every entry in entries { not (min(one, other) < entry.cable < max(one, other)) }
 }
 
 fn restart_after(kinds: [Kind], stop: Size) -> Int {

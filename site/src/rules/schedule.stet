@@ -103,16 +103,28 @@ pub spec fn Row.wins_any_tie(self, other: Row) -> Bool {
   @from != other.from or @run_number != other.run_number or @rank <= other.rank
 }
 
+spec fn are_ties_in_order(all: [Row]) -> Bool {
+  every later, row in all {
+    every earlier in 0..later { all[earlier].wins_any_tie(row) }
+  }
+}
+
 fn unordered_rows(alignment: Alignment) -> List<Row> {
   claim every row in result { is_from_length(row, alignment.lengths) }
   claim are_rows_of(result, alignment)
-  claim every later, row in result {
-    every earlier in 0..later { result[earlier].wins_any_tie(row) }
-  }
+  claim are_ties_in_order(result)
 
   // A defective length needs no row, since its defects have theirs.
   lengths = alignment.lengths.filter(length => length.condition != :defective)
-  alignment.findings.filter(is_worth_a_row).map(finding_row) + lengths.map(length_row)
+  finding_rows(alignment.findings) + lengths.map(length_row)
+}
+
+fn finding_rows(found: [Finding]) -> List<Row> {
+  proved require findings.are_in_order(found)
+  claim are_ties_in_order(result)
+  claim every row in result { row.run_number is not none }
+
+  found.filter(is_worth_a_row).map(finding_row)
 }
 
 pub fn category_of(kind: Kind) -> Category {
