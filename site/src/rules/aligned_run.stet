@@ -38,6 +38,7 @@ pub type AlignedRun {
   }
   claim pairing.are_paired(@log.entries, @partners)
   claim observation.are_read_from(@logged, @log.entries, @kinds, @partners)
+  claim observation.are_in_line_order(@logged)
   claim @placement.is_reversed == (@run.from == :last)
   claim @placement.are_placings_of(@observations, @logged)
   claim every seen in @observations { seen.span == @placement.locate_span(seen.cable) }
@@ -62,7 +63,7 @@ pub fn align_run(tunnel: Tunnel, run: Run, number: Size, codes: CodeBook) -> Ali
   }
 
   partners = pairing.partners(entries)
-  logged = observation.join(entries, kinds, partners)
+  logged = observation.join(cable_log, kinds, partners)
   observations = placement.place(logged)
   sweep = Sweep {
     reach: if standing == :trusted { extent(cable_log, placement) } else { Span.point(0) },

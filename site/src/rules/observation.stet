@@ -3,6 +3,7 @@ import ./clock { ClockPosition }
 import ./codes { Kind }
 import ./distance { Distance, Span }
 import ./entry { Entry, Mark }
+import ./log { CableLog }
 import ./pairing
 
 // The lines that an observation came from. They stay as the crew wrote them.
@@ -40,14 +41,19 @@ pub spec fn Source.line(self) -> Int {
 }
 
 // Turns a log's entries into observations, whose spans are still cable readings.
-pub fn join(entries: [Entry], kinds: [Kind], partners: [Size?]) -> List<Observation> {
+pub fn join(cable_log: CableLog, kinds: [Kind], partners: [Size?]) -> List<Observation> {
+  spec entries = cable_log.entries
   proved require kinds.size == entries.size and pairing.are_paired(entries, partners)
   claim are_read_from(result, entries, kinds, partners)
+  claim are_in_line_order(result)
   claim every seen in result { seen.span == seen.cable }
 
   var observations = List<Observation>()
-  for i in 0..entries.size {
-    observations.push(observation_at(entries, kinds[i], i, partners[i]) else continue)
+  for i in 0..kinds.size {
+    invariant are_in_line_order(observations)
+    invariant every seen in observations { i > 0 and seen.source.line() <= entries[i - 1].line }
+
+    observations.push(observation_at(cable_log.entries, kinds[i], i, partners[i]) else continue)
   }
 
   observations
@@ -59,6 +65,8 @@ fn observation_at(entries: [Entry], kind: Kind, i: Size, partner: Size?) -> Obse
   claim if result is some(seen) {
     seen.is_read_from(entries, kind, i, partner) and seen.span == seen.cable
   }
+
+  claim if result is some(seen) { seen.source.line() == entries[i].line }
 
   entry = entries[i]
   (source, other_end) = match (if kind.can_be_long { entry.mark } else { Mark.single }, partner) {
@@ -92,6 +100,13 @@ pub spec fn are_read_from(
           and not closes_a_start(entries[i], kinds[i], partners[i])
       }
     }
+}
+
+// No line is used twice, so a start and its finish make one observation.
+pub spec fn are_in_line_order(observations: [Observation]) -> Bool {
+  every later, seen in observations {
+    every earlier in 0..later { observations[earlier].source.line() < seen.source.line() }
+  }
 }
 
 pub spec fn closes_a_start(entry: Entry, kind: Kind, partner: Size?) -> Bool {

@@ -2,8 +2,9 @@ import ./codes { CodeBook }
 import ./log
 
 fn observe(lines: [Str]) -> List<Observation> {
-  entries = log.read(lines.join("\n")).entries
-  join(entries, entries.map(entry => CodeBook().kind_of("", entry.code)), pairing.partners(entries))
+  cable_log = log.read(lines.join("\n"))
+  kinds = cable_log.entries.map(entry => CodeBook().kind_of("", entry.code))
+  join(cable_log, kinds, pairing.partners(cable_log.entries))
 }
 
 fn spans(run: [Observation]) -> List<(Int, Int)> { run.map(it => (it.span.from, it.span.to)) }

@@ -14,6 +14,7 @@ pub fn partners(entries: [Entry]) -> List<Size?> {
   var found = List<Size?>.filled(entries.size, none)
   for finish in 0..entries.size {
     invariant are_matched(entries, found, finish) and leaves_no_pair(entries, found, finish)
+    invariant are_nested(entries, found)
 
     start = latest_open_start(entries, found, finish) else continue
     found[start] = finish
@@ -45,6 +46,7 @@ pub spec fn are_paired(entries: [Entry], found: [Size?]) -> Bool {
   found.size == entries.size
     and are_matched(entries, found, entries.size)
     and leaves_no_pair(entries, found, entries.size)
+    and are_nested(entries, found)
 }
 
 // Each pair is a start and a later finish among the first `count` entries, and no entry is in two.
@@ -66,6 +68,19 @@ pub spec fn leaves_no_pair(entries: [Entry], found: [Size?], count: Int) -> Bool
     every start in 0..finish {
       if found[start] is none and found[finish] is none {
         not can_close(entries[start], entries[finish])
+      }
+    }
+  }
+}
+
+// A finish only passes over a start that it could close if an earlier finish has closed it.
+spec fn are_nested(entries: [Entry], found: [Size?]) -> Bool {
+  every finish in 0..found.size {
+    every inner in 0..finish {
+      if found[finish] is some(start)
+          and start < inner
+          and can_close(entries[inner], entries[finish]) {
+        found[inner] is some(closer) and closer < finish
       }
     }
   }

@@ -43,6 +43,7 @@ pub fn rows(alignment: Alignment) -> List<Row> {
   claim every row in result { is_from_length(row, alignment.lengths) }
   claim are_rows_of(result, alignment)
   claim are_in_order(result)
+  claim result.size == count_rows(alignment)
 
   var all = unordered_rows(alignment).sorted_by(row => row.from)
   for i in 0..all.size { all[i].position = i }
@@ -69,6 +70,12 @@ pub spec fn are_rows_of(all: [Row], alignment: Alignment) -> Bool {
     and every length in alignment.lengths {
       length.condition == :defective or any row in all { row.shows_length(length) }
     }
+}
+
+// With this many rows, there's no room for one to be repeated.
+spec fn count_rows(alignment: Alignment) -> Int {
+  alignment.findings.count(is_worth_a_row)
+    + alignment.lengths.count(length => length.condition != :defective)
 }
 
 pub spec fn Row.shows(self, finding: Finding) -> Bool {
@@ -113,6 +120,7 @@ fn unordered_rows(alignment: Alignment) -> List<Row> {
   claim every row in result { is_from_length(row, alignment.lengths) }
   claim are_rows_of(result, alignment)
   claim are_ties_in_order(result)
+  claim result.size == count_rows(alignment)
 
   // A defective length needs no row, since its defects have theirs.
   lengths = alignment.lengths.filter(length => length.condition != :defective)
@@ -123,6 +131,7 @@ fn finding_rows(found: [Finding]) -> List<Row> {
   proved require findings.are_in_order(found)
   claim are_ties_in_order(result)
   claim every row in result { row.run_number is not none }
+  claim result.size == found.count(is_worth_a_row)
 
   found.filter(is_worth_a_row).map(finding_row)
 }
@@ -163,6 +172,8 @@ fn is_worth_a_row(finding: Finding) -> Bool {
 }
 
 fn finding_row(finding: Finding) -> Row {
+  claim result.shows(finding) and result.category != :sound
+
   seen = finding.seen
   Row {
     from: seen.span.from,
