@@ -40,6 +40,28 @@ test "a stop and a start at one reading count in the order that they were logged
   )
 }
 
+test "each usual code for a stop or a lost view leaves a gap" {
+  code = each("SA", "FH", "END", "CU", "CUW", "CUS", "CUD")
+  expect lengths_of([run_from(:first, ["0 MH", "10 {each("ST", "START")}", "40 {code}", "100 MH"])])
+    == [(0, 1000, :unsurveyed), (1000, 4000, :sound), (4000, 10_000, :unsurveyed)]
+}
+
+test "no usual code for a note brings a lost view back" {
+  run = run_from(:first, ["0 CU", "40 {each("WL", "GP", "REM", "NOTE")}", "100 MH"])
+  expect lengths_of([run]) == [(0, 10_000, :unsurveyed)]
+}
+
+test "each usual code for a defect makes its length defective" {
+  structural = "CL CC CM CS CRACK FL FC FM FS FRACTURE B H MB HOLE D DV DH XP XB COLLAPSE"
+  joints_and_surfaces = "JD JDM JDL OJ OJM OJL SW SS MM"
+  others = "IS ID IR IG LEAK RF RT RM ROOTS DE DES DEG DEE DER SILT OB"
+  for code in "{structural} {joints_and_surfaces} {others}".words() {
+    run = run_from(:first, ["0 ST", "10 {code} S", "40 {code} F", "100 FH"])
+    expect lengths_of([run])
+      == [(0, 1000, :sound), (1000, 4000, :defective), (4000, 10_000, :sound)]
+  }
+}
+
 test "a note of the water level doesn't bring a lost view back" {
   run = run_from(:first, ["0 ST", "20 CUW", "20.5 WL 90%", "80 JN 3", "100 FH"])
   expect lengths_of([run]) == [(0, 2000, :sound), (2000, 8000, :unsurveyed), (8000, 10_000, :sound)]

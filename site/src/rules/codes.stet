@@ -39,6 +39,17 @@ pub table Kind    | label: Str            | role: Role  | can_be_long: Bool {
 
 pub fn Kind.is_defect(self) -> Bool { @role is :structural | :water | :service }
 
+// The claims about sound pipe go by these two columns, so a slip in one would get past them all.
+claim every kind: Kind {
+  kind.is_defect()
+    != (kind is :shaft | :connection | :marker | :note | :unmapped
+      or kind is :survey_start | :survey_end | :abandoned | :view_lost)
+}
+
+claim every kind: Kind {
+  if kind.is_defect() or kind is :view_lost | :unmapped { kind.can_be_long }
+}
+
 // These follow the codes that are common in British sewer surveys.
 pub table usual_kind(code: Str) -> Kind {
   "CL" or "CC" or "CM" or "CS" or "CRACK"    => :crack

@@ -56,6 +56,8 @@ pub fn lines_of(text: Str) -> List<Text> {
 
 // A spreadsheet's empty row comes as just its separators.
 fn says_nothing(line: Str) -> Bool {
+  claim if result and line.bytes.any(byte => byte.is_digit()) { line.trim().starts_with("#") }
+
   line.trim().starts_with("#") or line.bytes.all(byte => byte.is_space() or byte is ',' | ';')
 }
 
