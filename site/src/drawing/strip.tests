@@ -1,8 +1,9 @@
 import ../rules/alignment { align }
 import ../rules/codes { CodeBook }
 import ../rules/distance { Span }
-import ../rules/fixtures { run_from, tunnel_with }
+import ../rules/fixtures { Trip, run_from, tunnel_after, tunnel_with }
 import ../rules/project { Pin }
+import ./shapes { hatching }
 
 test "a reversed run's lane has its pin at the landmark, and its arrow where it stopped" {
   pin = Pin { cable: 3800, anchor: :landmark("bend") }
@@ -13,4 +14,44 @@ test "a reversed run's lane has its pin at the landmark, and its arrow where it 
     draw_lane(Axis { shown: Span { from: 0, to: 10_000 }, width: 1080.0 }, aligned.runs[0], 0.0)
   expect lane.has(pin_mark(640.0, 24.0))
   expect lane.has(arrowhead(520.0, 24.0, true))
+}
+
+// The last of the conditions' colours, or the hatching, to be painted on the wall at `x`.
+fn paint_at(drawing: Drawing, x: F64) -> Literal {
+  var paint: Literal = "none"
+  for shape in drawing.shapes {
+    :block(block) = shape else continue
+    if block.height != wall_height or not (block.x <= x <= block.x + block.width) { continue }
+    if block.stroke == "none" { paint = block.fill }
+  }
+
+  paint
+}
+
+type ZoomStart = Int where 0 <= it <= 99
+
+test "every gap is hatched, however short, and the rest has its own colour at any zoom" (
+  one: Trip,
+  other: Trip,
+  zoom: ZoomStart,
+) {
+  aligned = align(tunnel_after([one, other]), CodeBook())
+  shown = Span { from: zoom * 100, to: 10_000 }
+  drawing = draw_strip(aligned, Axis { shown, width: 1080.0 })
+  per_centimetre = 1000.0 / F64(shown.length())
+  for length in aligned.lengths.filter(it => it.span.to > shown.from) {
+    left = 40.0 + F64(max(0, length.span.from - shown.from)) * per_centimetre
+    right = 40.0 + F64(length.span.to - shown.from) * per_centimetre
+    middle = (left + right) / 2.0
+    if length.condition == :unsurveyed {
+      for x in [left + 0.1, middle - 1.0, middle + 1.0, right - 0.1] {
+        expect paint_at(drawing, x) == hatching
+      }
+    } else if right - left > 4.0 {
+      // A gap that has been widened may cover the very ends.
+      for x in [left + 2.0, middle, right - 2.0] {
+        expect paint_at(drawing, x) == length.condition.color
+      }
+    }
+  }
 }

@@ -1,6 +1,6 @@
 import ./codes { Kind }
 import ./coverage { Condition }
-import ./fixtures { run_from, tunnel_with }
+import ./fixtures { Trip, run_from, tunnel_after, tunnel_with }
 import ./project { End, Pin, Run }
 
 fn lengths_of(runs: [Run]) -> List<(Int, Int, Condition)> {
@@ -203,4 +203,17 @@ test "a line of any kind ends a lost view only at a greater reading, and a note 
   }
 
   expect gaps.map(gap => (gap.span.from, gap.span.to)) == [(2000, back)]
+}
+
+test "pipe is only called defective within half a metre of a logged defect" (
+  one: Trip,
+  other: Trip,
+) {
+  aligned = align(tunnel_after([one, other]), CodeBook())
+  defects = aligned.runs.flat_map(run => run.observations.filter(seen => seen.kind.is_defect()))
+  for length in aligned.lengths.filter(it => it.condition == :defective) {
+    for at in length.span.from..length.span.to by 10 {
+      expect defects.any(seen => seen.span.from - 50 <= at < seen.span.to + 50)
+    }
+  }
 }

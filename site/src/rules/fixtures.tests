@@ -1,3 +1,4 @@
+import ./distance { metres }
 import ./project { End, Landmark, Pin, Run, Tunnel }
 
 // A tunnel of 100 m from A to B, with landmarks at 30 m and 60 m.
@@ -24,3 +25,37 @@ pub fn run_from(from: End, lines: [Str], pins: [Pin] = []) -> Run {
 pub const coding_sheet = [
   "Distance,Code,At,To", "0,ST,,", "10,CL,3,", "20,CUW,,", "20.5,WL,,", "40,CC,01,04", "100,FH,,",
 ]
+
+pub table Sight | line: Str {
+  junction      | "JN 2"
+  crack         | "CL 3"
+  silt_starts   | "DES 4-7 S"
+  silt_ends     | "DES 5-8 F"
+  unmapped      | "ZZ"
+  splash        | "CU"
+  abandon       | "SA"
+  start         | "ST"
+}
+
+// Some strides make ties, or lengths that are too short to draw to scale.
+pub table Stride | centimetres: Int {
+  long           | 1507
+  short          | 240
+  tiny           | 1
+  still          | 0
+}
+
+// A run for a test to generate.
+pub data Trip { from: End, steps: List<(Stride, Sight)> } where steps.size <= 12
+
+pub fn tunnel_after(trips: [Trip]) -> Tunnel {
+  tunnel_with(trips.map(trip => {
+    var text = "0 ST", cable = 0
+    for (stride, sight) in trip.steps {
+      cable += stride.centimetres
+      text.add("\n{metres(cable)} {sight.line}")
+    }
+
+    run_from(trip.from, [text])
+  }))
+}
