@@ -88,7 +88,10 @@ fn Evidence.next_edge(self, from: Distance, limit: Distance) -> Distance {
 
   var edge = next_edge_among(@doubts, from, next_edge_among(@defects, from, limit))
   for i, sweep in @sweeps {
+    // The edge only moves nearer, so it stays short of every defect's and every doubt's.
     invariant has_no_edge(@defects, from, edge) and has_no_edge(@doubts, from, edge)
+
+    // None of the cameras so far starts or stops seeing before it.
     invariant every done in @sweeps[..i] {
       every at in from..edge { done.saw(at) == done.saw(from) }
     }

@@ -1,10 +1,9 @@
-// What must never happen to someone who relies on a schedule. These claims start from the lines
-// that a crew wrote, and don't use the words in which the rules are stated, so they'd catch a rule
-// that was wrong in both its code and its claim.
+// What must never happen to someone who relies on a schedule. The other files' claims each cover
+// one step, and these span several, from the lines that a crew wrote to the rows that get exported.
+// `all` is always a list that meets the claims of `schedule.rows`.
 import ./aligned_run { AlignedRun }
 import ./alignment { Alignment }
 import ./clock { ClockPosition }
-import ./codes { Kind }
 import ./coverage
 import ./distance { Distance }
 import ./entry { Entry }
@@ -123,8 +122,6 @@ pub proof fn rows_are_never_reordered(aligned: Alignment, all: [Row], earlier: S
 
   if aligned.findings.first_where(it => all[earlier].shows(it)) is some(one)
       and aligned.findings.first_where(it => all[later].shows(it)) is some(other) {
-    unfold findings.are_findings_of(aligned.findings, aligned.runs)
-    prove 1 <= one.run_number <= aligned.runs.size
     run = aligned.runs[one.run_number - 1]
     prove one.is_of(run, one.seen) and one.seen.span == run.placement.locate_span(one.seen.cable)
     prove other.is_of(run, other.seen)
@@ -142,12 +139,8 @@ pub proof fn a_gap_is_never_hidden(aligned: Alignment, all: [Row], at: Int) {
   claim any row in all { row.finding == "Not surveyed" and row.from <= at < row.to }
   claim every row in all { row.finding != "Sound" or not (row.from <= at < row.to) }
 
+  // Some length has this centimetre, and only an unsurveyed one can.
   coverage.lengths_cover_the_tunnel(aligned.lengths, aligned.tunnel.length, at)
-  if aligned.lengths.first_where(length => length.span.has(at)) is some(length) {
-    prove length.condition == :unsurveyed
-  }
-
-  prove every kind: Kind { kind.label != "Sound" }
   prove every length in aligned.lengths {
     length.condition == :unsurveyed or not length.span.has(at)
   }
@@ -173,8 +166,6 @@ pub proof fn a_defect_is_never_on_the_wrong_wall(
   }
 
   entries = run.log.entries
-  unfold observation.are_read_from(run.logged, entries, run.kinds, run.partners)
-  unfold findings.are_findings_of(aligned.findings, aligned.runs)
   if run.logged.find_where(seen => seen.is_read_from(entries, run.kinds[i], i, run.partners[i]))
       is some(k) {
     placed = run.observations[if run.placement.is_reversed { run.logged.size - 1 - k } else { k }]

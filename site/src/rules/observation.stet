@@ -50,7 +50,6 @@ pub fn join(cable_log: CableLog, kinds: [Kind], partners: [Size?]) -> List<Obser
 
   var observations = List<Observation>()
   for i in 0..kinds.size {
-    invariant are_in_line_order(observations)
     invariant every seen in observations { i > 0 and seen.source.line() <= entries[i - 1].line }
 
     observations.push(observation_at(cable_log.entries, kinds[i], i, partners[i]) else continue)

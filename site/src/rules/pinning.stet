@@ -17,7 +17,6 @@ pub fn scale_of(tunnel: Tunnel, run: Run) -> Scale? {
 
   var fixes = pinned_fixes(tunnel, run)
   if fixes.all(fix => fix.cable > 0 and fix.offset > 0) { fixes.push(Fix { cable: 0, offset: 0 }) }
-  prove fixes_cross(fixes) == pins_cross(tunnel, run)
   prove are_fixes_of(fixes, tunnel, run)
   scale_through_unsorted(fixes)
 }
@@ -38,8 +37,6 @@ fn pinned_fixes(tunnel: Tunnel, run: Run) -> List<Fix> {
         any fix in fixes { fix.cable == done.cable and fix.offset == offset }
       }
     }
-
-    invariant fixes_cross(fixes) == any_cross(run.pins[..i], tunnel, run.from)
 
     at = (tunnel.place_of(pin.anchor) else continue).at
     fixes.push(Fix {

@@ -46,6 +46,7 @@ pub fn Placement.locate_span(self, cable: Span) -> Span {
     if cable.from <= reading <= cable.to { result.from <= @locate(reading) <= result.to }
   }
 
+  // Neither end can be stretched past a reading between them.
   prove every reading: Distance {
     if cable.from <= reading <= cable.to {
       @offset_at(cable.from) <= @offset_at(reading) <= @offset_at(cable.to)
@@ -67,6 +68,7 @@ pub proof fn placing_keeps_spans_in_order(placement: Placement, one: Span, other
     if placement.is_reversed { one.to > other.to } else { one.from < other.from }
   }
 
+  // Each span's own ends stay in order, and so do the two spans' matching ends.
   placing_keeps_order(placement, one.from, one.to)
   placing_keeps_order(placement, other.from, other.to)
   if other.from <= one.from { placing_keeps_order(placement, other.from, one.from) }
