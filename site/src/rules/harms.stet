@@ -8,11 +8,10 @@ import ./coverage
 import ./distance { Distance }
 import ./entry { Entry }
 import ./observation
-import ./project { Pin }
-import ./schedule { Row, are_in_order, are_rows_of }
 import ./pinning
 import ./placement { placing_keeps_spans_in_order }
-import ./findings
+import ./project { Pin }
+import ./schedule { Row, are_in_order, are_rows_of }
 
 // Where an entry of the log is in the tunnel.
 spec fn spot(run: AlignedRun, i: Int) -> Int { run.placement.locate(run.log.entries[i].cable) }

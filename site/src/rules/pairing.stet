@@ -3,6 +3,11 @@ import ./entry { Entry }
 
 // Whether `finish` could close `start`, if it came later in the log.
 pub fn can_close(start: Entry, finish: Entry) -> Bool {
+  claim result == match (start.mark, finish.mark) {
+    (:start(opened), :finish(closed)) => opened == closed and start.code == finish.code
+    else => false
+  }
+
   start.code == finish.code and start.mark is :start(number) and finish.mark == :finish(number)
 }
 

@@ -65,7 +65,7 @@ pub spec fn are_rows_of(all: [Row], alignment: Alignment) -> Bool {
       or any length in alignment.lengths { row.shows_length(length) }
   })
     and (every finding in alignment.findings {
-      finding.seen.kind is :survey_start | :survey_end or any row in all { row.shows(finding) }
+      not is_worth_a_row(finding) or any row in all { row.shows(finding) }
     })
     and every length in alignment.lengths {
       length.condition == :defective or any row in all { row.shows_length(length) }
@@ -167,6 +167,8 @@ table caveat(source: Source) -> Str {
 }
 
 fn is_worth_a_row(finding: Finding) -> Bool {
+  claim result or finding.seen.kind is :survey_start | :survey_end
+
   is_routine = finding.seen.kind is :survey_start | :survey_end
   not is_routine or not notes_on(finding.seen.source).is_empty()
 }
