@@ -55,3 +55,35 @@ test "every gap is hatched, however short, and the rest has its own colour at an
     }
   }
 }
+
+// Whether someone who looks down the drawing at `x` finds hatching that no solid shape covers. The
+// key is left out, since it always has some.
+fn shows_hatching_at(drawing: Drawing, x: F64) -> Bool {
+  var blocks = List<Block>(), wall_bottom = 0.0
+  for shape in drawing.shapes {
+    :block(block) = shape else continue
+    if block.stroke == ink { wall_bottom = block.y + block.height }
+    is_clear = block.fill == "none" or block.fill == "transparent"
+    if not is_clear and block.x <= x <= block.x + block.width { blocks.push(block) }
+  }
+
+  for row in 0..wall_bottom.to_int_clamped(0, 1000) {
+    y = F64(row) + 0.5
+    if blocks.last_where(it => it.y <= y <= it.y + it.height)?.fill == hatching { return true }
+  }
+
+  false
+}
+
+test "a gap still shows beside a collapse, or inside a defect that goes all round" {
+  runs = [
+    run_from(:first, [
+      "0 ST", "10 SW 12-12 S1", "20 CU S2", "24 CU F2", "40 SW 12-12 F1", "60 XP 12-12", "60 SA",
+    ]),
+    run_from(:last, ["0 ST", "39.4 XP 12-12", "39.4 SA"]),
+  ]
+  whole = Axis { shown: Span { from: 0, to: 10_000 }, width: 1080.0 }
+  drawing = draw_strip(align(tunnel_with(runs), CodeBook()), whole)
+  expect shows_hatching_at(drawing, whole.x(each(2200, 6030)))
+  expect not shows_hatching_at(drawing, whole.x(each(1500, 5000)))
+}
