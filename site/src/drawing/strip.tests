@@ -28,34 +28,6 @@ fn paint_at(drawing: Drawing, x: F64) -> Literal {
   paint
 }
 
-type ZoomStart = Int where 0 <= it <= 99
-
-test "every gap is hatched, however short, and the rest has its own colour at any zoom" (
-  one: Trip,
-  other: Trip,
-  zoom: ZoomStart,
-) {
-  aligned = align(tunnel_after([one, other]), CodeBook())
-  shown = Span { from: zoom * 100, to: 10_000 }
-  drawing = draw_strip(aligned, Axis { shown, width: 1080.0 })
-  per_centimetre = 1000.0 / F64(shown.length())
-  for length in aligned.lengths.filter(it => it.span.to > shown.from) {
-    left = 40.0 + F64(max(0, length.span.from - shown.from)) * per_centimetre
-    right = 40.0 + F64(length.span.to - shown.from) * per_centimetre
-    middle = (left + right) / 2.0
-    if length.condition == :unsurveyed {
-      for x in [left + 0.1, middle - 1.0, middle + 1.0, right - 0.1] {
-        expect paint_at(drawing, x) == hatching
-      }
-    } else if right - left > 4.0 {
-      // A gap that has been widened may cover the very ends.
-      for x in [left + 2.0, middle, right - 2.0] {
-        expect paint_at(drawing, x) == length.condition.color
-      }
-    }
-  }
-}
-
 // Whether someone who looks down the drawing at `x` finds hatching that no solid shape covers. The
 // key is left out, since it always has some.
 fn shows_hatching_at(drawing: Drawing, x: F64) -> Bool {
@@ -73,6 +45,34 @@ fn shows_hatching_at(drawing: Drawing, x: F64) -> Bool {
   }
 
   false
+}
+
+type ZoomStart = Int where 0 <= it <= 99
+
+test "every gap is hatched, however short, and the rest has its own colour at any zoom" (
+  one: Trip,
+  other: Trip,
+  zoom: ZoomStart,
+) {
+  aligned = align(tunnel_after([one, other]), CodeBook())
+  shown = Span { from: zoom * 100, to: 10_000 }
+  drawing = draw_strip(aligned, Axis { shown, width: 1080.0 })
+  per_centimetre = 1000.0 / F64(shown.length())
+  for length in aligned.lengths.filter(it => it.span.to > shown.from) {
+    left = 40.0 + F64(max(0, length.span.from - shown.from)) * per_centimetre
+    right = 40.0 + F64(length.span.to - shown.from) * per_centimetre
+    middle = (left + right) / 2.0
+    if length.condition == :unsurveyed {
+      for x in [left + 0.1, middle - 1.0, middle + 1.0, right - 0.1] {
+        expect paint_at(drawing, x) == hatching and shows_hatching_at(drawing, x)
+      }
+    } else if right - left > 4.0 {
+      // A gap that has been widened may cover the very ends.
+      for x in [left + 2.0, middle, right - 2.0] {
+        expect paint_at(drawing, x) == length.condition.color and not shows_hatching_at(drawing, x)
+      }
+    }
+  }
 }
 
 test "a gap still shows beside a collapse, or inside a defect that goes all round" {

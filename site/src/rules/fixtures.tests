@@ -31,6 +31,8 @@ pub table Sight | line: Str {
   crack         | "CL 3"
   silt_starts   | "DES 4-7 S"
   silt_ends     | "DES 5-8 F"
+  collapse      | "XP 12-12"
+  wear_starts   | "SW 12-12 S"
   unmapped      | "ZZ"
   splash        | "CU"
   abandon       | "SA"
