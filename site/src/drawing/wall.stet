@@ -16,6 +16,8 @@ pub const wall_height = band_height * F64(band_hours.size)
 const least_defect_width = 8.0
 const least_gap_width = 3.0
 
+const gap_tab_height = 8.0
+
 pub fn draw_wall(axis: Axis, top: F64, lengths: [Length], findings: [Finding]) -> List<Shape> {
   // Gaps go last, so that a neighbour doesn't paint over one that has been widened.
   var drawn = lengths
@@ -37,7 +39,12 @@ fn draw_length(axis: Axis, top: F64, length: Length) -> List<Shape> {
   edges = axis.edges(length.span) else return []
   least_width = if length.condition == :unsurveyed { least_gap_width } else { 0.0 }
   title = "{length.condition.label}, {length.span.text()}"
-  paint(Block { ..block_across(edges, top, least_width), title }, length.condition)
+  area = block_across(edges, top, least_width)
+  drawn = paint(Block { ..area, title }, length.condition)
+  if length.condition != :unsurveyed { return drawn }
+
+  // A defect can cover the whole wall, so a gap also stands out above it.
+  drawn + paint(Block { ..area, y: top - gap_tab_height, height: gap_tab_height }, :unsurveyed)
 }
 
 // A gap is hatched, so that it still stands out when the drawing is printed without colour.
