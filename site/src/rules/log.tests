@@ -107,6 +107,16 @@ test "whatever is under At, To and their like, the line reads and no cell is los
   expect position.contains(hour)
 }
 
+test "a row with two marks is refused, since either could be the real one" {
+  log = read("m,code,{each("Run on,Photo", "CD,Mark")}\n20,CU,S1,F12")
+  expect log.entries == [] and log.bad_lines.map(bad => bad.line) == [2]
+}
+
+test "a second reading goes in the remark" {
+  expect only_entry("Distance,Code,Distance,Remarks\n20,DE,60,start of silt")
+    == Entry { cable: 2000, code: "DE", mark: :start(0), remark: "start of silt, 60" }
+}
+
 test "a start or a finish may be given in words" {
   expect only_entry("5 DE start") == Entry { cable: 500, code: "DE", mark: :start(0) }
   expect only_entry(each("5 DE end of silt", "5,DE,end of silt"))
