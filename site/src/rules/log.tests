@@ -107,6 +107,44 @@ test "whatever is under At, To and their like, the line reads and no cell is los
   expect position.contains(hour)
 }
 
+table Heading | text: Str {
+  distance    | "Distance"
+  code        | "Code"
+  mark        | "CD"
+  remarks     | "Remarks"
+  unknown     | "Photo"
+}
+
+table Filling | prefix: Str {
+  number      | ""
+  start       | "S"
+  finish      | "F"
+  word        | "x"
+}
+
+data Sheet { columns: List<(Heading, Filling)> } where columns.size <= 4
+
+test "whatever its columns, a row is read with no cell lost unless its mark is in doubt" (
+  sheet: Sheet,
+) {
+  // Each cell has a number of its own, by which it's found again.
+  var titles = "m,code", row = "5,CL"
+  for i, (heading, filling) in sheet.columns {
+    titles.add(",{heading.text}")
+    row.add(",{filling.prefix}{i + 21}")
+  }
+
+  titled = sheet.columns.filter(it => it.0 == :mark)
+  untitled = sheet.columns.count(it => it.0 == :unknown and it.1 is :start | :finish)
+  is_clear = if titled.is_empty() { untitled <= 1 } else { titled is [(_, :start | :finish)] }
+  log = read("{titles}\n{row}")
+  expect log.bad_lines.is_empty() == is_clear
+  for entry in log.entries {
+    kept = "{entry.mark.text()} {entry.remark}"
+    for i in 0..sheet.columns.size { expect kept.contains("{i + 21}") }
+  }
+}
+
 test "a row with two marks is refused, since either could be the real one" {
   log = read("m,code,{each("Run on,Photo", "CD,Mark")}\n20,CU,S1,F12")
   expect log.entries == [] and log.bad_lines.map(bad => bad.line) == [2]
