@@ -9,6 +9,7 @@ pub table Mistake | advice: Str {
   no_code         | "Put a code, such as CL, after the reading."
   bad_clock       | "A clock position is an hour from 1 to 12, or two of them, such as 10-2."
   bad_mark        | "Mark the start of a long defect as S1, and its finish as F1."
+  two_marks       | "Two cells could be the start or finish mark. Title just one column CD."
   bad_quotes      | "A quotation mark opens here and isn't closed."
   goes_back       | "This reading is less than the one before it. Check both for a slip."
 }
@@ -56,7 +57,7 @@ pub fn read_header(line: Str) -> List<Column>? {
 }
 
 pub fn read_under_header(line: Str, columns: [Column], separator: csv.Separator) -> Entry {
-  var reading = "", code = "", mark = "", remarks = List<Text>()
+  var readings = List<Text>(), code = "", marks = List<Text>(), remarks = List<Text>()
   cells = split_row(line, separator)
 
   // These cells have to be a clock position, so a `maybe` column only fills in what they leave out.
@@ -64,25 +65,31 @@ pub fn read_under_header(line: Str, columns: [Column], separator: csv.Separator)
   for i, cell in cells {
     if cell.is_empty() { continue }
     match columns.get(i) else Column.remark {
-      :cable => if reading.is_empty() { reading = cell }
+      :cable => if not readings.has(cell) { readings.push(cell) }
       :code => if code.is_empty() { code = cell } else { remarks.push(cell) }
       :clock | :clock_end => {}
       :maybe_clock(_) if from.is_empty() and can_start_arc(cell, to) => from.push(cell)
       :maybe_clock_end(_) if to.is_empty() and can_end_arc(from, cells[i - 1], cell) =>
         to.push(cell)
-      :mark => mark = cell
+      :mark => marks.push(cell)
       :remark => remarks.push(cell)
       :other(title) | :maybe_clock(title) | :maybe_clock_end(title) => {
         is_mark = not columns.has(:mark) and parse_mark(cell) is not none
-        if is_mark { mark = cell } else { remarks.push("{title}: {cell}") }
+        if is_mark { marks.push(cell) } else { remarks.push("{title}: {cell}") }
       }
     }
   }
 
+  [reading, ..] = readings else fail Mistake.no_reading
   var entry = begin_entry(reading, code)
-  if not mark.is_empty() { entry.mark = parse_mark(mark) else fail Mistake.bad_mark }
+  if marks.first() is some(mark) {
+    if marks.any(other => other != mark) { fail Mistake.two_marks }
+    entry.mark = parse_mark(mark) else fail Mistake.bad_mark
+  }
+
   hours = from + to
   if not hours.is_empty() { entry.clock = join_hours(hours) else fail Mistake.bad_clock }
+  remarks.extend(readings[1..])
   with_remark(entry, remarks.join(", "))
 }
 
