@@ -77,6 +77,11 @@ test "a lost view with only notes after it lasts to the end of the log" {
   expect lengths_of([run]) == [(0, 2000, :sound), (2000, 10_000, :unsurveyed)]
 }
 
+test "a lost view whose marks follow its remarks lasts from one to the other" {
+  run = run_from(:first, ["0 ST", "30 CUW flooded S1", "35 CN", "60 CUW clear F1", "100 FH"])
+  expect lengths_of([run]) == [(0, 3000, :sound), (3000, 6000, :unsurveyed), (6000, 10_000, :sound)]
+}
+
 test "the pipe on each side of an unmapped code is unconfirmed" {
   run = run_from(:first, [
     "0 ST", "10 WL", "20 ZZ S", "30 WL", "35 WL", "40 ZZ F", "50 WL", "100 FH",

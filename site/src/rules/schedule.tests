@@ -64,6 +64,16 @@ test "two typed hours keep their marks, and a size or a count isn't an hour" {
   ]
 }
 
+test "a start and a finish are joined though a size or a remark comes before them" {
+  text = each(
+    "30 DES 5 7 S1 silt\n40 DES 5 7 F1 silt",
+    "30 DES 5 7 start of silt\n40 DES 5 7 end of silt",
+    "30 DES 5-7 10% S1\n40 DES 5-7 10% F1",
+    "m,code,Remarks,Grade\n30,DES,S1,3\n40,DES,F1,3",
+  )
+  expect defects_in([run_from(:first, [text])]).map(it => (it.0, it.1)) == [(3000, 4000)]
+}
+
 test "hours under At and To are mirrored, and other cells are remarks" {
   run = run_from(:last, [
     "Distance,Code,At,To,Grade", "0,ST,,,", "10,CL,3,,2", "40,CC,1,4,", "70,RF,joint,,",
