@@ -1,0 +1,72 @@
+// A start and its finish are joined wherever their marks are written. These tests log something
+// from 30 to 60 m in each layout, and read the tunnel's lengths back.
+import ./alignment { Alignment, align }
+import ./codes { CodeBook }
+import ./coverage { Condition }
+import ./fixtures { run_from, tunnel_with }
+import ./queries { list_queries }
+
+// A layout is a header, which may be empty, and what follows the code on a line.
+const layouts: List<(Text, Text)> = [
+  ("", " MARK"),
+  ("", " 5-7 MARK wet"),
+  ("", " 5 7 MARK wet"),
+  ("", " 5-7 10% MARK"),
+  ("", " 5-7 (MARK)"),
+  ("", " 5-7 MARK: wet"),
+  ("", " 5-7 wet, MARK."),
+  ("", " 5-7,MARK"),
+  ("", ",5-7 MARK"),
+  ("", ",wet,MARK here"),
+  ("m;code;Remarks", ";MARK, wet"),
+  ("m;code;Remarks;Grade", ";MARK;3"),
+  ("m;code;Grade;Remarks", ";3;MARK here"),
+  ("m;code;Run on", ";MARK wet"),
+  ("m;code;CD;Remarks", ";;10% MARK"),
+]
+
+// Each line has a header of its own, so that two can differ.
+fn logged(reading: Int, code: Str, mark: Str, layout: (Text, Text)) -> Text {
+  (header, rest) = layout
+  "{header}\n{reading}{rest[..1]}{code}{rest.replace("MARK", mark)}"
+}
+
+// The junction would end a lost view that had no marks.
+fn aligned_with(start: Str, finish: Str) -> Alignment {
+  (middle, last) = if start.has(';') { ("40;JN", "100;FH") } else { ("40 JN", "100 FH") }
+  align(tunnel_with([run_from(:first, ["0 ST", start, middle, finish, last])]), CodeBook())
+}
+
+fn lengths_of(aligned: Alignment) -> List<(Int, Condition)> {
+  aligned.lengths.map(it => (it.span.to, it.condition))
+}
+
+test "a start and its finish are joined in every layout, with no query" {
+  layout = layouts[each(0..layouts.size)]
+  (code, condition) = each(("DES", Condition.defective), ("CU", Condition.unsurveyed))
+  (start, finish) = each(("S1", "F01"), ("S", "F"), ("start", "end"), ("begins", "finishes"))
+  aligned = aligned_with(logged(30, code, start, layout), logged(60, code, finish, layout))
+  expect lengths_of(aligned) == [(3000, :sound), (6000, condition), (10_000, :sound)]
+  expect list_queries(aligned) == []
+}
+
+test "numbered marks are joined even if their lines are laid out differently" {
+  for one in layouts {
+    for other in layouts.filter(it => it.0.is_empty() == one.0.is_empty()) {
+      aligned = aligned_with(logged(30, "DES", "S1", one), logged(60, "DES", "F1", other))
+      expect lengths_of(aligned) == [(3000, :sound), (6000, :defective), (10_000, :sound)]
+    }
+  }
+}
+
+test "a mark with no partner is queried in every layout" {
+  (layout, mark) = (layouts[each(0..layouts.size)], each("S1", "F", "starts"))
+  expect list_queries(aligned_with(logged(30, "DES", mark, layout), "")).size == 1
+}
+
+test "a name or a phrase in a remark doesn't change what the other lines say" {
+  remark = each("by shaft S4", "see photo F12", "same as S1", "near start of bend", "dark, end")
+  (start, finish) = each(("S1", "60 DES F1"), ("S", "60 DES F"), ("S", ""), ("", ""))
+  plain = aligned_with("30 DES {start}\n35 DES wet", finish)
+  expect lengths_of(aligned_with("30 DES {start}\n35 DES {remark}", finish)) == lengths_of(plain)
+}
