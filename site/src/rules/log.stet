@@ -1,5 +1,6 @@
 // Reads a log that someone has pasted.
 import csv
+import ./buried_marks { with_pairs_marked }
 import ./entry { Entry }
 import ./log_line { Column, Mistake }
 
@@ -46,7 +47,7 @@ pub fn read(text: Str) -> CableLog {
     log.add(Entry { ..entry, line: i + 1 })
   }
 
-  log
+  CableLog { entries: with_pairs_marked(log.entries), bad_lines: log.bad_lines }
 }
 
 // Some spreadsheets end a line with a carriage return alone, which `lines` takes for part of it.

@@ -217,7 +217,7 @@ fn begin_entry(reading: Str, code: Str) -> Entry {
 // A remark such as "start of silt" counts as a mark, or the pipe after it would pass as sound.
 fn with_remark(take entry: Entry, remark: Str) -> Entry {
   (first_word, _) = remark.cut(' ')
-  mark = if entry.mark == :single { parse_mark(first_word) else :single } else { entry.mark }
+  mark = if entry.mark == :single { parse_mark(bare(first_word)) else :single } else { entry.mark }
   Entry { ..entry, mark, remark }
 }
 

@@ -3,6 +3,7 @@
 import ./aligned_run { AlignedRun }
 import ./alignment { Alignment }
 import ./blind_spots { view_lost_until }
+import ./buried_marks { has_uncounted_mark }
 import ./distance { Span, metres }
 import ./entry { Entry }
 import ./observation { Observation }
@@ -41,6 +42,7 @@ fn about_run(tunnel: Tunnel, aligned: AlignedRun) -> List<Text> {
     about_start(tunnel, aligned),
     about_end(tunnel, aligned),
     about_remarks(aligned),
+    about_marks(aligned),
   ]
   general.filter_map(text => text)
     + aligned.observations.filter_map(seen => about_observation(aligned, seen))
@@ -97,6 +99,18 @@ fn names_a_side(remark: Str) -> Bool {
   remark.lower_ascii().words().list().any(word => {
     word.starts_with("left") or word.starts_with("right") or word.contains("clock")
   })
+}
+
+fn about_marks(aligned: AlignedRun) -> Text? {
+  var lines = List<Text>()
+  for i, entry in aligned.log.entries {
+    length_matters = aligned.kinds[i].is_defect() or aligned.kinds[i] == :view_lost
+    if length_matters and has_uncounted_mark(entry) { lines.push("{entry.line}") }
+  }
+
+  if lines.is_empty() { return none }
+  "the remark in line {lines.join(", ")} may have a start or finish mark, which isn't counted. "
+    + "If it is one, give it a line where it comes straight after the code."
 }
 
 fn about_observation(aligned: AlignedRun, seen: Observation) -> Text? {

@@ -44,6 +44,20 @@ test "a lost view's query says how far it was taken, in the log and in the tunne
     ]
 }
 
+test "a mark that's left in a remark is queried, if it could have made sound pipe unsound" {
+  lines = [
+    "0 MH by S4",
+    "10 CL 3 2mm S1",
+    "20 RF at end of pipe",
+    "30 DE S1 starts here",
+    "40 DE F1 S2",
+    "50 JN see F12",
+  ]
+  expect queries_for(lines) == [
+    "the remark in line 2, 5 may have a start or finish mark, which isn't counted. If it is one, give it a line where it comes straight after the code.",
+  ]
+}
+
 test "a run that isn't trusted says why" {
   (bend, gully) =
     (Pin { cable: 2000, anchor: :landmark("bend") }, Pin { cable: 0, anchor: :landmark("gully") })

@@ -1,0 +1,53 @@
+// Finds the starts and finishes that crews leave inside their remarks, as in "DES 5-7 10% S1". One
+// alone may be the name of a shaft or a photo, so they only count in pairs.
+import ./entry { Entry, Mark, parse_mark }
+import ./pairing
+
+// The marks that a remark seems to have, in order.
+pub fn marks_in(remark: Str) -> List<Mark> {
+  var marks = List<Mark>(), is_in_phrase = false
+  for word in remark.lower_ascii().replace(",", ", ").words() {
+    plain = word.bytes.filter(byte => byte is not '(' | ')' | '.' | ',' | ';' | ':' | '-')
+
+    // "At end of pipe" says where something is, and not that it finishes.
+    is_place = is_in_phrase and plain.utf8_lossy() is "start" | "end" | "finish"
+    if not is_place and parse_mark(plain.utf8_lossy()) is some(mark) { marks.push(mark) }
+    is_in_phrase = word.bytes.last() is some('a'..='z')
+  }
+
+  marks
+}
+
+// Gives an entry that has no mark the first one in its remark, if that has a partner.
+pub fn with_pairs_marked(entries: [Entry]) -> List<Entry> {
+  claim result.size == entries.size
+  claim every i, entry in entries { result[i] == Entry { ..entry, mark: result[i].mark } }
+  claim every i, entry in entries { entry.mark == :single or result[i].mark == entry.mark }
+
+  plain_partners = pairing.partners(entries)
+  candidates = List.filled_by(entries.size, i => {
+    Entry { ..entries[i], mark: spare_mark(entries[i], plain_partners[i] is not none) }
+  })
+
+  partners = pairing.partners(candidates)
+  List.filled_by(entries.size, i => if partners[i] is none { entries[i] } else { candidates[i] })
+}
+
+// The mark by which an entry may still be paired. One outside a remark needs a number, so that a
+// stray "end" can't close it.
+fn spare_mark(entry: Entry, has_partner: Bool) -> Mark {
+  match entry.mark {
+    :single => marks_in(entry.remark).first() else :single
+    :start(number) | :finish(number) if number != 0 and not has_partner => entry.mark
+    else => :single
+  }
+}
+
+// Whether the remark has a mark that wasn't counted, and that would have made its line longer.
+pub fn has_uncounted_mark(entry: Entry) -> Bool {
+  marks_in(entry.remark).any(mark => match entry.mark {
+    :single => true
+    :start(_) => false
+    :finish(_) => mark is :start(_)
+  })
+}
