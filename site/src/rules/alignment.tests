@@ -82,6 +82,14 @@ test "a lost view whose marks follow its remarks lasts from one to the other" {
   expect lengths_of([run]) == [(0, 3000, :sound), (3000, 6000, :unsurveyed), (6000, 10_000, :sound)]
 }
 
+test "a lost view that may only seem to finish leaves the pipe after it unseen too" {
+  lines = each(
+    "0 ST\n20 CU end of pipe flooded\n80 JN\n100 FH",
+    "m,code,Photo\n0,ST\n20,CU,F12\n80,JN\n100,FH",
+  )
+  expect lengths_of([run_from(:first, [lines])]) == [(0, 8000, :unsurveyed), (8000, 10_000, :sound)]
+}
+
 test "the pipe on each side of an unmapped code is unconfirmed" {
   run = run_from(:first, [
     "0 ST", "10 WL", "20 ZZ S", "30 WL", "35 WL", "40 ZZ F", "50 WL", "100 FH",
