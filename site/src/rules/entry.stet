@@ -5,12 +5,14 @@ import ./distance { Distance }
 // A long defect is logged twice. The number tells apart two that overlap, and is 0 if there's none.
 pub type Mark = single | start(number: Int) | finish(number: Int)
 
+// A finish is guessed if it may be something else, such as the "end" of "end of pipe flooded".
 pub data Entry {
   line: Size = 1,
   cable: Distance,
   code: Text,
   clock: ClockPosition? = none,
   mark: Mark = :single,
+  is_finish_guessed: Bool = false,
   remark: Text = "",
 }
 

@@ -90,6 +90,16 @@ pub proof fn a_marked_lost_view_is_never_seen(run: AlignedRun, i: Size, j: Size,
   nothing_logged_is_lost(run, i, j)
 }
 
+// Unless its crew had marked a start, a guess at a lost view's finish never vouches for the pipe
+// that comes next.
+pub proof fn a_guess_never_brings_the_view_back(run: AlignedRun, i: Size, at: Int) {
+  require i + 1 < run.kinds.size and run.kinds[i] == :view_lost
+  require run.log.entries[i].mark is :finish(_) and run.log.entries[i].is_finish_guessed
+  require every k in 0..i { run.kinds[k] != :view_lost or run.log.entries[k].mark is not :start(_) }
+  require min(spot(run, i), spot(run, i + 1)) <= at < max(spot(run, i), spot(run, i + 1))
+  claim not run.looked_at(at)
+}
+
 // A pinned reading is never put anywhere but at its shaft or landmark, from either end.
 pub proof fn a_pin_is_never_missed(aligned: Alignment, run: AlignedRun, pin: Pin) {
   require any other in aligned.runs { identical(other, run) }

@@ -70,3 +70,21 @@ test "a name or a phrase in a remark doesn't change what the other lines say" {
   plain = aligned_with("30 DES {start}\n35 DES wet", finish)
   expect lengths_of(aligned_with("30 DES {start}\n35 DES {remark}", finish)) == lengths_of(plain)
 }
+
+test "a lost view with no start is only finished by what can't be anything else" {
+  word = each("end", "Ends", "finish", "finishes")
+  layout = each(
+    ("", " MARK of pipe flooded"),
+    ("", " MARK section flooded"),
+    ("", " 12-12 MARK, flooded"),
+    ("", ",MARK of pipe flooded"),
+    ("m;code;CD;Remarks", ";;MARK of pipe flooded"),
+    ("m;code;Where", ";MARK"),
+  )
+  doubtful = aligned_with(logged(30, "CU", word, layout), "")
+  expect lengths_of(doubtful) == [(4000, :unsurveyed), (10_000, :sound)]
+  expect list_queries(doubtful)[0].text.contains("stay lost until line 4")
+
+  certain = each("30 CU {word}", "30 CU F1 clear", "30,CU,{word},clear", "m;code;CD\n30;CU;{word}")
+  expect lengths_of(aligned_with(certain, "")) == [(3000, :unsurveyed), (10_000, :sound)]
+}
