@@ -67,7 +67,8 @@ pub fn align_run(tunnel: Tunnel, run: Run, number: Size, codes: CodeBook) -> Ali
   observations = placement.place(logged)
   sweep = Sweep {
     reach: if standing == :trusted { extent(cable_log, placement) } else { Span.point(0) },
-    blind: spans_of(observations, :view_lost) + locate_unseen(cable_log, kinds, placement),
+    blind: spans_of(observations, :view_lost)
+      + locate_unseen(cable_log, kinds, partners, placement),
   }
 
   doubts = spans_of(observations, :unmapped) + locate_doubts(cable_log, kinds, placement)
@@ -110,25 +111,37 @@ pub spec fn AlignedRun.looked_at(self, at: Int) -> Bool {
   if @standing != :trusted or entries.is_empty() { return false }
   @placement.is_between(at, entries[0].cable, entries[entries.size - 1].cable)
     and every seen in @observations { seen.kind != :view_lost or not seen.span.has(at) }
-    and not is_in_blind_spot(at, entries, @kinds, @placement)
+    and not is_in_blind_spot(at, entries, @kinds, @partners, @placement)
 }
 
-spec fn is_in_blind_spot(at: Int, entries: [Entry], kinds: [Kind], placement: Placement) -> Bool {
+spec fn is_in_blind_spot(
+  at: Int,
+  entries: [Entry],
+  kinds: [Kind],
+  partners: [Size?],
+  placement: Placement,
+) -> Bool {
   any i, entry in entries {
     any j, other in entries {
-      blind_spots.is_unwatched(entries, kinds, i, j)
+      blind_spots.is_unwatched(entries, kinds, partners, i, j)
         and placement.is_between(at, entry.cable, other.cable)
     }
   }
 }
 
-fn locate_unseen(cable_log: CableLog, kinds: [Kind], placement: Placement) -> List<Span> {
-  require kinds.size == cable_log.entries.size
+fn locate_unseen(
+  cable_log: CableLog,
+  kinds: [Kind],
+  partners: [Size?],
+  placement: Placement,
+) -> List<Span> {
+  require kinds.size == cable_log.entries.size and partners.size == kinds.size
   claim every at: Int {
-    result.any(span => span.has(at)) == is_in_blind_spot(at, cable_log.entries, kinds, placement)
+    result.any(span => span.has(at))
+      == is_in_blind_spot(at, cable_log.entries, kinds, partners, placement)
   }
 
-  blind_spots.unseen(cable_log, kinds).map(span => placement.locate_span(span))
+  blind_spots.unseen(cable_log, kinds, partners).map(span => placement.locate_span(span))
 }
 
 // The centimetre is beside an unmapped code, or between such a code's start and its finish.

@@ -3,11 +3,13 @@
 // `all` is always a list that meets the claims of `schedule.rows`.
 import ./aligned_run { AlignedRun }
 import ./alignment { Alignment }
+import ./blind_spots
 import ./clock { ClockPosition }
 import ./coverage
 import ./distance { Distance }
 import ./entry { Entry }
 import ./observation
+import ./pairing
 import ./pinning
 import ./placement { placing_keeps_spans_in_order }
 import ./project { Pin }
@@ -95,9 +97,21 @@ pub proof fn a_marked_lost_view_is_never_seen(run: AlignedRun, i: Size, j: Size,
 pub proof fn a_guess_never_brings_the_view_back(run: AlignedRun, i: Size, at: Int) {
   require i + 1 < run.kinds.size and run.kinds[i] == :view_lost
   require run.log.entries[i].mark is :finish(_) and run.log.entries[i].is_finish_guessed
-  require every k in 0..i { run.kinds[k] != :view_lost or run.log.entries[k].mark is not :start(_) }
+  require every k in 0..i {
+    run.kinds[k] != :view_lost or run.log.entries[k].mark is not :start(_)
+  }
+
   require min(spot(run, i), spot(run, i + 1)) <= at < max(spot(run, i), spot(run, i + 1))
   claim not run.looked_at(at)
+
+  // A partner would be a start with the same code, and there's none.
+  entries = run.log.entries
+  if run.partners[i] is some(start) {
+    prove start < i and pairing.can_close(entries[start], entries[i])
+  }
+
+  prove run.partners[i] is none
+  prove blind_spots.is_unwatched(entries, run.kinds, run.partners, i, i + 1)
 }
 
 // A pinned reading is never put anywhere but at its shaft or landmark, from either end.

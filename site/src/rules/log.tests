@@ -157,8 +157,13 @@ test "a second reading goes in the remark" {
 
 test "a start or a finish may be given in words" {
   expect only_entry("5 DE start") == Entry { cable: 500, code: "DE", mark: :start(0) }
-  expect only_entry(each("5 DE end of silt", "5,DE,end of silt"))
-    == Entry { cable: 500, code: "DE", mark: :finish(0), remark: "end of silt" }
+  expect only_entry(each("5 DE end of silt", "5,DE,end of silt")) == Entry {
+    cable: 500,
+    code: "DE",
+    mark: :finish(0),
+    is_finish_guessed: true,
+    remark: "end of silt",
+  }
 }
 
 test "each bad line is reported by its number" {

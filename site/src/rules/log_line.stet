@@ -85,6 +85,7 @@ pub fn read_under_header(line: Str, columns: [Column], separator: csv.Separator)
   if marks.first() is some(mark) {
     if marks.any(other => other != mark) { fail Mistake.two_marks }
     entry.mark = parse_mark(mark) else fail Mistake.bad_mark
+    entry.is_finish_guessed = entry.mark is :finish(_) and not columns.has(:mark)
   }
 
   hours = from + to
@@ -149,7 +150,11 @@ fn read_words(line: Str) -> Entry {
     is_phrase = words.get(next + 1) == "of"
     if entry.mark == :single and not is_phrase and parse_mark(bare(words[next])) is some(mark) {
       entry.mark = mark
+
+      // In "CU end section flooded", the word may just as well begin the remark.
+      is_plain_word = bare(words[next]).lower_ascii() is "end" | "ends" | "finish" | "finishes"
       next += 1
+      entry.is_finish_guessed = is_plain_word and next < words.size
     } else if entry.clock is none and leading_clock(words[next..]) is some((position, count)) {
       entry.clock = position
       next += count
@@ -216,9 +221,10 @@ fn begin_entry(reading: Str, code: Str) -> Entry {
 
 // A remark such as "start of silt" counts as a mark, or the pipe after it would pass as sound.
 fn with_remark(take entry: Entry, remark: Str) -> Entry {
+  if entry.mark != :single { return Entry { ..entry, remark } }
   (first_word, _) = remark.cut(' ')
-  mark = if entry.mark == :single { parse_mark(bare(first_word)) else :single } else { entry.mark }
-  Entry { ..entry, mark, remark }
+  mark = parse_mark(bare(first_word)) else :single
+  Entry { ..entry, mark, is_finish_guessed: mark is :finish(_), remark }
 }
 
 const digits = ascii_set("0123456789")

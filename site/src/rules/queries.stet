@@ -117,6 +117,9 @@ fn about_observation(aligned: AlignedRun, seen: Observation) -> Text? {
   match seen.source {
     :unfinished(start) =>
       "{start.code} on line {start.line} has no finish, so it's taken to the end of the run."
+    :unstarted(finish) if seen.kind == :view_lost and finish.is_finish_guessed =>
+      "{finish.code} on line {finish.line} has no start, and may not be a finish. So it's taken "
+        + "from the beginning of the run, and also to mean that {about_lost_view(aligned, finish)}"
     :unstarted(finish) => "{finish.code} on line {finish.line} has no start, so it's taken from the beginning of the run."
     :single(entry) if seen.kind == :view_lost => about_lost_view(aligned, entry)
     else => none
