@@ -181,6 +181,10 @@ test "an entry whose words are column titles isn't taken for a header" {
   expect only_entry("5,OBS,cable") == Entry { cable: 500, code: "OBS", remark: "cable" }
 }
 
+test "a row whose reading is a spreadsheet's error isn't skipped as a comment" {
+  expect read("m,code\n0,ST\n#REF!,CU\n#N/A,XP\n100,FH").bad_lines.map(bad => bad.line) == [3, 4]
+}
+
 test "a log in feet isn't read as metres" {
   expect read("Distance (ft),Code\n10,CL").bad_lines == [BadLine { line: 1, mistake: :no_reading }]
 }
