@@ -185,6 +185,20 @@ test "a row whose reading is a spreadsheet's error isn't skipped as a comment" {
   expect read("m,code\n0,ST\n#REF!,CU\n#N/A,XP\n100,FH").bad_lines.map(bad => bad.line) == [3, 4]
 }
 
+test "whatever a spreadsheet puts in a row's first cell, the row is read or reported" {
+  cell = each("#REF!", "#N/A", "#VALUE!", "#DIV/0!", "#NAME?", "#NUM!", "#WERT!", "#######")
+  (header, rest) = each(("", "|XP"), ("m|code", "|XP"), ("Photo|m|code", "|20|XP"))
+  separator = each("\t", ",", ";")
+  log = read("{header}\n{cell}{rest}".replace("|", separator))
+  expect log.entries.size + log.bad_lines.size == 1
+  expect log.bad_lines.is_empty() == header.starts_with("Photo")
+}
+
+test "a comment is skipped, even if it looks like a row" {
+  comment = each("#", "#20,CL", "#20 CL", "# #REF!,CL", "#NOTE, wet", "#####", "#####,,", "#STOP!")
+  expect read("{each("", "m,code")}\n{comment}") == CableLog {}
+}
+
 test "a log in feet isn't read as metres" {
   expect read("Distance (ft),Code\n10,CL").bad_lines == [BadLine { line: 1, mistake: :no_reading }]
 }
