@@ -55,11 +55,25 @@ pub fn lines_of(text: Str) -> List<Text> {
   text.replace("\r\n", "\n").replace("\r", "\n").lines().map(line => "{line}")
 }
 
-// A spreadsheet's empty row comes as just its separators.
 fn says_nothing(line: Str) -> Bool {
   claim if result and line.bytes.any(byte => byte.is_digit()) { line.trim().starts_with("#") }
 
-  line.trim().starts_with("#") or line.bytes.all(byte => byte.is_space() or byte is ',' | ';')
+  is_empty_row(line.bytes) or (line.trim().starts_with("#") and not begins_with_error(line.trim()))
+}
+
+// A spreadsheet's empty row comes as just its separators.
+fn is_empty_row(row: [u8]) -> Bool { row.all(byte => byte.is_space() or byte is ',' | ';') }
+
+const separators = ascii_set("\t,;")
+
+// A spreadsheet shows #REF! or the like for a broken formula, and ##### for a column that's too
+// narrow. Such a row isn't a comment, and may be a defect.
+fn begins_with_error(line: Str) -> Bool {
+  end = line.bytes.find_in(separators) else return false
+  cell = line.bytes[..end]
+  is_named = not cell.has(' ') and (cell.ends_with("!") or cell.ends_with("?"))
+  is_too_narrow = cell.size >= 3 and cell.all(byte => byte == '#')
+  (cell == "#N/A" or is_named or is_too_narrow) and not is_empty_row(line.bytes[end..])
 }
 
 fn read_line(line: Str, header: (List<Column>, csv.Separator)?) -> Entry {

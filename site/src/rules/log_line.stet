@@ -6,6 +6,7 @@ import ./entry { Entry, parse_mark }
 
 pub table Mistake | advice: Str {
   no_reading      | "Begin with a cable reading in metres, such as 12.4, or with # for a comment."
+  sheet_error     | "A spreadsheet has left an error here. Put the cable reading in its place."
   no_code         | "Put a code, such as CL, after the reading."
   bad_clock       | "A clock position is an hour from 1 to 12, or two of them, such as 10-2."
   bad_mark        | "Mark the start of a long defect as S1, and its finish as F1."
@@ -214,6 +215,7 @@ fn begin_plain_entry(cells: [Text]) -> Entry {
 }
 
 fn begin_entry(reading: Str, code: Str) -> Entry {
+  if reading.starts_with("#") { fail Mistake.sheet_error }
   cable = distance.parse(reading) else fail Mistake.no_reading
   if code.is_empty() { fail Mistake.no_code }
   Entry { cable, code: code.upper_ascii() }
