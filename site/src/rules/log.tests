@@ -216,3 +216,10 @@ test "a line is never swallowed by the one before it, however that one ends" {
   expect entries.map(entry => (entry.line, entry.cable, entry.remark))
     == [(1, 0, ""), (2, 2000, ""), (3, 3000, ""), (4, 6000, ""), (5, 10_000, "")]
 }
+
+test "a log that's pasted from a word processor keeps its lines and its marks" {
+  entries = read("20 JN 3 wet\u{2028}30 CU S\n40 CL 3\u{a0} S1").entries
+  expect entries.map(entry => (entry.cable, entry.clock, entry.mark)) == [
+    (2000, some(:arc(3, 3)), :single), (3000, none, :start(0)), (4000, some(:arc(3, 3)), :start(1)),
+  ]
+}
