@@ -211,7 +211,7 @@ test "no line that says something is dropped" (lines: List<(Distance, Text)>, no
 }
 
 test "a line is never swallowed by the one before it, however that one ends" {
-  ending = each("\n", "\r\n", "\r")
+  ending = each("\n", "\r\n", "\r", "\u{b}", "\u{c}", "\r\n\u{c}", "\u{85}", "\u{2028}", "\u{2029}")
   entries = read("0 ST\n20 JN{ending}30 CU S{ending}60 CU F\n100 FH").entries
   expect entries.map(entry => (entry.line, entry.cable, entry.remark))
     == [(1, 0, ""), (2, 2000, ""), (3, 3000, ""), (4, 6000, ""), (5, 10_000, "")]
@@ -222,4 +222,13 @@ test "a log that's pasted from a word processor keeps its lines and its marks" {
   expect entries.map(entry => (entry.cable, entry.clock, entry.mark)) == [
     (2000, some(:arc(3, 3)), :single), (3000, none, :start(0)), (4000, some(:arc(3, 3)), :start(1)),
   ]
+}
+
+test "a log reads the same with any kind of space" {
+  text = each(
+    " 8.0  CL 10 to 2 S1 very fine \n \n # wet\n19 m CL 3 F1",
+    "Distance (m), Code ,Clock from,CD\n8.0 , CL , 3 , S1 \n , ,",
+  )
+  space = each("\u{a0}", "\u{2002}", "\u{2007}", "\u{2009}", "\u{202f}", "\u{3000}")
+  expect read(text).bad_lines == [] and read(text.replace(" ", space)) == read(text)
 }
