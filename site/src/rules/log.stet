@@ -1,5 +1,6 @@
 // Reads a log that someone has pasted.
 import csv
+import unicode
 import ./buried_marks { with_pairs_marked }
 import ./entry { Entry }
 import ./log_line { Column, Mistake }
@@ -50,9 +51,21 @@ pub fn read(text: Str) -> CableLog {
   CableLog { entries: with_pairs_marked(log.entries), bad_lines: log.bad_lines }
 }
 
-// Some spreadsheets end a line with a carriage return alone, which `lines` takes for part of it.
+// Spreadsheets and word processors have line breaks and spaces of their own, which `lines` and
+// `words` would take for part of a word.
 pub fn lines_of(text: Str) -> List<Text> {
-  text.replace("\r\n", "\n").replace("\r", "\n").lines().map(line => "{line}")
+  var plain = ""
+  for character in text.replace("\r\n", "\n").replace("\n\u{c}", "\n").chars {
+    if character is '\r' | '\u{b}' | '\u{c}' | '\u{85}' | '\u{2028}' | '\u{2029}' {
+      plain.push('\n')
+    } else if unicode.category(character) == :space_separator {
+      plain.push(' ')
+    } else {
+      plain.push_char(character)
+    }
+  }
+
+  plain.lines().map(line => "{line}")
 }
 
 fn says_nothing(line: Str) -> Bool {

@@ -203,11 +203,26 @@ test "a log in feet isn't read as metres" {
   expect read("Distance (ft),Code\n10,CL").bad_lines == [BadLine { line: 1, mistake: :no_reading }]
 }
 
+// The lines of a text, with plain spaces.
+fn lines_in(text: Str) -> List<Text> {
+  var lines: List<Text> = [""]
+  for character in text.chars {
+    if "\n\r\u{b}\u{c}\u{85}\u{2028}\u{2029}".contains("{character}") {
+      lines.push("")
+    } else {
+      is_space = unicode.category(character) == :space_separator
+      lines[lines.size - 1].push_char(if is_space { ' ' } else { character })
+    }
+  }
+
+  lines
+}
+
 test "no line that says something is dropped" (lines: List<(Distance, Text)>, noise: Text) {
   text = lines.map(((cable, rest)) => "{metres(cable)}{rest}\n").join("") + noise
   log = read(text)
   expect log.entries.size + log.bad_lines.size
-    == text.replace("\r", "\n").lines().count(line => not says_nothing(line))
+    == lines_in(text).count(line => not says_nothing(line))
 }
 
 test "a line is never swallowed by the one before it, however that one ends" {

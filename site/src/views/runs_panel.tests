@@ -84,6 +84,13 @@ test "a file whose lines end in carriage returns is read, and marked, line by li
   expect tab.has_text(css(".mistakes"), "Line 3: Begin with a cable reading")
 }
 
+test "a word processor's spaces and line breaks don't upset the marking of bad lines" {
+  tab = open_with([])
+  tab.click("Paste a log")
+  tab.type("Log", "0 ST\nfog\u{a0}\u{a0}é\u{2028}rain all day\né")
+  expect tab.texts(css(".mistakes b")) == ["Line 2:", "Line 3:", "Line 4:"]
+}
+
 test "what a deleted run saw is no longer sound" {
   tab = open_with([run_from(:first, ["0 ST", "40 SA"]), run_from(:last, ["0 ST", "25 SA"])])
   tab.click("Runs and pins")
