@@ -1,4 +1,4 @@
-import test_tabs { css }
+import test_tabs { css, open_tab }
 import ../page_helpers { cells, open_with, totals }
 import ../rules/fixtures { coding_sheet, run_from }
 
@@ -99,4 +99,19 @@ test "what a deleted run saw is no longer sound" {
   expect totals(tab) == ["0", "40.00 m", "0.00 m", "0.00 m", "60.00 m"]
   tab.click("Delete run")
   expect tab.has_text(css("main"), "Nobody has surveyed this tunnel yet.")
+}
+
+test "dating a run doesn't put back the log that another tab has just corrected" {
+  tab = open_with([run_from(:first, ["0 ST", "40 SA"])])
+  other = open_tab("/")
+  for either in [tab, other] {
+    either.click("Runs and pins")
+    either.click("Edit run")
+  }
+
+  other.type("Log", "0 ST\n20 XP\n40 SA")
+  other.click("Save run")
+  tab.type("Date, if known", "2026-11-03")
+  tab.click("Save run")
+  expect cells(other, ".lines", 3) == ["ST", "XP", "SA"]
 }
