@@ -1,7 +1,7 @@
 import page
 import ../rules/distance { metres }
 import ../rules/project { Landmark, Tunnel }
-import ./parts { FormFooter }
+import ./parts { Follow, FormFooter }
 
 // Edits a landmark, or makes one if `existing` is none. The caller may turn it down too, by setting
 // `problem`.
@@ -27,6 +27,10 @@ pub view LandmarkForm(
     }
   }
 
+  if existing is some(landmark) {
+    <Follow saved={landmark.name} field={edit @name}/>
+    <Follow saved={metres(landmark.at)} field={edit @typed_distance}/>
+  }
   <form on.submit={save()}>
     <div class="fields">
       <label>"Landmark's name" <input value={edit @name}/></label>

@@ -62,7 +62,7 @@ pub view LandmarksPanel(tunnel: Tunnel) {
   if @is_adding or @editing is not none {
     <LandmarkDialog
       tunnel={tunnel}
-      existing={@editing}
+      existing={@editing.map(opened => latest_of(opened, tunnel))}
       on.close={(@is_adding, @editing) = (false, none)}
     />
   }
@@ -89,6 +89,11 @@ view LandmarkDialog(tunnel: Tunnel, existing: Landmark?, on.close) {
       />
     </div>
   </dialog.Dialog>
+}
+
+// Another tab may have changed the landmark. If it's been deleted, saving brings it back.
+fn latest_of(landmark: Landmark, tunnel: Tunnel) -> Landmark {
+  tunnel.landmarks.first_where(it => it.id == landmark.id) else landmark
 }
 
 fn pins_text(tunnel: Tunnel, landmark: Landmark) -> Text {

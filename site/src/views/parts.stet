@@ -15,3 +15,16 @@ pub view FormFooter(problem: Text?, accept: Str, on.cancel) {
     <button type="button" on.click={on.cancel()}>"Cancel"</button>
   </footer>
 }
+
+// Keeps a form's field up to date until someone changes it. Otherwise saving the form would undo
+// whatever another tab had saved since it opened.
+pub view Follow<T: Equal + Copy + Owned>(saved: T, edit field: T) {
+  var previous = saved
+
+  task follow {
+    restart on saved
+
+    if @field == @previous { @field = saved }
+    @previous = saved
+  }
+}

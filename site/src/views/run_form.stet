@@ -8,7 +8,7 @@ import ../rules/project { End, Percent, Run, Tunnel, usual_slip_limit }
 import ../workspace
 import ./entry_rows { entry_rows }
 import ./log_field { LogField, Mistakes, Preview }
-import ./parts { FormFooter }
+import ./parts { Follow, FormFooter }
 
 // Edits a run, or adds one if `existing` is none. `on.save` gets its id.
 pub view RunForm(tunnel: Tunnel, existing: read Run?, on.save: Text, on.cancel) {
@@ -72,6 +72,13 @@ pub view RunForm(tunnel: Tunnel, existing: read Run?, on.save: Text, on.cancel) 
     }
   }
 
+  if existing is some(run) {
+    <Follow saved={run.crew} field={edit @crew}/>
+    <Follow saved={run.date} field={edit @date}/>
+    <Follow saved={some(run.from)} field={edit @from}/>
+    <Follow saved={run.slip_limit} field={edit @slip_limit}/>
+    <Follow saved={run.log} field={edit @text}/>
+  }
   <dialog.AlertDialog class="roomy" aria-label="Run" on.close={ask_to_cancel()}>
     <form on.submit={save()}>
       <h2>

@@ -3,7 +3,7 @@ import widgets/dialog
 import ../rules/distance { metres }
 import ../rules/project { Tunnel, TunnelLength }
 import ../workspace
-import ./parts { FormFooter }
+import ./parts { Follow, FormFooter }
 
 // Edits a tunnel, or adds one if `existing` is none.
 pub view TunnelForm(existing: read Tunnel?, on.close) {
@@ -34,6 +34,12 @@ pub view TunnelForm(existing: read Tunnel?, on.close) {
     on.close()
   }
 
+  if existing is some(tunnel) {
+    <Follow saved={tunnel.name} field={edit @name}/>
+    <Follow saved={tunnel.first_shaft} field={edit @first_shaft}/>
+    <Follow saved={tunnel.last_shaft} field={edit @last_shaft}/>
+    <Follow saved={metres(tunnel.length)} field={edit @typed_length}/>
+  }
   <dialog.AlertDialog aria-label="Tunnel" on.close={on.close()}>
     <form on.submit={save()}>
       <h2>
