@@ -31,9 +31,31 @@ spec fn CableLog.has_line(self, number: Int) -> Bool {
 pub fn read(text: Str) -> CableLog {
   claim result.accounts_for(text)
 
+  log = read_each_line(text)
+  spec unpaired = log
+  paired = CableLog { entries: with_pairs_marked(log.entries), bad_lines: log.bad_lines }
+
+  // Pairing changes only marks, so each line is still there.
+  prove every number: Int {
+    if unpaired.has_line(number) { paired.has_line(number) }
+  }
+
+  paired
+}
+
+fn read_each_line(text: Str) -> CableLog {
+  claim result.accounts_for(text)
+
   var log = CableLog {}
   var header: (List<Column>, csv.Separator)? = none
-  for i, line in lines_of(text) {
+  lines = lines_of(text)
+  for i, line in lines {
+    invariant every done in 0..i {
+      says_nothing(lines[done])
+        or log_line.read_header(lines[done]) is not none
+        or log.has_line(done + 1)
+    }
+
     if says_nothing(line) { continue }
     if log_line.read_header(line) is some(columns) {
       header = (columns, csv.guess_separator(line))
@@ -48,7 +70,7 @@ pub fn read(text: Str) -> CableLog {
     log.add(Entry { ..entry, line: i + 1 })
   }
 
-  CableLog { entries: with_pairs_marked(log.entries), bad_lines: log.bad_lines }
+  log
 }
 
 // Spreadsheets and word processors have line breaks and spaces of their own, which `lines` and
