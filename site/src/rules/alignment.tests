@@ -1,7 +1,7 @@
 import ./codes { Kind }
 import ./coverage { Condition }
 import ./fixtures { Trip, run_from, tunnel_after, tunnel_with }
-import ./project { End, Pin, Run }
+import ./project { End, Landmark, Pin, Run }
 
 fn lengths_of(runs: [Run]) -> List<(Int, Int, Condition)> {
   align(tunnel_with(runs), CodeBook()).lengths.map(it => (it.span.from, it.span.to, it.condition))
@@ -120,6 +120,29 @@ test "a run may overshoot by its slip, or by any amount once the far shaft is pi
     run_from(:first, ["0 ST", "102 MH", "150 FH"], [at_shaft]),
   )
   expect lengths_of([run]) == [(0, 10_000, :sound)]
+}
+
+test "a lost view beyond the far shaft leaves no survey, until that shaft is pinned" {
+  lines = ["0 ST", "101 CU S", "109 CU F", "110 MH"]
+  expect lengths_of([run_from(:first, lines)]) == [(0, 10_000, :unsurveyed)]
+  expect lengths_of([run_from(:first, lines, [Pin { cable: 11_000, anchor: :shaft(:last) }])])
+    == [(0, 9182, :sound), (9182, 9909, :unsurveyed), (9909, 10_000, :sound)]
+}
+
+test "an abandonment beyond the far shaft leaves no survey, until a pin brings it inside" {
+  lines = ["0 ST", "55 JN", "105 SA"]
+  expect lengths_of([run_from(each(End.first, End.last), lines)]) == [(0, 10_000, :unsurveyed)]
+
+  var tunnel = tunnel_with([run_from(:first, lines, [Pin { cable: 5500, anchor: :landmark("x") }])])
+  tunnel.save_landmark(Landmark { id: "x", name: "Drain", at: 4950 })
+  expect align(tunnel, CodeBook()).lengths.map(it => (it.span.to, it.condition))
+    == [(9950, :sound), (10_000, :unsurveyed)]
+}
+
+test "an overshoot with no gap beyond the far shaft still counts" {
+  last = each("103 MH", "103 FH", "100 SA", "103 FH\n103 MH", "100 CU S\n100 CU F\n103 MH")
+  expect lengths_of([run_from(:first, ["0 ST", "50 CL 3", last])])
+    == [(0, 5000, :sound), (5000, 10_000, :sound)]
 }
 
 test "the pipe between two sightings of one defect isn't sound" {

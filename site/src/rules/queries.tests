@@ -68,3 +68,12 @@ test "a run that isn't trusted says why" {
     .starts_with("its log is longer than slip can explain")
   expect queries_for(["0 ST", "fog"])[0].starts_with("line 2 can't be read.")
 }
+
+test "a gap beyond the far shaft is queried until the run is pinned" {
+  lines = ["0 ST", "101 CU S", "109 CU F", "110 MH"]
+  expect queries_for(lines) == [
+    "it has an abandonment, a lost view or another gap beyond A. Pin it to that shaft, or to a landmark if the camera didn't get there. None of this run counts as surveyed until that's settled.",
+    "it ends 10.00 m beyond A. Those lines are put at the shaft.",
+  ]
+  expect queries_for(lines, [Pin { cable: 11_000, anchor: :shaft(:first) }]) == []
+}
