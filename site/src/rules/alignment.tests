@@ -186,8 +186,10 @@ fn metres_watched(events: [(Step, Event)]) -> List<Int> {
     }
   }
 
-  // The tunnel is 100 m long, and a tenth more could be slip.
-  if at > 110 { [] } else { watched }
+  // The tunnel is 100 m long. A tenth more could be slip, if the camera was looking all the while.
+  ends_blind = events.last() is some((_, :abandon | :splash | :go_under))
+  has_gap_beyond = ends_blind or watched.count(metre => metre >= 100) < at - 100
+  if at > 110 or (at > 100 and has_gap_beyond) { [] } else { watched }
 }
 
 // Whether the line before this metre of cable, or the line after it, has an unmapped code.
@@ -209,9 +211,11 @@ fn condition_of(lengths: [(Int, Int, Condition)], metre: Int) -> Condition {
 }
 
 test "a metre is surveyed just when a plain model has the camera looking" (
-  events: List<(Step, Event)>,
+  drawn: List<(Step, Event)>,
   from: End,
 ) {
+  // A clear 90 m puts the drawn events round the far shaft.
+  events = List<(Step, Event)>.filled(each(0, 10), (9, :junction)) + drawn
   var text = "", at = 0
   for (step, event) in events {
     at += step

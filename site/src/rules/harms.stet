@@ -114,6 +114,29 @@ pub proof fn a_guess_never_brings_the_view_back(run: AlignedRun, i: Size, at: In
   prove blind_spots.is_unwatched(entries, run.kinds, run.partners, i, i + 1)
 }
 
+// The log says that the camera gave up at entry `i`, or wasn't looking between it and entry `j`.
+spec fn is_gap(run: AlignedRun, i: Int, j: Int) -> Bool {
+  entries = run.log.entries
+  (run.kinds[i] is :abandoned | :view_lost and lasts_to(run, i, j))
+    or (blind_spots.is_unwatched(entries, run.kinds, run.partners, i, j)
+      and entries[i].cable != entries[j].cable)
+}
+
+// Unless a run's far end is pinned, a gap beyond that shaft never leaves it vouching for any pipe.
+pub proof fn an_overshoot_never_hides_a_gap(
+  aligned: Alignment,
+  run: AlignedRun,
+  i: Size,
+  j: Size,
+  at: Int,
+) {
+  require any other in aligned.runs { identical(other, run) }
+  require every pin in run.run.pins { pin.anchor != :shaft(run.run.from.opposite) }
+  require i < run.kinds.size and j < run.kinds.size and is_gap(run, i, j)
+  require run.placement.scale.offset_at(run.log.entries[max(i, j)].cable) > aligned.tunnel.length
+  claim not run.looked_at(at)
+}
+
 // A pinned reading is never put anywhere but at its shaft or landmark, from either end.
 pub proof fn a_pin_is_never_missed(aligned: Alignment, run: AlignedRun, pin: Pin) {
   require any other in aligned.runs { identical(other, run) }
