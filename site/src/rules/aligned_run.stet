@@ -8,13 +8,13 @@ import ./log { CableLog }
 import ./observation { Observation }
 import ./pairing
 import ./pinning { Leg }
-import ./placement { Placement }
+import ./placement { Placement, what_follows_is_beyond_too }
 import ./project { Run, Tunnel }
 import ./scale { Fix, Scale }
 
 // A run that isn't trusted still reports its defects, but can't vouch for any length. Otherwise one
 // wrong pin could stretch ten metres of survey over fifty metres of tunnel.
-pub type Standing = trusted | unreadable | pins_cross | overstretched(Leg) | too_long
+pub type Standing = trusted | unreadable | pins_cross | overstretched(Leg) | too_long | hides_gap
 
 // `kinds` and `partners` have the meaning and the other end of each of the log's entries. `logged`
 // has the observations as they were before they were placed.
@@ -55,7 +55,6 @@ pub fn align_run(tunnel: Tunnel, run: Run, number: Size, codes: CodeBook) -> Ali
   entries = cable_log.entries
   kinds = entries.map(entry => codes.kind_of(run.crew, entry.code))
   pinned = pinning.scale_of(tunnel, run)
-  standing = judge(tunnel, run, cable_log, pinned)
   placement = Placement {
     scale: pinned else Scale.unstretched(),
     tunnel_length: tunnel.length,
@@ -65,6 +64,8 @@ pub fn align_run(tunnel: Tunnel, run: Run, number: Size, codes: CodeBook) -> Ali
   partners = pairing.partners(entries)
   logged = observation.join(cable_log, kinds, partners)
   observations = placement.place(logged)
+  has_gap_beyond = has_gap_beyond_shaft(cable_log, kinds, partners, observations, placement)
+  standing = judge(tunnel, run, cable_log, pinned, has_gap_beyond)
   sweep = Sweep {
     reach: if standing == :trusted { extent(cable_log, placement) } else { Span.point(0) },
     blind: spans_of(observations, :view_lost)
@@ -96,12 +97,25 @@ pub spec fn AlignedRun.is_coded_by(self, codes: CodeBook) -> Bool {
 pub spec fn AlignedRun.is_placed_in(self, tunnel: Tunnel) -> Bool {
   scale = @placement.scale
   if @placement.tunnel_length != tunnel.length { return false }
+  has_gap_beyond = is_any_gap_beyond(@log.entries, @kinds, @partners, @observations, @placement)
   if pinning.pins_cross(tunnel, @run) {
     scale.fixes == [Fix { cable: 0, offset: 0 }] and @standing != :trusted
   } else {
     pinning.are_fixes_of(scale.fixes, tunnel, @run)
-      and (@standing == :trusted) == is_trustworthy(tunnel, @run, @log, scale)
+      and (@standing == :trusted) == is_trustworthy(tunnel, @run, @log, scale, has_gap_beyond)
   }
+}
+
+// Only a pin at the far shaft lets a run be trusted with a gap beyond it.
+pub proof fn a_gap_beyond_needs_a_pin(run: AlignedRun, tunnel: Tunnel) {
+  require run.is_placed_in(tunnel) and run.standing == :trusted
+  require is_any_gap_beyond(
+    run.log.entries, run.kinds, run.partners, run.observations, run.placement,
+  )
+  claim any pin in run.run.pins { pin.anchor == :shaft(run.run.from.opposite) }
+
+  unfold is_trustworthy(tunnel, run.run, run.log, run.placement.scale, true)
+  unfold pinning.are_fixes_of(run.placement.scale.fixes, tunnel, run.run)
 }
 
 // The run is trusted, and this centimetre is between its first and last readings. The survey had
@@ -144,6 +158,43 @@ fn locate_unseen(
   blind_spots.unseen(cable_log, kinds, partners).map(span => placement.locate_span(span))
 }
 
+// An abandonment or a lost view reaches beyond the far shaft, or some other unwatched cable does.
+pub spec fn is_any_gap_beyond(
+  entries: [Entry],
+  kinds: [Kind],
+  partners: [Size?],
+  observations: [Observation],
+  placement: Placement,
+) -> Bool {
+  opaque
+  (any seen in observations {
+    seen.kind is :abandoned | :view_lost and placement.is_beyond(seen.cable.to)
+  })
+    or any i, entry in entries {
+      any j, other in entries {
+        blind_spots.is_unwatched(entries, kinds, partners, i, j)
+          and entry.cable != other.cable
+          and placement.is_beyond(max(entry.cable, other.cable))
+      }
+    }
+}
+
+fn has_gap_beyond_shaft(
+  cable_log: CableLog,
+  kinds: [Kind],
+  partners: [Size?],
+  observations: [Observation],
+  placement: Placement,
+) -> Bool {
+  require kinds.size == cable_log.entries.size and partners.size == kinds.size
+  claim result == is_any_gap_beyond(cable_log.entries, kinds, partners, observations, placement)
+
+  proof what_follows_is_beyond_too(placement)
+  observations.any(
+    seen => seen.kind is :abandoned | :view_lost and placement.is_beyond(seen.cable.to)
+  ) or blind_spots.unseen(cable_log, kinds, partners).any(span => placement.is_beyond(span.to))
+}
+
 // The centimetre is beside an unmapped code, or between such a code's start and its finish.
 pub spec fn AlignedRun.is_unsure_of(self, at: Int) -> Bool {
   opaque
@@ -180,9 +231,15 @@ pub fn extent(cable_log: CableLog, placement: Placement) -> Span {
 
 pub fn AlignedRun.title(self) -> Text { "Run {@number}" }
 
-fn judge(tunnel: Tunnel, run: Run, cable_log: CableLog, pinned: Scale?) -> Standing {
+fn judge(
+  tunnel: Tunnel,
+  run: Run,
+  cable_log: CableLog,
+  pinned: Scale?,
+  has_gap_beyond: Bool,
+) -> Standing {
   claim (result == :trusted)
-    == (pinned is some(scale) and is_trustworthy(tunnel, run, cable_log, scale))
+    == (pinned is some(scale) and is_trustworthy(tunnel, run, cable_log, scale, has_gap_beyond))
 
   if not cable_log.bad_lines.is_empty() { return :unreadable }
   fitted = pinned else return :pins_cross
@@ -193,18 +250,28 @@ fn judge(tunnel: Tunnel, run: Run, cable_log: CableLog, pinned: Scale?) -> Stand
   // A camera can go on past the far shaft, but without a pin there a mistyped reading is likelier.
   if fitted.fixes.any(fix => fix.offset == tunnel.length) { return :trusted }
   overrun = fitted.offset_at(cable_log.entries.last()?.cable else 0) - tunnel.length
-  if pinning.could_be_slip(overrun, tunnel.length, run.slip_limit) { :trusted } else { :too_long }
+  if not pinning.could_be_slip(overrun, tunnel.length, run.slip_limit) { return :too_long }
+
+  // If it is slip, a gap out there is really inside the tunnel, and only a pin can say where.
+  if has_gap_beyond { :hides_gap } else { :trusted }
 }
 
 // Every line was read, and slip can explain both the stretch between each two neighbouring fixes
-// and any overshoot of a far shaft that isn't pinned.
-spec fn is_trustworthy(tunnel: Tunnel, run: Run, cable_log: CableLog, scale: Scale) -> Bool {
+// and any overshoot of a far shaft that isn't pinned. Such an overshoot has no gap in it.
+spec fn is_trustworthy(
+  tunnel: Tunnel,
+  run: Run,
+  cable_log: CableLog,
+  scale: Scale,
+  has_gap_beyond: Bool,
+) -> Bool {
   opaque
   fixes = scale.fixes
   overshoot = scale.offset_at(cable_log.entries.last()?.cable else 0) - tunnel.length
   is_far_shaft_pinned = any fix in fixes { fix.offset == tunnel.length }
   cable_log.bad_lines.is_empty()
     and (is_far_shaft_pinned or overshoot <= most_slip(tunnel.length, run.slip_limit))
+    and (is_far_shaft_pinned or not has_gap_beyond)
     and every i in 1..fixes.size {
       paid_out = fixes[i].cable - fixes[i - 1].cable
       travelled = fixes[i].offset - fixes[i - 1].offset

@@ -17,6 +17,7 @@ pub fn unseen(cable_log: CableLog, kinds: [Kind], partners: [Size?]) -> List<Spa
     }
   }
 
+  claim every span in result { span.from < span.to }
   claim every span in result {
     any i, entry in entries {
       any j, other in entries {

@@ -41,6 +41,7 @@ pub proof fn nothing_logged_is_lost(run: AlignedRun, i: Size, j: Size) {
     seen.kind == run.kinds[i]
       and seen.span.reaches(spot(run, i))
       and seen.span.reaches(spot(run, j))
+      and seen.cable.reaches(run.log.entries[max(i, j)].cable)
   }
 
   // A finish that has a start is in that start's observation.
@@ -135,6 +136,21 @@ pub proof fn an_overshoot_never_hides_a_gap(
   require i < run.kinds.size and j < run.kinds.size and is_gap(run, i, j)
   require run.placement.scale.offset_at(run.log.entries[max(i, j)].cable) > aligned.tunnel.length
   claim not run.looked_at(at)
+
+  entries = run.log.entries
+  placement.what_follows_is_beyond_too(run.placement)
+  if run.kinds[i] is :abandoned | :view_lost and lasts_to(run, i, j) {
+    nothing_logged_is_lost(run, i, j)
+  }
+
+  prove run.is_placed_in(aligned.tunnel)
+  unfold aligned_run.is_any_gap_beyond(
+    entries, run.kinds, run.partners, run.observations, run.placement,
+  )
+  prove aligned_run.is_any_gap_beyond(
+    entries, run.kinds, run.partners, run.observations, run.placement,
+  )
+  if run.standing == :trusted { aligned_run.a_gap_beyond_needs_a_pin(run, aligned.tunnel) }
 }
 
 // A pinned reading is never put anywhere but at its shaft or landmark, from either end.

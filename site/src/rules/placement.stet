@@ -10,6 +10,27 @@ pub fn Placement.offset_at(self, cable: Distance) -> Distance {
   @scale.offset_at(cable).clamp(0, @tunnel_length)
 }
 
+// Whether a reading would fall past the shaft that its run was heading for.
+pub fn Placement.is_beyond(self, cable: Distance) -> Bool {
+  @scale.offset_at(cable) > @tunnel_length
+}
+
+pub proof fn what_follows_is_beyond_too(placement: Placement) {
+  claim every earlier: Distance {
+    every later: Distance {
+      if earlier <= later and placement.is_beyond(earlier) { placement.is_beyond(later) }
+    }
+  }
+
+  prove every earlier: Distance {
+    every later: Distance {
+      if earlier <= later and placement.is_beyond(earlier) { placement.is_beyond(later) }
+    }
+  } by {
+    if earlier <= later { stretching_keeps_order(placement.scale, earlier, later) }
+  }
+}
+
 pub fn Placement.locate(self, cable: Distance) -> Distance {
   spec stretched = @scale.offset_at(cable)
   claim result <= @tunnel_length

@@ -38,7 +38,7 @@ fn about_codes(aligned: AlignedRun) -> Text? {
 
 fn about_run(tunnel: Tunnel, aligned: AlignedRun) -> List<Text> {
   general = [
-    about_standing(aligned),
+    about_standing(tunnel, aligned),
     about_start(tunnel, aligned),
     about_end(tunnel, aligned),
     about_remarks(aligned),
@@ -48,12 +48,14 @@ fn about_run(tunnel: Tunnel, aligned: AlignedRun) -> List<Text> {
     + aligned.observations.filter_map(seen => about_observation(aligned, seen))
 }
 
-fn about_standing(aligned: AlignedRun) -> Text? {
+fn about_standing(tunnel: Tunnel, aligned: AlignedRun) -> Text? {
   reason: Text = match aligned.standing {
     :trusted => return none
     :unreadable => "line {aligned.log.bad_lines[0].line} can't be read"
     :pins_cross => "its pins are out of order, and are being ignored"
     :too_long => "its log is longer than slip can explain, and no line is pinned to the far shaft"
+    :hides_gap => "it has an abandonment, a lost view or another gap beyond {tunnel.shaft(aligned.run.from.opposite).name}. "
+      + "Pin it to that shaft, or to a landmark if the camera didn't get there"
     :overstretched(leg) => "its pins stretch {leg.cable.text()} of cable by {leg.stretch_text()}, and its limit is {aligned.run.slip_limit}%"
   }
 
