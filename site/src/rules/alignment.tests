@@ -90,6 +90,13 @@ test "a lost view that may only seem to finish leaves the pipe after it unseen t
   expect lengths_of([run_from(:first, [lines])]) == [(0, 8000, :unsurveyed), (8000, 10_000, :sound)]
 }
 
+test "a row that begins with a photo's number is read" {
+  run = run_from(:first, ["Photo,Distance,Code", ",0,ST", "#2,20,CU", "#3,40,CL", ",100,FH"])
+  expect lengths_of([run]) == [(0, 2000, :sound), (2000, 4000, :unsurveyed), (4000, 10_000, :sound)]
+  found = align(tunnel_with([run]), CodeBook()).findings
+  expect found.filter(it => it.seen.kind == :crack).map(it => it.seen.span.from) == [4000]
+}
+
 test "the pipe on each side of an unmapped code is unconfirmed" {
   run = run_from(:first, [
     "0 ST", "10 WL", "20 ZZ S", "30 WL", "35 WL", "40 ZZ F", "50 WL", "100 FH",

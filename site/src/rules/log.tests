@@ -194,6 +194,11 @@ test "whatever a spreadsheet puts in a row's first cell, the row is read or repo
   expect log.bad_lines.is_empty() == header.starts_with("Photo")
 }
 
+test "with no header, a row that begins with a photo's number is refused" {
+  expect read("#2,20,CU\n# 20 CL")
+    == CableLog { bad_lines: [BadLine { line: 1, mistake: :no_reading }] }
+}
+
 test "a comment is skipped, even if it looks like a row" {
   comment = each("#", "#20,CL", "#20 CL", "# #REF!,CL", "#NOTE, wet", "#####", "#####,,", "#STOP!")
   expect read("{each("", "m,code")}\n{comment}") == CableLog {}
