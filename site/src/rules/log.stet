@@ -28,6 +28,19 @@ spec fn CableLog.has_line(self, number: Int) -> Bool {
   (any entry in @entries { entry.line == number }) or any bad in @bad_lines { bad.line == number }
 }
 
+// Whatever else counts as a comment, a row that begins with a number such as #2 doesn't.
+pub proof fn a_numbered_row_is_never_skipped(log: CableLog, text: Str, i: Size) {
+  require log.accounts_for(text) and i < lines_of(text).size
+
+  spec line = lines_of(text)[i]
+
+  require line.trim().size >= 2 and line.trim()[0] == '#' and line.trim()[1].is_digit()
+
+  claim log_line.read_header(line) is not none or log.has_line(i + 1)
+
+  unfold log.accounts_for(text)
+}
+
 pub fn read(text: Str) -> CableLog {
   claim result.accounts_for(text)
 

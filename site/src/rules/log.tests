@@ -199,6 +199,14 @@ test "with no header, a row that begins with a photo's number is refused" {
     == CableLog { bad_lines: [BadLine { line: 1, mistake: :no_reading }] }
 }
 
+test "whatever number follows a #, the row is read or reported" (number: u16) {
+  cell = "{each("", " ")}#{number}{each("", "a", " left", "!")}"
+  (header, rest) = each(("", ""), ("", "|XP"), ("m|code", "|XP"), ("Photo|m|code", "|20|XP"))
+  log = read("{header}\n{cell}{rest}".replace("|", each("\t", ",", ";")))
+  expect log.entries.size + log.bad_lines.size == 1
+  expect log.bad_lines.is_empty() == header.starts_with("Photo")
+}
+
 test "a comment is skipped, even if it looks like a row" {
   comment = each("#", "#20,CL", "#20 CL", "# #REF!,CL", "#NOTE, wet", "#####", "#####,,", "#STOP!")
   expect read("{each("", "m,code")}\n{comment}") == CableLog {}
