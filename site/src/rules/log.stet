@@ -106,7 +106,12 @@ pub fn lines_of(text: Str) -> List<Text> {
 fn says_nothing(line: Str) -> Bool {
   claim if result and line.bytes.any(byte => byte.is_digit()) { line.trim().starts_with("#") }
 
-  is_empty_row(line.bytes) or (line.trim().starts_with("#") and not begins_with_error(line.trim()))
+  is_empty_row(line.bytes) or is_comment(line.trim())
+}
+
+// A row may begin with a photo's number, such as #2.
+fn is_comment(line: Str) -> Bool {
+  line.starts_with("#") and line.bytes.get(1) is not some('0'..='9') and not begins_with_error(line)
 }
 
 // A spreadsheet's empty row comes as just its separators.

@@ -208,7 +208,8 @@ test "whatever number follows a #, the row is read or reported" (number: u16) {
 }
 
 test "a comment is skipped, even if it looks like a row" {
-  comment = each("#", "#20,CL", "#20 CL", "# #REF!,CL", "#NOTE, wet", "#####", "#####,,", "#STOP!")
+  comment =
+    each("#", "# 20,CL", "# 20 CL", "# #REF!,CL", "#NOTE, wet", "#####", "#####,,", "#STOP!")
   expect read("{each("", "m,code")}\n{comment}") == CableLog {}
 }
 

@@ -5,7 +5,7 @@ import ./distance
 import ./entry { Entry, parse_mark }
 
 pub table Mistake | advice: Str {
-  no_reading      | "Begin with a cable reading in metres, such as 12.4, or with # for a comment."
+  no_reading      | "Begin with a cable reading in metres, such as 12.4, or with # and a space for a comment."
   sheet_error     | "A spreadsheet has left an error here. Put the cable reading in its place."
   no_code         | "Put a code, such as CL, after the reading."
   bad_clock       | "A clock position is an hour from 1 to 12, or two of them, such as 10-2."
@@ -215,7 +215,8 @@ fn begin_plain_entry(cells: [Text]) -> Entry {
 }
 
 fn begin_entry(reading: Str, code: Str) -> Entry {
-  if reading.starts_with("#") { fail Mistake.sheet_error }
+  is_numbered = reading.bytes.get(1) is some('0'..='9')
+  if reading.starts_with("#") and not is_numbered { fail Mistake.sheet_error }
   cable = distance.parse(reading) else fail Mistake.no_reading
   if code.is_empty() { fail Mistake.no_code }
   Entry { cable, code: code.upper_ascii() }
