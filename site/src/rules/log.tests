@@ -155,6 +155,26 @@ test "a second reading goes in the remark" {
     == Entry { cable: 2000, code: "DE", mark: :start(0), remark: "start of silt, 60" }
 }
 
+test "a row with two distances or two codes is refused, and says what to do" {
+  log = read(
+    each(
+      "Distance,To (m),Code\n20,45,DES",
+      "Distance,To (m),Code\n20,45.3333,DES",
+      "Counter,Distance,Code\n22,20,CL",
+      "Distance,Code,Code\n20,JN,CL",
+    )
+  )
+  expect log.entries == [] and log.bad_lines.map(bad => bad.line) == [2]
+  advice = log.bad_lines[0].mistake.advice
+  expect advice.contains("Retitle a column")
+    and advice.contains("A long defect takes a start line and a finish line.")
+}
+
+test "an end distance that's empty or the same leaves a defect at one spot" {
+  entry = only_entry("Distance,To (m),Code\n20,{each("", "20", "20.0 m", "20.0000", "n/a")},DES")
+  expect (entry.cable, entry.code, entry.mark) == (2000, "DES", :single)
+}
+
 test "a start or a finish may be given in words" {
   expect only_entry("5 DE start") == Entry { cable: 500, code: "DE", mark: :start(0) }
   expect only_entry(each("5 DE end of silt", "5,DE,end of silt")) == Entry {

@@ -66,6 +66,15 @@ test "a log with a bad line isn't saved, and Escape asks before it's thrown away
   expect tab.count(css("dialog")) == 0 and totals(tab)[1] == "40.00 m"
 }
 
+test "a saved log with an end distance counts as no survey, and its form says how to mend it" {
+  tab = open_with([run_from(:first, ["Distance,To (m),Code", "0,,ST", "20,45,DES", "100,,FH"])])
+  expect totals(tab) == ["0", "0.00 m", "0.00 m", "0.00 m", "100.00 m"]
+  expect tab.has_text(css(".queries"), "line 3 can't be read.")
+  tab.click("Open run")
+  tab.click("Edit run")
+  expect tab.has_text(css(".mistakes"), "Line 3: This row has two distances or two codes.")
+}
+
 test "a log can come from a file, and replaces the one that's being edited" {
   tab = open_with([run_from(:first, ["0 ST", "40 SA"])])
   tab.click("Runs and pins")
