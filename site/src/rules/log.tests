@@ -155,6 +155,44 @@ test "a second reading goes in the remark" {
     == Entry { cable: 2000, code: "DE", mark: :start(0), remark: "start of silt, 60" }
 }
 
+table Rival | title: Str  | is_code: Bool {
+  distance  | "Distance"  | false
+  counter   | "Counter"   | false
+  metres    | "Cable (m)" | false
+  end       | "To (m)"    | false
+  tight_end | "TO(M)"     | false
+  code      | "Code"      | true
+  defect    | "Defect"    | true
+}
+
+// The first three say the same as 20,CL.
+table Saying | distance: Str | code: Str {
+  nothing    | ""            | ""
+  same       | "20"          | "CL"
+  respelled  | "20.00"       | "cl"
+  less       | "19.99"       | "JN"
+  more       | "45"          | "ZZ"
+}
+
+data Rivals { before: List<(Rival, Saying)>, after: List<(Rival, Saying)> }
+  where before.size <= 2 and after.size <= 2
+
+test "whatever its columns, a row is read just when its distances agree and its codes do" (
+  rivals: Rivals,
+) {
+  columns =
+    rivals.before + [(Rival.distance, Saying.same), (Rival.code, Saying.same)] + rivals.after
+  titles = columns.map(it => "{it.0.title}")
+  cells =
+    columns.map(((rival, saying)) => "{if rival.is_code { saying.code } else { saying.distance }}")
+  log = read("{titles.join(",")}\n{cells.join(",")}")
+  if columns.any(it => it.1 is :less | :more) {
+    expect log.entries == [] and log.bad_lines.size == 1
+  } else {
+    expect log.entries.map(entry => (entry.cable, entry.code)) == [(2000, "CL")]
+  }
+}
+
 test "a row with two distances or two codes is refused, and says what to do" {
   log = read(
     each(
