@@ -68,7 +68,7 @@ test "a cell under At or To that can't be part of the position goes in the remar
 
 test "columns of metres aren't taken for hours" {
   expect clock_and_remark("m,code,At (m),To\n5,CL,5,7") == ("", "At (m): 5, To: 7")
-  expect clock_and_remark("m,code,Clock,To (m)\n5,CL,5,7") == ("5", "To (m): 7")
+  expect clock_and_remark("m,code,Clock,To (m)\n5,CL,3,5") == ("3", "To (m): 5")
 }
 
 table Title | text: Str {
@@ -124,7 +124,7 @@ table Filling | prefix: Str {
 
 data Sheet { columns: List<(Heading, Filling)> } where columns.size <= 4
 
-test "whatever its columns, a row is read with no cell lost unless its mark is in doubt" (
+test "whatever its columns, a row is read with no cell lost unless two of its cells are rivals" (
   sheet: Sheet,
 ) {
   // Each cell has a number of its own, by which it's found again.
@@ -137,8 +137,9 @@ test "whatever its columns, a row is read with no cell lost unless its mark is i
   titled = sheet.columns.filter(it => it.0 == :mark)
   untitled = sheet.columns.count(it => it.0 == :unknown and it.1 is :start | :finish)
   is_clear = if titled.is_empty() { untitled <= 1 } else { titled is [(_, :start | :finish)] }
+  has_rival = sheet.columns.any(it => it is (:code, _) | (:distance, :number))
   log = read("{titles}\n{row}")
-  expect log.bad_lines.is_empty() == is_clear
+  expect log.bad_lines.is_empty() == (is_clear and not has_rival)
   for entry in log.entries {
     kept = "{entry.mark.text()} {entry.remark}"
     for i in 0..sheet.columns.size { expect kept.contains("{i + 21}") }
@@ -150,9 +151,9 @@ test "a row with two marks is refused, since either could be the real one" {
   expect log.entries == [] and log.bad_lines.map(bad => bad.line) == [2]
 }
 
-test "a second reading goes in the remark" {
-  expect only_entry("Distance,Code,Distance,Remarks\n20,DE,60,start of silt")
-    == Entry { cable: 2000, code: "DE", mark: :start(0), remark: "start of silt, 60" }
+test "a cell under a second title for the reading goes in the remark, if it's no distance" {
+  expect only_entry("Distance,Code,Counter,Remarks\n20,DE,0:12:30,start of silt")
+    == Entry { cable: 2000, code: "DE", mark: :start(0), remark: "start of silt, 0:12:30" }
 }
 
 table Rival | title: Str  | is_code: Bool {

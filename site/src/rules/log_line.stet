@@ -11,6 +11,7 @@ pub table Mistake | advice: Str {
   bad_clock       | "A clock position is an hour from 1 to 12, or two of them, such as 10-2."
   bad_mark        | "Mark the start of a long defect as S1, and its finish as F1."
   two_marks       | "Two cells could be the start or finish mark. Title just one column CD."
+  two_values      | "This row has two distances or two codes. Retitle a column. A long defect takes a start line and a finish line."
   bad_quotes      | "A quotation mark opens here and isn't closed."
   goes_back       | "This reading is less than the one before it. Check both for a slip."
 }
@@ -18,6 +19,7 @@ pub table Mistake | advice: Str {
 // Crews put other things under a title such as At, so a `maybe` column's cell can be a remark.
 pub type Column =
   | cable
+  | cable_end(title: Text)
   | code
   | clock
   | clock_end
@@ -50,6 +52,7 @@ pub fn read_header(line: Str) -> List<Column>? {
     columns.push(match name {
       "at" | "at/from" | "clock position" => :maybe_clock(title)
       "to" if follows_clock => :maybe_clock_end(title)
+      "to (m)" | "to(m)" => :cable_end(title)
       else => column_titled(name.replace("(m)", "").trim()) else Column.other(title)
     })
   }
@@ -74,7 +77,7 @@ pub fn read_under_header(line: Str, columns: [Column], separator: csv.Separator)
         to.push(cell)
       :mark => marks.push(cell)
       :remark => remarks.push(cell)
-      :other(title) | :maybe_clock(title) | :maybe_clock_end(title) => {
+      :other(title) | :cable_end(title) | :maybe_clock(title) | :maybe_clock_end(title) => {
         is_mark = not columns.has(:mark) and parse_mark(cell) is not none
         if is_mark { marks.push(cell) } else { remarks.push("{title}: {cell}") }
       }
@@ -83,6 +86,10 @@ pub fn read_under_header(line: Str, columns: [Column], separator: csv.Separator)
 
   [reading, ..] = readings else fail Mistake.no_reading
   var entry = begin_entry(reading, code)
+  for i, cell in cells {
+    if contradicts(entry, columns.get(i) else Column.remark, cell) { fail Mistake.two_values }
+  }
+
   if marks.first() is some(mark) {
     if marks.any(other => other != mark) { fail Mistake.two_marks }
     entry.mark = parse_mark(mark) else fail Mistake.bad_mark
@@ -93,6 +100,20 @@ pub fn read_under_header(line: Str, columns: [Column], separator: csv.Separator)
   if not hours.is_empty() { entry.clock = join_hours(hours) else fail Mistake.bad_clock }
   remarks.extend(readings[1..])
   with_remark(entry, remarks.join(", "))
+}
+
+// Whether a cell gives the entry another distance or another code.
+fn contradicts(entry: Entry, column: Column, cell: Str) -> Bool {
+  match column {
+    :code => not cell.is_empty() and cell.upper_ascii() != entry.code
+    :cable | :cable_end(_) => {
+      if distance.parse(cell) is some(cable) { return cable != entry.cable }
+
+      // A formula's result can have more decimals than a reading may.
+      cell.to_float() is some(metres) and (metres * 100.0 - F64(entry.cable)).abs() > 0.5
+    }
+    else => false
+  }
 }
 
 fn cells_under(column: Column, cells: [Text], columns: [Column]) -> List<Text> {
