@@ -90,6 +90,21 @@ test "a lost view that may only seem to finish leaves the pipe after it unseen t
   expect lengths_of([run_from(:first, [lines])]) == [(0, 8000, :unsurveyed), (8000, 10_000, :sound)]
 }
 
+test "a guessed finish closes its start, but the view stays lost as far as the next sighting" {
+  lines = each(
+    "0 ST\n10 CU S\n20 CU end of pipe flooded\n60 JN\n100 FH",
+    "m,code,Grade,Remarks\n0,ST\n10,CU,3,start of flood\n20,CU,3,end of pipe flooded\n60,JN\n100,FH",
+    "m,code,CD,Photo\n0,ST\n10,CU,S1\n20,CU,,F1\n60,JN\n100,FH",
+  )
+  expect lengths_of([run_from(:first, [lines])])
+    == [(0, 1000, :sound), (1000, 6000, :unsurveyed), (6000, 10_000, :sound)]
+}
+
+test "a sure finish brings the view back at once" {
+  run = run_from(:first, ["0 ST", "10 CU S", "20 CU F clear again", "60 JN", "100 FH"])
+  expect lengths_of([run]) == [(0, 1000, :sound), (1000, 2000, :unsurveyed), (2000, 10_000, :sound)]
+}
+
 test "a row that begins with a photo's number is read" {
   run = run_from(:first, ["Photo,Distance,Code", ",0,ST", "#2,20,CU", "#3,40,CL", ",100,FH"])
   expect lengths_of([run]) == [(0, 2000, :sound), (2000, 4000, :unsurveyed), (4000, 10_000, :sound)]

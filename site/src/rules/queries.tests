@@ -44,6 +44,13 @@ test "a lost view's query says how far it was taken, in the log and in the tunne
     ]
 }
 
+test "a guessed finish has the query of a lost view with no mark, and a sure one has none" {
+  expect queries_for(["0 ST", "10 CU S", "20 CU end of pipe flooded", "60 JN", "100 FH"]) == [
+    "the view is lost on line 3, and is taken to stay lost until line 4, at 60.00 m of cable. In the tunnel, that's 40.00 to 80.00 m.",
+  ]
+  expect queries_for(["0 ST", "10 CU S", "20 CU F clear again", "60 JN", "100 FH"]) == []
+}
+
 test "a mark that's left in a remark is queried, if it could have made sound pipe unsound" {
   lines = [
     "0 MH by S4",
