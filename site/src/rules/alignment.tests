@@ -181,6 +181,7 @@ table Event | line: Str {
   splash    | "CU"
   go_under  | "CU S"
   come_up   | "CU F"
+  say_end   | "CU end of pipe flooded"
 }
 
 type Step = Int where 1 <= it <= 9
@@ -195,7 +196,7 @@ fn metres_watched(events: [(Step, Event)]) -> List<Int> {
     }
 
     at += step
-    if event is not :note | :unmapped { is_splashed = event == :splash }
+    if event is not :note | :unmapped { is_splashed = event is :splash | :say_end }
     match event {
       :start => {
         if not has_started { watched.clear() }
@@ -203,7 +204,7 @@ fn metres_watched(events: [(Step, Event)]) -> List<Int> {
       }
       :abandon => is_stopped = true
       :go_under => depth += 1
-      :come_up => if depth == 0 { watched.clear() } else { depth -= 1 }
+      :come_up | :say_end => if depth == 0 { watched.clear() } else { depth -= 1 }
       :note | :unmapped | :junction | :splash => {}
     }
   }
@@ -232,12 +233,7 @@ fn condition_of(lengths: [(Int, Int, Condition)], metre: Int) -> Condition {
   condition
 }
 
-test "a metre is surveyed just when a plain model has the camera looking" (
-  drawn: List<(Step, Event)>,
-  from: End,
-) {
-  // A clear 90 m puts the drawn events round the far shaft.
-  events = List<(Step, Event)>.filled(each(0, 10), (9, :junction)) + drawn
+fn compare_with_model(events: [(Step, Event)], from: End) {
   var text = "", at = 0
   for (step, event) in events {
     at += step
@@ -250,6 +246,23 @@ test "a metre is surveyed just when a plain model has the camera looking" (
     if_watched: Condition = if is_beside_unmapped(events, cable) { :unconfirmed } else { :sound }
     expect condition_of(lengths, metre) == if watched.has(cable) { if_watched } else { :unsurveyed }
   }
+}
+
+// A clear 90 m puts the events that follow round the far shaft.
+const long_lead: List<(Step, Event)> = List.filled(10, (9, :junction))
+
+test "a metre is surveyed just when a plain model has the camera looking" (
+  events: List<(Step, Event)>,
+  from: End,
+) {
+  compare_with_model(each([], long_lead) + events, from)
+}
+
+// A long log is mostly gaps, which hide a mistake about any one of them.
+test "every three events in a row agree with the plain model" {
+  var events: List<(Step, Event)> = each([(5, Event.start)], long_lead)
+  for _ in 0..3 { events.push((4, Event.all[each(0..Event.all.size)])) }
+  compare_with_model(events + [(4, :junction), (2, :junction)], :first)
 }
 
 test "a line of any kind ends a lost view only at a greater reading, and a note never does" {

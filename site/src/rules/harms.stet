@@ -9,7 +9,6 @@ import ./coverage
 import ./distance { Distance }
 import ./entry { Entry }
 import ./observation
-import ./pairing
 import ./pinning
 import ./placement { placing_keeps_spans_in_order }
 import ./project { Pin }
@@ -93,26 +92,17 @@ pub proof fn a_marked_lost_view_is_never_seen(run: AlignedRun, i: Size, j: Size,
   nothing_logged_is_lost(run, i, j)
 }
 
-// Unless its crew had marked a start, a guess at a lost view's finish never vouches for the pipe
-// that comes next.
-pub proof fn a_guess_never_brings_the_view_back(run: AlignedRun, i: Size, at: Int) {
-  require i + 1 < run.kinds.size and run.kinds[i] == :view_lost
-  require run.log.entries[i].mark is :finish(_) and run.log.entries[i].is_finish_guessed
-  require every k in 0..i {
-    run.kinds[k] != :view_lost or run.log.entries[k].mark is not :start(_)
-  }
-
-  require min(spot(run, i), spot(run, i + 1)) <= at < max(spot(run, i), spot(run, i + 1))
+// A guess at a lost view's finish never vouches for the pipe as far as the next reading, whether or
+// not it closes a start.
+pub proof fn a_guess_never_brings_the_view_back(run: AlignedRun, i: Size, j: Size, at: Int) {
+  spec entries = run.log.entries
+  require i < j < run.kinds.size and run.kinds[i] == :view_lost
+  require entries[i].mark is :finish(_) and entries[i].is_finish_guessed
+  require blind_spots.are_neighbours(entries, entries[i].cable, entries[j].cable)
+  require min(spot(run, i), spot(run, j)) <= at < max(spot(run, i), spot(run, j))
   claim not run.looked_at(at)
 
-  // A partner would be a start with the same code, and there's none.
-  entries = run.log.entries
-  if run.partners[i] is some(start) {
-    prove start < i and pairing.can_close(entries[start], entries[i])
-  }
-
-  prove run.partners[i] is none
-  prove blind_spots.is_unwatched(entries, run.kinds, run.partners, i, i + 1)
+  prove blind_spots.is_unwatched(entries, run.kinds, run.partners, i, j)
 }
 
 // The log says that the camera gave up at entry `i`, or wasn't looking between it and entry `j`.
