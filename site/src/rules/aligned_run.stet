@@ -64,12 +64,12 @@ pub fn align_run(tunnel: Tunnel, run: Run, number: Size, codes: CodeBook) -> Ali
   partners = pairing.partners(entries)
   logged = observation.join(cable_log, kinds, partners)
   observations = placement.place(logged)
-  has_gap_beyond = has_gap_beyond_shaft(cable_log, kinds, partners, observations, placement)
+  has_gap_beyond = has_gap_beyond_shaft(cable_log, kinds, observations, placement)
   standing = judge(tunnel, run, cable_log, pinned, has_gap_beyond)
   sweep = Sweep {
     reach: if standing == :trusted { extent(cable_log, placement) } else { Span.point(0) },
     blind: spans_of(observations, :view_lost)
-      + locate_unseen(cable_log, kinds, partners, placement),
+      + locate_unseen(cable_log, kinds, placement),
   }
 
   doubts = spans_of(observations, :unmapped) + locate_doubts(cable_log, kinds, placement)
@@ -97,7 +97,7 @@ pub spec fn AlignedRun.is_coded_by(self, codes: CodeBook) -> Bool {
 pub spec fn AlignedRun.is_placed_in(self, tunnel: Tunnel) -> Bool {
   scale = @placement.scale
   if @placement.tunnel_length != tunnel.length { return false }
-  has_gap_beyond = is_any_gap_beyond(@log.entries, @kinds, @partners, @observations, @placement)
+  has_gap_beyond = is_any_gap_beyond(@log.entries, @kinds, @observations, @placement)
   if pinning.pins_cross(tunnel, @run) {
     scale.fixes == [Fix { cable: 0, offset: 0 }] and @standing != :trusted
   } else {
@@ -110,7 +110,7 @@ pub spec fn AlignedRun.is_placed_in(self, tunnel: Tunnel) -> Bool {
 pub proof fn a_gap_beyond_needs_a_pin(run: AlignedRun, tunnel: Tunnel) {
   require run.is_placed_in(tunnel) and run.standing == :trusted
   require is_any_gap_beyond(
-    run.log.entries, run.kinds, run.partners, run.observations, run.placement,
+    run.log.entries, run.kinds, run.observations, run.placement,
   )
   claim any pin in run.run.pins { pin.anchor == :shaft(run.run.from.opposite) }
 
@@ -125,19 +125,18 @@ pub spec fn AlignedRun.looked_at(self, at: Int) -> Bool {
   if @standing != :trusted or entries.is_empty() { return false }
   @placement.is_between(at, entries[0].cable, entries[entries.size - 1].cable)
     and every seen in @observations { seen.kind != :view_lost or not seen.span.has(at) }
-    and not is_in_blind_spot(at, entries, @kinds, @partners, @placement)
+    and not is_in_blind_spot(at, entries, @kinds, @placement)
 }
 
 spec fn is_in_blind_spot(
   at: Int,
   entries: [Entry],
   kinds: [Kind],
-  partners: [Size?],
   placement: Placement,
 ) -> Bool {
   any i, entry in entries {
     any j, other in entries {
-      blind_spots.is_unwatched(entries, kinds, partners, i, j)
+      blind_spots.is_unwatched(entries, kinds, i, j)
         and placement.is_between(at, entry.cable, other.cable)
     }
   }
@@ -146,23 +145,21 @@ spec fn is_in_blind_spot(
 fn locate_unseen(
   cable_log: CableLog,
   kinds: [Kind],
-  partners: [Size?],
   placement: Placement,
 ) -> List<Span> {
-  require kinds.size == cable_log.entries.size and partners.size == kinds.size
+  require kinds.size == cable_log.entries.size
   claim every at: Int {
     result.any(span => span.has(at))
-      == is_in_blind_spot(at, cable_log.entries, kinds, partners, placement)
+      == is_in_blind_spot(at, cable_log.entries, kinds, placement)
   }
 
-  blind_spots.unseen(cable_log, kinds, partners).map(span => placement.locate_span(span))
+  blind_spots.unseen(cable_log, kinds).map(span => placement.locate_span(span))
 }
 
 // An abandonment or a lost view reaches beyond the far shaft, or some other unwatched cable does.
 pub spec fn is_any_gap_beyond(
   entries: [Entry],
   kinds: [Kind],
-  partners: [Size?],
   observations: [Observation],
   placement: Placement,
 ) -> Bool {
@@ -172,7 +169,7 @@ pub spec fn is_any_gap_beyond(
   })
     or any i, entry in entries {
       any j, other in entries {
-        blind_spots.is_unwatched(entries, kinds, partners, i, j)
+        blind_spots.is_unwatched(entries, kinds, i, j)
           and entry.cable != other.cable
           and placement.is_beyond(max(entry.cable, other.cable))
       }
@@ -182,17 +179,16 @@ pub spec fn is_any_gap_beyond(
 fn has_gap_beyond_shaft(
   cable_log: CableLog,
   kinds: [Kind],
-  partners: [Size?],
   observations: [Observation],
   placement: Placement,
 ) -> Bool {
-  require kinds.size == cable_log.entries.size and partners.size == kinds.size
-  claim result == is_any_gap_beyond(cable_log.entries, kinds, partners, observations, placement)
+  require kinds.size == cable_log.entries.size
+  claim result == is_any_gap_beyond(cable_log.entries, kinds, observations, placement)
 
   proof what_follows_is_beyond_too(placement)
   observations.any(
     seen => seen.kind is :abandoned | :view_lost and placement.is_beyond(seen.cable.to)
-  ) or blind_spots.unseen(cable_log, kinds, partners).any(span => placement.is_beyond(span.to))
+  ) or blind_spots.unseen(cable_log, kinds).any(span => placement.is_beyond(span.to))
 }
 
 // The centimetre is beside an unmapped code, or between such a code's start and its finish.

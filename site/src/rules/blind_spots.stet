@@ -6,12 +6,12 @@ import ./log { CableLog }
 
 // Where the camera wasn't looking. A lost view that has a start and a finish isn't among these,
 // since it's an observation with its own length.
-pub fn unseen(cable_log: CableLog, kinds: [Kind], partners: [Size?]) -> List<Span> {
+pub fn unseen(cable_log: CableLog, kinds: [Kind]) -> List<Span> {
   spec entries = cable_log.entries
-  require kinds.size == cable_log.entries.size and partners.size == kinds.size
+  require kinds.size == cable_log.entries.size
   claim every i, entry in entries {
     every j, other in entries {
-      if is_unwatched(entries, kinds, partners, i, j) and entry.cable != other.cable {
+      if is_unwatched(entries, kinds, i, j) and entry.cable != other.cable {
         any span in result { span.reaches(entry.cable) and span.reaches(other.cable) }
       }
     }
@@ -21,7 +21,7 @@ pub fn unseen(cable_log: CableLog, kinds: [Kind], partners: [Size?]) -> List<Spa
   claim every span in result {
     any i, entry in entries {
       any j, other in entries {
-        is_unwatched(entries, kinds, partners, i, j)
+        is_unwatched(entries, kinds, i, j)
           and span == Span.between(entry.cable, other.cable)
       }
     }
@@ -29,7 +29,7 @@ pub fn unseen(cable_log: CableLog, kinds: [Kind], partners: [Size?]) -> List<Spa
 
   var spans = List<Span>()
   for i, entry in cable_log.entries {
-    other_end = cable_log.entries[unwatched_until(cable_log, kinds, partners, i)].cable
+    other_end = cable_log.entries[unwatched_until(cable_log, kinds, i)].cable
     if other_end != entry.cable { spans.push(Span.between(entry.cable, other_end)) }
   }
 
@@ -37,19 +37,19 @@ pub fn unseen(cable_log: CableLog, kinds: [Kind], partners: [Size?]) -> List<Spa
 }
 
 // The entry at the other end of the gap that entry `i` implies, or `i` if it implies none.
-fn unwatched_until(cable_log: CableLog, kinds: [Kind], partners: [Size?], i: Size) -> Size {
+fn unwatched_until(cable_log: CableLog, kinds: [Kind], i: Size) -> Size {
   spec entries = cable_log.entries
-  require kinds.size == cable_log.entries.size and partners.size == kinds.size and i < kinds.size
-  claim result < entries.size and (result == i or is_unwatched(entries, kinds, partners, i, result))
+  require kinds.size == cable_log.entries.size and i < kinds.size
+  claim result < entries.size and (result == i or is_unwatched(entries, kinds, i, result))
   claim every j, other in entries {
-    if is_unwatched(entries, kinds, partners, i, j) {
+    if is_unwatched(entries, kinds, i, j) {
       Span.between(entries[i].cable, entries[result].cable).reaches(other.cable)
     }
   }
 
   entry = cable_log.entries[i]
   match kinds[i] {
-    :view_lost if entry.mark == :single or (entry.is_finish_guessed and partners[i] is none) =>
+    :view_lost if entry.mark == :single or (entry.mark is :finish(_) and entry.is_finish_guessed) =>
       view_lost_until(cable_log.entries, kinds, entry.cable)
     :survey_end | :abandoned => restart_after(kinds, i)
     :survey_start => if kinds[..i].has(:survey_start) { i - 1 } else { 0 }
@@ -73,14 +73,13 @@ pub fn view_lost_until(entries: [Entry], kinds: [Kind], lost_at: Distance) -> Si
 pub spec fn is_unwatched(
   entries: [Entry],
   kinds: [Kind],
-  partners: [Size?],
   i: Int,
   j: Int,
 ) -> Bool {
   if j < i {
     is_yet_to_start(kinds, j, i)
   } else {
-    is_still_stopped(kinds, i, j) or is_still_lost(entries, kinds, partners, i, j)
+    is_still_stopped(kinds, i, j) or is_still_lost(entries, kinds, i, j)
   }
 }
 
@@ -96,18 +95,17 @@ spec fn is_still_stopped(kinds: [Kind], stop: Int, later: Int) -> Bool {
   kinds[stop] is :survey_end | :abandoned and every i in stop..later { kinds[i] != :survey_start }
 }
 
-// The entry at `lost` is a lost view with no mark, or with a guessed finish that has no start. The
+// The entry at `lost` is a lost view with no mark, or with a finish that's only a guess. The
 // readings between it and the entry at `later` have only notes and unmapped codes.
 spec fn is_still_lost(
   entries: [Entry],
   kinds: [Kind],
-  partners: [Size?],
   lost: Int,
   later: Int,
 ) -> Bool {
-  is_lone_guess = entries[lost].is_finish_guessed and partners[lost] is none
+  is_guess = entries[lost].mark is :finish(_) and entries[lost].is_finish_guessed
   kinds[lost] == :view_lost
-    and (entries[lost].mark == :single or is_lone_guess)
+    and (entries[lost].mark == :single or is_guess)
     and every i, entry in entries {
       if entries[lost].cable < entry.cable < entries[later].cable { kinds[i] is :note | :unmapped }
     }

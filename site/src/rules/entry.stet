@@ -5,7 +5,8 @@ import ./distance { Distance }
 // A long defect is logged twice. The number tells apart two that overlap, and is 0 if there's none.
 pub type Mark = single | start(number: Int) | finish(number: Int)
 
-// A finish is guessed if it may be something else, such as the "end" of "end of pipe flooded".
+// A finish is guessed if it may be something else, such as the "end" of "end of pipe flooded". That
+// flag only matters if the line's mark is a finish.
 pub data Entry {
   line: Size = 1,
   cable: Distance,

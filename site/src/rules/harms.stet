@@ -102,14 +102,14 @@ pub proof fn a_guess_never_brings_the_view_back(run: AlignedRun, i: Size, j: Siz
   require min(spot(run, i), spot(run, j)) <= at < max(spot(run, i), spot(run, j))
   claim not run.looked_at(at)
 
-  prove blind_spots.is_unwatched(entries, run.kinds, run.partners, i, j)
+  prove blind_spots.is_unwatched(entries, run.kinds, i, j)
 }
 
 // The log says that the camera gave up at entry `i`, or wasn't looking between it and entry `j`.
 spec fn is_gap(run: AlignedRun, i: Int, j: Int) -> Bool {
   entries = run.log.entries
   (run.kinds[i] is :abandoned | :view_lost and lasts_to(run, i, j))
-    or (blind_spots.is_unwatched(entries, run.kinds, run.partners, i, j)
+    or (blind_spots.is_unwatched(entries, run.kinds, i, j)
       and entries[i].cable != entries[j].cable)
 }
 
@@ -135,10 +135,10 @@ pub proof fn an_overshoot_never_hides_a_gap(
 
   prove run.is_placed_in(aligned.tunnel)
   unfold aligned_run.is_any_gap_beyond(
-    entries, run.kinds, run.partners, run.observations, run.placement,
+    entries, run.kinds, run.observations, run.placement,
   )
   prove aligned_run.is_any_gap_beyond(
-    entries, run.kinds, run.partners, run.observations, run.placement,
+    entries, run.kinds, run.observations, run.placement,
   )
   if run.standing == :trusted { aligned_run.a_gap_beyond_needs_a_pin(run, aligned.tunnel) }
 }

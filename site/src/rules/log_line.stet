@@ -2,7 +2,7 @@
 import csv
 import ./clock { ClockPosition }
 import ./distance
-import ./entry { Entry, parse_mark }
+import ./entry { Entry, Mark, parse_mark }
 
 pub table Mistake | advice: Str {
   no_reading      | "Begin with a cable reading in metres, such as 12.4, or with # and a space for a comment."
@@ -99,7 +99,7 @@ pub fn read_under_header(line: Str, columns: [Column], separator: csv.Separator)
   hours = from + to
   if not hours.is_empty() { entry.clock = join_hours(hours) else fail Mistake.bad_clock }
   remarks.extend(readings[1..])
-  with_remark(entry, remarks.join(", "))
+  with_remark(entry, remarks.join(", "), cells)
 }
 
 // Whether a cell gives the entry another distance or another code.
@@ -155,7 +155,7 @@ pub fn read_plain(line: Str) -> Entry {
     next += 1
   }
 
-  with_remark(entry, remarks.join(", "))
+  with_remark(entry, remarks.join(", "), cells)
 }
 
 // The arc that these cells begin with, since a coding sheet has a box for each of its hours.
@@ -244,12 +244,16 @@ fn begin_entry(reading: Str, code: Str) -> Entry {
 }
 
 // A remark such as "start of silt" counts as a mark, or the pipe after it would pass as sound.
-fn with_remark(take entry: Entry, remark: Str) -> Entry {
+fn with_remark(take entry: Entry, remark: Str, cells: [Text] = []) -> Entry {
   if entry.mark != :single { return Entry { ..entry, remark } }
-  (first_word, _) = remark.cut(' ')
-  mark = parse_mark(bare(first_word)) else :single
-  Entry { ..entry, mark, is_finish_guessed: mark is :finish(_), remark }
+  mark = leading_mark(remark)
+
+  // A finish that begins a later cell needs a partner to count at all, and is no surer for that.
+  is_finish_guessed = mark is :finish(_) or cells.any(cell => leading_mark(cell) is :finish(_))
+  Entry { ..entry, mark, is_finish_guessed, remark }
 }
+
+fn leading_mark(text: Str) -> Mark { parse_mark(bare(text.cut(' ').0)) else :single }
 
 const digits = ascii_set("0123456789")
 const reading_bytes = ascii_set("0123456789. m\"")

@@ -123,6 +123,8 @@ fn about_observation(aligned: AlignedRun, seen: Observation) -> Text? {
       "{finish.code} on line {finish.line} has no start, and may not be a finish. So it's taken "
         + "from the beginning of the run, and also to mean that {about_lost_view(aligned, finish)}"
     :unstarted(finish) => "{finish.code} on line {finish.line} has no start, so it's taken from the beginning of the run."
+    :joined(_, finish) if seen.kind == :view_lost and finish.is_finish_guessed =>
+      about_lost_view(aligned, finish)
     :single(entry) if seen.kind == :view_lost => about_lost_view(aligned, entry)
     else => none
   }
