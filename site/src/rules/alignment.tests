@@ -105,6 +105,20 @@ test "a sure finish brings the view back at once" {
   expect lengths_of([run]) == [(0, 1000, :sound), (1000, 2000, :unsurveyed), (2000, 10_000, :sound)]
 }
 
+test "a mark that's left over on a lost view reaches that end of the log" {
+  expect lengths_of([run_from(:first, ["0 ST", "30 CUW flooded S1", "50 JN", "100 FH"])])
+    == [(0, 3000, :sound), (3000, 10_000, :unsurveyed)]
+  expect lengths_of([run_from(:first, ["0 ST", "30 CUW flooded F1", "50 JN", "100 FH"])])
+    == [(0, 5000, :unsurveyed), (5000, 10_000, :sound)]
+  expect lengths_of([run_from(:first, ["0 ST", "10 CU S1", "30 CU F1 S2", "50 JN", "100 FH"])])
+    == [(0, 1000, :sound), (1000, 10_000, :unsurveyed)]
+}
+
+test "a mark that's left over on a defect doesn't make it long" {
+  expect lengths_of([run_from(:first, ["0 ST", "40 CL by shaft S4", "100 MH S4"])])
+    == [(0, 4000, :sound), (4000, 10_000, :sound)]
+}
+
 test "a row that begins with a photo's number is read" {
   run = run_from(:first, ["Photo,Distance,Code", ",0,ST", "#2,20,CU", "#3,40,CL", ",100,FH"])
   expect lengths_of([run]) == [(0, 2000, :sound), (2000, 4000, :unsurveyed), (4000, 10_000, :sound)]

@@ -65,6 +65,17 @@ test "a mark that's left in a remark is queried, if it could have made sound pip
   ]
 }
 
+test "a mark that's left over on a lost view says how far it was taken" {
+  expect queries_for(["0 ST", "30 CUW flooded S1", "50 JN", "100 FH"]) == [
+    "the remark in line 2 may have a start mark, so the view is taken to stay lost until the end of the log. If it is one, give it a line where it comes straight after the code. If not, reword it.",
+    "the view is lost on line 2, and is taken to stay lost until the end of the log, at 100.00 m of cable. In the tunnel, that's 0.00 to 70.00 m.",
+  ]
+  expect queries_for(["0 ST", "30 CUW flooded F1", "50 JN", "100 FH"]) == [
+    "the remark in line 2 may have a finish mark, so the view is taken to be lost from the beginning of the log. If it is one, give it a line where it comes straight after the code. If not, reword it.",
+    "the view is lost on line 2, and is taken to stay lost until line 3, at 50.00 m of cable. In the tunnel, that's 50.00 to 70.00 m.",
+  ]
+}
+
 test "a run that isn't trusted says why" {
   (bend, gully) =
     (Pin { cable: 2000, anchor: :landmark("bend") }, Pin { cable: 0, anchor: :landmark("gully") })
