@@ -186,16 +186,19 @@ test "the pipe between two sightings of one defect isn't sound" {
   expect lengths_of(runs) == [(0, 3970, :sound), (3970, 4000, :defective), (4000, 10_000, :sound)]
 }
 
-table Event | line: Str {
-  note      | "WL"
-  unmapped  | "ZZ"
-  junction  | "JN"
-  start     | "ST"
-  abandon   | "SA"
-  splash    | "CU"
-  go_under  | "CU S"
-  come_up   | "CU F"
-  say_end   | "CU end of pipe flooded"
+table Event      | line: Str {
+  note           | "WL"
+  unmapped       | "ZZ"
+  junction       | "JN"
+  start          | "ST"
+  abandon        | "SA"
+  splash         | "CU"
+  go_under       | "CU S"
+  come_up        | "CU F"
+  say_end        | "CU end of pipe flooded"
+  stray_start    | "CU flooded S7"
+  stray_finish   | "CU flooded F8"
+  go_under_again | "CU F S9"
 }
 
 type Step = Int where 1 <= it <= 9
@@ -203,14 +206,16 @@ type Step = Int where 1 <= it <= 9
 // Follows a camera along its log, and returns the metres in which it was looking.
 fn metres_watched(events: [(Step, Event)]) -> List<Int> {
   var watched = List<Int>(), at = 0, depth = 0
-  var is_stopped = false, has_started = false, is_splashed = false
+  var is_stopped = false, has_started = false, is_splashed = false, is_lost_for_good = false
   for (step, event) in events {
-    if at > 0 and not is_stopped and not is_splashed and depth == 0 and event != :start {
+    is_lost = is_splashed or depth > 0 or is_lost_for_good
+    if at > 0 and not is_stopped and not is_lost and event != :start {
       for metre in at..at + step { watched.push(metre) }
     }
 
     at += step
-    if event is not :note | :unmapped { is_splashed = event is :splash | :say_end }
+    if event is not :note | :unmapped { is_splashed = event is :splash | :say_end | :stray_finish }
+    if event is :stray_start | :go_under_again { is_lost_for_good = true }
     match event {
       :start => {
         if not has_started { watched.clear() }
@@ -218,13 +223,14 @@ fn metres_watched(events: [(Step, Event)]) -> List<Int> {
       }
       :abandon => is_stopped = true
       :go_under => depth += 1
-      :come_up | :say_end => if depth == 0 { watched.clear() } else { depth -= 1 }
-      :note | :unmapped | :junction | :splash => {}
+      :come_up | :say_end | :go_under_again => if depth == 0 { watched.clear() } else { depth -= 1 }
+      :stray_finish => watched.clear()
+      :note | :unmapped | :junction | :splash | :stray_start => {}
     }
   }
 
   // The tunnel is 100 m long. A tenth more could be slip, if the camera was looking all the while.
-  ends_blind = events.last() is some((_, :abandon | :splash | :go_under))
+  ends_blind = events.last() is some((_, :abandon | :splash | :go_under | :stray_start))
   has_gap_beyond = ends_blind or watched.count(metre => metre >= 100) < at - 100
   if at > 110 or (at > 100 and has_gap_beyond) { [] } else { watched }
 }

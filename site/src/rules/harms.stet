@@ -4,6 +4,7 @@
 import ./aligned_run { AlignedRun }
 import ./alignment { Alignment }
 import ./blind_spots
+import ./buried_marks { marks_in }
 import ./clock { ClockPosition }
 import ./coverage
 import ./distance { Distance }
@@ -100,6 +101,30 @@ pub proof fn a_guess_never_brings_the_view_back(run: AlignedRun, i: Size, j: Siz
   require entries[i].mark is :finish(_) and entries[i].is_finish_guessed
   require blind_spots.are_neighbours(entries, entries[i].cable, entries[j].cable)
   require min(spot(run, i), spot(run, j)) <= at < max(spot(run, i), spot(run, j))
+  claim not run.looked_at(at)
+
+  prove blind_spots.is_unwatched(entries, run.kinds, i, j)
+}
+
+// A run vouches for nothing after a start that's left in a lost view's remark.
+pub proof fn a_leftover_start_is_never_seen_past(run: AlignedRun, i: Size, j: Size, at: Int) {
+  spec entries = run.log.entries
+  require i <= j < run.kinds.size and run.kinds[i] == :view_lost
+  require entries[i].mark is not :start(_) and marks_in(entries[i].remark).any(it => it is :start(_))
+  require run.placement.is_between(at, entries[i].cable, entries[j].cable)
+  claim not run.looked_at(at)
+
+  prove blind_spots.is_unwatched(entries, run.kinds, i, j)
+}
+
+// A finish that's left in a lost view's remark doesn't bring the view back at the next reading, and
+// the run vouches for nothing before it.
+pub proof fn a_leftover_finish_never_brings_the_view_back(run: AlignedRun, i: Size, j: Size, at: Int) {
+  spec entries = run.log.entries
+  require i < run.kinds.size and j < run.kinds.size and run.kinds[i] == :view_lost
+  require entries[i].mark == :single and marks_in(entries[i].remark).any(it => it is :finish(_))
+  require j < i or blind_spots.are_neighbours(entries, entries[i].cable, entries[j].cable)
+  require run.placement.is_between(at, entries[i].cable, entries[j].cable)
   claim not run.looked_at(at)
 
   prove blind_spots.is_unwatched(entries, run.kinds, i, j)

@@ -78,6 +78,16 @@ test "a mark with no partner is queried in every layout" {
   expect list_queries(aligned_with(logged(30, "DES", mark, layout), "")).size == 1
 }
 
+test "a lost view's mark with no partner reaches that end of the log in every layout" {
+  layout = layouts[each(0..layouts.size)]
+  started = aligned_with(logged(30, "CU", each("S1", "S", "start", "begins"), layout), "")
+  expect lengths_of(started) == [(3000, :sound), (10_000, :unsurveyed)]
+
+  finished = aligned_with(logged(30, "CU", each("F1", "F", "end", "finishes"), layout), "")
+  expect lengths_of(finished)[0] is (3000 | 4000, :unsurveyed)
+  expect list_queries(started) != [] and list_queries(finished) != []
+}
+
 test "a name or a phrase in a remark doesn't change what the other lines say" {
   remark = each("by shaft S4", "see photo F12", "same as S1", "near start of bend", "dark, end")
   (start, finish) = each(("S1", "60 DES F1"), ("S", "60 DES F"), ("S", ""), ("", ""))
