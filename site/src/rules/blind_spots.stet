@@ -1,4 +1,5 @@
 // What single lines of a log imply about the cable round them. The spans here are cable readings.
+import ./buried_marks { has_leftover_finish, has_leftover_start }
 import ./codes { Kind }
 import ./distance { Distance, Span }
 import ./entry { Entry }
@@ -29,57 +30,75 @@ pub fn unseen(cable_log: CableLog, kinds: [Kind]) -> List<Span> {
 
   var spans = List<Span>()
   for i, entry in cable_log.entries {
-    other_end = cable_log.entries[unwatched_until(cable_log, kinds, i)].cable
-    if other_end != entry.cable { spans.push(Span.between(entry.cable, other_end)) }
+    since = cable_log.entries[unwatched_since(cable_log, kinds, i)].cable
+    until = cable_log.entries[unwatched_until(cable_log, kinds, i)].cable
+    if since != entry.cable { spans.push(Span.between(entry.cable, since)) }
+    if until != entry.cable { spans.push(Span.between(entry.cable, until)) }
   }
 
   spans
 }
 
-// The entry at the other end of the gap that entry `i` implies, or `i` if it implies none.
-fn unwatched_until(cable_log: CableLog, kinds: [Kind], i: Size) -> Size {
+// The entry at which the gap before entry `i` begins, or `i` if it implies none.
+fn unwatched_since(cable_log: CableLog, kinds: [Kind], i: Size) -> Size {
   spec entries = cable_log.entries
   require kinds.size == cable_log.entries.size and i < kinds.size
-  claim result < entries.size and (result == i or is_unwatched(entries, kinds, i, result))
-  claim every j, other in entries {
+  claim result <= i and (result == i or is_unwatched(entries, kinds, i, result))
+  claim every j in 0..i {
     if is_unwatched(entries, kinds, i, j) {
-      Span.between(entries[i].cable, entries[result].cable).reaches(other.cable)
+      Span.between(entries[i].cable, entries[result].cable).reaches(entries[j].cable)
     }
   }
 
-  entry = cable_log.entries[i]
   match kinds[i] {
-    :view_lost if entry.mark == :single or (entry.mark is :finish(_) and entry.is_finish_guessed) =>
-      view_lost_until(cable_log.entries, kinds, entry.cable)
-    :survey_end | :abandoned => restart_after(kinds, i)
+    :view_lost if has_leftover_finish(cable_log.entries[i]) => 0
     :survey_start => if kinds[..i].has(:survey_start) { i - 1 } else { 0 }
     else => i
   }
 }
 
-// The entry to which a lost view with no mark lasts. A crew can write a note without seeing
+// The entry at which the gap after entry `i` ends, or `i` if it implies none.
+fn unwatched_until(cable_log: CableLog, kinds: [Kind], i: Size) -> Size {
+  spec entries = cable_log.entries
+  require kinds.size == cable_log.entries.size and i < kinds.size
+  claim result < entries.size and (result == i or is_unwatched(entries, kinds, i, result))
+  claim every j in i..entries.size {
+    if is_unwatched(entries, kinds, i, j) {
+      Span.between(entries[i].cable, entries[result].cable).reaches(entries[j].cable)
+    }
+  }
+
+  entry = cable_log.entries[i]
+  is_guess = entry.mark is :finish(_) and entry.is_finish_guessed
+  match kinds[i] {
+    :view_lost if entry.mark == :single or is_guess or has_leftover_start(entry) =>
+      view_lost_until(cable_log.entries, kinds, entry)
+    :survey_end | :abandoned => restart_after(kinds, i)
+    else => i
+  }
+}
+
+// The entry to which a lost view with no sure finish lasts. A crew can write a note without seeing
 // anything, and an unmapped code may be a note, so neither shows that the view is back.
-pub fn view_lost_until(entries: [Entry], kinds: [Kind], lost_at: Distance) -> Size {
+pub fn view_lost_until(entries: [Entry], kinds: [Kind], lost: Entry) -> Size {
   require kinds.size == entries.size and entries.size > 0
 
+  if has_leftover_start(lost) { return entries.size - 1 }
   for i, entry in entries {
-    if entry.cable > lost_at and kinds[i] is not :note | :unmapped { return i }
+    if entry.cable > lost.cable and kinds[i] is not :note | :unmapped { return i }
   }
 
   entries.size - 1
 }
 
 // Entry `i` says that the camera wasn't looking between it and entry `j`.
-pub spec fn is_unwatched(
-  entries: [Entry],
-  kinds: [Kind],
-  i: Int,
-  j: Int,
-) -> Bool {
+pub spec fn is_unwatched(entries: [Entry], kinds: [Kind], i: Int, j: Int) -> Bool {
   if j < i {
-    is_yet_to_start(kinds, j, i)
+    is_yet_to_start(kinds, j, i) or (kinds[i] == :view_lost and has_leftover_finish(entries[i]))
   } else {
-    is_still_stopped(kinds, i, j) or is_still_lost(entries, kinds, i, j)
+    is_still_stopped(kinds, i, j)
+      or is_still_lost(entries, kinds, i, j)
+      or (kinds[i] == :view_lost and has_leftover_start(entries[i]))
   }
 }
 
@@ -97,12 +116,7 @@ spec fn is_still_stopped(kinds: [Kind], stop: Int, later: Int) -> Bool {
 
 // The entry at `lost` is a lost view with no mark, or with a finish that's only a guess. The
 // readings between it and the entry at `later` have only notes and unmapped codes.
-spec fn is_still_lost(
-  entries: [Entry],
-  kinds: [Kind],
-  lost: Int,
-  later: Int,
-) -> Bool {
+spec fn is_still_lost(entries: [Entry], kinds: [Kind], lost: Int, later: Int) -> Bool {
   is_guess = entries[lost].mark is :finish(_) and entries[lost].is_finish_guessed
   kinds[lost] == :view_lost
     and (entries[lost].mark == :single or is_guess)

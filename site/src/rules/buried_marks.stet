@@ -1,5 +1,5 @@
 // Finds the starts and finishes that crews leave inside their remarks, as in "DES 5-7 10% S1". One
-// alone may be the name of a shaft or a photo, so they only count in pairs.
+// alone may be the name of a shaft or a photo, so only a pair makes something long.
 import ./entry { Entry, Mark, parse_mark }
 import ./pairing
 
@@ -43,11 +43,12 @@ fn spare_mark(entry: Entry, has_partner: Bool) -> Mark {
   }
 }
 
-// Whether the remark has a mark that wasn't counted, and that would have made its line longer.
-pub fn has_uncounted_mark(entry: Entry) -> Bool {
-  marks_in(entry.remark).any(mark => match entry.mark {
-    :single => true
-    :start(_) => false
-    :finish(_) => mark is :start(_)
-  })
+// A mark is left over if it's in the remark, and would have made its line longer had it been the
+// line's own.
+pub fn has_leftover_start(entry: Entry) -> Bool {
+  entry.mark is not :start(_) and marks_in(entry.remark).any(mark => mark is :start(_))
+}
+
+pub fn has_leftover_finish(entry: Entry) -> Bool {
+  entry.mark == :single and marks_in(entry.remark).any(mark => mark is :finish(_))
 }

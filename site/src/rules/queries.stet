@@ -3,7 +3,7 @@
 import ./aligned_run { AlignedRun }
 import ./alignment { Alignment }
 import ./blind_spots { view_lost_until }
-import ./buried_marks { has_uncounted_mark }
+import ./buried_marks { has_leftover_finish, has_leftover_start }
 import ./distance { Span, metres }
 import ./entry { Entry }
 import ./observation { Observation }
@@ -45,6 +45,7 @@ fn about_run(tunnel: Tunnel, aligned: AlignedRun) -> List<Text> {
     about_marks(aligned),
   ]
   general.filter_map(text => text)
+    + about_lost_view_marks(aligned)
     + aligned.observations.filter_map(seen => about_observation(aligned, seen))
 }
 
@@ -106,13 +107,34 @@ fn names_a_side(remark: Str) -> Bool {
 fn about_marks(aligned: AlignedRun) -> Text? {
   var lines = List<Text>()
   for i, entry in aligned.log.entries {
-    length_matters = aligned.kinds[i].is_defect() or aligned.kinds[i] == :view_lost
-    if length_matters and has_uncounted_mark(entry) { lines.push("{entry.line}") }
+    if not aligned.kinds[i].is_defect() { continue }
+    if has_leftover_start(entry) or has_leftover_finish(entry) { lines.push("{entry.line}") }
   }
 
   if lines.is_empty() { return none }
   "the remark in line {lines.join(", ")} may have a start or finish mark, which isn't counted. "
     + "If it is one, give it a line where it comes straight after the code."
+}
+
+fn about_lost_view_marks(aligned: AlignedRun) -> List<Text> {
+  var texts = List<Text>()
+  for i, entry in aligned.log.entries {
+    if aligned.kinds[i] != :view_lost { continue }
+    if has_leftover_finish(entry) {
+      texts.push(about_counted_mark(entry, "finish", "be lost from the beginning"))
+    }
+
+    if has_leftover_start(entry) {
+      texts.push(about_counted_mark(entry, "start", "stay lost until the end"))
+    }
+  }
+
+  texts
+}
+
+fn about_counted_mark(entry: Entry, mark: Str, effect: Str) -> Text {
+  "the remark in line {entry.line} may have a {mark} mark, so the view is taken to {effect} of the log. "
+    + "If it is one, give it a line where it comes straight after the code. If not, reword it."
 }
 
 fn about_observation(aligned: AlignedRun, seen: Observation) -> Text? {
@@ -132,7 +154,7 @@ fn about_observation(aligned: AlignedRun, seen: Observation) -> Text? {
 
 fn about_lost_view(aligned: AlignedRun, lost: Entry) -> Text {
   entries = aligned.log.entries
-  until = entries[view_lost_until(entries, aligned.kinds, lost.cable)]
+  until = entries[view_lost_until(entries, aligned.kinds, lost)]
   end: Text = if entries.last() == until { "the end of the log" } else { "line {until.line}" }
   span = aligned.placement.locate_span(Span.between(lost.cable, until.cable))
   "the view is lost on line {lost.line}, and is taken to stay lost until {end}, "
