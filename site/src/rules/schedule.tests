@@ -2,6 +2,7 @@ import ./alignment { align }
 import ./codes { CodeBook }
 import ./fixtures { run_from, tunnel_with }
 import ./project { End, Pin, Run }
+import ./queries { list_queries }
 
 fn schedule_of(runs: [Run]) -> List<Row> { rows(align(tunnel_with(runs), CodeBook())) }
 
@@ -72,6 +73,16 @@ test "a start and a finish are joined though a size or a remark comes before the
     "m,code,Remarks,Grade\n30,DES,S1,3\n40,DES,F1,3",
   )
   expect defects_in([run_from(:first, [text])]).map(it => (it.0, it.1)) == [(3000, 4000)]
+}
+
+test "a shaft keeps a name that looks like a mark" {
+  runs = [run_from(:first, ["0 ST", "40 CL by shaft S4", "100 MH S4"])]
+  expect schedule_of(runs).map(row => (row.from, row.to, row.finding, row.notes)) == [
+    (0, 4000, "Sound", ""), (4000, 4000, "Crack", "by shaft S4"), (4000, 10_000, "Sound", ""),
+    (10_000, 10_000, "Shaft", "S4"),
+  ]
+  expect list_queries(align(tunnel_with(runs), CodeBook())).map(it => it.text.first_bytes(27))
+    == ["Run 1: the remark in line 2"]
 }
 
 test "hours under At and To are mirrored, and other cells are remarks" {

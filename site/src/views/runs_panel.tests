@@ -75,6 +75,14 @@ test "a saved log with an end distance counts as no survey, and its form says ho
   expect tab.has_text(css(".mistakes"), "Line 3: This row has two distances or two codes.")
 }
 
+test "a shaft's name shows in the run's table and the preview, and a defect's mark doesn't" {
+  tab = open_with([run_from(:first, ["0 ST", "40 CL S1 fine", "100 MH S4 north"])])
+  tab.click("Runs and pins")
+  expect cells(tab, ".lines", 7) == ["", "fine", "S4 north"]
+  tab.click("Edit run")
+  expect cells(tab, ".preview", 4) == ["", "fine", "S4 north"]
+}
+
 test "a log can come from a file, and replaces the one that's being edited" {
   tab = open_with([run_from(:first, ["0 ST", "40 SA"])])
   tab.click("Runs and pins")
