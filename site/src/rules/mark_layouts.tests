@@ -1,10 +1,11 @@
 // A start and its finish are joined wherever their marks are written. These tests log something
 // from 30 to 60 m in each layout, and read the tunnel's lengths back.
 import ./alignment { Alignment, align }
-import ./codes { CodeBook }
+import ./codes { CodeBook, Kind }
 import ./coverage { Condition }
 import ./fixtures { run_from, tunnel_with }
 import ./queries { list_queries }
+import ./schedule
 
 // A layout is a header, which may be empty, and what follows the code on a line.
 const layouts: List<(Text, Text)> = [
@@ -111,4 +112,31 @@ test "a lost view with no start is only finished by what can't be anything else"
 
   certain = each("30 CU {word}", "30 CU F1 clear", "30,CU,{word},clear", "m;code;CD\n30;CU;{word}")
   expect lengths_of(aligned_with(certain, "")) == [(3000, :unsurveyed), (10_000, :sound)]
+}
+
+// The notes on a line of any kind. The line before it is there for a finish to pair with.
+fn notes_on(kind: Kind, mark: Str, layout: (Text, Text)) -> Text {
+  var book = CodeBook()
+  book.choose("Day crew", "ZZ", kind)
+  run = run_from(:first, [logged(20, "ZZ", "S4", layout), logged(30, "ZZ", mark, layout)])
+  rows = schedule.rows(align(tunnel_with([run]), book))
+  rows.last_where(row => row.finding == kind.label and row.from == 3000)?.notes else ""
+}
+
+test "on what can't be long, a mark reads as any other word would, in every layout" {
+  in_own_cell: List<(Text, Text)> = [
+    ("", ",MARK"),
+    ("", ",wet,5-7,MARK,deep"),
+    ("m;code;Remarks;Name;Grade", ";wet;MARK;3"),
+  ]
+  for layout in layouts + in_own_cell {
+    for kind in Kind.all.filter(it => not it.can_be_long) {
+      for mark in ["S4", "s04", "F4", "F", "Start", "ends"] {
+        expect notes_on(kind, mark, layout) == notes_on(kind, "X9", layout).replace("X9", mark)
+        expect notes_on(kind, mark, layout).contains(mark)
+      }
+    }
+  }
+
+  expect notes_on(:shaft, "s04", ("m;code;CD;Remarks", ";MARK;wet")) == "s04, wet"
 }
