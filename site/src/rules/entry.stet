@@ -1,5 +1,6 @@
 // One line of a crew's log, just as the camera met it.
 import ./clock { ClockPosition }
+import ./codes { Kind }
 import ./distance { Distance }
 
 // A long defect is logged twice. The number tells apart two that overlap, and is 0 if there's none.
@@ -15,6 +16,14 @@ pub data Entry {
   mark: Mark = :single,
   is_finish_guessed: Bool = false,
   remark: Text = "",
+
+  // This is none unless the mark was taken out of the remark.
+  remark_with_mark: Text? = none,
+}
+
+// What can't be long has no mark, so the S4 of "MH S4" is part of its remark.
+pub fn Entry.remark_on(self, kind: Kind) -> Text {
+  if kind.can_be_long { @remark } else { @remark_with_mark else @remark }
 }
 
 // Reads "S", "S1", "F01", "start" or "end".

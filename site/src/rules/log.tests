@@ -1,9 +1,10 @@
 import ./distance { Distance, metres }
 
+// This leaves out where the entry was and how its mark was spelled, which differ by layout.
 fn only_entry(text: Str) -> Entry {
   log = read(text)
   expect log.bad_lines == [] and log.entries.size == 1
-  Entry { ..log.entries[0], line: 1 }
+  Entry { ..log.entries[0], line: 1, remark_with_mark: none }
 }
 
 test "the same entry is read from every layout" {

@@ -29,6 +29,10 @@ pub type Column =
   | remark
   | other(title: Text)
 
+// A cell or a word of a remark. The mark keeps its place among them, since whether it's really one
+// depends on what the line's code means.
+data Piece { text: Text, is_mark: Bool = false }
+
 table column_titled(title: Str) -> Column? {
   "distance" or "dist" or "cable" or "reading" or "counter" or "metres" or "m" => :cable
   "code" or "defect" or "defect code" or "obs" => :code
@@ -61,7 +65,7 @@ pub fn read_header(line: Str) -> List<Column>? {
 }
 
 pub fn read_under_header(line: Str, columns: [Column], separator: csv.Separator) -> Entry {
-  var readings = List<Text>(), code = "", marks = List<Text>(), remarks = List<Text>()
+  var readings = List<Text>(), code = "", marks = List<Text>(), pieces = List<Piece>()
   cells = split_row(line, separator)
 
   // These cells have to be a clock position, so a `maybe` column only fills in what they leave out.
@@ -70,16 +74,20 @@ pub fn read_under_header(line: Str, columns: [Column], separator: csv.Separator)
     if cell.is_empty() { continue }
     match columns.get(i) else Column.remark {
       :cable => if not readings.has(cell) { readings.push(cell) }
-      :code => if code.is_empty() { code = cell } else { remarks.push(cell) }
+      :code => if code.is_empty() { code = cell } else { pieces.push(Piece { text: cell }) }
       :clock | :clock_end => {}
       :maybe_clock(_) if from.is_empty() and can_start_arc(cell, to) => from.push(cell)
       :maybe_clock_end(_) if to.is_empty() and can_end_arc(from, cells[i - 1], cell) =>
         to.push(cell)
-      :mark => marks.push(cell)
-      :remark => remarks.push(cell)
+      :mark => {
+        marks.push(cell)
+        pieces.push(Piece { text: cell, is_mark: true })
+      }
+      :remark => pieces.push(Piece { text: cell })
       :other(title) | :cable_end(title) | :maybe_clock(title) | :maybe_clock_end(title) => {
         is_mark = not columns.has(:mark) and parse_mark(cell) is not none
-        if is_mark { marks.push(cell) } else { remarks.push("{title}: {cell}") }
+        if is_mark { marks.push(cell) }
+        pieces.push(Piece { text: "{title}: {cell}", is_mark })
       }
     }
   }
@@ -98,8 +106,8 @@ pub fn read_under_header(line: Str, columns: [Column], separator: csv.Separator)
 
   hours = from + to
   if not hours.is_empty() { entry.clock = join_hours(hours) else fail Mistake.bad_clock }
-  remarks.extend(readings[1..])
-  with_remark(entry, remarks.join(", "), cells)
+  pieces.extend(readings[1..].map(text => Piece { text }))
+  with_remark(entry, pieces, ", ", cells)
 }
 
 // Whether a cell gives the entry another distance or another code.
@@ -138,24 +146,25 @@ fn join_hours(hours: [Text]) -> ClockPosition? { clock.parse(hours.join("-")) }
 pub fn read_plain(line: Str) -> Entry {
   separator = separator_after_reading(line) else return read_words(line)
   cells = split_row(line, separator)
-  var entry = begin_plain_entry(cells), remarks = List<Text>(), next = 2
+  var entry = begin_plain_entry(cells), pieces = List<Piece>(), next = 2
   while next < cells.size {
     cell = cells[next]
     if entry.mark == :single and parse_mark(cell) is some(mark) {
       entry.mark = mark
+      pieces.push(Piece { text: cell, is_mark: true })
     } else if entry.clock is none and arc_in_two_cells(cells[next..]) is some(arc) {
       entry.clock = arc
       next += 1
     } else if entry.clock is none and clock.parse(cell) is some(position) {
       entry.clock = position
     } else if not cell.is_empty() {
-      remarks.push(cell)
+      pieces.push(Piece { text: cell })
     }
 
     next += 1
   }
 
-  with_remark(entry, remarks.join(", "), cells)
+  with_remark(entry, pieces, ", ", cells)
 }
 
 // The arc that these cells begin with, since a coding sheet has a box for each of its hours.
@@ -167,11 +176,12 @@ fn arc_in_two_cells(cells: [Text]) -> ClockPosition? {
 fn read_words(line: Str) -> Entry {
   var words: List<Text> = line.words().list().map(word => "{word}")
   if words.size > 2 and words[1] == "m" { _ = words.remove(1) }
-  var entry = begin_plain_entry(words), next = 2
+  var entry = begin_plain_entry(words), pieces = List<Piece>(), next = 2
   while next < words.size {
     is_phrase = words.get(next + 1) == "of"
     if entry.mark == :single and not is_phrase and parse_mark(bare(words[next])) is some(mark) {
       entry.mark = mark
+      pieces.push(Piece { text: words[next], is_mark: true })
 
       // In "CU end section flooded", the word may just as well begin the remark.
       is_plain_word = bare(words[next]).lower_ascii() is "end" | "ends" | "finish" | "finishes"
@@ -185,7 +195,8 @@ fn read_words(line: Str) -> Entry {
     }
   }
 
-  with_remark(entry, words[next..].join(" "))
+  pieces.extend(words[next..].map(text => Piece { text }))
+  with_remark(entry, pieces, " ")
 }
 
 // The clock position that these words begin with, and how many words it takes.
@@ -244,8 +255,12 @@ fn begin_entry(reading: Str, code: Str) -> Entry {
 }
 
 // A remark such as "start of silt" counts as a mark, or the pipe after it would pass as sound.
-fn with_remark(take entry: Entry, remark: Str, cells: [Text] = []) -> Entry {
-  if entry.mark != :single { return Entry { ..entry, remark } }
+fn with_remark(take entry: Entry, pieces: [Piece], joiner: Str, cells: [Text] = []) -> Entry {
+  remark = pieces.filter(piece => not piece.is_mark).map(piece => piece.text).join(joiner)
+  if entry.mark != :single {
+    return Entry { ..entry, remark, remark_with_mark: pieces.map(piece => piece.text).join(joiner) }
+  }
+
   mark = leading_mark(remark)
 
   // A finish that begins a later cell needs a partner to count at all, and is no surer for that.

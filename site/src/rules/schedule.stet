@@ -7,7 +7,7 @@ import ./codes { Kind }
 import ./coverage { Condition, Length }
 import ./distance { Distance, Span, metres }
 import ./findings { Finding, Rank }
-import ./observation { Source }
+import ./observation { Observation, Source }
 
 // What a row is filtered and coloured by.
 pub table Category | label: Str          | color: Literal {
@@ -155,8 +155,9 @@ pub fn readings_text(source: Source) -> Text {
   "{source.entries().map(entry => metres(entry.cable)).join(" to ")} m"
 }
 
-pub fn notes_on(source: Source) -> Text {
-  remarks = source.entries().map(entry => entry.remark) + ["{caveat(source)}"]
+pub fn notes_on(seen: Observation) -> Text {
+  remarks =
+    seen.source.entries().map(entry => entry.remark_on(seen.kind)) + ["{caveat(seen.source)}"]
   remarks.filter(remark => not remark.is_empty()).join("; ")
 }
 
@@ -170,7 +171,7 @@ fn is_worth_a_row(finding: Finding) -> Bool {
   claim result or finding.seen.kind is :survey_start | :survey_end
 
   is_routine = finding.seen.kind is :survey_start | :survey_end
-  not is_routine or not notes_on(finding.seen.source).is_empty()
+  not is_routine or not notes_on(finding.seen).is_empty()
 }
 
 fn finding_row(finding: Finding) -> Row {
@@ -187,7 +188,7 @@ fn finding_row(finding: Finding) -> Row {
     reference: finding.reference(),
     clocks: seen.clocks,
     source: "Run {finding.run_number}: {seen.source.first_entry().code} at {readings_text(seen.source)}",
-    notes: notes_on(seen.source),
+    notes: notes_on(seen),
     run_number: finding.run_number,
     rank: finding.rank,
   }

@@ -28,7 +28,7 @@ pub fn entry_rows(entries: [Entry], crew: Str, book: CodeBook) -> List<EntryRow>
       kind,
       meaning: if is_long { "{kind.label}, {entry.mark.text()}" } else { kind.label },
       clocks: if entry.clock is some(position) { [position] } else { [] },
-      remark: entry.remark,
+      remark: entry.remark_on(kind),
     }
   })
 }
