@@ -85,6 +85,13 @@ test "a shaft keeps a name that looks like a mark" {
     == ["Run 1: the remark in line 2"]
 }
 
+test "a reversed run's remark says which way it was seen" {
+  lines = ["0 ST", "20 CL at 3", "50 RF 3", "100 MH"]
+  expect defects_in([run_from(:last, lines)])
+    == [(5000, 5000, "9", ""), (8000, 8000, "", "As seen from B: at 3")]
+  expect defects_in([run_from(:first, lines)]) == [(2000, 2000, "", "at 3"), (5000, 5000, "3", "")]
+}
+
 test "hours under At and To are mirrored, and other cells are remarks" {
   run = run_from(:last, [
     "Distance,Code,At,To,Grade", "0,ST,,,", "10,CL,3,,2", "40,CC,1,4,", "70,RF,joint,,",

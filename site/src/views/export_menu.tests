@@ -1,6 +1,6 @@
 import csv
 import test_tabs { TestFile }
-import ../page_helpers { open_with }
+import ../page_helpers { cells, open_with }
 import ../rules/fixtures { coding_sheet, run_from }
 
 with test_tabs
@@ -59,4 +59,14 @@ test "a coding sheet's arc, its gap and its query are exported" {
   expect text.contains("D1|Crack|60.00|") and text.contains("|8 to 11|Run 1: CC at 40.00 m|")
   expect text.contains("Not surveyed|60.00|80.00|20.00|")
     and text.contains("stay lost until line 6")
+}
+
+test "a reversed run's remark names its shaft on the page and in each export" {
+  (format, between_cells) = each((Format.csv, ","), (Format.html, "</td><td>"))
+  tab = open_with([run_from(:last, ["0 ST", "20 CL at 3", "100 MH"])])
+  expect cells(tab, ".schedule", 7).filter(notes => notes != "") == ["As seen from B: at 3"]
+  tab.click("Export")
+  tab.click(format.label)
+  text = tab.downloads()[0].text().replace(between_cells, "|")
+  expect text.contains("|Run 1: CL at 20.00 m|As seen from B: at 3")
 }
