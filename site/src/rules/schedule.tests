@@ -1,7 +1,7 @@
 import ./alignment { align }
 import ./codes { CodeBook }
 import ./fixtures { run_from, tunnel_with }
-import ./project { End, Pin, Run }
+import ./project { End, Pin, Run, Tunnel }
 import ./queries { list_queries }
 
 fn schedule_of(runs: [Run]) -> List<Row> { rows(align(tunnel_with(runs), CodeBook())) }
@@ -170,4 +170,29 @@ test "no pin changes the order of a run's rows, whether they're long or not" (
   ]
   expect defects_in([run_from(from, [text], pins)]).map(defect => defect.3)
     == defects_in([run_from(from, [text])]).map(defect => defect.3)
+}
+
+data Jottings { from: End, lines: List<(Marking, Bool)> } where lines.size <= 6
+
+test "a row names the far shaft once, just when it has a reversed run's own words" (
+  one: Jottings,
+  other: Jottings,
+) {
+  code = each("CL", "JN", "CU", "ZZ")
+  runs = [one, other].map(jottings => {
+    var text = ""
+    for i, (marking, has_remark) in jottings.lines {
+      text.add("{i * 10} {code} {marking.text} {if has_remark { "wet" } else { "" }}\n")
+    }
+
+    run_from(jottings.from, [text])
+  })
+
+  for row in rows(align(Tunnel { ..tunnel_with(runs), last_shaft: "Weir" }, CodeBook())) {
+    is_reversed = row.run_number is some(number) and runs[number - 1].from == :last
+    has_own_words = row.notes.contains("wet") or (code == "JN" and row.notes != "")
+    rest = row.notes.strip_prefix("As seen from Weir: ")
+    expect (rest is not none) == (is_reversed and has_own_words)
+    expect not (rest else row.notes).contains("As seen")
+  }
 }
