@@ -59,7 +59,8 @@ fn scheduled(layout: (Text, Text), separator: Str, first: Int, second: Int, from
   text = "{header}\n40|CC{rest.replace("MARK", "S1")}\n60|CC{rest.replace("MARK", "F1")}"
   run = run_from(from, [text.replace("|", if rest.has('|') { separator } else { " " })])
   rows = schedule.rows(align(tunnel_with([run]), CodeBook())).filter(row => row.finding == "Crack")
-  notes: Text = if rest.contains("wet") { "wet; wet" } else { "" }
+  remarks: Text = if from == :first { "wet; wet" } else { "As seen from B: wet; wet" }
+  notes: Text = if rest.contains("wet") { remarks } else { "" }
   expect rows.map(row => (row.from, row.to, row.notes)) == [(4000, 6000, notes)]
   clocks_text(rows[0].clocks)
 }

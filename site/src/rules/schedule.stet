@@ -124,16 +124,16 @@ fn unordered_rows(alignment: Alignment) -> List<Row> {
 
   // A defective length needs no row, since its defects have theirs.
   lengths = alignment.lengths.filter(length => length.condition != :defective)
-  finding_rows(alignment.findings) + lengths.map(length_row)
+  finding_rows(alignment) + lengths.map(length_row)
 }
 
-fn finding_rows(found: [Finding]) -> List<Row> {
-  proved require findings.are_in_order(found)
+fn finding_rows(alignment: Alignment) -> List<Row> {
   claim are_ties_in_order(result)
   claim every row in result { row.run_number is not none }
-  claim result.size == found.count(is_worth_a_row)
+  claim result.size == alignment.findings.count(is_worth_a_row)
 
-  found.filter(is_worth_a_row).map(finding_row)
+  worth_a_row = alignment.findings.filter(is_worth_a_row)
+  worth_a_row.map(finding => finding_row(finding, notes_on(finding, alignment)))
 }
 
 pub fn category_of(kind: Kind) -> Category {
@@ -155,26 +155,35 @@ pub fn readings_text(source: Source) -> Text {
   "{source.entries().map(entry => metres(entry.cable)).join(" to ")} m"
 }
 
-pub fn notes_on(seen: Observation) -> Text {
-  remarks =
-    seen.source.entries().map(entry => entry.remark_on(seen.kind)) + ["{caveat(seen.source)}"]
-  remarks.filter(remark => not remark.is_empty()).join("; ")
+fn remarks_on(seen: Observation) -> List<Text> {
+  seen.source.entries().map(entry => entry.remark_on(seen.kind)).filter(it => not it.is_empty())
 }
 
-table caveat(source: Source) -> Str {
+// Hours and sides in a remark aren't mirrored, so a reversed run's says which way the camera faced.
+fn notes_on(finding: Finding, alignment: Alignment) -> Text {
+  var notes = remarks_on(finding.seen)
+  if alignment.runs[finding.run_number - 1].placement.is_reversed and not notes.is_empty() {
+    notes[0] = "As seen from {alignment.tunnel.last_shaft}: {notes[0]}"
+  }
+
+  if caveat(finding.seen.source) is some(text) { notes.push(text) }
+  notes.join("; ")
+}
+
+table caveat(source: Source) -> Str? {
   :unfinished(_) => "no finish logged, so taken to the end of its run"
   :unstarted(_)  => "no start logged, so taken from the beginning of its run"
-  else           => ""
+  else           => none
 }
 
 fn is_worth_a_row(finding: Finding) -> Bool {
   claim result or finding.seen.kind is :survey_start | :survey_end
 
   is_routine = finding.seen.kind is :survey_start | :survey_end
-  not is_routine or not notes_on(finding.seen).is_empty()
+  not is_routine or not remarks_on(finding.seen).is_empty()
 }
 
-fn finding_row(finding: Finding) -> Row {
+fn finding_row(finding: Finding, take notes: Text) -> Row {
   claim result.shows(finding) and result.category != :sound
 
   seen = finding.seen
@@ -188,7 +197,7 @@ fn finding_row(finding: Finding) -> Row {
     reference: finding.reference(),
     clocks: seen.clocks,
     source: "Run {finding.run_number}: {seen.source.first_entry().code} at {readings_text(seen.source)}",
-    notes: notes_on(seen),
+    notes,
     run_number: finding.run_number,
     rank: finding.rank,
   }

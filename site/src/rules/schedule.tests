@@ -24,7 +24,8 @@ test "a reversed, stretched run is scheduled from the first shaft" {
     (6000, 6000, "Other landmark"), (8000, 9000, "Crack"), (9000, 10_000, "Sound"),
   ]
   expect clocks_text(all[4].clocks) == "8, then 9"
-  expect all[4].source == "Run 1: CL at 9.50 to 19.00 m" and all[4].notes == "fine; wide"
+  expect all[4].source == "Run 1: CL at 9.50 to 19.00 m"
+    and all[4].notes == "As seen from B: fine; wide"
 }
 
 test "a defect that's seen from both ends gets one reference" {
@@ -97,8 +98,11 @@ test "hours under At and To are mirrored, and other cells are remarks" {
     "Distance,Code,At,To,Grade", "0,ST,,,", "10,CL,3,,2", "40,CC,1,4,", "70,RF,joint,,",
     "100,FH,,,",
   ])
-  expect defects_in([run])
-    == [(3000, 3000, "", "At: joint"), (6000, 6000, "8 to 11", ""), (9000, 9000, "9", "Grade: 2")]
+  expect defects_in([run]) == [
+    (3000, 3000, "", "As seen from B: At: joint"),
+    (6000, 6000, "8 to 11", ""),
+    (9000, 9000, "9", "As seen from B: Grade: 2"),
+  ]
 }
 
 test "To is a remark unless it comes directly after a clock column" {
@@ -108,7 +112,7 @@ test "To is a remark unless it comes directly after a clock column" {
     "10,CL,3,wet,4",
     "100,FH,,,",
   ])
-  expect defects_in([run]) == [(9000, 9000, "9", "wet, To: 4")]
+  expect defects_in([run]) == [(9000, 9000, "9", "As seen from B: wet, To: 4")]
 }
 
 test "the schedule keeps a run's order, whatever its pins" (
@@ -128,7 +132,8 @@ test "the schedule keeps a run's order, whatever its pins" (
     Pin { cable: second, anchor: :shaft(from.opposite) },
   ]
   cracks = schedule_of([run_from(from, [text], pins)]).filter(row => row.finding == "Crack")
-  logged = List.filled_by(steps.size, i => "#{i}")
+  logged =
+    List.filled_by(steps.size, i => "{if from == :last { "As seen from B: " } else { "" }}#{i}")
   expect cracks.map(row => row.notes) == if from == :first { logged } else { logged.reversed() }
 }
 

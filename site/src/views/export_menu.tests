@@ -22,11 +22,18 @@ test "the spreadsheet has every row, and its queries" {
     "Ref|Finding|From (m from A)|To (m)|Length (m)|Clock (facing B)|As logged|Notes",
     "|Not surveyed|0.00|70.00|70.00|||",
     "|Survey abandoned|70.00|70.00|0.00||Run 1: SA at 30.00 m|",
-    "D1|Crack|70.00|90.00|20.00|9 to 11|Run 1: CL at 10.00 m|'=<b>wide; no finish logged, so taken to the end of its run",
+    "D1|Crack|70.00|90.00|20.00|9 to 11|Run 1: CL at 10.00 m|As seen from B: =<b>wide; no finish logged, so taken to the end of its run",
     "|Sound|90.00|100.00|10.00|||",
     "|Run 1||||||Day crew went in by B, so the run is reversed and its clock positions are mirrored.",
     "|Query||||||Run 1: CL on line 2 has no finish, so it's taken to the end of the run.",
   ]
+}
+
+test "a remark can't be a formula in the spreadsheet" {
+  tab = open_with([run_from(:first, ["10 CL =1+1"])])
+  tab.click("Export")
+  tab.click(Format.csv.label)
+  expect csv.rows(tab.downloads()[0].text(), ',').any(row => row[8] == "'=1+1")
 }
 
 test "the report has the totals, the drawing and the rows, and a remark can't add markup" {
