@@ -68,8 +68,7 @@ pub fn align_run(tunnel: Tunnel, run: Run, number: Size, codes: CodeBook) -> Ali
   standing = judge(tunnel, run, cable_log, pinned, has_gap_beyond)
   sweep = Sweep {
     reach: if standing == :trusted { extent(cable_log, placement) } else { Span.point(0) },
-    blind: spans_of(observations, :view_lost)
-      + locate_unseen(cable_log, kinds, placement),
+    blind: spans_of(observations, :view_lost) + locate_unseen(cable_log, kinds, placement),
   }
 
   doubts = spans_of(observations, :unmapped) + locate_doubts(cable_log, kinds, placement)
@@ -109,9 +108,7 @@ pub spec fn AlignedRun.is_placed_in(self, tunnel: Tunnel) -> Bool {
 // Only a pin at the far shaft lets a run be trusted with a gap beyond it.
 pub proof fn a_gap_beyond_needs_a_pin(run: AlignedRun, tunnel: Tunnel) {
   require run.is_placed_in(tunnel) and run.standing == :trusted
-  require is_any_gap_beyond(
-    run.log.entries, run.kinds, run.observations, run.placement,
-  )
+  require is_any_gap_beyond(run.log.entries, run.kinds, run.observations, run.placement)
   claim any pin in run.run.pins { pin.anchor == :shaft(run.run.from.opposite) }
 
   unfold is_trustworthy(tunnel, run.run, run.log, run.placement.scale, true)
@@ -128,12 +125,7 @@ pub spec fn AlignedRun.looked_at(self, at: Int) -> Bool {
     and not is_in_blind_spot(at, entries, @kinds, @placement)
 }
 
-spec fn is_in_blind_spot(
-  at: Int,
-  entries: [Entry],
-  kinds: [Kind],
-  placement: Placement,
-) -> Bool {
+spec fn is_in_blind_spot(at: Int, entries: [Entry], kinds: [Kind], placement: Placement) -> Bool {
   any i, entry in entries {
     any j, other in entries {
       blind_spots.is_unwatched(entries, kinds, i, j)
@@ -142,15 +134,10 @@ spec fn is_in_blind_spot(
   }
 }
 
-fn locate_unseen(
-  cable_log: CableLog,
-  kinds: [Kind],
-  placement: Placement,
-) -> List<Span> {
+fn locate_unseen(cable_log: CableLog, kinds: [Kind], placement: Placement) -> List<Span> {
   require kinds.size == cable_log.entries.size
   claim every at: Int {
-    result.any(span => span.has(at))
-      == is_in_blind_spot(at, cable_log.entries, kinds, placement)
+    result.any(span => span.has(at)) == is_in_blind_spot(at, cable_log.entries, kinds, placement)
   }
 
   blind_spots.unseen(cable_log, kinds).map(span => placement.locate_span(span))

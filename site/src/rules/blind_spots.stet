@@ -22,8 +22,7 @@ pub fn unseen(cable_log: CableLog, kinds: [Kind]) -> List<Span> {
   claim every span in result {
     any i, entry in entries {
       any j, other in entries {
-        is_unwatched(entries, kinds, i, j)
-          and span == Span.between(entry.cable, other.cable)
+        is_unwatched(entries, kinds, i, j) and span == Span.between(entry.cable, other.cable)
       }
     }
   }

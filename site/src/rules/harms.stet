@@ -97,10 +97,12 @@ pub proof fn a_marked_lost_view_is_never_seen(run: AlignedRun, i: Size, j: Size,
 // not it closes a start.
 pub proof fn a_guess_never_brings_the_view_back(run: AlignedRun, i: Size, j: Size, at: Int) {
   spec entries = run.log.entries
+
   require i < j < run.kinds.size and run.kinds[i] == :view_lost
   require entries[i].mark is :finish(_) and entries[i].is_finish_guessed
   require blind_spots.are_neighbours(entries, entries[i].cable, entries[j].cable)
   require min(spot(run, i), spot(run, j)) <= at < max(spot(run, i), spot(run, j))
+
   claim not run.looked_at(at)
 
   prove blind_spots.is_unwatched(entries, run.kinds, i, j)
@@ -109,9 +111,12 @@ pub proof fn a_guess_never_brings_the_view_back(run: AlignedRun, i: Size, j: Siz
 // A run vouches for nothing after a start that's left in a lost view's remark.
 pub proof fn a_leftover_start_is_never_seen_past(run: AlignedRun, i: Size, j: Size, at: Int) {
   spec entries = run.log.entries
+
   require i <= j < run.kinds.size and run.kinds[i] == :view_lost
-  require entries[i].mark is not :start(_) and marks_in(entries[i].remark).any(it => it is :start(_))
+  require entries[i].mark is not :start(_)
+    and marks_in(entries[i].remark).any(it => it is :start(_))
   require run.placement.is_between(at, entries[i].cable, entries[j].cable)
+
   claim not run.looked_at(at)
 
   prove blind_spots.is_unwatched(entries, run.kinds, i, j)
@@ -119,12 +124,19 @@ pub proof fn a_leftover_start_is_never_seen_past(run: AlignedRun, i: Size, j: Si
 
 // A finish that's left in a lost view's remark doesn't bring the view back at the next reading, and
 // the run vouches for nothing before it.
-pub proof fn a_leftover_finish_never_brings_the_view_back(run: AlignedRun, i: Size, j: Size, at: Int) {
+pub proof fn a_leftover_finish_never_brings_the_view_back(
+  run: AlignedRun,
+  i: Size,
+  j: Size,
+  at: Int,
+) {
   spec entries = run.log.entries
+
   require i < run.kinds.size and j < run.kinds.size and run.kinds[i] == :view_lost
   require entries[i].mark == :single and marks_in(entries[i].remark).any(it => it is :finish(_))
   require j < i or blind_spots.are_neighbours(entries, entries[i].cable, entries[j].cable)
   require run.placement.is_between(at, entries[i].cable, entries[j].cable)
+
   claim not run.looked_at(at)
 
   prove blind_spots.is_unwatched(entries, run.kinds, i, j)
@@ -134,8 +146,7 @@ pub proof fn a_leftover_finish_never_brings_the_view_back(run: AlignedRun, i: Si
 spec fn is_gap(run: AlignedRun, i: Int, j: Int) -> Bool {
   entries = run.log.entries
   (run.kinds[i] is :abandoned | :view_lost and lasts_to(run, i, j))
-    or (blind_spots.is_unwatched(entries, run.kinds, i, j)
-      and entries[i].cable != entries[j].cable)
+    or (blind_spots.is_unwatched(entries, run.kinds, i, j) and entries[i].cable != entries[j].cable)
 }
 
 // Unless a run's far end is pinned, a gap beyond that shaft never leaves it vouching for any pipe.
@@ -159,12 +170,8 @@ pub proof fn an_overshoot_never_hides_a_gap(
   }
 
   prove run.is_placed_in(aligned.tunnel)
-  unfold aligned_run.is_any_gap_beyond(
-    entries, run.kinds, run.observations, run.placement,
-  )
-  prove aligned_run.is_any_gap_beyond(
-    entries, run.kinds, run.observations, run.placement,
-  )
+  unfold aligned_run.is_any_gap_beyond(entries, run.kinds, run.observations, run.placement)
+  prove aligned_run.is_any_gap_beyond(entries, run.kinds, run.observations, run.placement)
   if run.standing == :trusted { aligned_run.a_gap_beyond_needs_a_pin(run, aligned.tunnel) }
 }
 

@@ -1,6 +1,7 @@
 import icons { Icon }
 import json
 import uploads
+import widgets/dialog
 import widgets/menus
 import widgets/toasts
 import ../example { example_project }
@@ -24,10 +25,14 @@ pub view ProjectMenu() {
       >
         "Open a saved file"
       </uploads.FileButton>
-      <button on.click={replace_with(Project { tunnels: [] }, "Cleared the project.")}>
+      <button
+        on.click={replace_with(Project { tunnels: [] }, "Start empty?", "Cleared the project.")}
+      >
         "Start empty"
       </button>
-      <button on.click={replace_with(example_project(), "Loaded the example.")}>
+      <button
+        on.click={replace_with(example_project(), "Load the example?", "Loaded the example.")}
+      >
         "Load the example"
       </button>
     </div>
@@ -45,13 +50,35 @@ action open_file(file: File) {
   restart if running
 
   match json.try_decode<Project>((await Files.read_text(file)) else "") {
-    some(opened) if opened.has_distinct_ids() => replace_with(opened, "Opened {Files.name(file)}.")
+    some(opened) if opened.has_distinct_ids() =>
+      replace_with(opened, "Open {Files.name(file)}?", "Opened {Files.name(file)}.")
     else => toasts.show("That isn't a saved project, so nothing has changed.", kind: :error)
   }
 }
 
-fn replace_with(replacement: Project, news: Str) {
-  workspace.change(job => job = copy replacement)
+action replace_with(replacement: Project, question: Text, news: Text) {
+  restart if running
+
   menus.close_popover()
+
+  // Another tab may add a tunnel while the question is open, and then it's asked again.
+  var agreed = 0
+  while has_work(workspace.project) and workspace.project.tunnels.size != agreed {
+    agreed = workspace.project.tunnels.size
+    tunnels = agreed.with_noun("tunnel", "tunnels")
+    detail = "{tunnels} will go. You can undo this only until you reload."
+    if not await dialog.confirm(
+      question,
+      detail: detail,
+      accept: "Remove {tunnels}",
+      is_destructive: true,
+    ) {
+      return
+    }
+  }
+
+  workspace.change(job => job = copy replacement)
   toasts.show("{news} Undo brings back what was here.")
 }
+
+fn has_work(job: Project) -> Bool { not job.tunnels.is_empty() and job != example_project() }

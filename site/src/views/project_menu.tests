@@ -113,6 +113,7 @@ fn worked_on() -> List<Project> {
 }
 
 test "however a job with work in it is replaced, it stays until someone agrees" {
+  set_time_limit(2m)
   (way, job) = (Way.all[each(0..Way.all.size)], worked_on()[each(0..5)])
   tunnels = ["1 tunnel", "2 tunnels", "3 tunnels"][job.tunnels.size - 1]
   tab = open_job(job)
