@@ -110,9 +110,6 @@ pub proof fn a_gap_beyond_needs_a_pin(run: AlignedRun, tunnel: Tunnel) {
   require run.is_placed_in(tunnel) and run.standing == :trusted
   require is_any_gap_beyond(run.log.entries, run.kinds, run.observations, run.placement)
   claim any pin in run.run.pins { pin.anchor == :shaft(run.run.from.opposite) }
-
-  unfold is_trustworthy(tunnel, run.run, run.log, run.placement.scale, true)
-  unfold pinning.are_fixes_of(run.placement.scale.fixes, tunnel, run.run)
 }
 
 // The run is trusted, and this centimetre is between its first and last readings. The survey had

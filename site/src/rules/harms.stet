@@ -13,6 +13,7 @@ import ./observation
 import ./pinning
 import ./placement { placing_keeps_spans_in_order }
 import ./project { Pin }
+import ./scale { fixes_land_exactly }
 import ./schedule { Row, are_in_order, are_rows_of }
 
 // Where an entry of the log is in the tunnel.
@@ -163,15 +164,14 @@ pub proof fn an_overshoot_never_hides_a_gap(
   require run.placement.scale.offset_at(run.log.entries[max(i, j)].cable) > aligned.tunnel.length
   claim not run.looked_at(at)
 
+  // A lost view's observation may reach further still, and is then beyond the shaft too.
   entries = run.log.entries
   placement.what_follows_is_beyond_too(run.placement)
   if run.kinds[i] is :abandoned | :view_lost and lasts_to(run, i, j) {
     nothing_logged_is_lost(run, i, j)
   }
 
-  prove run.is_placed_in(aligned.tunnel)
   unfold aligned_run.is_any_gap_beyond(entries, run.kinds, run.observations, run.placement)
-  prove aligned_run.is_any_gap_beyond(entries, run.kinds, run.observations, run.placement)
   if run.standing == :trusted { aligned_run.a_gap_beyond_needs_a_pin(run, aligned.tunnel) }
 }
 
@@ -181,6 +181,13 @@ pub proof fn a_pin_is_never_missed(aligned: Alignment, run: AlignedRun, pin: Pin
   require run.run.pins.has(pin) and not pinning.pins_cross(aligned.tunnel, run.run)
   claim if aligned.tunnel.distance_to(pin.anchor) is some(at) {
     run.placement.locate(pin.cable) == at
+  }
+
+  // The pin is one of the scale's fixes.
+  fitted = run.placement.scale
+  unfold pinning.are_fixes_of(fitted.fixes, aligned.tunnel, run.run)
+  if fitted.fixes.find_where(fix => fix.cable == pin.cable) is some(i) {
+    fixes_land_exactly(fitted, i)
   }
 }
 

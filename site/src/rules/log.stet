@@ -37,8 +37,6 @@ pub proof fn a_numbered_row_is_never_skipped(log: CableLog, text: Str, i: Size) 
   require line.trim().size >= 2 and line.trim()[0] == '#' and line.trim()[1].is_digit()
 
   claim log_line.read_header(line) is not none or log.has_line(i + 1)
-
-  unfold log.accounts_for(text)
 }
 
 pub fn read(text: Str) -> CableLog {
