@@ -170,9 +170,25 @@ fn has_gap_beyond_shaft(
   claim result == is_any_gap_beyond(cable_log.entries, kinds, observations, placement)
 
   proof what_follows_is_beyond_too(placement)
-  observations.any(
-    seen => seen.kind is :abandoned | :view_lost and placement.is_beyond(seen.cable.to)
-  ) or blind_spots.unseen(cable_log, kinds).any(span => placement.is_beyond(span.to))
+  stops = observations.filter(seen => seen.kind is :abandoned | :view_lost)
+  if stops.any(seen => placement.is_beyond(seen.cable.to)) { return true }
+
+  // Most runs don't overshoot, and finding a long log's gaps again is slow.
+  if not cable_log.entries.any(entry => placement.is_beyond(entry.cable)) { return false }
+  gap = blind_spots.unseen(cable_log, kinds).first_where(span => placement.is_beyond(span.to))
+
+  // The gap ends at the greater of the two readings that it came from.
+  prove if gap is some(span) {
+    any i, entry in cable_log.entries {
+      any j, other in cable_log.entries {
+        blind_spots.is_unwatched(cable_log.entries, kinds, i, j)
+          and entry.cable != other.cable
+          and span.to == max(entry.cable, other.cable)
+      }
+    }
+  }
+
+  gap is not none
 }
 
 // The centimetre is beside an unmapped code, or between such a code's start and its finish.

@@ -18,11 +18,12 @@ pub fn unseen(cable_log: CableLog, kinds: [Kind]) -> List<Span> {
     }
   }
 
-  claim every span in result { span.from < span.to }
   claim every span in result {
     any i, entry in entries {
       any j, other in entries {
-        is_unwatched(entries, kinds, i, j) and span == Span.between(entry.cable, other.cable)
+        is_unwatched(entries, kinds, i, j)
+          and entry.cable != other.cable
+          and span == Span.between(entry.cable, other.cable)
       }
     }
   }
