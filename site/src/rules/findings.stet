@@ -23,7 +23,9 @@ pub fn Finding.name(self) -> Text {
   "{@reference()} {@seen.kind.label}".trim()
 }
 
-data Defect { first_seen: Observation, run_numbers: List<Size> = [] }
+data Defect { sightings: List<Finding> }
+
+fn Defect.first_seen(self) -> read Observation { @sightings[0].seen }
 
 // There's one finding for each observation of each run.
 pub spec fn are_findings_of(findings: [Finding], runs: [AlignedRun]) -> Bool {
@@ -69,8 +71,8 @@ pub fn list_findings(runs: [AlignedRun]) -> List<Finding> {
   for edit finding in findings {
     if not finding.seen.kind.is_defect() { continue }
     i = find_defect(defects, finding) else defects.size
-    if i == defects.size { defects.push(Defect { first_seen: finding.seen }) }
-    defects[i].run_numbers.push(finding.run_number)
+    if i == defects.size { defects.push(Defect { sightings: [] }) }
+    defects[i].sightings.push(finding)
     finding.number = i + 1
   }
 
@@ -126,13 +128,23 @@ fn rank_of(seen: Observation, from: End) -> Rank {
 
 // One run can't see a defect twice, so two cracks that it logged side by side stay as two.
 fn find_defect(defects: [Defect], finding: Finding) -> Size? {
-  too_far = finding.seen.span.from - same_spot
-  for i in defects.partition_point(it => it.first_seen.span.from < too_far)..defects.size {
-    is_taken = defects[i].run_numbers.has(finding.run_number)
-    if not is_taken and look_alike(defects[i].first_seen, finding.seen) { return i }
+  seen = finding.seen
+  nearby = defects.partition_point(it => it.first_seen().span.from < seen.span.from - same_spot)
+
+  // Each run may see only part of a long defect, which can have begun any distance back.
+  for i in (if seen.span.length() > 0 { 0 } else { nearby })..defects.size {
+    sightings = defects[i].sightings
+    if sightings.any(it => it.run_number == finding.run_number) { continue }
+    if i >= nearby and look_alike(defects[i].first_seen(), seen) { return i }
+    if sightings.any(it => overlap(it.seen, seen)) { return i }
   }
 
   none
+}
+
+fn overlap(a: Observation, b: Observation) -> Bool {
+  shared = min(a.span.to, b.span.to) - max(a.span.from, b.span.from)
+  shared > 0 and a.kind == b.kind and share_wall(a, b)
 }
 
 fn look_alike(a: Observation, b: Observation) -> Bool {
