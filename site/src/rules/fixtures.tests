@@ -1,5 +1,5 @@
 import ./distance { metres }
-import ./project { End, Landmark, Pin, Run, Tunnel }
+import ./project { End, Landmark, Pin, Reading, Run, Tie, Tunnel }
 
 // A tunnel of 100 m from A to B, with landmarks at 30 m and 60 m.
 pub fn tunnel_with(runs: [Run]) -> Tunnel {
@@ -20,6 +20,22 @@ pub fn tunnel_with(runs: [Run]) -> Tunnel {
 pub fn run_from(from: End, lines: [Str], pins: [Pin] = []) -> Run {
   Run { id: "run-1", crew: "Day crew", from, log: lines.join("\n"), pins }
 }
+
+// Ties a reading of one run to a reading of another. The runs count from 1.
+pub fn tie_of(one: Int, other: Int, runs: (Int, Int) = (1, 2)) -> Tie {
+  Tie {
+    one: Reading { run_id: "run-{runs.0}", cable: one },
+    other: Reading { run_id: "run-{runs.1}", cable: other },
+  }
+}
+
+pub fn tied(runs: [Run], ties: [Tie]) -> Tunnel { Tunnel { ..tunnel_with(runs), ties } }
+
+// Two cameras that both gave up. They met one junction at 30.6 and 71.4 m of cable.
+pub const both_gave_up = [
+  run_from(:first, ["0 ST", "20.4 JN", "30.6 JN", "40 SA"]),
+  run_from(:last, ["0 ST", "71.4 JN", "75 SA"]),
+]
 
 // An hour, an arc in two boxes, and a view that's lost from 20 to 40 m of cable.
 pub const coding_sheet = [

@@ -1,7 +1,8 @@
 // Turns a run's pins into its scale, and judges whether they can be believed.
 import ./distance { Distance, Span }
+import ./entry { Entry }
 import ./log
-import ./project { End, Percent, Pin, Place, Run, Tunnel }
+import ./project { End, Percent, Pin, Place, Reading, Run, Tunnel }
 import ./scale { Fix, Scale }
 
 // A camera is about this long, so an error up to this size says nothing against a pin.
@@ -126,15 +127,22 @@ pub fn can_pin(tunnel: Tunnel, run: Run, pin: Pin) -> Bool {
   scale_of(tunnel, with_pin(run, pin)) is not none
 }
 
-// Adds a run or replaces it. A pin goes if its reading has been edited out of the log, since
-// there'd be no line left to unpin.
+// Adds a run or replaces it. A pin or a tie goes if its reading has been edited out of the log,
+// since there'd be no line left to remove it from.
 pub fn save_run(edit tunnel: Tunnel, take run: Run) {
   entries = log.read(run.log).entries
   run.pins.retain(pin => entries.any(entry => entry.cable == pin.cable))
-  match tunnel.runs.find_where(it => it.id == run.id) {
-    some(i) => tunnel.runs[i] = run
-    none => tunnel.runs.push(run)
-  }
+  i = tunnel.runs.find_where(it => it.id == run.id) else return tunnel.runs.push(run)
+  for reading in lost_ties(tunnel, tunnel.runs[i], run.log, entries) { tunnel.untie(reading) }
+  tunnel.runs[i] = run
+}
+
+// The tied readings that would go if a run's log became `text`, which has these entries. A line
+// that has only become unreadable keeps its tie while the log is left alone.
+pub fn lost_ties(tunnel: Tunnel, run: Run, text: Str, entries: [Entry]) -> List<Reading> {
+  if text == run.log { return [] }
+  readings = tunnel.ties.flat_map(tie => [tie.one, tie.other]).filter(it => it.run_id == run.id)
+  readings.filter(reading => entries.all(entry => entry.cable != reading.cable))
 }
 
 pub fn legs(scale: Scale) -> List<Leg> {

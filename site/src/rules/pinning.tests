@@ -1,4 +1,4 @@
-import ./fixtures { run_from, tunnel_with }
+import ./fixtures { both_gave_up, run_from, tie_of, tied, tunnel_with }
 
 fn pin(cable: Distance, landmark: Str) -> Pin { Pin { cable, anchor: :landmark(landmark) } }
 
@@ -39,4 +39,18 @@ test "slip is believed up to the run's limit, or up to a metre" {
   expect Leg { cable: short, slip: 100 }.is_believable(10)
   expect not Leg { cable: short, slip: 101 }.is_believable(10)
   expect Leg { cable: long, slip: -125 }.stretch_text() == "−2.5%"
+}
+
+test "a tie goes when its reading is edited out of the log, and no other does" {
+  var tunnel = tied(both_gave_up, [tie_of(3060, 7140), tie_of(2040, 7500)])
+  save_run(edit tunnel, Run { ..tunnel.runs[1], from: :first, log: "71.40 CL\n75 SA" })
+  expect tunnel.ties.size == 2
+  save_run(edit tunnel, Run { ..tunnel.runs[1], log: "30.6 JN\n71.5 JN\n75 SA" })
+  expect tunnel.ties == [tie_of(2040, 7500)]
+}
+
+test "reversing a run keeps the tie on a line that can't be read" {
+  var tunnel = tied([run_from(:first, ["50 JN", "30.6 JN"]), both_gave_up[1]], [tie_of(3060, 7140)])
+  save_run(edit tunnel, Run { ..tunnel.runs[0], from: :last })
+  expect tunnel.ties.size == 1
 }

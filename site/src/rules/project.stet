@@ -19,7 +19,8 @@ pub data Tunnel {
   length: TunnelLength,
   landmarks: List<Landmark> = [],
   runs: List<Run> = [],
-} where landmarks.all(landmark => 0 < landmark.at < length)
+  ties: List<Tie> = [],
+} where landmarks.all(landmark => 0 < landmark.at < length) and can_join(ties, runs)
 
 pub table End | opposite: End {
   first       | :last
@@ -47,6 +48,20 @@ pub data Run {
 // A pin names its place and not a distance, so that it follows a landmark that's corrected.
 pub data Pin { cable: Distance, anchor: Anchor }
 pub type Anchor = shaft(End) | landmark(id: Text)
+
+// Two runs' readings are the same spot. Its distance isn't known, and is worked out in ties.stet.
+pub data Tie { one: Reading, other: Reading }
+pub data Reading { run_id: Text, cable: Distance }
+
+pub fn Tie.has(self, reading: Reading) -> Bool { @one == reading or @other == reading }
+
+// Each tie joins two of the runs, and no reading has two ties.
+fn can_join(ties: [Tie], runs: [Run]) -> Bool {
+  readings = ties.flat_map(tie => [tie.one, tie.other])
+  ties.all(tie => tie.one.run_id != tie.other.run_id)
+    and readings.all(reading => runs.any(run => run.id == reading.run_id))
+    and Set.of(readings).size == readings.size
+}
 
 // A shaft or a landmark.
 pub data Place { anchor: Anchor, name: Text, at: Distance }
@@ -136,4 +151,11 @@ pub fn Tunnel.save_landmark(edit self, take landmark: Landmark) {
 pub fn Tunnel.remove_landmark(edit self, id: Str) {
   @landmarks = @landmarks.filter(landmark => landmark.id != id)
   for edit run in @runs { run.pins.retain(pin => pin.anchor != :landmark(id)) }
+}
+
+pub fn Tunnel.untie(edit self, reading: Reading) { @ties.retain(tie => not tie.has(reading)) }
+
+pub fn Tunnel.remove_run(edit self, id: Str) {
+  @ties.retain(tie => tie.one.run_id != id and tie.other.run_id != id)
+  @runs.retain(run => run.id != id)
 }

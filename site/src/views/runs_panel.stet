@@ -38,7 +38,7 @@ view RunDetail(tunnel: Tunnel, aligned: AlignedRun) {
   }
 
   fn delete() {
-    workspace.change_tunnel(tunnel.id, it => it.runs.retain(run => run.id != aligned.run.id))
+    workspace.change_tunnel(tunnel.id, it => it.remove_run(aligned.run.id))
     toasts.show("Deleted the run by {aligned.run.crew}. Undo brings it back.")
   }
 
