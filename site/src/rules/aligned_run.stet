@@ -11,6 +11,7 @@ import ./pinning { Leg }
 import ./placement { Placement, what_follows_is_beyond_too }
 import ./project { Run, Tunnel }
 import ./scale { Fix, Scale }
+import ./ties { Knot, UntiedRun }
 
 // A run that isn't trusted still reports its defects, but can't vouch for any length. Otherwise one
 // wrong pin could stretch ten metres of survey over fifty metres of tunnel.
@@ -25,6 +26,7 @@ pub type AlignedRun {
   pub readonly kinds: List<Kind>,
   pub readonly partners: List<Size?>,
   pub readonly logged: ProofOnly<List<Observation>>,
+  pub readonly untied: UntiedRun,
   pub readonly placement: Placement,
   pub readonly standing: Standing,
   pub readonly observations: List<Observation>,
@@ -47,16 +49,25 @@ pub type AlignedRun {
     if @is_unsure_of(at) { @doubts.any(span => span.has(at)) }
   }
 
-pub fn align_run(tunnel: Tunnel, run: Run, number: Size, codes: CodeBook) -> AlignedRun {
-  claim result.run == run and result.number == number and result.is_placed_in(tunnel)
+// `fitted` is the scale through the run's pins and ties, or none if its pins cross.
+pub fn align_run(
+  tunnel: Tunnel,
+  run: Run,
+  number: Size,
+  take cable_log: CableLog,
+  untied: UntiedRun,
+  fitted: Scale?,
+  codes: CodeBook,
+) -> AlignedRun {
+  proved require cable_log.accounts_for(run.log)
+  claim result.run == run and result.number == number and result.is_placed_by(fitted, tunnel)
+  claim result.log == cable_log and result.untied == untied
   claim result.is_coded_by(codes)
 
-  cable_log = log.read(run.log)
   entries = cable_log.entries
   kinds = entries.map(entry => codes.kind_of(run.crew, entry.code))
-  pinned = pinning.scale_of(tunnel, run)
   placement = Placement {
-    scale: pinned else Scale.unstretched(),
+    scale: fitted else Scale.unstretched(),
     tunnel_length: tunnel.length,
     is_reversed: run.from == :last,
   }
@@ -65,7 +76,7 @@ pub fn align_run(tunnel: Tunnel, run: Run, number: Size, codes: CodeBook) -> Ali
   logged = observation.join(cable_log, kinds, partners)
   observations = placement.place(logged)
   has_gap_beyond = has_gap_beyond_shaft(cable_log, kinds, observations, placement)
-  standing = judge(tunnel, run, cable_log, pinned, has_gap_beyond)
+  standing = judge(tunnel, run, cable_log, fitted, has_gap_beyond)
   sweep = Sweep {
     reach: if standing == :trusted { extent(cable_log, placement) } else { Span.point(0) },
     blind: spans_of(observations, :view_lost) + locate_unseen(cable_log, kinds, placement),
@@ -79,6 +90,7 @@ pub fn align_run(tunnel: Tunnel, run: Run, number: Size, codes: CodeBook) -> Ali
     kinds,
     partners,
     logged: proof_only(logged),
+    untied,
     placement,
     standing,
     observations,
@@ -91,23 +103,32 @@ pub spec fn AlignedRun.is_coded_by(self, codes: CodeBook) -> Bool {
   every i, entry in @log.entries { @kinds[i] == codes.kind_of(@run.crew, entry.code) }
 }
 
-// The run's scale goes through its pins, and it's trusted just when it should be. If its pins
-// cross, it takes the counter at its word.
-pub spec fn AlignedRun.is_placed_in(self, tunnel: Tunnel) -> Bool {
+// The run's scale goes through its pins and its ties. If its pins cross, it takes the counter at
+// its word.
+pub spec fn AlignedRun.is_placed_in(self, tunnel: Tunnel, knots: [Knot]) -> Bool {
   scale = @placement.scale
+  @untied.is_of(tunnel, @run, @log) and match @untied.scale {
+    none => @is_placed_by(none, tunnel)
+    some(own) =>
+      @untied.is_tied_as(own, scale, tunnel.length, knots) and @is_placed_by(scale, tunnel)
+  }
+}
+
+// The run has this scale, and it's trusted just when it should be.
+pub spec fn AlignedRun.is_placed_by(self, fitted: Scale?, tunnel: Tunnel) -> Bool {
   if @placement.tunnel_length != tunnel.length { return false }
   has_gap_beyond = is_any_gap_beyond(@log.entries, @kinds, @observations, @placement)
-  if pinning.pins_cross(tunnel, @run) {
-    scale.fixes == [Fix { cable: 0, offset: 0 }] and @standing != :trusted
-  } else {
-    pinning.are_fixes_of(scale.fixes, tunnel, @run)
+  match fitted {
+    none => @placement.scale.fixes == [Fix { cable: 0, offset: 0 }] and @standing != :trusted
+    some(scale) => @placement.scale == scale
       and (@standing == :trusted) == is_trustworthy(tunnel, @run, @log, scale, has_gap_beyond)
   }
 }
 
 // Only a pin at the far shaft lets a run be trusted with a gap beyond it.
-pub proof fn a_gap_beyond_needs_a_pin(run: AlignedRun, tunnel: Tunnel) {
-  require run.is_placed_in(tunnel) and run.standing == :trusted
+pub proof fn a_gap_beyond_needs_a_pin(run: AlignedRun, tunnel: Tunnel, knots: [Knot]) {
+  require run.is_placed_in(tunnel, knots) and run.standing == :trusted
+  require every knot in knots { 0 < knot.at < tunnel.length }
   require is_any_gap_beyond(run.log.entries, run.kinds, run.observations, run.placement)
   claim any pin in run.run.pins { pin.anchor == :shaft(run.run.from.opposite) }
 }

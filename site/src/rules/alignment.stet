@@ -4,17 +4,22 @@ import ./codes { CodeBook }
 import ./coverage { Evidence, Length, are_end_to_end }
 import ./distance { Distance, Span }
 import ./findings { Finding, are_findings_of, are_in_order, list_findings, whereabouts }
+import ./log
 import ./project { Tunnel }
+import ./ties { Fault, Knot, tie_up, untied_run }
 
+// If a tie has a fault, they're all set aside, and there are no knots.
 pub type Alignment {
   pub readonly tunnel: Tunnel,
   pub readonly runs: List<AlignedRun>,
+  pub readonly knots: List<Knot>,
+  pub readonly fault: Fault?,
   pub readonly findings: List<Finding>,
   pub readonly lengths: List<Length>,
 }
   claim @runs.size == @tunnel.runs.size
   claim every i, aligned in @runs { aligned.run == @tunnel.runs[i] and aligned.number == i + 1 }
-  claim every aligned in @runs { aligned.is_placed_in(@tunnel) }
+  claim every aligned in @runs { aligned.is_placed_in(@tunnel, @knots) }
   claim are_findings_of(@findings, @runs) and are_in_order(@findings)
   claim are_end_to_end(@lengths, @tunnel.length)
   claim every length in @lengths { is_borne_out(length, @runs) }
@@ -33,10 +38,16 @@ pub fn align(tunnel: Tunnel, codes: CodeBook) -> Alignment {
   claim result.tunnel == tunnel
   claim every aligned in result.runs { aligned.is_coded_by(codes) }
 
-  runs = List.filled_by(tunnel.runs.size, i => align_run(tunnel, tunnel.runs[i], i + 1, codes))
+  logs = tunnel.runs.map(run => log.read(run.log))
+  untied = List.filled_by(logs.size, i => untied_run(tunnel, tunnel.runs[i], logs[i]))
+  tying = tie_up(tunnel.length, untied, tunnel.ties)
+  runs = List.filled_by(logs.size, i => {
+    align_run(tunnel, tunnel.runs[i], i + 1, logs[i], untied[i], tying.scales[i], codes)
+  })
+
   found = list_findings(runs)
   lengths = divide(tunnel.length, runs, whereabouts(found))
-  Alignment { tunnel, runs, findings: found, lengths }
+  Alignment { tunnel, runs, knots: tying.knots, fault: tying.fault, findings: found, lengths }
 }
 
 fn divide(tunnel_length: Distance, runs: [AlignedRun], suspected: [Span]) -> List<Length> {

@@ -37,6 +37,12 @@ pub const both_gave_up = [
   run_from(:last, ["0 ST", "71.4 JN", "75 SA"]),
 ]
 
+// Both cables ran 2% long. They met a junction at 51 m, and a crack at 56.1 and 45.9 m.
+pub const both_slipped = [
+  run_from(:first, ["0 ST", "10.2 CU S", "20.4 CU F", "51 JN 3", "56.1 CL 3", "61.2 SA"]),
+  run_from(:last, ["0 ST", "45.9 CL 9", "51 JN 9", "56.1 SA"]),
+]
+
 // An hour, an arc in two boxes, and a view that's lost from 20 to 40 m of cable.
 pub const coding_sheet = [
   "Distance,Code,At,To", "0,ST,,", "10,CL,3,", "20,CUW,,", "20.5,WL,,", "40,CC,01,04", "100,FH,,",

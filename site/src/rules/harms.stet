@@ -172,7 +172,9 @@ pub proof fn an_overshoot_never_hides_a_gap(
   }
 
   unfold aligned_run.is_any_gap_beyond(entries, run.kinds, run.observations, run.placement)
-  if run.standing == :trusted { aligned_run.a_gap_beyond_needs_a_pin(run, aligned.tunnel) }
+  if run.standing == :trusted {
+    aligned_run.a_gap_beyond_needs_a_pin(run, aligned.tunnel, aligned.knots)
+  }
 }
 
 // A pinned reading is never put anywhere but at its shaft or landmark, from either end.
@@ -191,7 +193,8 @@ pub proof fn a_pin_is_never_missed(aligned: Alignment, run: AlignedRun, pin: Pin
   }
 }
 
-// With no pins, nothing is stretched. A reading is that far from the shaft that its run went in by.
+// With no pins, and no ties that count, nothing is stretched. A reading is that far from the shaft
+// that its run went in by.
 pub proof fn an_unpinned_run_is_never_stretched(
   aligned: Alignment,
   run: AlignedRun,
@@ -199,6 +202,10 @@ pub proof fn an_unpinned_run_is_never_stretched(
 ) {
   require any other in aligned.runs { identical(other, run) }
   require run.run.pins.is_empty() and cable <= aligned.tunnel.length
+  require aligned.fault is not none or every tie in aligned.tunnel.ties {
+    tie.one.run_id != run.run.id and tie.other.run_id != run.run.id
+  }
+
   claim run.placement.locate(cable) == match run.run.from {
     :first => cable
     :last => aligned.tunnel.length - cable

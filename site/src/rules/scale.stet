@@ -33,6 +33,18 @@ pub fn Scale.through(fixes: [Fix]) -> Scale? {
   Scale { fixes }
 }
 
+// This is none if the fix would cross one that the scale has.
+pub fn Scale.with_fix(self, fix: Fix) -> Scale? {
+  if @fixes.has(fix) { return self }
+  var fixes = copy @fixes
+  fixes.insert(@count_passed(fix.cable), fix)
+  Scale.through(fixes)
+}
+
+pub fn Scale.cable_to_nearest_fix(self, cable: Distance) -> Distance {
+  @fixes.map(fix => (fix.cable - cable).abs()).min() else panic("a scale has a fix")
+}
+
 // How far from its shaft the camera was at a reading. Nothing is known of the slip beyond the
 // outermost fixes, so readings there are shifted and not stretched, which may put them behind the
 // shaft.
