@@ -95,6 +95,11 @@ pub fn Run.is_pinned_at(self, cable: Distance) -> Bool { @pins.any(pin => pin.ca
 
 pub fn Tunnel.summary(self) -> Text { "{@first_shaft} to {@last_shaft}, {metres(@length)} m" }
 
+// Runs count from 1.
+pub fn Tunnel.number_of(self, run_id: Str) -> Int {
+  1 + (@runs.find_where(run => run.id == run_id) else panic("the run is in this tunnel"))
+}
+
 pub fn Tunnel.describe_run(self, run: Run) -> Text {
   when = run.date.map(date => " on {date}") else ""
   treatment = if run.from == :last {

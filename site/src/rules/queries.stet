@@ -8,6 +8,8 @@ import ./distance { Span, metres }
 import ./entry { Entry }
 import ./observation { Observation }
 import ./project { Tunnel }
+import ./tie_text { cause_text, tie_name }
+import ./ties { Fault }
 
 // Where a query can be settled.
 pub type Remedy = codes | run(id: Text)
@@ -16,6 +18,7 @@ pub data Query { text: Text, remedy: Remedy }
 
 pub fn list_queries(alignment: Alignment) -> List<Query> {
   var all = List<Query>()
+  if alignment.fault is some(fault) { all.push(about_ties(alignment.tunnel, fault)) }
   for aligned in alignment.runs {
     if about_codes(aligned) is some(text) {
       all.push(Query { text: "{aligned.title()}: {text}", remedy: :codes })
@@ -27,6 +30,16 @@ pub fn list_queries(alignment: Alignment) -> List<Query> {
   }
 
   all
+}
+
+fn about_ties(tunnel: Tunnel, fault: Fault) -> Query {
+  text =
+    "The tie between {tie_name(tunnel, fault.tie)} can't hold: {cause_text(tunnel, fault.cause)}. "
+      + "Until that's settled, all this tunnel's ties are set aside, and its runs are placed by their pins alone."
+  match fault.cause {
+    :crosses(id) | :overstretches(id, _, _) => Query { text, remedy: :run(id) }
+    else => Query { text, remedy: :run(fault.tie.one.run_id) }
+  }
 }
 
 fn about_codes(aligned: AlignedRun) -> Text? {

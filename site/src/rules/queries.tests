@@ -1,7 +1,7 @@
 import ./alignment { align }
 import ./codes { CodeBook }
-import ./fixtures { run_from, tunnel_with }
-import ./project { Pin }
+import ./fixtures { both_gave_up, both_slipped, run_from, tie_of, tied, tunnel_with }
+import ./project { Pin, Run, Tie }
 
 // The queries about a run from B.
 fn queries_for(lines: [Str], pins: [Pin] = []) -> List<Text> {
@@ -94,4 +94,37 @@ test "a gap beyond the far shaft is queried until the run is pinned" {
     "it ends 10.00 m beyond A. Those lines are put at the shaft.",
   ]
   expect queries_for(lines, [Pin { cable: 11_000, anchor: :shaft(:first) }]) == []
+}
+
+fn tie_queries(runs: [Run], ties: [Tie]) -> List<Query> {
+  list_queries(align(tied(runs, ties), CodeBook()))
+}
+
+test "ties that are set aside have one query, which names a tie and opens the run at fault" {
+  tie = tie_of(7140, 3060, runs: (2, 1))
+  expect tie_queries(both_gave_up, [tie]) == []
+  expect tie_queries([both_gave_up[0], Run { ..both_gave_up[1], from: :first }], [tie]) == [
+    Query {
+      text: "The tie between Run 1 at 30.60 m and Run 2 at 71.40 m can't hold: Run 1's pins and ties would stretch 0.00 to 30.60 m of cable by +40.0%, and its slip limit is 10%. Until that's settled, all this tunnel's ties are set aside, and its runs are placed by their pins alone.",
+      remedy: :run("run-1"),
+    },
+  ]
+}
+
+test "each fault of a tie has its reason" {
+  cases: List<(List<Tie>, Text)> = [
+    (
+      [tie_of(5100, 5100), tie_of(5610, 5610)],
+      "56.10 m can't hold: Run 1's pins and ties would be out of order.",
+    ),
+    (
+      [tie_of(5100, 5100), tie_of(0, 0)],
+      "0.00 m can't hold: its readings are fixed points that disagree.",
+    ),
+    ([tie_of(1020, 0)], "can't hold: it would land at or beyond B."),
+    ([tie_of(6120, 5610)], "can't hold: neither log goes on for a metre past it"),
+  ]
+  for (ties, words) in cases {
+    expect tie_queries(both_slipped, ties)[0].text.contains(words)
+  }
 }

@@ -1,0 +1,27 @@
+// How ties are put into words.
+import ./distance { metres }
+import ./project { Reading, Tie, Tunnel }
+import ./ties { Cause }
+
+pub fn reading_name(tunnel: Tunnel, reading: Reading) -> Text {
+  "Run {tunnel.number_of(reading.run_id)} at {metres(reading.cable)} m"
+}
+
+// The earlier run comes first, whichever table the tie was made from.
+pub fn tie_name(tunnel: Tunnel, tie: Tie) -> Text {
+  readings = [tie.one, tie.other].sorted_by(it => tunnel.number_of(it.run_id))
+  readings.map(it => reading_name(tunnel, it)).join(" and ")
+}
+
+pub fn cause_text(tunnel: Tunnel, cause: Cause) -> Text {
+  match cause {
+    :crosses(id) => "Run {tunnel.number_of(id)}'s pins and ties would be out of order"
+    :overstretches(id, leg, limit) =>
+      "Run {tunnel.number_of(id)}'s pins and ties would stretch {leg.cable.text()} of cable by "
+        + "{leg.stretch_text()}, and its slip limit is {limit}%"
+    :disagrees => "its readings are fixed points that disagree"
+    :reaches_shaft(end) => "it would land at or beyond {tunnel.shaft(end).name}"
+    :spans_blockage => "neither log goes on for a metre past it, so the cameras may have seen the "
+      + "two faces of a blockage, and not the pipe between"
+  }
+}
