@@ -5,7 +5,7 @@ import ./coverage { Evidence, Length, are_end_to_end }
 import ./distance { Distance, Span }
 import ./findings { Finding, are_findings_of, are_in_order, list_findings, whereabouts }
 import ./log
-import ./project { Tunnel }
+import ./project { Reading, Tunnel }
 import ./ties { Fault, Knot, tie_up, untied_run }
 
 // If a tie has a fault, they're all set aside, and there are no knots.
@@ -48,6 +48,14 @@ pub fn align(tunnel: Tunnel, codes: CodeBook) -> Alignment {
   found = list_findings(runs)
   lengths = divide(tunnel.length, runs, whereabouts(found))
   Alignment { tunnel, runs, knots: tying.knots, fault: tying.fault, findings: found, lengths }
+}
+
+pub fn Alignment.run_of(self, reading: Reading) -> read AlignedRun {
+  @runs[@tunnel.number_of(reading.run_id) - 1]
+}
+
+pub fn Alignment.locate(self, reading: Reading) -> Distance {
+  @run_of(reading).placement.locate(reading.cable)
 }
 
 fn divide(tunnel_length: Distance, runs: [AlignedRun], suspected: [Span]) -> List<Length> {

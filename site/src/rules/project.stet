@@ -158,6 +158,8 @@ pub fn Tunnel.remove_landmark(edit self, id: Str) {
   for edit run in @runs { run.pins.retain(pin => pin.anchor != :landmark(id)) }
 }
 
+pub fn Tunnel.tie_at(self, reading: Reading) -> Tie? { @ties.first_where(tie => tie.has(reading)) }
+
 pub fn Tunnel.untie(edit self, reading: Reading) { @ties.retain(tie => not tie.has(reading)) }
 
 pub fn Tunnel.remove_run(edit self, id: Str) {
