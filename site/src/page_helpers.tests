@@ -1,12 +1,12 @@
 import json
 import test_tabs { BrowserTab, css, open_tab }
-import ./rules/fixtures { tunnel_with }
-import ./rules/project { Project, Run }
+import ./rules/fixtures { tied }
+import ./rules/project { Project, Run, Tie }
 
 // Opens the page on the fixtures' tunnel, which is 100 m long.
-pub fn open_with(runs: [Run]) -> BrowserTab {
+pub fn open_with(runs: [Run], ties: [Tie] = []) -> BrowserTab {
   tab = open_tab("/")
-  tab.store(:unsent, "project", json.encode(Project { tunnels: [tunnel_with(runs)] }))
+  tab.store(:unsent, "project", json.encode(Project { tunnels: [tied(runs, ties)] }))
   tab.reload()
   tab
 }

@@ -1,6 +1,7 @@
 // A small cross-section of the tunnel, with the part of the wall that's meant picked out.
 import ../rules/clock { ClockPosition }
-import ../rules/schedule { clocks_text }
+import ../rules/schedule { category_of, clocks_text }
+import ./entry_rows { EntryRow }
 
 pub view ClockFace(clocks: [ClockPosition], color: Literal) {
   if not clocks.is_empty() {
@@ -28,5 +29,14 @@ pub view ClockFace(clocks: [ClockPosition], color: Literal) {
       </svg>
       {clocks_text(clocks)}
     </span>
+  }
+}
+
+pub view PlacedClock(row: EntryRow, is_reversed: Bool) {
+  live placed = row.clocks.map(position => if is_reversed { position.mirrored() } else { position })
+
+  <ClockFace clocks={@placed} color={category_of(row.kind).color}/>
+  if @placed != row.clocks {
+    <small class="muted">" (logged {clocks_text(row.clocks)})"</small>
   }
 }

@@ -1,6 +1,6 @@
 import test_tabs { BrowserTab, css, open_tab }
-import ../page_helpers { totals }
-import ../rules/fixtures { tunnel_with }
+import ../page_helpers { cells, open_with, totals }
+import ../rules/fixtures { both_gave_up, tie_of, tunnel_with }
 import ../rules/project { Tunnel }
 
 with test_tabs
@@ -43,6 +43,17 @@ test "a project that's saved as a file opens again, with its pins and codes" {
   expect tab.is_visible("No tunnels yet")
   choose_file(tab, tab.downloads()[0].text())
   expect totals(tab) == before
+}
+
+test "a project that's saved as a file keeps its ties" {
+  tab = open_with(both_gave_up, [tie_of(3060, 7140)])
+  tab.click("Project")
+  tab.click("Save as a file")
+  start_empty(tab)
+  tab.click("Remove 1 tunnel")
+  choose_file(tab, tab.downloads()[0].text())
+  tab.click("Runs and pins")
+  expect cells(tab, ".lines", 5) == ["0.00", "20.00", "30.00", "39.40"]
 }
 
 test "a file that isn't a sound project changes nothing" {

@@ -3,7 +3,7 @@ import text_search
 import widgets/combobox
 import widgets/dialog
 import ../rules/log
-import ../rules/pinning { save_run }
+import ../rules/pinning { lost_ties, save_run }
 import ../rules/project { End, Percent, Run, Tunnel, usual_slip_limit }
 import ../workspace
 import ./entry_rows { entry_rows }
@@ -24,6 +24,9 @@ pub view RunForm(tunnel: Tunnel, existing: read Run?, on.save: Text, on.cancel) 
 
   live lost_pins =
     (existing?.pins else []).count(pin => @reading.entries.all(entry => entry.cable != pin.cable))
+
+  live lost_tie_count =
+    existing.map(run => lost_ties(tunnel, run, @text, @reading.entries).size) else 0
 
   fn objection() -> Text? {
     if @crew.is_blank() {
@@ -114,6 +117,11 @@ pub view RunForm(tunnel: Tunnel, existing: read Run?, on.save: Text, on.cancel) 
       if @lost_pins > 0 {
         <p class="alert warning">
           "Saving takes out {@lost_pins.with_noun("pin", "pins")} whose reading is no longer in the log."
+        </p>
+      }
+      if @lost_tie_count > 0 {
+        <p class="alert warning">
+          "Saving takes out {@lost_tie_count.with_noun("tie", "ties")} whose reading is no longer in the log."
         </p>
       }
       <FormFooter

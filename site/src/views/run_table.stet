@@ -2,17 +2,20 @@
 import icons { Icon }
 import extra/data_table { column }
 import ../rules/aligned_run { AlignedRun }
+import ../rules/alignment { Alignment }
 import ../rules/distance { Distance, metres }
 import ../rules/pinning { pinned_place, save_run }
-import ../rules/project { Run, Tunnel }
-import ../rules/schedule { category_of, clocks_text }
+import ../rules/project { Reading, Run, Tunnel }
+import ../rules/tie_text { reading_name }
 import ../workspace
-import ./clock_face { ClockFace }
+import ./clock_face { PlacedClock }
 import ./entry_rows { EntryRow, entry_rows }
 import ./pin_dialog { PinDialog }
+import ./tie_dialog { TieDialog }
 
-pub view RunTable(tunnel: Tunnel, aligned: AlignedRun) {
+pub view RunTable(alignment: Alignment, aligned: AlignedRun) {
   var cable_to_pin: Distance? = none
+  var row_to_tie: EntryRow? = none
   var query = data_table.Query { page_size: 50 }
   live rows = entry_rows(aligned.log.entries, aligned.run.crew, workspace.project.codes)
   live columns = [
@@ -24,6 +27,7 @@ pub view RunTable(tunnel: Tunnel, aligned: AlignedRun) {
     column("clock", "Clock", has_data: false),
     column("remark", "Remark", cell_class: "wrap"),
     column("pin", "Pinned to", has_data: false),
+    column("tie", "Tied to", has_data: false),
   ]
   live table =
     data_table.table(@rows, row => "{row.line}", @columns, @query, on.query: @query = value)
@@ -35,10 +39,16 @@ pub view RunTable(tunnel: Tunnel, aligned: AlignedRun) {
         "at" => <b>{metres(aligned.placement.locate(row.cable))}</b>
         "clock" => <PlacedClock row={row} is_reversed={aligned.placement.is_reversed}/>
         "pin" => <PinButton
-          tunnel={tunnel}
+          tunnel={alignment.tunnel}
           run={aligned.run}
           row={row}
           on.pin={@cable_to_pin = row.cable}
+        />
+        "tie" => <TieButton
+          alignment={alignment}
+          reading={Reading { run_id: aligned.run.id, cable: row.cable }}
+          line={row.line}
+          on.tie={@row_to_tie = row}
         />
         else => "{@table.cell_text(row, field)}"
       }
@@ -46,7 +56,20 @@ pub view RunTable(tunnel: Tunnel, aligned: AlignedRun) {
   </data_table.Table>
   <data_table.Footer table={@table}/>
   if @cable_to_pin is some(cable) {
-    <PinDialog tunnel={tunnel} aligned={aligned} cable={cable} on.close={@cable_to_pin = none}/>
+    <PinDialog
+      tunnel={alignment.tunnel}
+      aligned={aligned}
+      cable={cable}
+      on.close={@cable_to_pin = none}
+    />
+  }
+  if @row_to_tie is some(row) {
+    <TieDialog
+      alignment={alignment}
+      from={Reading { run_id: aligned.run.id, cable: row.cable }}
+      line={row}
+      on.close={@row_to_tie = none}
+    />
   }
 }
 
@@ -73,11 +96,28 @@ view PinButton(tunnel: Tunnel, run: Run, row: EntryRow, on.pin) {
   </button>
 }
 
-view PlacedClock(row: EntryRow, is_reversed: Bool) {
-  live placed = row.clocks.map(position => if is_reversed { position.mirrored() } else { position })
+view TieButton(alignment: Alignment, reading: Reading, line: Size, on.tie) {
+  live partner = alignment.tunnel.tie_at(reading).map(tie => {
+    reading_name(alignment.tunnel, if tie.one == reading { tie.other } else { tie.one })
+  })
 
-  <ClockFace clocks={@placed} color={category_of(row.kind).color}/>
-  if @placed != row.clocks {
-    <small class="muted">" (logged {clocks_text(row.clocks)})"</small>
+  fn untie() {
+    workspace.change_tunnel(alignment.tunnel.id, it => it.untie(reading))
+  }
+
+  <button
+    class="small"
+    class.ghost={@partner is none}
+    aria-label={@partner.map(name => "Untie line {line} from {name}") else "Tie line {line}"}
+    on.click={if @partner is none { on.tie() } else { untie() }}
+  >
+    if @partner is some(name) {
+      {name} <Icon name={icons.x}/>
+    } else {
+      <Icon name={icons.link}/> "Tie"
+    }
+  </button>
+  if @partner is not none and alignment.fault is not none {
+    " " <span class="badge warning">"Set aside"</span>
   }
 }

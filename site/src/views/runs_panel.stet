@@ -4,7 +4,7 @@ import ../drawing/stretch { draw_stretch }
 import ../rules/aligned_run { AlignedRun }
 import ../rules/alignment { Alignment }
 import ../rules/pinning { save_run }
-import ../rules/project { Run, Tunnel }
+import ../rules/project { Run }
 import ../workspace
 import ./parts { IconButton }
 import ./run_form { RunForm }
@@ -22,28 +22,29 @@ pub view RunsPanel(aligned: Alignment, edit run_id: Text) {
         </button>
       }
     </div>
-    <RunDetail key={shown.run.id} tunnel={aligned.tunnel} aligned={shown}/>
+    <RunDetail key={shown.run.id} alignment={aligned} aligned={shown}/>
   } else {
     <p class="empty">"Nobody has surveyed this tunnel yet. Paste a crew's log to begin."</p>
   }
 }
 
-view RunDetail(tunnel: Tunnel, aligned: AlignedRun) {
+view RunDetail(alignment: Alignment, aligned: AlignedRun) {
   var is_editing = false
   var width = 1000.0
+  live tunnel = alignment.tunnel
 
   fn reverse() {
     reversed = Run { ..aligned.run, from: aligned.run.from.opposite }
-    workspace.change_tunnel(tunnel.id, it => save_run(edit it, reversed))
+    workspace.change_tunnel(@tunnel.id, it => save_run(edit it, reversed))
   }
 
   fn delete() {
-    workspace.change_tunnel(tunnel.id, it => it.remove_run(aligned.run.id))
+    workspace.change_tunnel(@tunnel.id, it => it.remove_run(aligned.run.id))
     toasts.show("Deleted the run by {aligned.run.crew}. Undo brings it back.")
   }
 
   <div class="toolbar">
-    <p>{tunnel.describe_run(aligned.run)}</p>
+    <p>{@tunnel.describe_run(aligned.run)}</p>
     <button class="ghost" on.click={reverse()}>
       <Icon name={icons.arrow_right_left}/>"Reverse"
     </button>
@@ -53,16 +54,16 @@ view RunDetail(tunnel: Tunnel, aligned: AlignedRun) {
     <IconButton icon={icons.trash_2} label="Delete run" on.click={delete()}/>
   </div>
   <figure class="figure">
-    <Sheet id="stretch" drawing={draw_stretch(tunnel, aligned, @width)} width={edit @width}/>
+    <Sheet id="stretch" drawing={draw_stretch(@tunnel, aligned, @width)} width={edit @width}/>
     <figcaption>
       "Each thread is a line of the log. Cable is stretched evenly between pins, and not at all beyond the last."
     </figcaption>
   </figure>
-  <RunTable tunnel={tunnel} aligned={aligned}/>
+  <RunTable alignment={alignment} aligned={aligned}/>
   if @is_editing {
     <RunForm
       key={aligned.run.id}
-      tunnel={tunnel}
+      tunnel={@tunnel}
       existing={aligned.run}
       on.save={@is_editing = false}
       on.cancel={@is_editing = false}
