@@ -1,16 +1,18 @@
 // The key under the strip drawing.
+import ../rules/alignment { Alignment }
 import ../rules/coverage { Condition }
 import ../rules/schedule { Category }
 import ./axis { margin }
-import ./shapes { Block, Label, Shape, paper, pin_mark, text_width }
+import ./shapes { Block, Label, Shape, paper, pin_mark, text_width, tie_mark }
 import ./wall { paint }
 
-type Symbol = length(Condition) | defect(Category) | connection | pin
+type Symbol = length(Condition) | defect(Category) | connection | pin | tie(is_set_aside: Bool)
 
 // Returns its shapes, and where it ends. It wraps in a narrow drawing.
-pub fn draw_legend(width: F64, top: F64) -> (List<Shape>, F64) {
+pub fn draw_legend(aligned: Alignment, width: F64, top: F64) -> (List<Shape>, F64) {
   var symbols = Condition.all.map(condition => Symbol.length(condition))
   symbols.extend([:defect(:structural), :defect(:water), :defect(:service), :connection, :pin])
+  if not aligned.tunnel.ties.is_empty() { symbols.push(:tie(aligned.fault is not none)) }
   var drawn = List<Shape>(), x = margin, y = top
   for symbol in symbols {
     room = text_width(symbol.label()) + 32.0
@@ -28,6 +30,8 @@ table Symbol.label(self) -> Text {
   :defect(category)  => category.label
   :connection        => "Connection"
   :pin               => "Pin"
+  :tie(false)        => "Tie"
+  :tie(true)         => "Tie, set aside"
 }
 
 fn Symbol.draw(self, x: F64, y: F64) -> List<Shape> {
@@ -38,5 +42,6 @@ fn Symbol.draw(self, x: F64, y: F64) -> List<Shape> {
     :defect(category) => [:block(Block { ..dot, fill: category.color })]
     :connection => [:block(Block { ..dot, fill: paper, stroke: Category.feature.color })]
     :pin => [pin_mark(x + 6.0, y + 6.0)]
+    :tie(is_set_aside) => [tie_mark(x + 5.0, y + 6.0, is_set_aside)]
   }
 }

@@ -5,6 +5,7 @@ pub const ink: Literal = "#1d3135"
 pub const faint_ink: Literal = "#5d6d70"
 pub const guide: Literal = "#c4cac6"
 pub const accent: Literal = "#14666b"
+pub const tie_ink: Literal = "#a3267f"
 pub const hatching: Literal = "url(#hatching)"
 
 pub const font_size = 12
@@ -58,6 +59,19 @@ pub fn line(
 pub fn pin_mark(x: F64, y: F64) -> Shape {
   corners = [(x, y - 7.0), (x + 6.0, y), (x, y + 7.0), (x - 6.0, y), (x, y - 7.0)]
   :outline(Outline { points: corners, fill: ink, stroke: paper })
+}
+
+// A ring, with room inside for a pin on the same reading. It's struck out if the tie is set aside.
+pub fn tie_mark(x: F64, y: F64, is_set_aside: Bool, title: Text? = none) -> Shape {
+  // The ring begins and ends at its upper right, where the stroke across it starts.
+  var points = List.filled_by(17, i => {
+    angle = (F64(i - 2) * 22.5).to_radians()
+    (x + 8.5 * angle.cos(), y + 8.5 * angle.sin())
+  })
+
+  if is_set_aside { points.push(points[8]) }
+  stroke = if is_set_aside { faint_ink } else { tie_ink }
+  :outline(Outline { points, fill: "transparent", stroke, weight: 2.0, title })
 }
 
 // An arrowhead whose tip is at the given point.

@@ -1,12 +1,13 @@
 // Shows how one run is stretched. A thread joins each reading on the cable to its place in the
 // tunnel. The cable is laid out from the run's own shaft, so the threads lean and never cross.
 import ../rules/aligned_run { AlignedRun }
+import ../rules/alignment { Alignment }
 import ../rules/distance { Distance, Span, metres }
 import ../rules/pinning { Leg }
-import ../rules/project { Tunnel }
+import ../rules/tie_text { describe_tie }
 import ./axis { Axis }
 import ./shapes {
-  Drawing, Label, Outline, Shape, accent, faint_ink, ink, line, pin_mark, text_width,
+  Drawing, Label, Outline, Shape, accent, faint_ink, ink, line, pin_mark, text_width, tie_mark,
 }
 
 const cable_y = 34.0
@@ -19,7 +20,8 @@ const unbelievable_fill: Literal = "#f5c4ba"
 
 data Rulers { axis: Axis, aligned: AlignedRun }
 
-pub fn draw_stretch(tunnel: Tunnel, aligned: AlignedRun, width: F64) -> Drawing {
+pub fn draw_stretch(alignment: Alignment, aligned: AlignedRun, width: F64) -> Drawing {
+  tunnel = alignment.tunnel
   paid_out = aligned.log.entries.last()?.cable else 0
   shown = Span { from: 0, to: max(tunnel.length, paid_out) }
   rulers = Rulers { axis: Axis { shown, width }, aligned }
@@ -32,6 +34,13 @@ pub fn draw_stretch(tunnel: Tunnel, aligned: AlignedRun, width: F64) -> Drawing 
   for pin in aligned.run.pins {
     for (x, y) in [rulers.on_cable(pin.cable), rulers.in_tunnel(pin.cable)] {
       drawn.push(pin_mark(x, y))
+    }
+  }
+
+  for tie in tunnel.ties {
+    reading = [tie.one, tie.other].first_where(it => it.run_id == aligned.run.id) else continue
+    for (x, y) in [rulers.on_cable(reading.cable), rulers.in_tunnel(reading.cable)] {
+      drawn.push(tie_mark(x, y, alignment.fault is not none, title: describe_tie(alignment, tie)))
     }
   }
 

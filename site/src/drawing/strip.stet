@@ -6,15 +6,18 @@ import ../rules/coverage { Evidence }
 import ../rules/findings { Finding }
 import ../rules/project { Tunnel }
 import ../rules/schedule { category_of }
+import ../rules/tie_text { describe_tie }
 import ./axis { Axis, Tiers, margin }
 import ./legend { draw_legend }
 import ./shapes {
   Block, Drawing, Label, Shape, accent, arrowhead, pin_mark, guide, ink, line, paper, text_width,
+  tie_mark,
 }
 import ./wall { draw_wall, wall_height }
 
 const tier_height = 17.0
 const lane_height = 36.0
+const lane_line = 24.0
 const shaft_width = 12.0
 
 pub fn draw_strip(aligned: Alignment, axis: Axis) -> Drawing {
@@ -22,7 +25,7 @@ pub fn draw_strip(aligned: Alignment, axis: Axis) -> Drawing {
   lanes_top = wall_top + wall_height + 30.0
   lanes_bottom = lanes_top + lane_height * F64(aligned.runs.size)
   (places, places_bottom) = draw_places(axis, aligned.tunnel, lanes_top - 4.0, lanes_bottom)
-  (key, height) = draw_legend(axis.width, places_bottom + 22.0)
+  (key, height) = draw_legend(aligned, axis.width, places_bottom + 22.0)
   var drawn = callouts + places + key
   drawn.append(draw_shafts(axis, aligned.tunnel, wall_top))
   drawn.append(draw_wall(axis, wall_top, aligned.lengths, aligned.findings))
@@ -31,6 +34,7 @@ pub fn draw_strip(aligned: Alignment, axis: Axis) -> Drawing {
     drawn.append(draw_lane(axis, run, lanes_top + lane_height * F64(i)))
   }
 
+  drawn.append(draw_ties(axis, aligned, lanes_top))
   Drawing {
     title: "Strip drawing of {aligned.tunnel.name}",
     width: axis.width,
@@ -96,7 +100,7 @@ fn draw_shafts(axis: Axis, tunnel: Tunnel, wall_top: F64) -> List<Shape> {
 
 // The line is thick where the run vouches for the tunnel, and thin where it only passed through.
 fn draw_lane(axis: Axis, aligned: AlignedRun, top: F64) -> List<Shape> {
-  (placement, y) = (aligned.placement, top + 24.0)
+  (placement, y) = (aligned.placement, top + lane_line)
   travelled = extent(aligned.log, placement)
   (left, right) = axis.edges(travelled) else return []
   text = "{aligned.title()} · {aligned.run.crew}"
@@ -125,6 +129,23 @@ fn draw_lane(axis: Axis, aligned: AlignedRun, top: F64) -> List<Shape> {
 
   for at in aligned.run.pins.map(pin => placement.locate(pin.cable)) {
     if axis.shows(at) { drawn.push(pin_mark(axis.x(at), y)) }
+  }
+
+  drawn
+}
+
+// Each tie has a ring in both its runs' lanes.
+fn draw_ties(axis: Axis, aligned: Alignment, lanes_top: F64) -> List<Shape> {
+  var drawn = List<Shape>()
+  for tie in aligned.tunnel.ties {
+    for reading in [tie.one, tie.other] {
+      at = aligned.locate(reading)
+      if not axis.shows(at) { continue }
+      y = lanes_top + lane_height * F64(aligned.run_of(reading).number - 1) + lane_line
+      drawn.push(
+        tie_mark(axis.x(at), y, aligned.fault is not none, title: describe_tie(aligned, tie))
+      )
+    }
   }
 
   drawn

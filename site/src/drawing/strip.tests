@@ -1,8 +1,8 @@
 import ../rules/alignment { align }
 import ../rules/codes { CodeBook }
 import ../rules/distance { Span }
-import ../rules/fixtures { Trip, run_from, tunnel_after, tunnel_with }
-import ../rules/project { Pin }
+import ../rules/fixtures { Trip, both_gave_up, run_from, tie_of, tied, tunnel_after, tunnel_with }
+import ../rules/project { End, Pin, Run }
 import ./shapes { hatching }
 
 test "a reversed run's lane has its pin at the landmark, and its arrow where it stopped" {
@@ -14,6 +14,23 @@ test "a reversed run's lane has its pin at the landmark, and its arrow where it 
     draw_lane(Axis { shown: Span { from: 0, to: 10_000 }, width: 1080.0 }, aligned.runs[0], 0.0)
   expect lane.has(pin_mark(640.0, 24.0))
   expect lane.has(arrowhead(520.0, 24.0, true))
+}
+
+test "a tie has a ring in each lane, which is struck out if it's set aside" {
+  (from, second_x, key) = each((End.last, 340.0, "Tie"), (End.first, 754.0, "Tie, set aside"))
+  runs = [both_gave_up[0], Run { ..both_gave_up[1], from }]
+  aligned = align(tied(runs, [tie_of(3060, 7140)]), CodeBook())
+  (is_set_aside, title) = (from == :first, describe_tie(aligned, aligned.tunnel.ties[0]))
+  whole = Axis { shown: Span { from: 0, to: 10_000 }, width: 1080.0 }
+  expect draw_ties(whole, aligned, 0.0) == [
+    tie_mark(if is_set_aside { 346.0 } else { 340.0 }, 24.0, is_set_aside, title: title),
+    tie_mark(second_x, 60.0, is_set_aside, title: title),
+  ]
+  expect draw_ties(Axis { ..whole, shown: Span { from: 0, to: 2000 } }, aligned, 0.0) == []
+
+  drawn = draw_strip(aligned, whole).shapes
+  expect drawn.count(shape => shape is :outline(it) and it.title == title) == 2
+  expect drawn.any(shape => shape is :label(it) and it.text == key)
 }
 
 // The last of the conditions' colours, or the hatching, to be painted on the wall at `x`.

@@ -1,4 +1,5 @@
 // How ties are put into words.
+import ./alignment { Alignment }
 import ./distance { metres }
 import ./project { Reading, Tie, Tunnel }
 import ./ties { Cause }
@@ -11,6 +12,16 @@ pub fn reading_name(tunnel: Tunnel, reading: Reading) -> Text {
 pub fn tie_name(tunnel: Tunnel, tie: Tie) -> Text {
   readings = [tie.one, tie.other].sorted_by(it => tunnel.number_of(it.run_id))
   readings.map(it => reading_name(tunnel, it)).join(" and ")
+}
+
+pub fn describe_tie(aligned: Alignment, tie: Tie) -> Text {
+  both = "{tie_name(aligned.tunnel, tie)} of cable are tied."
+  if aligned.fault is not none {
+    return "{both} The tie is set aside, and places neither run."
+  }
+
+  "{both} That's {metres(aligned.locate(tie.one))} m from {aligned.tunnel.first_shaft}, "
+    + "a distance that was worked out and not measured."
 }
 
 pub fn cause_text(tunnel: Tunnel, cause: Cause) -> Text {

@@ -54,9 +54,9 @@ view RunDetail(alignment: Alignment, aligned: AlignedRun) {
     <IconButton icon={icons.trash_2} label="Delete run" on.click={delete()}/>
   </div>
   <figure class="figure">
-    <Sheet id="stretch" drawing={draw_stretch(@tunnel, aligned, @width)} width={edit @width}/>
+    <Sheet id="stretch" drawing={draw_stretch(alignment, aligned, @width)} width={edit @width}/>
     <figcaption>
-      "Each thread is a line of the log. Cable is stretched evenly between pins, and not at all beyond the last."
+      "Each thread is a line of the log. Cable is stretched evenly between pins and ties, and not at all beyond the last."
     </figcaption>
   </figure>
   <RunTable alignment={alignment} aligned={aligned}/>
