@@ -88,6 +88,11 @@ dialog.help { width: 30rem }
 .with-icon { display: inline-flex; align-items: center; gap: 0.45rem; vertical-align: middle }
 .swatch { flex: none; width: 0.65rem; height: 0.65rem; border-radius: 0.2rem }
 
+/* A run's table has nine columns, and its ties are in the last. */
+@media (min-width: 60rem) {
+  .lines :is(th, td):not(:first-child) { min-width: 0; padding-inline: 0.5rem }
+}
+
 @media (max-width: 60rem) {
   .app { grid-template: auto auto 1fr / minmax(0, 1fr) }
   .top-bar, main { padding-inline: 0.9rem }

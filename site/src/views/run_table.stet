@@ -118,6 +118,6 @@ view TieButton(alignment: Alignment, reading: Reading, line: Size, on.tie) {
     }
   </button>
   if @partner is not none and alignment.fault is not none {
-    " " <span class="badge warning">"Set aside"</span>
+    <div><span class="badge warning">"Set aside"</span></div>
   }
 }

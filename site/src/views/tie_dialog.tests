@@ -150,3 +150,13 @@ test "a tie's place is exact in the longest tunnel" {
   tab.click("Tie to Run 2, line 2")
   expect placed(tab)[1] == "500000.01"
 }
+
+test "a run's table fits a laptop, even with a tie that's set aside" {
+  tab = open_tab("/")
+  tab.resize(1280, 900)
+  tab.click("Runs and pins")
+  tab.click("Tie line 10")
+  tab.click("Tie to Run 2, line 11")
+  tab.click("Reverse")
+  expect tab.is_visible("Set aside") and not tab.overflows_horizontally(css(".lines"))
+}
