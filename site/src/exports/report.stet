@@ -8,6 +8,7 @@ import ../rules/distance { Span, metres }
 import ../rules/findings { count_defects }
 import ../rules/queries { list_queries }
 import ../rules/schedule { Row, clocks_text }
+import ../rules/tie_text { describe_ties }
 import ./picture { svg_of }
 
 const style: Html = embed "report_style.html"
@@ -34,6 +35,7 @@ pub fn report_html(aligned: Alignment) -> Html {
     {strip_svg(aligned)}
     {list_under("Open queries", list_queries(aligned).map(query => query.text))}
     {list_under("Runs", aligned.runs.map(it => "{it.title()}: {tunnel.describe_run(it.run)}"))}
+    {list_under("Ties", describe_ties(aligned))}
     <h2>Schedule</h2>
     <table>
     <thead><tr><th>Ref</th><th>Finding</th><th>From (m)</th><th>To (m)</th><th>Length (m)</th>

@@ -4,6 +4,7 @@ import ../rules/alignment { Alignment }
 import ../rules/distance { metres }
 import ../rules/queries { list_queries }
 import ../rules/schedule { clocks_text }
+import ../rules/tie_text { describe_ties }
 
 pub fn schedule_csv(aligned: Alignment) -> Text {
   tunnel = aligned.tunnel
@@ -22,7 +23,9 @@ pub fn schedule_csv(aligned: Alignment) -> Text {
 
   // The file travels without the page, so it has to say where it came from and what's in doubt.
   runs = aligned.runs.map(placed => (placed.title(), tunnel.describe_run(placed.run)))
-  for (heading, note) in runs + list_queries(aligned).map(query => (Text("Query"), query.text)) {
+  ties = describe_ties(aligned).map(text => (Text("Tie"), text))
+  queries = list_queries(aligned).map(query => (Text("Query"), query.text))
+  for (heading, note) in runs + ties + queries {
     sheet.write_row([tunnel.name, "", heading, "", "", "", "", "", note])
   }
 

@@ -14,13 +14,19 @@ pub fn tie_name(tunnel: Tunnel, tie: Tie) -> Text {
   readings.map(it => reading_name(tunnel, it)).join(" and ")
 }
 
+// These go along the tunnel.
+pub fn describe_ties(aligned: Alignment) -> List<Text> {
+  ties = aligned.tunnel.ties.sorted_by(it => min(aligned.locate(it.one), aligned.locate(it.other)))
+  ties.map(tie => describe_tie(aligned, tie))
+}
+
 pub fn describe_tie(aligned: Alignment, tie: Tie) -> Text {
   both = "{tie_name(aligned.tunnel, tie)} of cable are tied."
   if aligned.fault is not none {
     return "{both} The tie is set aside, and places neither run."
   }
 
-  "{both} That's {metres(aligned.locate(tie.one))} m from {aligned.tunnel.first_shaft}, "
+  "{both} The spot is {metres(aligned.locate(tie.one))} m from {aligned.tunnel.first_shaft}, "
     + "a distance that was worked out and not measured."
 }
 

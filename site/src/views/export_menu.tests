@@ -1,7 +1,8 @@
 import csv
 import test_tabs { TestFile }
 import ../page_helpers { cells, open_with }
-import ../rules/fixtures { coding_sheet, run_from }
+import ../rules/fixtures { both_gave_up, coding_sheet, run_from, tie_of }
+import ../rules/project { End, Run }
 
 with test_tabs
 
@@ -76,4 +77,20 @@ test "a reversed run's remark names its shaft on the page and in each export" {
   tab.click(format.label)
   text = tab.downloads()[0].text().replace(between_cells, "|")
   expect text.contains("|Run 1: CL at 20.00 m|As seen from B: at 3")
+}
+
+test "each tie is listed after the runs, with its distance or as set aside" {
+  (format, from) = (each(Format.csv, Format.html), each(End.last, End.first))
+  tab = open_with([both_gave_up[0], Run { ..both_gave_up[1], from }], [tie_of(3060, 7140)])
+  tab.click("Export")
+  tab.click(format.label)
+  text = tab.downloads()[0].text()
+  after_runs = text.cut_text("Day crew went in by").1 else panic("the runs are listed")
+  fate = match from {
+    :last => "The spot is 30.00 m from A, a distance that was worked out and not measured."
+    :first => "The tie is set aside, and places neither run."
+  }
+
+  expect after_runs.contains("Run 1 at 30.60 m and Run 2 at 71.40 m of cable are tied. {fate}")
+  expect text.contains("worked out") == (from == :last)
 }
