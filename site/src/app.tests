@@ -69,3 +69,9 @@ test "a tunnel's bar in the list is divided as the tunnel is" {
   widths = [1, 2, 3].map(n => tab.bounding_box(css("nav .bar > :nth-child({n})")).width)
   expect widths.map(width => (width / whole * 100.0).round()) == [40.0, 35.0, 25.0]
 }
+
+test "the help explains ties and their limits" {
+  tab = open_tab("/")
+  tab.click("Help")
+  expect tab.has_text(css(".help"), "A tie's distance is worked out and not measured.")
+}

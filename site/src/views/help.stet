@@ -31,7 +31,23 @@ pub view Help(on.close) {
       <p>
         "Pin a line of the log to a shaft, or to anything whose distance you know. The readings between pins are stretched to fit, and never change order."
       </p>
-      <h3>"4. Export"</h3>
+      <h3>"4. Tie runs together"</h3>
+      <p>
+        "If two runs saw one spot whose distance you don't know, tie their lines. Both move to meet, "
+        "and the one that's nearer a pin or its counter's zero moves less. The tie then acts as a pin "
+        "on both runs, so their gaps move too. A reading has one tie at most."
+      </p>
+      <p>
+        "A tie's distance is worked out and not measured. The page can't tell whether two lines are "
+        "really one spot, and a wrong tie can close a gap that nobody saw."
+      </p>
+      <p>
+        "A tie is refused if it would put a run out of order or past its slip limit, join fixed points "
+        "that disagree, or land at or beyond a shaft. Runs from opposite shafts can't be tied unless "
+        "one goes on a metre past the spot, since they may have met the two faces of a blockage. If a "
+        "later change causes any of these, all the tunnel's ties are set aside until that's settled."
+      </p>
+      <h3>"5. Export"</h3>
       <p>
         "A length is sound only if a camera saw it and no crew logged a defect there. What no camera reached, or passed with its view lost, is hatched as not surveyed."
       </p>
