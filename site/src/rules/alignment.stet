@@ -41,9 +41,12 @@ pub fn align(tunnel: Tunnel, codes: CodeBook) -> Alignment {
   logs = tunnel.runs.map(run => log.read(run.log))
   untied = List.filled_by(logs.size, i => untied_run(tunnel, tunnel.runs[i], logs[i]))
   tying = tie_up(tunnel.length, untied, tunnel.ties)
-  runs = List.filled_by(logs.size, i => {
-    align_run(tunnel, tunnel.runs[i], i + 1, logs[i], untied[i], tying.scales[i], codes)
-  })
+  var runs = List<AlignedRun>()
+  for i, cable_log in take logs {
+    runs.push(
+      align_run(tunnel, tunnel.runs[i], i + 1, cable_log, untied[i], tying.scales[i], codes)
+    )
+  }
 
   found = list_findings(runs)
   lengths = divide(tunnel.length, runs, whereabouts(found))

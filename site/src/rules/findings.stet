@@ -1,6 +1,7 @@
 // Every run's observations in one order, with a reference for each defect.
 import ./aligned_run { AlignedRun }
-import ./clock { Hour }
+import ./clock { ClockPosition, Hour }
+import ./codes { Kind }
 import ./distance { Span }
 import ./observation { Observation }
 import ./project { End }
@@ -23,9 +24,9 @@ pub fn Finding.name(self) -> Text {
   "{@reference()} {@seen.kind.label}".trim()
 }
 
-data Defect { sightings: List<Finding> }
+data Sighting { run_number: Size, kind: Kind, span: Span, clocks: List<ClockPosition> }
 
-fn Defect.first_seen(self) -> read Observation { @sightings[0].seen }
+data Defect { sightings: List<Sighting> }
 
 // There's one finding for each observation of each run.
 pub spec fn are_findings_of(findings: [Finding], runs: [AlignedRun]) -> Bool {
@@ -68,11 +69,20 @@ pub fn list_findings(runs: [AlignedRun]) -> List<Finding> {
   claim are_findings_of(result, runs) and are_in_order(result)
 
   var findings = in_order(runs), defects = List<Defect>()
+
+  // The first `passed` defects ended too far back for any later sighting to join them.
+  var passed = 0
   for edit finding in findings {
-    if not finding.seen.kind.is_defect() { continue }
-    i = find_defect(defects, finding) else defects.size
+    Observation { kind, span, clocks, .. } = finding.seen
+    if not kind.is_defect() { continue }
+    sighting = Sighting { run_number: finding.run_number, kind, span, clocks }
+    while passed < defects.size and defects[passed].ends_before(span.from - same_spot) {
+      passed += 1
+    }
+
+    i = find_defect(defects, passed, sighting) else defects.size
     if i == defects.size { defects.push(Defect { sightings: [] }) }
-    defects[i].sightings.push(finding)
+    defects[i].sightings.push(sighting)
     finding.number = i + 1
   }
 
@@ -126,32 +136,33 @@ fn rank_of(seen: Observation, from: End) -> Rank {
   if from == :first { (seen.cable.from, line) } else { (-seen.cable.to, -line) }
 }
 
+fn Defect.ends_before(self, at: Int) -> Bool { @sightings.all(it => it.span.to < at) }
+
 // One run can't see a defect twice, so two cracks that it logged side by side stay as two.
-fn find_defect(defects: [Defect], finding: Finding) -> Size? {
-  seen = finding.seen
-  nearby = defects.partition_point(it => it.first_seen().span.from < seen.span.from - same_spot)
+fn find_defect(defects: [Defect], passed: Size, seen: Sighting) -> Size? {
+  nearby = defects.partition_point(it => it.sightings[0].span.from < seen.span.from - same_spot)
 
   // Each run may see only part of a long defect, which can have begun any distance back.
-  for i in (if seen.span.length() > 0 { 0 } else { nearby })..defects.size {
+  for i in (if seen.span.length() > 0 { passed } else { nearby })..defects.size {
     sightings = defects[i].sightings
-    if sightings.any(it => it.run_number == finding.run_number) { continue }
-    if i >= nearby and look_alike(defects[i].first_seen(), seen) { return i }
-    if sightings.any(it => overlap(it.seen, seen)) { return i }
+    if sightings.any(it => it.run_number == seen.run_number) { continue }
+    if i >= nearby and look_alike(sightings[0], seen) { return i }
+    if sightings.any(it => overlap(it, seen)) { return i }
   }
 
   none
 }
 
-fn overlap(a: Observation, b: Observation) -> Bool {
+fn overlap(a: Sighting, b: Sighting) -> Bool {
   shared = min(a.span.to, b.span.to) - max(a.span.from, b.span.from)
   shared > 0 and a.kind == b.kind and share_wall(a, b)
 }
 
-fn look_alike(a: Observation, b: Observation) -> Bool {
+fn look_alike(a: Sighting, b: Sighting) -> Bool {
   a.kind == b.kind and (a.span.to - b.span.to).abs() <= same_spot and share_wall(a, b)
 }
 
-fn share_wall(a: Observation, b: Observation) -> Bool {
+fn share_wall(a: Sighting, b: Sighting) -> Bool {
   for hour in 1..=12 {
     if may_cover(a, hour) and may_cover(b, hour) { return true }
   }
@@ -159,6 +170,6 @@ fn share_wall(a: Observation, b: Observation) -> Bool {
   false
 }
 
-fn may_cover(seen: Observation, hour: Hour) -> Bool {
+fn may_cover(seen: Sighting, hour: Hour) -> Bool {
   seen.clocks.is_empty() or seen.clocks.any(position => position.covers(hour))
 }

@@ -48,10 +48,18 @@ test "the lowest reference that fits wins, even over a closer match" {
   expect references(["10 CL S1/20 CL S2/30 CL F2/60 CL F1", "20 CL S/30 CL F"]) == [1, 2, 1]
 }
 
+fn could_agree(a: Observation, b: Observation) -> Bool {
+  for hour in 1..=12 {
+    if [a, b].all(seen => seen.clocks.any(position => position.covers(hour))) { return true }
+  }
+
+  a.clocks.is_empty() or b.clocks.is_empty()
+}
+
 // Whether `later` belongs with `members`, which are a defect's sightings so far.
 fn fits(members: [Finding], later: Finding) -> Bool {
   (first, span) = (members[0].seen.span, later.seen.span)
-  alike = members.map(it => it.seen.kind == later.seen.kind and share_wall(it.seen, later.seen))
+  alike = members.map(it => it.seen.kind == later.seen.kind and could_agree(it.seen, later.seen))
   var is_match =
     alike[0] and (first.from - span.from).abs() <= 50 and (first.to - span.to).abs() <= 50
   for i, member in members {
