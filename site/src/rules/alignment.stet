@@ -6,7 +6,7 @@ import ./distance { Distance, Span }
 import ./findings { Finding, are_findings_of, are_in_order, list_findings, whereabouts }
 import ./log
 import ./project { Reading, Tunnel }
-import ./ties { Fault, Knot, tie_up, untied_run }
+import ./ties { Fault, Knot, are_knots_of, tie_up, untied_run }
 
 // If a tie has a fault, they're all set aside, and there are no knots.
 pub type Alignment {
@@ -20,6 +20,12 @@ pub type Alignment {
   claim @runs.size == @tunnel.runs.size
   claim every i, aligned in @runs { aligned.run == @tunnel.runs[i] and aligned.number == i + 1 }
   claim every aligned in @runs { aligned.is_placed_in(@tunnel, @knots) }
+  claim if @fault is none { are_knots_of(@knots, @tunnel.ties) } else { @knots.is_empty() }
+  claim every knot in @knots {
+    any one in @runs {
+      any other in @runs { knot.has_landed(@tunnel.length, one.untied, other.untied) }
+    }
+  }
   claim are_findings_of(@findings, @runs) and are_in_order(@findings)
   claim are_end_to_end(@lengths, @tunnel.length)
   claim every length in @lengths { is_borne_out(length, @runs) }

@@ -12,9 +12,10 @@ import ./entry { Entry }
 import ./observation
 import ./pinning
 import ./placement { placing_keeps_spans_in_order }
-import ./project { Pin }
+import ./project { Pin, Reading, Tie }
 import ./scale { fixes_land_exactly }
 import ./schedule { Row, are_in_order, are_rows_of }
+import ./ties { Knot }
 
 // Where an entry of the log is in the tunnel.
 spec fn spot(run: AlignedRun, i: Int) -> Int { run.placement.locate(run.log.entries[i].cable) }
@@ -177,7 +178,8 @@ pub proof fn an_overshoot_never_hides_a_gap(
   }
 }
 
-// A pinned reading is never put anywhere but at its shaft or landmark, from either end.
+// A pinned reading is never put anywhere but at its shaft or landmark, from either end, whatever
+// is tied.
 pub proof fn a_pin_is_never_missed(aligned: Alignment, run: AlignedRun, pin: Pin) {
   require any other in aligned.runs { identical(other, run) }
   require run.run.pins.has(pin) and not pinning.pins_cross(aligned.tunnel, run.run)
@@ -185,11 +187,73 @@ pub proof fn a_pin_is_never_missed(aligned: Alignment, run: AlignedRun, pin: Pin
     run.placement.locate(pin.cable) == at
   }
 
-  // The pin is one of the scale's fixes.
+  // The pin is one of the run's own fixes, and ties only add to those.
   fitted = run.placement.scale
-  unfold pinning.are_fixes_of(fitted.fixes, aligned.tunnel, run.run)
+  if run.untied.scale is some(own) {
+    unfold pinning.are_fixes_of(own.fixes, aligned.tunnel, run.run)
+    unfold run.untied.is_tied_as(own, fitted, aligned.tunnel.length, aligned.knots)
+  }
+
   if fitted.fixes.find_where(fix => fix.cable == pin.cable) is some(i) {
     fixes_land_exactly(fitted, i)
+  }
+}
+
+// A run puts its end of a tie just where the tie has landed.
+proof fn a_knot_is_never_missed(aligned: Alignment, run: AlignedRun, knot: Knot, reading: Reading) {
+  require any other in aligned.runs { identical(other, run) }
+  require aligned.knots.has(knot) and knot.tie.has(reading)
+  require reading.run_id == run.run.id and run.untied.scale is not none
+  claim run.placement.locate(reading.cable) == knot.at
+
+  fitted = run.placement.scale
+  if run.untied.scale is some(own) {
+    unfold run.untied.is_tied_as(own, fitted, aligned.tunnel.length, aligned.knots)
+  }
+
+  if fitted.fixes.find_where(fix => fix.cable == reading.cable) is some(i) {
+    fixes_land_exactly(fitted, i)
+  }
+}
+
+// Unless the ties are set aside, two tied readings are never in different places, or at a shaft.
+pub proof fn a_tie_is_never_pulled_apart(aligned: Alignment, tie: Tie) {
+  require aligned.tunnel.ties.has(tie) and aligned.fault is none
+  claim any one in aligned.runs {
+    any other in aligned.runs {
+      one.run.id == tie.one.run_id
+        and other.run.id == tie.other.run_id
+        and one.placement.locate(tie.one.cable) == other.placement.locate(tie.other.cable)
+        and 0 < one.placement.locate(tie.one.cable) < aligned.tunnel.length
+    }
+  }
+
+  if aligned.knots.first_where(it => it.tie == tie) is some(knot) {
+    prove every run in aligned.runs {
+      if run.untied.scale is not none {
+        (run.run.id != tie.one.run_id or run.placement.locate(tie.one.cable) == knot.at)
+          and (run.run.id != tie.other.run_id or run.placement.locate(tie.other.cable) == knot.at)
+      }
+    } by {
+      if run.untied.scale is not none {
+        if run.run.id == tie.one.run_id { a_knot_is_never_missed(aligned, run, knot, tie.one) }
+        if run.run.id == tie.other.run_id { a_knot_is_never_missed(aligned, run, knot, tie.other) }
+      }
+    }
+  }
+}
+
+// Two cameras that met head on, and both stopped within a metre, are never drawn together.
+pub proof fn a_blockage_is_never_tied_shut(aligned: Alignment, tie: Tie) {
+  require aligned.tunnel.ties.has(tie) and aligned.fault is none
+  claim any one in aligned.runs {
+    any other in aligned.runs {
+      one.run.id == tie.one.run_id
+        and other.run.id == tie.other.run_id
+        and (one.run.from == other.run.from
+          or (any entry in one.log.entries { entry.cable >= tie.one.cable + 100 })
+          or any entry in other.log.entries { entry.cable >= tie.other.cable + 100 })
+    }
   }
 }
 
@@ -210,9 +274,20 @@ pub proof fn an_unpinned_run_is_never_stretched(
     :first => cable
     :last => aligned.tunnel.length - cable
   }
+
+  // Its only fix is the counter's zero.
+  if run.untied.scale is some(own) {
+    unfold pinning.are_fixes_of(own.fixes, aligned.tunnel, run.run)
+    unfold run.untied.is_tied_as(own, run.placement.scale, aligned.tunnel.length, aligned.knots)
+    prove every knot in aligned.knots {
+      knot.tie.one.run_id != run.run.id and knot.tie.other.run_id != run.run.id
+    }
+  }
+
+  prove every fix in run.placement.scale.fixes { fix.cable == 0 and fix.offset == 0 }
 }
 
-// No pin changes the order of a run's rows, since their ranks come from its log alone.
+// No pin or tie changes the order of a run's rows, since their ranks come from its log alone.
 pub proof fn rows_are_never_reordered(aligned: Alignment, all: [Row], earlier: Size, later: Size) {
   require are_rows_of(all, aligned) and are_in_order(all) and earlier < later < all.size
   require all[earlier].run_number is not none and all[earlier].run_number == all[later].run_number

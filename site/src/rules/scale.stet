@@ -35,6 +35,12 @@ pub fn Scale.through(fixes: [Fix]) -> Scale? {
 
 // This is none if the fix would cross one that the scale has.
 pub fn Scale.with_fix(self, fix: Fix) -> Scale? {
+  claim if result is some(scale) {
+    scale.fixes.has(fix)
+      and (every kept in @fixes { scale.fixes.has(kept) })
+      and every other in scale.fixes { other == fix or @fixes.has(other) }
+  }
+
   if @fixes.has(fix) { return self }
   var fixes = copy @fixes
   fixes.insert(@count_passed(fix.cable), fix)
@@ -42,6 +48,9 @@ pub fn Scale.with_fix(self, fix: Fix) -> Scale? {
 }
 
 pub fn Scale.cable_to_nearest_fix(self, cable: Distance) -> Distance {
+  claim every fix in @fixes { result <= (fix.cable - cable).abs() }
+  claim any fix in @fixes { result == (fix.cable - cable).abs() }
+
   @fixes.map(fix => (fix.cable - cable).abs()).min() else panic("a scale has a fix")
 }
 

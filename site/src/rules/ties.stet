@@ -51,9 +51,52 @@ pub fn untied_run(tunnel: Tunnel, run: Run, cable_log: CableLog) -> UntiedRun {
 
 // The ties are sorted, so that even which of them is blamed doesn't go by when they were made.
 pub fn tie_up(length: Distance, runs: [UntiedRun], ties: [Tie]) -> Tying {
-  land_all(length, runs, ties.sorted_by(sort_key)) catch fault {
+  claim result.fits(length, runs)
+  claim (result.fault is none and are_knots_of(result.knots, ties))
+    or (result.fault is not none and result.knots.is_empty())
+
+  land_all(length, runs, in_fixed_order(ties)) catch fault {
     Tying { scales: runs.map(run => run.scale), knots: [], fault }
   }
+}
+
+// Each run's scale goes through its knots, and each knot is where its two runs put it.
+pub spec fn Tying.fits(self, length: Int, runs: [UntiedRun]) -> Bool {
+  @scales.size == runs.size
+    and (every i, run in runs { run.has_scale(@scales[i], length, @knots) })
+    and every knot in @knots {
+      any one in runs {
+        any other in runs { knot.has_landed(length, one, other) }
+      }
+    }
+}
+
+pub spec fn are_knots_of(knots: [Knot], ties: [Tie]) -> Bool {
+  (every tie in ties {
+    any knot in knots { knot.tie == tie }
+  }) and every knot in knots { ties.has(knot.tie) }
+}
+
+pub proof fn the_order_of_ties_never_matters(
+  length: Distance,
+  runs: [UntiedRun],
+  ties: [Tie],
+  shuffled: [Tie],
+) {
+  require is_permutation(ties, shuffled)
+  claim if tie_up(length, runs, ties) returns first {
+    if tie_up(length, runs, shuffled) returns second { first == second }
+  }
+
+  (a, b) = (in_fixed_order(ties), in_fixed_order(shuffled))
+  permutation_sorted(a, b, (one, other) => sort_key(one) < sort_key(other))
+}
+
+fn in_fixed_order(ties: [Tie]) -> List<Tie> {
+  claim is_permutation(result, ties)
+  claim every i in 1..result.size { sort_key(result[i - 1]) <= sort_key(result[i]) }
+
+  ties.sorted_by(sort_key)
 }
 
 fn sort_key(tie: Tie) -> (Text, Distance, Text, Distance) {
@@ -61,6 +104,10 @@ fn sort_key(tie: Tie) -> (Text, Distance, Text, Distance) {
 }
 
 fn land_all(length: Distance, runs: [UntiedRun], ties: [Tie]) -> Tying {
+  claim if succeeds {
+    result.fits(length, runs) and result.fault is none and are_knots_of(result.knots, ties)
+  }
+
   knots = ties.map(tie => land(length, run_of(runs, tie.one), run_of(runs, tie.other), tie))
   Tying { scales: runs.map(run => run.tied_scale(length, knots)), knots, fault: none }
 }
@@ -70,6 +117,9 @@ fn run_of(runs: [UntiedRun], reading: Reading) -> read UntiedRun {
 }
 
 fn land(length: Distance, one: UntiedRun, other: UntiedRun, tie: Tie) -> Knot {
+  proved require one.id == tie.one.run_id and other.id == tie.other.run_id
+  claim if succeeds { result.tie == tie and result.has_landed(length, one, other) }
+
   first = one.estimate(length, tie.one.cable) else fail Fault { tie, cause: :crosses(one.id) }
   second = other.estimate(length, tie.other.cable)
     else fail Fault { tie, cause: :crosses(other.id) }
@@ -86,6 +136,43 @@ fn land(length: Distance, one: UntiedRun, other: UntiedRun, tie: Tie) -> Knot {
   Knot { tie, at }
 }
 
+// The knot is between the shafts, at the mean of where its runs' pins put it. If the runs face each
+// other, one of them went on a metre past it.
+pub spec fn Knot.has_landed(self, length: Int, one: UntiedRun, other: UntiedRun) -> Bool {
+  (here, there) = (@tie.one.cable, @tie.other.cable)
+  one.id == @tie.one.run_id
+    and other.id == @tie.other.run_id
+    and 0 < @at < length
+    and (one.from == other.from
+      or one.last_reading >= here + 100
+      or other.last_reading >= there + 100)
+    and one.scale is some(first)
+    and other.scale is some(second)
+    and is_weighted_mean(
+      @at,
+      from_first_shaft(one.from, length, first.offset_at(here)),
+      second.cable_to_nearest_fix(there),
+      from_first_shaft(other.from, length, second.offset_at(there)),
+      first.cable_to_nearest_fix(here),
+    )
+}
+
+// This is to the nearest centimetre, with halves rounded up. With no weights, the two have to
+// agree.
+spec fn is_weighted_mean(mean: Int, a: Int, a_weight: Int, b: Int, b_weight: Int) -> Bool {
+  opaque
+  total = a_weight + b_weight
+  if total == 0 { return mean == a and mean == b }
+  -total < 2 * (mean * total - a * a_weight - b * b_weight) <= total
+}
+
+spec fn from_first_shaft(from: End, length: Int, offset: Int) -> Int {
+  match from {
+    :first => offset
+    :last => length - offset
+  }
+}
+
 fn UntiedRun.estimate(self, length: Distance, cable: Distance) -> Estimate? {
   own = try @scale
   Estimate { at: @facing(length, own.offset_at(cable)), slack: own.cable_to_nearest_fix(cable) }
@@ -98,6 +185,12 @@ fn UntiedRun.facing(self, length: Distance, distance: Int) -> Int {
 
 // Slip builds up along the cable, so the reading with less of it to a fixed point moves less.
 fn meet(one: Estimate, other: Estimate) -> Int? {
+  claim if result is some(at) {
+    is_weighted_mean(at, one.at, other.slack, other.at, one.slack)
+  }
+
+  claim (result is none) == (one.slack == 0 and other.slack == 0 and one.at != other.at)
+
   slack = one.slack + other.slack
   if slack == 0 {
     return if one.at == other.at { one.at } else { none }
@@ -108,13 +201,21 @@ fn meet(one: Estimate, other: Estimate) -> Int? {
 
 // A tie acts on its run as a landmark's pin does.
 fn UntiedRun.tied_scale(self, length: Distance, knots: [Knot]) -> Scale? {
+  claim if succeeds { @has_scale(result, length, knots) }
+
   own = try @scale
 
   // Of the ties that could be blamed, the one that pulls the run furthest is likeliest to be wrong.
   holds = @holds(length, knots).sorted_by(it => (it.fix.offset - own.offset_at(it.fix.cable)).abs())
   furthest = holds.last() else return own
   var tied = copy own
-  for hold in holds {
+  for i, hold in holds {
+    invariant every fix in own.fixes { tied.fixes.has(fix) }
+    invariant every done in holds[..i] { tied.fixes.has(done.fix) }
+    invariant every fix in tied.fixes {
+      own.fixes.has(fix) or any it in holds { it.fix == fix }
+    }
+
     tied = tied.with_fix(hold.fix) else fail Fault { tie: hold.tie, cause: :crosses(@id) }
   }
 
@@ -124,6 +225,20 @@ fn UntiedRun.tied_scale(self, length: Distance, knots: [Knot]) -> Scale? {
 }
 
 fn UntiedRun.holds(self, length: Distance, knots: [Knot]) -> List<Hold> {
+  claim every knot in knots {
+    (knot.tie.one.run_id != @id
+        or any hold in result { @puts(hold.fix, knot.tie.one, length, knot.at) })
+      and (knot.tie.other.run_id != @id
+        or any hold in result { @puts(hold.fix, knot.tie.other, length, knot.at) })
+  }
+
+  claim every hold in result {
+    any knot in knots {
+      @puts(hold.fix, knot.tie.one, length, knot.at)
+        or @puts(hold.fix, knot.tie.other, length, knot.at)
+    }
+  }
+
   var holds = List<Hold>()
   for knot in knots {
     (tie, offset) = (knot.tie, @facing(length, knot.at))
@@ -137,6 +252,13 @@ fn UntiedRun.holds(self, length: Distance, knots: [Knot]) -> List<Hold> {
   }
 
   holds
+}
+
+pub spec fn UntiedRun.has_scale(self, fitted: Scale?, length: Int, knots: [Knot]) -> Bool {
+  match @scale {
+    none => fitted is none
+    some(own) => fitted is some(tied) and @is_tied_as(own, tied, length, knots)
+  }
 }
 
 // The run's scale has its own fixes, one for each of its tied readings, and no others.
@@ -166,10 +288,7 @@ pub spec fn UntiedRun.is_tied_as(
 spec fn UntiedRun.puts(self, fix: Fix, reading: Reading, length: Int, at: Int) -> Bool {
   reading.run_id == @id
     and fix.cable == reading.cable
-    and at == match @from {
-      :first => fix.offset
-      :last => length - fix.offset
-    }
+    and at == from_first_shaft(@from, length, fix.offset)
 }
 
 pub spec fn UntiedRun.is_of(self, tunnel: Tunnel, run: Run, cable_log: CableLog) -> Bool {
