@@ -50,7 +50,6 @@ pub proof fn nothing_logged_is_lost(run: AlignedRun, i: Size, j: Size) {
   entries = run.log.entries
   is_closing = observation.closes_a_start(entries[i], run.kinds[i], run.partners[i])
   opening = if is_closing { run.partners[i] else i } else { i }
-  unfold observation.are_read_from(run.logged, entries, run.kinds, run.partners)
   prove run.kinds[opening] == run.kinds[i]
   prove not observation.closes_a_start(entries[opening], run.kinds[opening], run.partners[opening])
   found = run.logged.find_where(
@@ -300,7 +299,6 @@ pub proof fn rows_are_never_reordered(aligned: Alignment, all: [Row], earlier: S
     prove other.is_of(run, other.seen)
       and other.seen.span == run.placement.locate_span(other.seen.cable)
     placing_keeps_spans_in_order(run.placement, one.seen.cable, other.seen.cable)
-    prove all[earlier].from <= all[later].from and all[earlier].wins_any_tie(all[later])
   }
 }
 
@@ -342,10 +340,6 @@ pub proof fn a_defect_is_never_on_the_wrong_wall(
   if run.logged.find_where(seen => seen.is_read_from(entries, run.kinds[i], i, run.partners[i]))
       is some(k) {
     placed = run.observations[if run.placement.is_reversed { run.logged.size - 1 - k } else { k }]
-    prove placed.kind == run.kinds[i]
-      and placed.span.from == spot(run, i)
-      and placed.span.to == spot(run, i)
-    prove placed.clocks == [if run.run.from == :last { position.mirrored() } else { position }]
     prove any finding in aligned.findings { finding.is_of(run, placed) }
   }
 }

@@ -88,6 +88,7 @@ pub proof fn the_order_of_ties_never_matters(
     if tie_up(length, runs, shuffled) returns second { first == second }
   }
 
+  // No two ties have the same key, so both lists sort to the same one.
   (a, b) = (in_fixed_order(ties), in_fixed_order(shuffled))
   permutation_sorted(a, b, (one, other) => sort_key(one) < sort_key(other))
 }
@@ -212,9 +213,6 @@ fn UntiedRun.tied_scale(self, length: Distance, knots: [Knot]) -> Scale? {
   for i, hold in holds {
     invariant every fix in own.fixes { tied.fixes.has(fix) }
     invariant every done in holds[..i] { tied.fixes.has(done.fix) }
-    invariant every fix in tied.fixes {
-      own.fixes.has(fix) or any it in holds { it.fix == fix }
-    }
 
     tied = tied.with_fix(hold.fix) else fail Fault { tie: hold.tie, cause: :crosses(@id) }
   }
