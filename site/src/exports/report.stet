@@ -4,9 +4,10 @@ import ../drawing/axis { Axis }
 import ../drawing/strip { draw_strip }
 import ../rules/alignment { Alignment }
 import ../rules/coverage { Condition }
-import ../rules/distance { Span, metres }
+import ../rules/distance { Span, tenths }
 import ../rules/findings { count_defects }
 import ../rules/queries { list_queries }
+import ../rules/rounding { Rounding }
 import ../rules/schedule { Row, clocks_text }
 import ../rules/tie_text { describe_ties }
 import ./picture { svg_of }
@@ -22,33 +23,36 @@ pub fn strip_svg(aligned: Alignment) -> Html {
 }
 
 pub fn report_html(aligned: Alignment) -> Html {
-  tunnel = aligned.tunnel
+  (tunnel, rounding) = (aligned.tunnel, Rounding(aligned))
   """
     <!doctype html>
     <html lang="en">
     <head><meta charset="utf-8"><title>{tunnel.name}</title>{style}</head>
     <body>
     <h1>{tunnel.name}</h1>
-    <p>{tunnel.summary()}. Distances are from {tunnel.first_shaft}, and clock positions face
-    {tunnel.last_shaft}.</p>
-    <p><b>{totals_text(aligned)}</b></p>
+    <p>{tunnel.first_shaft} to {tunnel.last_shaft}, {tenths(rounding.round(tunnel.length))} m.
+    Distances are from {tunnel.first_shaft}, and clock positions face {tunnel.last_shaft}.</p>
+    <p>Distances are given to a tenth of a metre, and pipe that nobody saw is rounded outward.
+    The drawing, the queries and readings of cable keep their centimetres.</p>
+    <p><b>{totals_text(aligned, rounding)}</b></p>
     {strip_svg(aligned)}
     {list_under("Open queries", list_queries(aligned).map(query => query.text))}
     {list_under("Runs", aligned.runs.map(it => "{it.title()}: {tunnel.describe_run(it.run)}"))}
-    {list_under("Ties", describe_ties(aligned))}
+    {list_under("Ties", describe_ties(aligned, at => tenths(rounding.round(at))))}
     <h2>Schedule</h2>
     <table>
     <thead><tr><th>Ref</th><th>Finding</th><th>From (m)</th><th>To (m)</th><th>Length (m)</th>
     <th>Clock</th><th>As logged</th><th>Notes</th></tr></thead>
-    <tbody>{schedule.rows(aligned).map(row_html)}</tbody>
+    <tbody>{rounding.rows(schedule.rows(aligned)).map(row_html)}</tbody>
     </table>
     </body>
     </html>
     """
 }
 
-fn totals_text(aligned: Alignment) -> Text {
-  lengths = Condition.all.map(it => "{it.label}: {metres(coverage.total(aligned.lengths, it))} m")
+fn totals_text(aligned: Alignment, rounding: Rounding) -> Text {
+  printed = rounding.lengths(aligned.lengths)
+  lengths = Condition.all.map(it => "{it.label}: {tenths(coverage.total(printed, it))} m")
   "Defects: {count_defects(aligned.findings)} · {lengths.join(" · ")}"
 }
 
@@ -59,11 +63,11 @@ fn list_under(heading: Str, lines: [Text]) -> Html {
 fn item_html(line: Text) -> Html { "<li>{line}</li>" }
 
 fn row_html(row: Row) -> Html {
-  (to, length) = if row.length > 0 { (metres(row.to), metres(row.length)) } else { ("", "") }
+  (to, length) = if row.length > 0 { (tenths(row.to), tenths(row.length)) } else { ("", "") }
   cells = [
     row.reference,
     row.finding,
-    metres(row.from),
+    tenths(row.from),
     to,
     length,
     clocks_text(row.clocks),

@@ -23,7 +23,7 @@ pub fn schedule_csv(aligned: Alignment) -> Text {
 
   // The file travels without the page, so it has to say where it came from and what's in doubt.
   runs = aligned.runs.map(placed => (placed.title(), tunnel.describe_run(placed.run)))
-  ties = describe_ties(aligned).map(text => (Text("Tie"), text))
+  ties = describe_ties(aligned, metres).map(text => (Text("Tie"), text))
   queries = list_queries(aligned).map(query => (Text("Query"), query.text))
   for (heading, note) in runs + ties + queries {
     sheet.write_row([tunnel.name, "", heading, "", "", "", "", "", note])

@@ -30,6 +30,13 @@ pub fn metres(distance: Int) -> Text {
   "{distance / 100}.{(distance % 100).zero_pad(2)}"
 }
 
+// Writes a distance that has already been rounded to a tenth of a metre.
+pub fn tenths(distance: Int) -> Text {
+  require distance >= 0 and distance % 10 == 0
+
+  "{distance / 100}.{distance % 100 / 10}"
+}
+
 pub fn signed_metres(change: Int) -> Text {
   if change < 0 { "−{metres(-change)}" } else { "+{metres(change)}" }
 }

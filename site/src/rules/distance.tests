@@ -12,4 +12,10 @@ test "a distance reads back as it's written" (distance: Distance) {
   expect parse(metres(distance)) == distance
 }
 
+test "a rounded distance reads back as it's written" (distance: Distance) {
+  rounded = distance - distance % 10
+  expect parse(tenths(rounded)) == rounded
+}
+
+expect tenths(4000) == "40.0" and tenths(10) == "0.1"
 expect signed_metres(-5) == "−0.05" and signed_metres(120) == "+1.20"

@@ -1,6 +1,6 @@
 // How ties are put into words.
 import ./alignment { Alignment }
-import ./distance { metres }
+import ./distance { Distance, metres }
 import ./project { Reading, Tie, Tunnel }
 import ./ties { Cause }
 
@@ -14,19 +14,21 @@ pub fn tie_name(tunnel: Tunnel, tie: Tie) -> Text {
   readings.map(it => reading_name(tunnel, it)).join(" and ")
 }
 
-// These go along the tunnel.
-pub fn describe_ties(aligned: Alignment) -> List<Text> {
+// These go along the tunnel. `spot_text` writes where a tie has landed, in metres.
+pub fn describe_ties(aligned: Alignment, spot_text: fn(Distance) -> Text) -> List<Text> {
   ties = aligned.tunnel.ties.sorted_by(it => min(aligned.locate(it.one), aligned.locate(it.other)))
-  ties.map(tie => describe_tie(aligned, tie))
+  ties.map(tie => describe_with(aligned, tie, spot_text))
 }
 
-pub fn describe_tie(aligned: Alignment, tie: Tie) -> Text {
+pub fn describe_tie(aligned: Alignment, tie: Tie) -> Text { describe_with(aligned, tie, metres) }
+
+fn describe_with(aligned: Alignment, tie: Tie, spot_text: fn(Distance) -> Text) -> Text {
   both = "{tie_name(aligned.tunnel, tie)} of cable are tied."
   if aligned.fault is not none {
     return "{both} The tie is set aside, and places neither run."
   }
 
-  "{both} The spot is {metres(aligned.locate(tie.one))} m from {aligned.tunnel.first_shaft}, "
+  "{both} The spot is {spot_text(aligned.locate(tie.one))} m from {aligned.tunnel.first_shaft}, "
     + "a distance that was worked out and not measured."
 }
 

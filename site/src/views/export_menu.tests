@@ -2,7 +2,7 @@ import csv
 import test_tabs { TestFile }
 import ../page_helpers { cells, open_with }
 import ../rules/fixtures { both_gave_up, coding_sheet, run_from, tie_of }
-import ../rules/project { End, Run }
+import ../rules/project { End, Pin, Run }
 
 with test_tabs
 
@@ -40,13 +40,30 @@ test "a remark can't be a formula in the spreadsheet" {
 test "the report has the totals, the drawing and the rows, and a remark can't add markup" {
   html = exported(:html).text()
   expect html.contains(
-    "Defects: 1 · Sound: 10.00 m · Defective: 20.00 m · Unconfirmed: 0.00 m · Not surveyed: 70.00 m"
+    "Defects: 1 · Sound: 10.0 m · Defective: 20.0 m · Unconfirmed: 0.0 m · Not surveyed: 70.0 m"
   )
   expect html.contains(">70.00 m not surveyed</text>") and html.contains("<h2>Open queries</h2>")
   expect html.contains(
-    "<td>D1</td><td>Crack</td><td>70.00</td><td>90.00</td><td>20.00</td><td>9 to 11</td>"
+    "<td>D1</td><td>Crack</td><td>70.0</td><td>90.0</td><td>20.0</td><td>9 to 11</td>"
   )
   expect html.contains("=&lt;b&gt;wide")
+}
+
+test "only the report's own distances are rounded" {
+  pin = Pin { cable: 10_200, anchor: :shaft(:last) }
+  tab = open_with([run_from(:first, ["0 ST", "40 CL 3", "102 MH"], [pin])])
+  for format in Format.all {
+    tab.click("Export")
+    tab.click(format.label)
+  }
+
+  [html, sheet, svg] = tab.downloads().map(file => file.text()) else panic("there are three files")
+  expect html.contains("<td>D1</td><td>Crack</td><td>39.2</td><td></td><td></td>")
+  expect html.contains("<td>Run 1: CL at 40.00 m</td>")
+  expect sheet.contains("D1,Crack,39.22,39.22,0.00,")
+  expect svg.contains("39.22 m") and html.cut_text("</svg>").0.contains("39.22 m")
+  expect cells(tab, ".schedule", 2) == ["0.00", "39.22", "39.22", "100.00"]
+  expect tab.is_visible("A to B, 100.00 m")
 }
 
 test "the drawing hatches the whole gap" {
@@ -59,13 +76,13 @@ test "the drawing hatches the whole gap" {
 }
 
 test "a coding sheet's arc, its gap and its query are exported" {
-  (format, between_cells) = each((Format.csv, ","), (Format.html, "</td><td>"))
+  (format, between_cells, zeros) = each((Format.csv, ",", "00"), (Format.html, "</td><td>", "0"))
   tab = open_with([run_from(:last, coding_sheet)])
   tab.click("Export")
   tab.click(format.label)
   text = tab.downloads()[0].text().replace(between_cells, "|")
-  expect text.contains("D1|Crack|60.00|") and text.contains("|8 to 11|Run 1: CC at 40.00 m|")
-  expect text.contains("Not surveyed|60.00|80.00|20.00|")
+  expect text.contains("D1|Crack|60.{zeros}|") and text.contains("|8 to 11|Run 1: CC at 40.00 m|")
+  expect text.contains("Not surveyed|60.{zeros}|80.{zeros}|20.{zeros}|")
     and text.contains("stay lost until line 6")
 }
 
@@ -86,8 +103,9 @@ test "each tie is listed after the runs, with its distance or as set aside" {
   tab.click(format.label)
   text = tab.downloads()[0].text()
   after_runs = text.cut_text("Day crew went in by").1 else panic("the runs are listed")
+  spot = if format == :html { "30.0" } else { "30.00" }
   fate = match from {
-    :last => "The spot is 30.00 m from A, a distance that was worked out and not measured."
+    :last => "The spot is {spot} m from A, a distance that was worked out and not measured."
     :first => "The tie is set aside, and places neither run."
   }
 
