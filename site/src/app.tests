@@ -75,3 +75,9 @@ test "the help explains ties and their limits" {
   tab.click("Help")
   expect tab.has_text(css(".help"), "A tie's distance is worked out and not measured.")
 }
+
+test "the help says that the report is in tenths" {
+  tab = open_tab("/")
+  tab.click("Help")
+  expect tab.has_text(css(".help"), "The HTML report gives its distances to a tenth of a metre")
+}

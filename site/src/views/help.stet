@@ -51,6 +51,12 @@ pub view Help(on.close) {
       <p>
         "A length is sound only if a camera saw it and no crew logged a defect there. What no camera reached, or passed with its view lost, is hatched as not surveyed."
       </p>
+      <p>
+        "The HTML report gives its distances to a tenth of a metre, and works out its lengths and "
+        "totals from those. They go to the nearest tenth, except that pipe that's not surveyed is "
+        "rounded outward, so that it's never printed as sound. The report's drawing, its queries and "
+        "readings of cable keep their centimetres, as do this page and the other exports."
+      </p>
     </div>
   </dialog.Sheet>
 }
