@@ -28,7 +28,7 @@ pub type Alignment {
   }
   claim are_findings_of(@findings, @runs) and are_in_order(@findings)
   claim are_end_to_end(@lengths, @tunnel.length)
-  claim every length in @lengths { is_borne_out(length, @runs) }
+  claim every length in @lengths { is_borne_out(length, @runs) and length.span.length() > 0 }
 
 // A length is unsurveyed just when nobody looked at it. It isn't sound if any crew saw a defect in
 // it or left an unmapped code beside it, even if another saw nothing there.
@@ -69,7 +69,7 @@ pub fn Alignment.locate(self, reading: Reading) -> Distance {
 
 fn divide(tunnel_length: Distance, runs: [AlignedRun], suspected: [Span]) -> List<Length> {
   claim are_end_to_end(result, tunnel_length)
-  claim every length in result { is_borne_out(length, runs) }
+  claim every length in result { is_borne_out(length, runs) and length.span.length() > 0 }
 
   evidence = Evidence {
     sweeps: runs.map(run => run.sweep),

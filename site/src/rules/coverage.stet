@@ -28,7 +28,7 @@ pub fn Evidence.condition_at(self, at: Int) -> Condition {
 // Divides a tunnel into lengths that each have one condition.
 pub fn Evidence.divide(self, tunnel_length: Distance) -> List<Length> {
   claim are_end_to_end(result, tunnel_length)
-  claim every length in result { @describes(length) }
+  claim every length in result { @describes(length) and length.span.length() > 0 }
 
   var lengths = List<Length>()
   var from: Distance = 0
@@ -55,6 +55,18 @@ pub proof fn lengths_cover_the_tunnel(lengths: [Length], end: Int, at: Int) {
 
   // It's in the first length that ends beyond it.
   if lengths.find_where(length => at < length.span.to) is some(i) { prove lengths[i].span.has(at) }
+}
+
+pub proof fn lengths_are_in_order(lengths: [Length], end: Int) {
+  require are_end_to_end(lengths, end)
+  claim every later, length in lengths {
+    length.span.to <= end
+      and every earlier in 0..later { lengths[earlier].span.to <= length.span.from }
+  }
+
+  if lengths.last() is some(last) {
+    lengths_are_in_order(lengths[..lengths.size - 1], last.span.from)
+  }
 }
 
 // Every centimetre has the length's condition, and a sound length has no defect inside it.
@@ -127,5 +139,26 @@ spec fn has_no_edge(spans: [Span], from: Int, to: Int) -> Bool {
 }
 
 pub fn total(lengths: [Length], condition: Condition) -> Int {
+  claim result == sum_of(lengths, condition)
+
   lengths.filter(length => length.condition == condition).sum(length => length.span.length())
+}
+
+spec fn sum_of(lengths: [Length], condition: Condition) -> Int {
+  lengths.sum(length => if length.condition == condition {
+    length.span.to - length.span.from
+  } else {
+    0
+  })
+}
+
+pub proof fn totals_add_up(lengths: [Length], end: Int) {
+  require are_end_to_end(lengths, end)
+  claim sum_of(lengths, :sound)
+      + sum_of(lengths, :defective)
+      + sum_of(lengths, :unconfirmed)
+      + sum_of(lengths, :unsurveyed)
+    == end
+
+  if lengths.last() is some(last) { totals_add_up(lengths[..lengths.size - 1], last.span.from) }
 }

@@ -1,6 +1,7 @@
 // What must never happen to someone who relies on a schedule. The other files' claims each cover
 // one step, and these span several, from the lines that a crew wrote to the rows that get exported.
-// `all` is always a list that meets the claims of `schedule.rows`.
+// `all` is always a list that meets the claims of `schedule.rows`, and `printed` those of
+// `Rounding.rows`.
 import ./aligned_run { AlignedRun }
 import ./alignment { Alignment }
 import ./blind_spots
@@ -9,10 +10,14 @@ import ./clock { ClockPosition }
 import ./coverage
 import ./distance { Distance }
 import ./entry { Entry }
+import ./findings { Finding }
 import ./observation
 import ./pinning
 import ./placement { placing_keeps_spans_in_order }
 import ./project { Pin, Reading, Tie }
+import ./rounding {
+  Rounding, a_gap_takes_its_tenth, a_tenth_follows_its_source, rounding_keeps_order,
+}
 import ./scale { fixes_land_exactly }
 import ./schedule { Row, are_in_order, are_rows_of }
 import ./ties { Knot }
@@ -314,6 +319,75 @@ pub proof fn a_gap_is_never_hidden(aligned: Alignment, all: [Row], at: Int) {
   coverage.lengths_cover_the_tunnel(aligned.lengths, aligned.tunnel.length, at)
   prove every length in aligned.lengths {
     length.condition == :unsurveyed or not length.span.has(at)
+  }
+}
+
+// The same goes for the report's rows. If the centimetre is past the tunnel's printed length, it
+// goes for the last one that's printed.
+pub proof fn a_gap_is_never_rounded_away(
+  aligned: Alignment,
+  rounder: Rounding,
+  all: [Row],
+  printed: [Row],
+  at: Distance,
+) {
+  spec last = min(at, rounder.round(aligned.tunnel.length) - 1)
+
+  require rounder.is_for(aligned) and are_rows_of(all, aligned) and at < aligned.tunnel.length
+  require rounder.are_rounded_from(printed, all)
+  require every run in aligned.runs { not run.looked_at(at) }
+
+  claim any row in printed { row.finding == "Not surveyed" and row.from <= last < row.to }
+  claim every row in printed { row.finding != "Sound" or not (row.from <= last < row.to) }
+
+  // Its tenth is printed with the row of some centimetre that nobody looked at.
+  coverage.lengths_cover_the_tunnel(aligned.lengths, aligned.tunnel.length, at)
+  a_gap_takes_its_tenth(rounder, aligned, at, last)
+  source = rounder.source_of(last)
+  coverage.lengths_are_in_order(aligned.lengths, aligned.tunnel.length)
+  a_gap_is_never_hidden(aligned, all, source)
+  prove every row in all {
+    (rounder.round(row.from) <= last < rounder.round(row.to)) == (row.from <= source < row.to)
+  } by {
+    a_tenth_follows_its_source(rounder, last, row.from)
+    a_tenth_follows_its_source(rounder, last, row.to)
+  }
+}
+
+// The report never prints a defect inside a row of sound pipe.
+pub proof fn a_defect_is_never_rounded_into_sound_pipe(
+  aligned: Alignment,
+  rounder: Rounding,
+  all: [Row],
+  printed: [Row],
+  finding: Finding,
+) {
+  require are_rows_of(all, aligned)
+    and aligned.findings.has(finding)
+    and finding.seen.kind.is_defect()
+  require rounder.are_rounded_from(printed, all)
+  claim every row in printed {
+    row.finding != "Sound"
+      or rounder.round(finding.seen.span.to) <= row.from
+      or row.to <= rounder.round(finding.seen.span.from)
+  }
+
+  span = finding.seen.span
+  prove every length in aligned.lengths {
+    length.condition != :sound or span.to <= length.span.from or length.span.to <= span.from
+  }
+
+  prove every row in all {
+    row.finding != "Sound" or span.to <= row.from or row.to <= span.from
+  }
+
+  prove every row in all {
+    row.finding != "Sound"
+      or rounder.round(span.to) <= rounder.round(row.from)
+      or rounder.round(row.to) <= rounder.round(span.from)
+  } by {
+    if span.to <= row.from { rounding_keeps_order(rounder, span.to, row.from) }
+    if row.to <= span.from { rounding_keeps_order(rounder, row.to, span.from) }
   }
 }
 
