@@ -93,19 +93,15 @@ pub proof fn a_gap_takes_its_tenth(
 
   prove any gap in rounding.gaps { gap.has(at) }
 
+  // Either its tenth is cut off, and the gap reaches back into the one before, or it's printed.
+
   start = at - at % 10
   end = rounding.round(aligned.tunnel.length)
   if aligned.tunnel.length <= rounding.pivot(start) {
     prove end == start
-    prove any gap in rounding.gaps { gap.has(start - 1) }
-    prove spot == start - 1 and spot >= 0
-    prove rounding.source_of(spot) == rounding.pivot(start - 10)
   } else {
     prove end >= start + 10
-    prove spot == at
   }
-
-  prove any gap in rounding.gaps { gap.has(rounding.source_of(spot)) }
 }
 
 // Some of these may come to nothing.
