@@ -93,10 +93,10 @@ pub proof fn a_gap_takes_its_tenth(
 
   prove any gap in rounding.gaps { gap.has(at) }
 
-  // Either its tenth is cut off, and the gap reaches back into the one before, or it's printed.
-
   start = at - at % 10
   end = rounding.round(aligned.tunnel.length)
+
+  // Either its tenth is cut off, and the gap reaches back into the one before, or it's printed.
   if aligned.tunnel.length <= rounding.pivot(start) {
     prove end == start
   } else {
