@@ -1,0 +1,83 @@
+# Reviews
+
+## 2027-01-08, at c707c36
+
+The examples are on a 100 m tunnel from A to B, with one run from A unless they say otherwise. A slash
+separates a log's lines. Everything here was seen on the page or in its exports.
+
+### What I tried
+
+- About 60 logs, pasted into the form in Chromium: odd headers, marks, quotes, `#`, and one log twice.
+- 99 generated tunnels of up to 30 km, with pins, ties and runs from both shafts. In the CSV, every
+  defect's and connection's distance and clock position, and every gap, matched a separate model. Each
+  report added up, kept the findings in order, and printed no gap as sound.
+- Reversing a pinned run twice, undo, two tabs, full or damaged storage, bad slip limits and odd names.
+- Two 3,000-line runs in one tunnel, and a job of 300 tunnels. Loading, reversing and exporting took
+  under 10 s in all for either.
+
+### Bugs, worst first
+
+**1. A column's title is read as a start or finish mark, so a defect is put on the wrong pipe.**
+- Input: `Distance,End (m),Code / 0,,ST / 20,60,DES / 100,,FH`.
+- Right answer: deposits at 20.00 m, with "End (m): 60" in the notes. README.md names this very title,
+  under "A second distance or code", and says that it goes in the remark with no query. The crew logged
+  nothing before 20 m.
+- It did: **D1 Deposits from 0.00 to 20.00, and Sound from 20.00 to 100.00**, on the page and in the
+  report. The one query says that line 3 "has no start". `Finish (m)` does the same.
+- `Distance,End (m),Code,CD / 0,0,ST, / 70,70,CL, / 100,100,FH,` makes a crack at one spot 70 m long.
+- `Distance,Code,Start time / 0,ST,09:00 / 20,CL,09:12 / 100,FH,09:40` runs the crack from 20 to 100 m.
+- It can happen with no query. In
+  `Distance,Code,CD,End time / 0,ST,,09:00 / 20,DES,S,09:10 / 30,DES,,09:15 / 100,FH,,09:40` the
+  deposits have no finish, so they should run to 100 m, with a query. They stop at 30 m, and the rest is
+  Sound.
+
+**2. If a sheet's first column is titled `#`, its row numbers can be taken for metres.**
+- Input: `#,Code,Clock,Distance / 0,ST,,0 / 1,CL,3,20.5 / 2,XP,,61 / 3,FH,,100`.
+- Right answer: a crack at 20.50 m and a collapse at 61.00 m, or else a refusal, as `#,Distance,Code`
+  gets. README.md lets a line that begins with `#` be skipped, but the sheet says which column is the
+  distance, and no owner would want a collapse put 59 m from where it was logged.
+- It did: saved the log, with **the crack at 1.00 m, the collapse at 2.00 m**, 97 m not surveyed, and no
+  query. If the rows count from 1, the only query is about zeroing the counter.
+
+**3. A typed line can be taken for a header, and dropped.** This needs an unlucky remark.
+- Input: `0 ST / 10 JN / 20 OB, cable, defect`.
+- Right answer: an obstruction at 20.00 m, or a refusal. The line has a reading and a code, and README.md
+  says that nothing a crew logged is dropped.
+- It did: saved the log, with no defects, no row for that line and no query. If another line follows, as
+  in `0 ST / 20 OB, cable, defect / 100 FH`, that good line is the one that's refused.
+
+**4. Undo stops after 100 changes, and nothing says so.**
+- Input: add a tunnel, delete it, press Reverse 100 times on another tunnel's run, and undo everything.
+- Right answer: the tunnel comes back. README.md says that changes can be undone until you reload or
+  another tab makes one, and the page says "Undo brings it back".
+- It did: disabled Undo after 100 presses, and the tunnel was gone.
+
+### For the owner to decide
+
+These follow README.md's rules, but could hurt someone. None of them has a query unless it says so.
+
+- **A row that begins with `#` can lose a collapse.** `Photo,Distance,Code / ,0,ST / #P2,20,XP / ,100,FH`
+  has no defects, and is sound throughout.
+- **A long defect can be called sound along its whole length.** `20 DES 5-7 silt start` and
+  `60 DES 5-7 silt end` are two spots, with sound pipe between. So are `begin` and `finished`, `[S1]` and
+  `[F1]`, and `S1/S2` and `F1/F2`. An extent under `Until (m)` or `Length (m)` is only a note, and will be
+  under `End (m)` too once bug 1 is mended.
+- **A lost view can come back too soon.** `0 ST / 20 CU under water start / 21 JN / 60 CU under water end /
+  100 FH` is sound from 21 to 60 m. `0 ST / 20 CU / 21 RF felt / 100 FH` is sound from 21 m. A query says
+  how long the view was taken to be lost.
+- **A tie can close the gap at a blockage.** Take `0 ST / 57.5 OB / 58 SA / 58.5 REM rod pushed on`, and
+  `0 ST / 39.6 OB / 40 SA` from B. The note lets the obstructions be tied, and then the 2 m that nobody saw
+  are gone, and the tunnel is sound throughout.
+- **An unmapped abandonment leaves pipe sound.** `0 ST / 20 ABN / 50 JN / 100 MH` is sound from 50 m, and
+  `0 ST / 101 JN / 105 ABN` throughout. A query names the code.
+- **Correcting a crew's name drops its codes' meanings from that run.** With SC mapped to Crack,
+  `0 ST / 20 SC S / 60 SC F / 100 MH` has a 40 m crack. Rename the crew, and it's sound throughout.
+- **A shaft's number can be lost.** From B, `0 MH 1204` is a shaft at "8 to 12" o'clock, and 1204 is
+  nowhere in the schedule. `MH 1305` keeps its number.
+- **The report's lengths and totals can be out by more than 0.1 m,** which the ticket may not allow. A gap
+  from 50.09 to 50.11 has a length of 0.2. Nine like it total 1.8 m, where the page has 0.18 m. It errs
+  toward "not surveyed". A crack from 30.05 to 30.14 errs the other way, and is a spot with 100.0 m sound.
+- **One reference can cover opposite walls.** If three runs log `50 CL`, `50.1 CL 3` and `50.2 CL 9`, all
+  are D1, and the count is one defect.
+- **Some work goes without a question.** A deleted tunnel is lost at the next reload. With no tunnels left,
+  Start empty also drops the codes' meanings.
