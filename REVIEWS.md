@@ -81,3 +81,85 @@ These follow README.md's rules, but could hurt someone. None of them has a query
   are D1, and the count is one defect.
 - **Some work goes without a question.** A deleted tunnel is lost at the next reload. With no tunnels left,
   Start empty also drops the codes' meanings.
+
+## 2027-01-08, at a3c6978
+
+This looks where the review above didn't, and its bugs are numbered on from there. The examples are
+written the same way, and everything was seen in Chromium.
+
+### What I tried
+
+- Matching with three runs, crossing marks, punctuation in remarks, and older jobs whose lines are now
+  refused.
+- Changing earlier entries: a pinned log, the shafts' names, landmarks, and a pinned run's direction.
+- The drawings, and the tables' pages, sorting, search and filter. Zooming and filtering changed no export.
+- Log files with a byte-order mark, other line endings or other encodings, odd dates, and double clicks.
+- 1,100 random presses, half of them shared between two tabs, and 300 tunnels of junk logs. Nothing
+  panicked. In one tab, undoing and redoing it all gave the same jobs back. A run that was saved just
+  before the browser was killed came back.
+- A real paste of 3,000 lines took half a second, and 200 pins with 150 ties were no trouble. A job of
+  90,000 lines took about 3 s for each change.
+
+### Bugs, worst first
+
+**5. Reversing twice can take out a pin, and then a gap is called sound.** This needs a job that was
+saved before 4daa428, or any other saved log with a pinned line that's now refused.
+- Input: open a job whose Run 1 is `Distance,To (m),Code / 0,,ST / 50,55,DES / 60,,XP / 62,,SA`, with 50
+  pinned to a landmark at 46 m. Run 2 is `0 ST / 39 SA`, from B. Press Reverse twice on Run 1. Then mend
+  its refused line by retitling To (m) as Until.
+- Right answer: the collapse at 56.00 m, and 58.00 to 61.00 m not surveyed, which is what you get without
+  the two presses. SPEC.md says that reversing twice restores a run.
+- It did: dropped the pin with no warning. **The collapse is at 60.00 m, the tunnel is sound throughout,**
+  and there's no query.
+
+**6. A size becomes a clock position if a full stop or a semicolon follows its unit.**
+- Input: `0 ST / 20 CL 5 mm. / 100 FH`, from B.
+- Right answer: a crack with no clock position and the remark "5 mm.", as `CL 5 mm` and `CL 5 mm, wet`
+  get. README.md says that a number with a unit after it is a size.
+- It did: **put the crack at 7 o'clock, with the note "As seen from B: mm."**, on the page and in the CSV.
+  The width is gone, and there's no query. `CL 5 mm; wet`, `DES 10 %.` and the row `40,CL,5,mm` go the
+  same way.
+- It can count a defect twice, too. If one run logs `50 CL 5 mm.` and another `50 CL 12`, they're D1 and D2.
+
+**7. With three runs, two sightings that are 10 cm apart can be two defects.**
+- Input: `0 ST / 50 CL 3 / 100 FH` and `0 ST / 50.5 CL 3 / 100 FH` from A, and `0 ST / 49.4 CL 9 / 100 FH`
+  from B.
+- Right answer: the last two share a reference, and the pipe between them is defective. README.md says
+  so of any two runs' sightings within half a metre, if their kinds and clock positions agree.
+- It did: listed D1 at 50.00 and 50.50, **Sound from 50.50 to 50.60, and D2 at 50.60**. Delete the first
+  run, and those two become one defect. A test's plain model matches in the same way, so the owner may
+  prefer to change README.md.
+
+### For the owner to decide
+
+README.md's rules allow these, but they could hurt someone. None has a query unless it says so.
+
+- **A line with no code can turn the schedule inside out.** `0 ST / 20 start of silt / 60 end of silt /
+  100 FH` has no defects. The silt's 40 m are the only sound pipe, and the rest is not surveyed, since
+  START and END are usual codes.
+- **Two cracks on opposite walls swap ends.** `10 CL 3 S / 20 CL 9 S / 30 CL 3 F / 40 CL 9 F` gives 10 to
+  40 m at "3, then 9" and 20 to 30 m at "9, then 3". The crew meant 10 to 30 at 3, and 20 to 40 at 9.
+- **Ordinary words can join two spots.** `20 CL 3 crack starts at joint` and `70 CL 9 crack ends at joint`
+  are one crack, 50 m long.
+- **A photo's name can end a defect, even if the sheet has a CD column.** `Distance,Code,CD,Photo / 0,ST,, /
+  20,DES,S1, / 30,DES,,F1 / 100,FH,,` is sound from 30 m, though no finish was logged.
+- **A second code under another title is only a note.** `Distance,Code,Code 2 / 0,ST, / 20,JN,XP / 100,FH,`
+  has no defects, though XP is a collapse.
+- **A mark's number can become a clock position.** From B, `20 DES S 1` and `60 DES F 1` are deposits at
+  11 o'clock.
+- **Deleting a landmark takes its pins with no question or notice, and can close a gap.** Take
+  `0 ST / 55 JN / 60 SA`, with 55 pinned to a landmark at 50 m, and `0 ST / 41 SA` from B. Delete the
+  landmark, and the 4 m that weren't surveyed are sound.
+- **Correcting a log can hand a pin to another line.** Pin 20 in `0 ST / 20 JN / 22 XP / 100 FH` to a drain
+  at 19 m, and then take 2 m off the later readings. The collapse is now pinned to the drain.
+- **Swapping the shafts' names moves every run to the other end.** A crew that went in by A is then said
+  to have gone in by B, and a crack that was 20 m from A is 20 m from B.
+- **Reversing a run that's pinned to its far shaft piles its defects there.** With `0 ST / 20 CL 3 /
+  60 XP / 102 MH`, and 102 pinned to B, both defects go to 100 m. Where another run saw nothing, the pipe
+  is then sound. A query says that the run begins 102 m outside B.
+- **The drawing can hide a collapse.** In `0 ST / 40 CU S / 55 XP 12 / 70 CU F / 100 FH`, the gap's label
+  covers its mark. A structural defect that's all round hides any others inside it. Their names still
+  show, unless they're crowded: of ten defects 2 m apart in a 1 km tunnel, the export names six cracks and
+  not the collapse. Four landmarks in that tunnel's last 40 m push out the last shaft's name.
+- **A log that's being typed can be lost.** Load a file replaces it without asking, and Ctrl+Z doesn't bring
+  it back. Edit run closes without a word if another tab deletes that run.
