@@ -45,3 +45,69 @@ test "End time doesn't finish a defect" {
   expect queries_for(timed_sheet)
     .has("Run 1: DES on line 3 has no finish, so it's taken to the end of the run.")
 }
+
+table Word | text: Str {
+  start    | "Start"
+  begins   | "begins"
+  finish   | "FINISH"
+  end      | "End"
+  s        | "S"
+  s1       | "S1"
+  f        | "f"
+  f1       | "F1"
+  time     | "time"
+  bend     | "Bend"
+}
+
+table Dressing | pattern: Str {
+  alone        | "WORD"
+  first        | "WORD (m)"
+  last         | "Pipe WORD"
+  bracketed    | "Length (WORD)"
+  listed       | "Photo, WORD"
+  hyphenated   | "WORD-point"
+}
+
+table Code | text: Str {
+  deposits | "DES"
+  lost     | "CU"
+  junction | "JN"
+  unmapped | "ZZ"
+}
+
+table Cell | text: Str {
+  empty    | ""
+  number   | "60"
+  start    | "S1"
+  finish   | "F1"
+  opening  | "start of silt"
+  closing  | "end of silt"
+  buried   | "wet, F1"
+}
+
+data Title { word: Word, dressing: Dressing }
+data Row { code: Code, first: Cell, remark: Cell, last: Cell }
+
+// A column of remarks, between two unknown ones.
+data Sheet { first: Title, last: Title, has_mark_column: Bool, rows: List<Row> }
+  where rows.size <= 5
+
+fn Title.text(self) -> Text { @dressing.pattern.replace("WORD", @word.text) }
+
+fn Sheet.lines(self, first: Str, last: Str) -> List<Text> {
+  var lines: List<Text> = [
+    "Distance;Code;{first};Remarks;{last}{if @has_mark_column { ";CD" } else { "" }}",
+    "0;ST",
+  ]
+  for i, row in @rows {
+    lines.push("{10 * (i + 1)};{row.code.text};{row.first.text};{row.remark.text};{row.last.text}")
+  }
+
+  lines + ["100;FH"]
+}
+
+test "a title never changes where a finding is, or which pipe is sound" (sheet: Sheet) {
+  titled = sheet.lines(sheet.first.text(), sheet.last.text())
+  plain = sheet.lines("Photo", "Grade")
+  expect places([titled.join("\n")]) == places([plain.join("\n")])
+}
