@@ -37,7 +37,7 @@ pub fn with_pairs_marked(entries: [Entry]) -> List<Entry> {
 // stray "end" can't close it.
 fn spare_mark(entry: Entry, has_partner: Bool) -> Mark {
   match entry.mark {
-    :single => marks_in(entry.remark).first() else :single
+    :single => marks_in(entry.own_words()).first() else :single
     :start(number) | :finish(number) if number != 0 and not has_partner => entry.mark
     else => :single
   }
@@ -46,9 +46,9 @@ fn spare_mark(entry: Entry, has_partner: Bool) -> Mark {
 // A mark is left over if it's in the remark, and would have made its line longer had it been the
 // line's own.
 pub fn has_leftover_start(entry: Entry) -> Bool {
-  entry.mark is not :start(_) and marks_in(entry.remark).any(mark => mark is :start(_))
+  entry.mark is not :start(_) and marks_in(entry.own_words()).any(mark => mark is :start(_))
 }
 
 pub fn has_leftover_finish(entry: Entry) -> Bool {
-  entry.mark == :single and marks_in(entry.remark).any(mark => mark is :finish(_))
+  entry.mark == :single and marks_in(entry.own_words()).any(mark => mark is :finish(_))
 }

@@ -19,7 +19,13 @@ pub data Entry {
 
   // This is none unless the mark was taken out of the remark.
   remark_with_mark: Text? = none,
+
+  // This is none unless the remark has a column's title in it.
+  remark_without_titles: Text? = none,
 }
+
+// What the crew wrote on this line. Marks are looked for here, since no word of a title is one.
+pub fn Entry.own_words(self) -> Str { @remark_without_titles else @remark }
 
 // What can't be long has no mark, so the S4 of "MH S4" is part of its remark.
 pub fn Entry.remark_on(self, kind: Kind) -> Text {

@@ -120,7 +120,7 @@ pub proof fn a_leftover_start_is_never_seen_past(run: AlignedRun, i: Size, j: Si
 
   require i <= j < run.kinds.size and run.kinds[i] == :view_lost
   require entries[i].mark is not :start(_)
-    and marks_in(entries[i].remark).any(it => it is :start(_))
+    and marks_in(entries[i].own_words()).any(it => it is :start(_))
   require run.placement.is_between(at, entries[i].cable, entries[j].cable)
 
   claim not run.looked_at(at)
@@ -139,7 +139,7 @@ pub proof fn a_leftover_finish_never_brings_the_view_back(
   spec entries = run.log.entries
 
   require i < run.kinds.size and j < run.kinds.size and run.kinds[i] == :view_lost
-  require entries[i].mark == :single and marks_in(entries[i].remark).any(it => it is :finish(_))
+  require entries[i].mark == :single and marks_in(entries[i].own_words()).any(it => it is :finish(_))
   require j < i or blind_spots.are_neighbours(entries, entries[i].cable, entries[j].cable)
   require run.placement.is_between(at, entries[i].cable, entries[j].cable)
 

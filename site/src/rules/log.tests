@@ -1,10 +1,11 @@
 import ./distance { Distance, metres }
 
-// This leaves out where the entry was and how its mark was spelled, which differ by layout.
+// This leaves out where the entry was, how its mark was spelled, and what it keeps about titles,
+// which differ by layout.
 fn only_entry(text: Str) -> Entry {
   log = read(text)
   expect log.bad_lines == [] and log.entries.size == 1
-  Entry { ..log.entries[0], line: 1, remark_with_mark: none }
+  Entry { ..log.entries[0], line: 1, remark_with_mark: none, remark_without_titles: none }
 }
 
 test "the same entry is read from every layout" {

@@ -31,7 +31,11 @@ pub type Column =
 
 // A cell or a word of a remark. The mark keeps its place among them, since whether it's really one
 // depends on what the line's code means.
-data Piece { text: Text, is_mark: Bool = false }
+data Piece { text: Text, title: Text? = none, is_mark: Bool = false }
+
+fn Piece.shown(self) -> Text {
+  if @title is some(title) { "{title}: {@text}" } else { @text }
+}
 
 table column_titled(title: Str) -> Column? {
   "distance" or "dist" or "cable" or "reading" or "counter" or "metres" or "m" => :cable
@@ -87,7 +91,7 @@ pub fn read_under_header(line: Str, columns: [Column], separator: csv.Separator)
       :other(title) | :cable_end(title) | :maybe_clock(title) | :maybe_clock_end(title) => {
         is_mark = not columns.has(:mark) and parse_mark(cell) is not none
         if is_mark { marks.push(cell) }
-        pieces.push(Piece { text: "{title}: {cell}", is_mark })
+        pieces.push(Piece { text: cell, title, is_mark })
       }
     }
   }
@@ -256,16 +260,22 @@ fn begin_entry(reading: Str, code: Str) -> Entry {
 
 // A remark such as "start of silt" counts as a mark, or the pipe after it would pass as sound.
 fn with_remark(take entry: Entry, pieces: [Piece], joiner: Str, cells: [Text] = []) -> Entry {
-  remark = pieces.filter(piece => not piece.is_mark).map(piece => piece.text).join(joiner)
-  if entry.mark != :single {
-    return Entry { ..entry, remark, remark_with_mark: pieces.map(piece => piece.text).join(joiner) }
+  kept = pieces.filter(piece => not piece.is_mark)
+  entry.remark = kept.map(piece => piece.shown()).join(joiner)
+  if kept.any(piece => piece.title is not none) {
+    entry.remark_without_titles = kept.map(piece => piece.text).join(joiner)
   }
 
-  mark = leading_mark(remark)
+  if entry.mark != :single {
+    return Entry { ..entry, remark_with_mark: pieces.map(piece => piece.shown()).join(joiner) }
+  }
+
+  // A cell that comes after a title is further into the remark, and needs a partner.
+  mark = if kept.first()?.title is none { leading_mark(entry.own_words()) } else { Mark.single }
 
   // A finish that begins a later cell needs a partner to count at all, and is no surer for that.
   is_finish_guessed = mark is :finish(_) or cells.any(cell => leading_mark(cell) is :finish(_))
-  Entry { ..entry, mark, is_finish_guessed, remark }
+  Entry { ..entry, mark, is_finish_guessed }
 }
 
 fn leading_mark(text: Str) -> Mark { parse_mark(bare(text.cut(' ').0)) else :single }
