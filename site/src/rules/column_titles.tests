@@ -19,11 +19,16 @@ fn queries_for(lines: [Str]) -> List<Text> {
   list_queries(aligned_with(lines)).map(query => query.text)
 }
 
+fn about_column(title: Str) -> Text {
+  "Run 1: the column titled {title} may hold a defect's extent, but its cells were taken as remarks, where only a mark such as S1 counts. If it does, give each long defect a start line and a finish line. If not, retitle it."
+}
+
 test "a defect with a cell under End (m) stays at its reading, and its notes show the title" {
   title = each("End (m)", "Bend")
   lines = ["Distance,{title},Code", "0,,ST", "20,60,DES", "100,,FH"]
   expect places(lines) == [(0, 2000, "Sound"), (2000, 2000, "D1 Deposits"), (2000, 10_000, "Sound")]
   expect schedule.rows(aligned_with(lines))[1].notes == "{title}: 60"
+  expect queries_for(lines) == if title == "Bend" { [] } else { [about_column(title)] }
 }
 
 test "Start time doesn't start a defect" {
@@ -42,8 +47,43 @@ const timed_sheet = [
 test "End time doesn't finish a defect" {
   expect places(timed_sheet)
     == [(0, 2000, "Sound"), (2000, 10_000, "D1 Deposits"), (3000, 3000, "D2 Deposits")]
-  expect queries_for(timed_sheet)
-    .has("Run 1: DES on line 3 has no finish, so it's taken to the end of the run.")
+  expect queries_for(timed_sheet) == [
+    about_column("End time"),
+    "Run 1: DES on line 3 has no finish, so it's taken to the end of the run.",
+  ]
+}
+
+test "a column is queried just when its title has the word start, finish or end" {
+  for title in [
+    "END", "start", "Finish (m)", "End(m)", "Pipe end", "end_m", "Start/Finish", "End2",
+  ] {
+    expect queries_for(["m,Code,{title}", "0,ST", "20,CL,60"]) == [about_column(title)]
+  }
+
+  for title in ["Bend", "Ends", "Restart", "Finished", "Begins", "Éend", "S1", "F", ""] {
+    expect queries_for(["m,Code,{title}", "0,ST", "20,CL,60"]) == []
+  }
+}
+
+test "a column is queried just when a defect or a lost view has a cell under it" {
+  for (row, is_queried) in [
+    ("20,CL,60", true), ("20,CU,60", true), ("20,CL,", false), ("20,JN,60", false),
+    ("20,REM,60", false), ("20,ZZ,60", false), ("20,SA,60", false),
+  ] {
+    expect queries_for(["m,Code,End", "0,ST,0", row]).has(about_column("End")) == is_queried
+  }
+}
+
+test "each column has one query, even if the header is repeated" {
+  header = "m,Code,Start,End"
+  expect queries_for([header, "0,CL,1,2", "20,RF,3,4", header, "30,CL,5,6"])
+    == [about_column("Start"), about_column("End")]
+}
+
+test "a mark under such a title still counts" {
+  lines = ["m,Code,Start/Finish", "0,DES,S1", "60,DES,F1", "100,FH"]
+  expect places(lines) == [(0, 6000, "D1 Deposits"), (6000, 10_000, "Sound")]
+  expect queries_for(lines) == [about_column("Start/Finish")]
 }
 
 table Word | text: Str {
@@ -110,4 +150,6 @@ test "a title never changes where a finding is, or which pipe is sound" (sheet: 
   titled = sheet.lines(sheet.first.text(), sheet.last.text())
   plain = sheet.lines("Photo", "Grade")
   expect places([titled.join("\n")]) == places([plain.join("\n")])
+  expect queries_for([titled.join("\n")]).filter(text => not text.contains("the column titled"))
+    == queries_for([plain.join("\n")])
 }

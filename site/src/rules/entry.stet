@@ -20,7 +20,9 @@ pub data Entry {
   // This is none unless the mark was taken out of the remark.
   remark_with_mark: Text? = none,
 
-  // This is none unless the remark has a column's title in it.
+  // A cell in an unknown column is shown after that column's title. These are the titles, and the
+  // remark without them, which is none if there aren't any.
+  titles: List<Text> = [],
   remark_without_titles: Text? = none,
 }
 

@@ -5,7 +5,13 @@ import ./distance { Distance, metres }
 fn only_entry(text: Str) -> Entry {
   log = read(text)
   expect log.bad_lines == [] and log.entries.size == 1
-  Entry { ..log.entries[0], line: 1, remark_with_mark: none, remark_without_titles: none }
+  Entry {
+    ..log.entries[0],
+    line: 1,
+    remark_with_mark: none,
+    titles: [],
+    remark_without_titles: none,
+  }
 }
 
 test "the same entry is read from every layout" {

@@ -262,7 +262,8 @@ fn begin_entry(reading: Str, code: Str) -> Entry {
 fn with_remark(take entry: Entry, pieces: [Piece], joiner: Str, cells: [Text] = []) -> Entry {
   kept = pieces.filter(piece => not piece.is_mark)
   entry.remark = kept.map(piece => piece.shown()).join(joiner)
-  if kept.any(piece => piece.title is not none) {
+  entry.titles = pieces.filter_map(piece => piece.title)
+  if not entry.titles.is_empty() {
     entry.remark_without_titles = kept.map(piece => piece.text).join(joiner)
   }
 

@@ -1,5 +1,6 @@
 // What the engineer should look into. Wherever the page has had to assume something, it says so
 // here.
+import unicode
 import ./aligned_run { AlignedRun }
 import ./alignment { Alignment }
 import ./blind_spots { view_lost_until }
@@ -58,6 +59,7 @@ fn about_run(tunnel: Tunnel, aligned: AlignedRun) -> List<Text> {
     about_marks(aligned),
   ]
   general.filter_map(text => text)
+    + about_columns(aligned)
     + about_lost_view_marks(aligned)
     + aligned.observations.filter_map(seen => about_observation(aligned, seen))
 }
@@ -127,6 +129,30 @@ fn about_marks(aligned: AlignedRun) -> Text? {
   if lines.is_empty() { return none }
   "the remark in line {lines.join(", ")} may have a start or finish mark, which isn't counted. "
     + "If it is one, give it a line where it comes straight after the code."
+}
+
+fn about_columns(aligned: AlignedRun) -> List<Text> {
+  var titles = Set<Text>()
+  for i, entry in aligned.log.entries {
+    if not (aligned.kinds[i].is_defect() or aligned.kinds[i] == :view_lost) { continue }
+    for title in entry.titles { titles.add(title) }
+  }
+
+  titles.keys().filter(title => names_an_extent(title)).map(title => {
+    "the column titled {title} may hold a defect's extent, but its cells were taken as remarks, "
+      + "where only a mark such as S1 counts. If it does, give each long defect a start line and a "
+      + "finish line. If not, retitle it."
+  })
+}
+
+// A word is a run of letters, so End(m) has one of these and Bend doesn't.
+fn names_an_extent(title: Str) -> Bool {
+  var spaced = ""
+  for character in title.lower_ascii().chars {
+    spaced.push_char(if unicode.is_letter(character) { character } else { ' ' })
+  }
+
+  spaced.words().list().any(word => word is "start" | "finish" | "end")
 }
 
 fn about_lost_view_marks(aligned: AlignedRun) -> List<Text> {

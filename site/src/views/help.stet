@@ -23,6 +23,11 @@ pub view Help(on.close) {
         "or without a header such as Distance, Code, Clock, CD, Remarks. A run from the last shaft "
         "is reversed, so its three o'clock becomes nine."
       </p>
+      <p>
+        "Cells in any other column are remarks, and a column's title is never a start or a finish. So "
+        "End (m) doesn't make a defect long. A title with the word start, finish or end gets a query "
+        "if a defect or a lost view has a cell under it."
+      </p>
       <h3>"2. Map the codes"</h3>
       <p>
         "Common codes are filled in, so check those too. The pipe on each side of an unmapped one is unconfirmed."

@@ -75,6 +75,15 @@ test "a saved log with an end distance counts as no survey, and its form says ho
   expect tab.has_text(css(".mistakes"), "Line 3: This row has two distances or two codes.")
 }
 
+test "an end distance under another title is a note, and its column has a query" {
+  tab = open_with([run_from(:first, ["Distance,End (m),Code", "0,,ST", "20,60,DES", "100,,FH"])])
+  expect totals(tab) == ["1", "100.00 m", "0.00 m", "0.00 m", "0.00 m"]
+  expect tab.count(css(".queries li")) == 1 and tab.has_text(css(".queries"), "titled End (m)")
+  tab.click("Open run")
+  expect cells(tab, ".lines", 1) == ["Survey starts", "Deposits", "Survey ends"]
+  expect cells(tab, ".lines", 7) == ["", "End (m): 60", ""]
+}
+
 test "a shaft's name shows in the run's table and the preview, and a defect's mark doesn't" {
   tab = open_with([run_from(:first, ["0 ST", "40 CL S1 fine", "100 MH S4 north"])])
   tab.click("Runs and pins")
