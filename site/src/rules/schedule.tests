@@ -115,6 +115,37 @@ test "To is a remark unless it comes directly after a clock column" {
   expect defects_in([run]) == [(9000, 9000, "9", "As seen from B: wet, To: 4")]
 }
 
+// A run from A has all of its tunnel surveyed, and no query.
+fn is_settled(run: Run) -> Bool {
+  aligned = align(tunnel_with([run]), CodeBook())
+  list_queries(aligned) == [] and aligned.lengths.all(length => length.condition != :unsurveyed)
+}
+
+test "a sheet's row numbers, under #, aren't taken for metres" {
+  run = run_from(:first, [
+    "#,Code,Clock,Distance", "0,ST,,0", "1,CL,3,20.5", "2,XP,,61", "3,FH,,100",
+  ])
+  expect defects_in([run]) == [(2050, 2050, "3", "#: 1"), (6100, 6100, "", "#: 2")]
+  expect is_settled(run)
+
+  numbered = run_from(:first, ["#,Distance,Code", "1,0,ST", "2,20.5,CL", "3,100,FH"])
+  expect defects_in([numbered]) == [(2050, 2050, "", "#: 2")] and is_settled(numbered)
+}
+
+test "a sheet's row that begins with # keeps its collapse, and its comments are skipped" {
+  run = run_from(:first, [
+    "# Distance, Code",
+    "Photo,Distance,Code",
+    ",0,ST",
+    "#P2,20,XP",
+    "# checked, all fine",
+    ",100,FH",
+  ])
+  expect schedule_of([run]).map(row => (row.from, row.to, row.finding, row.notes))
+    == [(0, 2000, "Sound", ""), (2000, 2000, "Collapse", "Photo: #P2"), (2000, 10_000, "Sound", "")]
+  expect is_settled(run)
+}
+
 test "the schedule keeps a run's order, whatever its pins" (
   steps: List<u8>,
   first: u16,
