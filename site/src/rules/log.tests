@@ -274,6 +274,48 @@ test "whatever number follows a #, the row is read or reported" (number: u16) {
   expect log.bad_lines.is_empty() == header.starts_with("Photo")
 }
 
+table Tag | text: Str {
+  bare    | ""
+  photo   | "P2"
+  spaced  | " 2"
+  words   | " see photo"
+  doubled | "#"
+  code    | "CL"
+}
+
+table Metres | text: Str {
+  whole      | "20"
+  with_unit  | "20.5 m"
+  earlier    | "3"
+  negative   | "-1"
+  computed   | "20.3333"
+  ambiguous  | "\"1,250\""
+}
+
+table Ending | text: Str {
+  defect     | "XP"
+  no_code    | ""
+  bad_clock  | "CL|13"
+  open_quote | "CL||\"wet"
+}
+
+data TaggedRows { rows: List<(Tag, Metres, Ending)> } where rows.size <= 4
+
+// Which lines were read, at what readings, and which were refused, for what.
+fn outcome(text: Str) -> (List<(Size, Distance)>, List<BadLine>) {
+  log = read(text)
+  (log.entries.map(entry => (entry.line, entry.cable)), log.bad_lines)
+}
+
+test "a sheet is read and refused the same, whether or not its lines begin with #" (
+  sheet: TaggedRows,
+) {
+  header = each("Photo|m|Code|Clock", "@|m|Code|Clock", " @ |Distance (m)|Code|Clock|Notes")
+  rows = sheet.rows.map(((tag, reading, ending)) => "@{tag.text}|{reading.text}|{ending.text}")
+  text = "{header}\n{rows.join("\n")}".replace("|", each("\t", ",", ";"))
+  expect outcome(text.replace("@", "#")) == outcome(text.replace("@", "No."))
+}
+
 test "a comment is skipped, even if it looks like a row" {
   comment =
     each("#", "# 20,CL", "# 20 CL", "# #REF!,CL", "#NOTE, wet", "#####", "#####,,", "#STOP!")
