@@ -139,7 +139,8 @@ pub proof fn a_leftover_finish_never_brings_the_view_back(
   spec entries = run.log.entries
 
   require i < run.kinds.size and j < run.kinds.size and run.kinds[i] == :view_lost
-  require entries[i].mark == :single and marks_in(entries[i].own_words()).any(it => it is :finish(_))
+  require entries[i].mark == :single
+    and marks_in(entries[i].own_words()).any(it => it is :finish(_))
   require j < i or blind_spots.are_neighbours(entries, entries[i].cable, entries[j].cable)
   require run.placement.is_between(at, entries[i].cable, entries[j].cable)
 

@@ -1,9 +1,8 @@
 // Reads a log that someone has pasted.
-import csv
 import unicode
 import ./buried_marks { with_pairs_marked }
 import ./entry { Entry }
-import ./log_line { Column, Mistake }
+import ./log_line { Header, Mistake }
 
 pub data BadLine { line: Size, mistake: Mistake }
 
@@ -20,8 +19,20 @@ pub type CableLog {
 pub spec fn CableLog.accounts_for(self, text: Str) -> Bool {
   opaque
   every i, line in lines_of(text) {
-    says_nothing(line) or log_line.read_header(line) is not none or @has_line(i + 1)
+    says_nothing(line, header_over(lines_of(text), i))
+      or log_line.read_header(line) is not none
+      or @has_line(i + 1)
   }
+}
+
+// The last header before line `i` that isn't a comment.
+spec fn header_over(lines: [Text], i: Int) -> Header? {
+  require i <= lines.size
+
+  if i <= 0 { return none }
+  earlier = header_over(lines, i - 1)
+  if says_nothing(lines[i - 1], earlier) { return earlier }
+  log_line.read_header(lines[i - 1]) else earlier
 }
 
 spec fn CableLog.has_line(self, number: Int) -> Bool {
@@ -35,6 +46,18 @@ pub proof fn a_numbered_row_is_never_skipped(log: CableLog, text: Str, i: Size) 
   spec line = lines_of(text)[i]
 
   require line.trim().size >= 2 and line.trim()[0] == '#' and line.trim()[1].is_digit()
+
+  claim log_line.read_header(line) is not none or log.has_line(i + 1)
+}
+
+// Nor does a line that has a number of metres in the reading's column, whatever it begins with.
+pub proof fn a_row_with_a_reading_is_never_skipped(log: CableLog, text: Str, i: Size) {
+  require log.accounts_for(text) and i < lines_of(text).size
+
+  spec line = lines_of(text)[i]
+
+  require not is_empty_row(line.bytes)
+  require header_over(lines_of(text), i) is some(header) and header.has_reading_in(line)
 
   claim log_line.read_header(line) is not none or log.has_line(i + 1)
 }
@@ -58,18 +81,19 @@ fn read_each_line(text: Str) -> CableLog {
   claim result.accounts_for(text)
 
   var log = CableLog {}
-  var header: (List<Column>, csv.Separator)? = none
+  var header: Header? = none
   lines = lines_of(text)
   for i, line in lines {
+    invariant header == header_over(lines, i)
     invariant every done in 0..i {
-      says_nothing(lines[done])
+      says_nothing(lines[done], header_over(lines, done))
         or log_line.read_header(lines[done]) is not none
         or log.has_line(done + 1)
     }
 
-    if says_nothing(line) { continue }
-    if log_line.read_header(line) is some(columns) {
-      header = (columns, csv.guess_separator(line))
+    if says_nothing(line, header) { continue }
+    if log_line.read_header(line) is some(found) {
+      header = found
       continue
     }
 
@@ -101,14 +125,19 @@ pub fn lines_of(text: Str) -> List<Text> {
   plain.lines().map(line => "{line}")
 }
 
-fn says_nothing(line: Str) -> Bool {
+fn says_nothing(line: Str, header: Header?) -> Bool {
   claim if result and line.bytes.any(byte => byte.is_digit()) { line.trim().starts_with("#") }
 
-  is_empty_row(line.bytes) or is_comment(line.trim())
+  is_empty_row(line.bytes) or (looks_like_comment(line.trim()) and not is_in_sheet(line, header))
+}
+
+fn is_in_sheet(line: Str, header: Header?) -> Bool {
+  (header is some(above) and above.has_reading_in(line))
+    or (log_line.read_header(line) is some(own) and own.begins_with_hash())
 }
 
 // A row may begin with a photo's number, such as #2.
-fn is_comment(line: Str) -> Bool {
+fn looks_like_comment(line: Str) -> Bool {
   line.starts_with("#") and line.bytes.get(1) is not some('0'..='9') and not begins_with_error(line)
 }
 
@@ -127,9 +156,8 @@ fn begins_with_error(line: Str) -> Bool {
   (cell == "#N/A" or is_named or is_too_narrow) and not is_empty_row(line.bytes[end..])
 }
 
-fn read_line(line: Str, header: (List<Column>, csv.Separator)?) -> Entry {
-  (columns, separator) = header else return log_line.read_plain(line.trim())
-  log_line.read_under_header(line, columns, separator)
+fn read_line(line: Str, header: Header?) -> Entry {
+  log_line.read_under_header(line, header else return log_line.read_plain(line.trim()))
 }
 
 // A reading that goes back is refused and not sorted into place. If 41.2 was typed as 412, sorting

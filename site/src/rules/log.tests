@@ -322,6 +322,30 @@ test "a comment is skipped, even if it looks like a row" {
   expect read("{each("", "m,code")}\n{comment}") == CableLog {}
 }
 
+test "in a sheet, a comment is skipped unless it has metres in the reading's column" {
+  comment = each(
+    "#",
+    "#,,",
+    "# 20,XP",
+    "#P2,,XP",
+    "#P2,n/a,XP",
+    "#P2,20 ft,XP",
+    "#P2,XP,20",
+    "#P2;20;XP",
+    "# he said,\"stop",
+    "# was,Code,Distance",
+    "#No,Code,Distance",
+    "#,Code,Clock",
+  )
+  expect outcome("Photo,Distance,Code\n{comment}\n,30,CL") == ([(3, 3000)], [])
+}
+
+test "a row that begins with # is found under any column that's titled for the reading" {
+  expect outcome("Photo,Counter,Distance,Code\n#P2,,20,XP") == ([(2, 2000)], [])
+  expect outcome("Photo,To (m),Distance,Code\n#P2,20,,XP") == ([], [])
+  expect outcome("\t#\tCode\tDistance\n\t#P2\tXP\t20") == ([(2, 2000)], [])
+}
+
 test "a log in feet isn't read as metres" {
   expect read("Distance (ft),Code\n10,CL").bad_lines == [BadLine { line: 1, mistake: :no_reading }]
 }
@@ -345,7 +369,7 @@ test "no line that says something is dropped" (lines: List<(Distance, Text)>, no
   text = lines.map(((cable, rest)) => "{metres(cable)}{rest}\n").join("") + noise
   log = read(text)
   expect log.entries.size + log.bad_lines.size
-    == lines_in(text).count(line => not says_nothing(line))
+    == lines_in(text).count(line => not says_nothing(line, none))
 }
 
 test "a line is never swallowed by the one before it, however that one ends" {

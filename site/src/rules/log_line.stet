@@ -29,6 +29,8 @@ pub type Column =
   | remark
   | other(title: Text)
 
+pub data Header { columns: List<Column>, separator: csv.Separator }
+
 // A cell or a word of a remark. The mark keeps its place among them, since whether it's really one
 // depends on what the line's code means.
 data Piece { text: Text, title: Text? = none, is_mark: Bool = false }
@@ -47,9 +49,10 @@ table column_titled(title: Str) -> Column? {
   else                                         => none
 }
 
-// The columns that a line names, if it's a header.
-pub fn read_header(line: Str) -> List<Column>? {
-  titles = split_row(line, csv.guess_separator(line)) catch _ { return none }
+// This is none unless the line is a header.
+pub fn read_header(line: Str) -> Header? {
+  separator = csv.guess_separator(line)
+  titles = split_row(line, separator) catch _ { return none }
   if titles.any(title => distance.parse(title) is not none) { return none }
   var columns = List<Column>()
   for title in titles {
@@ -65,12 +68,29 @@ pub fn read_header(line: Str) -> List<Column>? {
     })
   }
 
-  if columns.has(:cable) and columns.has(:code) { columns } else { none }
+  if columns.has(:cable) and columns.has(:code) { Header { columns, separator } } else { none }
 }
 
-pub fn read_under_header(line: Str, columns: [Column], separator: csv.Separator) -> Entry {
+// A sheet often numbers its rows, in a first column that's titled #.
+pub fn Header.begins_with_hash(self) -> Bool {
+  @columns.first_where(column => column != :other("")) == Column.other("#")
+}
+
+// Whether a line has a number of metres in the reading's column, even if it would be refused.
+pub fn Header.has_reading_in(self, line: Str) -> Bool {
+  cells = split_row(line, @separator) catch _ {
+    line.replace("\"", "").split(@separator).list().map(cell => "{cell.trim()}")
+  }
+
+  cells_under(:cable, cells, @columns).any(cell => {
+    cell.trim_suffix("m").trim().replace(",", ".").to_float() is not none
+  })
+}
+
+pub fn read_under_header(line: Str, header: Header) -> Entry {
   var readings = List<Text>(), code = "", marks = List<Text>(), pieces = List<Piece>()
-  cells = split_row(line, separator)
+  columns = header.columns
+  cells = split_row(line, header.separator)
 
   // These cells have to be a clock position, so a `maybe` column only fills in what they leave out.
   var from = cells_under(:clock, cells, columns), to = cells_under(:clock_end, cells, columns)

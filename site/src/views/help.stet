@@ -28,6 +28,11 @@ pub view Help(on.close) {
         "End (m) doesn't make a defect long. A title with the word start, finish or end gets a query "
         "if a defect or a lost view has a cell under it."
       </p>
+      <p>
+        "A line that begins with # and a space is a comment, unless it's a row of the sheet. That's a "
+        "header whose first cell is just #, or a line under a header that has a number of metres in "
+        "the reading's column."
+      </p>
       <h3>"2. Map the codes"</h3>
       <p>
         "Common codes are filled in, so check those too. The pipe on each side of an unmapped one is unconfirmed."
