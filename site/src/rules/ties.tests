@@ -86,6 +86,18 @@ test "a blockage's two faces can't be tied, unless a camera got a metre past it"
   expect blocked("58 SA", from: :first).fault is none
 }
 
+test "a line after the camera gave up doesn't get a tie past a blockage" {
+  aligned = blocked("58 SA\n{each("58.5 REM rod pushed on", "59 JN")}")
+  expect aligned.fault?.cause == Cause.spans_blockage
+  expect places(aligned, :obstruction) == [5750, 6040] and gaps(aligned) == [(5800, 6000)]
+}
+
+test "a survey that starts again has got past a blockage" {
+  passed = blocked("58 SA\n58 ST\n70 SA")
+  expect places(passed, :obstruction) == [5922, 5922]
+  expect count_defects(passed.findings) == 1 and gaps(passed) == []
+}
+
 test "a tie can't stretch either run past its own limit" {
   var tunnel = tied(
     [run_from(:first, ["0 ST", "40 JN", "60 SA"]), run_from(:last, ["0 ST", "45 JN", "70 SA"])],

@@ -58,6 +58,20 @@ test "a tie that's refused says why, and can't be made" {
   expect totals(tab)[4] == "2.00 m" and tab.is_disabled("Undo")
 }
 
+test "a note after the camera gave up neither lets a blockage be tied, nor keeps a saved tie" {
+  runs = [
+    run_from(:first, ["0 ST", "57.5 OB", "58 SA", "58.5 REM rod pushed on"]),
+    run_from(:last, ["0 ST", "39.6 OB", "40 SA"]),
+  ]
+  tab = open_runs(runs, [tie_of(5750, 3960)])
+  expect partners(tab) == ["Run 2 at 39.60 m Set aside"] and totals(tab)[4] == "2.00 m"
+  expect tab.has_text(css(".queries"), "can't hold: neither log goes on for a metre past it")
+  tab.click("Untie line 2 from Run 2 at 39.60 m")
+  tab.click("Tie line 2")
+  expect prospects(tab)[0].starts_with("Refused: neither log goes on for a metre past it")
+  expect tab.is_disabled("Tie to Run 2, line 2")
+}
+
 test "a lone run has nothing to tie to" {
   tab = open_runs([both_gave_up[0]])
   tab.click("Tie line 2")
