@@ -248,7 +248,19 @@ pub proof fn a_tie_is_never_pulled_apart(aligned: Alignment, tie: Tie) {
   }
 }
 
-// Two cameras that met head on, and both stopped within a metre, are never drawn together.
+// The run has a line this far along its cable, and it had started again after any earlier stop.
+spec fn got_as_far_as(run: AlignedRun, cable: Int) -> Bool {
+  any i, entry in run.log.entries {
+    entry.cable >= cable and every stop in 0..i {
+      if run.kinds[stop] is :survey_end | :abandoned {
+        any start in stop..=i { run.kinds[start] == :survey_start }
+      }
+    }
+  }
+}
+
+// Two cameras that met head on, and both stopped within a metre, are never drawn together, whatever
+// was logged after they gave up.
 pub proof fn a_blockage_is_never_tied_shut(aligned: Alignment, tie: Tie) {
   require aligned.tunnel.ties.has(tie) and aligned.fault is none
   claim any one in aligned.runs {
@@ -256,8 +268,8 @@ pub proof fn a_blockage_is_never_tied_shut(aligned: Alignment, tie: Tie) {
       one.run.id == tie.one.run_id
         and other.run.id == tie.other.run_id
         and (one.run.from == other.run.from
-          or (any entry in one.log.entries { entry.cable >= tie.one.cable + 100 })
-          or any entry in other.log.entries { entry.cable >= tie.other.cable + 100 })
+          or got_as_far_as(one, tie.one.cable + 100)
+          or got_as_far_as(other, tie.other.cable + 100))
     }
   }
 }

@@ -83,6 +83,18 @@ fn weigh(run: AlignedRun, cable: Int) -> (Int, Int) {
   (if run.run.from == :first { offset } else { 10_000 - offset }, slack)
 }
 
+// The line that ends or abandons a survey counts, and no line after it does until it starts again.
+fn goes_a_metre_past(run: AlignedRun, cable: Int) -> Bool {
+  var is_surveying = true
+  for i, entry in run.log.entries {
+    if run.kinds[i] == :survey_start { is_surveying = true }
+    if is_surveying and entry.cable >= cable + 100 { return true }
+    if run.kinds[i] is :survey_end | :abandoned { is_surveying = false }
+  }
+
+  false
+}
+
 // This is none if the ties should be set aside.
 fn as_landmarks(tunnel: Tunnel) -> Alignment? {
   var plain = Tunnel { ..tunnel, ties: [] }, tied_runs = List<Int>()
@@ -94,8 +106,7 @@ fn as_landmarks(tunnel: Tunnel) -> Alignment? {
     if p + q == 0 and here != there { return none }
     exact = if p + q == 0 { F64(here) } else { F64(here * q + there * p) / F64(p + q) }
     at = try (exact + 0.5).floor().to_int()
-    goes_on = one.log.entries.any(entry => entry.cable >= tie.one.cable + 100)
-      or other.log.entries.any(entry => entry.cable >= tie.other.cable + 100)
+    goes_on = goes_a_metre_past(one, tie.one.cable) or goes_a_metre_past(other, tie.other.cable)
     if at <= 0 or at >= 10_000 or (one.run.from != other.run.from and not goes_on) { return none }
     plain.save_landmark(Landmark { id: "tie {n}", name: "Tie", at })
     for (k, cable) in [(i, tie.one.cable), (j, tie.other.cable)] {
@@ -127,6 +138,34 @@ test "neither the order of the ties nor their direction changes anything" (surve
   for other in [backward, align(Tunnel { ..tunnel, ties: turned }, CodeBook())] {
     expect other.findings == aligned.findings and other.lengths == aligned.lengths
   }
+}
+
+table Afterword | code: Str {
+  note          | "REM"
+  junction      | "JN"
+  crack         | "CL"
+  unmapped      | "ZZ"
+  end           | "FH"
+  abandon       | "SA"
+  start         | "ST"
+}
+
+// What a crew logs after an obstruction, a line every half metre.
+type Sequel = List<Afterword> where it.size <= 5
+
+fn obstructed(from: End, cable: Int, sequel: Sequel) -> Run {
+  var text = "0 ST\n{metres(cable)} OB"
+  for i, word in sequel { text.add("\n{metres(cable + 50 * (i + 1))} {word.code}") }
+  run_from(from, [text])
+}
+
+test "whatever follows a blockage, its faces are tied just when the model says" (
+  ahead: Sequel,
+  back: Sequel,
+) {
+  runs = [obstructed(:first, 5750, ahead), obstructed(:last, 3960, back)]
+  tunnel = Tunnel { ..tunnel_with(runs), ties: [tie_of(5750, 3960)] }
+  expect (align(tunnel, CodeBook()).fault is none) == (as_landmarks(tunnel) is not none)
 }
 
 type Drift = Int where -30 <= it <= 30
