@@ -55,17 +55,19 @@ pub fn align_run(
   run: Run,
   number: Size,
   take cable_log: CableLog,
+  take kinds: List<Kind>,
   untied: UntiedRun,
   fitted: Scale?,
-  codes: CodeBook,
 ) -> AlignedRun {
-  proved require cable_log.accounts_for(run.log)
+  proved require cable_log.accounts_for(run.log) and kinds.size == cable_log.entries.size
+  proved require every i, entry in cable_log.entries {
+    every j, other in cable_log.entries { entry.code != other.code or kinds[i] == kinds[j] }
+  }
+
   claim result.run == run and result.number == number and result.is_placed_by(fitted, tunnel)
-  claim result.log == cable_log and result.untied == untied
-  claim result.is_coded_by(codes)
+  claim result.log == cable_log and result.kinds == kinds and result.untied == untied
 
   entries = cable_log.entries
-  kinds = entries.map(entry => codes.kind_of(run.crew, entry.code))
   placement = Placement {
     scale: fitted else Scale.unstretched(),
     tunnel_length: tunnel.length,
@@ -107,7 +109,7 @@ pub spec fn AlignedRun.is_coded_by(self, codes: CodeBook) -> Bool {
 // its word.
 pub spec fn AlignedRun.is_placed_in(self, tunnel: Tunnel, knots: [Knot]) -> Bool {
   scale = @placement.scale
-  @untied.is_of(tunnel, @run, @log) and match @untied.scale {
+  @untied.is_of(tunnel, @run, @log, @kinds) and match @untied.scale {
     none => @is_placed_by(none, tunnel)
     some(own) =>
       @untied.is_tied_as(own, scale, tunnel.length, knots) and @is_placed_by(scale, tunnel)

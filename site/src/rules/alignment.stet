@@ -45,12 +45,16 @@ pub fn align(tunnel: Tunnel, codes: CodeBook) -> Alignment {
   claim every aligned in result.runs { aligned.is_coded_by(codes) }
 
   logs = tunnel.runs.map(run => log.read(run.log))
-  untied = List.filled_by(logs.size, i => untied_run(tunnel, tunnel.runs[i], logs[i]))
+  kinds = List.filled_by(logs.size, i => {
+    logs[i].entries.map(entry => codes.kind_of(tunnel.runs[i].crew, entry.code))
+  })
+
+  untied = List.filled_by(logs.size, i => untied_run(tunnel, tunnel.runs[i], logs[i], kinds[i]))
   tying = tie_up(tunnel.length, untied, tunnel.ties)
   var runs = List<AlignedRun>()
   for i, cable_log in take logs {
     runs.push(
-      align_run(tunnel, tunnel.runs[i], i + 1, cable_log, untied[i], tying.scales[i], codes)
+      align_run(tunnel, tunnel.runs[i], i + 1, cable_log, kinds[i], untied[i], tying.scales[i])
     )
   }
 

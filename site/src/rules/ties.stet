@@ -1,5 +1,6 @@
 // Works out where a tunnel's ties land, and the scales that they give its runs. A tie's place comes
 // from its two runs' own pins alone, so no tie depends on another.
+import ./codes { Kind }
 import ./distance { Distance }
 import ./log { CableLog }
 import ./pinning { Leg }
@@ -9,12 +10,13 @@ import ./scale { Fix, Scale }
 // A camera that went this far past a spot got by whatever is there.
 const past_a_blockage = 100
 
-// What ties need to know of a run. `scale` is by its own pins alone, and is none if they cross.
+// What ties need to know of a run. `surveyed_to` is the last reading that its survey reached.
+// `scale` is by its own pins alone, and is none if they cross.
 pub data UntiedRun {
   id: Text,
   from: End,
   slip_limit: Percent,
-  last_reading: Distance,
+  surveyed_to: Distance,
   scale: Scale?,
 }
 
@@ -39,13 +41,49 @@ data Estimate { at: Int, slack: Distance }
 // What a tie asks of one of its runs.
 data Hold { tie: Tie, fix: Fix }
 
-pub fn untied_run(tunnel: Tunnel, run: Run, cable_log: CableLog) -> UntiedRun {
+pub fn untied_run(tunnel: Tunnel, run: Run, cable_log: CableLog, kinds: [Kind]) -> UntiedRun {
+  proved require kinds.size == cable_log.entries.size
+
   UntiedRun {
     id: run.id,
     from: run.from,
     slip_limit: run.slip_limit,
-    last_reading: cable_log.entries.last()?.cable else 0,
+    surveyed_to: survey_reach(cable_log, kinds),
     scale: pinning.scale_of(tunnel, run),
+  }
+}
+
+// A crew can log more after the camera has given up, but that doesn't show that it got any further.
+fn survey_reach(cable_log: CableLog, kinds: [Kind]) -> Distance {
+  proved require kinds.size == cable_log.entries.size
+  claim is_survey_reach(result, cable_log, kinds)
+
+  start = kinds.find_last_where(kind => kind == :survey_start) else 0
+  for i in start..kinds.size {
+    if kinds[i] is :survey_end | :abandoned { return cable_log.entries[i].cable }
+  }
+
+  cable_log.entries.last()?.cable else 0
+}
+
+// This is the reading of the last line that's part of the survey, or zero if the log has none.
+pub spec fn is_survey_reach(cable: Int, cable_log: CableLog, kinds: [Kind]) -> Bool {
+  opaque
+  entries = cable_log.entries
+  if entries.is_empty() { return cable == 0 }
+  any last, entry in entries {
+    entry.cable == cable
+      and is_in_survey(kinds, last)
+      and every later in last + 1..entries.size { not is_in_survey(kinds, later) }
+  }
+}
+
+// The line that ends or abandons a survey is part of it. No later one is, until it starts again.
+spec fn is_in_survey(kinds: [Kind], i: Int) -> Bool {
+  every stop in 0..i {
+    if kinds[stop] is :survey_end | :abandoned {
+      any start in stop..=i { kinds[start] == :survey_start }
+    }
   }
 }
 
@@ -129,7 +167,7 @@ fn land(length: Distance, one: UntiedRun, other: UntiedRun, tie: Tie) -> Knot {
   if at >= length { fail Fault { tie, cause: :reaches_shaft(:last) } }
 
   // Two cameras that one blockage stopped saw its two faces, and nobody saw the pipe between.
-  gone_past = max(one.last_reading - tie.one.cable, other.last_reading - tie.other.cable)
+  gone_past = max(one.surveyed_to - tie.one.cable, other.surveyed_to - tie.other.cable)
   if one.from != other.from and gone_past < past_a_blockage {
     fail Fault { tie, cause: :spans_blockage }
   }
@@ -138,15 +176,15 @@ fn land(length: Distance, one: UntiedRun, other: UntiedRun, tie: Tie) -> Knot {
 }
 
 // The knot is between the shafts, at the mean of where its runs' pins put it. If the runs face each
-// other, one of them went on a metre past it.
+// other, one of their surveys went on a metre past it.
 pub spec fn Knot.has_landed(self, length: Int, one: UntiedRun, other: UntiedRun) -> Bool {
   (here, there) = (@tie.one.cable, @tie.other.cable)
   one.id == @tie.one.run_id
     and other.id == @tie.other.run_id
     and 0 < @at < length
     and (one.from == other.from
-      or one.last_reading >= here + 100
-      or other.last_reading >= there + 100)
+      or one.surveyed_to >= here + 100
+      or other.surveyed_to >= there + 100)
     and one.scale is some(first)
     and other.scale is some(second)
     and is_weighted_mean(
@@ -289,11 +327,17 @@ spec fn UntiedRun.puts(self, fix: Fix, reading: Reading, length: Int, at: Int) -
     and at == from_first_shaft(@from, length, fix.offset)
 }
 
-pub spec fn UntiedRun.is_of(self, tunnel: Tunnel, run: Run, cable_log: CableLog) -> Bool {
+pub spec fn UntiedRun.is_of(
+  self,
+  tunnel: Tunnel,
+  run: Run,
+  cable_log: CableLog,
+  kinds: [Kind],
+) -> Bool {
   @id == run.id
     and @from == run.from
     and @slip_limit == run.slip_limit
-    and @last_reading == (cable_log.entries.last()?.cable else 0)
+    and is_survey_reach(@surveyed_to, cable_log, kinds)
     and (@scale is none) == pinning.pins_cross(tunnel, run)
     and if @scale is some(own) { pinning.are_fixes_of(own.fixes, tunnel, run) }
 }

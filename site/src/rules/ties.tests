@@ -98,6 +98,15 @@ test "a survey that starts again has got past a blockage" {
   expect count_defects(passed.findings) == 1 and gaps(passed) == []
 }
 
+test "where a survey stopped goes by what its crew's codes mean" {
+  runs = [run_from(:first, ["0 ST", "57.5 OB", "58 ABN", "59 REM"]), run_from(:last, ["39.6 OB"])]
+  tunnel = tied(runs, [tie_of(5750, 3960)])
+  var book = CodeBook()
+  expect align(tunnel, book).fault is none
+  book.choose("Day crew", "ABN", each(Kind.abandoned, Kind.survey_end))
+  expect align(tunnel, book).fault?.cause == Cause.spans_blockage
+}
+
 test "a tie can't stretch either run past its own limit" {
   var tunnel = tied(
     [run_from(:first, ["0 ST", "40 JN", "60 SA"]), run_from(:last, ["0 ST", "45 JN", "70 SA"])],

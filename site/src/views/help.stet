@@ -54,8 +54,9 @@ pub view Help(on.close) {
       <p>
         "A tie is refused if it would put a run out of order or past its slip limit, join fixed points "
         "that disagree, or land at or beyond a shaft. Runs from opposite shafts can't be tied unless "
-        "one goes on a metre past the spot, since they may have met the two faces of a blockage. If a "
-        "later change causes any of these, all the tunnel's ties are set aside until that's settled."
+        "one goes on a metre past the spot, since they may have met the two faces of a blockage. Lines "
+        "after a survey ends or is abandoned don't count for that, until it starts again. If a later "
+        "change causes any of these, all the tunnel's ties are set aside until that's settled."
       </p>
       <h3>"5. Export"</h3>
       <p>
