@@ -1,6 +1,8 @@
-import test_tabs { css, open_tab }
+import json
+import test_tabs { BrowserTab, css, open_tab }
 import ../page_helpers { cells, open_with, totals }
-import ../rules/fixtures { coding_sheet, run_from }
+import ../rules/fixtures { coding_sheet, run_from, tunnel_with }
+import ../rules/project { Landmark, Pin, Project }
 
 with test_tabs
 
@@ -49,6 +51,48 @@ test "reversing mirrors the schedule, and reversing again restores it" {
   tab.click("Reverse")
   tab.click("Schedule")
   expect tab.texts(css(".schedule tbody tr")) == before
+}
+
+const older_sheet = ["Distance,To (m),Code", "0,,ST", "50,55,DES", "60,,XP", "62,,SA"]
+
+// Opens a job that was saved before the pinned line of its first run came to be refused.
+fn open_older_job() -> BrowserTab {
+  pin = Pin { cable: 5000, anchor: :landmark("drain") }
+  var tunnel =
+    tunnel_with([run_from(:first, older_sheet, [pin]), run_from(:last, ["0 ST", "39 SA"])])
+  tunnel.save_landmark(Landmark { id: "drain", name: "Drain", at: 4600 })
+  tab = open_tab("/")
+  tab.store(:unsent, "project", json.encode(Project { tunnels: [tunnel] }))
+  tab.reload()
+  tab.click("Runs and pins")
+  tab
+}
+
+fn mend_older_sheet(tab: BrowserTab) {
+  tab.click("Edit run")
+  tab.type("Log", older_sheet.join("\n").replace("To (m)", "Until"))
+  tab.click("Save run")
+}
+
+test "reversing twice keeps the pin on a line that's now refused" {
+  tab = open_older_job()
+  tab.click("Reverse")
+  tab.click("Reverse")
+  mend_older_sheet(tab)
+  expect cells(tab, ".lines", 5) == ["0.00", "46.00", "56.00", "58.00"]
+  expect cells(tab, ".lines", 8) == ["Pin", "Drain", "Pin", "Pin"]
+  tab.click("Schedule")
+  expect cells(tab, ".schedule", 1)[5..7] == ["Survey abandoned", "Not surveyed"]
+  expect cells(tab, ".schedule", 2)[6] == "58.00" and cells(tab, ".schedule", 3)[6] == "61.00"
+}
+
+test "pinning and unpinning another line keeps the pin on one that's now refused" {
+  tab = open_older_job()
+  tab.click("Pin line 2")
+  tab.click("Pin to A")
+  tab.click("Unpin line 2 from A")
+  mend_older_sheet(tab)
+  expect cells(tab, ".lines", 8) == ["Pin", "Drain", "Pin", "Pin"]
 }
 
 test "a log with a bad line isn't saved, and Escape asks before it's thrown away" {
