@@ -130,6 +130,17 @@ pub fn can_pin(tunnel: Tunnel, run: Run, pin: Pin) -> Bool {
 // Adds a run or replaces it. A pin or a tie goes if its reading has been edited out of the log,
 // since there'd be no line left to remove it from.
 pub fn save_run(edit tunnel: Tunnel, take run: Run) {
+  spec lines = log.read(old run.log)
+
+  // No pin is lost while a line can't be read, or while its reading is in the log.
+  claim any saved in tunnel.runs {
+    saved.id == old run.id and every pin in old run.pins {
+      saved.pins.has(pin)
+        or (lines.bad_lines.is_empty()
+          and every entry in lines.entries { entry.cable != pin.cable })
+    }
+  }
+
   entries = log.read(run.log).entries
   run.pins.retain(pin => entries.any(entry => entry.cable == pin.cable))
   i = tunnel.runs.find_where(it => it.id == run.id) else return tunnel.runs.push(run)

@@ -3,8 +3,6 @@ import widgets/toasts
 import ../drawing/stretch { draw_stretch }
 import ../rules/aligned_run { AlignedRun }
 import ../rules/alignment { Alignment }
-import ../rules/pinning { save_run }
-import ../rules/project { Run }
 import ../workspace
 import ./parts { IconButton }
 import ./run_form { RunForm }
@@ -34,8 +32,7 @@ view RunDetail(alignment: Alignment, aligned: AlignedRun) {
   live tunnel = alignment.tunnel
 
   fn reverse() {
-    reversed = Run { ..aligned.run, from: aligned.run.from.opposite }
-    workspace.change_tunnel(@tunnel.id, it => save_run(edit it, reversed))
+    workspace.change_tunnel(@tunnel.id, it => { it = it.with_run_reversed(aligned.run.id) })
   }
 
   fn delete() {
