@@ -141,8 +141,14 @@ pub fn save_run(edit tunnel: Tunnel, take run: Run) {
     }
   }
 
-  entries = log.read(run.log).entries
-  run.pins.retain(pin => entries.any(entry => entry.cable == pin.cable))
+  cable_log = log.read(run.log)
+  entries = cable_log.entries
+
+  // A line that's refused may be a pinned one, which comes back when it's mended.
+  if cable_log.bad_lines.is_empty() {
+    run.pins.retain(pin => entries.any(entry => entry.cable == pin.cable))
+  }
+
   i = tunnel.runs.find_where(it => it.id == run.id) else return tunnel.runs.push(run)
   for reading in lost_ties(tunnel, tunnel.runs[i], run.log, entries) { tunnel.untie(reading) }
   tunnel.runs[i] = run

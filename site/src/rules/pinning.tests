@@ -49,8 +49,9 @@ test "a tie goes when its reading is edited out of the log, and no other does" {
   expect tunnel.ties == [tie_of(2040, 7500)]
 }
 
-test "reversing a run keeps the tie on a line that can't be read" {
+test "reversing or saving a run keeps the tie on a line that can't be read" {
   var tunnel = tied([run_from(:first, ["50 JN", "30.6 JN"]), both_gave_up[1]], [tie_of(3060, 7140)])
+  expect tunnel.with_run_reversed("run-1").ties.size == 1
   save_run(edit tunnel, Run { ..tunnel.runs[0], from: :last })
   expect tunnel.ties.size == 1
 }

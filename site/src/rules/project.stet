@@ -3,7 +3,6 @@ import json { Json }
 import time
 import ./codes { CodeBook }
 import ./distance { Distance, metres }
-import ./pinning
 
 pub data Project { tunnels: List<Tunnel>, codes: CodeBook = CodeBook() }
 
@@ -164,19 +163,15 @@ pub fn Tunnel.tie_at(self, reading: Reading) -> Tie? { @ties.first_where(tie => 
 pub fn Tunnel.untie(edit self, reading: Reading) { @ties.retain(tie => not tie.has(reading)) }
 
 // Only the shaft that the run went in by changes. Every pin and tie stays.
-pub fn Tunnel.with_run_reversed(self, id: Str) -> Tunnel {
+pub fn Tunnel.with_run_reversed(take self, id: Str) -> Tunnel {
   claim result == Tunnel { ..self, runs: result.runs } and result.runs.size == @runs.size
   claim every i, run in @runs {
     result.runs[i] == Run { ..run, from: result.runs[i].from }
       and (result.runs[i].from != run.from) == (run.id == id)
   }
 
-  var tunnel = copy self
-  for run in @runs.filter(it => it.id == id) {
-    pinning.save_run(edit tunnel, Run { ..run, from: run.from.opposite })
-  }
-
-  tunnel
+  runs = @runs.map(run => if run.id == id { Run { ..run, from: run.from.opposite } } else { run })
+  Tunnel { ..self, runs }
 }
 
 pub proof fn reversing_twice_gives_the_tunnel_back(tunnel: Tunnel, id: Str) {

@@ -39,7 +39,8 @@ pub view Help(on.close) {
       </p>
       <h3>"3. Pin landmarks"</h3>
       <p>
-        "Pin a line of the log to a shaft, or to anything whose distance you know. The readings between pins are stretched to fit, and never change order."
+        "Pin a line of the log to a shaft, or to anything whose distance you know. The readings between pins are stretched to fit, and never change order. "
+        "Reverse changes only the shaft that a run went in by, and keeps every pin and tie."
       </p>
       <h3>"4. Tie runs together"</h3>
       <p>
