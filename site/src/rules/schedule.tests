@@ -66,6 +66,20 @@ test "two typed hours keep their marks, and a size or a count isn't an hour" {
   ]
 }
 
+test "a size keeps its number, though punctuation or a separator comes with its unit" {
+  run = run_from(:last, [
+    "0 ST", "20 CL 5 mm.", "30 CL 5 mm; wet", "35 DES 10 %.", "40,CL,5,mm", "50 CL 3 5 mm.",
+    "100 FH",
+  ])
+  expect defects_in([run]) == [
+    (5000, 5000, "9", "As seen from B: 5 mm."),
+    (6000, 6000, "", "As seen from B: 5, mm"),
+    (6500, 6500, "", "As seen from B: 10 %."),
+    (7000, 7000, "", "As seen from B: 5 mm; wet"),
+    (8000, 8000, "", "As seen from B: 5 mm."),
+  ]
+}
+
 test "a start and a finish are joined though a size or a remark comes before them" {
   text = each(
     "30 DES 5 7 S1 silt\n40 DES 5 7 F1 silt",
