@@ -1,4 +1,5 @@
 import ./distance { Distance, metres }
+import ./clock
 
 // This leaves out where the entry was, how its mark was spelled, and what it keeps about titles,
 // which differ by layout.
@@ -44,6 +45,39 @@ test "a size after an hour isn't taken for the end of an arc" {
   expect clock_and_remark("5;CL;03;10 {unit}") == ("3", "10 {unit}")
   expect clock_and_remark("5;CL;03;10;{unit}") == ("3", "10, {unit}")
   expect clock_and_remark("5 CL 03 10 to 12 mm") == ("3", "10 to 12 mm")
+}
+
+table Punctuation | text: Str {
+  stop            | "."
+  comma           | ","
+  semicolon       | ";"
+  colon           | ":"
+  exclamation     | "!"
+  question        | "?"
+  bracket         | ")"
+  dash            | "-"
+  apostrophe      | "’"
+  ellipsis        | "…"
+}
+
+type Punctuations = List<Punctuation> where it.size <= 3
+
+test "a number with a unit after it stays in the remark, whatever ends the unit's word" (
+  marks: Punctuations,
+  hour: clock.Hour,
+) {
+  ending = marks.map(mark => "{mark.text}").join("")
+  for unit in ["mm", "cm", "m", "inch", "inches", "%"] {
+    for number in ["{hour}", hour.zero_pad(2), "{hour}-12", "{hour} to 12"] {
+      for (before, position) in [("", ""), ("S1 ", ""), ("03 ", "3"), ("10-2 ", "10 to 2")] {
+        size = "{number} {unit}{ending}"
+        expect clock_and_remark("5 CL {before}{size}") == (position, size)
+        expect clock_and_remark("5 CL {before}{size} wet") == (position, "{size} wet")
+        expect clock_and_remark("5\tCL\t{before}\t{number}\t{unit}{ending}")
+          == (position, "{number}, {unit}{ending}")
+      }
+    }
+  }
 }
 
 test "two typed hours before a remark are an arc only if both have two digits" {
