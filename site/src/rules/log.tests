@@ -40,7 +40,7 @@ fn clock_and_remark(text: Str) -> (Text, Text) {
 }
 
 test "a size after an hour isn't taken for the end of an arc" {
-  unit = each("mm", "MM", "mm.", "cm,", "m", "%", "inches", "percent", "degrees")
+  unit = each("mm", "MM", "mm.", "cm,", "m", "%", "inches", "percent", "degrees", "MM:", "deg)")
   expect clock_and_remark("5 CL 03 10 {unit} open") == ("3", "10 {unit} open")
   expect clock_and_remark("5;CL;03;10 {unit}") == ("3", "10 {unit}")
   expect clock_and_remark("5;CL;03;10;{unit}") == ("3", "10, {unit}")
@@ -78,6 +78,23 @@ test "a number with a unit after it stays in the remark, whatever ends the unit'
       }
     }
   }
+}
+
+test "a comma or a semicolon ends a unit's word, with no space after it" {
+  rest = each("mm,wet", "mm;wet", "%.,wet")
+  expect clock_and_remark("5 CL 3 {rest}") == ("", "3 {rest}")
+  expect clock_and_remark("5 CL 03 10 {rest.upper_ascii()}") == ("3", "10 {rest.upper_ascii()}")
+}
+
+test "a number is still an hour before what's no unit, or a cell that isn't just one" {
+  for word in ["MM", "MM.", "ft.", "percent;", "m/h", "m.h.", "mms", "."] {
+    expect clock_and_remark("5 CL 3 {word}") == ("3", word)
+    expect clock_and_remark("5\tCL\t3\t{word}") == ("3", word)
+  }
+
+  expect clock_and_remark("5;CL;3;mm wide") == ("3", "mm wide")
+  expect clock_and_remark("5;CL;3;mm, wet") == ("3", "mm, wet")
+  expect clock_and_remark(each("5,CL,3,,mm", "m,code,Clock,Notes\n5,CL,3,mm")) == ("3", "mm")
 }
 
 test "two typed hours before a remark are an arc only if both have two digits" {

@@ -1,5 +1,6 @@
 // Reads one line of a log. It may be typed with spaces, or be a row from a spreadsheet.
 import csv
+import unicode
 import ./clock { ClockPosition }
 import ./distance
 import ./entry { Entry, Mark, parse_mark }
@@ -173,13 +174,14 @@ pub fn read_plain(line: Str) -> Entry {
   var entry = begin_plain_entry(cells), pieces = List<Piece>(), next = 2
   while next < cells.size {
     cell = cells[next]
+    is_size = is_unit(cells.get(next + 1) else "")
     if entry.mark == :single and parse_mark(cell) is some(mark) {
       entry.mark = mark
       pieces.push(Piece { text: cell, is_mark: true })
     } else if entry.clock is none and arc_in_two_cells(cells[next..]) is some(arc) {
       entry.clock = arc
       next += 1
-    } else if entry.clock is none and clock.parse(cell) is some(position) {
+    } else if entry.clock is none and not is_size and clock.parse(cell) is some(position) {
       entry.clock = position
     } else if not cell.is_empty() {
       pieces.push(Piece { text: cell })
@@ -234,7 +236,7 @@ fn leading_clock(words: [Text]) -> (ClockPosition, Size)? {
   // The second of two hours may really begin the remark, as in "3 2 cracks" or "03 10 MM wide".
   have_two_digits = from is [hour] and hour.size == 2 and bare(to[0]).size == 2
   end_the_line = rest.is_empty() or (rest is [last] and parse_mark(bare(last)) is not none)
-  is_arc = end_the_line or (have_two_digits and not could_be_unit(rest[0]))
+  is_arc = end_the_line or (have_two_digits and not could_be_unit(before_comma(rest[0])))
   if is_arc { (arc, end) } else { (position, first_end) }
 }
 
@@ -243,22 +245,31 @@ fn leading_clock(words: [Text]) -> (ClockPosition, Size)? {
 fn leading_position(words: [Text]) -> (ClockPosition, Size)? {
   for count in reverse 1..=min(4, words.size) {
     position = clock.parse(bare(words[..count].join(" "))) else continue
-    is_size = is_unit(bare(words.get(count) else ""))
+    is_size = is_unit(before_comma(words.get(count) else ""))
     return if is_size { none } else { (position, count) }
   }
 
   none
 }
 
-fn is_unit(word: Str) -> Bool { word is "mm" | "cm" | "m" | "inch" | "inches" | "%" }
+fn is_unit(word: Str) -> Bool {
+  unpunctuated(word) is "mm" | "cm" | "m" | "inch" | "inches" | "%"
+}
 
 // This only decides about an arc's second hour, so it can take in words that have other meanings
 // too.
 fn could_be_unit(word: Str) -> Bool {
-  plain = bare(word.strip_suffix(".") else word).lower_ascii()
+  plain = unpunctuated(word).lower_ascii()
   is_unit(plain)
     or plain is "millimetres" | "centimetres" | "metres" | "ft" | "percent" | "deg" | "degrees"
 }
+
+fn unpunctuated(word: Str) -> Str {
+  unicode.split_suffix_where(word, it => it != '%' and unicode.is_punctuation_or_symbol(it)).0
+}
+
+// A comma or a semicolon ends a typed word even with no space after it, as in "5 mm,wet".
+fn before_comma(word: Str) -> Str { word.cut(',').0.cut(';').0 }
 
 fn bare(word: Str) -> Str { word.strip_suffix(",") else word }
 

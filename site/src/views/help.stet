@@ -24,7 +24,11 @@ pub view Help(on.close) {
         "is reversed, so its three o'clock becomes nine."
       </p>
       <p>
-        "Cells in any other column are remarks, and a column's title is never a start or a finish. So "
+        "A number with a unit after it is a size and not a clock position, even if punctuation follows "
+        "the unit. In a row with no header, so is a number whose next cell is just a unit, such as mm."
+      </p>
+      <p>
+        "Cells in an unknown column are remarks, and a column's title is never a start or a finish. So "
         "End (m) doesn't make a defect long. A title with the word start, finish or end gets a query "
         "if a defect or a lost view has a cell under it."
       </p>
