@@ -1,5 +1,9 @@
 # Reviews
 
+Each review describes the page as it was then. Bugs 1, 2, 5 and 6 have since been mended, and so have
+"A row that begins with `#` can lose a collapse" and "A tie can close the gap at a blockage". The rest
+are open.
+
 ## 2027-01-08, at c707c36
 
 The examples are on a 100 m tunnel from A to B, with one run from A unless they say otherwise. A slash

@@ -33,9 +33,9 @@ pub view Help(on.close) {
         "if a defect or a lost view has a cell under it."
       </p>
       <p>
-        "A line that begins with # and a space is a comment, unless it's a row of the sheet. That's a "
-        "header whose first cell is just #, or a line under a header that has a number of metres in "
-        "the reading's column."
+        "Begin a comment with # and a space. A row of the sheet is never a comment, even if it begins "
+        "with #. That's a header whose first cell is just #, or a line under a header that has a "
+        "number of metres in the reading's column."
       </p>
       <h3>"2. Map the codes"</h3>
       <p>
