@@ -84,6 +84,7 @@ fn read_each_line(text: Str) -> CableLog {
   var header: Header? = none
   lines = lines_of(text)
   for i, line in lines {
+    // Each line so far is accounted for, going by the header that was over it.
     invariant header == header_over(lines, i)
     invariant every done in 0..i {
       says_nothing(lines[done], header_over(lines, done))
