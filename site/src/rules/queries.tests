@@ -128,3 +128,23 @@ test "each fault of a tie has its reason" {
     expect tie_queries(both_slipped, ties)[0].text.contains(words)
   }
 }
+
+test "a run's queries come in a fixed order, whatever the order of their lines" {
+  lines = [
+    "Distance,Code,End,Remarks", "0,ST,,", "10,ZZ,,", "20,CL,25,on the left", "30,RF,,by shaft S4",
+    "40,CU,,", "50,JN,,", "101,MH,,",
+  ]
+  expect queries_for(lines) == [
+    "no meaning is known for ZZ, so the pipe nearby is unconfirmed.",
+    "it ends 1.00 m beyond A. Those lines are put at the shaft.",
+    "remarks aren't mirrored, so the side named in line 4 is as the camera saw it.",
+    "the remark in line 5 may have a start or finish mark, which isn't counted. If it is one, give it a line where it comes straight after the code.",
+    "the column titled End may hold a defect's extent, but its cells were taken as remarks, where only a mark such as S1 counts. If it does, give each long defect a start line and a finish line. If not, retitle it.",
+    "the view is lost on line 6, and is taken to stay lost until line 7, at 50.00 m of cable. In the tunnel, that's 50.00 to 60.00 m.",
+  ]
+  lengths = align(tunnel_with([run_from(:last, lines)]), CodeBook()).lengths
+  expect lengths
+      .filter(it => it.condition != :sound)
+      .map(it => (it.span.from, it.span.to, it.condition))
+    == [(5000, 6000, :unsurveyed), (8000, 10_000, :unconfirmed)]
+}

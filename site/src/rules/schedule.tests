@@ -246,3 +246,34 @@ test "a row names the far shaft once, just when it has a reversed run's own word
     expect not (rest else row.notes).contains("As seen")
   }
 }
+
+test "marks in an unknown column join a defect, and stay in a shaft's notes" {
+  run = run_from(:last, [
+    "Distance,Code,Name,Remarks", "0,ST,,", "20,DES,S1,wet", "60,DES,F1,dry", "100,MH,S4,north",
+  ])
+  logged = schedule_of([run]).filter(row => row.run_number is not none)
+  expect logged.map(row => (row.reference, row.finding, row.from, row.to, row.notes)) == [
+    ("", "Shaft", 0, 0, "As seen from B: Name: S4, north"),
+    ("D1", "Deposits", 4000, 8000, "As seen from B: wet; dry"),
+  ]
+  expect is_settled(run)
+}
+
+test "a second header takes over, even with another separator" {
+  run = run_from(:first, ["Distance,Code", "0,ST", "Photo;Distance;Code", "#P2;40;XP", ";100;FH"])
+  expect schedule_of([run]).map(row => (row.from, row.to, row.finding, row.notes))
+    == [(0, 4000, "Sound", ""), (4000, 4000, "Collapse", "Photo: #P2"), (4000, 10_000, "Sound", "")]
+  expect is_settled(run)
+}
+
+test "with three runs, sightings that are 10 cm apart can be two defects" {
+  runs = [
+    run_from(:first, ["0 ST", "50 CL 3", "100 FH"]),
+    run_from(:first, ["0 ST", "50.5 CL 3", "100 FH"]),
+    run_from(:last, ["0 ST", "49.4 CL 9", "100 FH"]),
+  ]
+  expect schedule_of(runs).map(row => (row.from, row.to, row.reference, row.finding)) == [
+    (0, 5000, "", "Sound"), (5000, 5000, "D1", "Crack"), (5050, 5050, "D1", "Crack"),
+    (5050, 5060, "", "Sound"), (5060, 5060, "D2", "Crack"), (5060, 10_000, "", "Sound"),
+  ]
+}

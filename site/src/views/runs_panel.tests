@@ -1,7 +1,7 @@
 import json
 import test_tabs { BrowserTab, css, open_tab }
 import ../page_helpers { cells, open_with, totals }
-import ../rules/fixtures { coding_sheet, run_from, tunnel_with }
+import ../rules/fixtures { coding_sheet, run_from, tie_of, tunnel_with }
 import ../rules/project { Landmark, Pin, Project }
 
 with test_tabs
@@ -184,4 +184,65 @@ test "dating a run doesn't put back the log that another tab has just corrected"
   tab.type("Date, if known", "2026-11-03")
   tab.click("Save run")
   expect cells(other, ".lines", 3) == ["ST", "XP", "SA"]
+}
+
+test "editing a log warns of the pins and the tie that go, and one Undo brings them all back" {
+  pins = [
+    Pin { cable: 6100, anchor: :landmark("bend") },
+    Pin { cable: 10_200, anchor: :shaft(:last) },
+  ]
+  runs = [
+    run_from(:first, ["0 ST", "30.6 JN", "61 JN", "102 MH"], pins),
+    run_from(:last, ["0 ST", "70 JN", "75 SA"]),
+  ]
+  tab = open_with(runs, [tie_of(3060, 7000)])
+  tab.click("Runs and pins")
+  tab.click("Edit run")
+  tab.type("Log", "0 ST\n31 JN\n100 MH")
+  expect tab.texts(css("dialog .warning")) == [
+    "Saving takes out 2 pins whose reading is no longer in the log.",
+    "Saving takes out 1 tie whose reading is no longer in the log.",
+  ]
+  tab.click("Save run")
+  expect cells(tab, ".lines", 5) == ["0.00", "31.00", "100.00"]
+  tab.click("Undo")
+  expect cells(tab, ".lines", 5) == ["0.00", "30.07", "60.00", "100.00"]
+  expect cells(tab, ".lines", 8) == ["Pin", "Pin", "Bend", "B"]
+  expect cells(tab, ".lines", 9) == ["Tie", "Run 2 at 70.00 m", "Tie", "Tie"]
+}
+
+test "the form warns of a pin that would go, even while another line is refused" {
+  pin = Pin { cable: 6100, anchor: :landmark("bend") }
+  tab = open_with([run_from(:first, ["0 ST", "61 JN"], [pin])])
+  tab.click("Runs and pins")
+  tab.click("Edit run")
+  tab.type("Log", "0 ST\nfog")
+  expect tab.is_visible("Saving takes out 1 pin whose reading is no longer in the log.")
+}
+
+test "pinning or unpinning takes out an older job's pin on a reading that its log doesn't have" {
+  pins = [
+    Pin { cable: 2900, anchor: :landmark("gully") },
+    Pin { cable: 6100, anchor: :landmark("bend") },
+  ]
+  tab = open_with([run_from(:first, ["0 ST", "14.5 JN", "61 JN"], pins)])
+  tab.click("Runs and pins")
+  expect cells(tab, ".lines", 5) == ["0.00", "15.00", "60.00"]
+  if each(true, false) {
+    tab.click("Pin line 1")
+    tab.click("Pin to A")
+    expect cells(tab, ".lines", 5) == ["0.00", "14.26", "60.00"]
+  } else {
+    tab.click("Unpin line 3 from Bend")
+    expect cells(tab, ".lines", 5) == ["0.00", "14.50", "61.00"]
+  }
+}
+
+test "Undo goes back only 100 changes" {
+  set_time_limit(3m)
+  tab = open_with([run_from(:first, ["0 ST", "40 SA"])])
+  tab.click("Runs and pins")
+  for _ in 0..101 { tab.click("Reverse") }
+  for _ in 0..100 { tab.click("Undo") }
+  expect tab.is_disabled("Undo") and tab.has_text(css("main"), "Day crew went in by B")
 }
