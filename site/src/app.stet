@@ -38,8 +38,8 @@ view Page() {
           "The project in this browser couldn't be read, so this is the example."
         </p>
       }
-      if workspace.current is some(aligned) {
-        <TunnelPage key={aligned.tunnel.id} aligned={aligned}/>
+      if workspace.current is some(alignment) {
+        <TunnelPage key={alignment.tunnel.id} alignment={alignment}/>
       } else {
         <div class="empty">
           <h1>"No tunnels yet"</h1>

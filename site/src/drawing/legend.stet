@@ -9,10 +9,10 @@ import ./wall { paint }
 type Symbol = length(Condition) | defect(Category) | connection | pin | tie(is_set_aside: Bool)
 
 // Returns its shapes, and where it ends. It wraps in a narrow drawing.
-pub fn draw_legend(aligned: Alignment, width: F64, top: F64) -> (List<Shape>, F64) {
+pub fn draw_legend(alignment: Alignment, width: F64, top: F64) -> (List<Shape>, F64) {
   var symbols = Condition.all.map(condition => Symbol.length(condition))
   symbols.extend([:defect(:structural), :defect(:water), :defect(:service), :connection, :pin])
-  if not aligned.tunnel.ties.is_empty() { symbols.push(:tie(aligned.fault is not none)) }
+  if not alignment.tunnel.ties.is_empty() { symbols.push(:tie(alignment.fault is not none)) }
   var drawn = List<Shape>(), x = margin, y = top
   for symbol in symbols {
     room = text_width(symbol.label()) + 32.0

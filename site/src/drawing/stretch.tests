@@ -8,8 +8,8 @@ test "a reversed run's threads lean away from its own shaft" {
   tunnel = tunnel_with([run_from(:last, ["19 CL", "38 LC"], [pin])])
 
   // A metre is ten units wide here, and the first shaft is at 40.
-  aligned = align(tunnel, CodeBook())
-  drawing = draw_stretch(aligned, aligned.runs[0], 1080.0)
+  alignment = align(tunnel, CodeBook())
+  drawing = draw_stretch(alignment, alignment.runs[0], 1080.0)
   var threads = List<Text>(), labels = List<Text>()
   for shape in drawing.shapes {
     if shape is :outline(it) and it.title is not none { threads.push(it.points_text()) }
@@ -21,15 +21,15 @@ test "a reversed run's threads lean away from its own shaft" {
 }
 
 test "each run has a ring on its cable and in the tunnel, for its own tie alone" {
-  aligned = align(tied(both_gave_up[..] + [both_gave_up[0]], [tie_of(3060, 7140)]), CodeBook())
-  title = describe_tie(aligned, aligned.tunnel.ties[0])
+  alignment = align(tied(both_gave_up[..] + [both_gave_up[0]], [tie_of(3060, 7140)]), CodeBook())
+  title = describe_tie(alignment, alignment.tunnel.ties[0])
   for i, x in [346.0, 326.0] {
-    drawn = draw_stretch(aligned, aligned.runs[i], 1080.0).shapes
+    drawn = draw_stretch(alignment, alignment.runs[i], 1080.0).shapes
     expect drawn.has(tie_mark(x, cable_y, false, title: title))
     expect drawn.has(tie_mark(340.0, tunnel_y, false, title: title))
     expect not drawn.has(pin_mark(340.0, tunnel_y))
   }
 
-  third = draw_stretch(aligned, aligned.runs[2], 1080.0).shapes
+  third = draw_stretch(alignment, alignment.runs[2], 1080.0).shapes
   expect not third.any(shape => shape is :outline(it) and it.title == title)
 }

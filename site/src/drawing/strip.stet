@@ -20,23 +20,23 @@ const lane_height = 36.0
 const lane_line = 24.0
 const shaft_width = 12.0
 
-pub fn draw_strip(aligned: Alignment, axis: Axis) -> Drawing {
-  (callouts, wall_top) = draw_callouts(axis, aligned.findings)
+pub fn draw_strip(alignment: Alignment, axis: Axis) -> Drawing {
+  (callouts, wall_top) = draw_callouts(axis, alignment.findings)
   lanes_top = wall_top + wall_height + 30.0
-  lanes_bottom = lanes_top + lane_height * F64(aligned.runs.size)
-  (places, places_bottom) = draw_places(axis, aligned.tunnel, lanes_top - 4.0, lanes_bottom)
-  (key, height) = draw_legend(aligned, axis.width, places_bottom + 22.0)
+  lanes_bottom = lanes_top + lane_height * F64(alignment.runs.size)
+  (places, places_bottom) = draw_places(axis, alignment.tunnel, lanes_top - 4.0, lanes_bottom)
+  (key, height) = draw_legend(alignment, axis.width, places_bottom + 22.0)
   var drawn = callouts + places + key
-  drawn.append(draw_shafts(axis, aligned.tunnel, wall_top))
-  drawn.append(draw_wall(axis, wall_top, aligned.lengths, aligned.findings))
+  drawn.append(draw_shafts(axis, alignment.tunnel, wall_top))
+  drawn.append(draw_wall(axis, wall_top, alignment.lengths, alignment.findings))
   drawn.append(axis.ticks(wall_top + wall_height))
-  for i, run in aligned.runs {
+  for i, run in alignment.runs {
     drawn.append(draw_lane(axis, run, lanes_top + lane_height * F64(i)))
   }
 
-  drawn.append(draw_ties(axis, aligned, lanes_top))
+  drawn.append(draw_ties(axis, alignment, lanes_top))
   Drawing {
-    title: "Strip drawing of {aligned.tunnel.name}",
+    title: "Strip drawing of {alignment.tunnel.name}",
     width: axis.width,
     height,
     shapes: drawn,
@@ -99,16 +99,16 @@ fn draw_shafts(axis: Axis, tunnel: Tunnel, wall_top: F64) -> List<Shape> {
 }
 
 // The line is thick where the run vouches for the tunnel, and thin where it only passed through.
-fn draw_lane(axis: Axis, aligned: AlignedRun, top: F64) -> List<Shape> {
-  (placement, y) = (aligned.placement, top + lane_line)
-  travelled = extent(aligned.log, placement)
+fn draw_lane(axis: Axis, aligned_run: AlignedRun, top: F64) -> List<Shape> {
+  (placement, y) = (aligned_run.placement, top + lane_line)
+  travelled = extent(aligned_run.log, placement)
   (left, right) = axis.edges(travelled) else return []
-  text = "{aligned.title()} · {aligned.run.crew}"
+  text = "{aligned_run.title()} · {aligned_run.run.crew}"
   beside_start = if placement.is_reversed { right - text_width(text) } else { left + 4.0 }
   x = max(2.0, min(beside_start, axis.width - text_width(text)))
   var drawn = on_paper(Label { x, y: y - 11.0, text, fill: accent, weight: 600 })
   drawn.push(line((left, y), (right, y), accent))
-  for length in Evidence { sweeps: [aligned.sweep] }.divide(placement.tunnel_length) {
+  for length in Evidence { sweeps: [aligned_run.sweep] }.divide(placement.tunnel_length) {
     if length.condition == :unsurveyed { continue }
     (from, to) = axis.edges(length.span) else continue
     drawn.push(
@@ -117,7 +117,7 @@ fn draw_lane(axis: Axis, aligned: AlignedRun, top: F64) -> List<Shape> {
         (to, y),
         accent,
         weight: 4.0,
-        title: "{aligned.title()} saw {length.span.text()}",
+        title: "{aligned_run.title()} saw {length.span.text()}",
       )
     )
   }
@@ -127,7 +127,7 @@ fn draw_lane(axis: Axis, aligned: AlignedRun, top: F64) -> List<Shape> {
     drawn.push(arrowhead(axis.x(stop), y, placement.is_reversed))
   }
 
-  for at in aligned.run.pins.map(pin => placement.locate(pin.cable)) {
+  for at in aligned_run.run.pins.map(pin => placement.locate(pin.cable)) {
     if axis.shows(at) { drawn.push(pin_mark(axis.x(at), y)) }
   }
 
@@ -135,15 +135,15 @@ fn draw_lane(axis: Axis, aligned: AlignedRun, top: F64) -> List<Shape> {
 }
 
 // Each tie has a ring in both its runs' lanes.
-fn draw_ties(axis: Axis, aligned: Alignment, lanes_top: F64) -> List<Shape> {
+fn draw_ties(axis: Axis, alignment: Alignment, lanes_top: F64) -> List<Shape> {
   var drawn = List<Shape>()
-  for tie in aligned.tunnel.ties {
+  for tie in alignment.tunnel.ties {
     for reading in [tie.one, tie.other] {
-      at = aligned.locate(reading)
+      at = alignment.locate(reading)
       if not axis.shows(at) { continue }
-      y = lanes_top + lane_height * F64(aligned.run_of(reading).number - 1) + lane_line
+      y = lanes_top + lane_height * F64(alignment.run_of(reading).number - 1) + lane_line
       drawn.push(
-        tie_mark(axis.x(at), y, aligned.fault is not none, title: describe_tie(aligned, tie))
+        tie_mark(axis.x(at), y, alignment.fault is not none, title: describe_tie(alignment, tie))
       )
     }
   }

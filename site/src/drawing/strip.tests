@@ -7,11 +7,11 @@ import ./shapes { hatching }
 
 test "a reversed run's lane has its pin at the landmark, and its arrow where it stopped" {
   pin = Pin { cable: 3800, anchor: :landmark("bend") }
-  aligned = align(tunnel_with([run_from(:last, ["0 ST", "38 LC", "50 SA"], [pin])]), CodeBook())
+  alignment = align(tunnel_with([run_from(:last, ["0 ST", "38 LC", "50 SA"], [pin])]), CodeBook())
 
   // A metre is ten units wide here, and the first shaft is at 40.
   lane =
-    draw_lane(Axis { shown: Span { from: 0, to: 10_000 }, width: 1080.0 }, aligned.runs[0], 0.0)
+    draw_lane(Axis { shown: Span { from: 0, to: 10_000 }, width: 1080.0 }, alignment.runs[0], 0.0)
   expect lane.has(pin_mark(640.0, 24.0))
   expect lane.has(arrowhead(520.0, 24.0, true))
 }
@@ -19,16 +19,16 @@ test "a reversed run's lane has its pin at the landmark, and its arrow where it 
 test "a tie has a ring in each lane, which is struck out if it's set aside" {
   (from, second_x, key) = each((End.last, 340.0, "Tie"), (End.first, 754.0, "Tie, set aside"))
   runs = [both_gave_up[0], Run { ..both_gave_up[1], from }]
-  aligned = align(tied(runs, [tie_of(3060, 7140)]), CodeBook())
-  (is_set_aside, title) = (from == :first, describe_tie(aligned, aligned.tunnel.ties[0]))
+  alignment = align(tied(runs, [tie_of(3060, 7140)]), CodeBook())
+  (is_set_aside, title) = (from == :first, describe_tie(alignment, alignment.tunnel.ties[0]))
   whole = Axis { shown: Span { from: 0, to: 10_000 }, width: 1080.0 }
-  expect draw_ties(whole, aligned, 0.0) == [
+  expect draw_ties(whole, alignment, 0.0) == [
     tie_mark(if is_set_aside { 346.0 } else { 340.0 }, 24.0, is_set_aside, title: title),
     tie_mark(second_x, 60.0, is_set_aside, title: title),
   ]
-  expect draw_ties(Axis { ..whole, shown: Span { from: 0, to: 2000 } }, aligned, 0.0) == []
+  expect draw_ties(Axis { ..whole, shown: Span { from: 0, to: 2000 } }, alignment, 0.0) == []
 
-  drawn = draw_strip(aligned, whole).shapes
+  drawn = draw_strip(alignment, whole).shapes
   expect drawn.count(shape => shape is :outline(it) and it.title == title) == 2
   expect drawn.any(shape => shape is :label(it) and it.text == key)
 }
@@ -71,11 +71,11 @@ test "every gap is hatched, however short, and the rest has its own colour at an
   other: Trip,
   zoom: ZoomStart,
 ) {
-  aligned = align(tunnel_after([one, other]), CodeBook())
+  alignment = align(tunnel_after([one, other]), CodeBook())
   shown = Span { from: zoom * 100, to: 10_000 }
-  drawing = draw_strip(aligned, Axis { shown, width: 1080.0 })
+  drawing = draw_strip(alignment, Axis { shown, width: 1080.0 })
   per_centimetre = 1000.0 / F64(shown.length())
-  for length in aligned.lengths.filter(it => it.span.to > shown.from) {
+  for length in alignment.lengths.filter(it => it.span.to > shown.from) {
     left = 40.0 + F64(max(0, length.span.from - shown.from)) * per_centimetre
     right = 40.0 + F64(length.span.to - shown.from) * per_centimetre
     middle = (left + right) / 2.0

@@ -15,15 +15,15 @@ import ./picture { svg_of }
 const style: Html = embed "report_style.html"
 
 // This is always the whole tunnel, however the page is zoomed, so that no gap is left off.
-pub fn strip_svg(aligned: Alignment) -> Html {
-  svg_of(draw_strip(aligned, Axis {
-    shown: Span { from: 0, to: aligned.tunnel.length },
+pub fn strip_svg(alignment: Alignment) -> Html {
+  svg_of(draw_strip(alignment, Axis {
+    shown: Span { from: 0, to: alignment.tunnel.length },
     width: 1080.0,
   }))
 }
 
-pub fn report_html(aligned: Alignment) -> Html {
-  (tunnel, rounding) = (aligned.tunnel, Rounding(aligned))
+pub fn report_html(alignment: Alignment) -> Html {
+  (tunnel, rounding) = (alignment.tunnel, Rounding(alignment))
   """
     <!doctype html>
     <html lang="en">
@@ -34,26 +34,26 @@ pub fn report_html(aligned: Alignment) -> Html {
     Distances are from {tunnel.first_shaft}, and clock positions face {tunnel.last_shaft}.</p>
     <p>Distances are given to a tenth of a metre, and pipe that nobody saw is rounded outward.
     The drawing, the queries and readings of cable keep their centimetres.</p>
-    <p><b>{totals_text(aligned, rounding)}</b></p>
-    {strip_svg(aligned)}
-    {list_under("Open queries", list_queries(aligned).map(query => query.text))}
-    {list_under("Runs", aligned.runs.map(it => "{it.title()}: {tunnel.describe_run(it.run)}"))}
-    {list_under("Ties", describe_ties(aligned, at => tenths(rounding.round(at))))}
+    <p><b>{totals_text(alignment, rounding)}</b></p>
+    {strip_svg(alignment)}
+    {list_under("Open queries", list_queries(alignment).map(query => query.text))}
+    {list_under("Runs", alignment.runs.map(it => "{it.title()}: {tunnel.describe_run(it.run)}"))}
+    {list_under("Ties", describe_ties(alignment, at => tenths(rounding.round(at))))}
     <h2>Schedule</h2>
     <table>
     <thead><tr><th>Ref</th><th>Finding</th><th>From (m)</th><th>To (m)</th><th>Length (m)</th>
     <th>Clock</th><th>As logged</th><th>Notes</th></tr></thead>
-    <tbody>{rounding.rows(schedule.rows(aligned)).map(row_html)}</tbody>
+    <tbody>{rounding.rows(schedule.rows(alignment)).map(row_html)}</tbody>
     </table>
     </body>
     </html>
     """
 }
 
-fn totals_text(aligned: Alignment, rounding: Rounding) -> Text {
-  printed = rounding.lengths(aligned.lengths)
+fn totals_text(alignment: Alignment, rounding: Rounding) -> Text {
+  printed = rounding.lengths(alignment.lengths)
   lengths = Condition.all.map(it => "{it.label}: {tenths(coverage.total(printed, it))} m")
-  "Defects: {count_defects(aligned.findings)} · {lengths.join(" · ")}"
+  "Defects: {count_defects(alignment.findings)} · {lengths.join(" · ")}"
 }
 
 fn list_under(heading: Str, lines: [Text]) -> Html {

@@ -40,9 +40,9 @@ fn span_in(cells: [Text]) -> Span {
 }
 
 test "the report reads back as the schedule, row for row" (one: Trip, other: Trip) {
-  aligned = align(tunnel_after([one, other]), CodeBook())
-  written = pieces(report_html(aligned).text(), "<tr class='", "</tr>")
-  scheduled = Rounding(aligned).rows(schedule.rows(aligned))
+  alignment = align(tunnel_after([one, other]), CodeBook())
+  written = pieces(report_html(alignment).text(), "<tr class='", "</tr>")
+  scheduled = Rounding(alignment).rows(schedule.rows(alignment))
   expect written.size == scheduled.size
   for i, row in scheduled {
     cells = pieces(written[i], "<td>", "</td>")
@@ -55,9 +55,9 @@ test "the report reads back as the schedule, row for row" (one: Trip, other: Tri
 }
 
 test "the report has the page's findings, each within a tenth" (one: Trip, other: Trip) {
-  aligned = align(tunnel_after([one, other]), CodeBook())
-  written = cells_in(report_html(aligned).text()).filter(cells => cells[6] != "")
-  found = schedule.rows(aligned).filter(row => row.run_number is not none)
+  alignment = align(tunnel_after([one, other]), CodeBook())
+  written = cells_in(report_html(alignment).text()).filter(cells => cells[6] != "")
+  found = schedule.rows(alignment).filter(row => row.run_number is not none)
   expect written.map(cells => (cells[0], cells[1], cells[6]))
     == found.map(row => (row.reference, row.finding, row.source))
   for i, row in found {
@@ -81,11 +81,11 @@ test "the report's totals add up to the tunnel, and agree with its rows" (
 }
 
 test "every gap is printed as not surveyed, and never as sound" (one: Trip, other: Trip) {
-  aligned = align(tunnel_after([one, other]), CodeBook())
-  written = cells_in(report_html(aligned).text())
+  alignment = align(tunnel_after([one, other]), CodeBook())
+  written = cells_in(report_html(alignment).text())
   sound = written.filter(cells => cells[1] == "Sound").map(it => span_in(it))
   unseen = written.filter(cells => cells[1] == "Not surveyed").map(it => span_in(it))
-  for gap in aligned.lengths.filter(it => it.condition == :unsurveyed).map(it => it.span) {
+  for gap in alignment.lengths.filter(it => it.condition == :unsurveyed).map(it => it.span) {
     expect sound.all(span => span.to <= gap.from or gap.to <= span.from)
     expect [gap.from, gap.to - 1].all(at => unseen.any(span => span.has(at)))
   }
@@ -168,6 +168,7 @@ test "the tunnel's length is rounded too" {
 }
 
 test "a query keeps its centimetres" {
-  aligned = align(tunnel_of("0 ST / 20.14 CU / 30.15 JN / 100 FH"), CodeBook())
-  expect pieces(report_html(aligned).text(), "<h2>Open queries</h2>", "</ul>")[0].contains("30.15")
+  alignment = align(tunnel_of("0 ST / 20.14 CU / 30.15 JN / 100 FH"), CodeBook())
+  expect pieces(report_html(alignment).text(), "<h2>Open queries</h2>", "</ul>")[0]
+    .contains("30.15")
 }

@@ -6,15 +6,15 @@ import ../rules/queries { list_queries }
 import ../rules/schedule { clocks_text }
 import ../rules/tie_text { describe_ties }
 
-pub fn schedule_csv(aligned: Alignment) -> Text {
-  tunnel = aligned.tunnel
+pub fn schedule_csv(alignment: Alignment) -> Text {
+  tunnel = alignment.tunnel
   var sheet = csv.Writer.for_people(',')
   sheet.write_row([
     "Tunnel", "Ref", "Finding", "From (m from {tunnel.first_shaft})", "To (m)", "Length (m)",
     "Clock (facing {tunnel.last_shaft})", "As logged", "Notes",
   ])
 
-  for row in schedule.rows(aligned) {
+  for row in schedule.rows(alignment) {
     sheet.write_row([
       tunnel.name, row.reference, row.finding, metres(row.from), metres(row.to), metres(row.length),
       clocks_text(row.clocks), row.source, row.notes,
@@ -22,9 +22,10 @@ pub fn schedule_csv(aligned: Alignment) -> Text {
   }
 
   // The file travels without the page, so it has to say where it came from and what's in doubt.
-  runs = aligned.runs.map(placed => (placed.title(), tunnel.describe_run(placed.run)))
-  ties = describe_ties(aligned, metres).map(text => (Text("Tie"), text))
-  queries = list_queries(aligned).map(query => (Text("Query"), query.text))
+  runs =
+    alignment.runs.map(aligned_run => (aligned_run.title(), tunnel.describe_run(aligned_run.run)))
+  ties = describe_ties(alignment, metres).map(text => (Text("Tie"), text))
+  queries = list_queries(alignment).map(query => (Text("Query"), query.text))
   for (heading, note) in runs + ties + queries {
     sheet.write_row([tunnel.name, "", heading, "", "", "", "", "", note])
   }

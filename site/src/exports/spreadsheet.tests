@@ -3,9 +3,9 @@ import ../rules/codes { CodeBook }
 import ../rules/fixtures { Trip, both_slipped, tie_of, tied, tunnel_after }
 
 test "the spreadsheet reads back as the schedule, row for row" (one: Trip, other: Trip) {
-  aligned = align(tunnel_after([one, other]), CodeBook())
-  written = csv.rows(schedule_csv(aligned), ',')[1..].filter(cells => not cells[3].is_empty())
-  scheduled = schedule.rows(aligned)
+  alignment = align(tunnel_after([one, other]), CodeBook())
+  written = csv.rows(schedule_csv(alignment), ',')[1..].filter(cells => not cells[3].is_empty())
+  scheduled = schedule.rows(alignment)
   expect written.size == scheduled.size
   for i, row in scheduled {
     expect written[i][1] == row.reference and written[i][2] == row.finding

@@ -18,8 +18,10 @@ pub type Alignment {
   pub readonly lengths: List<Length>,
 }
   claim @runs.size == @tunnel.runs.size
-  claim every i, aligned in @runs { aligned.run == @tunnel.runs[i] and aligned.number == i + 1 }
-  claim every aligned in @runs { aligned.is_placed_in(@tunnel, @knots) }
+  claim every i, aligned_run in @runs {
+    aligned_run.run == @tunnel.runs[i] and aligned_run.number == i + 1
+  }
+  claim every aligned_run in @runs { aligned_run.is_placed_in(@tunnel, @knots) }
   claim if @fault is none { are_knots_of(@knots, @tunnel.ties) } else { @knots.is_empty() }
   claim every knot in @knots {
     any one in @runs {
@@ -42,7 +44,7 @@ pub spec fn is_borne_out(length: Length, runs: [AlignedRun]) -> Bool {
 
 pub fn align(tunnel: Tunnel, codes: CodeBook) -> Alignment {
   claim result.tunnel == tunnel
-  claim every aligned in result.runs { aligned.is_coded_by(codes) }
+  claim every aligned_run in result.runs { aligned_run.is_coded_by(codes) }
 
   logs = tunnel.runs.map(run => log.read(run.log))
   kinds = List.filled_by(logs.size, i => {

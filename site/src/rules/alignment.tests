@@ -304,9 +304,9 @@ test "pipe is only called defective within half a metre of a logged defect" (
   one: Trip,
   other: Trip,
 ) {
-  aligned = align(tunnel_after([one, other]), CodeBook())
-  defects = aligned.runs.flat_map(run => run.observations.filter(seen => seen.kind.is_defect()))
-  for length in aligned.lengths.filter(it => it.condition == :defective) {
+  alignment = align(tunnel_after([one, other]), CodeBook())
+  defects = alignment.runs.flat_map(run => run.observations.filter(seen => seen.kind.is_defect()))
+  for length in alignment.lengths.filter(it => it.condition == :defective) {
     for at in length.span.from..length.span.to by 10 {
       expect defects.any(seen => seen.span.from - 50 <= at < seen.span.to + 50)
     }

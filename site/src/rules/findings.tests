@@ -16,18 +16,19 @@ fn references(logs: [Str]) -> List<Int> {
 const half_seen = run_from(:first, ["0 ST", "30 CL 3 S", "55 CL 3 F", "55 SA"])
 
 test "a long defect that each run saw part of is one, and keeps both rows" {
-  aligned = aligned_with([half_seen, run_from(:last, ["0 ST", "30 CL 9 S", "50 CL 9 F", "50 SA"])])
-  cracks = schedule.rows(aligned).filter(row => row.finding == "Crack")
+  alignment =
+    aligned_with([half_seen, run_from(:last, ["0 ST", "30 CL 9 S", "50 CL 9 F", "50 SA"])])
+  cracks = schedule.rows(alignment).filter(row => row.finding == "Crack")
   expect cracks.map(row => (row.reference, row.from, row.to))
     == [("D1", 3000, 5500), ("D1", 5000, 7000)]
-  expect count_defects(aligned.findings) == 1
-  expect coverage.total(aligned.lengths, :defective) == 4000
+  expect count_defects(alignment.findings) == 1
+  expect coverage.total(alignment.lengths, :defective) == 4000
 }
 
 test "long sightings are two if they're on other walls, of other kinds, or only touch" {
   lines = each("30 CL 3 S\n50 CL 3 F", "30 CL 9 S\n45 CL 9 F", "30 FL 9 S\n50 FL 9 F")
-  aligned = aligned_with([half_seen, run_from(:last, ["0 ST", lines, "50 SA"])])
-  expect count_defects(aligned.findings) == 2
+  alignment = aligned_with([half_seen, run_from(:last, ["0 ST", lines, "50 SA"])])
+  expect count_defects(alignment.findings) == 2
 }
 
 test "a centimetre is enough to share, but a defect at one spot has no length" {

@@ -61,7 +61,7 @@ pub table Sight | line: Str {
   start         | "ST"
 }
 
-// Some strides make ties, or lengths that are too short to draw to scale.
+// Some strides repeat a reading, or make lengths that are too short to draw to scale.
 pub table Stride | centimetres: Int {
   long           | 1507
   short          | 240

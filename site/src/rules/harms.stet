@@ -76,11 +76,16 @@ pub proof fn nothing_logged_is_lost(run: AlignedRun, i: Size, j: Size) {
 }
 
 // No sound length has a logged defect in it, even one from a run that isn't trusted.
-pub proof fn a_logged_defect_is_never_sound(aligned: Alignment, run: AlignedRun, i: Size, j: Size) {
-  require any other in aligned.runs { identical(other, run) }
+pub proof fn a_logged_defect_is_never_sound(
+  alignment: Alignment,
+  run: AlignedRun,
+  i: Size,
+  j: Size,
+) {
+  require any other in alignment.runs { identical(other, run) }
   require i < run.kinds.size and j < run.kinds.size
   require run.kinds[i].is_defect() and lasts_to(run, i, j)
-  claim every length in aligned.lengths {
+  claim every length in alignment.lengths {
     length.condition != :sound
       or max(spot(run, i), spot(run, j)) <= length.span.from
       or length.span.to <= min(spot(run, i), spot(run, j))
@@ -158,16 +163,16 @@ spec fn is_gap(run: AlignedRun, i: Int, j: Int) -> Bool {
 
 // Unless a run's far end is pinned, a gap beyond that shaft never leaves it vouching for any pipe.
 pub proof fn an_overshoot_never_hides_a_gap(
-  aligned: Alignment,
+  alignment: Alignment,
   run: AlignedRun,
   i: Size,
   j: Size,
   at: Int,
 ) {
-  require any other in aligned.runs { identical(other, run) }
+  require any other in alignment.runs { identical(other, run) }
   require every pin in run.run.pins { pin.anchor != :shaft(run.run.from.opposite) }
   require i < run.kinds.size and j < run.kinds.size and is_gap(run, i, j)
-  require run.placement.scale.offset_at(run.log.entries[max(i, j)].cable) > aligned.tunnel.length
+  require run.placement.scale.offset_at(run.log.entries[max(i, j)].cable) > alignment.tunnel.length
   claim not run.looked_at(at)
 
   // A lost view's observation may reach further still, and is then beyond the shaft too.
@@ -179,24 +184,24 @@ pub proof fn an_overshoot_never_hides_a_gap(
 
   unfold aligned_run.is_any_gap_beyond(entries, run.kinds, run.observations, run.placement)
   if run.standing == :trusted {
-    aligned_run.a_gap_beyond_needs_a_pin(run, aligned.tunnel, aligned.knots)
+    aligned_run.a_gap_beyond_needs_a_pin(run, alignment.tunnel, alignment.knots)
   }
 }
 
 // A pinned reading is never put anywhere but at its shaft or landmark, from either end, whatever
 // is tied.
-pub proof fn a_pin_is_never_missed(aligned: Alignment, run: AlignedRun, pin: Pin) {
-  require any other in aligned.runs { identical(other, run) }
-  require run.run.pins.has(pin) and not pinning.pins_cross(aligned.tunnel, run.run)
-  claim if aligned.tunnel.distance_to(pin.anchor) is some(at) {
+pub proof fn a_pin_is_never_missed(alignment: Alignment, run: AlignedRun, pin: Pin) {
+  require any other in alignment.runs { identical(other, run) }
+  require run.run.pins.has(pin) and not pinning.pins_cross(alignment.tunnel, run.run)
+  claim if alignment.tunnel.distance_to(pin.anchor) is some(at) {
     run.placement.locate(pin.cable) == at
   }
 
   // The pin is one of the run's own fixes, and ties only add to those.
   fitted = run.placement.scale
   if run.untied.scale is some(own) {
-    unfold pinning.are_fixes_of(own.fixes, aligned.tunnel, run.run)
-    unfold run.untied.is_tied_as(own, fitted, aligned.tunnel.length, aligned.knots)
+    unfold pinning.are_fixes_of(own.fixes, alignment.tunnel, run.run)
+    unfold run.untied.is_tied_as(own, fitted, alignment.tunnel.length, alignment.knots)
   }
 
   if fitted.fixes.find_where(fix => fix.cable == pin.cable) is some(i) {
@@ -205,15 +210,20 @@ pub proof fn a_pin_is_never_missed(aligned: Alignment, run: AlignedRun, pin: Pin
 }
 
 // A run puts its end of a tie just where the tie has landed.
-proof fn a_knot_is_never_missed(aligned: Alignment, run: AlignedRun, knot: Knot, reading: Reading) {
-  require any other in aligned.runs { identical(other, run) }
-  require aligned.knots.has(knot) and knot.tie.has(reading)
+proof fn a_knot_is_never_missed(
+  alignment: Alignment,
+  run: AlignedRun,
+  knot: Knot,
+  reading: Reading,
+) {
+  require any other in alignment.runs { identical(other, run) }
+  require alignment.knots.has(knot) and knot.tie.has(reading)
   require reading.run_id == run.run.id and run.untied.scale is not none
   claim run.placement.locate(reading.cable) == knot.at
 
   fitted = run.placement.scale
   if run.untied.scale is some(own) {
-    unfold run.untied.is_tied_as(own, fitted, aligned.tunnel.length, aligned.knots)
+    unfold run.untied.is_tied_as(own, fitted, alignment.tunnel.length, alignment.knots)
   }
 
   if fitted.fixes.find_where(fix => fix.cable == reading.cable) is some(i) {
@@ -222,27 +232,29 @@ proof fn a_knot_is_never_missed(aligned: Alignment, run: AlignedRun, knot: Knot,
 }
 
 // Unless the ties are set aside, two tied readings are never in different places, or at a shaft.
-pub proof fn a_tie_is_never_pulled_apart(aligned: Alignment, tie: Tie) {
-  require aligned.tunnel.ties.has(tie) and aligned.fault is none
-  claim any one in aligned.runs {
-    any other in aligned.runs {
+pub proof fn a_tie_is_never_pulled_apart(alignment: Alignment, tie: Tie) {
+  require alignment.tunnel.ties.has(tie) and alignment.fault is none
+  claim any one in alignment.runs {
+    any other in alignment.runs {
       one.run.id == tie.one.run_id
         and other.run.id == tie.other.run_id
         and one.placement.locate(tie.one.cable) == other.placement.locate(tie.other.cable)
-        and 0 < one.placement.locate(tie.one.cable) < aligned.tunnel.length
+        and 0 < one.placement.locate(tie.one.cable) < alignment.tunnel.length
     }
   }
 
-  if aligned.knots.first_where(it => it.tie == tie) is some(knot) {
-    prove every run in aligned.runs {
+  if alignment.knots.first_where(it => it.tie == tie) is some(knot) {
+    prove every run in alignment.runs {
       if run.untied.scale is not none {
         (run.run.id != tie.one.run_id or run.placement.locate(tie.one.cable) == knot.at)
           and (run.run.id != tie.other.run_id or run.placement.locate(tie.other.cable) == knot.at)
       }
     } by {
       if run.untied.scale is not none {
-        if run.run.id == tie.one.run_id { a_knot_is_never_missed(aligned, run, knot, tie.one) }
-        if run.run.id == tie.other.run_id { a_knot_is_never_missed(aligned, run, knot, tie.other) }
+        if run.run.id == tie.one.run_id { a_knot_is_never_missed(alignment, run, knot, tie.one) }
+        if run.run.id == tie.other.run_id {
+          a_knot_is_never_missed(alignment, run, knot, tie.other)
+        }
       }
     }
   }
@@ -261,10 +273,10 @@ spec fn got_as_far_as(run: AlignedRun, cable: Int) -> Bool {
 
 // Two cameras that met head on, and both stopped within a metre, are never drawn together, whatever
 // was logged after they gave up.
-pub proof fn a_blockage_is_never_tied_shut(aligned: Alignment, tie: Tie) {
-  require aligned.tunnel.ties.has(tie) and aligned.fault is none
-  claim any one in aligned.runs {
-    any other in aligned.runs {
+pub proof fn a_blockage_is_never_tied_shut(alignment: Alignment, tie: Tie) {
+  require alignment.tunnel.ties.has(tie) and alignment.fault is none
+  claim any one in alignment.runs {
+    any other in alignment.runs {
       one.run.id == tie.one.run_id
         and other.run.id == tie.other.run_id
         and (one.run.from == other.run.from
@@ -277,26 +289,26 @@ pub proof fn a_blockage_is_never_tied_shut(aligned: Alignment, tie: Tie) {
 // With no pins, and no ties that count, nothing is stretched. A reading is that far from the shaft
 // that its run went in by.
 pub proof fn an_unpinned_run_is_never_stretched(
-  aligned: Alignment,
+  alignment: Alignment,
   run: AlignedRun,
   cable: Distance,
 ) {
-  require any other in aligned.runs { identical(other, run) }
-  require run.run.pins.is_empty() and cable <= aligned.tunnel.length
-  require aligned.fault is not none or every tie in aligned.tunnel.ties {
+  require any other in alignment.runs { identical(other, run) }
+  require run.run.pins.is_empty() and cable <= alignment.tunnel.length
+  require alignment.fault is not none or every tie in alignment.tunnel.ties {
     tie.one.run_id != run.run.id and tie.other.run_id != run.run.id
   }
 
   claim run.placement.locate(cable) == match run.run.from {
     :first => cable
-    :last => aligned.tunnel.length - cable
+    :last => alignment.tunnel.length - cable
   }
 
   // Its only fix is the counter's zero.
   if run.untied.scale is some(own) {
-    unfold pinning.are_fixes_of(own.fixes, aligned.tunnel, run.run)
-    unfold run.untied.is_tied_as(own, run.placement.scale, aligned.tunnel.length, aligned.knots)
-    prove every knot in aligned.knots {
+    unfold pinning.are_fixes_of(own.fixes, alignment.tunnel, run.run)
+    unfold run.untied.is_tied_as(own, run.placement.scale, alignment.tunnel.length, alignment.knots)
+    prove every knot in alignment.knots {
       knot.tie.one.run_id != run.run.id and knot.tie.other.run_id != run.run.id
     }
   }
@@ -305,14 +317,19 @@ pub proof fn an_unpinned_run_is_never_stretched(
 }
 
 // No pin or tie changes the order of a run's rows, since their ranks come from its log alone.
-pub proof fn rows_are_never_reordered(aligned: Alignment, all: [Row], earlier: Size, later: Size) {
-  require are_rows_of(all, aligned) and are_in_order(all) and earlier < later < all.size
+pub proof fn rows_are_never_reordered(
+  alignment: Alignment,
+  all: [Row],
+  earlier: Size,
+  later: Size,
+) {
+  require are_rows_of(all, alignment) and are_in_order(all) and earlier < later < all.size
   require all[earlier].run_number is not none and all[earlier].run_number == all[later].run_number
   claim all[earlier].rank <= all[later].rank
 
-  if aligned.findings.first_where(it => all[earlier].shows(it)) is some(one)
-      and aligned.findings.first_where(it => all[later].shows(it)) is some(other) {
-    run = aligned.runs[one.run_number - 1]
+  if alignment.findings.first_where(it => all[earlier].shows(it)) is some(one)
+      and alignment.findings.first_where(it => all[later].shows(it)) is some(other) {
+    run = alignment.runs[one.run_number - 1]
     prove one.is_of(run, one.seen) and one.seen.span == run.placement.locate_span(one.seen.cable)
     prove other.is_of(run, other.seen)
       and other.seen.span == run.placement.locate_span(other.seen.cable)
@@ -322,15 +339,15 @@ pub proof fn rows_are_never_reordered(aligned: Alignment, all: [Row], earlier: S
 
 // A centimetre that nobody looked at is in a row that reads "Not surveyed", and in none that reads
 // "Sound".
-pub proof fn a_gap_is_never_hidden(aligned: Alignment, all: [Row], at: Int) {
-  require are_rows_of(all, aligned) and 0 <= at < aligned.tunnel.length
-  require every run in aligned.runs { not run.looked_at(at) }
+pub proof fn a_gap_is_never_hidden(alignment: Alignment, all: [Row], at: Int) {
+  require are_rows_of(all, alignment) and 0 <= at < alignment.tunnel.length
+  require every run in alignment.runs { not run.looked_at(at) }
   claim any row in all { row.finding == "Not surveyed" and row.from <= at < row.to }
   claim every row in all { row.finding != "Sound" or not (row.from <= at < row.to) }
 
   // Some length has this centimetre, and only an unsurveyed one can.
-  coverage.lengths_cover_the_tunnel(aligned.lengths, aligned.tunnel.length, at)
-  prove every length in aligned.lengths {
+  coverage.lengths_cover_the_tunnel(alignment.lengths, alignment.tunnel.length, at)
+  prove every length in alignment.lengths {
     length.condition == :unsurveyed or not length.span.has(at)
   }
 }
@@ -338,27 +355,27 @@ pub proof fn a_gap_is_never_hidden(aligned: Alignment, all: [Row], at: Int) {
 // The same goes for the report's rows. If the centimetre is past the tunnel's printed length, it
 // goes for the last one that's printed.
 pub proof fn a_gap_is_never_rounded_away(
-  aligned: Alignment,
+  alignment: Alignment,
   rounder: Rounding,
   all: [Row],
   printed: [Row],
   at: Distance,
 ) {
-  spec last = min(at, rounder.round(aligned.tunnel.length) - 1)
+  spec last = min(at, rounder.round(alignment.tunnel.length) - 1)
 
-  require rounder.is_for(aligned) and are_rows_of(all, aligned) and at < aligned.tunnel.length
+  require rounder.is_for(alignment) and are_rows_of(all, alignment) and at < alignment.tunnel.length
   require rounder.are_rounded_from(printed, all)
-  require every run in aligned.runs { not run.looked_at(at) }
+  require every run in alignment.runs { not run.looked_at(at) }
 
   claim any row in printed { row.finding == "Not surveyed" and row.from <= last < row.to }
   claim every row in printed { row.finding != "Sound" or not (row.from <= last < row.to) }
 
   // Its tenth is printed with the row of some centimetre that nobody looked at.
-  coverage.lengths_cover_the_tunnel(aligned.lengths, aligned.tunnel.length, at)
-  a_gap_takes_its_tenth(rounder, aligned, at, last)
+  coverage.lengths_cover_the_tunnel(alignment.lengths, alignment.tunnel.length, at)
+  a_gap_takes_its_tenth(rounder, alignment, at, last)
   source = rounder.source_of(last)
-  coverage.lengths_are_in_order(aligned.lengths, aligned.tunnel.length)
-  a_gap_is_never_hidden(aligned, all, source)
+  coverage.lengths_are_in_order(alignment.lengths, alignment.tunnel.length)
+  a_gap_is_never_hidden(alignment, all, source)
   prove every row in all {
     (rounder.round(row.from) <= last < rounder.round(row.to)) == (row.from <= source < row.to)
   } by {
@@ -369,14 +386,14 @@ pub proof fn a_gap_is_never_rounded_away(
 
 // The report never prints a defect inside a row of sound pipe.
 pub proof fn a_defect_is_never_rounded_into_sound_pipe(
-  aligned: Alignment,
+  alignment: Alignment,
   rounder: Rounding,
   all: [Row],
   printed: [Row],
   finding: Finding,
 ) {
-  require are_rows_of(all, aligned)
-    and aligned.findings.has(finding)
+  require are_rows_of(all, alignment)
+    and alignment.findings.has(finding)
     and finding.seen.kind.is_defect()
   require rounder.are_rounded_from(printed, all)
   claim every row in printed {
@@ -386,7 +403,7 @@ pub proof fn a_defect_is_never_rounded_into_sound_pipe(
   }
 
   span = finding.seen.span
-  prove every length in aligned.lengths {
+  prove every length in alignment.lengths {
     length.condition != :sound or span.to <= length.span.from or length.span.to <= span.from
   }
 
@@ -407,13 +424,13 @@ pub proof fn a_defect_is_never_rounded_into_sound_pipe(
 // A defect at one spot has a row there. It's on the wall that the crew gave if they went in by the
 // first shaft, and on the opposite wall if they went in by the last.
 pub proof fn a_defect_is_never_on_the_wrong_wall(
-  aligned: Alignment,
+  alignment: Alignment,
   all: [Row],
   run: AlignedRun,
   i: Size,
   position: ClockPosition,
 ) {
-  require are_rows_of(all, aligned) and any other in aligned.runs { identical(other, run) }
+  require are_rows_of(all, alignment) and any other in alignment.runs { identical(other, run) }
   require i < run.kinds.size and run.kinds[i].is_defect()
   require run.log.entries[i].mark == :single and run.log.entries[i].clock == some(position)
   claim any row in all {
@@ -427,6 +444,6 @@ pub proof fn a_defect_is_never_on_the_wrong_wall(
   if run.logged.find_where(seen => seen.is_read_from(entries, run.kinds[i], i, run.partners[i]))
       is some(k) {
     placed = run.observations[if run.placement.is_reversed { run.logged.size - 1 - k } else { k }]
-    prove any finding in aligned.findings { finding.is_of(run, placed) }
+    prove any finding in alignment.findings { finding.is_of(run, placed) }
   }
 }

@@ -38,8 +38,8 @@ fn aligned_with(start: Str, finish: Str) -> Alignment {
   align(tunnel_with([run_from(:first, ["0 ST", start, middle, finish, last])]), CodeBook())
 }
 
-fn lengths_of(aligned: Alignment) -> List<(Int, Condition)> {
-  aligned.lengths.map(it => (it.span.to, it.condition))
+fn lengths_of(alignment: Alignment) -> List<(Int, Condition)> {
+  alignment.lengths.map(it => (it.span.to, it.condition))
 }
 
 // A finish is a guess if it begins a cell of remarks, or is a word that could begin a typed one.
@@ -54,22 +54,22 @@ test "a start and its finish are joined in every layout, and only a guess leaves
   layout = layouts[each(0..layouts.size)]
   (code, condition) = each(("DES", Condition.defective), ("CU", Condition.unsurveyed))
   (start, finish) = each(("S1", "F01"), ("S", "F"), ("start", "end"), ("begins", "finishes"))
-  aligned = aligned_with(logged(30, code, start, layout), logged(60, code, finish, layout))
-  expect aligned.findings.any(it => (it.seen.span.from, it.seen.span.to) == (3000, 6000))
+  alignment = aligned_with(logged(30, code, start, layout), logged(60, code, finish, layout))
+  expect alignment.findings.any(it => (it.seen.span.from, it.seen.span.to) == (3000, 6000))
   if code == "CU" and is_guess(finish, layout) {
-    expect lengths_of(aligned) == [(3000, :sound), (10_000, :unsurveyed)]
-    expect list_queries(aligned).map(query => query.text.contains("stay lost until")) == [true]
+    expect lengths_of(alignment) == [(3000, :sound), (10_000, :unsurveyed)]
+    expect list_queries(alignment).map(query => query.text.contains("stay lost until")) == [true]
   } else {
-    expect lengths_of(aligned) == [(3000, :sound), (6000, condition), (10_000, :sound)]
-    expect list_queries(aligned) == []
+    expect lengths_of(alignment) == [(3000, :sound), (6000, condition), (10_000, :sound)]
+    expect list_queries(alignment) == []
   }
 }
 
 test "numbered marks are joined even if their lines are laid out differently" {
   for one in layouts {
     for other in layouts.filter(it => it.0.is_empty() == one.0.is_empty()) {
-      aligned = aligned_with(logged(30, "DES", "S1", one), logged(60, "DES", "F1", other))
-      expect lengths_of(aligned) == [(3000, :sound), (6000, :defective), (10_000, :sound)]
+      alignment = aligned_with(logged(30, "DES", "S1", one), logged(60, "DES", "F1", other))
+      expect lengths_of(alignment) == [(3000, :sound), (6000, :defective), (10_000, :sound)]
     }
   }
 }

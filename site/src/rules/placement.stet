@@ -46,7 +46,7 @@ pub proof fn placing_keeps_order(placement: Placement, earlier: Distance, later:
     placement.locate(earlier) <= placement.locate(later)
   }
 
-  // Keeping readings inside the tunnel can make them tie, but only stretching could swap them.
+  // Keeping readings inside the tunnel can make them equal, but only stretching could swap them.
   stretching_keeps_order(placement.scale, earlier, later)
 }
 

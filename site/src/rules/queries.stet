@@ -20,13 +20,13 @@ pub data Query { text: Text, remedy: Remedy }
 pub fn list_queries(alignment: Alignment) -> List<Query> {
   var all = List<Query>()
   if alignment.fault is some(fault) { all.push(about_ties(alignment.tunnel, fault)) }
-  for aligned in alignment.runs {
-    if about_codes(aligned) is some(text) {
-      all.push(Query { text: "{aligned.title()}: {text}", remedy: :codes })
+  for aligned_run in alignment.runs {
+    if about_codes(aligned_run) is some(text) {
+      all.push(Query { text: "{aligned_run.title()}: {text}", remedy: :codes })
     }
 
-    for text in about_run(alignment.tunnel, aligned) {
-      all.push(Query { text: "{aligned.title()}: {text}", remedy: :run(aligned.run.id) })
+    for text in about_run(alignment.tunnel, aligned_run) {
+      all.push(Query { text: "{aligned_run.title()}: {text}", remedy: :run(aligned_run.run.id) })
     }
   }
 
@@ -43,72 +43,72 @@ fn about_ties(tunnel: Tunnel, fault: Fault) -> Query {
   }
 }
 
-fn about_codes(aligned: AlignedRun) -> Text? {
-  unmapped = aligned.observations.filter(seen => seen.kind == :unmapped)
+fn about_codes(aligned_run: AlignedRun) -> Text? {
+  unmapped = aligned_run.observations.filter(seen => seen.kind == :unmapped)
   codes = Set.of(unmapped.map(seen => seen.source.first_entry().code)).keys()
   if codes.is_empty() { return none }
   "no meaning is known for {codes.sorted().join(", ")}, so the pipe nearby is unconfirmed."
 }
 
-fn about_run(tunnel: Tunnel, aligned: AlignedRun) -> List<Text> {
+fn about_run(tunnel: Tunnel, aligned_run: AlignedRun) -> List<Text> {
   general = [
-    about_standing(tunnel, aligned),
-    about_start(tunnel, aligned),
-    about_end(tunnel, aligned),
-    about_remarks(aligned),
-    about_marks(aligned),
+    about_standing(tunnel, aligned_run),
+    about_start(tunnel, aligned_run),
+    about_end(tunnel, aligned_run),
+    about_remarks(aligned_run),
+    about_marks(aligned_run),
   ]
   general.filter_map(text => text)
-    + about_columns(aligned)
-    + about_lost_view_marks(aligned)
-    + aligned.observations.filter_map(seen => about_observation(aligned, seen))
+    + about_columns(aligned_run)
+    + about_lost_view_marks(aligned_run)
+    + aligned_run.observations.filter_map(seen => about_observation(aligned_run, seen))
 }
 
-fn about_standing(tunnel: Tunnel, aligned: AlignedRun) -> Text? {
-  reason: Text = match aligned.standing {
+fn about_standing(tunnel: Tunnel, aligned_run: AlignedRun) -> Text? {
+  reason: Text = match aligned_run.standing {
     :trusted => return none
-    :unreadable => "line {aligned.log.bad_lines[0].line} can't be read"
+    :unreadable => "line {aligned_run.log.bad_lines[0].line} can't be read"
     :pins_cross => "its pins are out of order, and are being ignored"
     :too_long => "its log is longer than slip can explain, and no line is pinned to the far shaft"
-    :hides_gap => "it has an abandonment, a lost view or another gap beyond {tunnel.shaft(aligned.run.from.opposite).name}. "
+    :hides_gap => "it has an abandonment, a lost view or another gap beyond {tunnel.shaft(aligned_run.run.from.opposite).name}. "
       + "Pin it to that shaft, or to a landmark if the camera didn't get there"
-    :overstretched(leg) => "its pins stretch {leg.cable.text()} of cable by {leg.stretch_text()}, and its limit is {aligned.run.slip_limit}%"
+    :overstretched(leg) => "its pins stretch {leg.cable.text()} of cable by {leg.stretch_text()}, and its limit is {aligned_run.run.slip_limit}%"
   }
 
   "{reason}. None of this run counts as surveyed until that's settled."
 }
 
-fn about_start(tunnel: Tunnel, aligned: AlignedRun) -> Text? {
-  first = try aligned.log.entries.first()
-  offset = aligned.placement.scale.offset_at(first.cable)
-  shaft = tunnel.shaft(aligned.run.from).name
+fn about_start(tunnel: Tunnel, aligned_run: AlignedRun) -> Text? {
+  first = try aligned_run.log.entries.first()
+  offset = aligned_run.placement.scale.offset_at(first.cable)
+  shaft = tunnel.shaft(aligned_run.run.from).name
   if offset < 0 {
     return "it begins {metres(-offset)} m outside {shaft}. Those lines are put at the shaft."
   }
 
-  if offset == 0 or aligned.run.is_pinned_at(first.cable) { return none }
+  if offset == 0 or aligned_run.run.is_pinned_at(first.cable) { return none }
   "it begins {metres(offset)} m from {shaft}. If the counter wasn't zeroed, pin its first line to the shaft."
 }
 
-fn about_end(tunnel: Tunnel, aligned: AlignedRun) -> Text? {
-  last = try aligned.log.entries.last()
-  overrun = aligned.placement.scale.offset_at(last.cable) - tunnel.length
-  shaft = tunnel.shaft(aligned.run.from.opposite).name
+fn about_end(tunnel: Tunnel, aligned_run: AlignedRun) -> Text? {
+  last = try aligned_run.log.entries.last()
+  overrun = aligned_run.placement.scale.offset_at(last.cable) - tunnel.length
+  shaft = tunnel.shaft(aligned_run.run.from.opposite).name
   if overrun > 0 {
     return "it ends {metres(overrun)} m beyond {shaft}. Those lines are put at the shaft."
   }
 
-  ends_at_shaft = aligned.observations.any(
+  ends_at_shaft = aligned_run.observations.any(
     seen => seen.kind == :shaft and seen.source.first_entry().cable == last.cable
   )
-  if overrun == 0 or not ends_at_shaft or aligned.run.is_pinned_at(last.cable) { return none }
+  if overrun == 0 or not ends_at_shaft or aligned_run.run.is_pinned_at(last.cable) { return none }
   "it ends at a shaft, {metres(-overrun)} m short of {shaft}. If that's the same one, pin it."
 }
 
-fn about_remarks(aligned: AlignedRun) -> Text? {
-  if not aligned.placement.is_reversed { return none }
+fn about_remarks(aligned_run: AlignedRun) -> Text? {
+  if not aligned_run.placement.is_reversed { return none }
   lines =
-    aligned.log.entries.filter(entry => names_a_side(entry.remark)).map(entry => "{entry.line}")
+    aligned_run.log.entries.filter(entry => names_a_side(entry.remark)).map(entry => "{entry.line}")
   if lines.is_empty() { return none }
   "remarks aren't mirrored, so the side named in line {lines.join(", ")} is as the camera saw it."
 }
@@ -119,10 +119,10 @@ fn names_a_side(remark: Str) -> Bool {
   })
 }
 
-fn about_marks(aligned: AlignedRun) -> Text? {
+fn about_marks(aligned_run: AlignedRun) -> Text? {
   var lines = List<Text>()
-  for i, entry in aligned.log.entries {
-    if not aligned.kinds[i].is_defect() { continue }
+  for i, entry in aligned_run.log.entries {
+    if not aligned_run.kinds[i].is_defect() { continue }
     if has_leftover_start(entry) or has_leftover_finish(entry) { lines.push("{entry.line}") }
   }
 
@@ -131,10 +131,10 @@ fn about_marks(aligned: AlignedRun) -> Text? {
     + "If it is one, give it a line where it comes straight after the code."
 }
 
-fn about_columns(aligned: AlignedRun) -> List<Text> {
+fn about_columns(aligned_run: AlignedRun) -> List<Text> {
   var titles = Set<Text>()
-  for i, entry in aligned.log.entries {
-    if not (aligned.kinds[i].is_defect() or aligned.kinds[i] == :view_lost) { continue }
+  for i, entry in aligned_run.log.entries {
+    if not (aligned_run.kinds[i].is_defect() or aligned_run.kinds[i] == :view_lost) { continue }
     for title in entry.titles { titles.add(title) }
   }
 
@@ -155,10 +155,10 @@ fn names_an_extent(title: Str) -> Bool {
   spaced.words().list().any(word => word is "start" | "finish" | "end")
 }
 
-fn about_lost_view_marks(aligned: AlignedRun) -> List<Text> {
+fn about_lost_view_marks(aligned_run: AlignedRun) -> List<Text> {
   var texts = List<Text>()
-  for i, entry in aligned.log.entries {
-    if aligned.kinds[i] != :view_lost { continue }
+  for i, entry in aligned_run.log.entries {
+    if aligned_run.kinds[i] != :view_lost { continue }
     if has_leftover_finish(entry) {
       texts.push(about_counted_mark(entry, "finish", "be lost from the beginning"))
     }
@@ -176,26 +176,26 @@ fn about_counted_mark(entry: Entry, mark: Str, effect: Str) -> Text {
     + "If it is one, give it a line where it comes straight after the code. If not, reword it."
 }
 
-fn about_observation(aligned: AlignedRun, seen: Observation) -> Text? {
+fn about_observation(aligned_run: AlignedRun, seen: Observation) -> Text? {
   match seen.source {
     :unfinished(start) =>
       "{start.code} on line {start.line} has no finish, so it's taken to the end of the run."
     :unstarted(finish) if seen.kind == :view_lost and finish.is_finish_guessed =>
       "{finish.code} on line {finish.line} has no start, and may not be a finish. So it's taken "
-        + "from the beginning of the run, and also to mean that {about_lost_view(aligned, finish)}"
+        + "from the beginning of the run, and also to mean that {about_lost_view(aligned_run, finish)}"
     :unstarted(finish) => "{finish.code} on line {finish.line} has no start, so it's taken from the beginning of the run."
     :joined(_, finish) if seen.kind == :view_lost and finish.is_finish_guessed =>
-      about_lost_view(aligned, finish)
-    :single(entry) if seen.kind == :view_lost => about_lost_view(aligned, entry)
+      about_lost_view(aligned_run, finish)
+    :single(entry) if seen.kind == :view_lost => about_lost_view(aligned_run, entry)
     else => none
   }
 }
 
-fn about_lost_view(aligned: AlignedRun, lost: Entry) -> Text {
-  entries = aligned.log.entries
-  until = entries[view_lost_until(entries, aligned.kinds, lost)]
+fn about_lost_view(aligned_run: AlignedRun, lost: Entry) -> Text {
+  entries = aligned_run.log.entries
+  until = entries[view_lost_until(entries, aligned_run.kinds, lost)]
   end: Text = if entries.last() == until { "the end of the log" } else { "line {until.line}" }
-  span = aligned.placement.locate_span(Span.between(lost.cable, until.cable))
+  span = aligned_run.placement.locate_span(Span.between(lost.cable, until.cable))
   "the view is lost on line {lost.line}, and is taken to stay lost until {end}, "
     + "at {metres(until.cable)} m of cable. In the tunnel, that's {span.text()}."
 }

@@ -5,8 +5,8 @@ import ./project { Pin, Run, Tie }
 
 // The queries about a run from B.
 fn queries_for(lines: [Str], pins: [Pin] = []) -> List<Text> {
-  aligned = align(tunnel_with([run_from(:last, lines, pins)]), CodeBook())
-  list_queries(aligned).map(query => query.text.replace("Run 1: ", ""))
+  alignment = align(tunnel_with([run_from(:last, lines, pins)]), CodeBook())
+  list_queries(alignment).map(query => query.text.replace("Run 1: ", ""))
 }
 
 test "a run that misses the far shaft is queried until it's pinned" {

@@ -14,22 +14,22 @@ pub type Rounding { gaps: List<Span>, tunnel_length: Distance }
       and every earlier in 0..later { @gaps[earlier].to <= gap.from }
   }
 
-pub spec fn Rounding.is_for(self, aligned: Alignment) -> Bool {
-  @tunnel_length == aligned.tunnel.length
+pub spec fn Rounding.is_for(self, alignment: Alignment) -> Bool {
+  @tunnel_length == alignment.tunnel.length
     and (every gap in @gaps {
-      any length in aligned.lengths { length.condition == :unsurveyed and length.span == gap }
+      any length in alignment.lengths { length.condition == :unsurveyed and length.span == gap }
     })
-    and every length in aligned.lengths {
+    and every length in alignment.lengths {
       length.condition != :unsurveyed or @gaps.has(length.span)
     }
 }
 
-pub fn Rounding.new(aligned: Alignment) -> Rounding {
-  claim result.is_for(aligned)
+pub fn Rounding.new(alignment: Alignment) -> Rounding {
+  claim result.is_for(alignment)
 
-  proof coverage.lengths_are_in_order(aligned.lengths, aligned.tunnel.length)
-  gaps = aligned.lengths.filter(length => length.condition == :unsurveyed)
-  Rounding { gaps: gaps.map(length => length.span), tunnel_length: aligned.tunnel.length }
+  proof coverage.lengths_are_in_order(alignment.lengths, alignment.tunnel.length)
+  gaps = alignment.lengths.filter(length => length.condition == :unsurveyed)
+  Rounding { gaps: gaps.map(length => length.span), tunnel_length: alignment.tunnel.length }
 }
 
 pub fn Rounding.round(self, at: Distance) -> Distance {
@@ -80,24 +80,27 @@ pub proof fn a_tenth_follows_its_source(rounding: Rounding, spot: Distance, at: 
 // `spot` is a centimetre of a gap, or the last printed one if that's past the printed length.
 pub proof fn a_gap_takes_its_tenth(
   rounding: Rounding,
-  aligned: Alignment,
+  alignment: Alignment,
   at: Distance,
   spot: Int,
 ) {
-  require rounding.is_for(aligned)
-  require any length in aligned.lengths { length.condition == :unsurveyed and length.span.has(at) }
-  require spot == min(at, rounding.round(aligned.tunnel.length) - 1)
-  claim spot >= 0 and any length in aligned.lengths {
+  require rounding.is_for(alignment)
+  require any length in alignment.lengths {
+    length.condition == :unsurveyed and length.span.has(at)
+  }
+
+  require spot == min(at, rounding.round(alignment.tunnel.length) - 1)
+  claim spot >= 0 and any length in alignment.lengths {
     length.condition == :unsurveyed and length.span.has(rounding.source_of(spot))
   }
 
   prove any gap in rounding.gaps { gap.has(at) }
 
   start = at - at % 10
-  end = rounding.round(aligned.tunnel.length)
+  end = rounding.round(alignment.tunnel.length)
 
   // Either its tenth is cut off, and the gap reaches back into the one before, or it's printed.
-  if aligned.tunnel.length <= rounding.pivot(start) {
+  if alignment.tunnel.length <= rounding.pivot(start) {
     prove end == start
   } else {
     prove end >= start + 10
@@ -152,14 +155,14 @@ fn Rounding.row(self, exact: Row) -> Row {
 }
 
 // The report's four totals add up to the tunnel's length as it's printed.
-pub proof fn printed_totals_add_up(rounding: Rounding, aligned: Alignment) {
-  spec printed = rounding.lengths(aligned.lengths)
+pub proof fn printed_totals_add_up(rounding: Rounding, alignment: Alignment) {
+  spec printed = rounding.lengths(alignment.lengths)
 
   claim coverage.total(printed, :sound)
       + coverage.total(printed, :defective)
       + coverage.total(printed, :unconfirmed)
       + coverage.total(printed, :unsurveyed)
-    == rounding.round(aligned.tunnel.length)
+    == rounding.round(alignment.tunnel.length)
 
-  coverage.totals_add_up(printed, rounding.round(aligned.tunnel.length))
+  coverage.totals_add_up(printed, rounding.round(alignment.tunnel.length))
 }

@@ -12,8 +12,8 @@ fn aligned_on(length: Int, runs: [Run]) -> Alignment {
 }
 
 fn rounded(lines: [Str], length: Int = 10_000, from: End = :first) -> List<(Int, Int, Text)> {
-  aligned = aligned_on(length, [run_from(from, lines)])
-  Rounding(aligned).rows(schedule.rows(aligned)).map(row => (row.from, row.to, row.finding))
+  alignment = aligned_on(length, [run_from(from, lines)])
+  Rounding(alignment).rows(schedule.rows(alignment)).map(row => (row.from, row.to, row.finding))
 }
 
 test "away from a gap, a distance goes to the nearest tenth, and a half goes up" {
@@ -71,7 +71,7 @@ data Crawl { from: End, steps: List<(u8, Sight)> } where steps.size <= 10
 
 test "each tenth is printed as a plain model has it" (one: Crawl, other: Crawl, extra: u8) {
   length = 1 + Int(extra) % 80
-  aligned = aligned_on(length, [one, other].map(crawl => {
+  alignment = aligned_on(length, [one, other].map(crawl => {
     var text = "0 ST", cable = 0
     for (step, sight) in crawl.steps {
       cable = min(cable + step % 16, length)
@@ -81,9 +81,9 @@ test "each tenth is printed as a plain model has it" (one: Crawl, other: Crawl, 
     run_from(crawl.from, [text])
   }))
 
-  exact = aligned.lengths.flat_map(it => List.filled(it.span.length(), it.condition))
-  printed = Rounding(aligned)
-    .lengths(aligned.lengths)
+  exact = alignment.lengths.flat_map(it => List.filled(it.span.length(), it.condition))
+  printed = Rounding(alignment)
+    .lengths(alignment.lengths)
     .flat_map(it => List.filled(it.span.length() / 10, it.condition))
 
   // With halves rounded up, a tenth goes to whatever has its fifth centimetre.
@@ -92,7 +92,7 @@ test "each tenth is printed as a plain model has it" (one: Crawl, other: Crawl, 
     part = exact[start..min(start + 10, length)]
     if part.size >= 5 {
       expected.push(if part.has(:unsurveyed) { :unsurveyed } else { part[4] })
-    } else if aligned.lengths.any(it => it.condition == :unsurveyed and it.span.from >= start) {
+    } else if alignment.lengths.any(it => it.condition == :unsurveyed and it.span.from >= start) {
       expected.push(:unsurveyed)
     }
   }

@@ -101,25 +101,26 @@ spec fn Row.spans(self, span: Span) -> Bool {
 pub spec fn are_in_order(all: [Row]) -> Bool {
   every later, row in all {
     every earlier in 0..later {
-      all[earlier].from <= row.from and all[earlier].wins_any_tie(row)
+      all[earlier].from <= row.from and all[earlier].may_precede_by_rank(row)
     }
   }
 }
 
-pub spec fn Row.wins_any_tie(self, other: Row) -> Bool {
+// Rank only decides between rows of one run that begin at the same place.
+pub spec fn Row.may_precede_by_rank(self, other: Row) -> Bool {
   @from != other.from or @run_number != other.run_number or @rank <= other.rank
 }
 
-spec fn are_ties_in_order(all: [Row]) -> Bool {
+spec fn are_ranks_in_order(all: [Row]) -> Bool {
   every later, row in all {
-    every earlier in 0..later { all[earlier].wins_any_tie(row) }
+    every earlier in 0..later { all[earlier].may_precede_by_rank(row) }
   }
 }
 
 fn unordered_rows(alignment: Alignment) -> List<Row> {
   claim every row in result { is_from_length(row, alignment.lengths) }
   claim are_rows_of(result, alignment)
-  claim are_ties_in_order(result)
+  claim are_ranks_in_order(result)
   claim result.size == count_rows(alignment)
 
   // A defective length needs no row, since its defects have theirs.
@@ -128,7 +129,7 @@ fn unordered_rows(alignment: Alignment) -> List<Row> {
 }
 
 fn finding_rows(alignment: Alignment) -> List<Row> {
-  claim are_ties_in_order(result)
+  claim are_ranks_in_order(result)
   claim every row in result { row.run_number is not none }
   claim result.size == alignment.findings.count(is_worth_a_row)
 

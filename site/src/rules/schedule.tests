@@ -131,8 +131,8 @@ test "To is a remark unless it comes directly after a clock column" {
 
 // A run from A has all of its tunnel surveyed, and no query.
 fn is_settled(run: Run) -> Bool {
-  aligned = align(tunnel_with([run]), CodeBook())
-  list_queries(aligned) == [] and aligned.lengths.all(length => length.condition != :unsurveyed)
+  alignment = align(tunnel_with([run]), CodeBook())
+  list_queries(alignment) == [] and alignment.lengths.all(length => length.condition != :unsurveyed)
 }
 
 test "a sheet's row numbers, under #, aren't taken for metres" {

@@ -123,20 +123,20 @@ fn as_landmarks(tunnel: Tunnel) -> Alignment? {
 
 test "ties act as landmarks' pins, and are set aside just when the model says" (survey: Survey) {
   tunnel = survey.tunnel()
-  (aligned, model) = (align(tunnel, CodeBook()), as_landmarks(tunnel))
-  expect (aligned.fault is none) == (model is not none)
+  (alignment, model) = (align(tunnel, CodeBook()), as_landmarks(tunnel))
+  expect (alignment.fault is none) == (model is not none)
   expected = model else align(Tunnel { ..tunnel, ties: [] }, CodeBook())
-  expect aligned.findings == expected.findings and aligned.lengths == expected.lengths
+  expect alignment.findings == expected.findings and alignment.lengths == expected.lengths
 }
 
 test "neither the order of the ties nor their direction changes anything" (survey: Survey) {
   tunnel = survey.tunnel()
-  aligned = align(tunnel, CodeBook())
+  alignment = align(tunnel, CodeBook())
   backward = align(Tunnel { ..tunnel, ties: tunnel.ties.reversed() }, CodeBook())
-  expect list_queries(backward) == list_queries(aligned)
+  expect list_queries(backward) == list_queries(alignment)
   turned = tunnel.ties.map(tie => Tie { one: tie.other, other: tie.one })
   for other in [backward, align(Tunnel { ..tunnel, ties: turned }, CodeBook())] {
-    expect other.findings == aligned.findings and other.lengths == aligned.lengths
+    expect other.findings == alignment.findings and other.lengths == alignment.lengths
   }
 }
 
@@ -179,6 +179,6 @@ test "with up to 3% slip, a crack 5 m from a tied junction is counted once" (
     run_from(:first, ["0 ST", "{metres(ahead)} JN", "{metres(ahead * 45 / 40)} CL 3", "70 SA"]),
     run_from(:last, ["0 ST", "{metres(back * 55 / 60)} CL 9", "{metres(back)} JN", "70 SA"]),
   ]
-  aligned = align(Tunnel { ..tunnel_with(runs), ties: [tie_of(ahead, back)] }, CodeBook())
-  expect count_defects(aligned.findings) == 1
+  alignment = align(Tunnel { ..tunnel_with(runs), ties: [tie_of(ahead, back)] }, CodeBook())
+  expect count_defects(alignment.findings) == 1
 }

@@ -14,9 +14,9 @@ pub data Offer { run_number: Size, reading: Reading, entry: Entry, kind: Kind, a
 pub type Outcome = moves(one: Int, other: Int) | refused(reason: Text)
 
 // The other runs' lines. Those that mean `kind` come first, and then the nearest.
-pub fn list_offers(aligned: Alignment, from: Reading, kind: Kind) -> List<Offer> {
+pub fn list_offers(alignment: Alignment, from: Reading, kind: Kind) -> List<Offer> {
   var offers = List<Offer>()
-  for run in aligned.runs {
+  for run in alignment.runs {
     if run.run.id == from.run_id { continue }
     for i, entry in run.log.entries {
       offers.push(Offer {
@@ -29,24 +29,24 @@ pub fn list_offers(aligned: Alignment, from: Reading, kind: Kind) -> List<Offer>
     }
   }
 
-  here = aligned.locate(from)
+  here = alignment.locate(from)
   offers.sorted_by(offer => (offer.kind != kind, (offer.at - here).abs()))
 }
 
-pub fn outcome_of(aligned: Alignment, tie: Tie) -> Outcome {
-  tunnel = aligned.tunnel
+pub fn outcome_of(alignment: Alignment, tie: Tie) -> Outcome {
+  tunnel = alignment.tunnel
   for reading in [tie.one, tie.other] {
     if tunnel.tie_at(reading) is not none { return :refused("a reading can have only one tie") }
 
     // An undo or another tab may have changed the log since its line was chosen.
-    if aligned.run_of(reading).log.entries.all(entry => entry.cable != reading.cable) {
+    if alignment.run_of(reading).log.entries.all(entry => entry.cable != reading.cable) {
       return :refused("the reading is no longer in its log")
     }
   }
 
-  trial = tie_up(tunnel.length, aligned.runs.map(run => run.untied), tunnel.ties + [tie])
+  trial = tie_up(tunnel.length, alignment.runs.map(run => run.untied), tunnel.ties + [tie])
   if trial.fault is some(fault) {
-    is_old_fault = aligned.fault is not none and fault.tie != tie
+    is_old_fault = alignment.fault is not none and fault.tie != tie
     if is_old_fault {
       return :refused("this tunnel's ties are set aside, so settle that first")
     }
@@ -55,5 +55,5 @@ pub fn outcome_of(aligned: Alignment, tie: Tie) -> Outcome {
   }
 
   at = (trial.knots.first_where(knot => knot.tie == tie) else panic("each tie has landed")).at
-  :moves(at - aligned.locate(tie.one), at - aligned.locate(tie.other))
+  :moves(at - alignment.locate(tie.one), at - alignment.locate(tie.other))
 }

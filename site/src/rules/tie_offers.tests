@@ -14,8 +14,8 @@ fn reason(runs: [Run], ties: [Tie], tie: Tie) -> Text {
 
 test "the other runs' lines are offered by their meaning, and then by how near they're placed" {
   third = run_from(:first, ["10 CN", "50.5 CL", "52 JN"])
-  aligned = align(tied(both_slipped[..] + [third], []), CodeBook())
-  offers = list_offers(aligned, Reading { run_id: "run-1", cable: 5100 }, :connection)
+  alignment = align(tied(both_slipped[..] + [third], []), CodeBook())
+  offers = list_offers(alignment, Reading { run_id: "run-1", cable: 5100 }, :connection)
   expect offers.map(it => (it.run_number, it.entry.code, it.at)) == [
     (3, "JN", 5200), (2, "JN", 4900), (3, "CN", 1000),
     (3, "CL", 5050), (2, "CL", 5410), (2, "SA", 4390), (2, "ST", 10_000),

@@ -15,20 +15,23 @@ pub fn tie_name(tunnel: Tunnel, tie: Tie) -> Text {
 }
 
 // These go along the tunnel. `spot_text` writes where a tie has landed, in metres.
-pub fn describe_ties(aligned: Alignment, spot_text: fn(Distance) -> Text) -> List<Text> {
-  ties = aligned.tunnel.ties.sorted_by(it => min(aligned.locate(it.one), aligned.locate(it.other)))
-  ties.map(tie => describe_with(aligned, tie, spot_text))
+pub fn describe_ties(alignment: Alignment, spot_text: fn(Distance) -> Text) -> List<Text> {
+  ties =
+    alignment.tunnel.ties.sorted_by(it => min(alignment.locate(it.one), alignment.locate(it.other)))
+  ties.map(tie => describe_with(alignment, tie, spot_text))
 }
 
-pub fn describe_tie(aligned: Alignment, tie: Tie) -> Text { describe_with(aligned, tie, metres) }
+pub fn describe_tie(alignment: Alignment, tie: Tie) -> Text {
+  describe_with(alignment, tie, metres)
+}
 
-fn describe_with(aligned: Alignment, tie: Tie, spot_text: fn(Distance) -> Text) -> Text {
-  both = "{tie_name(aligned.tunnel, tie)} of cable are tied."
-  if aligned.fault is not none {
+fn describe_with(alignment: Alignment, tie: Tie, spot_text: fn(Distance) -> Text) -> Text {
+  both = "{tie_name(alignment.tunnel, tie)} of cable are tied."
+  if alignment.fault is not none {
     return "{both} The tie is set aside, and places neither run."
   }
 
-  "{both} The spot is {spot_text(aligned.locate(tie.one))} m from {aligned.tunnel.first_shaft}, "
+  "{both} The spot is {spot_text(alignment.locate(tie.one))} m from {alignment.tunnel.first_shaft}, "
     + "a distance that was worked out and not measured."
 }
 

@@ -6,12 +6,12 @@ import ./project { Landmark, Pin }
 
 fn aligned_with(runs: [Run], ties: [Tie]) -> Alignment { align(tied(runs, ties), CodeBook()) }
 
-fn places(aligned: Alignment, kind: Kind) -> List<Int> {
-  aligned.findings.filter(it => it.seen.kind == kind).map(it => it.seen.span.from)
+fn places(alignment: Alignment, kind: Kind) -> List<Int> {
+  alignment.findings.filter(it => it.seen.kind == kind).map(it => it.seen.span.from)
 }
 
-fn gaps(aligned: Alignment) -> List<(Int, Int)> {
-  aligned.lengths.filter(it => it.condition == :unsurveyed).map(it => (it.span.from, it.span.to))
+fn gaps(alignment: Alignment) -> List<(Int, Int)> {
+  alignment.lengths.filter(it => it.condition == :unsurveyed).map(it => (it.span.from, it.span.to))
 }
 
 fn landings(tunnel: Tunnel) -> List<Int> { align(tunnel, CodeBook()).knots.map(knot => knot.at) }
@@ -21,22 +21,23 @@ test "tying the junctions makes two cracks one, and moves a gap" {
   expect places(untied, :crack) == [5410, 5610] and count_defects(untied.findings) == 2
   expect gaps(untied) == [(1020, 2040)]
 
-  aligned = aligned_with(both_slipped, [tie_of(5100, 5100)])
-  expect places(aligned, :connection) == [5000, 5000] and gaps(aligned) == [(1000, 2000)]
-  expect places(aligned, :crack) == [5500, 5510] and count_defects(aligned.findings) == 1
+  alignment = aligned_with(both_slipped, [tie_of(5100, 5100)])
+  expect places(alignment, :connection) == [5000, 5000] and gaps(alignment) == [(1000, 2000)]
+  expect places(alignment, :crack) == [5500, 5510] and count_defects(alignment.findings) == 1
 }
 
 test "tying the cracks too puts both at one place, whichever tie is made first" {
   (junctions, cracks) = (tie_of(5100, 5100), tie_of(5610, 4590))
-  aligned = aligned_with(both_slipped, each([junctions, cracks], [cracks, junctions]))
-  expect places(aligned, :crack) == [5500, 5500] and places(aligned, :connection) == [5000, 5000]
+  alignment = aligned_with(both_slipped, each([junctions, cracks], [cracks, junctions]))
+  expect places(alignment, :crack) == [5500, 5500]
+    and places(alignment, :connection) == [5000, 5000]
 }
 
 test "a tie stretches what's before it, shifts what's after, and follows the tunnel's length" {
   tunnel = tied(both_gave_up, [each(tie_of(3060, 7140), tie_of(7140, 3060, runs: (2, 1)))])
-  aligned = align(tunnel, CodeBook())
-  expect places(aligned, :connection) == [2000, 3000, 3000]
-  expect places(aligned, :abandoned) == [2640, 3940]
+  alignment = align(tunnel, CodeBook())
+  expect places(alignment, :connection) == [2000, 3000, 3000]
+  expect places(alignment, :abandoned) == [2640, 3940]
   expect landings(Tunnel { ..tunnel, length: 10_100 }) == [3030]
 }
 
@@ -87,9 +88,9 @@ test "a blockage's two faces can't be tied, unless a camera got a metre past it"
 }
 
 test "a line after the camera gave up doesn't get a tie past a blockage" {
-  aligned = blocked("58 SA\n{each("58.5 REM rod pushed on", "59 JN")}")
-  expect aligned.fault?.cause == Cause.spans_blockage
-  expect places(aligned, :obstruction) == [5750, 6040] and gaps(aligned) == [(5800, 6000)]
+  alignment = blocked("58 SA\n{each("58.5 REM rod pushed on", "59 JN")}")
+  expect alignment.fault?.cause == Cause.spans_blockage
+  expect places(alignment, :obstruction) == [5750, 6040] and gaps(alignment) == [(5800, 6000)]
 }
 
 test "a survey that starts again has got past a blockage" {
@@ -120,23 +121,24 @@ test "a tie can't stretch either run past its own limit" {
 }
 
 test "ties that cross are all set aside, and the one that pulls further is blamed" {
-  aligned = aligned_with(both_slipped, [tie_of(5100, 5100), tie_of(5610, 5610)])
-  expect aligned.fault == Fault { tie: tie_of(5610, 5610), cause: :crosses("run-1") }
-  expect aligned.findings == aligned_with(both_slipped, []).findings
+  alignment = aligned_with(both_slipped, [tie_of(5100, 5100), tie_of(5610, 5610)])
+  expect alignment.fault == Fault { tie: tie_of(5610, 5610), cause: :crosses("run-1") }
+  expect alignment.findings == aligned_with(both_slipped, []).findings
 }
 
 test "a tie can't land at or beyond a shaft" {
   overshot = run_from(:first, ["0 ST", "100 CL", "103 JN", "105 SA"])
   (cable, end) = each((10_300, End.last), (10_000, End.last), (0, End.first))
-  aligned = aligned_with([overshot, overshot], [tie_of(cable, cable)])
-  expect aligned.fault?.cause == Cause.reaches_shaft(end) and gaps(aligned) == [(0, 10_000)]
+  alignment = aligned_with([overshot, overshot], [tie_of(cable, cable)])
+  expect alignment.fault?.cause == Cause.reaches_shaft(end) and gaps(alignment) == [(0, 10_000)]
 }
 
 test "reversing a tied run sets its tie aside" {
   runs = [both_gave_up[0], Run { ..both_gave_up[1], from: :first }]
-  aligned = aligned_with(runs, [tie_of(3060, 7140)])
-  expect aligned.fault is not none and aligned.tunnel.ties.size == 1
-  expect places(aligned, :connection) == [2040, 3060, 7140] and gaps(aligned) == [(7500, 10_000)]
+  alignment = aligned_with(runs, [tie_of(3060, 7140)])
+  expect alignment.fault is not none and alignment.tunnel.ties.size == 1
+  expect places(alignment, :connection) == [2040, 3060, 7140]
+    and gaps(alignment) == [(7500, 10_000)]
 }
 
 test "a run whose own pins can't be believed sets the ties aside only if it's tied" {

@@ -8,7 +8,7 @@ import ../workspace
 data CodeRow { crew: Text, code: Text, lines: Int = 0, remark: Text = "" }
 pub CodeRow is fields.Fields
 
-pub view CodesPanel(aligned: Alignment) {
+pub view CodesPanel(alignment: Alignment) {
   var query = data_table.Query { page_size: 50 }
   live columns = [
     column("code", "Code"),
@@ -18,7 +18,7 @@ pub view CodesPanel(aligned: Alignment) {
     column("remark", "A remark with it", cell_class: "wrap"),
   ]
   live table = data_table.table(
-    code_rows(aligned),
+    code_rows(alignment),
     row => "{row.crew}\n{row.code}",
     @columns,
     @query,
@@ -66,11 +66,11 @@ view Meaning(crew: Str, code: Str) {
 }
 
 // A crew's own codes come first. Mapping one doesn't move it, so the rows stay under the pointer.
-fn code_rows(aligned: Alignment) -> List<CodeRow> {
+fn code_rows(alignment: Alignment) -> List<CodeRow> {
   var rows = Map<(Text, Text), CodeRow>()
-  for placed in aligned.runs {
-    crew = placed.run.crew
-    for entry in placed.log.entries {
+  for aligned_run in alignment.runs {
+    crew = aligned_run.run.crew
+    for entry in aligned_run.log.entries {
       edit row = rows.get_or_insert(key_for(crew, entry.code), CodeRow { crew, code: entry.code })
       row.lines += 1
       if row.remark.is_empty() { row.remark = entry.remark }

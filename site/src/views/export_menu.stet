@@ -11,23 +11,23 @@ table Format | label: Str                         | content_type: Str {
   svg        | "Strip drawing (SVG)"              | "image/svg+xml"
 }
 
-pub view ExportMenu(aligned: Alignment) {
+pub view ExportMenu(alignment: Alignment) {
   <menus.Menu>
     view label() { <Icon name={icons.download}/>"Export" }
     for format in Format.all {
-      <menus.MenuItem on.click={download(aligned, format)}>{format.label}</menus.MenuItem>
+      <menus.MenuItem on.click={download(alignment, format)}>{format.label}</menus.MenuItem>
     }
   </menus.Menu>
 }
 
-fn download(aligned: Alignment, format: Format) {
+fn download(alignment: Alignment, format: Format) {
   contents = match format {
-    :html => report_html(aligned).into_text()
-    :csv => schedule_csv(aligned)
-    :svg => strip_svg(aligned).xml()
+    :html => report_html(alignment).into_text()
+    :csv => schedule_csv(alignment)
+    :svg => strip_svg(alignment).xml()
   }
 
   Files.download(
-    Files.from_bytes("{aligned.tunnel.name}.{format.name}", format.content_type, contents)
+    Files.from_bytes("{alignment.tunnel.name}.{format.name}", format.content_type, contents)
   )
 }

@@ -41,7 +41,7 @@ pub view LogField(edit text: Text, bad_lines: List<BadLine>) {
       aria-label="Log"
       placeholder="12.4  CL  10-2  S1  hairline"
       value={edit @text}
-      marks={marks_in(@text, bad_lines)}
+      marks={highlights_for(@text, bad_lines)}
     />
     <small class="muted">
       "Each line has metres of cable and a code, and then any clock position, S1 or F1 for the "
@@ -50,7 +50,7 @@ pub view LogField(edit text: Text, bad_lines: List<BadLine>) {
   </uploads.DropZone>
 }
 
-fn marks_in(text: Str, bad_lines: [BadLine]) -> List<code_view.Mark> {
+fn highlights_for(text: Str, bad_lines: [BadLine]) -> List<code_view.Mark> {
   lines = log.lines_of(text)
   bad_lines.filter_map(bad => code_view.Mark {
     line: bad.line,

@@ -7,12 +7,12 @@ import ../workspace
 import ./landmark_form { LandmarkForm }
 
 // Asks where the camera really was at a reading.
-pub view PinDialog(tunnel: Tunnel, aligned: AlignedRun, cable: Distance, on.close) {
+pub view PinDialog(tunnel: Tunnel, aligned_run: AlignedRun, cable: Distance, on.close) {
   var problem: Text? = none
-  live at = aligned.placement.locate(cable)
+  live at = aligned_run.placement.locate(cable)
 
   fn pin_to(anchor: Anchor) {
-    workspace.change_tunnel(tunnel.id, it => save_run(edit it, with_pin(aligned.run, Pin {
+    workspace.change_tunnel(tunnel.id, it => save_run(edit it, with_pin(aligned_run.run, Pin {
       cable,
       anchor,
     })))
@@ -24,14 +24,14 @@ pub view PinDialog(tunnel: Tunnel, aligned: AlignedRun, cable: Distance, on.clos
     pin = Pin { cable, anchor: :landmark(landmark.id) }
     var trial = copy tunnel
     trial.save_landmark(landmark)
-    if not can_pin(trial, aligned.run, pin) {
+    if not can_pin(trial, aligned_run.run, pin) {
       @problem = "A pin there would put this run's observations out of order."
       return
     }
 
     workspace.change_tunnel(tunnel.id, it => {
       it.save_landmark(landmark)
-      save_run(edit it, with_pin(aligned.run, pin))
+      save_run(edit it, with_pin(aligned_run.run, pin))
     })
 
     on.close()
@@ -45,7 +45,7 @@ pub view PinDialog(tunnel: Tunnel, aligned: AlignedRun, cable: Distance, on.clos
       </hgroup>
       <div class="places">
         for i, place in tunnel.places().sorted_by(it => (it.at - @at).abs()) key i {
-          fits = can_pin(tunnel, aligned.run, Pin { cable, anchor: place.anchor })
+          fits = can_pin(tunnel, aligned_run.run, Pin { cable, anchor: place.anchor })
           <button
             class="plain"
             aria-label="Pin to {place.name}"
@@ -55,7 +55,7 @@ pub view PinDialog(tunnel: Tunnel, aligned: AlignedRun, cable: Distance, on.clos
             <span><b>{place.name}</b>" at {metres(place.at)} m"</span>
             <small class="muted">
               if fits { "moves it {signed_metres(place.at - @at)} m" } else { "out of order" }
-              if fits and aligned.run.pins.any(pin => pin.anchor == place.anchor) {
+              if fits and aligned_run.run.pins.any(pin => pin.anchor == place.anchor) {
                 ", taking its pin"
               }
             </small>

@@ -20,13 +20,13 @@ pub view RunForm(tunnel: Tunnel, existing: read Run?, on.save: Text, on.cancel) 
   var slip_limit: Percent = existing?.slip_limit else usual_slip_limit
   var text: Text = existing?.log else ""
   var has_tried = false
-  live reading = log.read(@text)
+  live cable_log = log.read(@text)
 
   live lost_pins =
-    (existing?.pins else []).count(pin => @reading.entries.all(entry => entry.cable != pin.cable))
+    (existing?.pins else []).count(pin => @cable_log.entries.all(entry => entry.cable != pin.cable))
 
   live lost_tie_count =
-    existing.map(run => lost_ties(tunnel, run, @text, @reading.entries).size) else 0
+    existing.map(run => lost_ties(tunnel, run, @text, @cable_log.entries).size) else 0
 
   fn objection() -> Text? {
     if @crew.is_blank() {
@@ -34,11 +34,11 @@ pub view RunForm(tunnel: Tunnel, existing: read Run?, on.save: Text, on.cancel) 
     }
 
     if @from is none { return "Choose the shaft that the camera went in by." }
-    if not @reading.bad_lines.is_empty() {
+    if not @cable_log.bad_lines.is_empty() {
       return "Mend the marked lines first. One may be a defect."
     }
 
-    if @reading.entries.is_empty() { "Paste the crew's log." } else { none }
+    if @cable_log.entries.is_empty() { "Paste the crew's log." } else { none }
   }
 
   fn save() {
@@ -104,13 +104,13 @@ pub view RunForm(tunnel: Tunnel, existing: read Run?, on.save: Text, on.cancel) 
         </label>
       </div>
       <div class="halves">
-        <LogField text={edit @text} bad_lines={@reading.bad_lines}/>
+        <LogField text={edit @text} bad_lines={@cable_log.bad_lines}/>
         <div class="stack">
           <h3>"How it reads"</h3>
-          if @reading.bad_lines.is_empty() {
-            <Preview rows={entry_rows(@reading.entries, @crew, workspace.project.codes)}/>
+          if @cable_log.bad_lines.is_empty() {
+            <Preview rows={entry_rows(@cable_log.entries, @crew, workspace.project.codes)}/>
           } else {
-            <Mistakes bad_lines={@reading.bad_lines}/>
+            <Mistakes bad_lines={@cable_log.bad_lines}/>
           }
         </div>
       </div>

@@ -13,11 +13,11 @@ import ./entry_rows { EntryRow, entry_rows }
 import ./pin_dialog { PinDialog }
 import ./tie_dialog { TieDialog }
 
-pub view RunTable(alignment: Alignment, aligned: AlignedRun) {
+pub view RunTable(alignment: Alignment, aligned_run: AlignedRun) {
   var cable_to_pin: Distance? = none
   var row_to_tie: EntryRow? = none
   var query = data_table.Query { page_size: 50 }
-  live rows = entry_rows(aligned.log.entries, aligned.run.crew, workspace.project.codes)
+  live rows = entry_rows(aligned_run.log.entries, aligned_run.run.crew, workspace.project.codes)
   live columns = [
     column("meaning", "Meaning"),
     column("line", "Line"),
@@ -36,17 +36,17 @@ pub view RunTable(alignment: Alignment, aligned: AlignedRun) {
     view cell(row, field) {
       match field {
         "cable" => "{metres(row.cable)}"
-        "at" => <b>{metres(aligned.placement.locate(row.cable))}</b>
-        "clock" => <PlacedClock row={row} is_reversed={aligned.placement.is_reversed}/>
+        "at" => <b>{metres(aligned_run.placement.locate(row.cable))}</b>
+        "clock" => <PlacedClock row={row} is_reversed={aligned_run.placement.is_reversed}/>
         "pin" => <PinButton
           tunnel={alignment.tunnel}
-          run={aligned.run}
+          run={aligned_run.run}
           row={row}
           on.pin={@cable_to_pin = row.cable}
         />
         "tie" => <TieButton
           alignment={alignment}
-          reading={Reading { run_id: aligned.run.id, cable: row.cable }}
+          reading={Reading { run_id: aligned_run.run.id, cable: row.cable }}
           line={row.line}
           on.tie={@row_to_tie = row}
         />
@@ -58,7 +58,7 @@ pub view RunTable(alignment: Alignment, aligned: AlignedRun) {
   if @cable_to_pin is some(cable) {
     <PinDialog
       tunnel={alignment.tunnel}
-      aligned={aligned}
+      aligned_run={aligned_run}
       cable={cable}
       on.close={@cable_to_pin = none}
     />
@@ -66,7 +66,7 @@ pub view RunTable(alignment: Alignment, aligned: AlignedRun) {
   if @row_to_tie is some(row) {
     <TieDialog
       alignment={alignment}
-      from={Reading { run_id: aligned.run.id, cable: row.cable }}
+      from={Reading { run_id: aligned_run.run.id, cable: row.cable }}
       line={row}
       on.close={@row_to_tie = none}
     />

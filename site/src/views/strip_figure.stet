@@ -6,21 +6,21 @@ import ../rules/distance { Span }
 import ../rules/project { TunnelLength }
 import ./sheet { Sheet }
 
-pub view StripFigure(aligned: Alignment) {
-  live whole = Range { low: 0, high: aligned.tunnel.length.ceil_div(100) }
+pub view StripFigure(alignment: Alignment) {
+  live whole = Range { low: 0, high: alignment.tunnel.length.ceil_div(100) }
   var zoom = @whole
   var width = 1000.0
-  live shown = span_shown(@zoom, aligned.tunnel.length)
+  live shown = span_shown(@zoom, alignment.tunnel.length)
 
   <figure class="figure">
     <Sheet
       id="strip"
-      drawing={draw_strip(aligned, Axis { shown: @shown, width: @width })}
+      drawing={draw_strip(alignment, Axis { shown: @shown, width: @width })}
       width={edit @width}
     />
     <figcaption class="row">
       <span>
-        "The wall is unrolled, with the crown along the middle. Clock positions face {aligned.tunnel.last_shaft}."
+        "The wall is unrolled, with the crown along the middle. Clock positions face {alignment.tunnel.last_shaft}."
       </span>
       <div class="row end zoom">
         "Zoom"

@@ -9,7 +9,9 @@ pub view TunnelList() {
   var is_adding = false
 
   <nav aria-label="Tunnels">
-    for aligned in workspace.alignments key aligned.tunnel.id { <TunnelButton aligned={aligned}/> }
+    for alignment in workspace.alignments key alignment.tunnel.id {
+      <TunnelButton alignment={alignment}/>
+    }
   </nav>
   <button class="ghost" on.click={@is_adding = true}>
     <Icon name={icons.plus}/>"Add a tunnel"
@@ -19,18 +21,18 @@ pub view TunnelList() {
   }
 }
 
-view TunnelButton(aligned: Alignment) {
-  live gap = coverage.total(aligned.lengths, :unsurveyed)
+view TunnelButton(alignment: Alignment) {
+  live gap = coverage.total(alignment.lengths, :unsurveyed)
 
   <button
     class="plain"
-    aria-label="Open {aligned.tunnel.name}"
-    aria-current={workspace.current?.tunnel.id == aligned.tunnel.id}
-    on.click={workspace.open_tunnel(aligned.tunnel.id)}
+    aria-label="Open {alignment.tunnel.name}"
+    aria-current={workspace.current?.tunnel.id == alignment.tunnel.id}
+    on.click={workspace.open_tunnel(alignment.tunnel.id)}
   >
-    <strong>{aligned.tunnel.name}</strong>
+    <strong>{alignment.tunnel.name}</strong>
     <span class="bar">
-      for length in aligned.lengths key length.span.from {
+      for length in alignment.lengths key length.span.from {
         <span
           style.flex-grow="{length.span.length()}"
           style.background-color={length.condition.color}

@@ -28,7 +28,7 @@ table Section | label: Str {
   codes       | "Codes"
 }
 
-pub view TunnelPage(aligned: Alignment) {
+pub view TunnelPage(alignment: Alignment) {
   var section = Section.schedule
   var run_id = ""
   var is_pasting = false
@@ -44,15 +44,15 @@ pub view TunnelPage(aligned: Alignment) {
     Window.scroll_to("sections")
   }
 
-  <Heading tunnel={aligned.tunnel}>
-    <ExportMenu aligned={aligned}/>
+  <Heading tunnel={alignment.tunnel}>
+    <ExportMenu alignment={alignment}/>
     <button class="primary" on.click={@is_pasting = true}>
       <Icon name={icons.clipboard_paste}/>"Paste a log"
     </button>
   </Heading>
-  <Totals aligned={aligned}/>
-  <StripFigure key={aligned.tunnel.length} aligned={aligned}/>
-  <QueryList open={list_queries(aligned)} on.settle={go_to(value)}/>
+  <Totals alignment={alignment}/>
+  <StripFigure key={alignment.tunnel.length} alignment={alignment}/>
+  <QueryList open={list_queries(alignment)} on.settle={go_to(value)}/>
   <tabs.Tabs
     id="sections"
     aria-label="Sections"
@@ -64,16 +64,16 @@ pub view TunnelPage(aligned: Alignment) {
   </tabs.Tabs>
   <tabs.Panel id="sections" class="panel">
     match @section {
-      :schedule => <ScheduleTable rows={schedule.rows(aligned)}/>
-      :runs => <RunsPanel aligned={aligned} run_id={edit @run_id}/>
-      :landmarks => <LandmarksPanel tunnel={aligned.tunnel}/>
-      :codes => <CodesPanel aligned={aligned}/>
+      :schedule => <ScheduleTable rows={schedule.rows(alignment)}/>
+      :runs => <RunsPanel alignment={alignment} run_id={edit @run_id}/>
+      :landmarks => <LandmarksPanel tunnel={alignment.tunnel}/>
+      :codes => <CodesPanel alignment={alignment}/>
     }
   </tabs.Panel>
   if @is_pasting {
     <RunForm
       key="new"
-      tunnel={aligned.tunnel}
+      tunnel={alignment.tunnel}
       existing={none}
       on.save={show_run(value)}
       on.cancel={@is_pasting = false}
@@ -106,13 +106,13 @@ view Heading(tunnel: Tunnel, children: view()) {
   }
 }
 
-view Totals(aligned: Alignment) {
+view Totals(alignment: Alignment) {
   <dl class="totals">
-    <div><dt>"Defects"</dt><dd>"{count_defects(aligned.findings)}"</dd></div>
+    <div><dt>"Defects"</dt><dd>"{count_defects(alignment.findings)}"</dd></div>
     for condition in Condition.all {
       <div style.border-color={condition.color}>
         <dt>{condition.label}</dt>
-        <dd>"{metres(coverage.total(aligned.lengths, condition))} m"</dd>
+        <dd>"{metres(coverage.total(alignment.lengths, condition))} m"</dd>
       </div>
     }
   </dl>
