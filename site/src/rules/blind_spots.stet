@@ -69,9 +69,8 @@ fn unwatched_until(cable_log: CableLog, kinds: [Kind], i: Size) -> Size {
   }
 
   entry = cable_log.entries[i]
-  is_guess = entry.mark is :finish(_) and entry.is_finish_guessed
   match kinds[i] {
-    :view_lost if entry.mark == :single or is_guess or has_leftover_start(entry) =>
+    :view_lost if entry.mark is :single | :finish(_, :guess) or has_leftover_start(entry) =>
       view_lost_until(cable_log.entries, kinds, entry)
     :survey_end | :abandoned => restart_after(kinds, i)
     else => i
@@ -117,9 +116,8 @@ spec fn is_still_stopped(kinds: [Kind], stop: Int, later: Int) -> Bool {
 // The entry at `lost` is a lost view with no mark, or with a finish that's only a guess. The
 // readings between it and the entry at `later` have only notes and unmapped codes.
 spec fn is_still_lost(entries: [Entry], kinds: [Kind], lost: Int, later: Int) -> Bool {
-  is_guess = entries[lost].mark is :finish(_) and entries[lost].is_finish_guessed
   kinds[lost] == :view_lost
-    and (entries[lost].mark == :single or is_guess)
+    and entries[lost].mark is :single | :finish(_, :guess)
     and every i, entry in entries {
       if entries[lost].cable < entry.cable < entries[later].cable { kinds[i] is :note | :unmapped }
     }

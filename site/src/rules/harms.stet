@@ -32,10 +32,10 @@ spec fn lasts_to(run: AlignedRun, i: Int, j: Int) -> Bool {
   run.kinds[i].can_be_long
     and if i < j {
       entries[i].mark is :start(_) and every k in i + 1..j {
-        entries[k].code != entries[i].code or entries[k].mark is not :finish(_)
+        entries[k].code != entries[i].code or entries[k].mark is not :finish(_, _)
       }
     } else {
-      entries[i].mark is :finish(_) and every k in j + 1..i {
+      entries[i].mark is :finish(_, _) and every k in j + 1..i {
         entries[k].code != entries[i].code or entries[k].mark is not :start(_)
       }
     }
@@ -110,7 +110,7 @@ pub proof fn a_guess_never_brings_the_view_back(run: AlignedRun, i: Size, j: Siz
   spec entries = run.log.entries
 
   require i < j < run.kinds.size and run.kinds[i] == :view_lost
-  require entries[i].mark is :finish(_) and entries[i].is_finish_guessed
+  require entries[i].mark is :finish(_, :guess)
   require blind_spots.are_neighbours(entries, entries[i].cable, entries[j].cable)
   require min(spot(run, i), spot(run, j)) <= at < max(spot(run, i), spot(run, j))
 
@@ -125,7 +125,7 @@ pub proof fn a_leftover_start_is_never_seen_past(run: AlignedRun, i: Size, j: Si
 
   require i <= j < run.kinds.size and run.kinds[i] == :view_lost
   require entries[i].mark is not :start(_)
-    and marks_in(entries[i].own_words()).any(it => it is :start(_))
+    and marks_in(entries[i].remark.own_words()).any(it => it is :start(_))
   require run.placement.is_between(at, entries[i].cable, entries[j].cable)
 
   claim not run.looked_at(at)
@@ -145,7 +145,7 @@ pub proof fn a_leftover_finish_never_brings_the_view_back(
 
   require i < run.kinds.size and j < run.kinds.size and run.kinds[i] == :view_lost
   require entries[i].mark == :single
-    and marks_in(entries[i].own_words()).any(it => it is :finish(_))
+    and marks_in(entries[i].remark.own_words()).any(it => it is :finish(_, _))
   require j < i or blind_spots.are_neighbours(entries, entries[i].cable, entries[j].cable)
   require run.placement.is_between(at, entries[i].cable, entries[j].cable)
 

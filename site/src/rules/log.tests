@@ -1,17 +1,26 @@
 import ./distance { Distance, metres }
-import ./clock
+import ./clock { ClockPosition }
+import ./mark { Mark }
 
-// This leaves out where the entry was, how its mark was spelled, and what it keeps about titles,
-// which differ by layout.
-fn only_entry(text: Str) -> Entry {
+// What a line says, whatever its layout.
+data Line {
+  cable: Distance,
+  code: Text,
+  clock: ClockPosition? = none,
+  mark: Mark = :single,
+  remark: Text = "",
+}
+
+fn only_line(text: Str) -> Line {
   log = read(text)
   expect log.bad_lines == [] and log.entries.size == 1
-  Entry {
-    ..log.entries[0],
-    line: 1,
-    remark_with_mark: none,
-    titles: [],
-    remark_without_titles: none,
+  entry = log.entries[0]
+  Line {
+    cable: entry.cable,
+    code: entry.code,
+    clock: entry.clock,
+    mark: entry.mark,
+    remark: entry.remark.text(),
   }
 }
 
@@ -25,18 +34,18 @@ test "the same entry is read from every layout" {
     "# Tuesday\n\nCode,Distance (m),Clock to,Clock from,CD,Remarks\nCL,12.4,2,10,S01,open, wet",
     "Notes\tDist\tCode\tClock\tRun on\nopen, wet\t12.4\tCL\t10-2\tS1",
   )
-  expect only_entry(text)
-    == Entry { cable: 1240, code: "CL", clock: :arc(10, 2), mark: :start(1), remark: "open, wet" }
+  expect only_line(text)
+    == Line { cable: 1240, code: "CL", clock: :arc(10, 2), mark: :start(1), remark: "open, wet" }
 }
 
 test "a size isn't taken for a clock position" {
   remark = each("3 mm wide", "3 to 5 mm wide", "150 clay", "6\" pipe")
-  expect only_entry("5 CL {remark}") == Entry { cable: 500, code: "CL", remark }
+  expect only_line("5 CL {remark}") == Line { cable: 500, code: "CL", remark }
 }
 
 fn clock_and_remark(text: Str) -> (Text, Text) {
-  entry = only_entry(text)
-  (entry.clock.map(position => position.text()) else "", entry.remark)
+  line = only_line(text)
+  (line.clock.map(position => position.text()) else "", line.remark)
 }
 
 test "a size after an hour isn't taken for the end of an arc" {
@@ -112,7 +121,7 @@ test "only the first two hours are an arc, and only if they're side by side" {
 }
 
 test "a column that isn't known goes in the remark, even if it looks like an hour" {
-  expect only_entry("m,code,Grade\n5,CL,3") == Entry { cable: 500, code: "CL", remark: "Grade: 3" }
+  expect only_line("m,code,Grade\n5,CL,3") == Line { cable: 500, code: "CL", remark: "Grade: 3" }
 }
 
 test "a cell under At or To that can't be part of the position goes in the remark" {
@@ -200,7 +209,7 @@ test "whatever its columns, a row is read with no cell lost unless two of its ce
   log = read("{titles}\n{row}")
   expect log.bad_lines.is_empty() == (is_clear and not has_rival)
   for entry in log.entries {
-    kept = "{entry.mark.text()} {entry.remark}"
+    kept = "{entry.mark.text()} {entry.remark.text()}"
     for i in 0..sheet.columns.size { expect kept.contains("{i + 21}") }
   }
 }
@@ -211,8 +220,8 @@ test "a row with two marks is refused, since either could be the real one" {
 }
 
 test "a cell under a second title for the reading goes in the remark, if it's no distance" {
-  expect only_entry("Distance,Code,Counter,Remarks\n20,DE,0:12:30,start of silt")
-    == Entry { cable: 2000, code: "DE", mark: :start(0), remark: "start of silt, 0:12:30" }
+  expect only_line("Distance,Code,Counter,Remarks\n20,DE,0:12:30,start of silt")
+    == Line { cable: 2000, code: "DE", mark: :start(0), remark: "start of silt, 0:12:30" }
 }
 
 table Rival | title: Str  | is_code: Bool {
@@ -269,19 +278,14 @@ test "a row with two distances or two codes is refused, and says what to do" {
 }
 
 test "an end distance that's empty or the same leaves a defect at one spot" {
-  entry = only_entry("Distance,To (m),Code\n20,{each("", "20", "20.0 m", "20.0000", "n/a")},DES")
-  expect (entry.cable, entry.code, entry.mark) == (2000, "DES", :single)
+  line = only_line("Distance,To (m),Code\n20,{each("", "20", "20.0 m", "20.0000", "n/a")},DES")
+  expect (line.cable, line.code, line.mark) == (2000, "DES", :single)
 }
 
 test "a start or a finish may be given in words" {
-  expect only_entry("5 DE start") == Entry { cable: 500, code: "DE", mark: :start(0) }
-  expect only_entry(each("5 DE end of silt", "5,DE,end of silt")) == Entry {
-    cable: 500,
-    code: "DE",
-    mark: :finish(0),
-    is_finish_guessed: true,
-    remark: "end of silt",
-  }
+  expect only_line("5 DE start") == Line { cable: 500, code: "DE", mark: :start(0) }
+  expect only_line(each("5 DE end of silt", "5,DE,end of silt"))
+    == Line { cable: 500, code: "DE", mark: :finish(0, :guess), remark: "end of silt" }
 }
 
 test "each bad line is reported by its number" {
@@ -296,7 +300,7 @@ test "each bad line is reported by its number" {
 }
 
 test "an entry whose words are column titles isn't taken for a header" {
-  expect only_entry("5,OBS,cable") == Entry { cable: 500, code: "OBS", remark: "cable" }
+  expect only_line("5,OBS,cable") == Line { cable: 500, code: "OBS", remark: "cable" }
 }
 
 test "a row whose reading is a spreadsheet's error isn't skipped as a comment" {
@@ -426,7 +430,7 @@ test "no line that says something is dropped" (lines: List<(Distance, Text)>, no
 test "a line is never swallowed by the one before it, however that one ends" {
   ending = each("\n", "\r\n", "\r", "\u{b}", "\u{c}", "\r\n\u{c}", "\u{85}", "\u{2028}", "\u{2029}")
   entries = read("0 ST\n20 JN{ending}30 CU S{ending}60 CU F\n100 FH").entries
-  expect entries.map(entry => (entry.line, entry.cable, entry.remark))
+  expect entries.map(entry => (entry.line, entry.cable, entry.remark.text()))
     == [(1, 0, ""), (2, 2000, ""), (3, 3000, ""), (4, 6000, ""), (5, 10_000, "")]
 }
 

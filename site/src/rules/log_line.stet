@@ -1,9 +1,12 @@
 // Reads one line of a log. It may be typed with spaces, or be a row from a spreadsheet.
 import csv
 import unicode
+import ./buried_marks { marks_in }
 import ./clock { ClockPosition }
 import ./distance
-import ./entry { Entry, Mark, parse_mark }
+import ./entry { Entry }
+import ./mark { Mark, Setting, is_mark, parse_mark }
+import ./remark { Piece, Remark }
 
 pub table Mistake | advice: Str {
   no_reading      | "Begin with a cable reading in metres, such as 12.4, or with # and a space for a comment."
@@ -31,14 +34,6 @@ pub type Column =
   | other(title: Text)
 
 pub data Header { columns: List<Column>, separator: csv.Separator }
-
-// A cell or a word of a remark. The mark keeps its place among them, since whether it's really one
-// depends on what the line's code means.
-data Piece { text: Text, title: Text? = none, is_mark: Bool = false }
-
-fn Piece.shown(self) -> Text {
-  if @title is some(title) { "{title}: {@text}" } else { @text }
-}
 
 table column_titled(title: Str) -> Column? {
   "distance" or "dist" or "cable" or "reading" or "counter" or "metres" or "m" => :cable
@@ -110,9 +105,9 @@ pub fn read_under_header(line: Str, header: Header) -> Entry {
       }
       :remark => pieces.push(Piece { text: cell })
       :other(title) | :cable_end(title) | :maybe_clock(title) | :maybe_clock_end(title) => {
-        is_mark = not columns.has(:mark) and parse_mark(cell) is not none
-        if is_mark { marks.push(cell) }
-        pieces.push(Piece { text: cell, title, is_mark })
+        is_own_mark = not columns.has(:mark) and is_mark(cell)
+        if is_own_mark { marks.push(cell) }
+        pieces.push(Piece { text: cell, title, is_mark: is_own_mark })
       }
     }
   }
@@ -125,14 +120,16 @@ pub fn read_under_header(line: Str, header: Header) -> Entry {
 
   if marks.first() is some(mark) {
     if marks.any(other => other != mark) { fail Mistake.two_marks }
-    entry.mark = parse_mark(mark) else fail Mistake.bad_mark
-    entry.is_finish_guessed = entry.mark is :finish(_) and not columns.has(:mark)
+    setting: Setting = if columns.has(:mark) { :own_cell } else { :unknown_column }
+    entry.mark = parse_mark(mark, setting) else fail Mistake.bad_mark
   }
 
   hours = from + to
   if not hours.is_empty() { entry.clock = join_hours(hours) else fail Mistake.bad_clock }
   pieces.extend(readings[1..].map(text => Piece { text }))
-  with_remark(entry, pieces, ", ", cells)
+  entry.remark = Remark.of_cells(pieces)
+  look_for_mark_in_remark(edit entry, cells)
+  entry
 }
 
 // Whether a cell gives the entry another distance or another code.
@@ -175,7 +172,7 @@ pub fn read_plain(line: Str) -> Entry {
   while next < cells.size {
     cell = cells[next]
     is_size = is_unit(cells.get(next + 1) else "")
-    if entry.mark == :single and parse_mark(cell) is some(mark) {
+    if entry.mark == :single and parse_mark(cell, :own_cell) is some(mark) {
       entry.mark = mark
       pieces.push(Piece { text: cell, is_mark: true })
     } else if entry.clock is none and arc_in_two_cells(cells[next..]) is some(arc) {
@@ -190,7 +187,9 @@ pub fn read_plain(line: Str) -> Entry {
     next += 1
   }
 
-  with_remark(entry, pieces, ", ", cells)
+  entry.remark = Remark.of_cells(pieces)
+  look_for_mark_in_remark(edit entry, cells)
+  entry
 }
 
 // The arc that these cells begin with, since a coding sheet has a box for each of its hours.
@@ -205,14 +204,13 @@ fn read_words(line: Str) -> Entry {
   var entry = begin_plain_entry(words), pieces = List<Piece>(), next = 2
   while next < words.size {
     is_phrase = words.get(next + 1) == "of"
-    if entry.mark == :single and not is_phrase and parse_mark(bare(words[next])) is some(mark) {
+    setting: Setting = if next == words.size - 1 { :last_typed_word } else { :earlier_typed_word }
+    if entry.mark == :single
+        and not is_phrase
+        and parse_mark(bare(words[next]), setting) is some(mark) {
       entry.mark = mark
       pieces.push(Piece { text: words[next], is_mark: true })
-
-      // In "CU end section flooded", the word may just as well begin the remark.
-      is_plain_word = bare(words[next]).lower_ascii() is "end" | "ends" | "finish" | "finishes"
       next += 1
-      entry.is_finish_guessed = is_plain_word and next < words.size
     } else if entry.clock is none and leading_clock(words[next..]) is some((position, count)) {
       entry.clock = position
       next += count
@@ -221,8 +219,10 @@ fn read_words(line: Str) -> Entry {
     }
   }
 
-  pieces.extend(words[next..].map(text => Piece { text }))
-  with_remark(entry, pieces, " ")
+  if next < words.size { pieces.push(Piece { text: words[next..].join(" ") }) }
+  entry.remark = Remark.of_words(pieces)
+  look_for_mark_in_remark(edit entry)
+  entry
 }
 
 // The clock position that these words begin with, and how many words it takes.
@@ -235,7 +235,7 @@ fn leading_clock(words: [Text]) -> (ClockPosition, Size)? {
 
   // The second of two hours may really begin the remark, as in "3 2 cracks" or "03 10 MM wide".
   have_two_digits = from is [hour] and hour.size == 2 and bare(to[0]).size == 2
-  end_the_line = rest.is_empty() or (rest is [last] and parse_mark(bare(last)) is not none)
+  end_the_line = rest.is_empty() or (rest is [last] and is_mark(bare(last)))
   is_arc = end_the_line or (have_two_digits and not could_be_unit(before_comma(rest[0])))
   if is_arc { (arc, end) } else { (position, first_end) }
 }
@@ -289,28 +289,23 @@ fn begin_entry(reading: Str, code: Str) -> Entry {
   Entry { cable, code: code.upper_ascii() }
 }
 
-// A remark such as "start of silt" counts as a mark, or the pipe after it would pass as sound.
-fn with_remark(take entry: Entry, pieces: [Piece], joiner: Str, cells: [Text] = []) -> Entry {
-  kept = pieces.filter(piece => not piece.is_mark)
-  entry.remark = kept.map(piece => piece.shown()).join(joiner)
-  entry.titles = pieces.filter_map(piece => piece.title)
-  if not entry.titles.is_empty() {
-    entry.remark_without_titles = kept.map(piece => piece.text).join(joiner)
+// A remark such as "start of silt" counts as a mark, or the pipe after it would pass as sound. A
+// mark that's further in, or after a title, is buried. `cells` are the row's, if the line is one.
+fn look_for_mark_in_remark(edit entry: Entry, cells: [Text] = []) {
+  if entry.mark != :single { return }
+  words = entry.remark.own_words()
+  if not entry.remark.begins_with_title() and leading_mark(words) is some(mark) {
+    entry.mark = mark
+    return
   }
-
-  if entry.mark != :single {
-    return Entry { ..entry, remark_with_mark: pieces.map(piece => piece.shown()).join(joiner) }
-  }
-
-  // A cell that comes after a title is further into the remark, and needs a partner.
-  mark = if kept.first()?.title is none { leading_mark(entry.own_words()) } else { Mark.single }
 
   // A finish that begins a later cell needs a partner to count at all, and is no surer for that.
-  is_finish_guessed = mark is :finish(_) or cells.any(cell => leading_mark(cell) is :finish(_))
-  Entry { ..entry, mark, is_finish_guessed }
+  begins_cell = cells.any(cell => leading_mark(cell) is some(:finish(_, _)))
+  setting: Setting = if begins_cell { :start_of_remark } else { :inside_remark }
+  entry.buried_mark = marks_in(words, setting: setting).first() else :single
 }
 
-fn leading_mark(text: Str) -> Mark { parse_mark(bare(text.cut(' ').0)) else :single }
+fn leading_mark(text: Str) -> Mark? { parse_mark(bare(text.cut(' ').0), :start_of_remark) }
 
 const digits = ascii_set("0123456789")
 const reading_bytes = ascii_set("0123456789. m\"")

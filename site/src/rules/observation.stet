@@ -2,8 +2,9 @@
 import ./clock { ClockPosition }
 import ./codes { Kind }
 import ./distance { Distance, Span }
-import ./entry { Entry, Mark }
+import ./entry { Entry }
 import ./log { CableLog }
+import ./mark { Mark }
 import ./pairing
 
 // The lines that an observation came from. They stay as the crew wrote them.
@@ -72,8 +73,8 @@ fn observation_at(entries: [Entry], kind: Kind, i: Size, partner: Size?) -> Obse
     (:single, _) => (Source.single(entry), i)
     (:start(_), some(finish)) => (Source.joined(entry, entries[finish]), finish)
     (:start(_), none) => (Source.unfinished(entry), entries.size - 1)
-    (:finish(_), none) => (Source.unstarted(entry), 0)
-    (:finish(_), some(_)) => return none
+    (:finish(_, _), none) => (Source.unstarted(entry), 0)
+    (:finish(_, _), some(_)) => return none
   }
 
   cable = Span.between(entry.cable, entries[other_end].cable)
@@ -109,7 +110,7 @@ pub spec fn are_in_line_order(observations: [Observation]) -> Bool {
 }
 
 pub spec fn closes_a_start(entry: Entry, kind: Kind, partner: Size?) -> Bool {
-  kind.can_be_long and entry.mark is :finish(_) and partner is not none
+  kind.can_be_long and entry.mark is :finish(_, _) and partner is not none
 }
 
 // The observation has the meaning, the readings and the clock positions of entry `i` and its

@@ -4,11 +4,14 @@ import ./entry { Entry }
 // Whether `finish` could close `start`, if it came later in the log.
 pub fn can_close(start: Entry, finish: Entry) -> Bool {
   claim result == match (start.mark, finish.mark) {
-    (:start(opened), :finish(closed)) => opened == closed and start.code == finish.code
+    (:start(opened), :finish(closed, _)) => opened == closed and start.code == finish.code
     else => false
   }
 
-  start.code == finish.code and start.mark is :start(number) and finish.mark == :finish(number)
+  start.code == finish.code
+    and start.mark is :start(opened)
+    and finish.mark is :finish(closed, _)
+    and opened == closed
 }
 
 // Gives each entry the position of its other end, if it has one. A finish closes the latest start
@@ -39,7 +42,7 @@ fn latest_open_start(entries: [Entry], found: [Size?], finish: Size) -> Size? {
     }
   }
 
-  if entries[finish].mark is not :finish(_) { return none }
+  if entries[finish].mark is not :finish(_, _) { return none }
   for start in reverse 0..finish {
     if found[start] is none and can_close(entries[start], entries[finish]) { return start }
   }

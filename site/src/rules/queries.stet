@@ -107,8 +107,9 @@ fn about_end(tunnel: Tunnel, aligned_run: AlignedRun) -> Text? {
 
 fn about_remarks(aligned_run: AlignedRun) -> Text? {
   if not aligned_run.placement.is_reversed { return none }
-  lines =
-    aligned_run.log.entries.filter(entry => names_a_side(entry.remark)).map(entry => "{entry.line}")
+  lines = aligned_run.log.entries
+    .filter(entry => names_a_side(entry.remark.text()))
+    .map(entry => "{entry.line}")
   if lines.is_empty() { return none }
   "remarks aren't mirrored, so the side named in line {lines.join(", ")} is as the camera saw it."
 }
@@ -135,7 +136,7 @@ fn about_columns(aligned_run: AlignedRun) -> List<Text> {
   var titles = Set<Text>()
   for i, entry in aligned_run.log.entries {
     if not (aligned_run.kinds[i].is_defect() or aligned_run.kinds[i] == :view_lost) { continue }
-    for title in entry.titles { titles.add(title) }
+    for title in entry.remark.titles() { titles.add(title) }
   }
 
   titles.keys().filter(title => names_an_extent(title)).map(title => {
@@ -180,11 +181,11 @@ fn about_observation(aligned_run: AlignedRun, seen: Observation) -> Text? {
   match seen.source {
     :unfinished(start) =>
       "{start.code} on line {start.line} has no finish, so it's taken to the end of the run."
-    :unstarted(finish) if seen.kind == :view_lost and finish.is_finish_guessed =>
+    :unstarted(finish) if seen.kind == :view_lost and finish.mark is :finish(_, :guess) =>
       "{finish.code} on line {finish.line} has no start, and may not be a finish. So it's taken "
         + "from the beginning of the run, and also to mean that {about_lost_view(aligned_run, finish)}"
     :unstarted(finish) => "{finish.code} on line {finish.line} has no start, so it's taken from the beginning of the run."
-    :joined(_, finish) if seen.kind == :view_lost and finish.is_finish_guessed =>
+    :joined(_, finish) if seen.kind == :view_lost and finish.mark is :finish(_, :guess) =>
       about_lost_view(aligned_run, finish)
     :single(entry) if seen.kind == :view_lost => about_lost_view(aligned_run, entry)
     else => none

@@ -73,7 +73,7 @@ fn code_rows(alignment: Alignment) -> List<CodeRow> {
     for entry in aligned_run.log.entries {
       edit row = rows.get_or_insert(key_for(crew, entry.code), CodeRow { crew, code: entry.code })
       row.lines += 1
-      if row.remark.is_empty() { row.remark = entry.remark }
+      if row.remark.is_empty() { row.remark = entry.remark.text() }
     }
   }
 
