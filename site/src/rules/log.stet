@@ -2,7 +2,10 @@
 import unicode
 import ./buried_marks { with_pairs_marked }
 import ./entry { Entry }
-import ./log_line { Header, Mistake }
+import ./log_line
+import ./reader/comments { has_reading, is_empty_row, says_nothing }
+import ./reader/header { Header, read_header }
+import ./reader/mistake { Mistake }
 
 pub data BadLine { line: Size, mistake: Mistake }
 
@@ -20,7 +23,7 @@ pub spec fn CableLog.accounts_for(self, text: Str) -> Bool {
   opaque
   every i, line in lines_of(text) {
     says_nothing(line, header_over(lines_of(text), i))
-      or log_line.read_header(line) is not none
+      or read_header(line) is not none
       or @has_line(i + 1)
   }
 }
@@ -32,7 +35,7 @@ spec fn header_over(lines: [Text], i: Int) -> Header? {
   if i <= 0 { return none }
   earlier = header_over(lines, i - 1)
   if says_nothing(lines[i - 1], earlier) { return earlier }
-  log_line.read_header(lines[i - 1]) else earlier
+  read_header(lines[i - 1]) else earlier
 }
 
 spec fn CableLog.has_line(self, number: Int) -> Bool {
@@ -47,7 +50,7 @@ pub proof fn a_numbered_row_is_never_skipped(log: CableLog, text: Str, i: Size) 
 
   require line.trim().size >= 2 and line.trim()[0] == '#' and line.trim()[1].is_digit()
 
-  claim log_line.read_header(line) is not none or log.has_line(i + 1)
+  claim read_header(line) is not none or log.has_line(i + 1)
 }
 
 // Nor does a line that has a number of metres in the reading's column, whatever it begins with.
@@ -57,9 +60,9 @@ pub proof fn a_row_with_a_reading_is_never_skipped(log: CableLog, text: Str, i: 
   spec line = lines_of(text)[i]
 
   require not is_empty_row(line.bytes)
-  require header_over(lines_of(text), i) is some(header) and header.has_reading_in(line)
+  require header_over(lines_of(text), i) is some(header) and has_reading(line, header)
 
-  claim log_line.read_header(line) is not none or log.has_line(i + 1)
+  claim read_header(line) is not none or log.has_line(i + 1)
 }
 
 pub fn read(text: Str) -> CableLog {
@@ -88,12 +91,12 @@ fn read_each_line(text: Str) -> CableLog {
     invariant header == header_over(lines, i)
     invariant every done in 0..i {
       says_nothing(lines[done], header_over(lines, done))
-        or log_line.read_header(lines[done]) is not none
+        or read_header(lines[done]) is not none
         or log.has_line(done + 1)
     }
 
     if says_nothing(line, header) { continue }
-    if log_line.read_header(line) is some(found) {
+    if read_header(line) is some(found) {
       header = found
       continue
     }
@@ -124,37 +127,6 @@ pub fn lines_of(text: Str) -> List<Text> {
   }
 
   plain.lines().map(line => "{line}")
-}
-
-fn says_nothing(line: Str, header: Header?) -> Bool {
-  claim if result and line.bytes.any(byte => byte.is_digit()) { line.trim().starts_with("#") }
-
-  is_empty_row(line.bytes) or (looks_like_comment(line.trim()) and not is_in_sheet(line, header))
-}
-
-fn is_in_sheet(line: Str, header: Header?) -> Bool {
-  (header is some(above) and above.has_reading_in(line))
-    or (log_line.read_header(line) is some(own) and own.begins_with_hash())
-}
-
-// A row may begin with a photo's number, such as #2.
-fn looks_like_comment(line: Str) -> Bool {
-  line.starts_with("#") and line.bytes.get(1) is not some('0'..='9') and not begins_with_error(line)
-}
-
-// A spreadsheet's empty row comes as just its separators.
-fn is_empty_row(row: [u8]) -> Bool { row.all(byte => byte.is_space() or byte is ',' | ';') }
-
-const separators = ascii_set("\t,;")
-
-// A spreadsheet shows #REF! or the like for a broken formula, and ##### for a column that's too
-// narrow. Such a row isn't a comment, and may be a defect.
-fn begins_with_error(line: Str) -> Bool {
-  end = line.bytes.find_in(separators) else return false
-  cell = line.bytes[..end]
-  is_named = not cell.has(' ') and (cell.ends_with("!") or cell.ends_with("?"))
-  is_too_narrow = cell.size >= 3 and cell.all(byte => byte == '#')
-  (cell == "#N/A" or is_named or is_too_narrow) and not is_empty_row(line.bytes[end..])
 }
 
 fn read_line(line: Str, header: Header?) -> Entry {

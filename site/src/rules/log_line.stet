@@ -6,82 +6,11 @@ import ./clock { ClockPosition }
 import ./distance
 import ./entry { Entry }
 import ./mark { Mark, Setting, is_mark, parse_mark }
+import ./reader/cells { split_row }
+import ./reader/comments { has_unnumbered_hash }
+import ./reader/header { Column, Header }
+import ./reader/mistake { Mistake }
 import ./remark { Piece, Remark }
-
-pub table Mistake | advice: Str {
-  no_reading      | "Begin with a cable reading in metres, such as 12.4, or with # and a space for a comment."
-  sheet_error     | "A spreadsheet has left an error here. Put the cable reading in its place."
-  no_code         | "Put a code, such as CL, after the reading."
-  bad_clock       | "A clock position is an hour from 1 to 12, or two of them, such as 10-2."
-  bad_mark        | "Mark the start of a long defect as S1, and its finish as F1."
-  two_marks       | "Two cells could be the start or finish mark. Title just one column CD."
-  two_values      | "This row has two distances or two codes. Retitle a column. A long defect takes a start line and a finish line."
-  bad_quotes      | "A quotation mark opens here and isn't closed."
-  goes_back       | "This reading is less than the one before it. Check both for a slip."
-}
-
-// Crews put other things under a title such as At, so a `maybe` column's cell can be a remark.
-pub type Column =
-  | cable
-  | cable_end(title: Text)
-  | code
-  | clock
-  | clock_end
-  | maybe_clock(title: Text)
-  | maybe_clock_end(title: Text)
-  | mark
-  | remark
-  | other(title: Text)
-
-pub data Header { columns: List<Column>, separator: csv.Separator }
-
-table column_titled(title: Str) -> Column? {
-  "distance" or "dist" or "cable" or "reading" or "counter" or "metres" or "m" => :cable
-  "code" or "defect" or "defect code" or "obs" => :code
-  "clock" or "clock at" or "clock from" or "o'clock" => :clock
-  "clock to"                                   => :clock_end
-  "cd" or "cont" or "continuous" or "s/f" or "mark" => :mark
-  "remark" or "remarks" or "note" or "notes" or "comment" or "comments" => :remark
-  else                                         => none
-}
-
-// This is none unless the line is a header.
-pub fn read_header(line: Str) -> Header? {
-  separator = csv.guess_separator(line)
-  titles = split_row(line, separator) catch _ { return none }
-  if titles.any(title => distance.parse(title) is not none) { return none }
-  var columns = List<Column>()
-  for title in titles {
-    name = title.lower_ascii()
-    follows_clock = columns.last() is some(:clock | :maybe_clock(_))
-
-    // "At (m)" and "To (m)" hold distances, so these titles are matched with their unit left on.
-    columns.push(match name {
-      "at" | "at/from" | "clock position" => :maybe_clock(title)
-      "to" if follows_clock => :maybe_clock_end(title)
-      "to (m)" | "to(m)" => :cable_end(title)
-      else => column_titled(name.replace("(m)", "").trim()) else Column.other(title)
-    })
-  }
-
-  if columns.has(:cable) and columns.has(:code) { Header { columns, separator } } else { none }
-}
-
-// A sheet often numbers its rows, in a first column that's titled #.
-pub fn Header.begins_with_hash(self) -> Bool {
-  @columns.first_where(column => column != :other("")) == Column.other("#")
-}
-
-// Whether a line has a number of metres in the reading's column, even if it would be refused.
-pub fn Header.has_reading_in(self, line: Str) -> Bool {
-  cells = split_row(line, @separator) catch _ {
-    line.replace("\"", "").split(@separator).list().map(cell => "{cell.trim()}")
-  }
-
-  cells_under(:cable, cells, @columns).any(cell => {
-    cell.trim_suffix("m").trim().replace(",", ".").to_float() is not none
-  })
-}
 
 pub fn read_under_header(line: Str, header: Header) -> Entry {
   var readings = List<Text>(), code = "", marks = List<Text>(), pieces = List<Piece>()
@@ -89,7 +18,7 @@ pub fn read_under_header(line: Str, header: Header) -> Entry {
   cells = split_row(line, header.separator)
 
   // These cells have to be a clock position, so a `maybe` column only fills in what they leave out.
-  var from = cells_under(:clock, cells, columns), to = cells_under(:clock_end, cells, columns)
+  var from = header.cells_under(:clock, cells), to = header.cells_under(:clock_end, cells)
   for i, cell in cells {
     if cell.is_empty() { continue }
     match columns.get(i) else Column.remark {
@@ -144,15 +73,6 @@ fn contradicts(entry: Entry, column: Column, cell: Str) -> Bool {
     }
     else => false
   }
-}
-
-fn cells_under(column: Column, cells: [Text], columns: [Column]) -> List<Text> {
-  var found = List<Text>()
-  for i, cell in cells {
-    if columns.get(i) == column and not cell.is_empty() { found.push(cell) }
-  }
-
-  found
 }
 
 fn can_start_arc(cell: Text, to: [Text]) -> Bool { join_hours([cell] + to) is not none }
@@ -282,8 +202,7 @@ fn begin_plain_entry(cells: [Text]) -> Entry {
 }
 
 fn begin_entry(reading: Str, code: Str) -> Entry {
-  is_numbered = reading.bytes.get(1) is some('0'..='9')
-  if reading.starts_with("#") and not is_numbered { fail Mistake.sheet_error }
+  if has_unnumbered_hash(reading) { fail Mistake.sheet_error }
   cable = distance.parse(reading) else fail Mistake.no_reading
   if code.is_empty() { fail Mistake.no_code }
   Entry { cable, code: code.upper_ascii() }
@@ -320,14 +239,4 @@ fn separator_after_reading(line: Str) -> csv.Separator? {
     ';' => ';'
     else => none
   }
-}
-
-fn split_row(line: Str, separator: csv.Separator) -> List<Text> {
-  // Crews write inches with a bare quotation mark.
-  leniency = csv.Leniency { quotes: :allow_bare, trim_around_quotes: true }
-  rows = csv.rows(csv.repair(line, separator, leniency), separator) catch _ {
-    fail Mistake.bad_quotes
-  }
-
-  rows.flat_map(cells => cells.map(cell => "{cell.trim()}"))
 }
