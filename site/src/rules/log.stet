@@ -1,11 +1,13 @@
-// Reads a log that someone has pasted.
+// Reads a log that someone has pasted. The files in reader/ each do a part of reading one line.
 import unicode
 import ./buried_marks { with_pairs_marked }
 import ./entry { Entry }
-import ./log_line
 import ./reader/comments { has_reading, is_empty_row, says_nothing }
 import ./reader/header { Header, read_header }
 import ./reader/mistake { Mistake }
+import ./reader/plain_row { read_plain_row, separator_after_reading }
+import ./reader/sheet_row { read_sheet_row }
+import ./reader/typed_line { read_typed_line }
 
 pub data BadLine { line: Size, mistake: Mistake }
 
@@ -130,7 +132,12 @@ pub fn lines_of(text: Str) -> List<Text> {
 }
 
 fn read_line(line: Str, header: Header?) -> Entry {
-  log_line.read_under_header(line, header else return log_line.read_plain(line.trim()))
+  if header is some(above) { return read_sheet_row(line, above) }
+  trimmed = line.trim()
+  match separator_after_reading(trimmed) {
+    some(separator) => read_plain_row(trimmed, separator)
+    none => read_typed_line(trimmed)
+  }
 }
 
 // A reading that goes back is refused and not sorted into place. If 41.2 was typed as 412, sorting
