@@ -6,7 +6,7 @@ import ../rules/alignment { Alignment }
 import ../rules/coverage { Condition }
 import ../rules/distance { Span, tenths }
 import ../rules/findings { count_defects }
-import ../rules/queries { list_queries }
+import ../rules/queries/queries { list_queries }
 import ../rules/rounding { Rounding }
 import ../rules/schedule { Row, clocks_text }
 import ../rules/tie_text { describe_ties }

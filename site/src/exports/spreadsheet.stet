@@ -2,7 +2,7 @@
 import csv
 import ../rules/alignment { Alignment }
 import ../rules/distance { metres }
-import ../rules/queries { list_queries }
+import ../rules/queries/queries { list_queries }
 import ../rules/schedule { clocks_text }
 import ../rules/tie_text { describe_ties }
 

@@ -3,7 +3,7 @@
 import ./alignment { Alignment, align }
 import ./codes { CodeBook }
 import ./fixtures { run_from, tunnel_with }
-import ./queries { list_queries }
+import ./queries/queries { list_queries }
 import ./schedule
 
 fn aligned_with(lines: [Str]) -> Alignment {

@@ -4,7 +4,7 @@ import ./alignment { Alignment, align }
 import ./codes { CodeBook, Kind }
 import ./coverage { Condition }
 import ./fixtures { run_from, tunnel_with }
-import ./queries { list_queries }
+import ./queries/queries { list_queries }
 import ./schedule
 
 // A layout is a header, which may be empty, and what follows the code on a line.

@@ -2,7 +2,7 @@ import ./alignment { align }
 import ./codes { CodeBook }
 import ./fixtures { run_from, tunnel_with }
 import ./project { End, Pin, Run, Tunnel }
-import ./queries { list_queries }
+import ./queries/queries { list_queries }
 
 fn schedule_of(runs: [Run]) -> List<Row> { rows(align(tunnel_with(runs), CodeBook())) }
 

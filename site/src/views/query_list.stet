@@ -1,5 +1,5 @@
 import icons { Icon }
-import ../rules/queries { Query, Remedy }
+import ../rules/queries/queries { Query, Remedy }
 
 pub view QueryList(open: List<Query>, on.settle: Remedy) {
   if not open.is_empty() {

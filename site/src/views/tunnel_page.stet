@@ -7,7 +7,7 @@ import ../rules/coverage { Condition }
 import ../rules/distance { metres }
 import ../rules/findings { count_defects }
 import ../rules/project { Tunnel }
-import ../rules/queries { Remedy, list_queries }
+import ../rules/queries/queries { Remedy, list_queries }
 import ../rules/schedule
 import ../workspace
 import ./codes_panel { CodesPanel }

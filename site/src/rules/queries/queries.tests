@@ -1,7 +1,7 @@
-import ./alignment { align }
-import ./codes { CodeBook }
-import ./fixtures { both_gave_up, both_slipped, run_from, tie_of, tied, tunnel_with }
-import ./project { Pin, Run, Tie }
+import ../alignment { align }
+import ../codes { CodeBook }
+import ../fixtures { both_gave_up, both_slipped, run_from, tie_of, tied, tunnel_with }
+import ../project { Pin, Run, Tie }
 
 // The queries about a run from B.
 fn queries_for(lines: [Str], pins: [Pin] = []) -> List<Text> {
