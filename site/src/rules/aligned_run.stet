@@ -146,6 +146,7 @@ pub spec fn AlignedRun.looked_at(self, at: Int) -> Bool {
 }
 
 spec fn is_in_blind_spot(at: Int, entries: [Entry], kinds: [Kind], placement: Placement) -> Bool {
+  opaque
   any i, entry in entries {
     any j, other in entries {
       blind_spots.is_unwatched(entries, kinds, i, j)
