@@ -21,6 +21,8 @@ pub fn run_from(from: End, lines: [Str], pins: [Pin] = []) -> Run {
   Run { id: "run-1", crew: "Day crew", from, log: lines.join("\n"), pins }
 }
 
+pub fn pin_of(cable: Int, landmark: Str) -> Pin { Pin { cable, anchor: :landmark(landmark) } }
+
 // Ties a reading of one run to a reading of another. The runs count from 1.
 pub fn tie_of(one: Int, other: Int, runs: (Int, Int) = (1, 2)) -> Tie {
   Tie {

@@ -1,6 +1,7 @@
 // Reads a log that someone has pasted. The files in reader/ each do a part of reading one line.
 import unicode
 import ./buried_marks { with_pairs_marked }
+import ./distance { Distance }
 import ./entry { Entry }
 import ./reader/comments { has_reading, is_empty_row, says_nothing }
 import ./reader/header { Header, read_header }
@@ -19,6 +20,10 @@ pub type CableLog {
   claim every later, entry in @entries {
     every earlier in 0..later { @entries[earlier].line < entry.line }
   }
+
+pub fn CableLog.has_entry_at(self, cable: Distance) -> Bool {
+  @entries.any(entry => entry.cable == cable)
+}
 
 // Every line that says something is a header, an entry or a bad line.
 pub spec fn CableLog.accounts_for(self, text: Str) -> Bool {

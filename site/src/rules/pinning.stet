@@ -1,8 +1,6 @@
 // Turns a run's pins into its scale, and judges whether they can be believed.
 import ./distance { Distance, Span }
-import ./entry { Entry }
-import ./log
-import ./project { End, Percent, Pin, Place, Reading, Run, Tunnel }
+import ./project { End, Percent, Pin, Run, Tunnel }
 import ./scale { Fix, Scale }
 
 // A camera is about this long, so an error up to this size says nothing against a pin.
@@ -113,53 +111,8 @@ pub spec fn are_fixes_of(fixes: [Fix], tunnel: Tunnel, run: Run) -> Bool {
     }
 }
 
-// A reading is in one place and a run passes each place once, so the pin replaces any that clash.
-pub fn with_pin(run: Run, pin: Pin) -> Run {
-  others = run.pins.filter(other => other.cable != pin.cable and other.anchor != pin.anchor)
-  Run { ..run, pins: others + [pin] }
-}
-
-pub fn pinned_place(tunnel: Tunnel, run: Run, cable: Distance) -> Place? {
-  tunnel.place_of((try run.pins.first_where(pin => pin.cable == cable)).anchor)
-}
-
 pub fn can_pin(tunnel: Tunnel, run: Run, pin: Pin) -> Bool {
-  scale_of(tunnel, with_pin(run, pin)) is not none
-}
-
-// Adds a run or replaces it. A pin or a tie goes if its reading has been edited out of the log,
-// since there'd be no line left to remove it from.
-pub fn save_run(edit tunnel: Tunnel, take run: Run) {
-  spec lines = log.read(old run.log)
-
-  // No pin is lost while a line can't be read, or while its reading is in the log.
-  claim any saved in tunnel.runs {
-    saved.id == old run.id and every pin in old run.pins {
-      saved.pins.has(pin)
-        or (lines.bad_lines.is_empty()
-          and every entry in lines.entries { entry.cable != pin.cable })
-    }
-  }
-
-  cable_log = log.read(run.log)
-  entries = cable_log.entries
-
-  // A line that's refused may be a pinned one, which comes back when it's mended.
-  if cable_log.bad_lines.is_empty() {
-    run.pins.retain(pin => entries.any(entry => entry.cable == pin.cable))
-  }
-
-  i = tunnel.runs.find_where(it => it.id == run.id) else return tunnel.runs.push(run)
-  for reading in lost_ties(tunnel, tunnel.runs[i], run.log, entries) { tunnel.untie(reading) }
-  tunnel.runs[i] = run
-}
-
-// The tied readings that would go if a run's log became `text`, which has these entries. A line
-// that has only become unreadable keeps its tie while the log is left alone.
-pub fn lost_ties(tunnel: Tunnel, run: Run, text: Str, entries: [Entry]) -> List<Reading> {
-  if text == run.log { return [] }
-  readings = tunnel.ties.flat_map(tie => [tie.one, tie.other]).filter(it => it.run_id == run.id)
-  readings.filter(reading => entries.all(entry => entry.cable != reading.cable))
+  scale_of(tunnel, run.with_pin(pin)) is not none
 }
 
 pub fn legs(scale: Scale) -> List<Leg> {

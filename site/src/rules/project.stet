@@ -3,6 +3,7 @@ import json { Json }
 import time
 import ./codes { CodeBook }
 import ./distance { Distance, metres }
+import ./log { CableLog }
 
 pub data Project { tunnels: List<Tunnel>, codes: CodeBook = CodeBook() }
 
@@ -93,6 +94,12 @@ pub fn Project.crews(self) -> List<Text> {
 
 pub fn Run.is_pinned_at(self, cable: Distance) -> Bool { @pins.any(pin => pin.cable == cable) }
 
+// A reading is in one place and a run passes each place once, so the pin replaces any that clash.
+pub fn Run.with_pin(self, pin: Pin) -> Run {
+  others = @pins.filter(other => other.cable != pin.cable and other.anchor != pin.anchor)
+  Run { ..self, pins: others + [pin] }
+}
+
 pub fn Tunnel.summary(self) -> Text { "{@first_shaft} to {@last_shaft}, {metres(@length)} m" }
 
 // Runs count from 1.
@@ -142,6 +149,10 @@ pub spec fn Tunnel.distance_to(self, anchor: Anchor) -> Distance? {
   }
 }
 
+pub fn Tunnel.pinned_place(self, run: Run, cable: Distance) -> Place? {
+  @place_of((try run.pins.first_where(pin => pin.cable == cable)).anchor)
+}
+
 fn Landmark.place(self) -> Place { Place { anchor: :landmark(@id), name: @name, at: @at } }
 
 pub fn Tunnel.save_landmark(edit self, take landmark: Landmark) {
@@ -161,6 +172,62 @@ pub fn Tunnel.remove_landmark(edit self, id: Str) {
 pub fn Tunnel.tie_at(self, reading: Reading) -> Tie? { @ties.first_where(tie => tie.has(reading)) }
 
 pub fn Tunnel.untie(edit self, reading: Reading) { @ties.retain(tie => not tie.has(reading)) }
+
+// Adds a run or replaces it.
+pub fn Tunnel.save_run(edit self, take run: Run) {
+  claim @keeps_pins_of(old run, log.read(old run.log))
+
+  cable_log = log.read(run.log)
+  @put_run(run, cable_log)
+}
+
+// Pinning and unpinning leave the log alone, so `cable_log` is the run's, as it was already read.
+pub fn Tunnel.pin(edit self, run: Run, cable_log: CableLog, pin: Pin) {
+  @put_run(run.with_pin(pin), cable_log)
+}
+
+pub fn Tunnel.unpin(edit self, run: Run, cable_log: CableLog, cable: Distance) {
+  @put_run(Run { ..run, pins: run.pins.filter(pin => pin.cable != cable) }, cable_log)
+}
+
+// A pin or a tie goes if its reading isn't in the log, since there'd be no line to remove it from.
+fn Tunnel.put_run(edit self, take run: Run, cable_log: CableLog) {
+  claim @keeps_pins_of(old run, cable_log)
+
+  // A line that's refused may be a pinned one, which comes back when it's mended.
+  if cable_log.bad_lines.is_empty() {
+    lost = run.lost_pins(cable_log)
+    run.pins.retain(pin => not lost.has(pin))
+  }
+
+  i = @runs.find_where(it => it.id == run.id) else return @runs.push(run)
+  for reading in @lost_ties(@runs[i], run.log, cable_log) { @untie(reading) }
+  @runs[i] = run
+}
+
+// No pin is lost while a line can't be read, or while its reading is in the log.
+spec fn Tunnel.keeps_pins_of(self, run: Run, lines: CableLog) -> Bool {
+  any saved in @runs {
+    saved.id == run.id and every pin in run.pins {
+      saved.pins.has(pin)
+        or (lines.bad_lines.is_empty()
+          and every entry in lines.entries { entry.cable != pin.cable })
+    }
+  }
+}
+
+// The pins that would go if this became the run's log, once all its lines can be read.
+pub fn Run.lost_pins(self, cable_log: CableLog) -> List<Pin> {
+  @pins.filter(pin => not cable_log.has_entry_at(pin.cable))
+}
+
+// The tied readings that would go if a run's log became `text`, which reads as `cable_log`. A line
+// that has only become unreadable keeps its tie while the log is left alone.
+pub fn Tunnel.lost_ties(self, run: Run, text: Str, cable_log: CableLog) -> List<Reading> {
+  if text == run.log { return [] }
+  readings = @ties.flat_map(tie => [tie.one, tie.other]).filter(it => it.run_id == run.id)
+  readings.filter(reading => not cable_log.has_entry_at(reading.cable))
+}
 
 // Only the shaft that the run went in by changes. Every pin and tie stays.
 pub fn Tunnel.with_run_reversed(take self, id: Str) -> Tunnel {

@@ -39,7 +39,7 @@ pub fn outcome_of(alignment: Alignment, tie: Tie) -> Outcome {
     if tunnel.tie_at(reading) is not none { return :refused("a reading can have only one tie") }
 
     // An undo or another tab may have changed the log since its line was chosen.
-    if alignment.run_of(reading).log.entries.all(entry => entry.cable != reading.cable) {
+    if not alignment.run_of(reading).log.has_entry_at(reading.cable) {
       return :refused("the reading is no longer in its log")
     }
   }

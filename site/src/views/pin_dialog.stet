@@ -1,7 +1,7 @@
 import widgets/dialog
 import ../rules/aligned_run { AlignedRun }
 import ../rules/distance { Distance, metres, signed_metres }
-import ../rules/pinning { can_pin, save_run, with_pin }
+import ../rules/pinning { can_pin }
 import ../rules/project { Anchor, Landmark, Pin, Tunnel }
 import ../workspace
 import ./landmark_form { LandmarkForm }
@@ -12,11 +12,8 @@ pub view PinDialog(tunnel: Tunnel, aligned_run: AlignedRun, cable: Distance, on.
   live at = aligned_run.placement.locate(cable)
 
   fn pin_to(anchor: Anchor) {
-    workspace.change_tunnel(tunnel.id, it => save_run(edit it, with_pin(aligned_run.run, Pin {
-      cable,
-      anchor,
-    })))
-
+    pin = Pin { cable, anchor }
+    workspace.change_tunnel(tunnel.id, it => it.pin(aligned_run.run, aligned_run.log, pin))
     on.close()
   }
 
@@ -31,7 +28,7 @@ pub view PinDialog(tunnel: Tunnel, aligned_run: AlignedRun, cable: Distance, on.
 
     workspace.change_tunnel(tunnel.id, it => {
       it.save_landmark(landmark)
-      save_run(edit it, with_pin(aligned_run.run, pin))
+      it.pin(aligned_run.run, aligned_run.log, pin)
     })
 
     on.close()

@@ -3,7 +3,6 @@ import text_search
 import widgets/combobox
 import widgets/dialog
 import ../rules/log
-import ../rules/pinning { lost_ties, save_run }
 import ../rules/project { End, Percent, Run, Tunnel, usual_slip_limit }
 import ../workspace
 import ./entry_rows { entry_rows }
@@ -22,11 +21,8 @@ pub view RunForm(tunnel: Tunnel, existing: read Run?, on.save: Text, on.cancel) 
   var has_tried = false
   live cable_log = log.read(@text)
 
-  live lost_pins =
-    (existing?.pins else []).count(pin => @cable_log.entries.all(entry => entry.cable != pin.cable))
-
-  live lost_tie_count =
-    existing.map(run => lost_ties(tunnel, run, @text, @cable_log.entries).size) else 0
+  live lost_pin_count = existing.map(run => run.lost_pins(@cable_log).size) else 0
+  live lost_tie_count = existing.map(run => tunnel.lost_ties(run, @text, @cable_log).size) else 0
 
   fn objection() -> Text? {
     if @crew.is_blank() {
@@ -56,7 +52,7 @@ pub view RunForm(tunnel: Tunnel, existing: read Run?, on.save: Text, on.cancel) 
       slip_limit: @slip_limit,
     }
 
-    workspace.change_tunnel(tunnel.id, it => save_run(edit it, run))
+    workspace.change_tunnel(tunnel.id, it => it.save_run(run))
     on.save(run.id)
   }
 
@@ -114,9 +110,9 @@ pub view RunForm(tunnel: Tunnel, existing: read Run?, on.save: Text, on.cancel) 
           }
         </div>
       </div>
-      if @lost_pins > 0 {
+      if @lost_pin_count > 0 {
         <p class="alert warning">
-          "Saving takes out {@lost_pins.with_noun("pin", "pins")} whose reading is no longer in the log."
+          "Saving takes out {@lost_pin_count.with_noun("pin", "pins")} whose reading is no longer in the log."
         </p>
       }
       if @lost_tie_count > 0 {

@@ -4,8 +4,7 @@ import extra/data_table { column }
 import ../rules/aligned_run { AlignedRun }
 import ../rules/alignment { Alignment }
 import ../rules/distance { Distance, metres }
-import ../rules/pinning { pinned_place, save_run }
-import ../rules/project { Reading, Run, Tunnel }
+import ../rules/project { Reading, Tunnel }
 import ../rules/tie_text { reading_name }
 import ../workspace
 import ./clock_face { PlacedClock }
@@ -40,7 +39,7 @@ pub view RunTable(alignment: Alignment, aligned_run: AlignedRun) {
         "clock" => <PlacedClock row={row} is_reversed={aligned_run.placement.is_reversed}/>
         "pin" => <PinButton
           tunnel={alignment.tunnel}
-          run={aligned_run.run}
+          aligned_run={aligned_run}
           row={row}
           on.pin={@cable_to_pin = row.cable}
         />
@@ -74,12 +73,11 @@ pub view RunTable(alignment: Alignment, aligned_run: AlignedRun) {
 }
 
 // It's one button in both states, so that it keeps the focus as it changes.
-view PinButton(tunnel: Tunnel, run: Run, row: EntryRow, on.pin) {
-  live place = pinned_place(tunnel, run, row.cable)
+view PinButton(tunnel: Tunnel, aligned_run: AlignedRun, row: EntryRow, on.pin) {
+  live place = tunnel.pinned_place(aligned_run.run, row.cable)
 
   fn unpin() {
-    unpinned = Run { ..run, pins: run.pins.filter(pin => pin.cable != row.cable) }
-    workspace.change_tunnel(tunnel.id, it => save_run(edit it, unpinned))
+    workspace.change_tunnel(tunnel.id, it => it.unpin(aligned_run.run, aligned_run.log, row.cable))
   }
 
   <button
