@@ -1,6 +1,7 @@
 import ../rules/alignment { align }
+import ../rules/answers { alignment_of }
 import ../rules/codes { CodeBook }
-import ../rules/fixtures { both_gave_up, run_from, tie_of, tied, tunnel_with }
+import ../rules/fixtures { both_gave_up, run_from, tie_of, tunnel_with }
 import ../rules/project { Pin }
 
 test "a reversed run's threads lean away from its own shaft" {
@@ -21,7 +22,7 @@ test "a reversed run's threads lean away from its own shaft" {
 }
 
 test "each run has a ring on its cable and in the tunnel, for its own tie alone" {
-  alignment = align(tied(both_gave_up[..] + [both_gave_up[0]], [tie_of(3060, 7140)]), CodeBook())
+  alignment = alignment_of(both_gave_up[..] + [both_gave_up[0]], [tie_of(3060, 7140)])
   title = describe_tie(alignment, alignment.tunnel.ties[0])
   for i, x in [346.0, 326.0] {
     drawn = draw_stretch(alignment, alignment.runs[i], 1080.0).shapes

@@ -1,13 +1,14 @@
 import ../rules/alignment { align }
+import ../rules/answers { alignment_of }
 import ../rules/codes { CodeBook }
 import ../rules/distance { Span }
-import ../rules/fixtures { Trip, both_gave_up, run_from, tie_of, tied, tunnel_after, tunnel_with }
+import ../rules/fixtures { Trip, both_gave_up, run_from, tie_of, tunnel_after }
 import ../rules/project { End, Pin, Run }
 import ./shapes { hatching }
 
 test "a reversed run's lane has its pin at the landmark, and its arrow where it stopped" {
   pin = Pin { cable: 3800, anchor: :landmark("bend") }
-  alignment = align(tunnel_with([run_from(:last, ["0 ST", "38 LC", "50 SA"], [pin])]), CodeBook())
+  alignment = alignment_of([run_from(:last, ["0 ST", "38 LC", "50 SA"], [pin])])
 
   // A metre is ten units wide here, and the first shaft is at 40.
   lane =
@@ -19,7 +20,7 @@ test "a reversed run's lane has its pin at the landmark, and its arrow where it 
 test "a tie has a ring in each lane, which is struck out if it's set aside" {
   (from, second_x, key) = each((End.last, 340.0, "Tie"), (End.first, 754.0, "Tie, set aside"))
   runs = [both_gave_up[0], Run { ..both_gave_up[1], from }]
-  alignment = align(tied(runs, [tie_of(3060, 7140)]), CodeBook())
+  alignment = alignment_of(runs, [tie_of(3060, 7140)])
   (is_set_aside, title) = (from == :first, describe_tie(alignment, alignment.tunnel.ties[0]))
   whole = Axis { shown: Span { from: 0, to: 10_000 }, width: 1080.0 }
   expect draw_ties(whole, alignment, 0.0) == [
@@ -100,7 +101,7 @@ test "a gap still shows beside a collapse, or inside a defect that goes all roun
     run_from(:last, ["0 ST", "39.4 XP 12-12", "39.4 SA"]),
   ]
   whole = Axis { shown: Span { from: 0, to: 10_000 }, width: 1080.0 }
-  drawing = draw_strip(align(tunnel_with(runs), CodeBook()), whole)
+  drawing = draw_strip(alignment_of(runs), whole)
   expect shows_hatching_at(drawing, whole.x(each(2200, 6030)))
   expect not shows_hatching_at(drawing, whole.x(each(1500, 5000)))
 }

@@ -11,8 +11,8 @@ fn pieces(text: Str, opening: Str, closing: Str) -> List<Text> {
 
 fn report_on(tunnel: Tunnel) -> Text { report_html(align(tunnel, CodeBook())).into_text() }
 
-fn tunnel_of(log: Str, from: End = :first, pins: [Pin] = []) -> Tunnel {
-  tunnel_with([run_from(from, [log.replace(" / ", "\n")], pins)])
+fn tunnel_of(lines: [Str], from: End = :first, pins: [Pin] = []) -> Tunnel {
+  tunnel_with([run_from(from, lines, pins)])
 }
 
 fn cells_in(html: Str) -> List<List<Text>> {
@@ -93,7 +93,7 @@ test "every gap is printed as not surveyed, and never as sound" (one: Trip, othe
 
 test "a stretched run is printed to a tenth, and the report says so once" {
   pin = Pin { cable: 10_200, anchor: :shaft(:last) }
-  html = report_on(tunnel_of("0 ST / 40 CL 3 / 102 MH", pins: [pin]))
+  html = report_on(tunnel_of(["0 ST", "40 CL 3", "102 MH"], pins: [pin]))
   expect length_in(html) == "100.0"
   expect rows_in(html)
     == ["|Sound|0.0|39.2|39.2", "D1|Crack|39.2||", "|Sound|39.2|100.0|60.8", "|Shaft|100.0||"]
@@ -102,13 +102,13 @@ test "a stretched run is printed to a tenth, and the report says so once" {
 
 test "halves are rounded up, from either shaft" {
   (from, expected) = each((End.first, "20.1 30.2"), (End.last, "69.9 79.9"))
-  html = report_on(tunnel_of("0 ST / 20.14 JN / 30.15 JN / 100 FH", from: from))
+  html = report_on(tunnel_of(["0 ST", "20.14 JN", "30.15 JN", "100 FH"], from: from))
   expect cells_in(html).filter(cells => cells[1] == "Connection").map(cells => cells[2]).join(" ")
     == expected
 }
 
 test "lengths and totals are worked out from the printed distances" {
-  tunnel = tunnel_of("0 ST / 30.04 CL 3 S / 40.26 CL 3 F / 100 FH")
+  tunnel = tunnel_of(["0 ST", "30.04 CL 3 S", "40.26 CL 3 F", "100 FH"])
   html = report_on(tunnel)
   expect rows_in(html)[1] == "D1|Crack|30.0|40.3|10.3"
   expect totals_in(html) == ["89.7", "10.3", "0.0", "0.0"]
@@ -116,20 +116,20 @@ test "lengths and totals are worked out from the printed distances" {
 }
 
 test "a length of pipe that comes to nothing has no row" {
-  tunnel = tunnel_of("0 ST / 50.01 CL 3 / 50.04 IR 9 / 100 FH")
+  tunnel = tunnel_of(["0 ST", "50.01 CL 3", "50.04 IR 9", "100 FH"])
   expect rows_in(report_on(tunnel))
     == ["|Sound|0.0|50.0|50.0", "D1|Crack|50.0||", "D2|Leak|50.0||", "|Sound|50.0|100.0|50.0"]
   expect schedule_csv(align(tunnel, CodeBook())).contains(",Sound,50.01,50.04,0.03,")
 }
 
 test "a finding that comes to no length is printed as a spot" {
-  html = report_on(tunnel_of("0 ST / 50.01 CL 3 S / 50.04 CL 3 F / 100 FH"))
+  html = report_on(tunnel_of(["0 ST", "50.01 CL 3 S", "50.04 CL 3 F", "100 FH"]))
   expect rows_in(html) == ["|Sound|0.0|50.0|50.0", "D1|Crack|50.0||", "|Sound|50.0|100.0|50.0"]
   expect totals_in(html) == ["100.0", "0.0", "0.0", "0.0"]
 }
 
 test "gaps that are in whole tenths are printed as they are" {
-  html = report_on(tunnel_of("0 ST / 10.2 CU S / 20.4 CU F / 60 SA"))
+  html = report_on(tunnel_of(["0 ST", "10.2 CU S", "20.4 CU F", "60 SA"]))
   expect rows_in(html).filter(row => row.contains("Not surveyed"))
     == ["|Not surveyed|10.2|20.4|10.2", "|Not surveyed|60.0|100.0|40.0"]
   expect totals_in(html) == ["49.8", "0.0", "0.0", "50.2"]
@@ -163,12 +163,12 @@ test "a tie beside a gap is printed where its findings are" {
 }
 
 test "the tunnel's length is rounded too" {
-  html = report_on(Tunnel { ..tunnel_of("0 ST / 87.24 FH"), length: 8724 })
+  html = report_on(Tunnel { ..tunnel_of(["0 ST", "87.24 FH"]), length: 8724 })
   expect length_in(html) == "87.2" and rows_in(html) == ["|Sound|0.0|87.2|87.2"]
 }
 
 test "a query keeps its centimetres" {
-  alignment = align(tunnel_of("0 ST / 20.14 CU / 30.15 JN / 100 FH"), CodeBook())
+  alignment = align(tunnel_of(["0 ST", "20.14 CU", "30.15 JN", "100 FH"]), CodeBook())
   expect pieces(report_html(alignment).text(), "<h2>Open queries</h2>", "</ul>")[0]
     .contains("30.15")
 }

@@ -1,11 +1,8 @@
+import ./answers { alignment_of, lengths_of }
 import ./codes { Kind }
 import ./coverage { Condition }
 import ./fixtures { Trip, run_from, tunnel_after, tunnel_with }
-import ./project { End, Landmark, Pin, Run }
-
-fn lengths_of(runs: [Run]) -> List<(Int, Int, Condition)> {
-  align(tunnel_with(runs), CodeBook()).lengths.map(it => (it.span.from, it.span.to, it.condition))
-}
+import ./project { End, Landmark, Pin }
 
 test "runs from opposite ends leave a gap where neither got to" {
   runs = [
@@ -19,14 +16,14 @@ test "runs from opposite ends leave a gap where neither got to" {
 }
 
 test "every way of saying that the camera saw only from 20 m to 40 m" {
-  text = each(
-    "20 WL; 40 WL",
-    "0 MH; 5 WL; 20 ST; 40 SA; 70 JN; 100 MH",
-    "0 ST; 0 CU; 0 WL; 10 WL; 20 JN; 40 CU S; 70 WL; 100 FH",
-    "0 ST; 20 CU F; 40 FH; 100 MH",
-    "0 ST; 0 SA; 20 ST; 40 WL; 100 ST",
+  lines: List<Str> = each(
+    ["20 WL", "40 WL"],
+    ["0 MH", "5 WL", "20 ST", "40 SA", "70 JN", "100 MH"],
+    ["0 ST", "0 CU", "0 WL", "10 WL", "20 JN", "40 CU S", "70 WL", "100 FH"],
+    ["0 ST", "20 CU F", "40 FH", "100 MH"],
+    ["0 ST", "0 SA", "20 ST", "40 WL", "100 ST"],
   )
-  expect lengths_of([run_from(:first, text.split(';').list())])
+  expect lengths_of([run_from(:first, lines)])
     == [(0, 2000, :unsurveyed), (2000, 4000, :sound), (4000, 10_000, :unsurveyed)]
 }
 
@@ -83,20 +80,27 @@ test "a lost view whose marks follow its remarks lasts from one to the other" {
 }
 
 test "a lost view that may only seem to finish leaves the pipe after it unseen too" {
-  lines = each(
-    "0 ST\n20 CU end of pipe flooded\n80 JN\n100 FH",
-    "m,code,Photo\n0,ST\n20,CU,F12\n80,JN\n100,FH",
+  lines: List<Str> = each(
+    ["0 ST", "20 CU end of pipe flooded", "80 JN", "100 FH"],
+    ["m,code,Photo", "0,ST", "20,CU,F12", "80,JN", "100,FH"],
   )
-  expect lengths_of([run_from(:first, [lines])]) == [(0, 8000, :unsurveyed), (8000, 10_000, :sound)]
+  expect lengths_of([run_from(:first, lines)]) == [(0, 8000, :unsurveyed), (8000, 10_000, :sound)]
 }
 
 test "a guessed finish closes its start, but the view stays lost as far as the next sighting" {
-  lines = each(
-    "0 ST\n10 CU S\n20 CU end of pipe flooded\n60 JN\n100 FH",
-    "m,code,Grade,Remarks\n0,ST\n10,CU,3,start of flood\n20,CU,3,end of pipe flooded\n60,JN\n100,FH",
-    "m,code,CD,Photo\n0,ST\n10,CU,S1\n20,CU,,F1\n60,JN\n100,FH",
+  lines: List<Str> = each(
+    ["0 ST", "10 CU S", "20 CU end of pipe flooded", "60 JN", "100 FH"],
+    [
+      "m,code,Grade,Remarks",
+      "0,ST",
+      "10,CU,3,start of flood",
+      "20,CU,3,end of pipe flooded",
+      "60,JN",
+      "100,FH",
+    ],
+    ["m,code,CD,Photo", "0,ST", "10,CU,S1", "20,CU,,F1", "60,JN", "100,FH"],
   )
-  expect lengths_of([run_from(:first, [lines])])
+  expect lengths_of([run_from(:first, lines)])
     == [(0, 1000, :sound), (1000, 6000, :unsurveyed), (6000, 10_000, :sound)]
 }
 
@@ -122,7 +126,7 @@ test "a mark that's left over on a defect doesn't make it long" {
 test "a row that begins with a photo's number is read" {
   run = run_from(:first, ["Photo,Distance,Code", ",0,ST", "#2,20,CU", "#3,40,CL", ",100,FH"])
   expect lengths_of([run]) == [(0, 2000, :sound), (2000, 4000, :unsurveyed), (4000, 10_000, :sound)]
-  found = align(tunnel_with([run]), CodeBook()).findings
+  found = alignment_of([run]).findings
   expect found.filter(it => it.seen.kind == :crack).map(it => it.seen.span.from) == [4000]
 }
 
@@ -176,8 +180,14 @@ test "an abandonment beyond the far shaft leaves no survey, until a pin brings i
 }
 
 test "an overshoot with no gap beyond the far shaft still counts" {
-  last = each("103 MH", "103 FH", "100 SA", "103 FH\n103 MH", "100 CU S\n100 CU F\n103 MH")
-  expect lengths_of([run_from(:first, ["0 ST", "50 CL 3", last])])
+  last: List<Str> = each(
+    ["103 MH"],
+    ["103 FH"],
+    ["100 SA"],
+    ["103 FH", "103 MH"],
+    ["100 CU S", "100 CU F", "103 MH"],
+  )
+  expect lengths_of([run_from(:first, ["0 ST", "50 CL 3"] + last)])
     == [(0, 5000, :sound), (5000, 10_000, :sound)]
 }
 

@@ -1,8 +1,7 @@
 // A clock position gives the same answer in every layout, and is mirrored in a run from the last
 // shaft. These tests write every position in each layout, and read it back from the schedule.
-import ./alignment { align }
-import ./codes { CodeBook }
-import ./fixtures { run_from, tunnel_with }
+import ./answers { schedule_of }
+import ./fixtures { run_from }
 import ./project { End }
 import ./schedule { clocks_text }
 
@@ -58,7 +57,7 @@ fn scheduled(layout: (Text, Text), separator: Str, first: Int, second: Int, from
   rest = padded.replace("P", "{first}").replace("Q", "{second}")
   text = "{header}\n40|CC{rest.replace("MARK", "S1")}\n60|CC{rest.replace("MARK", "F1")}"
   run = run_from(from, [text.replace("|", if rest.has('|') { separator } else { " " })])
-  rows = schedule.rows(align(tunnel_with([run]), CodeBook())).filter(row => row.finding == "Crack")
+  rows = schedule_of([run]).filter(row => row.finding == "Crack")
   remarks: Text = if from == :first { "wet; wet" } else { "As seen from B: wet; wet" }
   notes: Text = if rest.contains("wet") { remarks } else { "" }
   expect rows.map(row => (row.from, row.to, row.notes)) == [(4000, 6000, notes)]

@@ -1,22 +1,12 @@
 // An unknown column reads the same whatever its title. These tests log one run from A, and read the
 // schedule and the queries back.
-import ./alignment { Alignment, align }
-import ./codes { CodeBook }
-import ./fixtures { run_from, tunnel_with }
-import ./queries/queries { list_queries }
-import ./schedule
+import ./answers { queries_for, schedule_of }
+import ./fixtures { run_from }
+import ./project { Run }
 
-fn aligned_with(lines: [Str]) -> Alignment {
-  align(tunnel_with([run_from(:first, lines)]), CodeBook())
-}
-
-fn places(lines: [Str]) -> List<(Int, Int, Text)> {
-  rows = schedule.rows(aligned_with(lines)).filter(row => not row.finding.starts_with("Survey"))
+fn named_rows(runs: [Run]) -> List<(Int, Int, Text)> {
+  rows = schedule_of(runs).filter(row => not row.finding.starts_with("Survey"))
   rows.map(row => (row.from, row.to, "{row.reference} {row.finding}".trim()))
-}
-
-fn queries_for(lines: [Str]) -> List<Text> {
-  list_queries(aligned_with(lines)).map(query => query.text)
 }
 
 fn about_column(title: Str) -> Text {
@@ -26,14 +16,17 @@ fn about_column(title: Str) -> Text {
 test "a defect with a cell under End (m) stays at its reading, and its notes show the title" {
   title = each("End (m)", "Bend")
   lines = ["Distance,{title},Code", "0,,ST", "20,60,DES", "100,,FH"]
-  expect places(lines) == [(0, 2000, "Sound"), (2000, 2000, "D1 Deposits"), (2000, 10_000, "Sound")]
-  expect schedule.rows(aligned_with(lines))[1].notes == "{title}: 60"
-  expect queries_for(lines) == if title == "Bend" { [] } else { [about_column(title)] }
+  expect named_rows([run_from(:first, lines)])
+    == [(0, 2000, "Sound"), (2000, 2000, "D1 Deposits"), (2000, 10_000, "Sound")]
+  expect schedule_of([run_from(:first, lines)])[1].notes == "{title}: 60"
+  expect queries_for([run_from(:first, lines)])
+    == if title == "Bend" { [] } else { [about_column(title)] }
 }
 
 test "Start time doesn't start a defect" {
-  expect places(["Distance,Code,Start time", "0,ST,09:00", "20,CL,09:12", "100,FH,09:40"])
-    == [(0, 2000, "Sound"), (2000, 2000, "D1 Crack"), (2000, 10_000, "Sound")]
+  expect named_rows([
+    run_from(:first, ["Distance,Code,Start time", "0,ST,09:00", "20,CL,09:12", "100,FH,09:40"]),
+  ]) == [(0, 2000, "Sound"), (2000, 2000, "D1 Crack"), (2000, 10_000, "Sound")]
 }
 
 const timed_sheet = [
@@ -45,9 +38,9 @@ const timed_sheet = [
 ]
 
 test "End time doesn't finish a defect" {
-  expect places(timed_sheet)
+  expect named_rows([run_from(:first, timed_sheet)])
     == [(0, 2000, "Sound"), (2000, 10_000, "D1 Deposits"), (3000, 3000, "D2 Deposits")]
-  expect queries_for(timed_sheet) == [
+  expect queries_for([run_from(:first, timed_sheet)]) == [
     about_column("End time"),
     "Run 1: DES on line 3 has no finish, so it's taken to the end of the run.",
   ]
@@ -57,11 +50,12 @@ test "a column is queried just when its title has the word start, finish or end"
   for title in [
     "END", "start", "Finish (m)", "End(m)", "Pipe end", "end_m", "Start/Finish", "End2",
   ] {
-    expect queries_for(["m,Code,{title}", "0,ST", "20,CL,60"]) == [about_column(title)]
+    expect queries_for([run_from(:first, ["m,Code,{title}", "0,ST", "20,CL,60"])])
+      == [about_column(title)]
   }
 
   for title in ["Bend", "Ends", "Restart", "Finished", "Begins", "Éend", "S1", "F", ""] {
-    expect queries_for(["m,Code,{title}", "0,ST", "20,CL,60"]) == []
+    expect queries_for([run_from(:first, ["m,Code,{title}", "0,ST", "20,CL,60"])]) == []
   }
 }
 
@@ -70,20 +64,22 @@ test "a column is queried just when a defect or a lost view has a cell under it"
     ("20,CL,60", true), ("20,CU,60", true), ("20,CL,", false), ("20,JN,60", false),
     ("20,REM,60", false), ("20,ZZ,60", false), ("20,SA,60", false),
   ] {
-    expect queries_for(["m,Code,End", "0,ST,0", row]).has(about_column("End")) == is_queried
+    expect queries_for([run_from(:first, ["m,Code,End", "0,ST,0", row])]).has(about_column("End"))
+      == is_queried
   }
 }
 
 test "each column has one query, even if the header is repeated" {
   header = "m,Code,Start,End"
-  expect queries_for([header, "0,CL,1,2", "20,RF,3,4", header, "30,CL,5,6"])
+  expect queries_for([run_from(:first, [header, "0,CL,1,2", "20,RF,3,4", header, "30,CL,5,6"])])
     == [about_column("Start"), about_column("End")]
 }
 
 test "a mark under such a title still counts" {
   lines = ["m,Code,Start/Finish", "0,DES,S1", "60,DES,F1", "100,FH"]
-  expect places(lines) == [(0, 6000, "D1 Deposits"), (6000, 10_000, "Sound")]
-  expect queries_for(lines) == [about_column("Start/Finish")]
+  expect named_rows([run_from(:first, lines)])
+    == [(0, 6000, "D1 Deposits"), (6000, 10_000, "Sound")]
+  expect queries_for([run_from(:first, lines)]) == [about_column("Start/Finish")]
 }
 
 table Word | text: Str {
@@ -147,9 +143,9 @@ fn Sheet.lines(self, first: Str, last: Str) -> List<Text> {
 }
 
 test "a title never changes where a finding is, or which pipe is sound" (sheet: Sheet) {
-  titled = sheet.lines(sheet.first.text(), sheet.last.text())
-  plain = sheet.lines("Photo", "Grade")
-  expect places([titled.join("\n")]) == places([plain.join("\n")])
-  expect queries_for([titled.join("\n")]).filter(text => not text.contains("the column titled"))
-    == queries_for([plain.join("\n")])
+  titled = [run_from(:first, [sheet.lines(sheet.first.text(), sheet.last.text()).join("\n")])]
+  plain = [run_from(:first, [sheet.lines("Photo", "Grade").join("\n")])]
+  expect named_rows(titled) == named_rows(plain)
+  expect queries_for(titled).filter(text => not text.contains("the column titled"))
+    == queries_for(plain)
 }

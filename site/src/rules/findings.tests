@@ -1,23 +1,18 @@
-import ./alignment { Alignment, align }
+import ./alignment { align }
+import ./answers { alignment_of, references }
 import ./codes { CodeBook }
 import ./coverage
-import ./fixtures { Trip, run_from, tunnel_after, tunnel_with }
+import ./fixtures { Trip, run_from, tunnel_after }
 import ./project { Run }
 import ./schedule
 
-fn aligned_with(runs: [Run]) -> Alignment { align(tunnel_with(runs), CodeBook()) }
-
-// Each text is a run from A, with a slash between its lines.
-fn references(logs: [Str]) -> List<Int> {
-  runs = logs.map(text => run_from(:first, text.split('/').list()))
-  aligned_with(runs).findings.filter_map(finding => finding.number)
-}
+fn runs_from_a(logs: [List<Str>]) -> List<Run> { logs.map(lines => run_from(:first, lines)) }
 
 const half_seen = run_from(:first, ["0 ST", "30 CL 3 S", "55 CL 3 F", "55 SA"])
 
 test "a long defect that each run saw part of is one, and keeps both rows" {
   alignment =
-    aligned_with([half_seen, run_from(:last, ["0 ST", "30 CL 9 S", "50 CL 9 F", "50 SA"])])
+    alignment_of([half_seen, run_from(:last, ["0 ST", "30 CL 9 S", "50 CL 9 F", "50 SA"])])
   cracks = schedule.rows(alignment).filter(row => row.finding == "Crack")
   expect cracks.map(row => (row.reference, row.from, row.to))
     == [("D1", 3000, 5500), ("D1", 5000, 7000)]
@@ -26,27 +21,42 @@ test "a long defect that each run saw part of is one, and keeps both rows" {
 }
 
 test "long sightings are two if they're on other walls, of other kinds, or only touch" {
-  lines = each("30 CL 3 S\n50 CL 3 F", "30 CL 9 S\n45 CL 9 F", "30 FL 9 S\n50 FL 9 F")
-  alignment = aligned_with([half_seen, run_from(:last, ["0 ST", lines, "50 SA"])])
+  (start, finish) =
+    each(("30 CL 3 S", "50 CL 3 F"), ("30 CL 9 S", "45 CL 9 F"), ("30 FL 9 S", "50 FL 9 F"))
+  alignment = alignment_of([half_seen, run_from(:last, ["0 ST", start, finish, "50 SA"])])
   expect count_defects(alignment.findings) == 2
 }
 
 test "a centimetre is enough to share, but a defect at one spot has no length" {
-  expect references(["30 CL S/55 CL F", "54.99 CL S/70 CL F"]) == [1, 1]
-  expect references(["30 CL S/55 CL F", "40 CL"]) == [1, 2]
+  expect references(runs_from_a([["30 CL S", "55 CL F"], ["54.99 CL S", "70 CL F"]])) == [1, 1]
+  expect references(runs_from_a([["30 CL S", "55 CL F"], ["40 CL"]])) == [1, 2]
 }
 
 test "a long sighting joins by any of a defect's sightings, if that one's clock position fits" {
-  expect references(["10 CL S/30 CL F", "20 CL S/50 CL F", "40 CL S/60 CL F"]) == [1, 1, 1]
-  expect references(["10 CL 2-4 S/30 CL F", "20 CL 4 S/50 CL F", "40 CL 2 S/60 CL F"]) == [1, 1, 2]
+  expect references(runs_from_a([
+    ["10 CL S", "30 CL F"],
+    ["20 CL S", "50 CL F"],
+    ["40 CL S", "60 CL F"],
+  ])) == [1, 1, 1]
+  expect references(runs_from_a([
+    ["10 CL 2-4 S", "30 CL F"],
+    ["20 CL 4 S", "50 CL F"],
+    ["40 CL 2 S", "60 CL F"],
+  ])) == [1, 1, 2]
 }
 
 test "a long defect takes one sighting from each run" {
-  expect references(["10 CL S/60 CL F", "20 CL S/30 CL F/40 CL S/50 CL F"]) == [1, 1, 2]
+  expect references(runs_from_a([
+    ["10 CL S", "60 CL F"],
+    ["20 CL S", "30 CL F", "40 CL S", "50 CL F"],
+  ])) == [1, 1, 2]
 }
 
 test "the lowest reference that fits wins, even over a closer match" {
-  expect references(["10 CL S1/20 CL S2/30 CL F2/60 CL F1", "20 CL S/30 CL F"]) == [1, 2, 1]
+  expect references(runs_from_a([
+    ["10 CL S1", "20 CL S2", "30 CL F2", "60 CL F1"],
+    ["20 CL S", "30 CL F"],
+  ])) == [1, 2, 1]
 }
 
 fn could_agree(a: Observation, b: Observation) -> Bool {

@@ -17,6 +17,7 @@ pub fn tunnel_with(runs: [Run]) -> Tunnel {
   }
 }
 
+// A log is written as a list of its lines. One that a test generates can be a single item.
 pub fn run_from(from: End, lines: [Str], pins: [Pin] = []) -> Run {
   Run { id: "run-1", crew: "Day crew", from, log: lines.join("\n"), pins }
 }

@@ -1,10 +1,11 @@
 // A start and its finish are joined wherever their marks are written. These tests log something
 // from 30 to 60 m in each layout, and read the tunnel's lengths back.
-import ./alignment { Alignment, align }
+import ./alignment { align }
+import ./answers { alignment_of, lengths_of, queries_for }
 import ./codes { CodeBook, Kind }
 import ./coverage { Condition }
 import ./fixtures { run_from, tunnel_with }
-import ./queries/queries { list_queries }
+import ./project { Run }
 import ./schedule
 
 // A layout is a header, which may be empty, and what follows the code on a line.
@@ -33,13 +34,9 @@ fn logged(reading: Int, code: Str, mark: Str, layout: (Text, Text)) -> Text {
 }
 
 // The junction would end a lost view that had no marks.
-fn aligned_with(start: Str, finish: Str) -> Alignment {
+fn run_with(start: Str, finish: Str) -> Run {
   (middle, last) = if start.has(';') { ("40;JN", "100;FH") } else { ("40 JN", "100 FH") }
-  align(tunnel_with([run_from(:first, ["0 ST", start, middle, finish, last])]), CodeBook())
-}
-
-fn lengths_of(alignment: Alignment) -> List<(Int, Condition)> {
-  alignment.lengths.map(it => (it.span.to, it.condition))
+  run_from(:first, ["0 ST", start, middle, finish, last])
 }
 
 // A finish is a guess if it begins a cell of remarks, or is a word that could begin a typed one.
@@ -54,46 +51,48 @@ test "a start and its finish are joined in every layout, and only a guess leaves
   layout = layouts[each(0..layouts.size)]
   (code, condition) = each(("DES", Condition.defective), ("CU", Condition.unsurveyed))
   (start, finish) = each(("S1", "F01"), ("S", "F"), ("start", "end"), ("begins", "finishes"))
-  alignment = aligned_with(logged(30, code, start, layout), logged(60, code, finish, layout))
-  expect alignment.findings.any(it => (it.seen.span.from, it.seen.span.to) == (3000, 6000))
+  run = run_with(logged(30, code, start, layout), logged(60, code, finish, layout))
+  expect alignment_of([run]).findings
+    .any(it => (it.seen.span.from, it.seen.span.to) == (3000, 6000))
   if code == "CU" and is_guess(finish, layout) {
-    expect lengths_of(alignment) == [(3000, :sound), (10_000, :unsurveyed)]
-    expect list_queries(alignment).map(query => query.text.contains("stay lost until")) == [true]
+    expect lengths_of([run]) == [(0, 3000, :sound), (3000, 10_000, :unsurveyed)]
+    expect queries_for([run]).map(text => text.contains("stay lost until")) == [true]
   } else {
-    expect lengths_of(alignment) == [(3000, :sound), (6000, condition), (10_000, :sound)]
-    expect list_queries(alignment) == []
+    expect lengths_of([run]) == [(0, 3000, :sound), (3000, 6000, condition), (6000, 10_000, :sound)]
+    expect queries_for([run]) == []
   }
 }
 
 test "numbered marks are joined even if their lines are laid out differently" {
   for one in layouts {
     for other in layouts.filter(it => it.0.is_empty() == one.0.is_empty()) {
-      alignment = aligned_with(logged(30, "DES", "S1", one), logged(60, "DES", "F1", other))
-      expect lengths_of(alignment) == [(3000, :sound), (6000, :defective), (10_000, :sound)]
+      run = run_with(logged(30, "DES", "S1", one), logged(60, "DES", "F1", other))
+      expect lengths_of([run])
+        == [(0, 3000, :sound), (3000, 6000, :defective), (6000, 10_000, :sound)]
     }
   }
 }
 
 test "a mark with no partner is queried in every layout" {
   (layout, mark) = (layouts[each(0..layouts.size)], each("S1", "F", "starts"))
-  expect list_queries(aligned_with(logged(30, "DES", mark, layout), "")).size == 1
+  expect queries_for([run_with(logged(30, "DES", mark, layout), "")]).size == 1
 }
 
 test "a lost view's mark with no partner reaches that end of the log in every layout" {
   layout = layouts[each(0..layouts.size)]
-  started = aligned_with(logged(30, "CU", each("S1", "S", "start", "begins"), layout), "")
-  expect lengths_of(started) == [(3000, :sound), (10_000, :unsurveyed)]
+  started = run_with(logged(30, "CU", each("S1", "S", "start", "begins"), layout), "")
+  expect lengths_of([started]) == [(0, 3000, :sound), (3000, 10_000, :unsurveyed)]
 
-  finished = aligned_with(logged(30, "CU", each("F1", "F", "end", "finishes"), layout), "")
-  expect lengths_of(finished)[0] is (3000 | 4000, :unsurveyed)
-  expect list_queries(started) != [] and list_queries(finished) != []
+  finished = run_with(logged(30, "CU", each("F1", "F", "end", "finishes"), layout), "")
+  expect lengths_of([finished])[0] is (0, 3000 | 4000, :unsurveyed)
+  expect queries_for([started]) != [] and queries_for([finished]) != []
 }
 
 test "a name or a phrase in a remark doesn't change what the other lines say" {
   remark = each("by shaft S4", "see photo F12", "same as S1", "near start of bend", "dark, end")
   (start, finish) = each(("S1", "60 DES F1"), ("S", "60 DES F"), ("S", ""), ("", ""))
-  plain = aligned_with("30 DES {start}\n35 DES wet", finish)
-  expect lengths_of(aligned_with("30 DES {start}\n35 DES {remark}", finish)) == lengths_of(plain)
+  plain = run_with("30 DES {start}\n35 DES wet", finish)
+  expect lengths_of([run_with("30 DES {start}\n35 DES {remark}", finish)]) == lengths_of([plain])
 }
 
 test "a lost view with no start is only finished by what can't be anything else" {
@@ -106,12 +105,12 @@ test "a lost view with no start is only finished by what can't be anything else"
     ("m;code;CD;Remarks", ";;MARK of pipe flooded"),
     ("m;code;Where", ";MARK"),
   )
-  doubtful = aligned_with(logged(30, "CU", word, layout), "")
-  expect lengths_of(doubtful) == [(4000, :unsurveyed), (10_000, :sound)]
-  expect list_queries(doubtful)[0].text.contains("stay lost until line 4")
+  doubtful = run_with(logged(30, "CU", word, layout), "")
+  expect lengths_of([doubtful]) == [(0, 4000, :unsurveyed), (4000, 10_000, :sound)]
+  expect queries_for([doubtful])[0].contains("stay lost until line 4")
 
   certain = each("30 CU {word}", "30 CU F1 clear", "30,CU,{word},clear", "m;code;CD\n30;CU;{word}")
-  expect lengths_of(aligned_with(certain, "")) == [(3000, :unsurveyed), (10_000, :sound)]
+  expect lengths_of([run_with(certain, "")]) == [(0, 3000, :unsurveyed), (3000, 10_000, :sound)]
 }
 
 // The notes on a line of any kind. The line before it is there for a finish to pair with.

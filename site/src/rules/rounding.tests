@@ -1,23 +1,15 @@
-import ./alignment { align }
-import ./codes { CodeBook }
+import ./answers { alignment_of }
 import ./distance { metres }
-import ./fixtures { Sight, run_from, tunnel_with }
-import ./project { End, Run, Tunnel }
-
-fn aligned_on(length: Int, runs: [Run]) -> Alignment {
-  align(
-    Tunnel { ..tunnel_with([]), landmarks: [], length, runs: tunnel_with(runs).runs },
-    CodeBook(),
-  )
-}
+import ./fixtures { Sight, run_from }
+import ./project { End }
 
 fn rounded(lines: [Str], length: Int = 10_000, from: End = :first) -> List<(Int, Int, Text)> {
-  alignment = aligned_on(length, [run_from(from, lines)])
+  alignment = alignment_of([run_from(from, lines)], length: length)
   Rounding(alignment).rows(schedule.rows(alignment)).map(row => (row.from, row.to, row.finding))
 }
 
 test "away from a gap, a distance goes to the nearest tenth, and a half goes up" {
-  rounding = Rounding(aligned_on(10_000, [run_from(:first, ["0 ST", "100 FH"])]))
+  rounding = Rounding(alignment_of([run_from(:first, ["0 ST", "100 FH"])]))
   expect rounding.round(each(2995..=3004)) == 3000
 }
 
@@ -71,7 +63,7 @@ data Crawl { from: End, steps: List<(u8, Sight)> } where steps.size <= 10
 
 test "each tenth is printed as a plain model has it" (one: Crawl, other: Crawl, extra: u8) {
   length = 1 + Int(extra) % 80
-  alignment = aligned_on(length, [one, other].map(crawl => {
+  runs = [one, other].map(crawl => {
     var text = "0 ST", cable = 0
     for (step, sight) in crawl.steps {
       cable = min(cable + step % 16, length)
@@ -79,8 +71,9 @@ test "each tenth is printed as a plain model has it" (one: Crawl, other: Crawl, 
     }
 
     run_from(crawl.from, [text])
-  }))
+  })
 
+  alignment = alignment_of(runs, length: length)
   exact = alignment.lengths.flat_map(it => List.filled(it.span.length(), it.condition))
   printed = Rounding(alignment)
     .lengths(alignment.lengths)

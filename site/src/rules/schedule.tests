@@ -1,18 +1,8 @@
 import ./alignment { align }
+import ./answers { defects_in, is_settled, queries_for, references, schedule_of }
 import ./codes { CodeBook }
 import ./fixtures { run_from, tunnel_with }
 import ./project { End, Pin, Run, Tunnel }
-import ./queries/queries { list_queries }
-
-fn schedule_of(runs: [Run]) -> List<Row> { rows(align(tunnel_with(runs), CodeBook())) }
-
-fn references(runs: [Run]) -> List<Int> { schedule_of(runs).filter_map(row => row.number) }
-
-// Each defect's row, as its ends, its clock position and its notes.
-fn defects_in(runs: [Run]) -> List<(Int, Int, Text, Text)> {
-  defects = schedule_of(runs).filter(row => row.number is not none)
-  defects.map(row => (row.from, row.to, clocks_text(row.clocks), row.notes))
-}
 
 test "a reversed, stretched run is scheduled from the first shaft" {
   // The bend is 40 m from B, and was met at 38 m of cable.
@@ -42,8 +32,9 @@ test "two defects in one run are never counted as one" {
 }
 
 test "an arc that's given as two hours is mirrored whole" {
-  text = "0 ST\n40 CC 01 04\n100 FH".replace(" ", each("\t", ",", ";", " "))
-  expect defects_in([run_from(:last, [text])]) == [(6000, 6000, "8 to 11", "")]
+  gap = each("\t", ",", ";", " ")
+  run = run_from(:last, ["0{gap}ST", "40{gap}CC{gap}01{gap}04", "100{gap}FH"])
+  expect defects_in([run]) == [(6000, 6000, "8 to 11", "")]
 }
 
 test "an arc of two hours that's logged from both ends is one defect" {
@@ -81,13 +72,13 @@ test "a size keeps its number, though punctuation or a separator comes with its 
 }
 
 test "a start and a finish are joined though a size or a remark comes before them" {
-  text = each(
-    "30 DES 5 7 S1 silt\n40 DES 5 7 F1 silt",
-    "30 DES 5 7 start of silt\n40 DES 5 7 end of silt",
-    "30 DES 5-7 10% S1\n40 DES 5-7 10% F1",
-    "m,code,Remarks,Grade\n30,DES,S1,3\n40,DES,F1,3",
+  lines: List<Str> = each(
+    ["30 DES 5 7 S1 silt", "40 DES 5 7 F1 silt"],
+    ["30 DES 5 7 start of silt", "40 DES 5 7 end of silt"],
+    ["30 DES 5-7 10% S1", "40 DES 5-7 10% F1"],
+    ["m,code,Remarks,Grade", "30,DES,S1,3", "40,DES,F1,3"],
   )
-  expect defects_in([run_from(:first, [text])]).map(it => (it.0, it.1)) == [(3000, 4000)]
+  expect defects_in([run_from(:first, lines)]).map(it => (it.0, it.1)) == [(3000, 4000)]
 }
 
 test "a shaft keeps a name that looks like a mark" {
@@ -96,8 +87,7 @@ test "a shaft keeps a name that looks like a mark" {
     (0, 4000, "Sound", ""), (4000, 4000, "Crack", "by shaft S4"), (4000, 10_000, "Sound", ""),
     (10_000, 10_000, "Shaft", "S4"),
   ]
-  expect list_queries(align(tunnel_with(runs), CodeBook())).map(it => it.text.first_bytes(27))
-    == ["Run 1: the remark in line 2"]
+  expect queries_for(runs).map(text => text.first_bytes(27)) == ["Run 1: the remark in line 2"]
 }
 
 test "a reversed run's remark says which way it was seen" {
@@ -129,21 +119,15 @@ test "To is a remark unless it comes directly after a clock column" {
   expect defects_in([run]) == [(9000, 9000, "9", "As seen from B: wet, To: 4")]
 }
 
-// A run from A has all of its tunnel surveyed, and no query.
-fn is_settled(run: Run) -> Bool {
-  alignment = align(tunnel_with([run]), CodeBook())
-  list_queries(alignment) == [] and alignment.lengths.all(length => length.condition != :unsurveyed)
-}
-
 test "a sheet's row numbers, under #, aren't taken for metres" {
   run = run_from(:first, [
     "#,Code,Clock,Distance", "0,ST,,0", "1,CL,3,20.5", "2,XP,,61", "3,FH,,100",
   ])
   expect defects_in([run]) == [(2050, 2050, "3", "#: 1"), (6100, 6100, "", "#: 2")]
-  expect is_settled(run)
+  expect is_settled([run])
 
   numbered = run_from(:first, ["#,Distance,Code", "1,0,ST", "2,20.5,CL", "3,100,FH"])
-  expect defects_in([numbered]) == [(2050, 2050, "", "#: 2")] and is_settled(numbered)
+  expect defects_in([numbered]) == [(2050, 2050, "", "#: 2")] and is_settled([numbered])
 }
 
 test "a sheet's row that begins with # keeps its collapse, and its comments are skipped" {
@@ -157,7 +141,7 @@ test "a sheet's row that begins with # keeps its collapse, and its comments are 
   ])
   expect schedule_of([run]).map(row => (row.from, row.to, row.finding, row.notes))
     == [(0, 2000, "Sound", ""), (2000, 2000, "Collapse", "Photo: #P2"), (2000, 10_000, "Sound", "")]
-  expect is_settled(run)
+  expect is_settled([run])
 }
 
 test "the schedule keeps a run's order, whatever its pins" (
@@ -256,14 +240,14 @@ test "marks in an unknown column join a defect, and stay in a shaft's notes" {
     ("", "Shaft", 0, 0, "As seen from B: Name: S4, north"),
     ("D1", "Deposits", 4000, 8000, "As seen from B: wet; dry"),
   ]
-  expect is_settled(run)
+  expect is_settled([run])
 }
 
 test "a second header takes over, even with another separator" {
   run = run_from(:first, ["Distance,Code", "0,ST", "Photo;Distance;Code", "#P2;40;XP", ";100;FH"])
   expect schedule_of([run]).map(row => (row.from, row.to, row.finding, row.notes))
     == [(0, 4000, "Sound", ""), (4000, 4000, "Collapse", "Photo: #P2"), (4000, 10_000, "Sound", "")]
-  expect is_settled(run)
+  expect is_settled([run])
 }
 
 test "with three runs, sightings that are 10 cm apart can be two defects" {

@@ -6,8 +6,7 @@ import ./codes { CodeBook }
 import ./distance { metres }
 import ./findings { count_defects }
 import ./fixtures { run_from, tie_of, tunnel_with }
-import ./pinning
-import ./project { End, Landmark, Pin, Reading, Run, Tie, Tunnel }
+import ./project { End, Landmark, Pin, Run, Tie, Tunnel }
 import ./queries/queries { list_queries }
 
 // The made-up pipe has a junction every 10 m, and spots 0 and 10 are its shafts.

@@ -1,10 +1,9 @@
-import ./alignment { align }
-import ./codes { CodeBook }
+import ./answers { alignment_of }
 import ./fixtures { both_gave_up, both_slipped, run_from, tie_of, tied }
 import ./project { Run }
 
 fn outcome(runs: [Run], ties: [Tie], tie: Tie) -> Outcome {
-  outcome_of(align(tied(runs, ties), CodeBook()), tie)
+  outcome_of(alignment_of(runs, ties), tie)
 }
 
 fn reason(runs: [Run], ties: [Tie], tie: Tie) -> Text {
@@ -14,7 +13,7 @@ fn reason(runs: [Run], ties: [Tie], tie: Tie) -> Text {
 
 test "the other runs' lines are offered by their meaning, and then by how near they're placed" {
   third = run_from(:first, ["10 CN", "50.5 CL", "52 JN"])
-  alignment = align(tied(both_slipped[..] + [third], []), CodeBook())
+  alignment = alignment_of(both_slipped[..] + [third], [])
   offers = list_offers(alignment, Reading { run_id: "run-1", cable: 5100 }, :connection)
   expect offers.map(it => (it.run_number, it.entry.code, it.at)) == [
     (3, "JN", 5200), (2, "JN", 4900), (3, "CN", 1000),

@@ -1,10 +1,9 @@
 import ./alignment { Alignment, align }
+import ./answers { alignment_of }
 import ./codes { CodeBook, Kind }
 import ./findings { count_defects }
 import ./fixtures { both_gave_up, both_slipped, run_from, tie_of, tied }
 import ./project { Landmark, Pin }
-
-fn aligned_with(runs: [Run], ties: [Tie]) -> Alignment { align(tied(runs, ties), CodeBook()) }
 
 fn places(alignment: Alignment, kind: Kind) -> List<Int> {
   alignment.findings.filter(it => it.seen.kind == kind).map(it => it.seen.span.from)
@@ -17,18 +16,18 @@ fn gaps(alignment: Alignment) -> List<(Int, Int)> {
 fn landings(tunnel: Tunnel) -> List<Int> { align(tunnel, CodeBook()).knots.map(knot => knot.at) }
 
 test "tying the junctions makes two cracks one, and moves a gap" {
-  untied = aligned_with(both_slipped, [])
+  untied = alignment_of(both_slipped, [])
   expect places(untied, :crack) == [5410, 5610] and count_defects(untied.findings) == 2
   expect gaps(untied) == [(1020, 2040)]
 
-  alignment = aligned_with(both_slipped, [tie_of(5100, 5100)])
+  alignment = alignment_of(both_slipped, [tie_of(5100, 5100)])
   expect places(alignment, :connection) == [5000, 5000] and gaps(alignment) == [(1000, 2000)]
   expect places(alignment, :crack) == [5500, 5510] and count_defects(alignment.findings) == 1
 }
 
 test "tying the cracks too puts both at one place, whichever tie is made first" {
   (junctions, cracks) = (tie_of(5100, 5100), tie_of(5610, 4590))
-  alignment = aligned_with(both_slipped, each([junctions, cracks], [cracks, junctions]))
+  alignment = alignment_of(both_slipped, each([junctions, cracks], [cracks, junctions]))
   expect places(alignment, :crack) == [5500, 5500]
     and places(alignment, :connection) == [5000, 5000]
 }
@@ -74,7 +73,7 @@ fn blocked(stop: Str, from: End = :last) -> Alignment {
   cable = if from == :last { 3960 } else { 5790 }
   other =
     run_from(from, ["0 ST", "{distance.metres(cable)} OB", "{distance.metres(cable + 40)} SA"])
-  aligned_with([run_from(:first, ["0 ST", "57.5 OB", stop]), other], [tie_of(5750, cable)])
+  alignment_of([run_from(:first, ["0 ST", "57.5 OB", stop]), other], [tie_of(5750, cable)])
 }
 
 test "a blockage's two faces can't be tied, unless a camera got a metre past it" {
@@ -121,21 +120,21 @@ test "a tie can't stretch either run past its own limit" {
 }
 
 test "ties that cross are all set aside, and the one that pulls further is blamed" {
-  alignment = aligned_with(both_slipped, [tie_of(5100, 5100), tie_of(5610, 5610)])
+  alignment = alignment_of(both_slipped, [tie_of(5100, 5100), tie_of(5610, 5610)])
   expect alignment.fault == Fault { tie: tie_of(5610, 5610), cause: :crosses("run-1") }
-  expect alignment.findings == aligned_with(both_slipped, []).findings
+  expect alignment.findings == alignment_of(both_slipped, []).findings
 }
 
 test "a tie can't land at or beyond a shaft" {
   overshot = run_from(:first, ["0 ST", "100 CL", "103 JN", "105 SA"])
   (cable, end) = each((10_300, End.last), (10_000, End.last), (0, End.first))
-  alignment = aligned_with([overshot, overshot], [tie_of(cable, cable)])
+  alignment = alignment_of([overshot, overshot], [tie_of(cable, cable)])
   expect alignment.fault?.cause == Cause.reaches_shaft(end) and gaps(alignment) == [(0, 10_000)]
 }
 
 test "reversing a tied run sets its tie aside" {
   runs = [both_gave_up[0], Run { ..both_gave_up[1], from: :first }]
-  alignment = aligned_with(runs, [tie_of(3060, 7140)])
+  alignment = alignment_of(runs, [tie_of(3060, 7140)])
   expect alignment.fault is not none and alignment.tunnel.ties.size == 1
   expect places(alignment, :connection) == [2040, 3060, 7140]
     and gaps(alignment) == [(7500, 10_000)]
@@ -146,14 +145,14 @@ test "a run whose own pins can't be believed sets the ties aside only if it's ti
   pins: List<Pin> = each([bend], [bend, Pin { cable: 0, anchor: :landmark("gully") }])
   runs = [both_gave_up[0], both_gave_up[1], Run { ..both_gave_up[1], pins }]
   expect landings(tied(runs, [tie_of(3060, 7140)])) == [3000]
-  expect aligned_with(runs, [tie_of(3060, 7140), tie_of(4000, 7140, runs: (1, 3))]).knots == []
+  expect alignment_of(runs, [tie_of(3060, 7140), tie_of(4000, 7140, runs: (1, 3))]).knots == []
 }
 
 test "a tie can bring a gap inside the far shaft, or push it beyond" {
   from_b = run_from(:last, ["0 ST", "10 JN", "12 SA"])
   inside =
-    aligned_with([run_from(:first, ["0 ST", "93 JN", "102 SA"]), from_b], [tie_of(9300, 1000)])
+    alignment_of([run_from(:first, ["0 ST", "93 JN", "102 SA"]), from_b], [tie_of(9300, 1000)])
   beyond =
-    aligned_with([run_from(:first, ["0 ST", "87 JN", "99 SA"]), from_b], [tie_of(8700, 1000)])
+    alignment_of([run_from(:first, ["0 ST", "87 JN", "99 SA"]), from_b], [tie_of(8700, 1000)])
   expect inside.runs[0].standing == :trusted and beyond.runs[0].standing == :hides_gap
 }

@@ -1,5 +1,5 @@
 import test_tabs { BrowserTab, css }
-import ../page_helpers { cells, open_with, totals }
+import ../page_helpers { cells, open_with, placed, totals }
 import ../rules/fixtures { run_from }
 
 with test_tabs
@@ -12,8 +12,6 @@ fn open_pinned_run() -> BrowserTab {
   tab.click("Pin to Bend")
   tab
 }
-
-fn placed(tab: BrowserTab) -> List<Text> { cells(tab, ".lines", 5) }
 
 test "a pin stretches what's before it and shifts what's after, until it's taken out" {
   tab = open_pinned_run()

@@ -1,5 +1,5 @@
 import test_tabs { BrowserTab, css, open_tab }
-import ../page_helpers { cells, open_with, totals }
+import ../page_helpers { open_job, open_with, placed, totals }
 import ../rules/fixtures { both_gave_up, tie_of, tunnel_with }
 import ../rules/project { Tunnel }
 
@@ -19,13 +19,6 @@ fn own_job(size: Size) -> Project {
       name: "Lane {i}",
     }),
   }
-}
-
-fn open_job(job: Project) -> BrowserTab {
-  tab = open_tab("/")
-  tab.store(:unsent, "project", json.encode(job))
-  tab.reload()
-  tab
 }
 
 fn start_empty(tab: BrowserTab) {
@@ -53,7 +46,7 @@ test "a project that's saved as a file keeps its ties" {
   tab.click("Remove 1 tunnel")
   choose_file(tab, tab.downloads()[0].text())
   tab.click("Runs and pins")
-  expect cells(tab, ".lines", 5) == ["0.00", "20.00", "30.00", "39.40"]
+  expect placed(tab) == ["0.00", "20.00", "30.00", "39.40"]
 }
 
 test "a file that isn't a sound project changes nothing" {

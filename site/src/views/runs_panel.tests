@@ -1,6 +1,5 @@
-import json
 import test_tabs { BrowserTab, css, open_tab }
-import ../page_helpers { cells, open_with, totals }
+import ../page_helpers { cells, open_job, open_with, placed, totals }
 import ../rules/fixtures { coding_sheet, run_from, tie_of, tunnel_with }
 import ../rules/project { Landmark, Pin, Project }
 
@@ -19,7 +18,7 @@ test "a log from the far shaft is previewed as it's written, and then placed in 
   tab.type("Camera went in by", "B")
   tab.click("Save run")
   expect cells(tab, ".lines", 4) == ["0.00", "10.00", "25.00", "40.00"]
-  expect cells(tab, ".lines", 5) == ["100.00", "90.00", "75.00", "60.00"]
+  expect placed(tab) == ["100.00", "90.00", "75.00", "60.00"]
   expect cells(tab, ".lines", 6) == ["", "9 (logged 3)", "12", ""]
   expect totals(tab) == ["1", "25.00 m", "15.00 m", "0.00 m", "60.00 m"]
 }
@@ -55,17 +54,13 @@ test "reversing mirrors the schedule, and reversing again restores it" {
 
 const older_sheet = ["Distance,To (m),Code", "0,,ST", "50,55,DES", "60,,XP", "62,,SA"]
 
-// Opens a job that was saved before the pinned line of its first run came to be refused.
-fn open_older_job() -> BrowserTab {
+// This was saved before the pinned line of its first run came to be refused.
+fn older_job() -> Project {
   pin = Pin { cable: 5000, anchor: :landmark("drain") }
   var tunnel =
     tunnel_with([run_from(:first, older_sheet, [pin]), run_from(:last, ["0 ST", "39 SA"])])
   tunnel.save_landmark(Landmark { id: "drain", name: "Drain", at: 4600 })
-  tab = open_tab("/")
-  tab.store(:unsent, "project", json.encode(Project { tunnels: [tunnel] }))
-  tab.reload()
-  tab.click("Runs and pins")
-  tab
+  Project { tunnels: [tunnel] }
 }
 
 fn mend_older_sheet(tab: BrowserTab) {
@@ -75,11 +70,12 @@ fn mend_older_sheet(tab: BrowserTab) {
 }
 
 test "reversing twice keeps the pin on a line that's now refused" {
-  tab = open_older_job()
+  tab = open_job(older_job())
+  tab.click("Runs and pins")
   tab.click("Reverse")
   tab.click("Reverse")
   mend_older_sheet(tab)
-  expect cells(tab, ".lines", 5) == ["0.00", "46.00", "56.00", "58.00"]
+  expect placed(tab) == ["0.00", "46.00", "56.00", "58.00"]
   expect cells(tab, ".lines", 8) == ["Pin", "Drain", "Pin", "Pin"]
   tab.click("Schedule")
   expect cells(tab, ".schedule", 1)[5..7] == ["Survey abandoned", "Not surveyed"]
@@ -87,7 +83,8 @@ test "reversing twice keeps the pin on a line that's now refused" {
 }
 
 test "pinning and unpinning another line keeps the pin on one that's now refused" {
-  tab = open_older_job()
+  tab = open_job(older_job())
+  tab.click("Runs and pins")
   tab.click("Pin line 2")
   tab.click("Pin to A")
   tab.click("Unpin line 2 from A")
@@ -204,9 +201,9 @@ test "editing a log warns of the pins and the tie that go, and one Undo brings t
     "Saving takes out 1 tie whose reading is no longer in the log.",
   ]
   tab.click("Save run")
-  expect cells(tab, ".lines", 5) == ["0.00", "31.00", "100.00"]
+  expect placed(tab) == ["0.00", "31.00", "100.00"]
   tab.click("Undo")
-  expect cells(tab, ".lines", 5) == ["0.00", "30.07", "60.00", "100.00"]
+  expect placed(tab) == ["0.00", "30.07", "60.00", "100.00"]
   expect cells(tab, ".lines", 8) == ["Pin", "Pin", "Bend", "B"]
   expect cells(tab, ".lines", 9) == ["Tie", "Run 2 at 70.00 m", "Tie", "Tie"]
 }
@@ -227,14 +224,14 @@ test "pinning or unpinning takes out an older job's pin on a reading that its lo
   ]
   tab = open_with([run_from(:first, ["0 ST", "14.5 JN", "61 JN"], pins)])
   tab.click("Runs and pins")
-  expect cells(tab, ".lines", 5) == ["0.00", "15.00", "60.00"]
+  expect placed(tab) == ["0.00", "15.00", "60.00"]
   if each(true, false) {
     tab.click("Pin line 1")
     tab.click("Pin to A")
-    expect cells(tab, ".lines", 5) == ["0.00", "14.26", "60.00"]
+    expect placed(tab) == ["0.00", "14.26", "60.00"]
   } else {
     tab.click("Unpin line 3 from Bend")
-    expect cells(tab, ".lines", 5) == ["0.00", "14.50", "61.00"]
+    expect placed(tab) == ["0.00", "14.50", "61.00"]
   }
 }
 

@@ -1,5 +1,5 @@
 import test_tabs { BrowserTab, css, open_tab }
-import ../page_helpers { cells, open_with, totals }
+import ../page_helpers { cells, open_with, placed, totals }
 import ../rules/fixtures { both_gave_up, both_slipped, run_from, tie_of }
 import ../rules/project { Run }
 
@@ -16,8 +16,6 @@ fn open_tied() -> BrowserTab { open_runs(both_gave_up, [tie_of(3060, 7140)]) }
 fn show_run(tab: BrowserTab, number: Int) {
   tab.click(css(".run-choice button", text: "Run {number} · Day crew"))
 }
-
-fn placed(tab: BrowserTab) -> List<Text> { cells(tab, ".lines", 5) }
 
 fn partners(tab: BrowserTab) -> List<Text> { cells(tab, ".lines", 9).filter(it => it != "Tie") }
 

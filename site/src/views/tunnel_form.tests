@@ -1,4 +1,4 @@
-import test_tabs { css, open_tab, role }
+import test_tabs { css, open_tab }
 import ../page_helpers { open_with, totals }
 import ../rules/fixtures { run_from }
 
