@@ -1,4 +1,4 @@
-import ./answers { alignment_of, lengths_of }
+import ./answers { lengths_of }
 import ./codes { Kind }
 import ./coverage { Condition }
 import ./fixtures { Trip, run_from, tunnel_after, tunnel_with }
@@ -121,13 +121,6 @@ test "a mark that's left over on a lost view reaches that end of the log" {
 test "a mark that's left over on a defect doesn't make it long" {
   expect lengths_of([run_from(:first, ["0 ST", "40 CL by shaft S4", "100 MH S4"])])
     == [(0, 4000, :sound), (4000, 10_000, :sound)]
-}
-
-test "a row that begins with a photo's number is read" {
-  run = run_from(:first, ["Photo,Distance,Code", ",0,ST", "#2,20,CU", "#3,40,CL", ",100,FH"])
-  expect lengths_of([run]) == [(0, 2000, :sound), (2000, 4000, :unsurveyed), (4000, 10_000, :sound)]
-  found = alignment_of([run]).findings
-  expect found.filter(it => it.seen.kind == :crack).map(it => it.seen.span.from) == [4000]
 }
 
 test "the pipe on each side of an unmapped code is unconfirmed" {

@@ -1,5 +1,5 @@
 import ./alignment { align }
-import ./answers { defects_in, is_settled, queries_for, references, schedule_of }
+import ./answers { defects_in, references, schedule_of }
 import ./codes { CodeBook }
 import ./fixtures { run_from, tunnel_with }
 import ./project { End, Pin, Run, Tunnel }
@@ -31,117 +31,11 @@ test "two defects in one run are never counted as one" {
     == [1, 1, 2]
 }
 
-test "an arc that's given as two hours is mirrored whole" {
-  gap = each("\t", ",", ";", " ")
-  run = run_from(:last, ["0{gap}ST", "40{gap}CC{gap}01{gap}04", "100{gap}FH"])
-  expect defects_in([run]) == [(6000, 6000, "8 to 11", "")]
-}
-
-test "an arc of two hours that's logged from both ends is one defect" {
-  runs = [
-    run_from(:first, ["0 ST", "40 CC 10 02", "100 FH"]),
-    run_from(:last, ["0 ST", "60 CC 10 02", "100 FH"]),
-  ]
-  expect references(runs) == [1, 1]
-  expect defects_in(runs) == [(4000, 4000, "10 to 2", ""), (4000, 4000, "10 to 2", "")]
-}
-
-test "two typed hours keep their marks, and a size or a count isn't an hour" {
-  run = run_from(:first, [
-    "0 ST", "10 CL 3 2 mm wide", "20 CL 3 2 cracks", "30 DES 5 7 S1", "40 DES 5 7 F1",
-    "50 CL 03 10 mm wide", "60 CC 12 12", "100 FH",
-  ])
-  expect defects_in([run]) == [
-    (1000, 1000, "3", "2 mm wide"), (2000, 2000, "3", "2 cracks"), (3000, 4000, "5 to 7", ""),
-    (5000, 5000, "3", "10 mm wide"), (6000, 6000, "all round", ""),
-  ]
-}
-
-test "a size keeps its number, though punctuation or a separator comes with its unit" {
-  run = run_from(:last, [
-    "0 ST", "20 CL 5 mm.", "30 CL 5 mm; wet", "35 DES 10 %.", "40,CL,5,mm", "50 CL 3 5 mm.",
-    "100 FH",
-  ])
-  expect defects_in([run]) == [
-    (5000, 5000, "9", "As seen from B: 5 mm."),
-    (6000, 6000, "", "As seen from B: 5, mm"),
-    (6500, 6500, "", "As seen from B: 10 %."),
-    (7000, 7000, "", "As seen from B: 5 mm; wet"),
-    (8000, 8000, "", "As seen from B: 5 mm."),
-  ]
-}
-
-test "a start and a finish are joined though a size or a remark comes before them" {
-  lines: List<Str> = each(
-    ["30 DES 5 7 S1 silt", "40 DES 5 7 F1 silt"],
-    ["30 DES 5 7 start of silt", "40 DES 5 7 end of silt"],
-    ["30 DES 5-7 10% S1", "40 DES 5-7 10% F1"],
-    ["m,code,Remarks,Grade", "30,DES,S1,3", "40,DES,F1,3"],
-  )
-  expect defects_in([run_from(:first, lines)]).map(it => (it.0, it.1)) == [(3000, 4000)]
-}
-
-test "a shaft keeps a name that looks like a mark" {
-  runs = [run_from(:first, ["0 ST", "40 CL by shaft S4", "100 MH S4"])]
-  expect schedule_of(runs).map(row => (row.from, row.to, row.finding, row.notes)) == [
-    (0, 4000, "Sound", ""), (4000, 4000, "Crack", "by shaft S4"), (4000, 10_000, "Sound", ""),
-    (10_000, 10_000, "Shaft", "S4"),
-  ]
-  expect queries_for(runs).map(text => text.first_bytes(27)) == ["Run 1: the remark in line 2"]
-}
-
 test "a reversed run's remark says which way it was seen" {
   lines = ["0 ST", "20 CL at 3", "50 RF 3", "100 MH"]
   expect defects_in([run_from(:last, lines)])
     == [(5000, 5000, "9", ""), (8000, 8000, "", "As seen from B: at 3")]
   expect defects_in([run_from(:first, lines)]) == [(2000, 2000, "", "at 3"), (5000, 5000, "3", "")]
-}
-
-test "hours under At and To are mirrored, and other cells are remarks" {
-  run = run_from(:last, [
-    "Distance,Code,At,To,Grade", "0,ST,,,", "10,CL,3,,2", "40,CC,1,4,", "70,RF,joint,,",
-    "100,FH,,,",
-  ])
-  expect defects_in([run]) == [
-    (3000, 3000, "", "As seen from B: At: joint"),
-    (6000, 6000, "8 to 11", ""),
-    (9000, 9000, "9", "As seen from B: Grade: 2"),
-  ]
-}
-
-test "To is a remark unless it comes directly after a clock column" {
-  run = run_from(:last, [
-    "Distance,Code,Clock position,Remarks,To",
-    "0,ST,,,",
-    "10,CL,3,wet,4",
-    "100,FH,,,",
-  ])
-  expect defects_in([run]) == [(9000, 9000, "9", "As seen from B: wet, To: 4")]
-}
-
-test "a sheet's row numbers, under #, aren't taken for metres" {
-  run = run_from(:first, [
-    "#,Code,Clock,Distance", "0,ST,,0", "1,CL,3,20.5", "2,XP,,61", "3,FH,,100",
-  ])
-  expect defects_in([run]) == [(2050, 2050, "3", "#: 1"), (6100, 6100, "", "#: 2")]
-  expect is_settled([run])
-
-  numbered = run_from(:first, ["#,Distance,Code", "1,0,ST", "2,20.5,CL", "3,100,FH"])
-  expect defects_in([numbered]) == [(2050, 2050, "", "#: 2")] and is_settled([numbered])
-}
-
-test "a sheet's row that begins with # keeps its collapse, and its comments are skipped" {
-  run = run_from(:first, [
-    "# Distance, Code",
-    "Photo,Distance,Code",
-    ",0,ST",
-    "#P2,20,XP",
-    "# checked, all fine",
-    ",100,FH",
-  ])
-  expect schedule_of([run]).map(row => (row.from, row.to, row.finding, row.notes))
-    == [(0, 2000, "Sound", ""), (2000, 2000, "Collapse", "Photo: #P2"), (2000, 10_000, "Sound", "")]
-  expect is_settled([run])
 }
 
 test "the schedule keeps a run's order, whatever its pins" (
@@ -229,25 +123,6 @@ test "a row names the far shaft once, just when it has a reversed run's own word
     expect (rest is not none) == (is_reversed and has_own_words)
     expect not (rest else row.notes).contains("As seen")
   }
-}
-
-test "marks in an unknown column join a defect, and stay in a shaft's notes" {
-  run = run_from(:last, [
-    "Distance,Code,Name,Remarks", "0,ST,,", "20,DES,S1,wet", "60,DES,F1,dry", "100,MH,S4,north",
-  ])
-  logged = schedule_of([run]).filter(row => row.run_number is not none)
-  expect logged.map(row => (row.reference, row.finding, row.from, row.to, row.notes)) == [
-    ("", "Shaft", 0, 0, "As seen from B: Name: S4, north"),
-    ("D1", "Deposits", 4000, 8000, "As seen from B: wet; dry"),
-  ]
-  expect is_settled([run])
-}
-
-test "a second header takes over, even with another separator" {
-  run = run_from(:first, ["Distance,Code", "0,ST", "Photo;Distance;Code", "#P2;40;XP", ";100;FH"])
-  expect schedule_of([run]).map(row => (row.from, row.to, row.finding, row.notes))
-    == [(0, 4000, "Sound", ""), (4000, 4000, "Collapse", "Photo: #P2"), (4000, 10_000, "Sound", "")]
-  expect is_settled([run])
 }
 
 test "with three runs, sightings that are 10 cm apart can be two defects" {

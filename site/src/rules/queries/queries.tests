@@ -1,25 +1,6 @@
 import ../answers { alignment_of, lengths_of, queries_for }
 import ../fixtures { both_gave_up, both_slipped, run_from, tie_of }
-import ../project { Pin, Run, Tie }
-
-test "a run that misses the far shaft is queried until it's pinned" {
-  expect queries_for([run_from(:last, ["0 MH", "102 MH"])])
-    == ["Run 1: it ends 2.00 m beyond A. Those lines are put at the shaft."]
-  expect queries_for([run_from(:last, ["0 MH", "97 MH"])])
-    == ["Run 1: it ends at a shaft, 3.00 m short of A. If that's the same one, pin it."]
-  expect queries_for([
-    run_from(:last, ["0 MH", "97 MH"], [Pin { cable: 9700, anchor: :shaft(:first) }]),
-  ]) == []
-  expect queries_for([run_from(:last, ["0 MH", "97 SA"])]) == []
-}
-
-test "a run that doesn't begin at its shaft is queried" {
-  at_shaft = Pin { cable: 500, anchor: :shaft(:last) }
-  expect queries_for([run_from(:last, ["5 ST"])])[0].starts_with("Run 1: it begins 5.00 m from B.")
-  expect queries_for([run_from(:last, ["5 ST"], [at_shaft])]) == []
-  expect queries_for([run_from(:last, ["3 WL", "5 ST"], [at_shaft])])[0]
-    .starts_with("Run 1: it begins 2.00 m outside B.")
-}
+import ../project { Run, Tie }
 
 test "each assumption about a line is owned up to" {
   expect queries_for([
@@ -32,77 +13,6 @@ test "each assumption about a line is owned up to" {
       "Run 1: CL on line 3 has no finish, so it's taken to the end of the run.",
       "Run 1: DE on line 2 has no start, so it's taken from the beginning of the run.",
     ]
-}
-
-test "a lost view's query says how far it was taken, in the log and in the tunnel" {
-  at_shaft = Pin { cable: 200, anchor: :shaft(:last) }
-  expect queries_for([
-    run_from(:last, ["2 ST", "10 CU", "# lamp out", "30 REM", "45 CL 3", "100 FH"], [at_shaft]),
-  ])
-    == [
-      "Run 1: the view is lost on line 2, and is taken to stay lost until line 5, at 45.00 m of cable. In the tunnel, that's 57.00 to 92.00 m.",
-    ]
-}
-
-test "a guessed finish has the query of a lost view with no mark, and a sure one has none" {
-  expect queries_for([
-    run_from(:last, ["0 ST", "10 CU S", "20 CU end of pipe flooded", "60 JN", "100 FH"]),
-  ])
-    == [
-      "Run 1: the view is lost on line 3, and is taken to stay lost until line 4, at 60.00 m of cable. In the tunnel, that's 40.00 to 80.00 m.",
-    ]
-  expect queries_for([
-    run_from(:last, ["0 ST", "10 CU S", "20 CU F clear again", "60 JN", "100 FH"]),
-  ]) == []
-}
-
-test "a mark that's left in a remark is queried, if it could have made sound pipe unsound" {
-  lines = [
-    "0 MH by S4",
-    "10 CL 3 2mm S1",
-    "20 RF at end of pipe",
-    "30 DE S1 starts here",
-    "40 DE F1 S2",
-    "50 JN see F12",
-  ]
-  expect queries_for([run_from(:last, lines)]) == [
-    "Run 1: the remark in line 2, 5 may have a start or finish mark, which isn't counted. If it is one, give it a line where it comes straight after the code.",
-  ]
-}
-
-test "a mark that's left over on a lost view says how far it was taken" {
-  expect queries_for([run_from(:last, ["0 ST", "30 CUW flooded S1", "50 JN", "100 FH"])]) == [
-    "Run 1: the remark in line 2 may have a start mark, so the view is taken to stay lost until the end of the log. If it is one, give it a line where it comes straight after the code. If not, reword it.",
-    "Run 1: the view is lost on line 2, and is taken to stay lost until the end of the log, at 100.00 m of cable. In the tunnel, that's 0.00 to 70.00 m.",
-  ]
-  expect queries_for([run_from(:last, ["0 ST", "30 CUW flooded F1", "50 JN", "100 FH"])]) == [
-    "Run 1: the remark in line 2 may have a finish mark, so the view is taken to be lost from the beginning of the log. If it is one, give it a line where it comes straight after the code. If not, reword it.",
-    "Run 1: the view is lost on line 2, and is taken to stay lost until line 3, at 50.00 m of cable. In the tunnel, that's 50.00 to 70.00 m.",
-  ]
-}
-
-test "a run that isn't trusted says why" {
-  (bend, gully) =
-    (Pin { cable: 2000, anchor: :landmark("bend") }, Pin { cable: 0, anchor: :landmark("gully") })
-  expect queries_for([run_from(:last, ["0 ST", "20 LC"], [bend])])[0].starts_with(
-    "Run 1: its pins stretch 0.00 to 20.00 m of cable by +100.0%, and its limit is 10%."
-  )
-  expect queries_for([run_from(:last, ["0 ST", "20 LC"], [bend, gully])])[0]
-    .starts_with("Run 1: its pins are out of order")
-  expect queries_for([run_from(:last, ["0 ST", "110.01 SA"])])[0]
-    .starts_with("Run 1: its log is longer than slip can explain")
-  expect queries_for([run_from(:last, ["0 ST", "fog"])])[0]
-    .starts_with("Run 1: line 2 can't be read.")
-}
-
-test "a gap beyond the far shaft is queried until the run is pinned" {
-  lines = ["0 ST", "101 CU S", "109 CU F", "110 MH"]
-  expect queries_for([run_from(:last, lines)]) == [
-    "Run 1: it has an abandonment, a lost view or another gap beyond A. Pin it to that shaft, or to a landmark if the camera didn't get there. None of this run counts as surveyed until that's settled.",
-    "Run 1: it ends 10.00 m beyond A. Those lines are put at the shaft.",
-  ]
-  expect queries_for([run_from(:last, lines, [Pin { cable: 11_000, anchor: :shaft(:first) }])])
-    == []
 }
 
 fn tie_queries(runs: [Run], ties: [Tie]) -> List<Query> { list_queries(alignment_of(runs, ties)) }

@@ -1,8 +1,8 @@
 // An unknown column reads the same whatever its title. These tests log one run from A, and read the
 // schedule and the queries back.
-import ./answers { queries_for, schedule_of }
-import ./fixtures { run_from }
-import ./project { Run }
+import ../answers { queries_for, schedule_of }
+import ../fixtures { run_from }
+import ../project { Run }
 
 fn named_rows(runs: [Run]) -> List<(Int, Int, Text)> {
   rows = schedule_of(runs).filter(row => not row.finding.starts_with("Survey"))

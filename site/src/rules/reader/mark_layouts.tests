@@ -1,12 +1,12 @@
 // A start and its finish are joined wherever their marks are written. These tests log something
 // from 30 to 60 m in each layout, and read the tunnel's lengths back.
-import ./alignment { align }
-import ./answers { alignment_of, lengths_of, queries_for }
-import ./codes { CodeBook, Kind }
-import ./coverage { Condition }
-import ./fixtures { run_from, tunnel_with }
-import ./project { Run }
-import ./schedule
+import ../alignment { align }
+import ../answers { alignment_of, lengths_of, queries_for }
+import ../codes { CodeBook, Kind }
+import ../coverage { Condition }
+import ../fixtures { run_from, tunnel_with }
+import ../project { Run }
+import ../schedule
 
 // A layout is a header, which may be empty, and what follows the code on a line.
 const layouts: List<(Text, Text)> = [

@@ -1,9 +1,9 @@
 // A clock position gives the same answer in every layout, and is mirrored in a run from the last
 // shaft. These tests write every position in each layout, and read it back from the schedule.
-import ./answers { schedule_of }
-import ./fixtures { run_from }
-import ./project { End }
-import ./schedule { clocks_text }
+import ../answers { schedule_of }
+import ../fixtures { run_from }
+import ../project { End }
+import ../schedule { clocks_text }
 
 // A layout is a header, which may be empty, and what follows the code on a line. Hours replace P
 // and Q, or PP and QQ with two digits. A mark replaces MARK, and each separator replaces a bar.
