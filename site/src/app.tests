@@ -81,3 +81,53 @@ test "the help says that the report is in tenths" {
   tab.click("Help")
   expect tab.has_text(css(".help"), "The HTML report gives its distances to a tenth of a metre")
 }
+
+test "the job in README.md is exported as it shows" {
+  tab = open_tab("/")
+  tab.click("Add a tunnel")
+  tab.type("Name", "Dock Road")
+  tab.type("First shaft", "A")
+  tab.type("Last shaft", "B")
+  tab.type("Length in metres", "100")
+  tab.click("Save tunnel")
+  from_a: List<Str> = [
+    "0     ST",
+    "20.4  CL  3  S1  hairline",
+    "30.6  CL  3  F1",
+    "51    JN  9",
+    "61.2  SA",
+  ]
+  from_b: List<Str> = ["Distance,Code,Clock,Remarks", "0,ST,,", "10,IR,3,at joint", "25,SA,,"]
+  for (crew, shaft, lines) in [("Day crew", "A", from_a), ("Night crew", "B", from_b)] {
+    tab.click("Paste a log")
+    tab.type("Crew", crew)
+    tab.type("Camera went in by", shaft)
+    tab.type("Log", lines.join("\n"))
+    tab.click("Save run")
+  }
+
+  tab.click(css(".run-choice button", text: "Run 1 · Day crew"))
+  tab.click("Pin line 4")
+  tab.type("Landmark's name", "Drain")
+  tab.type("Metres from A", "50")
+  tab.click("Add and pin")
+  tab.click("Export")
+  tab.click("Schedule for a spreadsheet (CSV)")
+  file = tab.downloads()[0]
+  expect file.name == "Dock Road.csv"
+  expect file.text().trim_prefix("\u{feff}").lines() == [
+    "Tunnel,Ref,Finding,From (m from A),To (m),Length (m),Clock (facing B),As logged,Notes",
+    "Dock Road,,Sound,0.00,20.00,20.00,,,",
+    "Dock Road,D1,Crack,20.00,30.00,10.00,3,Run 1: CL at 20.40 to 30.60 m,hairline",
+    "Dock Road,,Sound,30.00,60.20,30.20,,,",
+    "Dock Road,,Connection,50.00,50.00,0.00,9,Run 1: JN at 51.00 m,",
+    "Dock Road,,Survey abandoned,60.20,60.20,0.00,,Run 1: SA at 61.20 m,",
+    "Dock Road,,Not surveyed,60.20,75.00,14.80,,,",
+    "Dock Road,,Survey abandoned,75.00,75.00,0.00,,Run 2: SA at 25.00 m,",
+    "Dock Road,,Sound,75.00,90.00,15.00,,,",
+    "Dock Road,D2,Leak,90.00,90.00,0.00,9,Run 2: IR at 10.00 m,As seen from B: at joint",
+    "Dock Road,,Sound,90.00,100.00,10.00,,,",
+    "Dock Road,,Run 1,,,,,,Day crew went in by A.",
+    "Dock Road,,Run 2,,,,,,\"Night crew went in by B, so the run is reversed and its clock positions are mirrored.\"",
+  ]
+}

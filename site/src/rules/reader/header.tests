@@ -1,5 +1,4 @@
 import ../answers { defects_in, is_settled, queries_for, schedule_of }
-import ../distance { Distance }
 import ../fixtures { run_from }
 import ../log { BadLine, read }
 import ./one_line { Line, only_line }

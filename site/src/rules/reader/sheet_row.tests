@@ -1,4 +1,3 @@
-import ../distance { Distance }
 import ../log { read }
 import ./one_line { Line, only_line }
 
