@@ -8,11 +8,12 @@ import ./pairing
 pub fn marks_in(remark: Str, setting: Setting = :inside_remark) -> List<Mark> {
   var marks = List<Mark>(), is_in_phrase = false
   for word in remark.lower_ascii().replace(",", ", ").words() {
-    plain = word.bytes.filter(byte => byte is not '(' | ')' | '.' | ',' | ';' | ':' | '-')
+    plain =
+      word.bytes.filter(byte => byte is not '(' | ')' | '.' | ',' | ';' | ':' | '-').utf8_lossy()
 
     // "At end of pipe" says where something is, and not that it finishes.
-    is_place = is_in_phrase and plain.utf8_lossy() is "start" | "end" | "finish"
-    if not is_place and parse_mark(plain.utf8_lossy(), setting) is some(mark) { marks.push(mark) }
+    is_place = is_in_phrase and plain is "start" | "end" | "finish"
+    if not is_place and parse_mark(plain, setting) is some(mark) { marks.push(mark) }
     is_in_phrase = word.bytes.last() is some('a'..='z')
   }
 

@@ -33,6 +33,8 @@ pub fn with_mark_from_remark(take entry: Entry, cells: [Text] = []) -> Entry {
     return Entry { ..entry, mark }
   }
 
+  if marks_in(words).is_empty() { return entry }
+
   // A finish that begins a later cell needs a partner to count at all, and is no surer for that.
   begins_cell = cells.any(cell => leading_mark(cell) is some(:finish(_, _)))
   setting: Setting = if begins_cell { :start_of_remark } else { :inside_remark }
